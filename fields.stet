@@ -1,0 +1,91 @@
+// Arithmetic on 21 counts at once, each in a three-bit field of one word.
+//
+// A *mask* is such a word in which every count is 0 or 1.
+
+pub const per_word = 21
+pub const max_count = 7
+
+pub type Index = Int where 0 <= it < per_word
+pub type Count = Int where 0 <= it <= max_count
+
+// The mask of all fields.
+pub const ones: u64 = 0o111_111_111_111_111_111_111
+
+const low_bits: u64 = ones * 3
+const high_bits: u64 = ones * 4
+
+pub fn get(word: u64, index: Index) -> Count { Int((word >> (3 * index)) & 7) }
+
+// The mask of one field.
+pub fn unit(index: Index) -> u64 { u64(1) << (3 * index) }
+
+// The first field that isn't 0.
+pub fn lowest(word: u64) -> Index {
+  require (word & (ones * 7)) != 0
+
+  word.trailing_zeros() / 3
+}
+
+// The last field that isn't 0.
+pub fn highest(word: u64) -> Index {
+  require 0 < word < 1 << 63
+
+  (word.bit_width() - 1) / 3
+}
+
+// Clears the fields before the given one.
+pub fn from(word: u64, index: Index) -> u64 { word & ~(unit(index) - 1) }
+
+// The mask of the fields that aren't 0.
+pub fn present(word: u64) -> u64 {
+  claim every index in 0..21 { get(result, index) == min(get(word, index), 1) } by bits
+
+  (word | (word >> 1) | (word >> 2)) & ones
+}
+
+// The mask of the fields in which a's count is greater than b's.
+pub fn greater(a: u64, b: u64) -> u64 {
+  claim every index in 0..21 { get(result, index) == Int(get(a, index) > get(b, index)) } by bits
+
+  // a > b exactly when a + (7 - b) carries out of its field.
+  carries(a, ~b)
+}
+
+// The mask of the fields whose count is at least the given one.
+pub fn at_least(word: u64, count: Count) -> u64 {
+  if count == 0 { ones } else { greater(word, ones * u64(count - 1)) }
+}
+
+// Adds each pair of counts. A sum of more than 7 becomes 7.
+pub fn capped_sum(a: u64, b: u64) -> u64 {
+  claim every index in 0..21 { get(result, index) == min(get(a, index) + get(b, index), 7) } by bits
+
+  (((a & low_bits) + (b & low_bits)) ^ ((a ^ b) & high_bits)) | (carries(a, b) * 7)
+}
+
+// The sum of all the counts.
+pub fn total(word: u64) -> Int {
+  (word & ones).count_ones()
+    + 2 * (word & (ones * 2)).count_ones()
+    + 4 * (word & high_bits).count_ones()
+}
+
+// The mask of the fields in which a + b is more than 7.
+fn carries(a: u64, b: u64) -> u64 {
+  low_sums = (a & low_bits) + (b & low_bits)
+  (((a & b) | ((a | b) & low_sums)) >> 2) & ones
+}
+
+// Visits the fields that aren't 0, from the first to the last.
+pub fn indexes(word: u64) -> Indexes { Indexes { left: present(word) } }
+
+pub type Indexes { left: u64 }
+
+pub Indexes is Iterator {
+  fn next(edit self) -> Index? {
+    if @left == 0 { return none }
+    index = lowest(@left)
+    @left &= @left - 1
+    index
+  }
+}
