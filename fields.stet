@@ -19,6 +19,24 @@ pub fn get(word: u64, index: Index) -> Count { Int((word >> (3 * index)) & 7) }
 // The mask of one field.
 pub fn unit(index: Index) -> u64 { u64(1) << (3 * index) }
 
+pub fn increment(word: u64, index: Index) -> u64 {
+  require get(word, index) < max_count
+  claim every other in 0..21 {
+    get(result, other) == get(word, other) + Int(other == index)
+  } by bits
+
+  word + unit(index)
+}
+
+pub fn decrement(word: u64, index: Index) -> u64 {
+  require get(word, index) > 0
+  claim every other in 0..21 {
+    get(result, other) == get(word, other) - Int(other == index)
+  } by bits
+
+  word - unit(index)
+}
+
 // The first field that isn't 0.
 pub fn lowest(word: u64) -> Index {
   require (word & (ones * 7)) != 0

@@ -1,0 +1,114 @@
+// A card, and a collection of cards that keeps only how many there are of each.
+import ./fields
+
+// A collection has a word for each suit, so that it has a fixed size and needs no allocation.
+pub const max_suits = 8
+
+// The word after the suits counts the wild cards.
+internal const wild_word = max_suits
+
+pub type Suit = Int where 0 <= it < max_suits
+pub type Rank = fields.Index
+pub type WildKind = fields.Index
+
+// Suits, ranks and kinds of wild card are numbered from 0, in the order that the rules list them.
+pub type Card = natural(Suit, Rank) | wild(WildKind)
+
+Card is Shown {
+  fn text(self) -> Text {
+    match self {
+      :natural(suit, rank) => "rank {rank} of suit {suit}"
+      :wild(kind) => "wild card {kind}"
+    }
+  }
+}
+
+// There are more copies of this card than the deck has, or than the 7 that any deck can have.
+pub data TooMany { card: Card }
+
+TooMany is Shown {
+  fn text(self) -> Text { "there are too many copies of {@card}" }
+}
+
+// A hand, a pile or a deck. It has no order, and is cheap to copy.
+pub type Cards { internal words: [u64; max_suits + 1] }
+
+pub Cards is Equal
+
+pub fn Cards.new() -> Cards {
+  claim every card: Card { result.count(card) == 0 }
+
+  Cards { words: [0; max_suits + 1] }
+}
+
+pub fn Cards.of(list: [Card]) -> Cards fails TooMany {
+  claim if succeeds {
+    every card: Card { result.count(card) == list.count(listed => listed == card) }
+  }
+
+  claim if fails {
+    any card in list { list.count(listed => listed == card) > 7 }
+  }
+
+  var cards = Cards.new()
+  for card in list { cards.add(card) }
+  cards
+}
+
+pub fn Cards.count(self, card: Card) -> fields.Count {
+  fields.get(@words[card.word()], card.field())
+}
+
+pub fn Cards.size(self) -> Int { @words.sum(word => fields.total(word)) }
+
+pub fn Cards.add(edit self, card: Card) fails TooMany {
+  claim fails == ((old self).count(card) == 7)
+  claim every other: Card {
+    @count(other) == (old self).count(other) + Int(succeeds and other == card)
+  }
+
+  if @count(card) == fields.max_count { fail TooMany { card } }
+  @words[card.word()] = fields.increment(@words[card.word()], card.field())
+}
+
+// Removes one copy of a card. Returns false if there was none.
+pub fn Cards.remove(edit self, card: Card) -> Bool {
+  claim result == ((old self).count(card) > 0)
+  claim every other: Card {
+    @count(other) == (old self).count(other) - Int(result and other == card)
+  }
+
+  if @count(card) == 0 { return false }
+  @words[card.word()] = fields.decrement(@words[card.word()], card.field())
+  true
+}
+
+// Lists every copy, by suit and then by rank, with the wild cards last.
+pub fn Cards.list(self) -> List<Card> {
+  var list = List<Card>()
+  for index, word in @words {
+    for field in fields.indexes(word) {
+      list.grow_by(fields.get(word, field), card_at(index, field))
+    }
+  }
+
+  list
+}
+
+internal fn Card.word(self) -> Int {
+  match self {
+    :natural(suit, _) => suit
+    :wild(_) => wild_word
+  }
+}
+
+internal fn Card.field(self) -> fields.Index {
+  match self {
+    :natural(_, rank) => rank
+    :wild(kind) => kind
+  }
+}
+
+internal fn card_at(word: Int, field: fields.Index) -> Card {
+  if word == wild_word { :wild(field) } else { :natural(word, field) }
+}
