@@ -1,0 +1,161 @@
+// The rules of a game as its inventor writes them, and the checked form that the searches read.
+import ./cards { Card, Cards, TooMany, WildKind, card_at, max_suits, wild_word }
+import ./fields
+
+pub type Copies = fields.Count
+pub type Penalty = Int where 0 <= it <= 65_535
+
+// One card of the deck: how many copies of it there are, and what each costs if it's left over.
+pub data CardRule { copies: Copies, penalty: Penalty }
+
+// What a run or a set has to be. A size counts the wild cards too, and none means no limit.
+pub data GroupRule {
+  min_size: Size = 3,
+  max_size: Size? = none,
+  min_naturals: Size = 1,
+  max_wilds: Size? = none,
+}
+
+// Which suits the cards of one set may have.
+pub type SetSuits = different | mixed | same
+
+pub data Rules {
+  // Each suit lists its ranks in the order that runs follow. A card that the deck lacks has 0
+  // copies.
+  suits: List<List<CardRule>>,
+  wilds: List<CardRule> = [],
+  // Neighboring ranks in one suit, or none if the game has no runs.
+  runs: GroupRule? = GroupRule {},
+  // Cards of one rank, or none if the game has no sets.
+  sets: GroupRule? = GroupRule {},
+  set_suits: SetSuits = :different,
+}
+
+// Rules for a deck whose suits are all alike, with a rank for each of the penalties.
+pub fn Rules.new(suits: Size, penalties: [Penalty], copies: Copies = 1) -> Rules {
+  Rules { suits: List.filled(suits, penalties.map(penalty => CardRule { copies, penalty })) }
+}
+
+pub type BadRules =
+  | suit_count
+  | rank_count
+  | uneven_suits
+  | wild_kind_count
+  | no_naturals
+  | max_size_too_small
+
+BadRules is Shown {
+  fn text(self) -> Text {
+    match self {
+      :suit_count => "a deck has 1 to {max_suits} suits"
+      :rank_count => "a suit has 1 to {fields.per_word} ranks"
+      :uneven_suits => "every suit has to list the same number of ranks"
+      :wild_kind_count => "a deck has at most {fields.per_word} kinds of wild card"
+      :no_naturals => "a group's min_naturals has to be at least 1"
+      :max_size_too_small => "a group's max_size is less than its min_size or its min_naturals"
+    }
+  }
+}
+
+// A GroupRule, with the limits that the deck sets filled in.
+internal data Limits {
+  min_size: Size,
+  max_size: Size,
+  min_naturals: Size,
+  // A group with more natural cards than this could be split in two, so no search tries one.
+  max_naturals: Size,
+  max_wilds: Size,
+}
+
+const no_groups = Limits {
+  min_size: 1,
+  max_size: 0,
+  min_naturals: 1,
+  max_naturals: 0,
+  max_wilds: 0,
+}
+
+fn Limits.of(optional_rule: GroupRule?, room: Size) -> Limits {
+  rule = optional_rule else return no_groups
+  if rule.min_naturals == 0 { fail BadRules.no_naturals }
+  min_size = max(rule.min_size, rule.min_naturals)
+  if rule.max_size is some(size) and size < min_size { fail BadRules.max_size_too_small }
+
+  max_size = min(rule.max_size else room, room)
+  if max_size < min_size { return no_groups }
+  Limits {
+    min_size,
+    max_size,
+    min_naturals: rule.min_naturals,
+    max_naturals: min(2 * min_size - 1, max_size),
+    max_wilds: min(rule.max_wilds else max_size, max_size),
+  }
+}
+
+internal data Rulebook {
+  suit_count: Int where 1 <= it <= max_suits,
+  rank_count: Int where 1 <= it <= fields.per_word,
+  deck: Cards,
+  // Indexed like the words and fields of Cards.
+  penalties: [[u16; fields.per_word]; max_suits + 1],
+  wilds_costliest_first: List<WildKind>,
+  runs: Limits,
+  sets: Limits,
+  set_suits: SetSuits,
+}
+
+internal fn Rulebook.new(rules: Rules) -> Rulebook {
+  suit_count = rules.suits.size
+  if not (1 <= suit_count <= max_suits) { fail BadRules.suit_count }
+  rank_count = rules.suits[0].size
+  if rules.suits.any(suit => suit.size != rank_count) { fail BadRules.uneven_suits }
+  if not (1 <= rank_count <= fields.per_word) { fail BadRules.rank_count }
+  if rules.wilds.size > fields.per_word { fail BadRules.wild_kind_count }
+
+  var deck = Cards.new(), penalties = [[u16(0); fields.per_word]; max_suits + 1]
+  for suit, ranks in rules.suits { deck.words[suit] = pack(ranks, edit penalties[suit]) }
+  deck.words[wild_word] = pack(rules.wilds, edit penalties[wild_word])
+
+  var wilds_costliest_first = List.filled_by(rules.wilds.size, kind => WildKind(kind))
+  wilds_costliest_first.sort_by(kind => -rules.wilds[kind].penalty)
+
+  set_room = if rules.set_suits is :different { suit_count } else { deck.size() }
+  Rulebook {
+    suit_count,
+    rank_count,
+    deck,
+    penalties,
+    wilds_costliest_first,
+    runs: Limits.of(rules.runs, rank_count),
+    sets: Limits.of(rules.sets, set_room),
+    set_suits: rules.set_suits,
+  }
+}
+
+// Returns the cards' copies as a word, and fills in their penalties.
+fn pack(row: [CardRule], edit penalties: [u16]) -> u64 {
+  var word: u64 = 0
+  for field, card in row {
+    word += fields.unit(field) * u64(card.copies)
+    penalties[field] = u16(card.penalty)
+  }
+
+  word
+}
+
+internal fn Rulebook.penalty(self, card: Card) -> Penalty { @penalties[card.word()][card.field()] }
+
+// What the counts in one word of a hand cost, if they're all left over.
+internal fn Rulebook.word_penalty(self, index: Int, word: u64) -> Int {
+  var total = 0
+  for field in fields.indexes(word) { total += fields.get(word, field) * @penalties[index][field] }
+  total
+}
+
+// Fails unless the deck has all of these cards.
+internal fn Rulebook.check(self, held: Cards) {
+  for index, word in held.words {
+    excess = fields.greater(word, @deck.words[index])
+    if excess != 0 { fail TooMany { card: card_at(index, fields.lowest(excess)) } }
+  }
+}
