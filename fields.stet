@@ -54,6 +54,9 @@ pub fn highest(word: u64) -> Index {
 // Clears the fields before the given one.
 pub fn from(word: u64, index: Index) -> u64 { word & ~(unit(index) - 1) }
 
+// Clears the given field and those before it.
+pub fn after(word: u64, index: Index) -> u64 { word & ~(unit(index) * 8 - 1) }
+
 // The mask of the fields that aren't 0.
 pub fn present(word: u64) -> u64 {
   claim every index in 0..21 { get(result, index) == min(get(word, index), 1) } by bits

@@ -10,6 +10,7 @@ test "a word is read as its counts" (counts: [Count; per_word], start: Index, fl
   for index, count in counts {
     expect get(word, index) == count
     expect get(from(word, start), index) == if index < start { 0 } else { count }
+    expect get(after(word, start), index) == if index <= start { 0 } else { count }
     expect get(at_least(word, floor), index) == Int(count >= floor)
     if count > 0 { used.push(index) }
   }

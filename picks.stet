@@ -1,0 +1,84 @@
+// Lists the ways to make a group around one card.
+//
+// A run is picked from a suit's word, which has a field for each rank. A set is picked from a
+// *column*, which has a field for each suit. The group always has the word's lowest card.
+import ./fields
+import ./rules { Limits, Rulebook }
+
+// The natural cards of a group, and how many wild cards can go with them.
+pub data Pick { naturals: u64, fewest_wilds: Int, most_wilds: Int }
+
+// Visits the subsets of a pool depth first. The current subset is all the state that this needs.
+pub type Picks {
+  limits: Limits,
+  wilds: Int,
+  is_run: Bool,
+  pool: u64,
+  first: fields.Index,
+  picked: u64 = 0,
+  size: Int = 0,
+}
+
+internal fn runs(book: Rulebook, suit: u64, wilds: Int) -> Picks {
+  Picks(book.runs, wilds, fields.present(suit), is_run: true)
+}
+
+internal fn sets(book: Rulebook, column: u64, wilds: Int) -> Picks {
+  pool = match book.set_suits {
+    :different => fields.present(column)
+    :mixed => column
+    :same => column & (fields.unit(fields.lowest(column)) * fields.max_count)
+  }
+
+  Picks(book.sets, wilds, pool, is_run: false)
+}
+
+fn Picks.new(limits: Limits, wilds: Int, pool: u64, is_run: Bool) -> Picks {
+  Picks { limits, wilds: min(wilds, limits.max_wilds), is_run, pool, first: fields.lowest(pool) }
+}
+
+pub Picks is Iterator {
+  fn next(edit self) -> Pick? {
+    while @advance() {
+      length = @length(fields.highest(@picked), @size)
+      fewest_wilds = max(length, @limits.min_size) - @size
+      most_wilds = min(@limits.max_size - @size, @wilds)
+      if @size >= @limits.min_naturals and fewest_wilds <= most_wilds {
+        return Pick { naturals: @picked, fewest_wilds, most_wilds }
+      }
+    }
+
+    none
+  }
+}
+
+// Adds a card to the subset, or else swaps its last cards for a later one.
+fn Picks.advance(edit self) -> Bool {
+  if @size == 0 { return @add_lowest(@pool) }
+  if @add_lowest(fields.from(@pool - @picked, fields.highest(@picked))) { return true }
+  while @size > 1 {
+    last = fields.highest(@picked)
+    @picked -= fields.unit(last)
+    @size -= 1
+    if @add_lowest(fields.after(@pool, last)) { return true }
+  }
+
+  false
+}
+
+// If the lowest of the choices would make too long a group or leave too many gaps, so would the
+// rest.
+fn Picks.add_lowest(edit self, choices: u64) -> Bool {
+  if choices == 0 or @size == @limits.max_naturals { return false }
+  field = fields.lowest(choices)
+  length = @length(field, @size + 1)
+  if length > @limits.max_size or length - (@size + 1) > @wilds { return false }
+  @picked += fields.unit(field)
+  @size += 1
+  true
+}
+
+// The size of a group that ends at this field, counting the gaps that a run has to fill.
+fn Picks.length(self, last: fields.Index, naturals: Int) -> Int {
+  if @is_run { last - @first + 1 } else { naturals }
+}
