@@ -8,8 +8,9 @@ pub const max_suits = 8
 internal const wild_word = max_suits
 
 pub type Suit = Int where 0 <= it < max_suits
-pub type Rank = fields.Index
-pub type WildKind = fields.Index
+pub type Rank = Int where 0 <= it < fields.per_word
+pub type WildKind = Int where 0 <= it < fields.per_word
+pub type Copies = Int where 0 <= it <= fields.max_count
 
 // Suits, ranks and kinds of wild card are numbered from 0, in the order that the rules list them.
 pub type Card = natural(Suit, Rank) | wild(WildKind)
@@ -55,9 +56,7 @@ pub fn Cards.of(list: [Card]) -> Cards fails TooMany {
   cards
 }
 
-pub fn Cards.count(self, card: Card) -> fields.Count {
-  fields.get(@words[card.word()], card.field())
-}
+pub fn Cards.count(self, card: Card) -> Copies { fields.get(@words[card.word()], card.field()) }
 
 pub fn Cards.size(self) -> Int { @words.sum(word => fields.total(word)) }
 
@@ -94,6 +93,39 @@ pub fn Cards.list(self) -> List<Card> {
 
   list
 }
+
+// The natural card with the lowest rank, and of those the one with the lowest suit.
+internal fn Cards.lowest_natural(self) -> (Suit, Rank)? {
+  var ranks: u64 = 0
+  for suit in 0..max_suits { ranks |= @words[suit] }
+  if ranks == 0 { return none }
+  rank = fields.lowest(ranks)
+  (fields.lowest(@column(rank)), rank)
+}
+
+// The counts of one rank, with a field for each suit.
+internal fn Cards.column(self, rank: Rank) -> u64 {
+  var column: u64 = 0
+  for suit in 0..max_suits { column |= u64(fields.get(@words[suit], rank)) << (3 * suit) }
+  column
+}
+
+internal fn Cards.without_column(self, rank: Rank, column: u64) -> Cards {
+  var rest = self
+  for suit in 0..max_suits {
+    rest.words[suit] -= u64(fields.get(column, suit)) << (3 * rank)
+  }
+
+  rest
+}
+
+internal fn Cards.without(self, card: Card) -> Cards {
+  var rest = self
+  if not rest.remove(card) { panic("the card is in the hand") }
+  rest
+}
+
+internal fn Cards.wild_count(self) -> Int { fields.total(@words[wild_word]) }
 
 internal fn Card.word(self) -> Int {
   match self {

@@ -1,8 +1,7 @@
 // The rules of a game as its inventor writes them, and the checked form that the searches read.
-import ./cards { Card, Cards, TooMany, WildKind, card_at, max_suits, wild_word }
+import ./cards { Card, Cards, Copies, TooMany, WildKind, card_at, max_suits, wild_word }
 import ./fields
 
-pub type Copies = fields.Count
 pub type Penalty = Int where 0 <= it <= 65_535
 
 // One card of the deck: how many copies of it there are, and what each costs if it's left over.

@@ -1,0 +1,48 @@
+// Finds the least penalty that a hand can leave, by branch and bound over its lowest card.
+import ./cards { Cards, wild_word }
+import ./groups { find_meld }
+import ./rules { Rulebook }
+
+// More than any hand can cost.
+pub const unreachable = 1 << 28
+
+// What's known of a hand that was searched: its penalty, or only that it's at least this much.
+type Known { penalty: Int, is_exact: Bool }
+
+// The memo only saves time, so it's emptied at this size, which is some 100 MB.
+const max_memo_size = 1 << 20
+
+// The scratch space of one question about a hand.
+internal type Search { book: read Rulebook, memo: Map<Cards, Known> }
+
+internal fn Search.new(book: Rulebook) -> Search { Search { book, memo: Map() } }
+
+// Returns the least penalty if that's below the limit. Otherwise returns a number that's at least
+// the limit, and no more than the least penalty.
+internal fn Search.least(edit self, hand: Cards, limit: Int = unreachable) -> Int {
+  if limit <= 0 { return 0 }
+  (suit, rank) =
+    hand.lowest_natural() else return @book.word_penalty(wild_word, hand.words[wild_word])
+
+  var floor = 0
+  if @memo.get(hand) is some(known) {
+    if known.is_exact or known.penalty >= limit { return known.penalty }
+    floor = known.penalty
+  }
+
+  var best = unreachable
+  book = @book
+  _ = find_meld(book, hand, suit, rank, rest => {
+    best = min(best, @least(rest, min(best, limit)))
+    best <= floor
+  })
+
+  if best > floor {
+    cost = book.penalty(:natural(suit, rank))
+    best = min(best, cost + @least(hand.without(:natural(suit, rank)), min(best, limit) - cost))
+  }
+
+  if @memo.size == max_memo_size { @memo.clear() }
+  @memo[hand] = Known { penalty: best, is_exact: best < limit }
+  best
+}

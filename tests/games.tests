@@ -1,0 +1,71 @@
+// Games and hands for the tests.
+import melds { Card, CardRule, Cards, GroupRule, Rules, SetSuits }
+import random { Rng }
+
+pub fn gin() -> Rules { Rules(4, [1, 2, 3, 4, 5, 6, 7, 8, 9, 10, 10, 10, 10]) }
+
+// Two decks, with two jokers that cost 50 ("*") and two lesser wild cards that cost 20 ("+").
+pub fn joker_rummy() -> Rules {
+  Rules {
+    ..Rules(4, [1, 2, 3, 4, 5, 6, 7, 8, 9, 10, 10, 10, 10], copies: 2),
+    wilds: [CardRule { copies: 2, penalty: 50 }, CardRule { copies: 2, penalty: 20 }],
+  }
+}
+
+// Reads cards such as "Ac Td *".
+pub fn listed(text: Str) -> List<Card> {
+  text.words().map(word => {
+    if "*+".find(word[0]) is some(kind) { return Card.wild(kind) }
+    rank = "A23456789TJQK".find(word[0]) else panic("not a rank")
+    Card.natural("cdhs".find(word[1]) else panic("not a suit"), rank)
+  })
+}
+
+pub fn cards(text: Str) -> Cards {
+  Cards.of(listed(text)) catch _ { panic("too many copies") }
+}
+
+// A game with few cards, so that a small hand has many groups that overlap.
+pub fn invent(edit rng: Rng) -> Rules {
+  ranks = 1 + rng.below(8)
+  max_copies = [1, 1, 2, 2, 3, 7][rng.below(6)]
+  var suits = List<List<CardRule>>()
+  for suit in 0..1 + rng.below(5) {
+    is_like_first = suit > 0 and rng.below(2) == 0
+    suits.push(if is_like_first { suits[0] } else { invent_cards(edit rng, ranks, max_copies) })
+  }
+
+  kinds = rng.below(3)
+  Rules {
+    suits,
+    wilds: invent_cards(edit rng, kinds, 3),
+    runs: invent_group_rule(edit rng),
+    sets: invent_group_rule(edit rng),
+    set_suits: SetSuits.all[rng.below(3)],
+  }
+}
+
+fn invent_cards(edit rng: Rng, count: Size, max_copies: Int) -> List<CardRule> {
+  List.filled_by(count, _ => CardRule {
+    copies: if rng.below(4) == 0 { rng.below(max_copies + 1) } else { max_copies },
+    penalty: if rng.below(30) == 0 { 65_535 } else { rng.below(12) },
+  })
+}
+
+fn invent_group_rule(edit rng: Rng) -> GroupRule? {
+  if rng.below(8) == 0 { return none }
+  min_size = [0, 1, 2, 2, 3, 3, 3, 3, 3, 3, 4, 4, 5, 8][rng.below(14)]
+  min_naturals = [1, 1, 1, 2, 2, 3][rng.below(6)]
+  GroupRule {
+    min_size,
+    max_size: if rng.below(3) == 0 { max(min_size, min_naturals) + rng.below(3) } else { none },
+    min_naturals,
+    max_wilds: if rng.below(3) == 0 { rng.below(3) } else { none },
+  }
+}
+
+pub fn shuffled(edit rng: Rng, deck: Cards) -> List<Card> {
+  var list = deck.list()
+  rng.shuffle(edit list)
+  list
+}

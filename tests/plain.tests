@@ -1,0 +1,79 @@
+// The rules in their slow and obvious form, on lists of cards. It calls none of the package's code.
+import melds { Card, CardRule, GroupRule, Rules }
+
+pub fn rule_for(rules: Rules, card: Card) -> CardRule {
+  match card {
+    :natural(suit, rank) => rules.suits[suit][rank]
+    :wild(kind) => rules.wilds[kind]
+  }
+}
+
+pub fn cost(rules: Rules, cards: [Card]) -> Int { cards.sum(card => rule_for(rules, card).penalty) }
+
+data Natural { suit: Int, rank: Int }
+
+fn naturals_in(cards: [Card]) -> List<Natural> {
+  cards.filter_map(card => if card is :natural(suit, rank) { Natural { suit, rank } } else { none })
+}
+
+fn has_allowed_size(optional_rule: GroupRule?, cards: [Card]) -> Bool {
+  rule = optional_rule else return false
+  wilds = cards.count(card => card is :wild(_))
+  cards.size >= rule.min_size
+    and cards.size <= (rule.max_size else cards.size)
+    and cards.size - wilds >= rule.min_naturals
+    and wilds <= (rule.max_wilds else wilds)
+}
+
+// Whether the cards can be laid on neighboring ranks of one suit, each natural card on its own
+// rank.
+pub fn is_run(rules: Rules, cards: [Card]) -> Bool {
+  if not has_allowed_size(rules.runs, cards) { return false }
+  naturals = naturals_in(cards)
+  if naturals.any(card => card.suit != naturals[0].suit) { return false }
+  if naturals.any(card => naturals.count(other => other == card) > 1) { return false }
+  for start in 0..=rules.suits[0].size - cards.size {
+    if naturals.all(card => start <= card.rank < start + cards.size) { return true }
+  }
+
+  false
+}
+
+pub fn is_set(rules: Rules, cards: [Card]) -> Bool {
+  if not has_allowed_size(rules.sets, cards) { return false }
+  naturals = naturals_in(cards)
+  if naturals.any(card => card.rank != naturals[0].rank) { return false }
+  match rules.set_suits {
+    :mixed => true
+    :same => naturals.all(card => card.suit == naturals[0].suit)
+    :different => {
+      cards.size <= rules.suits.size
+        and naturals.all(card => naturals.count(other => other == card) == 1)
+    }
+  }
+}
+
+// The least penalty of every part of the hand. Bit i of an index says whether the part has hand[i].
+pub fn penalties_of_parts(rules: Rules, hand: [Card]) -> List<Int> {
+  var least = List<Int>(), groups = List<Int>()
+  for part in 0..1 << hand.size {
+    var cards = List<Card>()
+    for at, card in hand {
+      if ((part >> at) & 1) == 1 { cards.push(card) }
+    }
+
+    if is_run(rules, cards) or is_set(rules, cards) { groups.push(part) }
+    var best = cost(rules, cards)
+    for group in groups {
+      if (group & part) == group { best = min(best, least[part - group]) }
+    }
+
+    least.push(best)
+  }
+
+  least
+}
+
+pub fn penalty(rules: Rules, hand: [Card]) -> Int {
+  penalties_of_parts(rules, hand)[(1 << hand.size) - 1]
+}
