@@ -5,6 +5,7 @@ pub module
 import ./cards
 import ./rules { Rulebook }
 import ./search { Search }
+import ./set_search { Tables, make_tables }
 
 pub type Suit = cards.Suit
 pub type Rank = cards.Rank
@@ -23,9 +24,14 @@ pub type BadRules = rules.BadRules
 
 // A game's rules, made ready for questions about hands. Make it once. It never changes, so threads
 // can share it.
-pub type Game { book: Rulebook }
+pub type Game { book: Rulebook, tables: Tables }
 
-pub fn Game.new(game_rules: Rules) -> Game fails BadRules { Game { book: Rulebook(game_rules) } }
+// table_size is the most entries in one suit's table. It only trades memory and the time spent here
+// for speed later, and never changes an answer.
+pub fn Game.new(game_rules: Rules, table_size: Size = 65_536) -> Game fails BadRules {
+  book = Rulebook(game_rules)
+  Game { tables: make_tables(book, table_size), book }
+}
 
 // Every card in the game.
 pub fn Game.deck(self) -> Cards { @book.deck }
@@ -33,6 +39,6 @@ pub fn Game.deck(self) -> Cards { @book.deck }
 // The least that the hand's leftover cards can cost, however it's grouped.
 pub fn Game.penalty(self, hand: Cards) -> Int fails TooMany {
   @book.check(hand)
-  var search = Search(@book)
+  var search = Search(@book, @tables)
   search.least(hand)
 }

@@ -91,6 +91,11 @@ fn Limits.of(optional_rule: GroupRule?, room: Size) -> Limits {
   }
 }
 
+// The fewest natural cards that make a group, given this many wild cards.
+internal fn Limits.naturals_needed(self, wilds: Int) -> Int {
+  max(@min_naturals, @min_size - min(wilds, @max_wilds))
+}
+
 internal data Rulebook {
   suit_count: Int where 1 <= it <= max_suits,
   rank_count: Int where 1 <= it <= fields.per_word,

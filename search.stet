@@ -1,10 +1,10 @@
-// Finds the least penalty that a hand can leave, by branch and bound over its lowest card.
+// Finds the least penalty of any hand. Most go straight to set_search. One that it declines is
+// taken apart from its lowest card, by branch and bound, until what's left is small enough.
 import ./cards { Cards, wild_word }
 import ./groups { find_meld }
 import ./rules { Rulebook }
-
-// More than any hand can cost.
-pub const unreachable = 1 << 28
+import ./set_search { Tables }
+import ./suit_table { unreachable }
 
 // What's known of a hand that was searched: its penalty, or only that it's at least this much.
 type Known { penalty: Int, is_exact: Bool }
@@ -13,14 +13,17 @@ type Known { penalty: Int, is_exact: Bool }
 const max_memo_size = 1 << 20
 
 // The scratch space of one question about a hand.
-internal type Search { book: read Rulebook, memo: Map<Cards, Known> }
+internal type Search { book: read Rulebook, tables: read Tables, memo: Map<Cards, Known> }
 
-internal fn Search.new(book: Rulebook) -> Search { Search { book, memo: Map() } }
+internal fn Search.new(book: Rulebook, tables: Tables) -> Search {
+  Search { book, tables, memo: Map() }
+}
 
 // Returns the least penalty if that's below the limit. Otherwise returns a number that's at least
 // the limit, and no more than the least penalty.
 internal fn Search.least(edit self, hand: Cards, limit: Int = unreachable) -> Int {
   if limit <= 0 { return 0 }
+  if set_search.least(@book, @tables, hand) is some(penalty) { return penalty }
   (suit, rank) =
     hand.lowest_natural() else return @book.word_penalty(wild_word, hand.words[wild_word])
 

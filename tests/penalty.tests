@@ -1,6 +1,6 @@
 import melds { Cards, Game, GroupRule, Rules, TooMany }
 import random
-import ./games { cards, gin, invent, joker_rummy, shuffled }
+import ./games { any_table_size, cards, gin, invent, joker_rummy, shuffled }
 import ./plain
 
 test "gin hands" {
@@ -39,10 +39,21 @@ test "a hand that the deck can't deal is refused" {
 test "no allowed grouping leaves a smaller penalty, in any order of the hand" (seed: u32) {
   var rng = random.new(seed)
   rules = invent(edit rng)
-  game = Game(rules)
+  game = Game(rules, any_table_size(edit rng))
   for size in 0..=10 {
     hand = copy shuffled(edit rng, game.deck()).first_items(size)
     expect game.penalty(Cards.of(hand)) == plain.penalty(rules, hand)
     expect Cards.of(hand) == Cards.of(hand.reversed())
+  }
+}
+
+// The plain version is too slow for these, but with no tables the answer comes by another route.
+test "the tables don't change the penalty of a large hand" (seed: u32) {
+  var rng = random.new(seed)
+  rules = invent(edit rng)
+  (with_tables, without) = (Game(rules, 2000), Game(rules, 0))
+  for size in 11..=20 {
+    hand = Cards.of(shuffled(edit rng, without.deck()).first_items(size))
+    expect with_tables.penalty(hand) == without.penalty(hand)
   }
 }
