@@ -3,6 +3,7 @@
 pub module
 
 import ./cards
+import ./grouping
 import ./rules { Rulebook }
 import ./search { Search }
 import ./set_search { Tables, make_tables }
@@ -21,6 +22,10 @@ pub type GroupRule = rules.GroupRule
 pub type SetSuits = rules.SetSuits
 pub type Penalty = rules.Penalty
 pub type BadRules = rules.BadRules
+
+pub type Grouping = grouping.Grouping
+pub type Group = grouping.Group
+pub type GroupKind = grouping.GroupKind
 
 // A game's rules, made ready for questions about hands. Make it once. It never changes, so threads
 // can share it.
@@ -41,4 +46,18 @@ pub fn Game.penalty(self, hand: Cards) -> Int fails TooMany {
   @book.check(hand)
   var search = Search(@book, @tables)
   search.least(hand)
+}
+
+// A grouping that leaves the least penalty.
+pub fn Game.best_grouping(self, hand: Cards) -> Grouping fails TooMany {
+  // No card is in two groups, and none is lost or made up.
+  claim if succeeds {
+    every card: Card {
+      grouping.copies_in(result.groups, card) + result.leftover.count(card) == hand.count(card)
+    }
+  }
+
+  @book.check(hand)
+  var search = Search(@book, @tables)
+  grouping.best(edit search, @book, hand)
 }

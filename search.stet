@@ -35,6 +35,8 @@ internal fn Search.least(edit self, hand: Cards, limit: Int = unreachable) -> In
 
   var best = unreachable
   book = @book
+
+  // allow(may-not-terminate): Each level has at least one card fewer.
   _ = find_meld(book, hand, suit, rank, rest => {
     best = min(best, @least(rest, min(best, limit)))
     best <= floor

@@ -106,6 +106,7 @@ fn SetSearch.explore(edit self, hand: Cards, spare: Spare, ranks: u64, first_sui
           room: spare.room + pick.most_wilds - pick.fewest_wilds,
         }
 
+        // allow(may-not-terminate): Each level has at least two cards fewer.
         @explore(hand.without_column(rank, pick.naturals), left, ranks_left, suit)
       }
 

@@ -1,5 +1,5 @@
 // The rules in their slow and obvious form, on lists of cards. It calls none of the package's code.
-import melds { Card, CardRule, GroupRule, Rules }
+import melds { Card, CardRule, Group, GroupRule, Grouping, Rules }
 
 pub fn rule_for(rules: Rules, card: Card) -> CardRule {
   match card {
@@ -76,4 +76,30 @@ pub fn penalties_of_parts(rules: Rules, hand: [Card]) -> List<Int> {
 
 pub fn penalty(rules: Rules, hand: [Card]) -> Int {
   penalties_of_parts(rules, hand)[(1 << hand.size) - 1]
+}
+
+// Whether a group is allowed, is what it says that it is, and has a run's cards in their places.
+pub fn is_laid_out(rules: Rules, group: Group) -> Bool {
+  match group.kind {
+    :set(rank) => is_set(rules, group.cards) and naturals_in(group.cards)[0].rank == rank
+    :run(suit, first_rank) => {
+      if first_rank + group.cards.size > rules.suits[suit].size { return false }
+      for at, card in group.cards {
+        if card is not :wild(_) and card != :natural(suit, first_rank + at) { return false }
+      }
+
+      is_run(rules, group.cards)
+    }
+  }
+}
+
+// Whether a grouping has exactly the hand's cards, in allowed groups, and adds up its penalty
+// right.
+pub fn is_sound(rules: Rules, hand: [Card], grouping: Grouping) -> Bool {
+  leftover = grouping.leftover.list()
+  shown = grouping.groups.flat_map(group => group.cards) + leftover
+  shown.size == hand.size
+    and hand.all(card => shown.count(other => other == card) == hand.count(other => other == card))
+    and grouping.groups.all(group => is_laid_out(rules, group))
+    and grouping.penalty == cost(rules, leftover)
 }
