@@ -85,13 +85,30 @@ pub fn Cards.remove(edit self, card: Card) -> Bool {
 // Lists every copy, by suit and then by rank, with the wild cards last.
 pub fn Cards.list(self) -> List<Card> {
   var list = List<Card>()
-  for index, word in @words {
-    for field in fields.indexes(word) {
-      list.grow_by(fields.get(word, field), card_at(index, field))
-    }
-  }
-
+  for card in @distinct() { list.grow_by(@count(card), card) }
   list
+}
+
+// Visits each card that there's a copy of, once, in the order of `list`.
+internal fn Cards.distinct(self) -> Distinct { Distinct { left: self } }
+
+internal type Distinct { left: Cards, index: Int = 0 }
+
+pub Distinct is Iterator {
+  fn next(edit self) -> Card? {
+    while @index <= wild_word {
+      word = @left.words[@index]
+      if word != 0 {
+        field = fields.lowest(word)
+        @left.words[@index] = fields.after(word, field)
+        return card_at(@index, field)
+      }
+
+      @index += 1
+    }
+
+    none
+  }
 }
 
 // The natural card with the lowest rank, and of those the one with the lowest suit.

@@ -23,7 +23,7 @@ internal fn best(edit search: Search, book: Rulebook, hand: Cards) -> Grouping {
     copies_in(result.groups, card) + result.leftover.count(card) == hand.count(card)
   }
 
-  penalty = search.least(hand)
+  penalty = search.least(hand, :keep_all)
   groups = best_groups(edit search, book, hand, penalty)
   var leftover = hand
   for group in groups {
@@ -38,7 +38,8 @@ internal fn best(edit search: Search, book: Rulebook, hand: Cards) -> Grouping {
 fn best_groups(edit search: Search, book: Rulebook, hand: Cards, penalty: Int) -> List<Group> {
   var groups = List<Group>(), left = hand, target = penalty
   while left.lowest_natural() is some((suit, rank)) {
-    found = find_meld(book, left, suit, rank, rest => search.least(rest, target + 1) == target)
+    found =
+      find_meld(book, left, suit, rank, rest => search.least(rest, :keep_all, target + 1) == target)
     if found is some((meld, rest)) {
       groups.push(lay_out(book, meld))
       left = rest

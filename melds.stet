@@ -2,6 +2,7 @@
 
 pub module
 
+import ./advice
 import ./cards
 import ./grouping
 import ./rules { Rulebook }
@@ -27,6 +28,8 @@ pub type Grouping = grouping.Grouping
 pub type Group = grouping.Group
 pub type GroupKind = grouping.GroupKind
 
+pub type Discards = advice.Discards
+
 // A game's rules, made ready for questions about hands. Make it once. It never changes, so threads
 // can share it.
 pub type Game { book: Rulebook, tables: Tables }
@@ -45,7 +48,7 @@ pub fn Game.deck(self) -> Cards { @book.deck }
 pub fn Game.penalty(self, hand: Cards) -> Int fails TooMany {
   @book.check(hand)
   var search = Search(@book, @tables)
-  search.least(hand)
+  search.least(hand, :keep_all)
 }
 
 // A grouping that leaves the least penalty.
@@ -60,4 +63,11 @@ pub fn Game.best_grouping(self, hand: Cards) -> Grouping fails TooMany {
   @book.check(hand)
   var search = Search(@book, @tables)
   grouping.best(edit search, @book, hand)
+}
+
+// The cards that are best to throw away, or none if the hand is empty.
+pub fn Game.best_discards(self, hand: Cards) -> Discards? fails TooMany {
+  @book.check(hand)
+  var search = Search(@book, @tables)
+  advice.best_discards(edit search, @book, hand)
 }

@@ -1,9 +1,9 @@
 // Finds the least penalty of any hand. Most go straight to set_search. One that it declines is
 // taken apart from its lowest card, by branch and bound, until what's left is small enough.
 import ./cards { Cards, wild_word }
-import ./groups { find_meld }
+import ./groups { costliest_wilds, find_meld }
 import ./rules { Rulebook }
-import ./set_search { Tables }
+import ./set_search { Ending, Tables }
 import ./suit_table { unreachable }
 
 // What's known of a hand that was searched: its penalty, or only that it's at least this much.
@@ -13,7 +13,7 @@ type Known { penalty: Int, is_exact: Bool }
 const max_memo_size = 1 << 20
 
 // The scratch space of one question about a hand.
-internal type Search { book: read Rulebook, tables: read Tables, memo: Map<Cards, Known> }
+internal type Search { book: read Rulebook, tables: read Tables, memo: Map<(Cards, Ending), Known> }
 
 internal fn Search.new(book: Rulebook, tables: Tables) -> Search {
   Search { book, tables, memo: Map() }
@@ -21,14 +21,13 @@ internal fn Search.new(book: Rulebook, tables: Tables) -> Search {
 
 // Returns the least penalty if that's below the limit. Otherwise returns a number that's at least
 // the limit, and no more than the least penalty.
-internal fn Search.least(edit self, hand: Cards, limit: Int = unreachable) -> Int {
+internal fn Search.least(edit self, hand: Cards, ending: Ending, limit: Int = unreachable) -> Int {
   if limit <= 0 { return 0 }
-  if set_search.least(@book, @tables, hand) is some(penalty) { return penalty }
-  (suit, rank) =
-    hand.lowest_natural() else return @book.word_penalty(wild_word, hand.words[wild_word])
+  if set_search.least(@book, @tables, hand, ending) is some(penalty) { return penalty }
+  (suit, rank) = hand.lowest_natural() else return penalty_of_wilds(@book, hand, ending)
 
   var floor = 0
-  if @memo.get(hand) is some(known) {
+  if @memo.get((hand, ending)) is some(known) {
     if known.is_exact or known.penalty >= limit { return known.penalty }
     floor = known.penalty
   }
@@ -38,16 +37,27 @@ internal fn Search.least(edit self, hand: Cards, limit: Int = unreachable) -> In
 
   // allow(may-not-terminate): Each level has at least one card fewer.
   _ = find_meld(book, hand, suit, rank, rest => {
-    best = min(best, @least(rest, min(best, limit)))
+    best = min(best, @least(rest, ending, min(best, limit)))
     best <= floor
   })
 
+  others = hand.without(:natural(suit, rank))
+  if best > floor and ending is :discard_one {
+    best = min(best, @least(others, :keep_all, min(best, limit)))
+  }
+
   if best > floor {
     cost = book.penalty(:natural(suit, rank))
-    best = min(best, cost + @least(hand.without(:natural(suit, rank)), min(best, limit) - cost))
+    best = min(best, cost + @least(others, ending, min(best, limit) - cost))
   }
 
   if @memo.size == max_memo_size { @memo.clear() }
-  @memo[hand] = Known { penalty: best, is_exact: best < limit }
+  @memo[(hand, ending)] = Known { penalty: best, is_exact: best < limit }
   best
+}
+
+// The penalty of a hand that has only wild cards.
+fn penalty_of_wilds(book: Rulebook, hand: Cards, ending: Ending) -> Int {
+  discarded = costliest_wilds(book, hand, Int(ending is :discard_one))
+  book.word_penalty(wild_word, hand.words[wild_word] - discarded)
 }

@@ -11,6 +11,9 @@ import ./suit_table { Costs, SuitTable, max_wilds, unreachable }
 // be in one.
 const max_set_cards = 12
 
+// Whether a hand is scored as it is, or after its best discard.
+pub type Ending = keep_all | discard_one
+
 // A table for each suit. Suits that are alike share one.
 pub type Tables = List<Frozen<SuitTable>>
 
@@ -34,7 +37,7 @@ fn first_alike(book: Rulebook, suit: Suit) -> Suit {
 }
 
 // Returns none if the hand is too much for the tables or for this search.
-internal fn least(book: Rulebook, tables: Tables, hand: Cards) -> Int? {
+internal fn least(book: Rulebook, tables: Tables, hand: Cards, ending: Ending) -> Int? {
   wilds = hand.wild_count()
   if wilds > max_wilds { return none }
   for suit, table in tables {
@@ -44,7 +47,7 @@ internal fn least(book: Rulebook, tables: Tables, hand: Cards) -> Int? {
   ranks = set_ranks(book, hand, wilds)
   if ranks != 0 and cards_of_ranks(book, hand, ranks) > max_set_cards { return none }
 
-  var search = SetSearch { book, tables, wild_penalties: wild_penalties(book, hand, wilds) }
+  var search = SetSearch { book, tables, ending, wild_penalties: wild_penalties(book, hand, wilds) }
   search.explore(hand, Spare { wilds, room: 0 }, ranks, 0)
   search.best
 }
@@ -84,6 +87,7 @@ data Spare { wilds: Int, room: Int }
 type SetSearch {
   book: read Rulebook,
   tables: read Tables,
+  ending: Ending,
   wild_penalties: [Int; max_wilds + 1],
   best: Int = unreachable,
 }
@@ -136,7 +140,18 @@ inline fn SetSearch.look_up(self, hand: Cards, wilds: Int, room: Int) -> Int {
 
   var best = unreachable
   for used in 0..=wilds {
-    best = min(best, costs.keeping[used] + @wild_penalties[max(wilds - used - room, 0)])
+    left = max(wilds - used - room, 0)
+    match @ending {
+      :keep_all => best = min(best, costs.keeping[used] + @wild_penalties[left])
+      :discard_one => {
+        best = min(best, costs.discarding[used] + @wild_penalties[left])
+
+        // The discard can also be one of the wild cards that these groups don't use.
+        if used < wilds {
+          best = min(best, costs.keeping[used] + @wild_penalties[max(left - 1, 0)])
+        }
+      }
+    }
   }
 
   best

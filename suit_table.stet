@@ -13,10 +13,14 @@ pub const unreachable = 1 << 27
 // The most wild cards that a table accounts for.
 pub const max_wilds = 3
 
-// The least penalty of a holding whose groups use exactly 0, 1, 2 or 3 wild cards.
-pub data Costs { keeping: [i32; max_wilds + 1] }
+// The least penalty of a holding whose groups use exactly 0, 1, 2 or 3 wild cards, when all
+// of it is kept and when exactly one of its cards is discarded.
+pub data Costs { keeping: [i32; max_wilds + 1], discarding: [i32; max_wilds + 1] }
 
-const no_way = Costs { keeping: [unreachable; max_wilds + 1] }
+const no_way = Costs {
+  keeping: [unreachable; max_wilds + 1],
+  discarding: [unreachable; max_wilds + 1],
+}
 
 type Slot { holding: u64, costs: Costs }
 
@@ -87,7 +91,8 @@ fn smallest_holdings(deck: u64, max_size: Size) -> List<u64> {
   holdings
 }
 
-// The holding's lowest card is left over, or starts a run, or is in a set with its own copies.
+// The holding's lowest card is discarded, or is left over, or starts a run, or is in a set with its
+// own copies.
 fn SuitTable.work_out(self, book: Rulebook, suit: Suit, holding: u64) -> Costs {
   var best = no_way
   if holding == 0 {
@@ -96,7 +101,9 @@ fn SuitTable.work_out(self, book: Rulebook, suit: Suit, holding: u64) -> Costs {
   }
 
   rank = fields.lowest(holding)
-  best.lower_to(@costs(holding - fields.unit(rank)), 0, book.penalty(:natural(suit, rank)))
+  rest = @costs(holding - fields.unit(rank))
+  best.discarding = rest.keeping
+  best.lower_to(rest, 0, book.penalty(:natural(suit, rank)))
 
   wilds = min(fields.total(book.deck.words[wild_word]), max_wilds)
   for pick in picks.runs(book, holding, wilds) {
@@ -118,6 +125,7 @@ fn Costs.allow_group(edit self, pick: Pick, rest: Costs) {
 fn Costs.lower_to(edit self, rest: Costs, wilds: Int, penalty: Int) {
   for used in wilds..=max_wilds {
     @keeping[used] = min(@keeping[used], rest.keeping[used - wilds] + i32(penalty))
+    @discarding[used] = min(@discarding[used], rest.discarding[used - wilds] + i32(penalty))
   }
 }
 
@@ -126,7 +134,11 @@ pub inline fn Costs.joined(self, other: Costs, wilds: Int) -> Costs {
   var both = no_way
   for used in 0..=wilds {
     for ours in 0..=used {
-      both.keeping[used] = min(both.keeping[used], @keeping[ours] + other.keeping[used - ours])
+      theirs = used - ours
+      we_discard = @discarding[ours] + other.keeping[theirs]
+      they_discard = @keeping[ours] + other.discarding[theirs]
+      both.keeping[used] = min(both.keeping[used], @keeping[ours] + other.keeping[theirs])
+      both.discarding[used] = min(both.discarding[used], min(we_discard, they_discard))
     }
   }
 

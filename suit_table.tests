@@ -25,8 +25,16 @@ test "an entry has a cost for each exact number of wild cards" {
   expect table.costs(0o000_131).keeping == [4, 4, 2, 2]
 }
 
+test "a discard is made even if it breaks a run" {
+  table = SuitTable(book(1), 0, 64)
+  expect table.costs(0).discarding[0] == unreachable
+  expect table.costs(0o100_111).discarding[0] == 0
+  expect table.costs(0o000_111).discarding == [3, 0, 0, 0]
+}
+
 test "two holdings share the wild cards in the best way" {
   table = SuitTable(book(1), 0, 64)
   both = table.costs(0o000_011).joined(table.costs(0o110_000), 3)
   expect both.keeping == [14, 3, 0, 0]
+  expect both.discarding == [8, 1, 1, 0]
 }

@@ -103,3 +103,9 @@ pub fn is_sound(rules: Rules, hand: [Card], grouping: Grouping) -> Bool {
     and grouping.groups.all(group => is_laid_out(rules, group))
     and grouping.penalty == cost(rules, leftover)
 }
+
+// The penalty that's left by discarding each card of the hand in turn.
+pub fn penalties_after_discard(rules: Rules, hand: [Card]) -> List<Int> {
+  least = penalties_of_parts(rules, hand)
+  List.filled_by(hand.size, at => least[least.size - 1 - (1 << at)])
+}
