@@ -2,6 +2,7 @@
 import ./cards { Card, Cards }
 import ./rules { Rulebook }
 import ./search { Search }
+import ./set_search { Ending }
 
 // Every card whose discard leaves the least penalty, and that penalty.
 pub data Discards { cards: List<Card>, penalty: Int }
@@ -18,4 +19,30 @@ internal fn best_discards(edit search: Search, book: Rulebook, hand: Cards) -> D
   })
 
   Discards { cards, penalty }
+}
+
+// A card that would help, how many of its copies aren't visible, and the penalty that it leads to.
+pub data Draw { card: Card, unseen: Int, penalty: Int }
+
+internal fn useful_draws(
+  edit search: Search,
+  hand: Cards,
+  unseen: Cards,
+  ending: Ending,
+) -> List<Draw> {
+  claim every draw in result { draw.unseen == unseen.count(draw.card) and draw.unseen > 0 }
+
+  current = search.least(hand, :keep_all)
+  var draws = List<Draw>()
+  for card in unseen.distinct() {
+    invariant every other: Card { _rest.left.count(other) <= unseen.count(other) }
+
+    penalty = search.least(hand.with_card(card), ending, current)
+    if penalty < current {
+      draws.push(Draw { card, unseen: unseen.count(card), penalty })
+    }
+  }
+
+  draws.sort_by(draw => draw.penalty)
+  draws
 }

@@ -82,6 +82,29 @@ pub fn Cards.remove(edit self, card: Card) -> Bool {
   true
 }
 
+// What's left when some of these cards are taken away. Fails if one of them isn't here.
+pub fn Cards.minus(self, taken: Cards) -> Cards fails TooMany {
+  claim if succeeds {
+    every card: Card { result.count(card) == @count(card) - taken.count(card) }
+  }
+
+  var rest = self
+  for index in 0..max_suits + 1 {
+    invariant every done in 0..index {
+      every field in 0..21 {
+        fields.get(rest.words[done], field)
+          == fields.get(@words[done], field) - fields.get(taken.words[done], field)
+      }
+    }
+
+    excess = fields.greater(taken.words[index], @words[index])
+    if excess != 0 { fail TooMany { card: card_at(index, fields.lowest(excess)) } }
+    rest.words[index] = fields.difference(@words[index], taken.words[index])
+  }
+
+  rest
+}
+
 // Lists every copy, by suit and then by rank, with the wild cards last.
 pub fn Cards.list(self) -> List<Card> {
   var list = List<Card>()
@@ -92,10 +115,13 @@ pub fn Cards.list(self) -> List<Card> {
 // Visits each card that there's a copy of, once, in the order of `list`.
 internal fn Cards.distinct(self) -> Distinct { Distinct { left: self } }
 
-internal type Distinct { left: Cards, index: Int = 0 }
+internal type Distinct { internal left: Cards, index: Size = 0 }
 
 pub Distinct is Iterator {
   fn next(edit self) -> Card? {
+    claim if result is some(card) { (old @left).count(card) > 0 }
+    claim every card: Card { @left.count(card) <= (old @left).count(card) }
+
     while @index <= wild_word {
       word = @left.words[@index]
       if word != 0 {
@@ -134,6 +160,12 @@ internal fn Cards.without_column(self, rank: Rank, column: u64) -> Cards {
   }
 
   rest
+}
+
+internal fn Cards.with_card(self, card: Card) -> Cards {
+  var more = self
+  more.add(card) catch _ { panic("the deck has a copy that isn't in the hand") }
+  more
 }
 
 internal fn Cards.without(self, card: Card) -> Cards {

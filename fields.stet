@@ -40,6 +40,7 @@ pub fn decrement(word: u64, index: Index) -> u64 {
 // The first field that isn't 0.
 pub fn lowest(word: u64) -> Index {
   require (word & (ones * 7)) != 0
+  claim get(word, result) > 0 by bits
 
   word.trailing_zeros() / 3
 }
@@ -55,7 +56,13 @@ pub fn highest(word: u64) -> Index {
 pub fn from(word: u64, index: Index) -> u64 { word & ~(unit(index) - 1) }
 
 // Clears the given field and those before it.
-pub fn after(word: u64, index: Index) -> u64 { word & ~(unit(index) * 8 - 1) }
+pub fn after(word: u64, index: Index) -> u64 {
+  claim every other in 0..21 {
+    get(result, other) == if other <= index { 0 } else { get(word, other) }
+  } by bits
+
+  word & ~(unit(index) * 8 - 1)
+}
 
 // The mask of the fields that aren't 0.
 pub fn present(word: u64) -> u64 {
@@ -82,6 +89,14 @@ pub fn capped_sum(a: u64, b: u64) -> u64 {
   claim every index in 0..21 { get(result, index) == min(get(a, index) + get(b, index), 7) } by bits
 
   (((a & low_bits) + (b & low_bits)) ^ ((a ^ b) & high_bits)) | (carries(a, b) * 7)
+}
+
+// Subtracts each of b's counts from a's.
+pub fn difference(a: u64, b: u64) -> u64 {
+  require greater(b, a) == 0
+  claim every index in 0..21 { get(result, index) == get(a, index) - get(b, index) } by bits
+
+  a -% b
 }
 
 // The sum of all the counts.

@@ -29,6 +29,8 @@ pub type Group = grouping.Group
 pub type GroupKind = grouping.GroupKind
 
 pub type Discards = advice.Discards
+pub type Draw = advice.Draw
+pub type Ending = set_search.Ending
 
 // A game's rules, made ready for questions about hands. Make it once. It never changes, so threads
 // can share it.
@@ -70,4 +72,31 @@ pub fn Game.best_discards(self, hand: Cards) -> Discards? fails TooMany {
   @book.check(hand)
   var search = Search(@book, @tables)
   advice.best_discards(edit search, @book, hand)
+}
+
+// The draws that would lower the hand's penalty, best first. `seen` is the cards that are known to
+// be somewhere else, so it doesn't include the hand. `then` says whether a discard follows the
+// draw.
+pub fn Game.useful_draws(
+  self,
+  hand: Cards,
+  seen: Cards = Cards(),
+  then: Ending = :discard_one,
+) -> List<Draw> fails TooMany {
+  // A card is never recommended when all its copies are visible.
+  claim if succeeds {
+    every draw in result {
+      hand.count(draw.card) + seen.count(draw.card) < @deck().count(draw.card)
+    }
+  }
+
+  claim if succeeds {
+    every draw in result {
+      hand.count(draw.card) + seen.count(draw.card) + draw.unseen == @deck().count(draw.card)
+    }
+  }
+
+  unseen = @book.deck.minus(hand).minus(seen)
+  var search = Search(@book, @tables)
+  advice.useful_draws(edit search, hand, unseen, then)
 }

@@ -1,5 +1,5 @@
 // The rules of a game as its inventor writes them, and the checked form that the searches read.
-import ./cards { Card, Cards, Copies, TooMany, WildKind, card_at, max_suits, wild_word }
+import ./cards { Card, Cards, Copies, WildKind, max_suits, wild_word }
 import ./fields
 
 pub type Penalty = Int where 0 <= it <= 65_535
@@ -157,9 +157,4 @@ internal fn Rulebook.word_penalty(self, index: Int, word: u64) -> Int {
 }
 
 // Fails unless the deck has all of these cards.
-internal fn Rulebook.check(self, held: Cards) {
-  for index, word in held.words {
-    excess = fields.greater(word, @deck.words[index])
-    if excess != 0 { fail TooMany { card: card_at(index, fields.lowest(excess)) } }
-  }
-}
+internal fn Rulebook.check(self, held: Cards) { _ = @deck.minus(held) }

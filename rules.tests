@@ -1,3 +1,5 @@
+import ./cards { TooMany }
+
 fn small() -> Rules { Rules(4, [1, 2, 3, 4, 5], copies: 2) }
 
 test "each card has its own copies and penalty" {

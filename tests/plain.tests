@@ -1,5 +1,5 @@
 // The rules in their slow and obvious form, on lists of cards. It calls none of the package's code.
-import melds { Card, CardRule, Group, GroupRule, Grouping, Rules }
+import melds { Card, CardRule, Draw, Ending, Group, GroupRule, Grouping, Rules }
 
 pub fn rule_for(rules: Rules, card: Card) -> CardRule {
   match card {
@@ -108,4 +108,29 @@ pub fn is_sound(rules: Rules, hand: [Card], grouping: Grouping) -> Bool {
 pub fn penalties_after_discard(rules: Rules, hand: [Card]) -> List<Int> {
   least = penalties_of_parts(rules, hand)
   List.filled_by(hand.size, at => least[least.size - 1 - (1 << at)])
+}
+
+// Tries every card of the deck that isn't all visible, and lists those that help, best first.
+pub fn useful_draws(rules: Rules, hand: [Card], seen: [Card], ending: Ending) -> List<Draw> {
+  var deck = List<Card>(), draws = List<Draw>()
+  for suit, ranks in rules.suits {
+    for rank in 0..ranks.size { deck.push(:natural(suit, rank)) }
+  }
+
+  for kind in 0..rules.wilds.size { deck.push(:wild(kind)) }
+
+  current = penalty(rules, hand)
+  for card in deck {
+    unseen = rule_for(rules, card).copies - (hand + seen).count(visible => visible == card)
+    if unseen == 0 { continue }
+    after = match ending {
+      :keep_all => penalty(rules, hand + [card])
+      :discard_one =>
+        penalties_after_discard(rules, hand + [card]).min() else panic("it has a card")
+    }
+
+    if after < current { draws.push(Draw { card, unseen, penalty: after }) }
+  }
+
+  draws.sorted_by(draw => draw.penalty)
 }
