@@ -21,7 +21,6 @@ pub type Rules = rules.Rules
 pub type CardRule = rules.CardRule
 pub type GroupRule = rules.GroupRule
 pub type SetSuits = rules.SetSuits
-pub type Penalty = rules.Penalty
 pub type BadRules = rules.BadRules
 
 pub type Grouping = grouping.Grouping

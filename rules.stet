@@ -1,11 +1,11 @@
 // The rules of a game as its inventor writes them, and the checked form that the searches read.
-import ./cards { Card, Cards, Copies, WildKind, max_suits, wild_word }
+import ./cards { Card, Cards, WildKind, max_suits, wild_word }
 import ./fields
 
-pub type Penalty = Int where 0 <= it <= 65_535
+const max_penalty = 65_535  // It's stored in 16 bits.
 
 // One card of the deck: how many copies of it there are, and what each costs if it's left over.
-pub data CardRule { copies: Copies, penalty: Penalty }
+pub data CardRule { copies: Int, penalty: Int }
 
 // What a run or a set has to be. A size counts the wild cards too, and none means no limit.
 pub data GroupRule {
@@ -31,7 +31,7 @@ pub data Rules {
 }
 
 // Rules for a deck whose suits are all alike, with a rank for each of the penalties.
-pub fn Rules.new(suits: Size, penalties: [Penalty], copies: Copies = 1) -> Rules {
+pub fn Rules.new(suits: Size, penalties: [Int], copies: Int = 1) -> Rules {
   Rules { suits: List.filled(suits, penalties.map(penalty => CardRule { copies, penalty })) }
 }
 
@@ -40,6 +40,8 @@ pub type BadRules =
   | rank_count
   | uneven_suits
   | wild_kind_count
+  | copies_out_of_range
+  | penalty_out_of_range
   | no_naturals
   | max_size_too_small
 
@@ -50,6 +52,8 @@ BadRules is Shown {
       :rank_count => "a suit has 1 to {fields.per_word} ranks"
       :uneven_suits => "every suit has to list the same number of ranks"
       :wild_kind_count => "a deck has at most {fields.per_word} kinds of wild card"
+      :copies_out_of_range => "a card has 0 to {fields.max_count} copies"
+      :penalty_out_of_range => "a penalty is from 0 to {max_penalty}"
       :no_naturals => "a group's min_naturals has to be at least 1"
       :max_size_too_small => "a group's max_size is less than its min_size or its min_naturals"
     }
@@ -140,6 +144,8 @@ internal fn Rulebook.new(rules: Rules) -> Rulebook {
 fn pack(row: [CardRule], edit penalties: [u16]) -> u64 {
   var word: u64 = 0
   for field, card in row {
+    if not (0 <= card.copies <= fields.max_count) { fail BadRules.copies_out_of_range }
+    if not (0 <= card.penalty <= max_penalty) { fail BadRules.penalty_out_of_range }
     word += fields.unit(field) * u64(card.copies)
     penalties[field] = u16(card.penalty)
   }
@@ -147,7 +153,7 @@ fn pack(row: [CardRule], edit penalties: [u16]) -> u64 {
   word
 }
 
-internal fn Rulebook.penalty(self, card: Card) -> Penalty { @penalties[card.word()][card.field()] }
+internal fn Rulebook.penalty(self, card: Card) -> Int { @penalties[card.word()][card.field()] }
 
 // What the counts in one word of a hand cost, if they're all left over.
 internal fn Rulebook.word_penalty(self, index: Int, word: u64) -> Int {

@@ -19,6 +19,8 @@ test "a deck that doesn't fit in the packed words is refused" {
   largest = Rules { ..Rules(8, [1; 21], copies: 7), wilds: List.filled(21, joker) }
   expect Rulebook(largest).deck.size() == 9 * 21 * 7
   expect Rulebook(Rules(each(0, 9), [1])) fails :suit_count
+  expect Rulebook(Rules(4, [1], copies: each(-1, 8))) fails :copies_out_of_range
+  expect Rulebook(Rules(4, [each(-1, 65_536)])) fails :penalty_out_of_range
   expect Rulebook(Rules(4, [])) fails :rank_count
   expect Rulebook(Rules(4, [1; 22])) fails :rank_count
   expect Rulebook(Rules { suits: [[joker], [joker, joker]] }) fails :uneven_suits
