@@ -2,7 +2,7 @@
 import ./cards { Card, Cards }
 import ./rules { Rulebook }
 import ./search { Search }
-import ./set_search { Ending }
+import ./suit_table { Ending }
 
 // Every card whose discard leaves the least penalty, and that penalty.
 pub data Discards { cards: List<Card>, penalty: Int }

@@ -153,12 +153,24 @@ internal fn Cards.column(self, rank: Rank) -> u64 {
   column
 }
 
-internal fn Cards.without_column(self, rank: Rank, column: u64) -> Cards {
-  var rest = self
+internal fn Cards.of_column(rank: Rank, column: u64) -> Cards {
+  var cards = Cards()
   for suit in 0..max_suits {
-    rest.words[suit] -= u64(fields.get(column, suit)) << (3 * rank)
+    cards.words[suit] = u64(fields.get(column, suit)) << (3 * rank)
   }
 
+  cards
+}
+
+internal fn Cards.has_naturals(self, wanted: Cards) -> Bool {
+  var missing: u64 = 0
+  for suit in 0..max_suits { missing |= fields.greater(wanted.words[suit], @words[suit]) }
+  missing == 0
+}
+
+internal fn Cards.without_naturals(self, taken: Cards) -> Cards {
+  var rest = self
+  for suit in 0..max_suits { rest.words[suit] -= taken.words[suit] }
   rest
 }
 

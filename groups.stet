@@ -43,7 +43,7 @@ internal fn find_meld(
   for pick in picks.sets(book, hand.column(rank), held_wilds) {
     for count in pick.fewest_wilds..=pick.most_wilds {
       wilds = costliest_wilds(book, hand, count)
-      var rest = hand.without_column(rank, pick.naturals)
+      var rest = hand.without_naturals(Cards.of_column(rank, pick.naturals))
       rest.words[wild_word] -= wilds
       if accept(rest) { return (:set(rank, pick.naturals, wilds), rest) }
     }

@@ -8,6 +8,7 @@ import ./grouping
 import ./rules { Rulebook }
 import ./search { Search }
 import ./set_search { Tables, make_tables }
+import ./suit_table
 
 pub type Suit = cards.Suit
 pub type Rank = cards.Rank
@@ -29,7 +30,7 @@ pub type GroupKind = grouping.GroupKind
 
 pub type Discards = advice.Discards
 pub type Draw = advice.Draw
-pub type Ending = set_search.Ending
+pub type Ending = suit_table.Ending
 
 // A game's rules, made ready for questions about hands. Make it once. It never changes, so threads
 // can share it.

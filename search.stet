@@ -3,8 +3,8 @@
 import ./cards { Cards, wild_word }
 import ./groups { costliest_wilds, find_meld }
 import ./rules { Rulebook }
-import ./set_search { Ending, Tables }
-import ./suit_table { unreachable }
+import ./set_search { Tables }
+import ./suit_table { Ending, unreachable }
 
 // What's known of a hand that was searched: its penalty, or only that it's at least this much.
 type Known { penalty: Int, is_exact: Bool }

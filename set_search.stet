@@ -1,18 +1,15 @@
 // The fast way to a hand's least penalty: try each choice of the sets that span suits, and look up
 // what's left of each suit in its table.
-import ./cards { Cards, Rank, Suit, wild_word }
+import ./cards { Cards, Suit, wild_word }
 import ./fields
 import ./groups { costliest_wilds }
-import ./picks
+import ./picks { Pick }
 import ./rules { Rulebook }
-import ./suit_table { Costs, SuitTable, max_wilds, unreachable }
+import ./suit_table { Cost, Costs, Ending, SuitTable, max_wilds, unreachable }
 
 // The choices of sets multiply, so this search declines a hand with more cards than this that could
 // be in one.
 const max_set_cards = 12
-
-// Whether a hand is scored as it is, or after its best discard.
-pub type Ending = keep_all | discard_one
 
 // A table for each suit. Suits that are alike share one.
 pub type Tables = List<Frozen<SuitTable>>
@@ -38,18 +35,53 @@ fn first_alike(book: Rulebook, suit: Suit) -> Suit {
 
 // Returns none if the hand is too much for the tables or for this search.
 internal fn least(book: Rulebook, tables: Tables, hand: Cards, ending: Ending) -> Int? {
+  search = try SetSearch.start(book, tables, hand, ending)
+  search.least(hand, Spare { wilds: hand.wild_count(), room: 0 })
+}
+
+// One set that the hand could make from two or more suits.
+data Choice { naturals: Cards, pick: Pick }
+
+// Each set takes only the wild cards that it needs. `room` is how many more the sets could hold.
+data Spare { wilds: Int, room: Int }
+
+fn Spare.after(self, pick: Pick) -> Spare {
+  Spare { wilds: @wilds - pick.fewest_wilds, room: @room + pick.most_wilds - pick.fewest_wilds }
+}
+
+type SetSearch {
+  tables: read Tables,
+  ending: Ending,
+  choices: List<Choice>,
+  wild_penalties: [Cost; max_wilds + 1],
+}
+
+inline fn SetSearch.start(
+  book: Rulebook,
+  tables: Tables,
+  hand: Cards,
+  ending: Ending,
+) -> SetSearch? {
   wilds = hand.wild_count()
   if wilds > max_wilds { return none }
   for suit, table in tables {
-    if not table.has(hand.words[suit]) { return none }
+    if fields.total(hand.words[suit]) > table.max_cards { return none }
   }
 
   ranks = set_ranks(book, hand, wilds)
   if ranks != 0 and cards_of_ranks(book, hand, ranks) > max_set_cards { return none }
 
-  var search = SetSearch { book, tables, ending, wild_penalties: wild_penalties(book, hand, wilds) }
-  search.explore(hand, Spare { wilds, room: 0 }, ranks, 0)
-  search.best
+  var choices = List<Choice>()
+  for rank in fields.indexes(ranks) {
+    picks.each_set(book.sets, book.set_suits, hand.column(rank), wilds, pick => {
+      // A set in one suit is already in that suit's table.
+      if fields.lowest(pick.naturals) != fields.highest(pick.naturals) {
+        choices.push(Choice { naturals: Cards.of_column(rank, pick.naturals), pick })
+      }
+    })
+  }
+
+  SetSearch { tables, ending, choices, wild_penalties: wild_penalties(book, hand, wilds) }
 }
 
 // A mask that has every rank in which the hand could make a set from two or more suits.
@@ -71,55 +103,46 @@ fn cards_of_ranks(book: Rulebook, hand: Cards, ranks: u64) -> Int {
 }
 
 // What it costs to be left with 0, 1, 2 or 3 of the hand's wild cards.
-fn wild_penalties(book: Rulebook, hand: Cards, wilds: Int) -> [Int; max_wilds + 1] {
-  var penalties = [0; max_wilds + 1]
+fn wild_penalties(book: Rulebook, hand: Cards, wilds: Int) -> [Cost; max_wilds + 1] {
+  var penalties = [Cost(0); max_wilds + 1]
   for left in 1..=wilds {
     cheapest = hand.words[wild_word] - costliest_wilds(book, hand, wilds - left)
-    penalties[left] = book.word_penalty(wild_word, cheapest)
+    penalties[left] = Cost(book.word_penalty(wild_word, cheapest))
   }
 
   penalties
 }
 
-// Each set takes only the wild cards that it needs. `room` is how many more the sets could hold.
-data Spare { wilds: Int, room: Int }
+fn SetSearch.least(self, hand: Cards, spare: Spare) -> Int {
+  var best = unreachable
+  _ = @explore(hand, spare, 0, (rest, left) => {
+    best = min(best, @without_sets(rest, left))
+    best > 0
+  })
 
-type SetSearch {
-  book: read Rulebook,
-  tables: read Tables,
-  ending: Ending,
-  wild_penalties: [Int; max_wilds + 1],
-  best: Int = unreachable,
+  best
 }
 
-// Tries the hand with no more sets, and then with each further set. Sets are chosen in order of
-// their first card, so the lowest of the ranks is only tried from first_suit on.
-fn SetSearch.explore(edit self, hand: Cards, spare: Spare, ranks: u64, first_suit: Suit) {
-  @best = min(@best, @without_sets(hand, spare))
-  needed = max(@book.sets.naturals_needed(spare.wilds), 2)
-  var ranks_left = ranks, skipped_suits = first_suit
-  while ranks_left != 0 and @best > 0 {
-    rank = fields.lowest(ranks_left)
-    var column = fields.from(hand.column(rank), skipped_suits)
-    while fields.total(column) >= needed {
-      suit = fields.lowest(column)
-      for pick in picks.sets(@book, column, spare.wilds) {
-        if fields.highest(pick.naturals) == suit { continue }  // The suit's table covers this one.
-        left = Spare {
-          wilds: spare.wilds - pick.fewest_wilds,
-          room: spare.room + pick.most_wilds - pick.fewest_wilds,
-        }
+// Visits what's left of the hand after each combination of the choices from `first` on, starting
+// with none of them. It stops, and returns false, if `visit` returns false.
+fn SetSearch.explore(
+  self,
+  hand: Cards,
+  spare: Spare,
+  first: Size,
+  visit: fn(Cards, Spare) -> Bool,
+) -> Bool {
+  if not visit(hand, spare) { return false }
+  for at in first..@choices.size {
+    Choice { naturals, pick } = @choices[at]
+    if pick.fewest_wilds > spare.wilds or not hand.has_naturals(naturals) { continue }
 
-        // allow(may-not-terminate): Each level has at least two cards fewer.
-        @explore(hand.without_column(rank, pick.naturals), left, ranks_left, suit)
-      }
-
-      column = fields.after(column, suit)
-    }
-
-    ranks_left &= ranks_left - 1
-    skipped_suits = 0
+    // With duplicate cards, the same set can be made again.
+    // allow(may-not-terminate): Each level has at least two cards fewer.
+    if not @explore(hand.without_naturals(naturals), spare.after(pick), at, visit) { return false }
   }
+
+  true
 }
 
 // A literal number of wild cards lets the compiler unroll the loops over them.
@@ -133,26 +156,22 @@ fn SetSearch.without_sets(self, hand: Cards, spare: Spare) -> Int {
 }
 
 inline fn SetSearch.look_up(self, hand: Cards, wilds: Int, room: Int) -> Int {
-  var costs: Costs = @tables[0].costs(hand.words[0])
+  var costs = @wild_costs(wilds, room)
   for suit in 1..@tables.size {
     costs = costs.joined(@tables[suit].costs(hand.words[suit]), wilds)
   }
 
-  var best = unreachable
-  for used in 0..=wilds {
-    left = max(wilds - used - room, 0)
-    match @ending {
-      :keep_all => best = min(best, costs.keeping[used] + @wild_penalties[left])
-      :discard_one => {
-        best = min(best, costs.discarding[used] + @wild_penalties[left])
+  costs.total_with(@tables[0].costs(hand.words[0]), wilds, @ending)
+}
 
-        // The discard can also be one of the wild cards that these groups don't use.
-        if used < wilds {
-          best = min(best, costs.keeping[used] + @wild_penalties[max(left - 1, 0)])
-        }
-      }
-    }
+// The wild cards that no suit uses act as one more suit. They go into the sets while there's room,
+// and one of them can be the discard.
+inline fn SetSearch.wild_costs(self, wilds: Int, room: Int) -> Costs {
+  var costs = Costs.of_nothing()
+  for unused in 1..=wilds {
+    costs.keeping[unused] = @wild_penalties[max(unused - room, 0)]
+    costs.discarding[unused] = costs.keeping[unused - 1]
   }
 
-  best
+  costs
 }

@@ -15,12 +15,23 @@ pub const max_wilds = 3
 
 // The least penalty of a holding whose groups use exactly 0, 1, 2 or 3 wild cards, when all
 // of it is kept and when exactly one of its cards is discarded.
-pub data Costs { keeping: [i32; max_wilds + 1], discarding: [i32; max_wilds + 1] }
+pub data Costs { keeping: [Cost; max_wilds + 1], discarding: [Cost; max_wilds + 1] }
+
+pub type Cost = i32 where 0 <= it <= unreachable
 
 const no_way = Costs {
   keeping: [unreachable; max_wilds + 1],
   discarding: [unreachable; max_wilds + 1],
 }
+
+pub fn Costs.of_nothing() -> Costs {
+  var costs = no_way
+  costs.keeping[0] = 0
+  costs
+}
+
+// Whether a hand is scored as it is, or after its best discard.
+pub type Ending = keep_all | discard_one
 
 type Slot { holding: u64, costs: Costs }
 
@@ -28,7 +39,7 @@ type Slot { holding: u64, costs: Costs }
 const vacant: u64 = 1 << 63
 
 // A hash table with linear probing, which is at most half full.
-pub type SuitTable { slots: List<Slot>, shift: Int where 0 < it < 64 }
+pub type SuitTable { slots: List<Slot>, shift: Int where 0 < it < 64, pub readonly max_cards: Int }
 
 // Makes a table of all the holdings of up to n cards, for the largest n that keeps it within
 // max_size entries. The empty holding is always there.
@@ -38,6 +49,7 @@ internal fn SuitTable.new(book: Rulebook, suit: Suit, max_size: Size) -> SuitTab
   var table = SuitTable {
     slots: List.filled(1 << bits, Slot { holding: vacant, costs: no_way }),
     shift: 64 - bits,
+    max_cards: fields.total(holdings[holdings.size - 1]),
   }
 
   // Each entry is worked out from smaller ones. Those are also the commonest in play, and going in
@@ -50,9 +62,7 @@ internal fn SuitTable.new(book: Rulebook, suit: Suit, max_size: Size) -> SuitTab
   table
 }
 
-pub fn SuitTable.has(self, holding: u64) -> Bool { @slots[@position(holding)].holding == holding }
-
-// If the table has a holding, then it has every part of it too.
+// The holding has to be from the deck, and have at most max_cards.
 pub fn SuitTable.costs(self, holding: u64) -> read Costs {
   slot = @slots[@position(holding)]
   if slot.holding != holding { panic("the holding is in the table") }
@@ -94,15 +104,11 @@ fn smallest_holdings(deck: u64, max_size: Size) -> List<u64> {
 // The holding's lowest card is discarded, or is left over, or starts a run, or is in a set with its
 // own copies.
 fn SuitTable.work_out(self, book: Rulebook, suit: Suit, holding: u64) -> Costs {
-  var best = no_way
-  if holding == 0 {
-    best.keeping[0] = 0
-    return best
-  }
+  if holding == 0 { return Costs.of_nothing() }
 
   rank = fields.lowest(holding)
   rest = @costs(holding - fields.unit(rank))
-  best.discarding = rest.keeping
+  var best = Costs { ..no_way, discarding: rest.keeping }
   best.lower_to(rest, 0, book.penalty(:natural(suit, rank)))
 
   wilds = min(fields.total(book.deck.words[wild_word]), max_wilds)
@@ -129,18 +135,28 @@ fn Costs.lower_to(edit self, rest: Costs, wilds: Int, penalty: Int) {
   }
 }
 
-// The costs of two holdings together, for each way to share up to this many wild cards.
+// The costs of two holdings together, for each number of wild cards up to this one.
 pub inline fn Costs.joined(self, other: Costs, wilds: Int) -> Costs {
   var both = no_way
   for used in 0..=wilds {
-    for ours in 0..=used {
-      theirs = used - ours
-      we_discard = @discarding[ours] + other.keeping[theirs]
-      they_discard = @keeping[ours] + other.discarding[theirs]
-      both.keeping[used] = min(both.keeping[used], @keeping[ours] + other.keeping[theirs])
-      both.discarding[used] = min(both.discarding[used], min(we_discard, they_discard))
-    }
+    both.keeping[used] = @total_with(other, used, :keep_all)
+    both.discarding[used] = @total_with(other, used, :discard_one)
   }
 
   both
+}
+
+// The least penalty of two holdings that use exactly this many wild cards between them.
+pub inline fn Costs.total_with(self, other: Costs, wilds: Int, ending: Ending) -> Cost {
+  var best: i32 = unreachable
+  for ours in 0..=wilds {
+    theirs = wilds - ours
+    best = min(best, match ending {
+      :keep_all => @keeping[ours] + other.keeping[theirs]
+      :discard_one =>
+        min(@discarding[ours] + other.keeping[theirs], @keeping[ours] + other.discarding[theirs])
+    })
+  }
+
+  best
 }
