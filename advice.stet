@@ -1,20 +1,20 @@
 // What to do on a turn.
 import ./cards { Card, Cards }
-import ./rules { Rulebook }
+import ./outlook { Outlook }
 import ./search { Search }
 import ./suit_table { Ending }
 
 // Every card whose discard leaves the least penalty, and that penalty.
 pub data Discards { cards: List<Card>, penalty: Int }
 
-internal fn best_discards(edit search: Search, book: Rulebook, hand: Cards) -> Discards? {
+internal fn best_discards(edit search: Search, hand: Cards) -> Discards? {
   if hand == Cards() { return none }
   penalty = search.least(hand, :discard_one)
 
   // A discard can't save more than the card costs, which rules most of them out without a search.
   saving = search.least(hand, :keep_all) - penalty
   cards = hand.distinct().filter(card => {
-    book.penalty(card) >= saving
+    search.book.penalty(card) >= saving
       and search.least(hand.without(card), :keep_all, penalty + 1) == penalty
   })
 
@@ -33,11 +33,12 @@ internal fn useful_draws(
   claim every draw in result { draw.unseen == unseen.count(draw.card) and draw.unseen > 0 }
 
   current = search.least(hand, :keep_all)
+  outlook = Outlook(search.book, search.tables, hand, unseen, ending)
   var draws = List<Draw>()
   for card in unseen.distinct() {
     invariant every other: Card { _rest.left.count(other) <= unseen.count(other) }
 
-    penalty = search.least(hand.with_card(card), ending, current)
+    penalty = outlook.after_draw(card) else search.least(hand.with_card(card), ending, current)
     if penalty < current {
       draws.push(Draw { card, unseen: unseen.count(card), penalty })
     }

@@ -18,13 +18,13 @@ internal spec fn copies_in(groups: [Group], card: Card) -> Int {
   groups.sum(group => group.cards.count(member => member == card))
 }
 
-internal fn best(edit search: Search, book: Rulebook, hand: Cards) -> Grouping {
+internal fn best(edit search: Search, hand: Cards) -> Grouping {
   claim every card: Card {
     copies_in(result.groups, card) + result.leftover.count(card) == hand.count(card)
   }
 
   penalty = search.least(hand, :keep_all)
-  groups = best_groups(edit search, book, hand, penalty)
+  groups = best_groups(edit search, hand, penalty)
   var leftover = hand
   for group in groups {
     for card in group.cards { leftover = leftover.without(card) }
@@ -35,7 +35,8 @@ internal fn best(edit search: Search, book: Rulebook, hand: Cards) -> Grouping {
 
 // The searches keep no record of their choices. So this puts the lowest card in any group after
 // which the penalty can still be reached, and leaves it over if there's none.
-fn best_groups(edit search: Search, book: Rulebook, hand: Cards, penalty: Int) -> List<Group> {
+fn best_groups(edit search: Search, hand: Cards, penalty: Int) -> List<Group> {
+  book = search.book
   var groups = List<Group>(), left = hand, target = penalty
   while left.lowest_natural() is some((suit, rank)) {
     found =

@@ -64,14 +64,14 @@ pub fn Game.best_grouping(self, hand: Cards) -> Grouping fails TooMany {
 
   @book.check(hand)
   var search = Search(@book, @tables)
-  grouping.best(edit search, @book, hand)
+  grouping.best(edit search, hand)
 }
 
 // The cards that are best to throw away, or none if the hand is empty.
 pub fn Game.best_discards(self, hand: Cards) -> Discards? fails TooMany {
   @book.check(hand)
   var search = Search(@book, @tables)
-  advice.best_discards(edit search, @book, hand)
+  advice.best_discards(edit search, hand)
 }
 
 // The draws that would lower the hand's penalty, best first. `seen` is the cards that are known to

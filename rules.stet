@@ -100,6 +100,18 @@ internal fn Limits.naturals_needed(self, wilds: Int) -> Int {
   max(@min_naturals, @min_size - min(wilds, @max_wilds))
 }
 
+// The limits on what's left of a group of two or more natural cards, when one is taken out.
+internal fn Limits.less_one_natural(self) -> Limits {
+  if @max_naturals < 2 { return no_groups }
+  Limits {
+    min_size: @min_size - 1,
+    max_size: @max_size - 1,
+    min_naturals: max(@min_naturals - 1, 1),
+    max_naturals: @max_naturals - 1,
+    max_wilds: @max_wilds,
+  }
+}
+
 internal data Rulebook {
   suit_count: Int where 1 <= it <= max_suits,
   rank_count: Int where 1 <= it <= fields.per_word,

@@ -13,7 +13,11 @@ type Known { penalty: Int, is_exact: Bool }
 const max_memo_size = 1 << 20
 
 // The scratch space of one question about a hand.
-internal type Search { book: read Rulebook, tables: read Tables, memo: Map<(Cards, Ending), Known> }
+internal type Search {
+  pub readonly book: read Rulebook,
+  pub readonly tables: read Tables,
+  memo: Map<(Cards, Ending), Known>,
+}
 
 internal fn Search.new(book: Rulebook, tables: Tables) -> Search {
   Search { book, tables, memo: Map() }

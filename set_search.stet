@@ -35,7 +35,7 @@ fn first_alike(book: Rulebook, suit: Suit) -> Suit {
 
 // Returns none if the hand is too much for the tables or for this search.
 internal fn least(book: Rulebook, tables: Tables, hand: Cards, ending: Ending) -> Int? {
-  search = try SetSearch.start(book, tables, hand, ending)
+  search = try SetSearch.start(book, tables, hand, ending, max_set_cards)
   search.least(hand, Spare { wilds: hand.wild_count(), room: 0 })
 }
 
@@ -43,24 +43,26 @@ internal fn least(book: Rulebook, tables: Tables, hand: Cards, ending: Ending) -
 data Choice { naturals: Cards, pick: Pick }
 
 // Each set takes only the wild cards that it needs. `room` is how many more the sets could hold.
-data Spare { wilds: Int, room: Int }
+internal data Spare { wilds: Int, room: Int }
 
-fn Spare.after(self, pick: Pick) -> Spare {
+internal fn Spare.after(self, pick: Pick) -> Spare {
   Spare { wilds: @wilds - pick.fewest_wilds, room: @room + pick.most_wilds - pick.fewest_wilds }
 }
 
-type SetSearch {
-  tables: read Tables,
-  ending: Ending,
+internal type SetSearch {
+  pub readonly tables: read Tables,
+  pub readonly ending: Ending,
   choices: List<Choice>,
   wild_penalties: [Cost; max_wilds + 1],
 }
 
-inline fn SetSearch.start(
+// Returns none if the tables don't have the hand, or more than max_cards of it could be in sets.
+internal inline fn SetSearch.start(
   book: Rulebook,
   tables: Tables,
   hand: Cards,
   ending: Ending,
+  max_cards: Int,
 ) -> SetSearch? {
   wilds = hand.wild_count()
   if wilds > max_wilds { return none }
@@ -69,7 +71,7 @@ inline fn SetSearch.start(
   }
 
   ranks = set_ranks(book, hand, wilds)
-  if ranks != 0 and cards_of_ranks(book, hand, ranks) > max_set_cards { return none }
+  if ranks != 0 and cards_of_ranks(book, hand, ranks) > max_cards { return none }
 
   var choices = List<Choice>()
   for rank in fields.indexes(ranks) {
@@ -113,7 +115,7 @@ fn wild_penalties(book: Rulebook, hand: Cards, wilds: Int) -> [Cost; max_wilds +
   penalties
 }
 
-fn SetSearch.least(self, hand: Cards, spare: Spare) -> Int {
+internal fn SetSearch.least(self, hand: Cards, spare: Spare) -> Int {
   var best = unreachable
   _ = @explore(hand, spare, 0, (rest, left) => {
     best = min(best, @without_sets(rest, left))
@@ -125,7 +127,7 @@ fn SetSearch.least(self, hand: Cards, spare: Spare) -> Int {
 
 // Visits what's left of the hand after each combination of the choices from `first` on, starting
 // with none of them. It stops, and returns false, if `visit` returns false.
-fn SetSearch.explore(
+internal fn SetSearch.explore(
   self,
   hand: Cards,
   spare: Spare,
@@ -166,7 +168,7 @@ inline fn SetSearch.look_up(self, hand: Cards, wilds: Int, room: Int) -> Int {
 
 // The wild cards that no suit uses act as one more suit. They go into the sets while there's room,
 // and one of them can be the discard.
-inline fn SetSearch.wild_costs(self, wilds: Int, room: Int) -> Costs {
+internal inline fn SetSearch.wild_costs(self, wilds: Int, room: Int) -> Costs {
   var costs = Costs.of_nothing()
   for unused in 1..=wilds {
     costs.keeping[unused] = @wild_penalties[max(unused - room, 0)]
