@@ -10,7 +10,7 @@ import ./set_search { SetSearch, Spare, Tables }
 import ./suit_table { Cost, Costs, Ending, max_wilds, unreachable }
 
 // More than for one search, since declining here costs a search for each card.
-const max_set_cards = 16
+const max_set_cards = 20
 
 pub type Outlook {
   // The draws that were scored.

@@ -4,6 +4,7 @@ import ./cards { Cards, wild_word }
 import ./groups { costliest_wilds, find_meld }
 import ./rules { Rulebook }
 import ./set_search { Tables }
+import ./stranded
 import ./suit_table { Ending, unreachable }
 
 // What's known of a hand that was searched: its penalty, or only that it's at least this much.
@@ -30,10 +31,11 @@ internal fn Search.least(edit self, hand: Cards, ending: Ending, limit: Int = un
   if set_search.least(@book, @tables, hand, ending) is some(penalty) { return penalty }
   (suit, rank) = hand.lowest_natural() else return penalty_of_wilds(@book, hand, ending)
 
-  var floor = 0
+  var floor = stranded.penalty(@book, hand, ending)
+  if floor >= limit { return floor }
   if @memo.get((hand, ending)) is some(known) {
     if known.is_exact or known.penalty >= limit { return known.penalty }
-    floor = known.penalty
+    floor = max(floor, known.penalty)
   }
 
   var best = unreachable

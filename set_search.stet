@@ -5,11 +5,12 @@ import ./fields
 import ./groups { costliest_wilds }
 import ./picks { Pick }
 import ./rules { Rulebook }
+import ./stranded
 import ./suit_table { Cost, Costs, Ending, SuitTable, max_wilds, unreachable }
 
 // The choices of sets multiply, so this search declines a hand with more cards than this that could
 // be in one.
-const max_set_cards = 12
+const max_set_cards = 9
 
 // A table for each suit. Suits that are alike share one.
 pub type Tables = List<Frozen<SuitTable>>
@@ -89,15 +90,14 @@ internal inline fn SetSearch.start(
 // A mask that has every rank in which the hand could make a set from two or more suits.
 fn set_ranks(book: Rulebook, hand: Cards, wilds: Int) -> u64 {
   if book.sets.max_naturals < 2 or book.set_suits is :same { return 0 }
-  var counts: u64 = 0, in_one_suit: u64 = 0, in_two_suits: u64 = 0
+  var in_one_suit: u64 = 0, in_two_suits: u64 = 0
   for word in hand.words[..book.suit_count] {
     held = fields.present(word)
     in_two_suits |= in_one_suit & held
     in_one_suit |= held
-    counts = fields.capped_sum(counts, if book.set_suits is :mixed { word } else { held })
   }
 
-  in_two_suits & fields.at_least(counts, min(book.sets.naturals_needed(wilds), fields.max_count))
+  in_two_suits & stranded.may_be_in_sets(book, hand, wilds)
 }
 
 fn cards_of_ranks(book: Rulebook, hand: Cards, ranks: u64) -> Int {
