@@ -36,13 +36,24 @@ pub fn invent(edit rng: Rng) -> Rules {
   }
 
   kinds = rng.below(3)
+  wilds = invent_cards(edit rng, kinds, 3)
+  is_padded = rng.below(4) == 0
   Rules {
-    suits,
-    wilds: invent_cards(edit rng, kinds, 3),
+    suits: if is_padded {
+      List.filled(8 - suits.size, padded([])) + suits.map(padded)
+    } else {
+      suits
+    },
+    wilds: if is_padded { padded(wilds) } else { wilds },
     runs: invent_group_rule(edit rng),
     sets: invent_group_rule(edit rng),
     set_suits: SetSuits.all[rng.below(3)],
   }
+}
+
+// Moves cards to the last fields of their word, by putting ones that the deck lacks before them.
+fn padded(row: List<CardRule>) -> List<CardRule> {
+  List.filled(21 - row.size, CardRule { copies: 0, penalty: 1 }) + row
 }
 
 fn invent_cards(edit rng: Rng, count: Size, max_copies: Int) -> List<CardRule> {

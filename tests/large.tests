@@ -1,0 +1,70 @@
+// Hands that are too large for the plain version.
+import cores
+import melds { Card, CardRule, Cards, Draw, Ending, Game, GroupRule, Rules }
+import random
+import ./games { any_table_size, cards, gin, invent, joker_rummy, shuffled }
+import ./plain
+
+fn penalty_after_discard(game: Game, hand: Cards) -> Int? {
+  hand.list().map(card => game.penalty(hand.minus(Cards.of([card])))).min()
+}
+
+test "the advice agrees with trying each discard and draw" (seed: u32) {
+  var rng = random.new(seed)
+  game = Game(invent(edit rng), any_table_size(edit rng))
+  size = 10 + rng.below(6)
+  hand = Cards.of(shuffled(edit rng, game.deck()).first_items(size))
+  expect game.best_discards(hand)?.penalty == penalty_after_discard(game, hand)
+
+  ending = Ending.all[rng.below(2)]
+  unseen = game.deck().minus(hand)
+  var helpful = List<Draw>()
+  for card in unseen.list() {
+    drawn = Cards.of(hand.list() + [card])
+    penalty = match ending {
+      :keep_all => game.penalty(drawn)
+      :discard_one => game.best_discards(drawn)?.penalty else panic("the hand has a card")
+    }
+
+    if penalty < game.penalty(hand) {
+      helpful.push_unique(Draw { card, unseen: unseen.count(card), penalty })
+    }
+  }
+
+  expect game.useful_draws(hand, then: ending) == helpful.sorted_by(draw => draw.penalty)
+}
+
+fn largest_deck() -> Rules {
+  Rules {
+    ..Rules(8, [65_535; 21], copies: 7),
+    wilds: List.filled(21, CardRule { copies: 7, penalty: 65_535 }),
+  }
+}
+
+test "the whole of the largest deck can be grouped" {
+  game = Game(largest_deck(), 2000)
+  grouping = game.best_grouping(game.deck())
+  expect grouping.penalty == 0 and plain.is_sound(largest_deck(), game.deck().list(), grouping)
+}
+
+test "the costliest hand there can be is added up right" {
+  game = Game(Rules { ..largest_deck(), runs: none, sets: none }, 2000)
+  expect game.penalty(game.deck()) == 1323 * 65_535
+  expect game.best_discards(game.deck())?.penalty == 1322 * 65_535
+}
+
+test "a run can be as long as a suit" {
+  game = Game(Rules { ..largest_deck(), runs: GroupRule { min_size: 21 }, sets: none }, 2000)
+  var hand = Cards.of(List.filled_by(19, rank => Card.natural(7, rank + 1)) + [Card.wild(20)])
+  expect game.penalty(hand) == 20 * 65_535
+  expect game.useful_draws(hand, then: :keep_all).first_items(2).map(draw => draw.card)
+    == [:natural(7, 0), :natural(7, 20)]
+  hand.add(:natural(7, 20))
+  expect game.best_grouping(hand).groups.map(group => group.cards.size) == [21]
+}
+
+test "threads can share a game" {
+  game = Game(joker_rummy(), 2000)
+  hands = ["2c 4c Kd Kh *", "7h 7h 7c", "9c 9d 9h 9s *"].map(text => cards(text))
+  expect cores.map(hands, hand => game.penalty(hand)) == [6, 21, 9]
+}
