@@ -38,6 +38,7 @@ pub Cards is Equal
 
 pub fn Cards.new() -> Cards {
   claim every card: Card { result.count(card) == 0 }
+  claim result.has_only_counts()
 
   Cards { words: [0; max_suits + 1] }
 }
@@ -47,6 +48,7 @@ pub fn Cards.of(list: [Card]) -> Cards fails TooMany {
     every card: Card { result.count(card) == list.count(listed => listed == card) }
   }
 
+  claim if succeeds { result.has_only_counts() }
   claim if fails {
     any card in list { list.count(listed => listed == card) > 7 }
   }
@@ -62,6 +64,7 @@ pub fn Cards.size(self) -> Int { @words.sum(word => fields.total(word)) }
 
 pub fn Cards.add(edit self, card: Card) fails TooMany {
   claim fails == ((old self).count(card) == 7)
+  claim if (old self).has_only_counts() { @has_only_counts() }
   claim every other: Card {
     @count(other) == (old self).count(other) + Int(succeeds and other == card)
   }
@@ -110,6 +113,11 @@ pub fn Cards.list(self) -> List<Card> {
   var list = List<Card>()
   for card in @distinct() { list.grow_by(@count(card), card) }
   list
+}
+
+// The one bit of each word that's in no field is 0, so that equal counts make equal Cards.
+internal spec fn Cards.has_only_counts(self) -> Bool {
+  every word in @words { word < 1 << 63 }
 }
 
 // Visits each card that there's a copy of, once, in the order of `list`.

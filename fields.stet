@@ -21,6 +21,7 @@ pub fn unit(index: Index) -> u64 { u64(1) << (3 * index) }
 
 pub fn increment(word: u64, index: Index) -> u64 {
   require get(word, index) < max_count
+  claim (result >> 63) == (word >> 63) by bits
   claim every other in 0..21 {
     get(result, other) == get(word, other) + Int(other == index)
   } by bits

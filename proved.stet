@@ -1,0 +1,31 @@
+// This file is only here for its proofs.
+import ./cards { Card, Cards, card_at, max_suits }
+import ./fields
+
+// Every question about a hand is asked of its Cards, so no answer can depend on the order.
+pub fn deal_in_two_orders(first: [Card], second: [Card]) -> (Cards, Cards) {
+  proved require every card: Card {
+    first.count(listed => listed == card) == second.count(listed => listed == card)
+  }
+
+  claim if succeeds { result.0 == result.1 }
+
+  (a, b) = (Cards.of(first), Cards.of(second))
+  prove every index in 0..=max_suits { a.words[index] == b.words[index] } by {
+    prove every field in 0..21 {
+      fields.get(a.words[index], field) == fields.get(b.words[index], field)
+    } by {
+      prove a.count(card_at(index, field)) == b.count(card_at(index, field))
+    }
+
+    counts_decide_word(a.words[index], b.words[index])
+  }
+
+  (a, b)
+}
+
+proof fn counts_decide_word(a: u64, b: u64) {
+  require a < 1 << 63, b < 1 << 63
+  require every field in 0..21 { fields.get(a, field) == fields.get(b, field) }
+  claim a == b by bits
+}
