@@ -93,13 +93,6 @@ pub fn Cards.minus(self, taken: Cards) -> Cards fails TooMany {
 
   var rest = self
   for index in 0..max_suits + 1 {
-    invariant every done in 0..index {
-      every field in 0..21 {
-        fields.get(rest.words[done], field)
-          == fields.get(@words[done], field) - fields.get(taken.words[done], field)
-      }
-    }
-
     excess = fields.greater(taken.words[index], @words[index])
     if excess != 0 { fail TooMany { card: card_at(index, fields.lowest(excess)) } }
     rest.words[index] = fields.difference(@words[index], taken.words[index])

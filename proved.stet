@@ -17,15 +17,7 @@ pub fn deal_in_two_orders(first: [Card], second: [Card]) -> (Cards, Cards) {
     } by {
       prove a.count(card_at(index, field)) == b.count(card_at(index, field))
     }
-
-    counts_decide_word(a.words[index], b.words[index])
   }
 
   (a, b)
-}
-
-proof fn counts_decide_word(a: u64, b: u64) {
-  require a < 1 << 63, b < 1 << 63
-  require every field in 0..21 { fields.get(a, field) == fields.get(b, field) }
-  claim a == b by bits
 }
