@@ -33,6 +33,7 @@ internal fn useful_draws(
   claim every draw in result { draw.unseen == unseen.count(draw.card) and draw.unseen > 0 }
 
   current = search.least(hand, :keep_all)
+  if current == 0 { return [] }
   outlook = Outlook(search.book, search.tables, hand, unseen, ending)
   var draws = List<Draw>()
   for card in unseen.distinct() {
