@@ -91,10 +91,19 @@ pub fn Cards.minus(self, taken: Cards) -> Cards fails TooMany {
     every card: Card { result.count(card) == @count(card) - taken.count(card) }
   }
 
+  claim if fails {
+    any card: Card { taken.count(card) > @count(card) }
+  }
+
   var rest = self
   for index in 0..max_suits + 1 {
     excess = fields.greater(taken.words[index], @words[index])
-    if excess != 0 { fail TooMany { card: card_at(index, fields.lowest(excess)) } }
+    if excess != 0 {
+      card = card_at(index, fields.lowest(excess))
+      prove taken.count(card) > @count(card)
+      fail TooMany { card }
+    }
+
     rest.words[index] = fields.difference(@words[index], taken.words[index])
   }
 

@@ -14,7 +14,8 @@ pub const unreachable = 1 << 27
 pub const max_wilds = 3
 
 // The least penalty of a holding whose groups use exactly 0, 1, 2 or 3 wild cards, when all
-// of it is kept and when exactly one of its cards is discarded.
+// of it is kept and when exactly one of its cards is discarded. A number of wild cards that the
+// deck doesn't have is never read, and isn't worked out in full.
 pub data Costs { keeping: [Cost; max_wilds + 1], discarding: [Cost; max_wilds + 1] }
 
 pub type Cost = i32 where 0 <= it <= unreachable
