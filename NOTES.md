@@ -13,3 +13,14 @@ SPEC.md is a short brief, so these were decided without the owner.
 4. The order of my hand never matters.
 5. I'm never told to draw a card when all its copies are already visible.
 6. No discard beats the ones that I'm given, and no draw that would help is left out.
+
+## Other rules
+- A wild card can stand for any card, even one that the deck lacks or whose copies are all in use.
+- A wild card costs its penalty only if it's left over. When some have to be left over, they're the cheapest.
+- Wild cards count toward a group's size, so a run is never longer than a suit, and a set of different suits is never larger than the number of suits.
+- A run's spare wild cards go at its top, or at its bottom if the suit ends too soon.
+- A group that could be split in two, such as a run of six, may come back as two groups.
+- When groupings tie, the same hand and rules always give the same one.
+- A discard is never skipped, even if it breaks a group. It may be a wild card, or the card that was just drawn.
+- Discards and draws that tie are listed by suit and then by rank, with wild cards last.
+- Rules that ask for a group larger than the deck allows are accepted, and no such group is ever made.
