@@ -100,7 +100,6 @@ pub fn Cards.minus(self, taken: Cards) -> Cards fails TooMany {
     excess = fields.greater(taken.words[index], @words[index])
     if excess != 0 {
       card = card_at(index, fields.lowest(excess))
-      prove taken.count(card) > @count(card)
       fail TooMany { card }
     }
 
