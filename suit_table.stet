@@ -4,6 +4,7 @@
 // that suit: the runs, and the sets of one card's copies.
 import ./cards { Suit, wild_word }
 import ./fields
+import ./perfect_hash { PerfectHash, smallest_parts }
 import ./picks { Pick }
 import ./rules { Rulebook }
 
@@ -34,73 +35,31 @@ pub fn Costs.of_nothing() -> Costs {
 // Whether a hand is scored as it is, or after its best discard.
 pub type Ending = keep_all | discard_one
 
-type Slot { holding: u64, costs: Costs }
-
-// No holding has the top bit set.
-const vacant: u64 = 1 << 63
-
-// A hash table with linear probing, which is at most half full.
-pub type SuitTable { slots: List<Slot>, shift: Int where 0 < it < 64, pub readonly max_cards: Int }
+pub type SuitTable { hash: PerfectHash, slots: List<Costs>, pub readonly max_cards: Int }
 
 // Makes a table of all the holdings of up to n cards, for the largest n that keeps it within
 // max_size entries. The empty holding is always there.
 internal fn SuitTable.new(book: Rulebook, suit: Suit, max_size: Size) -> SuitTable {
-  holdings = smallest_holdings(book.deck.words[suit], max_size)
-  bits = (2 * holdings.size - 1).bit_width()
+  deck = book.deck.words[suit]
+  holdings = smallest_parts(deck, max_size, fields.total(deck))
+  hash = PerfectHash(holdings)
   var table = SuitTable {
-    slots: List.filled(1 << bits, Slot { holding: vacant, costs: no_way }),
-    shift: 64 - bits,
+    slots: List.filled(hash.slot_count, no_way),
+    hash,
     max_cards: fields.total(holdings[holdings.size - 1]),
   }
 
-  // Each entry is worked out from smaller ones. Those are also the commonest in play, and going in
-  // first gives them the shortest probes.
+  // Each entry is worked out from smaller ones.
   for holding in holdings {
     costs = table.work_out(book, suit, holding)
-    table.slots[table.position(holding)] = Slot { holding, costs }
+    table.slots[table.hash.slot(holding)] = costs
   }
 
   table
 }
 
 // The holding has to be from the deck, and have at most max_cards.
-pub fn SuitTable.costs(self, holding: u64) -> read Costs {
-  slot = @slots[@position(holding)]
-  if slot.holding != holding { panic("the holding is in the table") }
-  slot.costs
-}
-
-// Where the holding is, or else the vacant slot where it would go.
-fn SuitTable.position(self, holding: u64) -> Int {
-  var at = Int((holding *% 0x9e37_79b9_7f4a_7c15) >> @shift)
-  while @slots[at].holding != holding and @slots[at].holding != vacant {
-    at = (at + 1) & (@slots.size - 1)
-  }
-
-  at
-}
-
-// Lists the holdings in order of how many cards they have.
-fn smallest_holdings(deck: u64, max_size: Size) -> List<u64> {
-  var holdings: List<u64> = [0], start = 0
-  while start < holdings.size {
-    end = holdings.size
-    for at in start..end {
-      // Only adding at or above the highest card makes each holding once.
-      holding = holdings[at]
-      spare = if holding == 0 { deck } else { fields.from(deck - holding, fields.highest(holding)) }
-      for rank in fields.indexes(spare) { holdings.push(holding + fields.unit(rank)) }
-      if holdings.size > max_size {
-        holdings.truncate(end)
-        return holdings
-      }
-    }
-
-    start = end
-  }
-
-  holdings
-}
+pub fn SuitTable.costs(self, holding: u64) -> read Costs { @slots[@hash.slot(holding)] }
 
 // The holding's lowest card is discarded, or is left over, or starts a run, or is in a set with its
 // own copies.
