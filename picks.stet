@@ -8,6 +8,83 @@ import ./rules { Limits, Rulebook, SetSuits }
 // The natural cards of a group, and how many wild cards can go with them.
 pub data Pick { naturals: u64, fewest_wilds: Int, most_wilds: Int }
 
+// Visits the runs that have the holding's card of this rank, wherever it is in them. It leaves out
+// more of those that could be split in two than `runs` does.
+internal inline fn each_run_through(
+  limits: Limits,
+  holding: u64,
+  rank: fields.Index,
+  held_wilds: Int,
+  visit: fn(Pick),
+) {
+  wilds = min(held_wilds, limits.max_wilds)
+  held = fields.present(holding)
+  var firsts = held - fields.after(held, rank)
+  while firsts != 0 {
+    first = fields.highest(firsts)
+    firsts -= fields.unit(first)
+
+    // The window is every card that's held from the first rank to the last.
+    var window = fields.from(held - fields.from(held, rank), first)
+    var lasts = fields.from(held, rank)
+    while lasts != 0 {
+      last = fields.lowest(lasts)
+      span = last - first + 1
+      gaps = span - (window + fields.unit(last)).count_ones()
+      if span > limits.max_span or gaps > wilds { break }
+      window += fields.unit(last)
+      lasts -= fields.unit(last)
+
+      // A wild card can also take the place of a card that's held, to free it for another group.
+      inner = window & ~(fields.unit(first) | fields.unit(rank) | fields.unit(last))
+      each_small_subset(inner, wilds - gaps, freed => {
+        if pick_of(limits, window - freed, (window - freed).count_ones(), span, wilds)
+            is some(pick) {
+          visit(pick)
+        }
+      })
+    }
+
+    if lasts == fields.from(held, rank) { break }
+  }
+}
+
+inline fn each_small_subset(bits: u64, max_size: Int, visit: fn(u64)) {
+  var subset: u64 = 0
+  loop {
+    visit(subset)
+
+    // Counting up skips the larger subsets if a full one has its lowest bit added in place of 1.
+    step = if subset.count_ones() < max_size { 1 } else { subset & (0 -% subset) }
+    subset = ((subset | ~bits) +% step) & bits
+    if subset == 0 { return }
+  }
+}
+
+// Visits the sets that can be made from copies of one card. `naturals` is how many a set takes.
+internal inline fn each_set_of_copies(
+  limits: Limits,
+  copies: Int,
+  held_wilds: Int,
+  visit: fn(Pick),
+) {
+  wilds = min(held_wilds, limits.max_wilds)
+  for size in limits.naturals_needed(wilds)..=min(copies, limits.max_naturals) {
+    if pick_of(limits, u64(size), size, size, wilds) is some(pick) { visit(pick) }
+  }
+}
+
+// Returns none if this many natural cards, which stretch over this length, can't make a group.
+inline fn pick_of(limits: Limits, naturals: u64, size: Int, length: Int, wilds: Int) -> Pick? {
+  fewest_wilds = max(length, limits.min_size) - size
+  most_wilds = min(limits.max_size - size, wilds)
+  if not (limits.min_naturals <= size <= limits.max_naturals and fewest_wilds <= most_wilds) {
+    return none
+  }
+
+  Pick { naturals, fewest_wilds, most_wilds }
+}
+
 // Visits the subsets of a pool depth first. The current subset is all the state that this needs.
 pub type Picks {
   limits: Limits,
@@ -60,11 +137,7 @@ pub Picks is Iterator {
   fn next(edit self) -> Pick? {
     while @advance() {
       length = @length(fields.highest(@picked), @size)
-      fewest_wilds = max(length, @limits.min_size) - @size
-      most_wilds = min(@limits.max_size - @size, @wilds)
-      if @size >= @limits.min_naturals and fewest_wilds <= most_wilds {
-        return Pick { naturals: @picked, fewest_wilds, most_wilds }
-      }
+      if pick_of(@limits, @picked, @size, length, @wilds) is some(pick) { return pick }
     }
 
     none

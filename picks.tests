@@ -41,3 +41,19 @@ test "a set's suits follow the rule" {
   expect naturals[Int(SetSuits.mixed)]
     == [0o30, 0o130, 0o1130, 0o1030, 0o120, 0o1120, 0o1020, 0o1110]
 }
+
+test "a run through a card may start below it" {
+  var found = List<(u64, Int, Int)>()
+  each_run_through(book().runs, 0o1_0_1_2_1, 2, 1, pick => {
+    found.push((pick.naturals, pick.fewest_wilds, pick.most_wilds))
+  })
+
+  expect found == [
+    (0o10100, 1, 1),
+    (0o110, 1, 1),
+    (0o10110, 1, 1),
+    (0o111, 0, 1),
+    (0o101, 1, 1),
+    (0o10111, 1, 1),
+  ]
+}

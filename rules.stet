@@ -67,6 +67,8 @@ internal data Limits {
   min_naturals: Size,
   // A group with more natural cards than this could be split in two, so no search tries one.
   max_naturals: Size,
+  // Likewise for a run whose first and last natural cards span more ranks than this.
+  max_span: Size,
   max_wilds: Size,
 }
 
@@ -75,6 +77,7 @@ const no_groups = Limits {
   max_size: 0,
   min_naturals: 1,
   max_naturals: 0,
+  max_span: 0,
   max_wilds: 0,
 }
 
@@ -86,11 +89,13 @@ fn Limits.of(optional_rule: GroupRule?, room: Size) -> Limits {
 
   max_size = min(rule.max_size else room, room)
   if max_size < min_size { return no_groups }
+  max_naturals = min(2 * min_size - 1, max_size)
   Limits {
     min_size,
     max_size,
     min_naturals: rule.min_naturals,
-    max_naturals: min(2 * min_size - 1, max_size),
+    max_naturals,
+    max_span: if rule.min_naturals == 1 { max_naturals } else { max_size },
     max_wilds: min(rule.max_wilds else max_size, max_size),
   }
 }
@@ -108,6 +113,7 @@ internal fn Limits.less_one_natural(self) -> Limits {
     max_size: @max_size - 1,
     min_naturals: max(@min_naturals - 1, 1),
     max_naturals: @max_naturals - 1,
+    max_span: @max_span,
     max_wilds: @max_wilds,
   }
 }
@@ -163,6 +169,12 @@ fn pack(row: [CardRule], edit penalties: [u16]) -> u64 {
   }
 
   word
+}
+
+// The limits on a set whose natural cards are all copies of one card.
+internal fn Rulebook.sets_in_one_suit(self) -> Limits {
+  if @set_suits is not :different { return @sets }
+  Limits { ..@sets, max_naturals: min(@sets.max_naturals, 1) }
 }
 
 internal fn Rulebook.penalty(self, card: Card) -> Int { @penalties[card.word()][card.field()] }

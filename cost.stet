@@ -1,0 +1,27 @@
+// The numbers that the tables store and the searches add up.
+//
+// A sum stops at the type's top, which stands for "this much or more, or no way at all". So an
+// answer that's below the top is exact, and one that isn't has to be found some other way.
+
+pub trait Cost: Plain + Ordered {
+  top() -> Self
+  of_penalty(penalty: Int) -> Self
+  plus(self, other: Self) -> Self
+  penalty(self) -> Int
+}
+
+// A vector holds 32 of these, and they're enough for the hands of most games.
+u8 is Cost {
+  fn top() -> u8 { 255 }
+  fn of_penalty(penalty: Int) -> u8 { u8(min(penalty, 255)) }
+  fn plus(self, other: u8) -> u8 { @saturating_add(other) }
+  fn penalty(self) -> Int { self }
+}
+
+// No hand costs as much as this type's top.
+u32 is Cost {
+  fn top() -> u32 { 0xffff_ffff }
+  fn of_penalty(penalty: Int) -> u32 { u32(penalty) }
+  fn plus(self, other: u32) -> u32 { @saturating_add(other) }
+  fn penalty(self) -> Int { self }
+}

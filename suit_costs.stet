@@ -1,0 +1,140 @@
+// The best that can be done inside one suit, worked out in advance for every small holding.
+//
+// A *holding* is a suit's word in a hand. A table covers every group whose natural cards are all of
+// that suit: the runs, and the sets of one card's copies.
+import ./cards { Rank, Suit }
+import ./cost { Cost }
+import ./fields
+import ./perfect_hash { PerfectHash, smallest_parts }
+import ./picks { Pick }
+import ./rules { Limits, Rulebook }
+
+// The most wild cards that a table accounts for.
+pub const max_wilds = 5
+
+pub const entry_size = 16
+
+// The least penalty of a holding whose groups use exactly w wild cards is at 2w if all of it is
+// kept, and at 2w + 1 if exactly one of its cards is discarded. The items after those that were
+// asked for mean nothing.
+pub type Entry<T> = [T; entry_size]
+
+pub type SuitCosts<T> {
+  hash: PerfectHash,
+  // An entry is stored only as far as the deck's wild cards can reach.
+  stride: Int where 2 <= it <= entry_size,
+  entries: List<T>,
+  pub readonly max_cards: Int,
+  penalties: [u16; fields.per_word],
+  runs: Limits,
+  sets: Limits,
+}
+
+// Makes a table of all the holdings of up to n cards, for the largest n that keeps it within
+// max_size entries. The empty holding is always there.
+internal simd fn SuitCosts.new<T: Cost>(
+  book: Rulebook,
+  suit: Suit,
+  max_size: Size,
+) -> SuitCosts<T> {
+  deck = book.deck.words[suit]
+  holdings = smallest_parts(deck, max_size, fields.total(deck))
+  hash = PerfectHash(holdings)
+  wilds = min(book.deck.wild_count(), max_wilds)
+  stride = 2 * wilds + 2
+  var table = SuitCosts {
+    entries: List.filled(hash.slot_count * stride + entry_size, T.top()),
+    hash,
+    stride,
+    max_cards: fields.total(holdings[holdings.size - 1]),
+    penalties: book.penalties[suit],
+    runs: book.runs,
+    sets: book.sets_in_one_suit(),
+  }
+
+  // Each entry is worked out from smaller ones.
+  table.entries[table.hash.slot(0) * stride] = T.of_penalty(0)
+  for holding in holdings[1..] {
+    entry = table.work_out_from_lowest(holding, wilds)
+    start = table.hash.slot(holding) * stride
+    edit stored = table.entries[start..start + entry_size]
+    for at in 0..entry_size {
+      stored[at] = if at < stride { entry[at] } else { stored[at] }
+    }
+  }
+
+  table
+}
+
+// The entry of any holding from the deck, for up to this many wild cards. Each card beyond
+// max_cards makes it several times slower.
+pub inline fn SuitCosts.entry<T: Cost>(self, holding: u64, wilds: Int) -> Entry<T> {
+  if fields.total(holding) > @max_cards { return @work_out_large(holding, wilds) }
+  stored = @stored(holding)
+  var entry = [T.top(); entry_size]
+  for at in 0..entry_size { entry[at] = stored[at] }
+  entry
+}
+
+// The holding has to be from the deck, and have at most max_cards.
+pub inline fn SuitCosts.stored(self, holding: u64) -> [T] {
+  claim result.size == entry_size
+
+  start = @hash.slot(holding) * @stride
+  @entries[start..start + entry_size]
+}
+
+simd fn SuitCosts.work_out_large<T: Cost>(self, holding: u64, wilds: Int) -> Entry<T> {
+  // allow(may-not-terminate): Each level has at least one card fewer.
+  @work_out_from_lowest(holding, wilds)
+}
+
+inline fn SuitCosts.work_out_from_lowest<T: Cost>(self, holding: u64, wilds: Int) -> Entry<T> {
+  rank = fields.lowest(holding)
+  @work_out(holding, rank, @entry(holding - fields.unit(rank), wilds), wilds)
+}
+
+// The holding's card of this rank is discarded, or is left over, or is in a run, or is in a set
+// with its own copies. `rest` is the entry of the holding without that card.
+inline fn SuitCosts.work_out<T: Cost>(
+  self,
+  holding: u64,
+  rank: Rank,
+  rest: Entry<T>,
+  wilds: Int,
+) -> Entry<T> {
+  penalty = T.of_penalty(@penalties[rank])
+  var best = rest
+  for at in 0..entry_size {
+    best[at] = min(rest[at].plus(penalty), if at % 2 == 1 { rest[at & ~1] } else { T.top() })
+  }
+
+  picks.each_run_through(@runs, holding, rank, wilds, pick => {
+    allow_group(edit best, pick, @entry(holding - pick.naturals, wilds))
+  })
+
+  picks.each_set_of_copies(@sets, fields.get(holding, rank), wilds, pick => {
+    allow_group(edit best, pick, @entry(holding - pick.naturals * fields.unit(rank), wilds))
+  })
+
+  best
+}
+
+// Takes account of a group, given the entry of what it leaves.
+inline fn allow_group<T: Cost>(edit best: Entry<T>, pick: Pick, rest: Entry<T>) {
+  var shifted = rest
+  for used in 0..=pick.most_wilds {
+    floor = if used < pick.fewest_wilds { T.top() } else { T.of_penalty(0) }
+    for at in 0..entry_size { best[at] = min(best[at], max(shifted[at], floor)) }
+    shifted = with_one_more_wild(shifted)
+  }
+}
+
+inline fn with_one_more_wild<T: Cost>(entry: Entry<T>) -> Entry<T> {
+  var shifted = entry
+  for at in 0..entry_size {
+    shifted[at] = if at >= 2 { entry[at - 2] } else { T.top() }
+  }
+
+  shifted
+}
