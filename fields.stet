@@ -113,6 +113,21 @@ fn carries(a: u64, b: u64) -> u64 {
   (((a & b) | ((a | b) & low_sums)) >> 2) & ones
 }
 
+// Visits every word whose counts are at most those of `whole`. It counts down from `whole` to 0,
+// with the first field changing fastest.
+pub inline fn each_part(whole: u64, visit: fn(u64)) {
+  var part = whole
+  loop {
+    visit(part)
+    if part == 0 { return }
+
+    // The fields that the subtraction borrowed through are all 7s, and go back to where they began.
+    lower = part - 1
+    borrowed = ((lower & ~part) >> 2) & ones
+    part = lower ^ ((borrowed * 7) & ~whole)
+  }
+}
+
 // Visits the fields that aren't 0, from the first to the last.
 pub fn indexes(word: u64) -> Indexes { Indexes { left: present(word) } }
 

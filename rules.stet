@@ -171,6 +171,10 @@ fn pack(row: [CardRule], edit penalties: [u16]) -> u64 {
   word
 }
 
+internal fn Rulebook.has_sets_across_suits(self) -> Bool {
+  @sets.max_naturals >= 2 and @set_suits is not :same
+}
+
 // The limits on a set whose natural cards are all copies of one card.
 internal fn Rulebook.sets_in_one_suit(self) -> Limits {
   if @set_suits is not :different { return @sets }
