@@ -156,9 +156,9 @@ internal fn Cards.lowest_natural(self) -> (Suit, Rank)? {
 }
 
 // The counts of one rank, with a field for each suit.
-internal fn Cards.column(self, rank: Rank) -> u64 {
+internal inline fn Cards.column(self, rank: Rank, suit_count: Int = max_suits) -> u64 {
   var column: u64 = 0
-  for suit in 0..max_suits { column |= u64(fields.get(@words[suit], rank)) << (3 * suit) }
+  for suit in 0..suit_count { column |= u64(fields.get(@words[suit], rank)) << (3 * suit) }
   column
 }
 

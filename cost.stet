@@ -25,3 +25,7 @@ u32 is Cost {
   fn plus(self, other: u32) -> u32 { @saturating_add(other) }
   fn penalty(self) -> Int { self }
 }
+
+pub inline fn Cost.exact(self) -> Int? {
+  if self == Self.top() { none } else { @penalty() }
+}

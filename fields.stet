@@ -115,16 +115,21 @@ fn carries(a: u64, b: u64) -> u64 {
 
 // Visits every word whose counts are at most those of `whole`. It counts down from `whole` to 0,
 // with the first field changing fastest.
-pub inline fn each_part(whole: u64, visit: fn(u64)) {
-  var part = whole
-  loop {
-    visit(part)
-    if part == 0 { return }
+pub fn parts(whole: u64) -> Parts { Parts { whole, part: whole } }
 
-    // The fields that the subtraction borrowed through are all 7s, and go back to where they began.
-    lower = part - 1
+pub type Parts { whole: u64, part: u64 }
+
+pub Parts is Iterator {
+  fn next(edit self) -> u64? {
+    // Counting down from 0 sets the top bit.
+    part = @part
+    if part >= 1 << 63 { return none }
+
+    // The fields that the subtraction borrows through become 7s, and go back to where they began.
+    lower = part -% 1
     borrowed = ((lower & ~part) >> 2) & ones
-    part = lower ^ ((borrowed * 7) & ~whole)
+    @part = lower ^ ((borrowed * 7) & ~@whole)
+    part
   }
 }
 

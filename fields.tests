@@ -28,16 +28,11 @@ test "a full field doesn't spill into the next" {
   expect greater(0o7_0_4_3, 0o6_7_4_2) == 0o1_0_0_1
 }
 
-test "the parts of a word are counted down" {
-  var parts = List<u64>()
-  each_part(0o1_0_2 << 54, part => parts.push(part >> 54))
-  expect parts == [0o102, 0o101, 0o100, 0o002, 0o001, 0o000]
-}
+expect parts(0o1_0_2 << 54).map(part => part >> 54) == [0o102, 0o101, 0o100, 0o002, 0o001, 0o000]
 
 test "each part of a word is visited once" (counts: [Count; 3]) {
   whole = u64(counts[0]) + (u64(counts[1]) << 3) + (u64(counts[2]) << 60)
-  var parts = List<u64>()
-  each_part(whole, part => parts.push(part))
-  expect parts.all(part => greater(part, whole) == 0) and Set.of(parts).size == parts.size
-  expect parts.size == (counts[0] + 1) * (counts[1] + 1) * (counts[2] + 1)
+  visited = parts(whole).list()
+  expect visited.all(part => greater(part, whole) == 0) and Set.of(visited).size == visited.size
+  expect visited.size == (counts[0] + 1) * (counts[1] + 1) * (counts[2] + 1)
 }

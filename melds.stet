@@ -4,6 +4,7 @@ pub module
 
 import ./advice
 import ./cards
+import ./fast { FastTables }
 import ./grouping
 import ./rules { Rulebook }
 import ./search { Search }
@@ -34,13 +35,13 @@ pub type Ending = suit_table.Ending
 
 // A game's rules, made ready for questions about hands. Make it once. It never changes, so threads
 // can share it.
-pub type Game { book: Rulebook, tables: Tables }
+pub type Game { book: Rulebook, tables: Tables, fast: FastTables }
 
 // table_size is the most entries in one suit's table. It only trades memory and the time spent here
 // for speed later, and never changes an answer.
 pub fn Game.new(game_rules: Rules, table_size: Size = 65_536) -> Game fails BadRules {
   book = Rulebook(game_rules)
-  Game { tables: make_tables(book, table_size), book }
+  Game { tables: make_tables(book, table_size), fast: FastTables(book, table_size), book }
 }
 
 // Every card in the game.
@@ -49,7 +50,7 @@ pub fn Game.deck(self) -> Cards { @book.deck }
 // The least that the hand's leftover cards can cost, however it's grouped.
 pub fn Game.penalty(self, hand: Cards) -> Int fails TooMany {
   @book.check(hand)
-  var search = Search(@book, @tables)
+  var search = Search(@book, @tables, @fast)
   search.least(hand, :keep_all)
 }
 
@@ -63,14 +64,14 @@ pub fn Game.best_grouping(self, hand: Cards) -> Grouping fails TooMany {
   }
 
   @book.check(hand)
-  var search = Search(@book, @tables)
+  var search = Search(@book, @tables, @fast)
   grouping.best(edit search, hand)
 }
 
 // The cards that are best to throw away, or none if the hand is empty.
 pub fn Game.best_discards(self, hand: Cards) -> Discards? fails TooMany {
   @book.check(hand)
-  var search = Search(@book, @tables)
+  var search = Search(@book, @tables, @fast)
   advice.best_discards(edit search, hand)
 }
 
@@ -97,6 +98,6 @@ pub fn Game.useful_draws(
   }
 
   unseen = @book.deck.minus(hand).minus(seen)
-  var search = Search(@book, @tables)
+  var search = Search(@book, @tables, @fast)
   advice.useful_draws(edit search, hand, unseen, then)
 }

@@ -1,5 +1,5 @@
 // The rules of a game as its inventor writes them, and the checked form that the searches read.
-import ./cards { Card, Cards, WildKind, max_suits, wild_word }
+import ./cards { Card, Cards, Suit, WildKind, max_suits, wild_word }
 import ./fields
 
 const max_penalty = 65_535  // It's stored in 16 bits.
@@ -118,6 +118,9 @@ internal fn Limits.less_one_natural(self) -> Limits {
   }
 }
 
+// All the kinds of wild card that have one penalty, as a word with a 7 for each.
+internal data WildPrice { kinds: u64, penalty: u16 }
+
 internal data Rulebook {
   suit_count: Int where 1 <= it <= max_suits,
   rank_count: Int where 1 <= it <= fields.per_word,
@@ -125,6 +128,8 @@ internal data Rulebook {
   // Indexed like the words and fields of Cards.
   penalties: [[u16; fields.per_word]; max_suits + 1],
   wilds_costliest_first: List<WildKind>,
+  // Cheapest first.
+  wild_prices: List<WildPrice>,
   runs: Limits,
   sets: Limits,
   set_suits: SetSuits,
@@ -151,11 +156,23 @@ internal fn Rulebook.new(rules: Rules) -> Rulebook {
     rank_count,
     deck,
     penalties,
+    wild_prices: wild_prices(wilds_costliest_first, penalties[wild_word]),
     wilds_costliest_first,
     runs: Limits.of(rules.runs, rank_count),
     sets: Limits.of(rules.sets, set_room),
     set_suits: rules.set_suits,
   }
+}
+
+fn wild_prices(costliest_first: [WildKind], penalties: [u16]) -> List<WildPrice> {
+  var prices = List<WildPrice>()
+  for kind in reverse costliest_first {
+    penalty = penalties[kind]
+    if prices.last()?.penalty != penalty { prices.push(WildPrice { kinds: 0, penalty }) }
+    prices[prices.size - 1].kinds |= fields.unit(kind) * fields.max_count
+  }
+
+  prices
 }
 
 // Returns the cards' copies as a word, and fills in their penalties.
@@ -175,6 +192,30 @@ internal fn Rulebook.has_sets_across_suits(self) -> Bool {
   @sets.max_naturals >= 2 and @set_suits is not :same
 }
 
+// A mask that has every rank in which the hand has a set across suits that lacks at most this many
+// cards.
+internal inline fn Rulebook.may_span_suits(self, hand: Cards, lacked: Int) -> u64 {
+  if not @has_sets_across_suits() { return 0 }
+  var in_one: u64 = 0, in_two: u64 = 0, in_three: u64 = 0
+  for word in hand.words[..@suit_count] {
+    held = fields.present(word)
+    in_three |= in_two & held
+    in_two |= in_one & held
+    in_one |= held
+  }
+
+  if @set_suits is :different and @sets.min_size - lacked >= 3 { in_three } else { in_two }
+}
+
+internal fn Rulebook.first_suit_like(self, suit: Suit) -> Suit {
+  for other in 0..suit {
+    has_same_cards = @deck.words[other] == @deck.words[suit]
+    if has_same_cards and @penalties[other] == @penalties[suit] { return other }
+  }
+
+  suit
+}
+
 // The limits on a set whose natural cards are all copies of one card.
 internal fn Rulebook.sets_in_one_suit(self) -> Limits {
   if @set_suits is not :different { return @sets }
@@ -188,6 +229,13 @@ internal fn Rulebook.word_penalty(self, index: Int, word: u64) -> Int {
   var total = 0
   for field in fields.indexes(word) { total += fields.get(word, field) * @penalties[index][field] }
   total
+}
+
+// The mean penalty of the deck's natural cards, rounded up.
+internal fn Rulebook.mean_penalty(self) -> Int {
+  var total = 0
+  for suit in 0..@suit_count { total += @word_penalty(suit, @deck.words[suit]) }
+  total.ceil_div(max(@deck.size() - @deck.wild_count(), 1))
 }
 
 // Fails unless the deck has all of these cards.

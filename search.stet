@@ -1,6 +1,7 @@
 // Finds the least penalty of any hand. Most go straight to set_search. One that it declines is
 // taken apart from its lowest card, by branch and bound, until what's left is small enough.
 import ./cards { Cards, wild_word }
+import ./fast { FastTables }
 import ./groups { costliest_wilds, find_meld }
 import ./rules { Rulebook }
 import ./set_search { Tables }
@@ -17,17 +18,19 @@ const max_memo_size = 1 << 20
 internal type Search {
   pub readonly book: read Rulebook,
   pub readonly tables: read Tables,
+  fast: read FastTables,
   memo: Map<(Cards, Ending), Known>,
 }
 
-internal fn Search.new(book: Rulebook, tables: Tables) -> Search {
-  Search { book, tables, memo: Map() }
+internal fn Search.new(book: Rulebook, tables: Tables, fast: FastTables) -> Search {
+  Search { book, tables, fast, memo: Map() }
 }
 
 // Returns the least penalty if that's below the limit. Otherwise returns a number that's at least
 // the limit, and no more than the least penalty.
 internal fn Search.least(edit self, hand: Cards, ending: Ending, limit: Int = unreachable) -> Int {
   if limit <= 0 { return 0 }
+  if ending is :keep_all and @fast.penalty(@book, hand) is some(penalty) { return penalty }
   if set_search.least(@book, @tables, hand, ending) is some(penalty) { return penalty }
   (suit, rank) = hand.lowest_natural() else return penalty_of_wilds(@book, hand, ending)
 

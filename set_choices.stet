@@ -157,7 +157,7 @@ fn ranges(bits: u8) -> List<Range> {
 // Lays out the choices of each of the column's parts.
 fn SetChoices.list(edit self, column: u64, taking_all: [List<Choice>]) {
   var choices = List<Choice>()
-  fields.each_part(column, taken => choices.extend(taking_all[@hash.slot(column - taken)]))
+  for left in fields.parts(column) { choices.extend(taking_all[@hash.slot(column - left)]) }
 
   var listing = Listing { first_chunk: u32(@chunks.size) }, count = 0
   for lacked in 0..=max_wilds {

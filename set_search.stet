@@ -1,6 +1,6 @@
 // The fast way to a hand's least penalty: try each choice of the sets that span suits, and look up
 // what's left of each suit in its table.
-import ./cards { Cards, Suit, wild_word }
+import ./cards { Cards, wild_word }
 import ./fields
 import ./groups { costliest_wilds }
 import ./picks { Pick }
@@ -18,20 +18,11 @@ pub type Tables = List<Frozen<SuitTable>>
 internal fn make_tables(book: Rulebook, max_size: Size) -> Tables {
   var tables = Tables()
   for suit in 0..book.suit_count {
-    twin = first_alike(book, suit)
+    twin = book.first_suit_like(suit)
     tables.push(if twin < suit { tables[twin] } else { Frozen.of(SuitTable(book, suit, max_size)) })
   }
 
   tables
-}
-
-fn first_alike(book: Rulebook, suit: Suit) -> Suit {
-  for other in 0..suit {
-    has_same_cards = book.deck.words[other] == book.deck.words[suit]
-    if has_same_cards and book.penalties[other] == book.penalties[suit] { return other }
-  }
-
-  suit
 }
 
 // Returns none if the hand is too much for the tables or for this search.

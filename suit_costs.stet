@@ -19,7 +19,7 @@ pub const entry_size = 16
 // asked for mean nothing.
 pub type Entry<T> = [T; entry_size]
 
-pub type SuitCosts<T> {
+pub type SuitCosts<T: Cost> {
   hash: PerfectHash,
   // An entry is stored only as far as the deck's wild cards can reach.
   stride: Int where 2 <= it <= entry_size,
@@ -32,11 +32,7 @@ pub type SuitCosts<T> {
 
 // Makes a table of all the holdings of up to n cards, for the largest n that keeps it within
 // max_size entries. The empty holding is always there.
-internal simd fn SuitCosts.new<T: Cost>(
-  book: Rulebook,
-  suit: Suit,
-  max_size: Size,
-) -> SuitCosts<T> {
+internal simd fn SuitCosts.new(book: Rulebook, suit: Suit, max_size: Size) -> SuitCosts<T> {
   deck = book.deck.words[suit]
   holdings = smallest_parts(deck, max_size, fields.total(deck))
   hash = PerfectHash(holdings)
@@ -68,12 +64,21 @@ internal simd fn SuitCosts.new<T: Cost>(
 
 // The entry of any holding from the deck, for up to this many wild cards. Each card beyond
 // max_cards makes it several times slower.
-pub inline fn SuitCosts.entry<T: Cost>(self, holding: u64, wilds: Int) -> Entry<T> {
+pub inline fn SuitCosts.entry(self, holding: u64, wilds: Int) -> Entry<T> {
   if fields.total(holding) > @max_cards { return @work_out_large(holding, wilds) }
   stored = @stored(holding)
   var entry = [T.top(); entry_size]
   for at in 0..entry_size { entry[at] = stored[at] }
   entry
+}
+
+// Shows the same entry without copying it.
+pub inline fn SuitCosts.with_entry(self, holding: u64, wilds: Int, visit: fn([T])) {
+  if fields.total(holding) > @max_cards {
+    visit(@work_out_large(holding, wilds))
+  } else {
+    visit(@stored(holding))
+  }
 }
 
 // The holding has to be from the deck, and have at most max_cards.
@@ -84,19 +89,19 @@ pub inline fn SuitCosts.stored(self, holding: u64) -> [T] {
   @entries[start..start + entry_size]
 }
 
-simd fn SuitCosts.work_out_large<T: Cost>(self, holding: u64, wilds: Int) -> Entry<T> {
+simd fn SuitCosts.work_out_large(self, holding: u64, wilds: Int) -> Entry<T> {
   // allow(may-not-terminate): Each level has at least one card fewer.
   @work_out_from_lowest(holding, wilds)
 }
 
-inline fn SuitCosts.work_out_from_lowest<T: Cost>(self, holding: u64, wilds: Int) -> Entry<T> {
+inline fn SuitCosts.work_out_from_lowest(self, holding: u64, wilds: Int) -> Entry<T> {
   rank = fields.lowest(holding)
   @work_out(holding, rank, @entry(holding - fields.unit(rank), wilds), wilds)
 }
 
 // The holding's card of this rank is discarded, or is left over, or is in a run, or is in a set
 // with its own copies. `rest` is the entry of the holding without that card.
-inline fn SuitCosts.work_out<T: Cost>(
+inline fn SuitCosts.work_out(
   self,
   holding: u64,
   rank: Rank,

@@ -1,0 +1,82 @@
+// Arithmetic on the costs of 32 combinations of sets at once, one in each lane of a vector.
+import masks
+import ./cost { Cost }
+
+pub const lane_count = 32
+
+pub type Lanes<T> = [T; lane_count]
+
+// A lane's cost for each exact number of wild cards below n.
+pub type ByWilds<T, n> = [Lanes<T>; n]
+
+// The most items that one instruction can choose from.
+pub const lookup_size = 16
+
+// Each lane gets the item that the low four bits of its index pick.
+pub inline fn look_up<T: Plain>(items: [T], indexes: Lanes<u8>) -> Lanes<T> {
+  require items.size == lookup_size
+
+  var near = [items[0]; lookup_size], found = [items[0]; lane_count]
+  for at in 0..lookup_size { near[at] = items[at] }
+  for lane in 0..lane_count { found[lane] = near[Int(indexes[lane] & 15)] }
+  found
+}
+
+// Does the same for the lanes whose index is in this later chunk of a longer list.
+pub inline fn look_up_more<T: Plain>(
+  edit found: Lanes<T>,
+  items: [T],
+  chunk: u8,
+  indexes: Lanes<u8>,
+) {
+  require items.size == lookup_size
+
+  more = look_up(items, indexes)
+  for lane in 0..lane_count {
+    found[lane] = if (indexes[lane] >> 4) == chunk { more[lane] } else { found[lane] }
+  }
+}
+
+pub inline fn least_of<T: Cost>(costs: Lanes<T>) -> T {
+  var least = T.top()
+  for lane in 0..lane_count { least = min(least, costs[lane]) }
+  least
+}
+
+pub inline fn lesser<T: Cost>(a: Lanes<T>, b: Lanes<T>) -> Lanes<T> {
+  var least = a
+  for lane in 0..lane_count { least[lane] = min(a[lane], b[lane]) }
+  least
+}
+
+// A bit for each lane that costs less than the limit.
+pub inline fn below<T: Cost>(costs: Lanes<T>, limit: T) -> u32 {
+  masks.bitmask_x32(lane => costs[lane] < limit)
+}
+
+pub inline fn equal_to<T: Cost>(costs: Lanes<T>, wanted: T) -> u32 {
+  masks.bitmask_x32(lane => costs[lane] == wanted)
+}
+
+// The least that two parts of a hand cost, if they use exactly this many wild cards between them.
+pub inline fn total<T: Cost, m, n>(a: ByWilds<T, m>, b: ByWilds<T, n>, wilds: Int) -> Lanes<T> {
+  require 0 <= wilds < min(m, n)
+
+  var least = a[0]
+  for lane in 0..lane_count { least[lane] = a[0][lane].plus(b[wilds][lane]) }
+  for ours in 1..min(m, n) {
+    if ours > wilds { continue }
+    for lane in 0..lane_count {
+      least[lane] = min(least[lane], a[ours][lane].plus(b[wilds - ours][lane]))
+    }
+  }
+
+  least
+}
+
+// The same for every number of wild cards that the first part has a cost for.
+pub inline fn joined<T: Cost, m, n>(a: ByWilds<T, m>, b: ByWilds<T, n>) -> ByWilds<T, m> {
+  var both = a
+  for wilds in 0..m { both[wilds] = total(a, b, wilds) }
+  both
+}
