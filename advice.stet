@@ -1,11 +1,9 @@
 // What to do on a turn.
 import ./cards { Card, Cards }
+import ./discards { Discards }
 import ./outlook { Outlook }
 import ./search { Search }
 import ./suit_table { Ending }
-
-// Every card whose discard leaves the least penalty, and that penalty.
-pub data Discards { cards: List<Card>, penalty: Int }
 
 internal fn best_discards(edit search: Search, hand: Cards) -> Discards? {
   if hand == Cards() { return none }

@@ -4,7 +4,7 @@
 //
 // However many combinations there are, they leave only a few different holdings of each suit. So
 // those are looked up once, into a *pool* that's small enough for the lanes to read by shuffles.
-import ./cards { Cards, Rank, Suit, max_suits, wild_word }
+import ./cards { Cards, Rank, Suit, max_suits }
 import ./cost { Cost }
 import ./fields
 import ./lanes { ByWilds, Lanes, lane_count, look_up, look_up_more, lookup_size }
@@ -51,6 +51,8 @@ pub type Combinations<T: Cost, n, endings> {
   // together to hit every combination.
   step: u32,
   count: Int where 0 <= it <= 2 * max_combinations,
+  // A 7 for each rank that has a choice.
+  in_sets: u64,
   // Where each suit's holdings start in the pool.
   pub readonly starts: [u8; max_suits + 1],
   pool: [[[T; pool_size + lookup_size]; n]; endings],
@@ -62,6 +64,7 @@ pub inline fn Combinations.new() -> Combinations<T, n, endings> {
     set_rank_count: 0,
     step: 0,
     count: 0,
+    in_sets: 0,
     starts: [0; max_suits + 1],
     pool: [[[T.top(); pool_size + lookup_size]; n]; endings],
   }
@@ -100,6 +103,7 @@ internal inline fn Combinations.prepare(
   @step = (1 << 16) / u32(product)
   @count = (1 << 16) / @step
 
+  @in_sets = in_sets
   var at = 0
   for suit, table in tables.suits {
     holding = hand.words[suit]
@@ -124,6 +128,17 @@ internal inline fn Combinations.prepare(
 }
 
 pub inline fn Combinations.block_count(self) -> Int { @count.ceil_div(lane_count) }
+
+// A bit for each of a block's lanes that doesn't just repeat an earlier one.
+pub inline fn Combinations.lanes_in_use(self, block: Int) -> u32 {
+  u32.wrap((u64(1) << min(@count - block * lane_count, lane_count)) - 1)
+}
+
+// The holding that a lane's index stands for.
+internal inline fn Combinations.holding(self, hand: Cards, suit: Int, index: u8) -> u64 {
+  part = fields.parts(hand.words[suit] & @in_sets).get(index) else panic("the index is in the pool")
+  (hand.words[suit] & ~@in_sets) | part
+}
 
 // 32 combinations. The lanes after the last combination repeat earlier ones.
 pub data Block {
@@ -216,11 +231,11 @@ pub inline fn Combinations.suit_costs(self, block: Block, suit: Int, ending: Int
 }
 
 // What it costs to be left with each number of the hand's wild cards. They're the cheapest.
-internal inline fn wild_penalties<T: Cost, wilds>(book: Rulebook, hand: Cards) -> [T; lookup_size] {
+internal inline fn wild_penalties<T: Cost, wilds>(book: Rulebook, held: u64) -> [T; lookup_size] {
   var sums = [0; wilds + 1], cheaper = 0
   if wilds > 0 {
     for price in book.wild_prices {
-      copies = fields.total(hand.words[wild_word] & price.kinds)
+      copies = fields.total(held & price.kinds)
       for left in 1..=wilds {
         sums[left] += (left - cheaper).clamp(0, copies) * price.penalty
       }

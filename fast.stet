@@ -2,6 +2,7 @@
 // returns none if it declines the hand.
 import ./cards { Cards }
 import ./combinations { Tables }
+import ./discards { Discards }
 import ./penalties
 import ./rules { Rulebook }
 
@@ -22,5 +23,12 @@ internal fn FastTables.penalty(self, book: Rulebook, hand: Cards) -> Int? {
   match self {
     :narrow(tables) => penalties.least(book, tables, hand)
     :wide(tables) => penalties.least(book, tables, hand)
+  }
+}
+
+internal fn FastTables.best_discards(self, book: Rulebook, hand: Cards) -> Discards? {
+  match self {
+    :narrow(tables) => discards.best(book, tables, hand)
+    :wide(tables) => discards.best(book, tables, hand)
   }
 }

@@ -4,6 +4,7 @@ pub module
 
 import ./advice
 import ./cards
+import ./discards
 import ./fast { FastTables }
 import ./grouping
 import ./rules { Rulebook }
@@ -29,7 +30,7 @@ pub type Grouping = grouping.Grouping
 pub type Group = grouping.Group
 pub type GroupKind = grouping.GroupKind
 
-pub type Discards = advice.Discards
+pub type Discards = discards.Discards
 pub type Draw = advice.Draw
 pub type Ending = suit_table.Ending
 
@@ -50,6 +51,7 @@ pub fn Game.deck(self) -> Cards { @book.deck }
 // The least that the hand's leftover cards can cost, however it's grouped.
 pub fn Game.penalty(self, hand: Cards) -> Int fails TooMany {
   @book.check(hand)
+  if @fast.penalty(@book, hand) is some(penalty) { return penalty }
   var search = Search(@book, @tables, @fast)
   search.least(hand, :keep_all)
 }
@@ -71,6 +73,7 @@ pub fn Game.best_grouping(self, hand: Cards) -> Grouping fails TooMany {
 // The cards that are best to throw away, or none if the hand is empty.
 pub fn Game.best_discards(self, hand: Cards) -> Discards? fails TooMany {
   @book.check(hand)
+  if @fast.best_discards(@book, hand) is some(best) { return best }
   var search = Search(@book, @tables, @fast)
   advice.best_discards(edit search, hand)
 }

@@ -1,5 +1,5 @@
 // The fast way to a hand's least penalty.
-import ./cards { Cards }
+import ./cards { Cards, wild_word }
 import ./combinations { Combinations, Tables, wild_costs, wild_penalties }
 import ./cost { Cost }
 import ./lanes { joined, least_of, lesser, total, lane_count }
@@ -21,7 +21,7 @@ internal simd fn least<T: Cost>(book: Rulebook, tables: Tables<T>, hand: Cards) 
 simd fn least_with<T: Cost, wilds>(book: Rulebook, tables: Tables<T>, hand: Cards) -> Int? {
   var combinations = Combinations<T, wilds + 1, 1>.new()
   if not combinations.prepare(book, tables, hand, wilds, (_, _, _) => {}) { return none }
-  penalties = wild_penalties<T, wilds>(book, hand)
+  penalties = wild_penalties<T, wilds>(book, hand.words[wild_word])
 
   var best = [T.top(); lane_count]
   for index in 0..combinations.block_count() {
