@@ -1,9 +1,9 @@
-// What to do on a turn.
+// What to do on a turn, for a hand that the fast searches decline. It tries each card by itself.
 import ./cards { Card, Cards }
+import ./cost { Ending }
 import ./discards { Discards }
-import ./outlook { Outlook }
+import ./draws { Draw }
 import ./search { Search }
-import ./suit_table { Ending }
 
 internal fn best_discards(edit search: Search, hand: Cards) -> Discards? {
   if hand == Cards() { return none }
@@ -19,9 +19,6 @@ internal fn best_discards(edit search: Search, hand: Cards) -> Discards? {
   Discards { cards, penalty }
 }
 
-// A card that would help, how many of its copies aren't visible, and the penalty that it leads to.
-pub data Draw { card: Card, unseen: Int, penalty: Int }
-
 internal fn useful_draws(
   edit search: Search,
   hand: Cards,
@@ -32,17 +29,16 @@ internal fn useful_draws(
 
   current = search.least(hand, :keep_all)
   if current == 0 { return [] }
-  outlook = Outlook(search.book, search.tables, hand, unseen, ending)
-  var draws = List<Draw>()
+  var found = List<Draw>()
   for card in unseen.distinct() {
     invariant every other: Card { _rest.left.count(other) <= unseen.count(other) }
 
-    penalty = outlook.after_draw(card) else search.least(hand.with_card(card), ending, current)
+    penalty = search.least(hand.with_card(card), ending, current)
     if penalty < current {
-      draws.push(Draw { card, unseen: unseen.count(card), penalty })
+      found.push(Draw { card, unseen: unseen.count(card), penalty })
     }
   }
 
-  draws.sort_by(draw => draw.penalty)
-  draws
+  found.sort_by(draw => draw.penalty)
+  found
 }

@@ -4,13 +4,13 @@
 //
 // However many combinations there are, they leave only a few different holdings of each suit. So
 // those are looked up once, into a *pool* that's small enough for the lanes to read by shuffles.
-import ./cards { Cards, Rank, Suit, max_suits }
+import ./cards { Cards, Rank, Suit, max_suits, wild_word }
 import ./cost { Cost }
+import ./draw_rows { DrawRows }
 import ./fields
-import ./lanes { ByWilds, Lanes, lane_count, look_up, look_up_more, lookup_size }
+import ./lanes { ByWilds, Endings, Lanes, lane_count, look_up, look_up_more, lookup_size }
 import ./rules { Rulebook }
 import ./set_choices { Chunk, SetChoices }
-import ./suit_costs { SuitCosts }
 
 // A hand that goes beyond any of these is declined, and the general search takes it apart.
 const max_combinations = 1 << max_set_ranks
@@ -21,21 +21,26 @@ const max_cards_beyond_table = 4
 
 pub type Tables<T: Cost> {
   // Suits that are alike share a table.
-  pub readonly suits: List<Frozen<SuitCosts<T>>>,
+  pub readonly suits: List<Frozen<DrawRows<T>>>,
   pub readonly sets: SetChoices,
+  // The penalty of each kind of wild card.
+  pub readonly wild_penalties: Lanes<T>,
 }
 
 internal fn Tables.new(book: Rulebook, max_size: Size) -> Tables<T> {
-  var suits = List<Frozen<SuitCosts<T>>>()
+  var suits = List<Frozen<DrawRows<T>>>()
   for suit in 0..book.suit_count {
     twin = book.first_suit_like(suit)
     suits.push(
-      if twin < suit { suits[twin] } else { Frozen.of(SuitCosts<T>.new(book, suit, max_size)) }
+      if twin < suit { suits[twin] } else { Frozen.of(DrawRows<T>.new(book, suit, max_size)) }
     )
   }
 
+  var wild_penalties = [T.top(); lane_count]
+  for kind, penalty in book.penalties[wild_word] { wild_penalties[kind] = T.of_penalty(penalty) }
+
   // A column's list of choices takes the room of some 32 entries.
-  Tables { suits, sets: SetChoices(book, max_size / 32) }
+  Tables { suits, sets: SetChoices(book, max_size / 32), wild_penalties }
 }
 
 // A rank in which the hand has a choice of sets.
@@ -78,7 +83,7 @@ internal inline fn Combinations.prepare(
   tables: Tables<T>,
   hand: Cards,
   lacked: Int,
-  pooled: fn(Int, SuitCosts<T>, u64),
+  pooled: fn(Int, DrawRows<T>, u64),
 ) -> Bool {
   var product = 1, in_sets: u64 = 0
   for rank in fields.indexes(book.may_span_suits(hand, lacked)) {
@@ -107,11 +112,11 @@ internal inline fn Combinations.prepare(
   var at = 0
   for suit, table in tables.suits {
     holding = hand.words[suit]
-    if fields.total(holding) > table.max_cards + max_cards_beyond_table { return false }
+    if fields.total(holding) > table.costs.max_cards + max_cards_beyond_table { return false }
     for part in fields.parts(holding & in_sets) {
       if at == pool_size { return false }
       left = (holding & ~in_sets) + part
-      table.with_entry(left, n - 1, entry => {
+      table.costs.with_entry(left, n - 1, entry => {
         for wilds in 0..n {
           for ending in 0..endings { @pool[ending][wilds][at] = entry[2 * wilds + ending] }
         }
@@ -228,6 +233,13 @@ pub inline fn Combinations.suit_costs(self, block: Block, suit: Int, ending: Int
   }
 
   costs
+}
+
+pub inline fn Combinations.suit_endings(self, block: Block, suit: Int) -> Endings<T, n> {
+  Endings {
+    keeping: @suit_costs(block, suit, 0),
+    discarding: @suit_costs(block, suit, endings - 1),
+  }
 }
 
 // What it costs to be left with each number of the hand's wild cards. They're the cheapest.

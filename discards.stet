@@ -80,7 +80,7 @@ simd fn find<T: Cost, wilds>(
         left &= left - 1
         holding = combinations.holding(hand, suit, block.holdings[suit][lane])
         for rank in fields.indexes(holding) {
-          tables.suits[suit].with_entry(holding - fields.unit(rank), wilds, entry => {
+          tables.suits[suit].costs.with_entry(holding - fields.unit(rank), wilds, entry => {
             var penalty = T.top()
             for used in 0..=wilds {
               penalty = min(penalty, entry[2 * used].plus(others[suit][wilds - used][lane]))

@@ -2,7 +2,9 @@
 // returns none if it declines the hand.
 import ./cards { Cards }
 import ./combinations { Tables }
+import ./cost { Ending }
 import ./discards { Discards }
+import ./draws { Draw }
 import ./penalties
 import ./rules { Rulebook }
 
@@ -30,5 +32,29 @@ internal fn FastTables.best_discards(self, book: Rulebook, hand: Cards) -> Disca
   match self {
     :narrow(tables) => discards.best(book, tables, hand)
     :wide(tables) => discards.best(book, tables, hand)
+  }
+}
+
+internal fn FastTables.least(self, book: Rulebook, hand: Cards, ending: Ending) -> Int? {
+  match ending {
+    :keep_all => @penalty(book, hand)
+    :discard_one => @best_discards(book, hand)?.penalty
+  }
+}
+
+internal fn FastTables.useful_draws(
+  self,
+  book: Rulebook,
+  hand: Cards,
+  unseen: Cards,
+  ending: Ending,
+) -> List<Draw>? {
+  tested claim if result is some(found) {
+    every draw in found { draw.unseen == unseen.count(draw.card) and draw.unseen > 0 }
+  }
+
+  match self {
+    :narrow(tables) => draws.useful(book, tables, hand, unseen, ending)
+    :wide(tables) => draws.useful(book, tables, hand, unseen, ending)
   }
 }

@@ -9,6 +9,19 @@ pub type Lanes<T> = [T; lane_count]
 // A lane's cost for each exact number of wild cards below n.
 pub type ByWilds<T, n> = [Lanes<T>; n]
 
+// The first items of a slice.
+pub inline fn load<T: Cost>(items: [T]) -> Lanes<T> {
+  first = items[..lane_count]
+  var loaded = [T.top(); lane_count]
+  for lane in 0..lane_count { loaded[lane] = first[lane] }
+  loaded
+}
+
+pub inline fn store<T: Cost>(edit items: [T], stored: Lanes<T>) {
+  edit first = items[..lane_count]
+  for lane in 0..lane_count { first[lane] = stored[lane] }
+}
+
 // The most items that one instruction can choose from.
 pub const lookup_size = 16
 
@@ -79,4 +92,46 @@ pub inline fn joined<T: Cost, m, n>(a: ByWilds<T, m>, b: ByWilds<T, n>) -> ByWil
   var both = a
   for wilds in 0..m { both[wilds] = total(a, b, wilds) }
   both
+}
+
+// What part of a hand costs when all of it is kept, and when exactly one of its cards is discarded.
+pub data Endings<T: Cost, n> { keeping: ByWilds<T, n>, discarding: ByWilds<T, n> }
+
+pub inline fn Endings.never() -> Endings<T, n> {
+  Endings { keeping: [[T.top(); lane_count]; n], discarding: [[T.top(); lane_count]; n] }
+}
+
+// Forgets the costs of m or more wild cards.
+pub inline fn Endings.up_to<T: Cost, n, m>(self) -> Endings<T, m> {
+  var fewer = Endings<T, m>.never()
+  for wilds in 0..m {
+    fewer.keeping[wilds] = @keeping[wilds]
+    fewer.discarding[wilds] = @discarding[wilds]
+  }
+
+  fewer
+}
+
+// The least that two parts cost, if they discard one card between them.
+pub inline fn Endings.total<T: Cost, n, m>(self, other: Endings<T, m>, wilds: Int) -> Lanes<T> {
+  lesser(total(@keeping, other.discarding, wilds), total(@discarding, other.keeping, wilds))
+}
+
+pub inline fn Endings.joined<T: Cost, n, m>(self, other: Endings<T, m>) -> Endings<T, n> {
+  var both = self
+  for wilds in 0..n {
+    both.keeping[wilds] = total(@keeping, other.keeping, wilds)
+    both.discarding[wilds] = @total(other, wilds)
+  }
+
+  both
+}
+
+pub inline fn Endings.least(self) -> Lanes<T> {
+  var least = lesser(@keeping[0], @discarding[0])
+  for wilds in 1..n {
+    least = lesser(least, lesser(@keeping[wilds], @discarding[wilds]))
+  }
+
+  least
 }

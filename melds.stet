@@ -4,13 +4,13 @@ pub module
 
 import ./advice
 import ./cards
+import ./cost
 import ./discards
+import ./draws
 import ./fast { FastTables }
 import ./grouping
 import ./rules { Rulebook }
 import ./search { Search }
-import ./set_search { Tables, make_tables }
-import ./suit_table
 
 pub type Suit = cards.Suit
 pub type Rank = cards.Rank
@@ -31,18 +31,18 @@ pub type Group = grouping.Group
 pub type GroupKind = grouping.GroupKind
 
 pub type Discards = discards.Discards
-pub type Draw = advice.Draw
-pub type Ending = suit_table.Ending
+pub type Draw = draws.Draw
+pub type Ending = cost.Ending
 
 // A game's rules, made ready for questions about hands. Make it once. It never changes, so threads
 // can share it.
-pub type Game { book: Rulebook, tables: Tables, fast: FastTables }
+pub type Game { book: Rulebook, fast: FastTables }
 
 // table_size is the most entries in one suit's table. It only trades memory and the time spent here
 // for speed later, and never changes an answer.
 pub fn Game.new(game_rules: Rules, table_size: Size = 65_536) -> Game fails BadRules {
   book = Rulebook(game_rules)
-  Game { tables: make_tables(book, table_size), fast: FastTables(book, table_size), book }
+  Game { fast: FastTables(book, table_size), book }
 }
 
 // Every card in the game.
@@ -52,7 +52,7 @@ pub fn Game.deck(self) -> Cards { @book.deck }
 pub fn Game.penalty(self, hand: Cards) -> Int fails TooMany {
   @book.check(hand)
   if @fast.penalty(@book, hand) is some(penalty) { return penalty }
-  var search = Search(@book, @tables, @fast)
+  var search = Search(@book, @fast)
   search.least(hand, :keep_all)
 }
 
@@ -66,7 +66,7 @@ pub fn Game.best_grouping(self, hand: Cards) -> Grouping fails TooMany {
   }
 
   @book.check(hand)
-  var search = Search(@book, @tables, @fast)
+  var search = Search(@book, @fast)
   grouping.best(edit search, hand)
 }
 
@@ -74,7 +74,7 @@ pub fn Game.best_grouping(self, hand: Cards) -> Grouping fails TooMany {
 pub fn Game.best_discards(self, hand: Cards) -> Discards? fails TooMany {
   @book.check(hand)
   if @fast.best_discards(@book, hand) is some(best) { return best }
-  var search = Search(@book, @tables, @fast)
+  var search = Search(@book, @fast)
   advice.best_discards(edit search, hand)
 }
 
@@ -101,6 +101,7 @@ pub fn Game.useful_draws(
   }
 
   unseen = @book.deck.minus(hand).minus(seen)
-  var search = Search(@book, @tables, @fast)
+  if @fast.useful_draws(@book, hand, unseen, then) is some(found) { return found }
+  var search = Search(@book, @fast)
   advice.useful_draws(edit search, hand, unseen, then)
 }

@@ -15,12 +15,7 @@ pub type PerfectHash {
 // Lists every part of `whole` that has up to n cards, smallest first, for the largest n that keeps
 // within both limits. The empty part is always there.
 pub fn smallest_parts(whole: u64, max_parts: Size, max_cards: Size) -> List<u64> {
-  var count = 1
-  for added in part_counts(whole)[1..].first_items(max_cards) {
-    if added > max_parts - count { break }
-    count += added
-  }
-
+  count = parts_within(whole, max_parts, max_cards)
   var parts: List<u64> = [0], at = 0
   parts.reserve(count)
   while parts.size < count {
@@ -34,8 +29,19 @@ pub fn smallest_parts(whole: u64, max_parts: Size, max_cards: Size) -> List<u64>
   parts
 }
 
+// How many parts `smallest_parts` lists.
+pub fn parts_within(whole: u64, max_parts: Size, max_cards: Size) -> Int {
+  var count = 1
+  for added in part_counts(whole)[1..].first_items(max_cards) {
+    if added > max_parts - count { break }
+    count += added
+  }
+
+  count
+}
+
 // How many parts of `whole` have 0 cards, how many have 1, and so on.
-pub fn part_counts(whole: u64) -> List<Int> {
+fn part_counts(whole: u64) -> List<Int> {
   var counts: List<Int> = [1]
   for field in fields.indexes(whole) {
     copies = fields.get(whole, field)

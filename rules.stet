@@ -125,6 +125,8 @@ internal data Rulebook {
   suit_count: Int where 1 <= it <= max_suits,
   rank_count: Int where 1 <= it <= fields.per_word,
   deck: Cards,
+  // Each suit's ranks in turn, and then each kind of wild card, even if the deck has no copies.
+  cards: List<Card>,
   // Indexed like the words and fields of Cards.
   penalties: [[u16; fields.per_word]; max_suits + 1],
   wilds_costliest_first: List<WildKind>,
@@ -155,6 +157,7 @@ internal fn Rulebook.new(rules: Rules) -> Rulebook {
     suit_count,
     rank_count,
     deck,
+    cards: all_cards(suit_count, rank_count, rules.wilds.size),
     penalties,
     wild_prices: wild_prices(wilds_costliest_first, penalties[wild_word]),
     wilds_costliest_first,
@@ -162,6 +165,16 @@ internal fn Rulebook.new(rules: Rules) -> Rulebook {
     sets: Limits.of(rules.sets, set_room),
     set_suits: rules.set_suits,
   }
+}
+
+fn all_cards(suit_count: Int, rank_count: Int, kind_count: Int) -> List<Card> {
+  var all = List<Card>()
+  for suit in 0..suit_count {
+    for rank in 0..rank_count { all.push(:natural(suit, rank)) }
+  }
+
+  for kind in 0..kind_count { all.push(:wild(kind)) }
+  all
 }
 
 fn wild_prices(costliest_first: [WildKind], penalties: [u16]) -> List<WildPrice> {
@@ -220,6 +233,13 @@ internal fn Rulebook.first_suit_like(self, suit: Suit) -> Suit {
 internal fn Rulebook.sets_in_one_suit(self) -> Limits {
   if @set_suits is not :different { return @sets }
   Limits { ..@sets, max_naturals: min(@sets.max_naturals, 1) }
+}
+
+// The limits on the copies of one card that make a set with a card of another suit.
+internal fn Rulebook.partial_sets_in_one_suit(self) -> Limits {
+  if not @has_sets_across_suits() { return no_groups }
+  rest = @sets.less_one_natural()
+  if @set_suits is :different { Limits { ..rest, max_naturals: 1 } } else { rest }
 }
 
 internal fn Rulebook.penalty(self, card: Card) -> Int { @penalties[card.word()][card.field()] }

@@ -1,12 +1,14 @@
-// Finds the least penalty of any hand. Most go straight to set_search. One that it declines is
-// taken apart from its lowest card, by branch and bound, until what's left is small enough.
+// Finds the least penalty of any hand. Most go straight to the fast searches. One that they decline
+// is taken apart from its lowest card, by branch and bound, until what's left is small enough.
 import ./cards { Cards, wild_word }
+import ./cost { Ending }
 import ./fast { FastTables }
 import ./groups { costliest_wilds, find_meld }
 import ./rules { Rulebook }
-import ./set_search { Tables }
 import ./stranded
-import ./suit_table { Ending, unreachable }
+
+// More than any hand can cost.
+const unreachable = 1 << 27
 
 // What's known of a hand that was searched: its penalty, or only that it's at least this much.
 type Known { penalty: Int, is_exact: Bool }
@@ -17,21 +19,19 @@ const max_memo_size = 1 << 20
 // The scratch space of one question about a hand.
 internal type Search {
   pub readonly book: read Rulebook,
-  pub readonly tables: read Tables,
   fast: read FastTables,
   memo: Map<(Cards, Ending), Known>,
 }
 
-internal fn Search.new(book: Rulebook, tables: Tables, fast: FastTables) -> Search {
-  Search { book, tables, fast, memo: Map() }
+internal fn Search.new(book: Rulebook, fast: FastTables) -> Search {
+  Search { book, fast, memo: Map() }
 }
 
 // Returns the least penalty if that's below the limit. Otherwise returns a number that's at least
 // the limit, and no more than the least penalty.
 internal fn Search.least(edit self, hand: Cards, ending: Ending, limit: Int = unreachable) -> Int {
   if limit <= 0 { return 0 }
-  if ending is :keep_all and @fast.penalty(@book, hand) is some(penalty) { return penalty }
-  if set_search.least(@book, @tables, hand, ending) is some(penalty) { return penalty }
+  if @fast.least(@book, hand, ending) is some(penalty) { return penalty }
   (suit, rank) = hand.lowest_natural() else return penalty_of_wilds(@book, hand, ending)
 
   var floor = stranded.penalty(@book, hand, ending)
@@ -67,6 +67,7 @@ internal fn Search.least(edit self, hand: Cards, ending: Ending, limit: Int = un
 
 // The penalty of a hand that has only wild cards.
 fn penalty_of_wilds(book: Rulebook, hand: Cards, ending: Ending) -> Int {
+  if ending is :discard_one and hand.wild_count() == 0 { return unreachable }
   discarded = costliest_wilds(book, hand, Int(ending is :discard_one))
   book.word_penalty(wild_word, hand.words[wild_word] - discarded)
 }

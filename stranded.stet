@@ -1,8 +1,8 @@
 // A quick lower bound on a hand's penalty, from the cards that no group could take.
 import ./cards { Cards }
+import ./cost { Ending }
 import ./fields
 import ./rules { Rulebook }
-import ./suit_table { Ending }
 
 internal fn penalty(book: Rulebook, hand: Cards, ending: Ending) -> Int {
   wilds = hand.wild_count()
@@ -20,7 +20,7 @@ internal fn penalty(book: Rulebook, hand: Cards, ending: Ending) -> Int {
 }
 
 // A mask that has every rank in which the hand could make a set.
-internal fn may_be_in_sets(book: Rulebook, hand: Cards, wilds: Int) -> u64 {
+fn may_be_in_sets(book: Rulebook, hand: Cards, wilds: Int) -> u64 {
   if book.sets.max_naturals == 0 { return 0 }
   var counts: u64 = 0
   for word in hand.words[..book.suit_count] {

@@ -89,6 +89,42 @@ pub inline fn SuitCosts.stored(self, holding: u64) -> [T] {
   @entries[start..start + entry_size]
 }
 
+pub inline fn SuitCosts.slot(self, holding: u64) -> Size { @hash.slot(holding) }
+
+pub fn SuitCosts.slot_count(self) -> Size { @hash.slot_count }
+
+// The entry of a holding with one more card of this rank, given the entry that it has now.
+pub inline fn SuitCosts.entry_after_draw(
+  self,
+  holding: u64,
+  now: Entry<T>,
+  rank: Rank,
+  wilds: Int,
+) -> Entry<T> {
+  drawn = holding + fields.unit(rank)
+  if fields.total(holding) < @max_cards {
+    @entry(drawn, wilds)
+  } else {
+    @work_out(drawn, rank, now, wilds)
+  }
+}
+
+// The entry of a holding that has to put some of its cards of this rank in a set.
+internal inline fn SuitCosts.entry_after_set(
+  self,
+  holding: u64,
+  rank: Rank,
+  sets: Limits,
+  wilds: Int,
+) -> Entry<T> {
+  var best = [T.top(); entry_size]
+  picks.each_set_of_copies(sets, fields.get(holding, rank), wilds, pick => {
+    allow_group(edit best, pick, @entry(holding - pick.naturals * fields.unit(rank), wilds))
+  })
+
+  best
+}
+
 simd fn SuitCosts.work_out_large(self, holding: u64, wilds: Int) -> Entry<T> {
   // allow(may-not-terminate): Each level has at least one card fewer.
   @work_out_from_lowest(holding, wilds)
@@ -118,10 +154,8 @@ inline fn SuitCosts.work_out(
     allow_group(edit best, pick, @entry(holding - pick.naturals, wilds))
   })
 
-  picks.each_set_of_copies(@sets, fields.get(holding, rank), wilds, pick => {
-    allow_group(edit best, pick, @entry(holding - pick.naturals * fields.unit(rank), wilds))
-  })
-
+  in_set = @entry_after_set(holding, rank, @sets, wilds)
+  for at in 0..entry_size { best[at] = min(best[at], in_set[at]) }
   best
 }
 

@@ -1,0 +1,107 @@
+// What each draw would do to a holding, worked out in advance for the smallest holdings.
+//
+// A *row* has a cost for each rank, if a card of that rank is added to the holding. If the game has
+// sets that allow it, the row goes on to a second cost for each rank. That's for when a card of
+// another suit is drawn, and makes a set with this suit's cards of that rank.
+//
+// A holding has a *pair* of rows for each exact number of wild cards, up to some limit. The first
+// is for keeping every card, and the second is for discarding one.
+import ./cards { Suit }
+import ./cost { Cost }
+import ./fields
+import ./perfect_hash { parts_within, smallest_parts }
+import ./rules { Limits, Rulebook }
+import ./suit_costs { Entry, SuitCosts, max_wilds }
+
+// A search reads whole vectors, which can run this far past the end of a row.
+pub const padding = 64
+
+// A holding's place is the number of pairs that come before its own.
+pub type Place = u16
+
+const nowhere = Place.max_value()
+
+pub type DrawRows<T: Cost> {
+  pub readonly costs: SuitCosts<T>,
+  deck: u64,
+  rank_count: Int,
+  // The limits on this suit's part of a set that a card of another suit completes.
+  partial_sets: Limits,
+  pub readonly row_size: Int where 0 < it <= 2 * fields.per_word,
+  // Indexed by a holding's slot in `costs`.
+  places: List<Place>,
+  // The holdings with a place before ends[w] have rows for up to w wild cards.
+  pub readonly ends: [Place; max_wilds],
+  pub readonly rows: List<T>,
+}
+
+// max_size is the most entries in the table of costs, and the rows get a share of that.
+internal simd fn DrawRows.new(book: Rulebook, suit: Suit, max_size: Size) -> DrawRows<T> {
+  costs = SuitCosts<T>.new(book, suit, max_size)
+  partial_sets = book.partial_sets_in_one_suit()
+  has_sets = partial_sets.naturals_needed(book.deck.wild_count()) <= partial_sets.max_naturals
+  var table = DrawRows {
+    places: List.filled(costs.slot_count(), nowhere),
+    costs,
+    deck: book.deck.words[suit],
+    rank_count: book.rank_count,
+    partial_sets,
+    row_size: if has_sets { 2 * book.rank_count } else { book.rank_count },
+    ends: [0; max_wilds],
+    rows: [],
+  }
+
+  // The more wild cards a hand has, the rarer it is and the fewer cards of one suit it has.
+  max_holdings = min(max_size, nowhere) / 2
+  holdings = smallest_parts(table.deck, max_holdings, max(table.costs.max_cards - 1, 0))
+  var counts = [0; max_wilds]
+  for wilds in 0..=min(book.deck.wild_count(), max_wilds - 1) {
+    counts[wilds] =
+      min(parts_within(table.deck, max_holdings >> wilds, table.costs.max_cards), holdings.size)
+  }
+
+  pair_size = 2 * table.row_size
+  var rows = List.filled(counts.sum() * pair_size + padding, T.top()), place = 0
+  for at, holding in holdings {
+    wilds = counts.count(count => at < count) - 1
+    table.places[table.costs.slot(holding)] = Place(place)
+    table.work_out(holding, wilds, edit rows[place * pair_size..])
+    place += wilds + 1
+    table.ends[wilds] = Place(place)
+  }
+
+  for wilds in reverse 1..max_wilds {
+    table.ends[wilds - 1] = max(table.ends[wilds - 1], table.ends[wilds])
+  }
+
+  table.rows = rows
+  table
+}
+
+// The holding has to be from the deck. It may not have a place that's before any end.
+pub inline fn DrawRows.place(self, holding: u64) -> Place {
+  if fields.total(holding) > @costs.max_cards { nowhere } else { @places[@costs.slot(holding)] }
+}
+
+// Fills in a holding's pairs of rows for up to this many wild cards. They have to start at the top
+// cost, which stays for what can't happen.
+pub simd fn DrawRows.work_out(self, holding: u64, wilds: Int, edit rows: [T]) {
+  as_held = @costs.entry(holding, wilds)
+  for rank in fields.indexes(@deck - holding) {
+    @put(edit rows, rank, @costs.entry_after_draw(holding, as_held, rank, wilds), wilds)
+  }
+
+  if @row_size == @rank_count { return }
+  for rank in fields.indexes(holding) {
+    @put(
+      edit rows,
+      @rank_count + rank,
+      @costs.entry_after_set(holding, rank, @partial_sets, wilds),
+      wilds,
+    )
+  }
+}
+
+inline fn DrawRows.put(self, edit rows: [T], at: Int, entry: Entry<T>, wilds: Int) {
+  for row in 0..2 * wilds + 2 { rows[row * @row_size + at] = entry[row] }
+}
