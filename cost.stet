@@ -7,6 +7,8 @@
 pub type Ending = keep_all | discard_one
 
 pub trait Cost: Plain + Ordered {
+  // A narrow type's searches are compiled for more numbers of wild cards.
+  const is_narrow: Bool
   top() -> Self
   of_penalty(penalty: Int) -> Self
   plus(self, other: Self) -> Self
@@ -15,6 +17,7 @@ pub trait Cost: Plain + Ordered {
 
 // A vector holds 32 of these, and they're enough for the hands of most games.
 u8 is Cost {
+  is_narrow = true
   fn top() -> u8 { 255 }
   fn of_penalty(penalty: Int) -> u8 { u8(min(penalty, 255)) }
   fn plus(self, other: u8) -> u8 { @saturating_add(other) }
@@ -23,6 +26,7 @@ u8 is Cost {
 
 // No hand costs as much as this type's top.
 u32 is Cost {
+  is_narrow = false
   fn top() -> u32 { 0xffff_ffff }
   fn of_penalty(penalty: Int) -> u32 { u32(penalty) }
   fn plus(self, other: u32) -> u32 { @saturating_add(other) }

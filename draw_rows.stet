@@ -14,12 +14,14 @@ import ./rules { Limits, Rulebook }
 import ./suit_costs { Entry, SuitCosts, max_wilds }
 
 // A search reads whole vectors, which can run this far past the end of a row.
-pub const padding = 64
+pub const padding = 2 * max_wilds * 2 * fields.per_word + 64
 
 // A holding's place is the number of pairs that come before its own.
 pub type Place = u16
 
-const nowhere = Place.max_value()
+pub const nowhere = Place.max_value()
+
+pub type RowSize = Int where 0 < it <= 2 * fields.per_word
 
 pub type DrawRows<T: Cost> {
   pub readonly costs: SuitCosts<T>,
@@ -27,7 +29,7 @@ pub type DrawRows<T: Cost> {
   rank_count: Int,
   // The limits on this suit's part of a set that a card of another suit completes.
   partial_sets: Limits,
-  pub readonly row_size: Int where 0 < it <= 2 * fields.per_word,
+  pub readonly row_size: RowSize,
   // Indexed by a holding's slot in `costs`.
   places: List<Place>,
   // The holdings with a place before ends[w] have rows for up to w wild cards.
@@ -65,7 +67,7 @@ internal simd fn DrawRows.new(book: Rulebook, suit: Suit, max_size: Size) -> Dra
   for at, holding in holdings {
     wilds = counts.count(count => at < count) - 1
     table.places[table.costs.slot(holding)] = Place(place)
-    table.work_out(holding, wilds, edit rows[place * pair_size..])
+    table.fill_rows(holding, wilds, edit rows[place * pair_size..])
     place += wilds + 1
     table.ends[wilds] = Place(place)
   }
@@ -78,14 +80,11 @@ internal simd fn DrawRows.new(book: Rulebook, suit: Suit, max_size: Size) -> Dra
   table
 }
 
-// The holding has to be from the deck. It may not have a place that's before any end.
-pub inline fn DrawRows.place(self, holding: u64) -> Place {
-  if fields.total(holding) > @costs.max_cards { nowhere } else { @places[@costs.slot(holding)] }
-}
+pub inline fn DrawRows.place(self, slot: Size) -> Place { @places[slot] }
 
 // Fills in a holding's pairs of rows for up to this many wild cards. They have to start at the top
 // cost, which stays for what can't happen.
-pub simd fn DrawRows.work_out(self, holding: u64, wilds: Int, edit rows: [T]) {
+pub simd fn DrawRows.fill_rows(self, holding: u64, wilds: Int, edit rows: [T]) {
   as_held = @costs.entry(holding, wilds)
   for rank in fields.indexes(@deck - holding) {
     @put(edit rows, rank, @costs.entry_after_draw(holding, as_held, rank, wilds), wilds)

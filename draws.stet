@@ -3,16 +3,22 @@
 // A drawn card is wild, or it joins a choice of sets that spans suits, or else just one suit's
 // table knows what it does.
 import arrays
+import hint
 import masks
 import ./cards { Card, Cards, max_suits, wild_word }
-import ./combinations { Block, Combinations, Tables, chosen, pool_size, wild_costs, wild_penalties }
+import ./combinations { Combinations }
 import ./cost { Cost, Ending }
-import ./draw_rows { DrawRows, Place, padding }
+import ./draw_rows { DrawRows, RowSize, nowhere, padding }
 import ./fields
 import ./lanes {
   ByWilds, Endings, Lanes, below, lane_count, least_of, lesser, load, look_up, lookup_size, store,
 }
+import ./network { network_size, sorted }
+import ./pool { Pool, pool_size }
 import ./rules { Rulebook }
+import ./spare_wilds { spare_wilds }
+import ./suit_costs { max_wilds }
+import ./tables { Tables }
 
 // A card that would help, how many of its copies aren't visible, and the penalty that it leads to.
 pub data Draw { card: Card, unseen: Int, penalty: Int }
@@ -48,13 +54,16 @@ internal simd fn useful<T: Cost>(
     rows: [[T.top(); 2 * lane_count]; max_suits],
   }
 
-  match hand.wild_count() {
-    0 if unseen.words[wild_word] == 0 => score<T, 0, 1>(book, tables, hand, ending, edit scores)
-    0 => score<T, 0, 2>(book, tables, hand, ending, edit scores)
-    1 => score<T, 1, 3>(book, tables, hand, ending, edit scores)
-    2 => score<T, 2, 4>(book, tables, hand, ending, edit scores)
-    3 => score<T, 3, 5>(book, tables, hand, ending, edit scores)
-    4 => score<T, 4, 6>(book, tables, hand, ending, edit scores)
+  wilds = hand.wild_count()
+  match wilds {
+    0 if T.is_narrow and unseen.words[wild_word] == 0 =>
+      score<T, 0, 1>(book, tables, hand, wilds, ending, edit scores)
+    0 => score<T, 0, 2>(book, tables, hand, wilds, ending, edit scores)
+    1 if T.is_narrow => score<T, 1, 3>(book, tables, hand, wilds, ending, edit scores)
+    1..=2 => score<T, 2, 4>(book, tables, hand, wilds, ending, edit scores)
+    3 if T.is_narrow => score<T, 3, 5>(book, tables, hand, wilds, ending, edit scores)
+    _ if wilds < max_wilds =>
+      score<T, max_wilds - 1, max_wilds + 1>(book, tables, hand, wilds, ending, edit scores)
     else => {}
   }
 
@@ -63,114 +72,108 @@ internal simd fn useful<T: Cost>(
 }
 
 // Leaves the scores at the top if it declines the hand. It works out the costs of fewer than n wild
-// cards, so it only scores the draw of one if n is wilds + 2.
-simd fn score<T: Cost, wilds, n>(
+// cards, so it only scores the draw of one if n is capacity + 2.
+simd fn score<T: Cost, capacity, n>(
   book: Rulebook,
   tables: Tables<T>,
   hand: Cards,
+  wilds: Int,
   ending: Ending,
   edit scores: Scores<T>,
 ) {
-  var combinations = Combinations<T, n, 2>.new(), places = [Place(0); pool_size]
-  is_ready = combinations.prepare(book, tables, hand, wilds + 1, (at, table, holding) => {
-    places[at] = table.place(holding)
-  })
+  var combinations = Combinations(), pool = Pool<T, n, 2>.new(), places = [nowhere; pool_size + 16]
+  if not combinations.start(book, tables.sets, hand, wilds + 1) { return }
+  spare = spare_wilds<T, capacity>(book, hand.words[wild_word])
+  is_filled = pool.fill(
+    tables,
+    hand,
+    combinations.in_sets,
+    wilds + n - capacity - 1,
+    (at, table, slot) => { places[at] = table.place(slot) },
+  )
 
-  if not is_ready { return }
-  penalties = wild_penalties<T, wilds>(book, hand.words[wild_word])
-  suit_count = book.suit_count
+  if not is_filled { return }
+  last = book.suit_count - 1
 
-  var spare = SpareRows<T> { rows: [], entries: [] }
-  var others = [Endings<T, wilds + 1>.never(); max_suits]
-  for index in 0..combinations.block_count() {
-    block = combinations.block(tables, index)
-    var naturals = combinations.suit_endings(block, suit_count - 1)
-    for suit in reverse 0..suit_count - 1 {
-      others[suit] = naturals.up_to<wilds + 1>()
-      naturals = naturals.joined(combinations.suit_endings(block, suit))
+  var extra = SpareRows<T> { rows: [], entries: [] }
+  var others = [Endings<T, capacity + 1>.never(); max_suits - 1]
+  loop {
+    var naturals = pool.suit_endings(combinations, last)
+    for suit in reverse 0..last {
+      others[suit] = naturals.up_to<capacity + 1>()
+      naturals = naturals.joined(pool.suit_endings(combinations, suit))
     }
 
-    kept = wild_costs<T, n>(penalties, block.fewest_wilds, block.most_wilds)
+    kept = spare.costs<n>(combinations.fewest_wilds, combinations.most_wilds)
     unused = as_suit(kept, ending)
-    scores.current = min(scores.current, least_of(lanes.total(naturals.keeping, kept, wilds)))
-    if n > wilds + 1 {
-      scores.beside_card = min(scores.beside_card, least_of(naturals.total(unused, wilds)))
+    current = min(scores.current, least_of(lanes.total(naturals.keeping, kept, capacity)))
+    scores.current = current
+    if n > capacity + 1 {
+      scores.beside_card = min(scores.beside_card, least_of(naturals.total(unused, capacity)))
       scores.using_wild = min(scores.using_wild, least_of(naturals.total(unused, n - 1)))
     }
 
-    in_use = combinations.lanes_in_use(index)
-
-    // The card that's drawn joins one rank's sets, and changes how many wild cards they hold.
-    combinations.each_choice(index, (set_rank, choices) => {
-      chunks = tables.sets.chunks[set_rank.first_chunk..]
-      var fewest = chosen(chunks, set_rank, choices, chunk => chunk.fewest_with_draw)
-      var most = chosen(chunks, set_rank, choices, chunk => chunk.most_with_draw)
-      old_fewest = chosen(chunks, set_rank, choices, chunk => chunk.fewest_wilds)
-      old_most = chosen(chunks, set_rank, choices, chunk => chunk.most_wilds)
-      suits = chosen(chunks, set_rank, choices, chunk => chunk.drawn_suits)
-      for lane in 0..lane_count {
-        fewest[lane] +%= block.fewest_wilds[lane] -% old_fewest[lane]
-        most[lane] +%= block.most_wilds[lane] -% old_most[lane]
-      }
-
-      totals =
-        naturals.total(as_suit(wild_costs<T, wilds + 1>(penalties, fewest, most), ending), wilds)
-      var left = below(totals, scores.current) & in_use
+    combinations.each_with_draw(tables.sets, drawn => {
+      totals = naturals.total(
+        as_suit(spare.costs<capacity + 1>(drawn.fewest_wilds, drawn.most_wilds), ending),
+        capacity,
+      )
+      var left = below(totals, current) & combinations.in_use
       if left != 0 {
         var by_suit = [T.top(); lookup_size]
         while left != 0 {
           lane = masks.first_set_bit(left)
           left &= left - 1
-          (allowed, penalty) = (suits[lane], totals[lane])
+          (allowed, penalty) = (drawn.suits[lane], totals[lane])
           for suit in 0..lookup_size {
             by_suit[suit] =
               min(by_suit[suit], if (allowed & suit_bits[suit]) != 0 { penalty } else { T.top() })
           }
         }
 
-        for suit in 0..suit_count {
-          scores.rows[suit][set_rank.rank] = min(scores.rows[suit][set_rank.rank], by_suit[suit])
+        for suit in 0..=last {
+          scores.rows[suit][drawn.rank] = min(scores.rows[suit][drawn.rank], by_suit[suit])
         }
       }
     })
 
-    var earlier = unused.up_to<wilds + 1>()
-    for suit, table in tables.suits {
+    var earlier = unused.up_to<capacity + 1>()
+    for suit in 0..=last {
       var rest = earlier
-      if suit < suit_count - 1 {
+      if suit < last {
         rest = earlier.joined(others[suit])
-        earlier = earlier.joined(combinations.suit_endings(block, suit))
+        earlier = earlier.joined(pool.suit_endings(combinations, suit))
       }
 
       // A lane is only worth looking at if its other suits already cost less than the hand does.
-      promising = below(rest.least(), scores.current) & in_use
-      row_size: Int = table.row_size
-      for start in 0..row_size by lane_count {
+      promising = below(rest.least(), current) & combinations.in_use
+      table = tables.suits[suit]
+      size: RowSize = table.row_size
+      var start = 0
+      while start < size {
         var least = load(scores.rows[suit][start..]), left = promising
         while left != 0 {
           lane = masks.first_set_bit(left)
           left &= left - 1
-          holding = block.holdings[suit][lane]
-          entry = Int(combinations.starts[suit]) + holding
-          place = places[entry]
-          if place < table.ends[wilds] {
-            least = lowered(least, table.rows[2 * row_size * place + start..], row_size, rest, lane)
+          entry = Int(pool.starts[suit]) + combinations.holdings[suit][lane]
+          place = Int(places[entry])
+          rows = if place < table.ends[wilds] {
+            table.rows[2 * size * place + start..]
           } else {
-            at = spare.entries.find(u8(entry))
-              else spare.add(table, u8(entry), combinations.holding(hand, suit, holding), wilds)
-            least = lowered(
-              least,
-              spare.rows[2 * row_size * (wilds + 1) * at + start..],
-              row_size,
-              rest,
-              lane,
-            )
+            hint.cold_path()
+            at = extra.position(table, u8(entry), combinations, hand, suit, lane, wilds)
+            extra.rows[at + start..]
           }
+
+          least = lowered(least, rows[..(2 * capacity + 1) * size + lane_count], size, rest, lane)
         }
 
         store(edit scores.rows[suit][start..], least)
+        start += lane_count
       }
     }
+
+    if not combinations.advance(book, tables.sets) { return }
   }
 }
 
@@ -179,13 +182,25 @@ const suit_bits: [u8; lookup_size] = [1, 2, 4, 8, 16, 32, 64, 128, 0, 0, 0, 0, 0
 // The rows of the pool's entries whose holdings are too large for a table to have them.
 type SpareRows<T: Cost> { entries: List<u8>, rows: List<T> }
 
-fn SpareRows.add(edit self, table: DrawRows<T>, entry: u8, holding: u64, wilds: Int) -> Int {
+// Where an entry's rows start. They're worked out the first time that they're asked for.
+fn SpareRows.position(
+  edit self,
+  table: DrawRows<T>,
+  entry: u8,
+  combinations: Combinations,
+  hand: Cards,
+  suit: Int,
+  lane: Int,
+  wilds: Int,
+) -> Int {
+  hint.no_inline()
   size = 2 * table.row_size * (wilds + 1)
-  at = @entries.size
+  if @entries.find(entry) is some(at) { return at * size }
+  start = @entries.size * size
   @entries.push(entry)
-  @rows.grow_to((at + 1) * size + padding, T.top())
-  table.work_out(holding, wilds, edit @rows[at * size..])
-  at
+  @rows.grow_to(start + size + padding, T.top())
+  table.fill_rows(combinations.holding(hand, suit, lane), wilds, edit @rows[start..])
+  start
 }
 
 // The unused wild cards, of which one can be the discard. A hand that keeps everything is scored
@@ -206,19 +221,19 @@ inline fn as_suit<T: Cost, n>(kept: ByWilds<T, n>, ending: Ending) -> Endings<T,
 inline fn lowered<T: Cost, n>(
   least: Lanes<T>,
   rows: [T],
-  row_size: Int,
+  size: RowSize,
   rest: Endings<T, n>,
   lane: Int,
 ) -> Lanes<T> {
+  require rows.size == (2 * n - 1) * size + lane_count
+
   var best = least
   for used in 0..n {
-    (keeping, discarding) =
-      (load(rows[2 * used * row_size..]), load(rows[(2 * used + 1) * row_size..]))
     (rest_keeping, rest_discarding) =
       (rest.keeping[n - 1 - used][lane], rest.discarding[n - 1 - used][lane])
     for at in 0..lane_count {
-      best[at] =
-        min(best[at], min(keeping[at].plus(rest_discarding), discarding[at].plus(rest_keeping)))
+      (keeping, discarding) = (rows[2 * used * size + at], rows[(2 * used + 1) * size + at])
+      best[at] = min(best[at], min(keeping.plus(rest_discarding), discarding.plus(rest_keeping)))
     }
   }
 
@@ -289,45 +304,38 @@ inline fn only_unseen<T: Cost>(penalties: Lanes<T>, unseen: u64) -> Lanes<T> {
   kept
 }
 
-// Lists the draws that cost less than the hand does now. A draw's position is the number of those
-// that go before it, which vectors can count without a branch.
+// Lists the draws that cost less than the hand does now.
 inline fn best_first<T: Cost>(
   book: Rulebook,
   unseen: Cards,
   penalties: ByCard<T>,
   current: T,
 ) -> List<Draw> {
-  var order = [u8(0); 192], count = 0
-  groups = book.cards.size.ceil_div(64)
-  for group in 0..groups {
-    var left = masks.bitmask_x64(at => penalties[64 * group + at] < current)
-    count += left.count_ones()
-    while left != 0 {
-      bit = masks.first_set_bit(left)
-      penalty = penalties[64 * group + bit]
-      earlier = (left - 1) & ~left
-      left &= left - 1
-      var position = 0
-      for other in 0..groups {
-        ties_before = if other < group { ~u64(0) } else if other == group { earlier } else { 0 }
-        cheaper = masks.bitmask_x64(at => penalties[64 * other + at] < penalty)
-        ties = masks.bitmask_x64(at => penalties[64 * other + at] == penalty)
-        position += (cheaper | (ties & ties_before)).count_ones()
-      }
-
-      order[position] = u8(64 * group + bit)
-    }
-  }
-
   var draws = List<Draw>()
-  draws.reserve(count)
-  for number in order[..count] {
-    card = book.cards[number]
-    copies = unseen.count(card)
-    if copies > 0 {
-      draws.push(Draw { card, unseen: copies, penalty: penalties[number].penalty() })
+  if book.cards.size > network_size or current.penalty() >= 1 << 10 {
+    for number, card in book.cards {
+      if penalties[number] < current {
+        add_draw(edit draws, card, unseen, penalties[number].penalty())
+      }
     }
+
+    draws.sort_by(draw => draw.penalty)
+    return draws
   }
 
+  // A key has a card's penalty, and then its number in the low six bits.
+  var keys = [u16(0); network_size]
+  for number in 0..network_size {
+    keys[number] = (u16.wrap(min(penalties[number], current).penalty()) <<% 6) | u16(number)
+  }
+
+  count = masks.bitmask_x64(number => penalties[number] < current).count_ones()
+  draws.reserve(count)
+  for key in sorted(keys)[..count] { add_draw(edit draws, book.cards[key & 63], unseen, key >> 6) }
   draws
+}
+
+inline fn add_draw(edit draws: List<Draw>, card: Card, unseen: Cards, penalty: Int) {
+  copies = unseen.count(card)
+  if copies > 0 { draws.push(Draw { card, unseen: copies, penalty }) }
 }

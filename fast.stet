@@ -1,12 +1,12 @@
 // Sends a question to the searches over a game's tables, whichever type of cost those have. Each
 // returns none if it declines the hand.
 import ./cards { Cards }
-import ./combinations { Tables }
 import ./cost { Ending }
 import ./discards { Discards }
 import ./draws { Draw }
 import ./penalties
 import ./rules { Rulebook }
+import ./tables { Tables }
 
 // With this mean penalty, it takes some 20 leftover cards to cost more than a byte holds.
 const max_narrow_penalty = 12

@@ -1,38 +1,43 @@
 // The fast way to a hand's least penalty.
 import ./cards { Cards, wild_word }
-import ./combinations { Combinations, Tables, wild_costs, wild_penalties }
+import ./combinations { Combinations }
 import ./cost { Cost }
-import ./lanes { joined, least_of, lesser, total, lane_count }
+import ./lanes { joined, least_of, total }
+import ./pool { Pool }
 import ./rules { Rulebook }
+import ./spare_wilds { spare_wilds }
+import ./suit_costs { max_wilds }
+import ./tables { Tables }
 
 // Returns none if the hand is too much for the tables or for this search.
-internal simd fn least<T: Cost>(book: Rulebook, tables: Tables<T>, hand: Cards) -> Int? {
-  match hand.wild_count() {
-    0 => least_with<T, 0>(book, tables, hand)
-    1 => least_with<T, 1>(book, tables, hand)
-    2 => least_with<T, 2>(book, tables, hand)
-    3 => least_with<T, 3>(book, tables, hand)
-    4 => least_with<T, 4>(book, tables, hand)
-    5 => least_with<T, 5>(book, tables, hand)
-    else => none
+internal inline fn least<T: Cost>(book: Rulebook, tables: Tables<T>, hand: Cards) -> Int? {
+  wilds = hand.wild_count()
+  penalty = match wilds {
+    0 => search<T, 0>(book, tables, hand, wilds)
+    1 if T.is_narrow => search<T, 1>(book, tables, hand, wilds)
+    1..=2 => search<T, 2>(book, tables, hand, wilds)
+    3 if T.is_narrow => search<T, 3>(book, tables, hand, wilds)
+    _ if wilds <= max_wilds => search<T, max_wilds>(book, tables, hand, wilds)
+    else => T.top()
   }
+
+  penalty.exact()
 }
 
-simd fn least_with<T: Cost, wilds>(book: Rulebook, tables: Tables<T>, hand: Cards) -> Int? {
-  var combinations = Combinations<T, wilds + 1, 1>.new()
-  if not combinations.prepare(book, tables, hand, wilds, (_, _, _) => {}) { return none }
-  penalties = wild_penalties<T, wilds>(book, hand.words[wild_word])
+simd fn search<T: Cost, capacity>(book: Rulebook, tables: Tables<T>, hand: Cards, wilds: Int) -> T {
+  var combinations = Combinations(), pool = Pool<T, capacity + 1, 1>.new()
+  if not combinations.start(book, tables.sets, hand, wilds) { return T.top() }
+  spare = spare_wilds<T, capacity>(book, hand.words[wild_word])
+  if not pool.fill(tables, hand, combinations.in_sets, wilds, (_, _, _) => {}) { return T.top() }
 
-  var best = [T.top(); lane_count]
-  for index in 0..combinations.block_count() {
-    block = combinations.block(tables, index)
-    var costs = wild_costs<T, wilds + 1>(penalties, block.fewest_wilds, block.most_wilds)
-    for suit in 1..tables.suits.size {
-      costs = joined(costs, combinations.suit_costs(block, suit, 0))
+  var least = T.top()
+  loop {
+    var costs = spare.costs<capacity + 1>(combinations.fewest_wilds, combinations.most_wilds)
+    for suit in 1..book.suit_count {
+      costs = joined(costs, pool.suit_costs(combinations, suit, 0))
     }
 
-    best = lesser(best, total(costs, combinations.suit_costs(block, 0, 0), wilds))
+    least = min(least, least_of(total(costs, pool.suit_costs(combinations, 0, 0), capacity)))
+    if not combinations.advance(book, tables.sets) { return least }
   }
-
-  least_of(best).exact()
 }

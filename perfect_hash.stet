@@ -9,7 +9,7 @@ pub type PerfectHash {
   multiplier: u64,
   bucket_bits: Int where 0 < it < 64,
   pilots: List<u16>,
-  pub readonly slot_count: Size,
+  pub readonly slot_count: u32,
 }
 
 // Lists every part of `whole` that has up to n cards, smallest first, for the largest n that keeps
@@ -61,7 +61,7 @@ pub fn PerfectHash.new(words: [u64]) -> PerfectHash {
     multiplier: 0x9e37_79b9_7f4a_7c15,
     bucket_bits,
     pilots: List.filled(1 << bucket_bits, u16(0)),
-    slot_count: words.size + words.size / 4 + 1,
+    slot_count: u32(words.size + words.size / 4 + 1),
   }
 
   while not hash.find_pilots(words) { hash.multiplier *%= 0xd134_2543_de82_ef95 }
@@ -79,7 +79,7 @@ inline fn PerfectHash.mix(self, word: u64) -> u64 { (word +% 1) *% @multiplier }
 inline fn PerfectHash.bucket(self, mixed: u64) -> Int { Int(mixed >> (64 - @bucket_bits)) }
 
 inline fn PerfectHash.place(self, mixed: u64, pilot: u16) -> Size {
-  Size(((mixed <<% @bucket_bits) *% u64(pilot)).mul_high(u64(@slot_count)))
+  Size(((((mixed <<% @bucket_bits) *% u64(pilot)) >> 32) * @slot_count) >> 32)
 }
 
 // Returns false in the rare case that some bucket has no pilot.

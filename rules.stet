@@ -207,11 +207,11 @@ internal fn Rulebook.has_sets_across_suits(self) -> Bool {
 
 // A mask that has every rank in which the hand has a set across suits that lacks at most this many
 // cards.
-internal inline fn Rulebook.may_span_suits(self, hand: Cards, lacked: Int) -> u64 {
+internal inline fn Rulebook.may_span_suits(self, hand: Cards, lacked: Int, suit_count: Int) -> u64 {
   if not @has_sets_across_suits() { return 0 }
   var in_one: u64 = 0, in_two: u64 = 0, in_three: u64 = 0
-  for word in hand.words[..@suit_count] {
-    held = fields.present(word)
+  for suit in 0..suit_count {
+    held = fields.present(hand.words[suit])
     in_three |= in_two & held
     in_two |= in_one & held
     in_one |= held

@@ -3,6 +3,7 @@
 //
 // A *column* is the counts of one rank, with a field for each suit. A *choice* is the part of a
 // column that its sets take between them. Choice 0 is to take nothing.
+import arrays
 import ./cards { max_suits }
 import ./fields
 import ./perfect_hash { PerfectHash, smallest_parts }
@@ -20,13 +21,16 @@ const max_column_cards = 7
 
 // Some of a column's choices, laid out for a vector to look up.
 pub data Chunk {
+  // One more than each of the column's counts.
+  bases: [u8; max_suits],
   taken: [[u8; chunk_size]; max_suits] = [[0; chunk_size]; max_suits],
   // How many wild cards the sets can hold.
   fewest_wilds: [u8; chunk_size] = [0; chunk_size],
   most_wilds: [u8; chunk_size] = [0; chunk_size],
-  // The same if a drawn card joins them, which may be of any suit that has a bit in drawn_suits.
-  fewest_with_draw: [u8; chunk_size] = [0; chunk_size],
-  most_with_draw: [u8; chunk_size] = [0; chunk_size],
+  // What to add to those, with wrapping, if a drawn card joins the sets. It may be of any suit that
+  // has a bit in drawn_suits.
+  fewest_change: [u8; chunk_size] = [0; chunk_size],
+  most_change: [u8; chunk_size] = [0; chunk_size],
   drawn_suits: [u8; chunk_size] = [0; chunk_size],
 }
 
@@ -159,11 +163,12 @@ fn SetChoices.list(edit self, column: u64, taking_all: [List<Choice>]) {
   var choices = List<Choice>()
   for left in fields.parts(column) { choices.extend(taking_all[@hash.slot(column - left)]) }
 
+  bases: [u8; max_suits] = arrays.filled_by(suit => u8(fields.get(column, suit) + 1))
   var listing = Listing { first_chunk: u32(@chunks.size) }, count = 0
   for lacked in 0..=max_wilds {
     for choice in choices {
       if choice.cards_lacked() != lacked { continue }
-      if count % chunk_size == 0 { @chunks.push(Chunk {}) }
+      if count % chunk_size == 0 { @chunks.push(Chunk { bases }) }
       @chunks[@chunks.size - 1].put(count % chunk_size, choice)
       count += 1
     }
@@ -178,7 +183,7 @@ fn Chunk.put(edit self, at: Int, choice: Choice) {
   for suit in 0..max_suits { @taken[suit][at] = u8(fields.get(choice.taken, suit)) }
   @fewest_wilds[at] = u8(choice.wilds.fewest)
   @most_wilds[at] = u8(choice.wilds.most)
-  @fewest_with_draw[at] = u8(choice.with_draw.fewest)
-  @most_with_draw[at] = u8(choice.with_draw.most)
+  @fewest_change[at] = u8.wrap(choice.with_draw.fewest - choice.wilds.fewest)
+  @most_change[at] = u8.wrap(choice.with_draw.most - choice.wilds.most)
   @drawn_suits[at] = choice.drawn_suits
 }

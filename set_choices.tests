@@ -41,7 +41,7 @@ test "a pair is listed for the suits that would complete it" {
   table = choices(:different, 0)
   chunk = table.chunks[table.listing(0o0101).first_chunk]
   expect table.listed(0o0101, 1) == [(0, 0, 0), (0o101, too_many_wilds, 0)]
-  expect chunk.fewest_with_draw[1] == 0 and chunk.drawn_suits[1] == 0b1010
+  expect chunk.fewest_wilds[1] +% chunk.fewest_change[1] == 0 and chunk.drawn_suits[1] == 0b1010
 }
 
 test "a set in one suit is left to that suit's table" {

@@ -10,9 +10,9 @@ import ./picks { Pick }
 import ./rules { Limits, Rulebook }
 
 // The most wild cards that a table accounts for.
-pub const max_wilds = 5
+pub const max_wilds = 7
 
-pub const entry_size = 16
+pub const entry_size = 2 * max_wilds + 2
 
 // The least penalty of a holding whose groups use exactly w wild cards is at 2w if all of it is
 // kept, and at 2w + 1 if exactly one of its cards is discarded. The items after those that were
@@ -82,10 +82,12 @@ pub inline fn SuitCosts.with_entry(self, holding: u64, wilds: Int, visit: fn([T]
 }
 
 // The holding has to be from the deck, and have at most max_cards.
-pub inline fn SuitCosts.stored(self, holding: u64) -> [T] {
+pub inline fn SuitCosts.stored(self, holding: u64) -> [T] { @in_slot(@slot(holding)) }
+
+pub inline fn SuitCosts.in_slot(self, slot: Size) -> [T] {
   claim result.size == entry_size
 
-  start = @hash.slot(holding) * @stride
+  start = slot * @stride
   @entries[start..start + entry_size]
 }
 

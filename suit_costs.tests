@@ -45,7 +45,7 @@ test "an entry is the same whichever card it's worked out from" {
   for holding in smallest_parts(0o212_121, 1000, 9) {
     for rank in fields.indexes(holding) {
       rest = table.entry(holding - fields.unit(rank), max_wilds)
-      expect table.work_out(holding, rank, rest, max_wilds)[..12] == table.stored(holding)[..12]
+      expect table.work_out(holding, rank, rest, max_wilds)[..] == table.stored(holding)
     }
   }
 }

@@ -1,0 +1,130 @@
+// However many combinations a hand has, they leave only a few different holdings of each suit. So
+// those are looked up once, into a pool that's small enough for the lanes to read by shuffles.
+import hint
+import ./cards { Cards, max_suits }
+import ./combinations { Combinations }
+import ./cost { Cost }
+import ./draw_rows { DrawRows }
+import ./fields
+import ./lanes { ByWilds, Endings, lane_count, look_up, look_up_more, lookup_size }
+import ./tables { Tables }
+
+// A hand that goes beyond either of these is declined.
+pub const pool_size = 128 - lookup_size
+const max_cards_beyond_table = 4
+
+// A lookup reads a whole vector from where a suit starts.
+const row_size = pool_size + lookup_size
+
+type Start = u8 where it <= pool_size
+
+// It has costs for fewer than n wild cards, when all of a holding is kept and, if `endings` is 2,
+// when one card is discarded.
+pub type Pool<T: Cost, n, endings> {
+  costs: [T; n * endings * row_size],
+  pub readonly starts: [Start; max_suits + 1],
+}
+
+pub inline fn Pool.new() -> Pool<T, n, endings> {
+  Pool { costs: [T.top(); n * endings * row_size], starts: [0; max_suits + 1] }
+}
+
+// Only the costs of up to this many wild cards have to be right. It tells `placed` where the rows
+// of each entry are. Returns false if it declines the hand.
+internal inline fn Pool.fill(
+  edit self,
+  tables: Tables<T>,
+  hand: Cards,
+  in_sets: u64,
+  wilds: Int,
+  placed: fn(Start, DrawRows<T>, Size),
+) -> Bool {
+  var at: Start = 0
+  for suit, table in tables.suits {
+    holding = hand.words[suit]
+    if fields.total(holding) > table.costs.max_cards {
+      at = @fill_large(table, holding, in_sets, wilds, at) else return false
+    } else {
+      for part in fields.parts(holding & in_sets) {
+        if at >= pool_size { return false }
+        slot = table.costs.slot((holding & ~in_sets) | part)
+        @put(at, table.costs.in_slot(slot))
+        placed(at, table, slot)
+        at += 1
+      }
+    }
+
+    @starts[suit + 1] = at
+  }
+
+  true
+}
+
+// Returns where the next suit starts.
+fn Pool.fill_large(
+  edit self,
+  table: DrawRows<T>,
+  holding: u64,
+  in_sets: u64,
+  wilds: Int,
+  start: Start,
+) -> Start? {
+  hint.no_inline()
+  if fields.total(holding) > table.costs.max_cards + max_cards_beyond_table { return none }
+  var at = start
+  for part in fields.parts(holding & in_sets) {
+    if at >= pool_size { return none }
+    @put(at, table.costs.entry((holding & ~in_sets) | part, wilds))
+    at += 1
+  }
+
+  at
+}
+
+inline fn Pool.put(edit self, at: Start, entry: [T]) {
+  for wilds in 0..n {
+    for ending in 0..endings {
+      @costs[(endings * wilds + ending) * row_size + at] = entry[2 * wilds + ending]
+    }
+  }
+}
+
+// What each lane leaves of one suit costs, for one ending.
+pub inline fn Pool.suit_costs(
+  self,
+  combinations: Combinations,
+  suit: Int,
+  ending: Int,
+) -> ByWilds<T, n> {
+  start = Int(@starts[suit])
+  var costs = [[T.top(); lane_count]; n]
+  for wilds in 0..n {
+    from = (endings * wilds + ending) * row_size + start
+    costs[wilds] = look_up(@costs[from..from + lookup_size], combinations.holdings[suit])
+  }
+
+  var next = start + lookup_size
+  while next < @starts[suit + 1] {
+    hint.cold_path()
+    for wilds in 0..n {
+      from = (endings * wilds + ending) * row_size + next
+      look_up_more(
+        edit costs[wilds],
+        @costs[from..from + lookup_size],
+        u8((next - start) / lookup_size),
+        combinations.holdings[suit],
+      )
+    }
+
+    next += lookup_size
+  }
+
+  costs
+}
+
+pub inline fn Pool.suit_endings(self, combinations: Combinations, suit: Int) -> Endings<T, n> {
+  Endings {
+    keeping: @suit_costs(combinations, suit, 0),
+    discarding: @suit_costs(combinations, suit, endings - 1),
+  }
+}
