@@ -184,12 +184,6 @@ internal fn Cards.of_column(rank: Rank, column: u64) -> Cards {
   cards
 }
 
-internal fn Cards.has_naturals(self, wanted: Cards) -> Bool {
-  var missing: u64 = 0
-  for suit in 0..max_suits { missing |= fields.greater(wanted.words[suit], @words[suit]) }
-  missing == 0
-}
-
 internal fn Cards.without_naturals(self, taken: Cards) -> Cards {
   var rest = self
   for suit in 0..max_suits { rest.words[suit] -= taken.words[suit] }

@@ -58,6 +58,7 @@ fn lay_out(book: Rulebook, meld: Meld) -> Group {
     :run(suit, ranks, wilds) => lay_out_run(book, suit, ranks, wilds)
     :set(rank, suits, wilds) => {
       var cards = List<Card>()
+      cards.reserve(fields.total(suits) + fields.total(wilds))
       for suit in fields.indexes(suits) {
         cards.grow_by(fields.get(suits, suit), :natural(suit, rank))
       }
@@ -73,6 +74,7 @@ fn lay_out_run(book: Rulebook, suit: Suit, ranks: u64, wilds: u64) -> Group {
   size = fields.total(ranks) + fields.total(wilds)
   first_rank = min(fields.lowest(ranks), book.rank_count - size)
   var wilds_left = wilds, cards = List<Card>()
+  cards.reserve(size)
   for rank in first_rank..first_rank + size {
     if fields.get(ranks, rank) == 1 {
       cards.push(:natural(suit, rank))

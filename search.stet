@@ -31,11 +31,10 @@ internal fn Search.new(book: Rulebook, fast: FastTables) -> Search {
 // the limit, and no more than the least penalty.
 internal fn Search.least(edit self, hand: Cards, ending: Ending, limit: Int = unreachable) -> Int {
   if limit <= 0 { return 0 }
-  if @fast.least(@book, hand, ending) is some(penalty) { return penalty }
   (suit, rank) = hand.lowest_natural() else return penalty_of_wilds(@book, hand, ending)
-
   var floor = stranded.penalty(@book, hand, ending)
   if floor >= limit { return floor }
+  if @fast.least(@book, hand, ending) is some(penalty) { return penalty }
   if @memo.get((hand, ending)) is some(known) {
     if known.is_exact or known.penalty >= limit { return known.penalty }
     floor = max(floor, known.penalty)
