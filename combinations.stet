@@ -71,7 +71,7 @@ inline fn Combinations.start_with<suits>(
   hand: Cards,
   lacked: Int,
 ) -> Bool {
-  var product = 1
+  var product = 1, in_first_chunks = 1
   for rank in fields.indexes(book.may_span_suits(hand, lacked, suits)) {
     column = hand.column(rank, suits)
     if fields.total(column) > sets.max_cards { return false }
@@ -88,7 +88,7 @@ inline fn Combinations.start_with<suits>(
     }
 
     @set_rank_count += 1
-    @has_later_chunks = @has_later_chunks | (choice_count > chunk_size)
+    in_first_chunks *= min(choice_count, chunk_size)
     @in_sets |= fields.unit(rank) * fields.max_count
   }
 
@@ -97,7 +97,8 @@ inline fn Combinations.start_with<suits>(
     return true
   }
 
-  @start_chunks()
+  @has_later_chunks = in_first_chunks < product
+  @start_chunks(u32(in_first_chunks))
   @fill_block<suits>(sets)
   true
 }
@@ -119,18 +120,19 @@ simd fn Combinations.next_block(edit self, book: Rulebook, sets: SetChoices) {
 
 // Counts through the ranks' chunks like an odometer.
 fn Combinations.next_chunks(edit self) -> Bool {
+  var product: u32 = 1, has_moved = false
   for edit set_rank in @set_ranks[..@set_rank_count] {
-    earlier = set_rank.earlier_choices + chunk_size
-    if earlier < set_rank.choice_count {
-      set_rank.move_to(earlier)
-      @start_chunks()
-      return true
+    if not has_moved {
+      earlier = set_rank.earlier_choices + chunk_size
+      has_moved = earlier < set_rank.choice_count
+      set_rank.move_to(if has_moved { earlier } else { 0 })
     }
 
-    set_rank.move_to(0)
+    product *= set_rank.choices_in_chunk
   }
 
-  false
+  @start_chunks(product)
+  has_moved
 }
 
 fn SetRank.move_to(edit self, earlier_choices: u16) {
@@ -139,9 +141,8 @@ fn SetRank.move_to(edit self, earlier_choices: u16) {
   @choices_in_chunk = min(@choice_count - earlier_choices, chunk_size)
 }
 
-inline fn Combinations.start_chunks(edit self) {
-  var product: u32 = 1
-  for set_rank in @set_ranks[..@set_rank_count] { product *= set_rank.choices_in_chunk }
+// The current chunks have this many combinations.
+inline fn Combinations.start_chunks(edit self, product: u32) {
   step = (1 << 16) / product
   @step = u16.wrap(step)
   @first_fraction = u16(step - 1)

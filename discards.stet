@@ -40,7 +40,7 @@ simd fn search<T: Cost, capacity>(
 ) -> T {
   var combinations = Combinations(), pool = Pool<T, capacity + 1, 2>.new()
   if not combinations.start(book, tables.sets, hand, wilds) { return T.top() }
-  spare = spare_wilds<T, capacity>(book, hand.words[wild_word])
+  spare = spare_wilds<T, capacity>(tables, hand.words[wild_word])
   if not pool.fill(tables, hand, combinations.in_sets, wilds, (_, _, _) => {}) { return T.top() }
   last = book.suit_count - 1
 
@@ -98,7 +98,7 @@ simd fn search<T: Cost, capacity>(
 
       if capacity > 0 and equal_to(wild_total, least) != 0 {
         found.words[wild_word] |= best_wilds<T, capacity>(
-          book,
+          tables,
           hand.words[wild_word],
           combinations,
           naturals,
@@ -113,7 +113,7 @@ simd fn search<T: Cost, capacity>(
 
 // A mask of the kinds of wild card whose discard leaves the least penalty in this block.
 inline fn best_wilds<T: Cost, capacity>(
-  book: Rulebook,
+  tables: Tables<T>,
   held: u64,
   combinations: Combinations,
   naturals: ByWilds<T, capacity + 1>,
@@ -121,10 +121,10 @@ inline fn best_wilds<T: Cost, capacity>(
 ) -> u64 {
   var kinds: u64 = 0
   if capacity > 0 {
-    for price in book.wild_prices {
+    for price in tables.wild_prices {
       alike = held & price.kinds
       if alike == 0 { continue }
-      spare = spare_wilds<T, capacity - 1>(book, held - fields.unit(fields.lowest(alike)))
+      spare = spare_wilds<T, capacity - 1>(tables, held - fields.unit(fields.lowest(alike)))
       unused = spare.costs<capacity>(combinations.fewest_wilds, combinations.most_wilds)
       if equal_to(total(naturals, unused, capacity - 1), least) != 0 {
         kinds |= fields.present(alike)

@@ -85,22 +85,33 @@ pub inline fn DrawRows.place(self, slot: Size) -> Place { @places[slot] }
 // Fills in a holding's pairs of rows for up to this many wild cards. They have to start at the top
 // cost, which stays for what can't happen.
 pub simd fn DrawRows.fill_rows(self, holding: u64, wilds: Int, edit rows: [T]) {
+  // Large holdings come with few wild cards, and a literal number of them unrolls the loops.
+  match wilds {
+    0 => @fill_rows_for(holding, 0, edit rows)
+    1 => @fill_rows_for(holding, 1, edit rows)
+    else => @fill_rows_for(holding, wilds, edit rows)
+  }
+}
+
+inline fn DrawRows.fill_rows_for(self, holding: u64, wilds: Int, edit rows: [T]) {
   as_held = @costs.entry(holding, wilds)
   for rank in fields.indexes(@deck - holding) {
     @put(edit rows, rank, @costs.entry_after_draw(holding, as_held, rank, wilds), wilds)
   }
 
-  if @row_size == @rank_count { return }
+  if @row_size == @rank_count or @partial_sets.naturals_needed(wilds) > @partial_sets.max_naturals {
+    return
+  }
+
   for rank in fields.indexes(holding) {
-    @put(
-      edit rows,
-      @rank_count + rank,
-      @costs.entry_after_set(holding, rank, @partial_sets, wilds),
-      wilds,
-    )
+    entry = @costs.entry_after_set(holding, rank, @partial_sets, wilds)
+    @put(edit rows, @rank_count + rank, entry, wilds)
   }
 }
 
 inline fn DrawRows.put(self, edit rows: [T], at: Int, entry: Entry<T>, wilds: Int) {
-  for row in 0..2 * wilds + 2 { rows[row * @row_size + at] = entry[row] }
+  for used in 0..=wilds {
+    rows[2 * used * @row_size + at] = entry[2 * used]
+    rows[(2 * used + 1) * @row_size + at] = entry[2 * used + 1]
+  }
 }

@@ -83,7 +83,7 @@ simd fn score<T: Cost, capacity, n>(
 ) {
   var combinations = Combinations(), pool = Pool<T, n, 2>.new(), places = [nowhere; pool_size + 16]
   if not combinations.start(book, tables.sets, hand, wilds + 1) { return }
-  spare = spare_wilds<T, capacity>(book, hand.words[wild_word])
+  spare = spare_wilds<T, capacity>(tables, hand.words[wild_word])
   is_filled = pool.fill(
     tables,
     hand,
@@ -96,7 +96,7 @@ simd fn score<T: Cost, capacity, n>(
   last = book.suit_count - 1
 
   var extra = SpareRows<T> { rows: [], entries: [] }
-  var others = [Endings<T, capacity + 1>.never(); max_suits - 1]
+  var others = [pool.suit_endings(combinations, last).up_to<capacity + 1>(); max_suits - 1]
   loop {
     var naturals = pool.suit_endings(combinations, last)
     for suit in reverse 0..last {
@@ -206,15 +206,15 @@ fn SpareRows.position(
 // The unused wild cards, of which one can be the discard. A hand that keeps everything is scored
 // as if it had already discarded, so that the rest of the search needn't know the ending.
 inline fn as_suit<T: Cost, n>(kept: ByWilds<T, n>, ending: Ending) -> Endings<T, n> {
-  var suit = Endings<T, n>.never()
+  var keeping = kept, discarding = kept
   if ending is :keep_all {
-    suit.discarding = kept
+    for unused in 0..n { keeping[unused] = [T.top(); lane_count] }
   } else {
-    suit.keeping = kept
-    for unused in 1..n { suit.discarding[unused] = kept[unused - 1] }
+    discarding[0] = [T.top(); lane_count]
+    for unused in 1..n { discarding[unused] = kept[unused - 1] }
   }
 
-  suit
+  Endings { keeping, discarding }
 }
 
 // Takes account of one lane, given the rows of its holding and the cost of its other cards.

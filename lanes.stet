@@ -1,4 +1,5 @@
 // Arithmetic on the costs of 32 combinations of sets at once, one in each lane of a vector.
+import arrays
 import masks
 import ./cost { Cost }
 
@@ -97,19 +98,12 @@ pub inline fn joined<T: Cost, m, n>(a: ByWilds<T, m>, b: ByWilds<T, n>) -> ByWil
 // What part of a hand costs when all of it is kept, and when exactly one of its cards is discarded.
 pub data Endings<T: Cost, n> { keeping: ByWilds<T, n>, discarding: ByWilds<T, n> }
 
-pub inline fn Endings.never() -> Endings<T, n> {
-  Endings { keeping: [[T.top(); lane_count]; n], discarding: [[T.top(); lane_count]; n] }
-}
-
 // Forgets the costs of m or more wild cards.
 pub inline fn Endings.up_to<T: Cost, n, m>(self) -> Endings<T, m> {
-  var fewer = Endings<T, m>.never()
-  for wilds in 0..m {
-    fewer.keeping[wilds] = @keeping[wilds]
-    fewer.discarding[wilds] = @discarding[wilds]
+  Endings {
+    keeping: arrays.filled_by(wilds => @keeping[wilds]),
+    discarding: arrays.filled_by(wilds => @discarding[wilds]),
   }
-
-  fewer
 }
 
 // The least that two parts cost, if they discard one card between them.

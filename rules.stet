@@ -118,9 +118,6 @@ internal fn Limits.less_one_natural(self) -> Limits {
   }
 }
 
-// All the kinds of wild card that have one penalty, as a word with a 7 for each.
-internal data WildPrice { kinds: u64, penalty: u16 }
-
 internal data Rulebook {
   suit_count: Int where 1 <= it <= max_suits,
   rank_count: Int where 1 <= it <= fields.per_word,
@@ -130,8 +127,6 @@ internal data Rulebook {
   // Indexed like the words and fields of Cards.
   penalties: [[u16; fields.per_word]; max_suits + 1],
   wilds_costliest_first: List<WildKind>,
-  // Cheapest first.
-  wild_prices: List<WildPrice>,
   runs: Limits,
   sets: Limits,
   set_suits: SetSuits,
@@ -159,7 +154,6 @@ internal fn Rulebook.new(rules: Rules) -> Rulebook {
     deck,
     cards: all_cards(suit_count, rank_count, rules.wilds.size),
     penalties,
-    wild_prices: wild_prices(wilds_costliest_first, penalties[wild_word]),
     wilds_costliest_first,
     runs: Limits.of(rules.runs, rank_count),
     sets: Limits.of(rules.sets, set_room),
@@ -175,17 +169,6 @@ fn all_cards(suit_count: Int, rank_count: Int, kind_count: Int) -> List<Card> {
 
   for kind in 0..kind_count { all.push(:wild(kind)) }
   all
-}
-
-fn wild_prices(costliest_first: [WildKind], penalties: [u16]) -> List<WildPrice> {
-  var prices = List<WildPrice>()
-  for kind in reverse costliest_first {
-    penalty = penalties[kind]
-    if prices.last()?.penalty != penalty { prices.push(WildPrice { kinds: 0, penalty }) }
-    prices[prices.size - 1].kinds |= fields.unit(kind) * fields.max_count
-  }
-
-  prices
 }
 
 // Returns the cards' copies as a word, and fills in their penalties.
@@ -259,4 +242,6 @@ internal fn Rulebook.mean_penalty(self) -> Int {
 }
 
 // Fails unless the deck has all of these cards.
-internal fn Rulebook.check(self, held: Cards) { _ = @deck.minus(held) }
+internal inline fn Rulebook.check(self, held: Cards) {
+  if not @deck.has_all(held) { _ = @deck.minus(held) }
+}

@@ -5,7 +5,7 @@
 import ./cost { Cost }
 import ./fields
 import ./lanes { ByWilds, Lanes, lane_count, look_up, lookup_size }
-import ./rules { Rulebook }
+import ./tables { Tables }
 
 pub type SpareWilds<T: Cost> {
   // What it costs to be left with each number of the hand's wild cards. They're the cheapest.
@@ -16,20 +16,25 @@ pub type SpareWilds<T: Cost> {
 // There are never this many, so their penalty is the top.
 const impossible = lookup_size - 1
 
-internal inline fn spare_wilds<T: Cost, capacity>(book: Rulebook, held: u64) -> SpareWilds<T> {
-  var penalties = [T.top(); lookup_size], count = 0
-  penalties[0] = T.of_penalty(0)
+internal inline fn spare_wilds<T: Cost, capacity>(tables: Tables<T>, held: u64) -> SpareWilds<T> {
+  var penalties = [T.of_penalty(0); lookup_size], count: u8 = 0
   if capacity > 0 {
-    for price in book.wild_prices {
-      penalty = T.of_penalty(price.penalty)
-      for _ in 0..fields.total(held & price.kinds) {
-        penalties[count + 1] = penalties[count].plus(penalty)
-        count += 1
+    for price in tables.wild_prices {
+      copies = u8(fields.total(held & price.kinds))
+      for left in 0..lookup_size {
+        at_price = min(u8(left).saturating_sub(count), copies)
+        penalties[left] = penalties[left].plus(price.multiples[Int(at_price & 15)])
       }
+
+      count += copies
     }
   }
 
-  SpareWilds { penalties, missing: u8(capacity - count) }
+  for left in 0..lookup_size {
+    penalties[left] = if u8(left) > count { T.top() } else { penalties[left] }
+  }
+
+  SpareWilds { penalties, missing: u8(capacity) - count }
 }
 
 // The sets have to have their fewest wild cards, and take more while there's room.

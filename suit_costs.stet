@@ -12,6 +12,10 @@ import ./rules { Limits, Rulebook }
 // The most wild cards that a table accounts for.
 pub const max_wilds = 7
 
+// Holdings that are more than a suit's share of this many cards are too rare to pay for their
+// entries.
+const max_hand_size = 35
+
 pub const entry_size = 2 * max_wilds + 2
 
 // The least penalty of a holding whose groups use exactly w wild cards is at 2w if all of it is
@@ -34,7 +38,7 @@ pub type SuitCosts<T: Cost> {
 // max_size entries. The empty holding is always there.
 internal simd fn SuitCosts.new(book: Rulebook, suit: Suit, max_size: Size) -> SuitCosts<T> {
   deck = book.deck.words[suit]
-  holdings = smallest_parts(deck, max_size, fields.total(deck))
+  holdings = smallest_parts(deck, max_size, max_hand_size.ceil_div(book.suit_count))
   hash = PerfectHash(holdings)
   wilds = min(book.deck.wild_count(), max_wilds)
   stride = 2 * wilds + 2
@@ -119,12 +123,9 @@ internal inline fn SuitCosts.entry_after_set(
   sets: Limits,
   wilds: Int,
 ) -> Entry<T> {
-  var best = [T.top(); entry_size]
-  picks.each_set_of_copies(sets, fields.get(holding, rank), wilds, pick => {
-    allow_group(edit best, pick, @entry(holding - pick.naturals * fields.unit(rank), wilds))
-  })
-
-  best
+  var groups = Groups { closed: [T.top(); entry_size], open: [T.top(); entry_size] }
+  @allow_sets(edit groups, holding, rank, sets, wilds)
+  groups.least()
 }
 
 simd fn SuitCosts.work_out_large(self, holding: u64, wilds: Int) -> Entry<T> {
@@ -152,29 +153,61 @@ inline fn SuitCosts.work_out(
     best[at] = min(rest[at].plus(penalty), if at % 2 == 1 { rest[at & ~1] } else { T.top() })
   }
 
+  var groups = Groups { closed: best, open: [T.top(); entry_size] }
   picks.each_run_through(@runs, holding, rank, wilds, pick => {
-    allow_group(edit best, pick, @entry(holding - pick.naturals, wilds))
+    groups.allow(pick, @entry(holding - pick.naturals, wilds), wilds)
   })
 
-  in_set = @entry_after_set(holding, rank, @sets, wilds)
-  for at in 0..entry_size { best[at] = min(best[at], in_set[at]) }
-  best
+  @allow_sets(edit groups, holding, rank, @sets, wilds)
+  groups.least()
 }
 
+inline fn SuitCosts.allow_sets(
+  self,
+  edit groups: Groups<T>,
+  holding: u64,
+  rank: Rank,
+  sets: Limits,
+  wilds: Int,
+) {
+  picks.each_set_of_copies(sets, fields.get(holding, rank), wilds, pick => {
+    groups.allow(pick, @entry(holding - pick.naturals * fields.unit(rank), wilds), wilds)
+  })
+}
+
+// The best of the groups that have been tried. Most have room for all the wild cards there are, so
+// those are entered with their fewest, and are given the rest once, at the end.
+data Groups<T: Cost> { closed: Entry<T>, open: Entry<T> }
+
 // Takes account of a group, given the entry of what it leaves.
-inline fn allow_group<T: Cost>(edit best: Entry<T>, pick: Pick, rest: Entry<T>) {
-  var shifted = rest
-  for used in 0..=pick.most_wilds {
-    floor = if used < pick.fewest_wilds { T.top() } else { T.of_penalty(0) }
-    for at in 0..entry_size { best[at] = min(best[at], max(shifted[at], floor)) }
-    shifted = with_one_more_wild(shifted)
+inline fn Groups.allow(edit self, pick: Pick, rest: Entry<T>, wilds: Int) {
+  if pick.most_wilds == wilds {
+    @open = lesser(@open, with_more_wilds(rest, pick.fewest_wilds))
+  } else {
+    for used in pick.fewest_wilds..=pick.most_wilds {
+      @closed = lesser(@closed, with_more_wilds(rest, used))
+    }
   }
 }
 
-inline fn with_one_more_wild<T: Cost>(entry: Entry<T>) -> Entry<T> {
+inline fn Groups.least(self) -> Entry<T> {
+  up_to_1 = lesser(@open, with_more_wilds(@open, 1))
+  up_to_3 = lesser(up_to_1, with_more_wilds(up_to_1, 2))
+  lesser(@closed, lesser(up_to_3, with_more_wilds(up_to_3, 4)))
+}
+
+inline fn lesser<T: Cost>(a: Entry<T>, b: Entry<T>) -> Entry<T> {
+  var least = a
+  for at in 0..entry_size { least[at] = min(a[at], b[at]) }
+  least
+}
+
+inline fn with_more_wilds<T: Cost>(entry: Entry<T>, wilds: Int) -> Entry<T> {
   var shifted = entry
+  offset = u8(2 * wilds)
   for at in 0..entry_size {
-    shifted[at] = if at >= 2 { entry[at - 2] } else { T.top() }
+    moved = entry[Int((u8(at) -% offset) & 15)]
+    shifted[at] = if u8(at) >= offset { moved } else { T.top() }
   }
 
   shifted

@@ -2,7 +2,7 @@ import ./rules { CardRule, GroupRule, Rules, SetSuits }
 
 fn book(copies: Int) -> Rulebook {
   Rulebook(Rules {
-    ..Rules(4, [1, 2, 3, 4, 5, 6], copies),
+    ..Rules(2, [1, 2, 3, 4, 5, 6], copies),
     wilds: [CardRule { copies: 4, penalty: 9 }],
   })
 }
