@@ -1,5 +1,6 @@
 // The fast way to a hand's best discards.
 import masks
+import cpu/simd512
 import ./cards { Card, Cards, max_suits, wild_word }
 import ./combinations { Combinations }
 import ./cost { Cost }
@@ -38,6 +39,7 @@ simd fn search<T: Cost, capacity>(
   wilds: Int,
   edit found: Cards,
 ) -> T {
+  simd512.enable()
   var combinations = Combinations(), pool = Pool<T, capacity + 1, 2>.new()
   if not combinations.start(book, tables.sets, hand, wilds) { return T.top() }
   spare = spare_wilds<T, capacity>(tables, hand.words[wild_word])

@@ -5,6 +5,7 @@
 import arrays
 import hint
 import masks
+import cpu/simd512
 import ./cards { Card, Cards, max_suits, wild_word }
 import ./combinations { Combinations }
 import ./cost { Cost, Ending }
@@ -47,6 +48,7 @@ internal simd fn useful<T: Cost>(
     every draw in draws { draw.unseen == unseen.count(draw.card) and draw.unseen > 0 }
   }
 
+  simd512.enable()
   var scores = Scores {
     current: T.top(),
     beside_card: T.top(),
@@ -81,6 +83,7 @@ simd fn score<T: Cost, capacity, n>(
   ending: Ending,
   edit scores: Scores<T>,
 ) {
+  simd512.enable()
   var combinations = Combinations(), pool = Pool<T, n, 2>.new(), places = [nowhere; pool_size + 16]
   if not combinations.start(book, tables.sets, hand, wilds + 1) { return }
   spare = spare_wilds<T, capacity>(tables, hand.words[wild_word])

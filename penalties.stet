@@ -1,4 +1,5 @@
 // The fast way to a hand's least penalty.
+import cpu/simd512
 import ./cards { Cards, wild_word }
 import ./combinations { Combinations }
 import ./cost { Cost }
@@ -25,6 +26,7 @@ internal inline fn least<T: Cost>(book: Rulebook, tables: Tables<T>, hand: Cards
 }
 
 simd fn search<T: Cost, capacity>(book: Rulebook, tables: Tables<T>, hand: Cards, wilds: Int) -> T {
+  simd512.enable()
   var combinations = Combinations(), pool = Pool<T, capacity + 1, 1>.new()
   if not combinations.start(book, tables.sets, hand, wilds) { return T.top() }
   spare = spare_wilds<T, capacity>(tables, hand.words[wild_word])
