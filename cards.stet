@@ -116,19 +116,6 @@ pub fn Cards.list(self) -> List<Card> {
   list
 }
 
-// Lists each card that there's a copy of, once.
-internal inline fn Cards.list_distinct(self) -> List<Card> {
-  var list = List<Card>(), words_left = 0
-  for index, word in @words { words_left |= Int(word != 0) << index }
-  while words_left != 0 {
-    index = words_left.trailing_zeros()
-    words_left &= words_left - 1
-    for field in fields.indexes(@words[index]) { list.push(card_at(index, field)) }
-  }
-
-  list
-}
-
 // The one bit of each word that's in no field is 0, so that equal counts make equal Cards.
 internal spec fn Cards.has_only_counts(self) -> Bool {
   every word in @words { word < 1 << 63 }

@@ -33,8 +33,10 @@ pub type DrawRows<T: Cost> {
   // Indexed by a holding's slot in `costs`.
   places: List<Place>,
   // The holdings with a place before ends[w] have rows for up to w wild cards.
-  pub readonly ends: [Place; max_wilds],
+  pub readonly ends: [Place; max_wilds + 1],
   pub readonly rows: List<T>,
+  // For each pair of rows, a bit for each rank that's best to discard from the holding itself.
+  pub readonly discards: List<u32>,
 }
 
 // max_size is the most entries in the table of costs, and the rows get a share of that.
@@ -49,8 +51,9 @@ internal simd fn DrawRows.new(book: Rulebook, suit: Suit, max_size: Size) -> Dra
     rank_count: book.rank_count,
     partial_sets,
     row_size: if has_sets { 2 * book.rank_count } else { book.rank_count },
-    ends: [0; max_wilds],
+    ends: [0; max_wilds + 1],
     rows: [],
+    discards: [],
   }
 
   // The more wild cards a hand has, the rarer it is and the fewer cards of one suit it has.
@@ -64,10 +67,12 @@ internal simd fn DrawRows.new(book: Rulebook, suit: Suit, max_size: Size) -> Dra
 
   pair_size = 2 * table.row_size
   var rows = List.filled(counts.sum() * pair_size + padding, T.top()), place = 0
+  var discards = List.filled(counts.sum() + max_wilds, u32(0))
   for at, holding in holdings {
     wilds = counts.count(count => at < count) - 1
     table.places[table.costs.slot(holding)] = Place(place)
     table.fill_rows(holding, wilds, edit rows[place * pair_size..])
+    table.costs.mark_discards(holding, wilds, edit discards[place..])
     place += wilds + 1
     table.ends[wilds] = Place(place)
   }
@@ -77,6 +82,7 @@ internal simd fn DrawRows.new(book: Rulebook, suit: Suit, max_size: Size) -> Dra
   }
 
   table.rows = rows
+  table.discards = discards
   table
 }
 

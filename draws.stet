@@ -9,13 +9,14 @@ import cpu/simd512
 import ./cards { Card, Cards, max_suits, wild_word }
 import ./combinations { Combinations }
 import ./cost { Cost, Ending }
-import ./draw_rows { DrawRows, RowSize, nowhere, padding }
+import ./draw_rows { DrawRows, RowSize, padding }
 import ./fields
 import ./lanes {
-  ByWilds, Endings, Lanes, below, lane_count, least_of, lesser, load, look_up, lookup_size, store,
+  ByWilds, Endings, Lanes, Shelf, below, lane_count, least_of, lesser, load, look_up, lookup_size,
+  store,
 }
 import ./network { network_size, sorted }
-import ./pool { Pool, pool_size }
+import ./pool { Pool }
 import ./rules { Rulebook }
 import ./spare_wilds { spare_wilds }
 import ./suit_costs { max_wilds }
@@ -84,26 +85,19 @@ simd fn score<T: Cost, capacity, n>(
   edit scores: Scores<T>,
 ) {
   simd512.enable()
-  var combinations = Combinations(), pool = Pool<T, n, 2>.new(), places = [nowhere; pool_size + 16]
+  var combinations = Combinations(), pool = Pool<T, n, 2>.new()
   if not combinations.start(book, tables.sets, hand, wilds + 1) { return }
   spare = spare_wilds<T, capacity>(tables, hand.words[wild_word])
-  is_filled = pool.fill(
-    tables,
-    hand,
-    combinations.in_sets,
-    wilds + n - capacity - 1,
-    (at, table, slot) => { places[at] = table.place(slot) },
-  )
-
-  if not is_filled { return }
+  if not pool.fill(tables, hand, combinations.in_sets, wilds + n - capacity - 1) { return }
   last = book.suit_count - 1
 
   var extra = SpareRows<T> { rows: [], entries: [] }
-  var others = [pool.suit_endings(combinations, last).up_to<capacity + 1>(); max_suits - 1]
+  var later_keeping = Shelf<T, capacity + 1>.new(), later_discarding = Shelf<T, capacity + 1>.new()
   loop {
     var naturals = pool.suit_endings(combinations, last)
     for suit in reverse 0..last {
-      others[suit] = naturals.up_to<capacity + 1>()
+      later_keeping.put(suit, naturals.keeping)
+      later_discarding.put(suit, naturals.discarding)
       naturals = naturals.joined(pool.suit_endings(combinations, suit))
     }
 
@@ -140,11 +134,16 @@ simd fn score<T: Cost, capacity, n>(
       }
     })
 
-    var earlier = unused.up_to<capacity + 1>()
+    var earlier =
+      as_suit(spare.costs<capacity + 1>(combinations.fewest_wilds, combinations.most_wilds), ending)
     for suit in 0..=last {
       var rest = earlier
       if suit < last {
-        rest = earlier.joined(others[suit])
+        rest = earlier.joined(Endings {
+          keeping: later_keeping.get(suit),
+          discarding: later_discarding.get(suit),
+        })
+
         earlier = earlier.joined(pool.suit_endings(combinations, suit))
       }
 
@@ -158,8 +157,8 @@ simd fn score<T: Cost, capacity, n>(
         while left != 0 {
           lane = masks.first_set_bit(left)
           left &= left - 1
-          entry = Int(pool.starts[suit]) + combinations.holdings[suit][lane]
-          place = Int(places[entry])
+          entry = pool.entry(combinations, suit, lane)
+          place = Int(pool.places[entry])
           rows = if place < table.ends[wilds] {
             table.rows[2 * size * place + start..]
           } else {

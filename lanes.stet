@@ -1,6 +1,6 @@
 // Arithmetic on the costs of 32 combinations of sets at once, one in each lane of a vector.
-import arrays
 import masks
+import ./cards { Suit, max_suits }
 import ./cost { Cost }
 
 pub const lane_count = 32
@@ -98,14 +98,6 @@ pub inline fn joined<T: Cost, m, n>(a: ByWilds<T, m>, b: ByWilds<T, n>) -> ByWil
 // What part of a hand costs when all of it is kept, and when exactly one of its cards is discarded.
 pub data Endings<T: Cost, n> { keeping: ByWilds<T, n>, discarding: ByWilds<T, n> }
 
-// Forgets the costs of m or more wild cards.
-pub inline fn Endings.up_to<T: Cost, n, m>(self) -> Endings<T, m> {
-  Endings {
-    keeping: arrays.filled_by(wilds => @keeping[wilds]),
-    discarding: arrays.filled_by(wilds => @discarding[wilds]),
-  }
-}
-
 // The least that two parts cost, if they discard one card between them.
 pub inline fn Endings.total<T: Cost, n, m>(self, other: Endings<T, m>, wilds: Int) -> Lanes<T> {
   lesser(total(@keeping, other.discarding, wilds), total(@discarding, other.keeping, wilds))
@@ -128,4 +120,29 @@ pub inline fn Endings.least(self) -> Lanes<T> {
   }
 
   least
+}
+
+// Somewhere to keep costs for each suit. It's flat, which makes it much cheaper to set up.
+pub type Shelf<T: Cost, n> { items: [T; max_suits * n * lane_count] }
+
+pub inline fn Shelf.new() -> Shelf<T, n> { Shelf { items: [T.top(); max_suits * n * lane_count] } }
+
+// Keeps the costs of fewer than n wild cards.
+pub inline fn Shelf.put<T: Cost, n, m>(edit self, suit: Suit, costs: ByWilds<T, m>) {
+  for wilds in 0..n {
+    store(edit @items[(suit * n + wilds) * lane_count..], costs[wilds])
+  }
+}
+
+pub inline fn Shelf.get(self, suit: Suit) -> ByWilds<T, n> {
+  var costs = [[T.top(); lane_count]; n]
+  for wilds in 0..n {
+    costs[wilds] = load(@items[(suit * n + wilds) * lane_count..])
+  }
+
+  costs
+}
+
+pub inline fn Shelf.cost(self, suit: Suit, wilds: Int, lane: Int) -> T {
+  @items[(suit * n + wilds) * lane_count + lane]
 }

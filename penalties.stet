@@ -30,7 +30,7 @@ simd fn search<T: Cost, capacity>(book: Rulebook, tables: Tables<T>, hand: Cards
   var combinations = Combinations(), pool = Pool<T, capacity + 1, 1>.new()
   if not combinations.start(book, tables.sets, hand, wilds) { return T.top() }
   spare = spare_wilds<T, capacity>(tables, hand.words[wild_word])
-  if not pool.fill(tables, hand, combinations.in_sets, wilds, (_, _, _) => {}) { return T.top() }
+  if not pool.fill(tables, hand, combinations.in_sets, wilds) { return T.top() }
 
   var least = T.top()
   loop {

@@ -4,7 +4,7 @@ import hint
 import ./cards { Cards, max_suits }
 import ./combinations { Combinations }
 import ./cost { Cost }
-import ./draw_rows { DrawRows }
+import ./draw_rows { DrawRows, Place, nowhere }
 import ./fields
 import ./lanes { ByWilds, Endings, lane_count, look_up, look_up_more, lookup_size }
 import ./tables { Tables }
@@ -23,21 +23,26 @@ type Start = u8 where it <= pool_size
 pub type Pool<T: Cost, n, endings> {
   costs: [T; n * endings * row_size],
   pub readonly starts: [Start; max_suits + 1],
+  // Where each entry's rows are, if `endings` is 2.
+  pub readonly places: [Place; (endings - 1) * row_size],
 }
 
 pub inline fn Pool.new() -> Pool<T, n, endings> {
-  Pool { costs: [T.top(); n * endings * row_size], starts: [0; max_suits + 1] }
+  Pool {
+    costs: [T.top(); n * endings * row_size],
+    starts: [0; max_suits + 1],
+    places: [nowhere; (endings - 1) * row_size],
+  }
 }
 
-// Only the costs of up to this many wild cards have to be right. It tells `placed` where the rows
-// of each entry are. Returns false if it declines the hand.
+// Only the costs of up to this many wild cards have to be right. Returns false if it
+// declines the hand.
 internal inline fn Pool.fill(
   edit self,
   tables: Tables<T>,
   hand: Cards,
   in_sets: u64,
   wilds: Int,
-  placed: fn(Start, DrawRows<T>, Size),
 ) -> Bool {
   var at: Start = 0
   for suit, table in tables.suits {
@@ -49,7 +54,7 @@ internal inline fn Pool.fill(
         if at >= pool_size { return false }
         slot = table.costs.slot((holding & ~in_sets) | part)
         @put(at, table.costs.in_slot(slot))
-        placed(at, table, slot)
+        if endings == 2 { @places[at] = table.place(slot) }
         at += 1
       }
     }
@@ -87,6 +92,15 @@ inline fn Pool.put(edit self, at: Start, entry: [T]) {
       @costs[(endings * wilds + ending) * row_size + at] = entry[2 * wilds + ending]
     }
   }
+}
+
+// Which entry a lane leaves of a suit.
+pub inline fn Pool.entry(self, combinations: Combinations, suit: Int, lane: Int) -> Int {
+  Int(@starts[suit]) + combinations.holdings[suit][lane]
+}
+
+pub inline fn Pool.cost(self, entry: Int, wilds: Int, ending: Int) -> T {
+  @costs[(endings * wilds + ending) * row_size + entry]
 }
 
 // What each lane leaves of one suit costs, for one ending.

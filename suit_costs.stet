@@ -76,15 +76,6 @@ pub inline fn SuitCosts.entry(self, holding: u64, wilds: Int) -> Entry<T> {
   entry
 }
 
-// Shows the same entry without copying it.
-pub inline fn SuitCosts.with_entry(self, holding: u64, wilds: Int, visit: fn([T])) {
-  if fields.total(holding) > @max_cards {
-    visit(@work_out_large(holding, wilds))
-  } else {
-    visit(@stored(holding))
-  }
-}
-
 // The holding has to be from the deck, and have at most max_cards.
 pub inline fn SuitCosts.stored(self, holding: u64) -> [T] { @in_slot(@slot(holding)) }
 
@@ -126,6 +117,18 @@ internal inline fn SuitCosts.entry_after_set(
   var groups = Groups { closed: [T.top(); entry_size], open: [T.top(); entry_size] }
   @allow_sets(edit groups, holding, rank, sets, wilds)
   groups.least()
+}
+
+// Sets a bit for each rank whose discard leaves the least, in the item for each number of wild
+// cards.
+pub simd fn SuitCosts.mark_discards(self, holding: u64, wilds: Int, edit marks: [u32]) {
+  as_held = @entry(holding, wilds)
+  for rank in fields.indexes(holding) {
+    rest = @entry(holding - fields.unit(rank), wilds)
+    for used in 0..=wilds {
+      marks[used] |= u32(rest[2 * used] == as_held[2 * used + 1]) << rank
+    }
+  }
 }
 
 simd fn SuitCosts.work_out_large(self, holding: u64, wilds: Int) -> Entry<T> {
