@@ -7,9 +7,17 @@ import ./lanes { Lanes, lane_count, look_up }
 import ./rules { Rulebook }
 import ./set_choices { SetChoices, chunk_size }
 
-// A hand with more is declined. The general search does better, since it can prune.
-const max_combinations = 1 << max_set_ranks
+// Each set rank has at least two choices, so this is enough for any Reach.
 const max_set_ranks = 12
+
+// How much work a fast search takes on before it declines a hand.
+pub data Reach {
+  max_combinations: u16 where it <= 1 << max_set_ranks,
+  // Each card that a holding has beyond its table makes its lookups several times slower.
+  max_cards_beyond_table: u8,
+}
+
+pub const whole_hand = Reach { max_combinations: 4096, max_cards_beyond_table: 4 }
 
 // A rank in which the hand has a choice of sets. A vector can only look in one chunk of choices, so
 // a rank that has several takes them in turn.
@@ -55,14 +63,15 @@ internal simd fn Combinations.start(
   sets: SetChoices,
   hand: Cards,
   lacked: Int,
+  reach: Reach,
 ) -> Bool {
   // With a fixed number of suits, the loops over them are unrolled.
   simd512.enable()
   match book.suit_count {
-    1..=3 => @start_with<3>(book, sets, hand, lacked)
-    4 => @start_with<4>(book, sets, hand, lacked)
-    5 => @start_with<5>(book, sets, hand, lacked)
-    else => @start_with<max_suits>(book, sets, hand, lacked)
+    1..=3 => @start_with<3>(book, sets, hand, lacked, reach)
+    4 => @start_with<4>(book, sets, hand, lacked, reach)
+    5 => @start_with<5>(book, sets, hand, lacked, reach)
+    else => @start_with<max_suits>(book, sets, hand, lacked, reach)
   }
 }
 
@@ -72,6 +81,7 @@ inline fn Combinations.start_with<suits>(
   sets: SetChoices,
   hand: Cards,
   lacked: Int,
+  reach: Reach,
 ) -> Bool {
   var product = 1, in_first_chunks = 1
   for rank in fields.indexes(book.may_span_suits(hand, lacked, suits)) {
@@ -81,7 +91,7 @@ inline fn Combinations.start_with<suits>(
     choice_count = listing.counts[lacked]
     if choice_count == 1 { continue }
     product *= choice_count
-    if product > max_combinations { return false }
+    if product > reach.max_combinations { return false }
     @set_ranks[@set_rank_count] = SetRank {
       rank: u8(rank),
       chunk: listing.first_chunk,

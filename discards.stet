@@ -2,7 +2,7 @@
 import masks
 import cpu/simd512
 import ./cards { Card, Cards, card_at, max_suits, wild_word }
-import ./combinations { Combinations }
+import ./combinations { Combinations, Reach }
 import ./cost { Cost }
 import ./fields
 import ./lanes { ByWilds, Shelf, equal_to, joined, lane_count, least_of, lesser, total }
@@ -39,15 +39,20 @@ inline fn Found.list(self) -> List<Card> {
 }
 
 // Returns none if the hand is empty, or is too much for the tables or for this search.
-internal inline fn best<T: Cost>(book: Rulebook, tables: Tables<T>, hand: Cards) -> Discards? {
+internal inline fn best<T: Cost>(
+  book: Rulebook,
+  tables: Tables<T>,
+  hand: Cards,
+  reach: Reach,
+) -> Discards? {
   var found = Found {}
   wilds = hand.wild_count()
   least = match wilds {
-    0 => search<T, 0>(book, tables, hand, wilds, edit found)
-    1 if T.is_narrow => search<T, 1>(book, tables, hand, wilds, edit found)
-    1..=2 => search<T, 2>(book, tables, hand, wilds, edit found)
-    3 if T.is_narrow => search<T, 3>(book, tables, hand, wilds, edit found)
-    _ if wilds <= max_wilds => search<T, max_wilds>(book, tables, hand, wilds, edit found)
+    0 => search<T, 0>(book, tables, hand, reach, wilds, edit found)
+    1 if T.is_narrow => search<T, 1>(book, tables, hand, reach, wilds, edit found)
+    1..=2 => search<T, 2>(book, tables, hand, reach, wilds, edit found)
+    3 if T.is_narrow => search<T, 3>(book, tables, hand, reach, wilds, edit found)
+    _ if wilds <= max_wilds => search<T, max_wilds>(book, tables, hand, reach, wilds, edit found)
     else => T.top()
   }
 
@@ -59,14 +64,15 @@ simd fn search<T: Cost, capacity>(
   book: Rulebook,
   tables: Tables<T>,
   hand: Cards,
+  reach: Reach,
   wilds: Int,
   edit found: Found,
 ) -> T {
   simd512.enable()
   var combinations = Combinations(), pool = Pool<T, capacity + 1, 2>.new()
-  if not combinations.start(book, tables.sets, hand, wilds) { return T.top() }
+  if not combinations.start(book, tables.sets, hand, wilds, reach) { return T.top() }
   spare = spare_wilds<T, capacity>(tables, hand.words[wild_word])
-  if not pool.fill(tables, hand, combinations.in_sets, wilds) { return T.top() }
+  if not pool.fill(tables, hand, combinations.in_sets, wilds, reach) { return T.top() }
   last = book.suit_count - 1
 
   // For each suit, what all the other cards cost, and the total if the discard is from that suit.

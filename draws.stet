@@ -7,7 +7,7 @@ import hint
 import masks
 import cpu/simd512
 import ./cards { Card, Cards, max_suits, wild_word }
-import ./combinations { Combinations }
+import ./combinations { Combinations, whole_hand }
 import ./cost { Cost, Ending }
 import ./draw_rows { DrawRows, RowSize, padding }
 import ./fields
@@ -86,9 +86,12 @@ simd fn score<T: Cost, capacity, n>(
 ) {
   simd512.enable()
   var combinations = Combinations(), pool = Pool<T, n, 2>.new()
-  if not combinations.start(book, tables.sets, hand, wilds + 1) { return }
+  if not combinations.start(book, tables.sets, hand, wilds + 1, whole_hand) { return }
   spare = spare_wilds<T, capacity>(tables, hand.words[wild_word])
-  if not pool.fill(tables, hand, combinations.in_sets, wilds + n - capacity - 1) { return }
+  if not pool.fill(tables, hand, combinations.in_sets, wilds + n - capacity - 1, whole_hand) {
+    return
+  }
+
   last = book.suit_count - 1
 
   var extra = SpareRows<T> { rows: [], entries: [] }

@@ -1,6 +1,7 @@
 // Sends a question to the searches over a game's tables, whichever type of cost those have. Each
 // returns none if it declines the hand.
 import ./cards { Cards }
+import ./combinations { Reach, whole_hand }
 import ./cost { Ending }
 import ./discards { Discards }
 import ./draws { Draw }
@@ -21,24 +22,40 @@ internal fn FastTables.new(book: Rulebook, max_size: Size) -> FastTables {
   }
 }
 
-internal fn FastTables.penalty(self, book: Rulebook, hand: Cards) -> Int? {
+internal fn FastTables.penalty(
+  self,
+  book: Rulebook,
+  hand: Cards,
+  reach: Reach = whole_hand,
+) -> Int? {
   match self {
-    :narrow(tables) => penalties.least(book, tables, hand)
-    :wide(tables) => penalties.least(book, tables, hand)
+    :narrow(tables) => penalties.least(book, tables, hand, reach)
+    :wide(tables) => penalties.least(book, tables, hand, reach)
   }
 }
 
-internal fn FastTables.best_discards(self, book: Rulebook, hand: Cards) -> Discards? {
+internal fn FastTables.best_discards(
+  self,
+  book: Rulebook,
+  hand: Cards,
+  reach: Reach = whole_hand,
+) -> Discards? {
   match self {
-    :narrow(tables) => discards.best(book, tables, hand)
-    :wide(tables) => discards.best(book, tables, hand)
+    :narrow(tables) => discards.best(book, tables, hand, reach)
+    :wide(tables) => discards.best(book, tables, hand, reach)
   }
 }
 
-internal fn FastTables.least(self, book: Rulebook, hand: Cards, ending: Ending) -> Int? {
+internal fn FastTables.least(
+  self,
+  book: Rulebook,
+  hand: Cards,
+  ending: Ending,
+  reach: Reach,
+) -> Int? {
   match ending {
-    :keep_all => @penalty(book, hand)
-    :discard_one => @best_discards(book, hand)?.penalty
+    :keep_all => @penalty(book, hand, reach)
+    :discard_one => @best_discards(book, hand, reach)?.penalty
   }
 }
 

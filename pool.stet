@@ -2,16 +2,15 @@
 // those are looked up once, into a pool that's small enough for the lanes to read by shuffles.
 import hint
 import ./cards { Cards, max_suits }
-import ./combinations { Combinations }
+import ./combinations { Combinations, Reach }
 import ./cost { Cost }
 import ./draw_rows { DrawRows, Place, nowhere }
 import ./fields
 import ./lanes { ByWilds, Endings, lane_count, look_up, look_up_more, lookup_size }
 import ./tables { Tables }
 
-// A hand that goes beyond either of these is declined.
+// A hand that leaves more holdings than this is declined.
 pub const pool_size = 128 - lookup_size
-const max_cards_beyond_table = 4
 
 // A lookup reads a whole vector from where a suit starts.
 const row_size = pool_size + lookup_size
@@ -43,11 +42,16 @@ internal inline fn Pool.fill(
   hand: Cards,
   in_sets: u64,
   wilds: Int,
+  reach: Reach,
 ) -> Bool {
   var at: Start = 0
   for suit, table in tables.suits {
     holding = hand.words[suit]
     if fields.total(holding) > table.costs.max_cards {
+      if fields.total(holding) > table.costs.max_cards + reach.max_cards_beyond_table {
+        return false
+      }
+
       at = @fill_large(table, holding, in_sets, wilds, at) else return false
     } else {
       for part in fields.parts(holding & in_sets) {
@@ -75,7 +79,6 @@ fn Pool.fill_large(
   start: Start,
 ) -> Start? {
   hint.no_inline()
-  if fields.total(holding) > table.costs.max_cards + max_cards_beyond_table { return none }
   var at = start
   for part in fields.parts(holding & in_sets) {
     if at >= pool_size { return none }

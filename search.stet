@@ -1,6 +1,7 @@
 // Finds the least penalty of any hand. Most go straight to the fast searches. One that they decline
 // is taken apart from its lowest card, by branch and bound, until what's left is small enough.
 import ./cards { Cards, wild_word }
+import ./combinations { Reach, whole_hand }
 import ./cost { Ending }
 import ./fast { FastTables }
 import ./groups { costliest_wilds, find_meld }
@@ -30,14 +31,28 @@ internal fn Search.new(book: Rulebook, fast: FastTables) -> Search {
 // Returns the least penalty if that's below the limit. Otherwise returns a number that's at least
 // the limit, and no more than the least penalty.
 internal fn Search.least(edit self, hand: Cards, ending: Ending, limit: Int = unreachable) -> Int {
+  @branch(hand, ending, limit, whole_hand)
+}
+
+// This search can prune, so once it has begun it only hands over what's quick.
+const rest_of_hand = Reach { max_combinations: 32, max_cards_beyond_table: 0 }
+
+fn Search.branch(
+  edit self,
+  hand: Cards,
+  ending: Ending,
+  limit: Int,
+  reach: Reach = rest_of_hand,
+) -> Int {
   if limit <= 0 { return 0 }
   (suit, rank) = hand.lowest_natural() else return penalty_of_wilds(@book, hand, ending)
   var floor = stranded.penalty(@book, hand, ending)
   if floor >= limit { return floor }
-  if @fast.least(@book, hand, ending) is some(penalty) { return penalty }
-  if @memo.get((hand, ending)) is some(known) {
+  if not @memo.is_empty() and @memo.get((hand, ending)) is some(known) {
     if known.is_exact or known.penalty >= limit { return known.penalty }
     floor = max(floor, known.penalty)
+  } else if @fast.least(@book, hand, ending, reach) is some(penalty) {
+    return penalty
   }
 
   var best = unreachable
@@ -45,18 +60,18 @@ internal fn Search.least(edit self, hand: Cards, ending: Ending, limit: Int = un
 
   // allow(may-not-terminate): Each level has at least one card fewer.
   _ = find_meld(book, hand, suit, rank, rest => {
-    best = min(best, @least(rest, ending, min(best, limit)))
+    best = min(best, @branch(rest, ending, min(best, limit)))
     best <= floor
   })
 
   others = hand.without(:natural(suit, rank))
   if best > floor and ending is :discard_one {
-    best = min(best, @least(others, :keep_all, min(best, limit)))
+    best = min(best, @branch(others, :keep_all, min(best, limit)))
   }
 
   if best > floor {
     cost = book.penalty(:natural(suit, rank))
-    best = min(best, cost + @least(others, ending, min(best, limit) - cost))
+    best = min(best, cost + @branch(others, ending, min(best, limit) - cost))
   }
 
   if @memo.size == max_memo_size { @memo.clear() }
