@@ -7,7 +7,7 @@ import hint
 import masks
 import cpu/simd512
 import ./cards { Card, Cards, max_suits, wild_word }
-import ./combinations { Combinations, whole_hand }
+import ./combinations { Combinations, WithDraw, whole_hand }
 import ./cost { Cost, Ending }
 import ./draw_rows { DrawRows, RowSize, padding }
 import ./fields
@@ -26,7 +26,7 @@ import ./tables { Tables }
 pub data Draw { card: Card, unseen: Int, penalty: Int }
 
 // What the search has found so far.
-data Scores<T> {
+data Scores<T: Cost> {
   // The hand's penalty before the draw.
   current: T,
   // The penalty of the rest of the hand, if the card that's drawn is left over.
@@ -60,13 +60,13 @@ internal simd fn useful<T: Cost>(
   wilds = hand.wild_count()
   match wilds {
     0 if T.is_narrow and unseen.words[wild_word] == 0 =>
-      score<T, 0, 1>(book, tables, hand, wilds, ending, edit scores)
-    0 => score<T, 0, 2>(book, tables, hand, wilds, ending, edit scores)
-    1 if T.is_narrow => score<T, 1, 3>(book, tables, hand, wilds, ending, edit scores)
-    1..=2 => score<T, 2, 4>(book, tables, hand, wilds, ending, edit scores)
-    3 if T.is_narrow => score<T, 3, 5>(book, tables, hand, wilds, ending, edit scores)
+      search<T, 0, 1>(book, tables, hand, wilds, ending, edit scores)
+    0 => search<T, 0, 2>(book, tables, hand, wilds, ending, edit scores)
+    1 if T.is_narrow => search<T, 1, 3>(book, tables, hand, wilds, ending, edit scores)
+    1..=2 => search<T, 2, 4>(book, tables, hand, wilds, ending, edit scores)
+    3 if T.is_narrow => search<T, 3, 5>(book, tables, hand, wilds, ending, edit scores)
     _ if wilds < max_wilds =>
-      score<T, max_wilds - 1, max_wilds + 1>(book, tables, hand, wilds, ending, edit scores)
+      search<T, max_wilds - 1, max_wilds + 1>(book, tables, hand, wilds, ending, edit scores)
     else => {}
   }
 
@@ -76,7 +76,7 @@ internal simd fn useful<T: Cost>(
 
 // Leaves the scores at the top if it declines the hand. It works out the costs of fewer than n wild
 // cards, so it only scores the draw of one if n is capacity + 2.
-simd fn score<T: Cost, capacity, n>(
+simd fn search<T: Cost, capacity, n>(
   book: Rulebook,
   tables: Tables<T>,
   hand: Cards,
@@ -88,13 +88,11 @@ simd fn score<T: Cost, capacity, n>(
   var combinations = Combinations(), pool = Pool<T, n, 2>.new()
   if not combinations.start(book, tables.sets, hand, wilds + 1, whole_hand) { return }
   spare = spare_wilds<T, capacity>(tables, hand.words[wild_word])
-  if not pool.fill(tables, hand, combinations.in_sets, wilds + n - capacity - 1, whole_hand) {
-    return
-  }
-
+  wilds_after_draw = wilds + n - capacity - 1
+  if not pool.fill(tables, hand, combinations.in_sets, wilds_after_draw, whole_hand) { return }
   last = book.suit_count - 1
 
-  var extra = SpareRows<T> { rows: [], entries: [] }
+  var extra = ExtraRows<T> { rows: [], entries: [] }
   var later_keeping = Shelf<T, capacity + 1>.new(), later_discarding = Shelf<T, capacity + 1>.new()
   loop {
     var naturals = pool.suit_endings(combinations, last)
@@ -105,76 +103,66 @@ simd fn score<T: Cost, capacity, n>(
     }
 
     kept = spare.costs<n>(combinations.fewest_wilds, combinations.most_wilds)
-    unused = as_suit(kept, ending)
     current = min(scores.current, least_of(lanes.total(naturals.keeping, kept, capacity)))
     scores.current = current
     if n > capacity + 1 {
+      unused = as_suit(kept, ending)
       scores.beside_card = min(scores.beside_card, least_of(naturals.total(unused, capacity)))
       scores.using_wild = min(scores.using_wild, least_of(naturals.total(unused, n - 1)))
     }
 
     combinations.each_with_draw(tables.sets, drawn => {
-      totals = naturals.total(
-        as_suit(spare.costs<capacity + 1>(drawn.fewest_wilds, drawn.most_wilds), ending),
-        capacity,
-      )
-      var left = below(totals, current) & combinations.in_use
-      if left != 0 {
-        var by_suit = [T.top(); lookup_size]
-        while left != 0 {
-          lane = masks.first_set_bit(left)
-          left &= left - 1
-          (allowed, penalty) = (drawn.suits[lane], totals[lane])
-          for suit in 0..lookup_size {
-            by_suit[suit] =
-              min(by_suit[suit], if (allowed & suit_bits[suit]) != 0 { penalty } else { T.top() })
-          }
-        }
-
-        for suit in 0..=last {
-          scores.rows[suit][drawn.rank] = min(scores.rows[suit][drawn.rank], by_suit[suit])
-        }
-      }
+      unused = as_suit(spare.costs<capacity + 1>(drawn.fewest_wilds, drawn.most_wilds), ending)
+      totals = naturals.total(unused, capacity)
+      scores.allow_sets(drawn, totals, below(totals, current) & combinations.in_use, last + 1)
     })
 
-    var earlier =
-      as_suit(spare.costs<capacity + 1>(combinations.fewest_wilds, combinations.most_wilds), ending)
-    for suit in 0..=last {
-      var rest = earlier
-      if suit < last {
-        rest = earlier.joined(Endings {
-          keeping: later_keeping.get(suit),
-          discarding: later_discarding.get(suit),
-        })
-
-        earlier = earlier.joined(pool.suit_endings(combinations, suit))
-      }
-
-      // A lane is only worth looking at if its other suits already cost less than the hand does.
-      promising = below(rest.least(), current) & combinations.in_use
-      table = tables.suits[suit]
-      size: RowSize = table.row_size
-      var start = 0
-      while start < size {
-        var least = load(scores.rows[suit][start..]), left = promising
-        while left != 0 {
-          lane = masks.first_set_bit(left)
-          left &= left - 1
-          entry = pool.entry(combinations, suit, lane)
-          place = Int(pool.places[entry])
-          rows = if place < table.ends[wilds] {
-            table.rows[2 * size * place + start..]
-          } else {
-            hint.cold_path()
-            at = extra.position(table, u8(entry), combinations, hand, suit, lane, wilds)
-            extra.rows[at + start..]
+    // In many blocks, every lane needs the drawn card for its sets.
+    if below(combinations.fewest_wilds, u8(wilds + 1)) != 0 {
+      var earlier = as_suit(
+        spare.costs<capacity + 1>(combinations.fewest_wilds, combinations.most_wilds),
+        ending,
+      )
+      for suit in 0..=last {
+        var rest = earlier
+        if suit < last {
+          later = Endings {
+            keeping: later_keeping.get(suit),
+            discarding: later_discarding.get(suit),
           }
 
-          least = lowered(least, rows[..(2 * capacity + 1) * size + lane_count], size, rest, lane)
+          rest = earlier.joined(later)
+          earlier = earlier.joined(pool.suit_endings(combinations, suit))
         }
 
-        store(edit scores.rows[suit][start..], least)
-        start += lane_count
+        // A lane is only worth looking at if its other suits already cost less than the hand does.
+        promising = below(rest.least(), current) & combinations.in_use
+        table = tables.suits[suit]
+        end = table.ends[wilds]
+        size: RowSize = table.row_size
+        var start = 0
+        while start < size {
+          var least = load(scores.rows[suit][start..]), left = promising
+          while left != 0 {
+            lane = masks.first_set_bit(left)
+            left &= left - 1
+            entry = pool.entry(combinations, suit, lane)
+            place = Int(pool.places[entry])
+            rows = if place < end {
+              table.rows[2 * size * place + start..]
+            } else {
+              hint.cold_path()
+              at = extra.find(entry)
+                else extra.add(entry, table, combinations.holding(hand, suit, lane), wilds)
+              extra.rows[at + start..]
+            }
+
+            least = lowered(least, rows[..(2 * capacity + 1) * size + lane_count], size, rest, lane)
+          }
+
+          store(edit scores.rows[suit][start..], least)
+          start += lane_count
+        }
       }
     }
 
@@ -184,27 +172,48 @@ simd fn score<T: Cost, capacity, n>(
 
 const suit_bits: [u8; lookup_size] = [1, 2, 4, 8, 16, 32, 64, 128, 0, 0, 0, 0, 0, 0, 0, 0]
 
-// The rows of the pool's entries whose holdings are too large for a table to have them.
-type SpareRows<T: Cost> { entries: List<u8>, rows: List<T> }
-
-// Where an entry's rows start. They're worked out the first time that they're asked for.
-fn SpareRows.position(
+// Takes account of some lanes in which the card that's drawn joins one rank's sets.
+inline fn Scores.allow_sets(
   edit self,
-  table: DrawRows<T>,
-  entry: u8,
-  combinations: Combinations,
-  hand: Cards,
-  suit: Int,
-  lane: Int,
-  wilds: Int,
-) -> Int {
+  drawn: WithDraw,
+  totals: Lanes<T>,
+  helpful: u32,
+  suit_count: Int,
+) {
+  if helpful == 0 { return }
+  var by_suit = [T.top(); lookup_size], left = helpful
+  while left != 0 {
+    lane = masks.first_set_bit(left)
+    left &= left - 1
+    (allowed, penalty) = (drawn.suits[lane], totals[lane])
+    for suit in 0..lookup_size {
+      by_suit[suit] =
+        min(by_suit[suit], if (allowed & suit_bits[suit]) != 0 { penalty } else { T.top() })
+    }
+  }
+
+  for suit in 0..suit_count {
+    @rows[suit][drawn.rank] = min(@rows[suit][drawn.rank], by_suit[suit])
+  }
+}
+
+// The rows of the pool's entries whose holdings are too large for a table to have them, and where
+// each entry's start.
+type ExtraRows<T: Cost> { entries: List<(Int, Int)>, rows: List<T> }
+
+fn ExtraRows.find(self, entry: Int) -> Int? {
+  hint.no_inline()
+  @entries.first_where(known => known.0 == entry)?.1
+}
+
+// Returns where the rows start.
+fn ExtraRows.add(edit self, entry: Int, table: DrawRows<T>, holding: u64, wilds: Int) -> Int {
   hint.no_inline()
   size = 2 * table.row_size * (wilds + 1)
-  if @entries.find(entry) is some(at) { return at * size }
   start = @entries.size * size
-  @entries.push(entry)
+  @entries.push((entry, start))
   @rows.grow_to(start + size + padding, T.top())
-  table.fill_rows(combinations.holding(hand, suit, lane), wilds, edit @rows[start..])
+  table.fill_rows(holding, wilds, edit @rows[start..])
   start
 }
 
