@@ -57,7 +57,7 @@ internal simd fn DrawRows.new(book: Rulebook, suit: Suit, max_size: Size) -> Dra
   }
 
   // The more wild cards a hand has, the rarer it is and the fewer cards of one suit it has.
-  max_holdings = min(max_size, nowhere) / 2
+  max_holdings = min(max_size, nowhere) / 4
   holdings = smallest_parts(table.deck, max_holdings, max(table.costs.max_cards - 1, 0))
   var counts = [0; max_wilds]
   for wilds in 0..=min(book.deck.wild_count(), max_wilds - 1) {
