@@ -33,3 +33,14 @@ test "an eighth copy is refused, and changes nothing" {
 
 expect "{TooMany { card: :natural(1, 9) }}" == "there are too many copies of rank 9 of suit 1"
 expect "{TooMany { card: :wild(0) }}" == "there are too many copies of wild card 0"
+
+test "has_all agrees with minus" (have: [Copies; 4], want: [Copies; 4]) {
+  var ours = List<Card>(), theirs = List<Card>()
+  for at, card in corners {
+    ours.grow_by(have[at], card)
+    theirs.grow_by(want[at], card)
+  }
+
+  is_enough = List.filled_by(4, at => want[at] <= have[at]).all(fits => fits)
+  expect Cards.of(ours).has_all(Cards.of(theirs)) == is_enough
+}
