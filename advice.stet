@@ -2,7 +2,7 @@
 import ./cards { Card, Cards }
 import ./cost { Ending }
 import ./discards { Discards }
-import ./draws { Draw }
+import ./draw_list { Draw }
 import ./search { Search }
 
 internal fn best_discards(edit search: Search, hand: Cards) -> Discards? {

@@ -1,6 +1,5 @@
 // The small search over sets. A *combination* makes one choice of sets for each rank, and leaves
 // the rest of each suit to that suit's table. They come in blocks, one in each lane of a vector.
-import cpu/simd512
 import ./cards { Cards, Rank, max_suits }
 import ./fields
 import ./lanes { Lanes, lane_count, look_up }
@@ -66,7 +65,6 @@ internal simd fn Combinations.start(
   reach: Reach,
 ) -> Bool {
   // With a fixed number of suits, the loops over them are unrolled.
-  simd512.enable()
   match book.suit_count {
     1..=3 => @start_with<3>(book, sets, hand, lacked, reach)
     4 => @start_with<4>(book, sets, hand, lacked, reach)
@@ -123,7 +121,6 @@ internal inline fn Combinations.advance(edit self, book: Rulebook, sets: SetChoi
 }
 
 simd fn Combinations.next_block(edit self, book: Rulebook, sets: SetChoices) {
-  simd512.enable()
   match book.suit_count {
     1..=4 => @fill_block<4>(sets)
     5 => @fill_block<5>(sets)

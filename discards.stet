@@ -1,6 +1,5 @@
 // The fast way to a hand's best discards.
 import masks
-import cpu/simd512
 import ./cards { Card, Cards, card_at, max_suits, wild_word }
 import ./combinations { Combinations, Reach }
 import ./cost { Cost }
@@ -68,7 +67,6 @@ simd fn search<T: Cost, capacity>(
   wilds: Int,
   edit found: Found,
 ) -> T {
-  simd512.enable()
   var combinations = Combinations(), pool = Pool<T, capacity + 1, 2>.new()
   if not combinations.start(book, tables.sets, hand, wilds, reach) { return T.top() }
   spare = spare_wilds<T, capacity>(tables, hand.words[wild_word])

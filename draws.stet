@@ -2,40 +2,20 @@
 //
 // A drawn card is wild, or it joins a choice of sets that spans suits, or else just one suit's
 // table knows what it does.
-import arrays
-import hint
 import masks
-import cpu/simd512
-import ./cards { Card, Cards, max_suits, wild_word }
+import ./cards { Cards, wild_word }
 import ./combinations { Combinations, WithDraw, whole_hand }
 import ./cost { Cost, Ending }
+import ./draw_list { Draw, Scores, SuitRows }
 import ./draw_rows { DrawRows, RowSize, padding }
-import ./fields
 import ./lanes {
-  ByWilds, Endings, Lanes, Shelf, below, lane_count, least_of, lesser, load, look_up, lookup_size,
-  store,
+  ByWilds, Endings, Lanes, Shelf, below, lane_count, least_of, load, lookup_size, store,
 }
-import ./network { network_size, sorted }
 import ./pool { Pool }
 import ./rules { Rulebook }
 import ./spare_wilds { spare_wilds }
 import ./suit_costs { max_wilds }
 import ./tables { Tables }
-
-// A card that would help, how many of its copies aren't visible, and the penalty that it leads to.
-pub data Draw { card: Card, unseen: Int, penalty: Int }
-
-// What the search has found so far.
-data Scores<T: Cost> {
-  // The hand's penalty before the draw.
-  current: T,
-  // The penalty of the rest of the hand, if the card that's drawn is left over.
-  beside_card: T,
-  // The penalty if the card that's drawn is wild, and isn't left over.
-  using_wild: T,
-  // The least of each suit's rows, with the cost of the other suits added.
-  rows: [[T; 2 * lane_count]; max_suits],
-}
 
 // Returns none if the hand is too much for the tables or for this search.
 internal simd fn useful<T: Cost>(
@@ -45,21 +25,27 @@ internal simd fn useful<T: Cost>(
   unseen: Cards,
   ending: Ending,
 ) -> List<Draw>? {
-  tested claim if result is some(draws) {
+  claim if result is some(draws) {
     every draw in draws { draw.unseen == unseen.count(draw.card) and draw.unseen > 0 }
   }
 
-  simd512.enable()
-  var scores = Scores {
-    current: T.top(),
-    beside_card: T.top(),
-    using_wild: T.top(),
-    rows: [[T.top(); 2 * lane_count]; max_suits],
-  }
+  var scores = Scores<T>.new()
+  score(book, tables, hand, unseen.words[wild_word] != 0, ending, edit scores)
+  if scores.current == T.top() { return none }
+  scores.best_first(book, tables, unseen)
+}
 
+inline fn score<T: Cost>(
+  book: Rulebook,
+  tables: Tables<T>,
+  hand: Cards,
+  may_draw_wild: Bool,
+  ending: Ending,
+  edit scores: Scores<T>,
+) {
   wilds = hand.wild_count()
   match wilds {
-    0 if T.is_narrow and unseen.words[wild_word] == 0 =>
+    0 if T.is_narrow and not may_draw_wild =>
       search<T, 0, 1>(book, tables, hand, wilds, ending, edit scores)
     0 => search<T, 0, 2>(book, tables, hand, wilds, ending, edit scores)
     1 if T.is_narrow => search<T, 1, 3>(book, tables, hand, wilds, ending, edit scores)
@@ -69,9 +55,6 @@ internal simd fn useful<T: Cost>(
       search<T, max_wilds - 1, max_wilds + 1>(book, tables, hand, wilds, ending, edit scores)
     else => {}
   }
-
-  if scores.current == T.top() { return none }
-  best_first(book, unseen, by_card(book, tables, scores, unseen), scores.current)
 }
 
 // Leaves the scores at the top if it declines the hand. It works out the costs of fewer than n wild
@@ -84,7 +67,6 @@ simd fn search<T: Cost, capacity, n>(
   ending: Ending,
   edit scores: Scores<T>,
 ) {
-  simd512.enable()
   var combinations = Combinations(), pool = Pool<T, n, 2>.new()
   if not combinations.start(book, tables.sets, hand, wilds + 1, whole_hand) { return }
   spare = spare_wilds<T, capacity>(tables, hand.words[wild_word])
@@ -114,7 +96,13 @@ simd fn search<T: Cost, capacity, n>(
     combinations.each_with_draw(tables.sets, drawn => {
       unused = as_suit(spare.costs<capacity + 1>(drawn.fewest_wilds, drawn.most_wilds), ending)
       totals = naturals.total(unused, capacity)
-      scores.allow_sets(drawn, totals, below(totals, current) & combinations.in_use, last + 1)
+      allow_sets(
+        edit scores.rows,
+        drawn,
+        totals,
+        below(totals, current) & combinations.in_use,
+        last + 1,
+      )
     })
 
     // In many blocks, every lane needs the drawn card for its sets.
@@ -151,7 +139,6 @@ simd fn search<T: Cost, capacity, n>(
             rows = if place < end {
               table.rows[2 * size * place + start..]
             } else {
-              hint.cold_path()
               at = extra.find(entry)
                 else extra.add(entry, table, combinations.holding(hand, suit, lane), wilds)
               extra.rows[at + start..]
@@ -173,8 +160,8 @@ simd fn search<T: Cost, capacity, n>(
 const suit_bits: [u8; lookup_size] = [1, 2, 4, 8, 16, 32, 64, 128, 0, 0, 0, 0, 0, 0, 0, 0]
 
 // Takes account of some lanes in which the card that's drawn joins one rank's sets.
-inline fn Scores.allow_sets(
-  edit self,
+inline fn allow_sets<T: Cost>(
+  edit rows: SuitRows<T>,
   drawn: WithDraw,
   totals: Lanes<T>,
   helpful: u32,
@@ -193,7 +180,7 @@ inline fn Scores.allow_sets(
   }
 
   for suit in 0..suit_count {
-    @rows[suit][drawn.rank] = min(@rows[suit][drawn.rank], by_suit[suit])
+    rows[suit][drawn.rank] = min(rows[suit][drawn.rank], by_suit[suit])
   }
 }
 
@@ -201,14 +188,10 @@ inline fn Scores.allow_sets(
 // each entry's start.
 type ExtraRows<T: Cost> { entries: List<(Int, Int)>, rows: List<T> }
 
-fn ExtraRows.find(self, entry: Int) -> Int? {
-  hint.no_inline()
-  @entries.first_where(known => known.0 == entry)?.1
-}
+fn ExtraRows.find(self, entry: Int) -> Int? { @entries.first_where(known => known.0 == entry)?.1 }
 
 // Returns where the rows start.
 fn ExtraRows.add(edit self, entry: Int, table: DrawRows<T>, holding: u64, wilds: Int) -> Int {
-  hint.no_inline()
   size = 2 * table.row_size * (wilds + 1)
   start = @entries.size * size
   @entries.push((entry, start))
@@ -252,104 +235,4 @@ inline fn lowered<T: Cost, n>(
   }
 
   best
-}
-
-// The penalty after drawing each card, indexed like `Rulebook.cards`. It's the top for a card
-// that's all visible.
-type ByCard<T> = [T; 256]
-
-inline fn by_card<T: Cost>(
-  book: Rulebook,
-  tables: Tables<T>,
-  scores: Scores<T>,
-  unseen: Cards,
-) -> ByCard<T> {
-  rank_count = book.rank_count
-
-  // A card can't make a set with its own suit's cards this way, so it may need the second best.
-  var first = [T.top(); lane_count], second = [T.top(); lane_count]
-  has_sets = tables.suits[0].row_size > rank_count
-  if has_sets {
-    for suit in 0..book.suit_count {
-      in_set = load(scores.rows[suit][rank_count..])
-      for rank in 0..lane_count {
-        second[rank] = min(second[rank], max(first[rank], in_set[rank]))
-        first[rank] = min(first[rank], in_set[rank])
-      }
-    }
-  }
-
-  var penalties = [T.top(); 256]
-  for suit in 0..book.suit_count {
-    var least = load(scores.rows[suit])
-    in_set = load(scores.rows[suit][rank_count..])
-    for rank in 0..lane_count {
-      least[rank] =
-        min(least[rank], if in_set[rank] == first[rank] { second[rank] } else { first[rank] })
-    }
-
-    store(edit penalties[suit * rank_count..], only_unseen(least, unseen.words[suit]))
-  }
-
-  var least = tables.wild_penalties
-  for kind in 0..lane_count {
-    least[kind] = min(least[kind].plus(scores.beside_card), scores.using_wild)
-  }
-
-  store(edit penalties[book.suit_count * rank_count..], only_unseen(least, unseen.words[wild_word]))
-  penalties
-}
-
-// Which byte of a word has each field's lowest bit, and which bit of that byte it is.
-const field_bytes: Lanes<u8> = arrays.filled_by(field => u8(3 * field / 8))
-
-const field_bits: Lanes<u8> =
-  arrays.filled_by(field => if field < fields.per_word { u8(1) << (3 * field % 8) } else { 0 })
-
-// Sets each field's penalty to the top if the word has no count there.
-inline fn only_unseen<T: Cost>(penalties: Lanes<T>, unseen: u64) -> Lanes<T> {
-  bytes = fields.present(unseen).le_bytes()
-  var kept = penalties
-  for field in 0..lane_count {
-    is_unseen = (bytes[Int(field_bytes[field] & 7)] & field_bits[field]) != 0
-    kept[field] = if is_unseen { penalties[field] } else { T.top() }
-  }
-
-  kept
-}
-
-// Lists the draws that cost less than the hand does now.
-inline fn best_first<T: Cost>(
-  book: Rulebook,
-  unseen: Cards,
-  penalties: ByCard<T>,
-  current: T,
-) -> List<Draw> {
-  var draws = List<Draw>()
-  if book.cards.size > network_size or current.penalty() >= 1 << 10 {
-    for number, card in book.cards {
-      if penalties[number] < current {
-        add_draw(edit draws, card, unseen, penalties[number].penalty())
-      }
-    }
-
-    draws.sort_by(draw => draw.penalty)
-    return draws
-  }
-
-  // A key has a card's penalty, and then its number in the low six bits.
-  var keys = [u16(0); network_size]
-  for number in 0..network_size {
-    keys[number] = (u16.wrap(min(penalties[number], current).penalty()) <<% 6) | u16(number)
-  }
-
-  count = masks.bitmask_x64(number => penalties[number] < current).count_ones()
-  draws.reserve(count)
-  for key in sorted(keys)[..count] { add_draw(edit draws, book.cards[key & 63], unseen, key >> 6) }
-  draws
-}
-
-inline fn add_draw(edit draws: List<Draw>, card: Card, unseen: Cards, penalty: Int) {
-  copies = unseen.count(card)
-  if copies > 0 { draws.push(Draw { card, unseen: copies, penalty }) }
 }

@@ -4,7 +4,8 @@ import ./cards { Cards }
 import ./combinations { Reach, whole_hand }
 import ./cost { Ending }
 import ./discards { Discards }
-import ./draws { Draw }
+import ./draw_list { Draw }
+import ./draws
 import ./penalties
 import ./rules { Rulebook }
 import ./tables { Tables }
@@ -66,7 +67,7 @@ internal fn FastTables.useful_draws(
   unseen: Cards,
   ending: Ending,
 ) -> List<Draw>? {
-  tested claim if result is some(found) {
+  claim if result is some(found) {
     every draw in found { draw.unseen == unseen.count(draw.card) and draw.unseen > 0 }
   }
 

@@ -1,8 +1,8 @@
-import arrays
+fn in_every_lane(costs: [u8; 4]) -> ByWilds<u8, 4> {
+  [[costs[0]; lane_count], [costs[1]; lane_count], [costs[2]; lane_count], [costs[3]; lane_count]]
+}
 
-fn in_every_lane(costs: [u8; 4]) -> ByWilds<u8, 4> { arrays.map(costs, cost => [cost; lane_count]) }
-
-fn first_lane(costs: ByWilds<u8, 4>) -> [u8; 4] { arrays.map(costs, row => row[0]) }
+fn first_lane(costs: ByWilds<u8, 4>) -> List<u8> { costs.map(row => row[0]) }
 
 test "two holdings share the wild cards in the best way" {
   // These are the ace and two of one suit, and the five and six of another.
@@ -24,8 +24,9 @@ test "a sum stops at the top" {
 
 test "a lookup can go on past one chunk" {
   items = List.filled_by(2 * lookup_size, at => u8(100 + at))
-  indexes: Lanes<u8> = arrays.filled_by(lane => u8(31 - lane))
+  var indexes = [u8(0); lane_count]
+  for lane in 0..lane_count { indexes[lane] = u8(31 - lane) }
   var found = look_up(items[..lookup_size], indexes)
   look_up_more(edit found, items[lookup_size..], 1, indexes)
-  expect found == arrays.map(indexes, index => 100 + index)
+  expect found[..] == indexes.map(index => 100 + index)
 }

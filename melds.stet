@@ -6,7 +6,7 @@ import ./advice
 import ./cards
 import ./cost
 import ./discards
-import ./draws
+import ./draw_list
 import ./fast { FastTables }
 import ./grouping
 import ./rules { Rulebook }
@@ -31,7 +31,7 @@ pub type Group = grouping.Group
 pub type GroupKind = grouping.GroupKind
 
 pub type Discards = discards.Discards
-pub type Draw = draws.Draw
+pub type Draw = draw_list.Draw
 pub type Ending = cost.Ending
 
 // A game's rules, made ready for questions about hands. Make it once. It never changes, so threads

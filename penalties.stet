@@ -1,5 +1,4 @@
 // The fast way to a hand's least penalty.
-import cpu/simd512
 import ./cards { Cards, wild_word }
 import ./combinations { Combinations, Reach }
 import ./cost { Cost }
@@ -37,7 +36,6 @@ simd fn search<T: Cost, capacity>(
   reach: Reach,
   wilds: Int,
 ) -> T {
-  simd512.enable()
   var combinations = Combinations(), pool = Pool<T, capacity + 1, 1>.new()
   if not combinations.start(book, tables.sets, hand, wilds, reach) { return T.top() }
   spare = spare_wilds<T, capacity>(tables, hand.words[wild_word])

@@ -1,6 +1,5 @@
 // However many combinations a hand has, they leave only a few different holdings of each suit. So
 // those are looked up once, into a pool that's small enough for the lanes to read by shuffles.
-import hint
 import ./cards { Cards, max_suits }
 import ./combinations { Combinations, Reach }
 import ./cost { Cost }
@@ -70,7 +69,7 @@ internal inline fn Pool.fill(
 }
 
 // Returns where the next suit starts.
-fn Pool.fill_large(
+simd fn Pool.fill_large(
   edit self,
   table: DrawRows<T>,
   holding: u64,
@@ -78,7 +77,6 @@ fn Pool.fill_large(
   wilds: Int,
   start: Start,
 ) -> Start? {
-  hint.no_inline()
   var at = start
   for part in fields.parts(holding & in_sets) {
     if at >= pool_size { return none }
@@ -122,7 +120,6 @@ pub inline fn Pool.suit_costs(
 
   var next = start + lookup_size
   while next < @starts[suit + 1] {
-    hint.cold_path()
     for wilds in 0..n {
       from = (endings * wilds + ending) * row_size + next
       look_up_more(

@@ -3,7 +3,6 @@
 //
 // A *column* is the counts of one rank, with a field for each suit. A *choice* is the part of a
 // column that its sets take between them. Choice 0 is to take nothing.
-import arrays
 import ./cards { max_suits }
 import ./fields
 import ./perfect_hash { PerfectHash, smallest_parts }
@@ -163,7 +162,8 @@ fn SetChoices.list(edit self, column: u64, taking_all: [List<Choice>]) {
   var choices = List<Choice>()
   for left in fields.parts(column) { choices.extend(taking_all[@hash.slot(column - left)]) }
 
-  bases: [u8; max_suits] = arrays.filled_by(suit => u8(fields.get(column, suit) + 1))
+  var bases = [u8(1); max_suits]
+  for suit in fields.indexes(column) { bases[suit] += u8(fields.get(column, suit)) }
   var listing = Listing { first_chunk: u32(@chunks.size) }, count = 0
   for lacked in 0..=max_wilds {
     for choice in choices {

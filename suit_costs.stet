@@ -69,6 +69,7 @@ internal simd fn SuitCosts.new(book: Rulebook, suit: Suit, max_size: Size) -> Su
 // The entry of any holding from the deck, for up to this many wild cards. Each card beyond
 // max_cards makes it several times slower.
 pub inline fn SuitCosts.entry(self, holding: u64, wilds: Int) -> Entry<T> {
+  // allow(may-not-terminate): Each level has at least one card fewer.
   if fields.total(holding) > @max_cards { return @work_out_large(holding, wilds) }
   stored = @stored(holding)
   var entry = [T.top(); entry_size]
@@ -132,7 +133,6 @@ pub simd fn SuitCosts.mark_discards(self, holding: u64, wilds: Int, edit marks: 
 }
 
 simd fn SuitCosts.work_out_large(self, holding: u64, wilds: Int) -> Entry<T> {
-  // allow(may-not-terminate): Each level has at least one card fewer.
   @work_out_from_lowest(holding, wilds)
 }
 

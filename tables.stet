@@ -1,5 +1,4 @@
 // Everything that's worked out in advance for a game, with one type of cost.
-import arrays
 import ./cards { wild_word }
 import ./cost { Cost }
 import ./draw_rows { DrawRows }
@@ -48,10 +47,9 @@ fn wild_prices<T: Cost>(book: Rulebook) -> List<WildPrice<T>> {
   for kind in reverse book.wilds_costliest_first {
     penalty = book.penalty(:wild(kind))
     if penalty != last {
-      prices.push(WildPrice {
-        kinds: 0,
-        multiples: arrays.filled_by(count => T.of_penalty(count * penalty)),
-      })
+      var multiples = [T.top(); lookup_size]
+      for count in 0..lookup_size { multiples[count] = T.of_penalty(count * penalty) }
+      prices.push(WildPrice { kinds: 0, multiples })
     }
 
     prices[prices.size - 1].kinds |= fields.unit(kind) * fields.max_count
