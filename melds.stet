@@ -39,7 +39,7 @@ pub type Ending = cost.Ending
 pub type Game { book: Rulebook, fast: FastTables }
 
 // table_size is the most entries in one suit's table. It only trades memory and the time spent here
-// for speed later, and never changes an answer.
+// for speed later, and never changes an answer. The other tables get a share of it.
 pub fn Game.new(game_rules: Rules, table_size: Size = 65_536) -> Game fails BadRules {
   book = Rulebook(game_rules)
   Game { fast: FastTables(book, table_size), book }

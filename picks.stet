@@ -3,7 +3,7 @@
 // A run is picked from a suit's word, which has a field for each rank. A set is picked from a
 // *column*, which has a field for each suit. The group always has the word's lowest card.
 import ./fields
-import ./rules { Limits, Rulebook, SetSuits }
+import ./rules { Limits, Rulebook }
 
 // The natural cards of a group, and how many wild cards can go with them.
 pub data Pick { naturals: u64, fewest_wilds: Int, most_wilds: Int }
@@ -101,32 +101,13 @@ internal fn runs(book: Rulebook, suit: u64, wilds: Int) -> Picks {
 }
 
 internal fn sets(book: Rulebook, column: u64, wilds: Int) -> Picks {
-  sets_within(book.sets, book.set_suits, column, wilds)
-}
-
-// Visits the sets around each of the column's cards, and not only its lowest.
-internal fn each_set(
-  limits: Limits,
-  set_suits: SetSuits,
-  column: u64,
-  wilds: Int,
-  visit: fn(Pick),
-) {
-  var left = column
-  while fields.total(left) >= limits.naturals_needed(wilds) {
-    for pick in sets_within(limits, set_suits, left, wilds) { visit(pick) }
-    left = fields.after(left, fields.lowest(left))
-  }
-}
-
-fn sets_within(limits: Limits, set_suits: SetSuits, column: u64, wilds: Int) -> Picks {
-  pool = match set_suits {
+  pool = match book.set_suits {
     :different => fields.present(column)
     :mixed => column
     :same => column & (fields.unit(fields.lowest(column)) * fields.max_count)
   }
 
-  Picks(limits, wilds, pool, is_run: false)
+  Picks(book.sets, wilds, pool, is_run: false)
 }
 
 fn Picks.new(limits: Limits, wilds: Int, pool: u64, is_run: Bool) -> Picks {

@@ -9,7 +9,7 @@ import ./lanes { ByWilds, Endings, lane_count, look_up, look_up_more, lookup_siz
 import ./tables { Tables }
 
 // A hand that leaves more holdings than this is declined.
-pub const pool_size = 128 - lookup_size
+const pool_size = 128 - lookup_size
 
 // A lookup reads a whole vector from where a suit starts.
 const row_size = pool_size + lookup_size
@@ -33,8 +33,8 @@ pub inline fn Pool.new() -> Pool<T, n, endings> {
   }
 }
 
-// Only the costs of up to this many wild cards have to be right. Returns false if it
-// declines the hand.
+// Only the costs of up to this many wild cards have to be right. Returns false if it declines the
+// hand.
 internal inline fn Pool.fill(
   edit self,
   tables: Tables<T>,
@@ -46,11 +46,9 @@ internal inline fn Pool.fill(
   var at: Start = 0
   for suit, table in tables.suits {
     holding = hand.words[suit]
-    if fields.total(holding) > table.costs.max_cards {
-      if fields.total(holding) > table.costs.max_cards + reach.max_cards_beyond_table {
-        return false
-      }
-
+    beyond_table = fields.total(holding) - table.costs.max_cards
+    if beyond_table > 0 {
+      if beyond_table > reach.max_cards_beyond_table { return false }
       at = @fill_large(table, holding, in_sets, wilds, at) else return false
     } else {
       for part in fields.parts(holding & in_sets) {

@@ -76,7 +76,7 @@ fn invent_group_rule(edit rng: Rng) -> GroupRule? {
 }
 
 // Sizes that send a hand through the general search, the tables, or some of each.
-pub fn any_table_size(edit rng: Rng) -> Size { [0, 40, 2000, 2000][rng.below(4)] }
+pub fn any_table_size(edit rng: Rng) -> Size { [0, 40, 2000, 2000, 8000][rng.below(5)] }
 
 pub fn shuffled(edit rng: Rng, deck: Cards) -> List<Card> {
   var list = deck.list()

@@ -1,7 +1,7 @@
 // Hands near the limits at which one search hands over to another.
 import melds { Card, CardRule, Cards, Ending, Game, GroupRule, Rules, SetSuits }
 import random { Rng }
-import ./games { invent, shuffled }
+import ./games { invent, joker_rummy, shuffled }
 import ./plain
 
 fn agrees_with_plain(rules: Rules, game: Game, hand: [Card], ending: Ending) -> Bool {
@@ -35,7 +35,7 @@ test "a hand may cost just less or just more than a byte holds" {
   rules.suits[0][7] = CardRule { copies: 1, penalty: each(243..249) }
   rules.wilds = [CardRule { copies: 1, penalty: each(3, 255, 256) }]
   hand: List<Card> = [:natural(0, 7), :natural(1, 0), :natural(1, 1), :natural(2, 5)]
-  expect agrees_with_plain(rules, Game(rules, 200), hand, each(Ending.all))
+  expect agrees_with_plain(rules, Game(rules, 2000), hand, each(Ending.all))
 }
 
 test "a hand may have more wild cards than the tables reach" (seed: u32) {
@@ -45,7 +45,7 @@ test "a hand may have more wild cards than the tables reach" (seed: u32) {
     wilds: [CardRule { copies: 5, penalty: rng.below(9) }, CardRule { copies: 4, penalty: 4 }],
   }
 
-  game = Game(rules, 200)
+  game = Game(rules, 2000)
   deck = shuffled(edit rng, game.deck())
   wilds = deck.filter(card => card is :wild(_)).first_items(3 + rng.below(7)).list()
   naturals = deck.filter(card => card is not :wild(_))
@@ -74,13 +74,26 @@ test "a hand may be crowded into few ranks, or few suits" (seed: u32) {
   expect agrees_without_tables(rules, game, hand, any_ending(edit rng))
 }
 
+// Cards from only four ranks make many sets, so these hands take several blocks of combinations.
+test "the best of a hand may be in any block" {
+  set_time_limit(120s)
+  game = Game(joker_rummy(), 3000)
+  var rng = random.new(1)
+  for _ in 0..30 {
+    deck = shuffled(edit rng, game.deck())
+    crowded = deck.filter(card => card is :wild(_) or (card is :natural(_, rank) and rank % 3 == 1))
+    hand = Cards.of(crowded.first_items(11))
+    expect agrees_without_tables(joker_rummy(), game, hand, any_ending(edit rng))
+  }
+}
+
 test "draws are sorted alike in decks of 64 cards and of more, and with large penalties" {
-  scale = each(1, 30, 5000)
+  scale = each(1, 30, 80, 5000)
   rules = Rules {
     ..Rules(4, List.filled_by(16, rank => scale * (1 + rank % 5))),
     wilds: List.filled(each(0, 1), CardRule { copies: 1, penalty: scale }),
   }
 
   hand: List<Card> = [:natural(3, 13), :natural(3, 14), :natural(0, 4), :natural(1, 4)]
-  expect agrees_with_plain(rules, Game(rules, 200), hand, :discard_one)
+  expect agrees_with_plain(rules, Game(rules, 2000), hand, :discard_one)
 }
