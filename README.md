@@ -56,19 +56,25 @@ demo/main.stet invents a game and plays a hand of it. Build it with `stet build 
 A hand is packed into nine words of three-bit counts. So a deck has at most 8 suits, 21 ranks, 21 kinds of wild card and 7 copies of a card. A penalty is from 0 to 65,535. Rules outside those limits fail, and making a `Card` outside them panics.
 
 ## Speed
-Each suit has a table of the best runs in every small holding, for each number of wild cards, with and without a discard. A question tries the combinations of sets, and looks up the rest. A hand with more than three wild cards, a very long suit or many possible sets is first taken apart by a slower search. `Game(rules, table_size)` sets the most entries in a table, which by default is 65,536, or 5 MB.
+Each suit has a table of the best runs in every small holding, for up to seven wild cards, with and without a discard. The smallest holdings also have their best discards and the result of every draw. A question tries the hand's combinations of sets, 32 at a time in vectors, and looks up the rest. A hand with more wild cards than that, a very long suit or thousands of combinations is first taken apart by a slower search.
 
-These are means on one core of a shared Xeon, from a million turns of each game in bench/main.stet. A turn is `useful_draws`, a draw and `best_discards`. The first two columns are for freshly dealt hands.
+`Game(rules, table_size)` sets the most entries in a suit's table, which by default is 65,536. Two decks with jokers then take under 2 MB and about 10 ms to set up. Suits that are alike share a table. If the deck's mean penalty is over 12, the tables hold 32-bit costs in place of bytes, so they're up to four times as large, and a turn takes two to three times as long.
+
+load/main.stet is the simulation that the package is tuned on. It plays 200,000 turns of each of four games in 1.4 s and 2.4 MB. The times here are from one core of a shared Xeon, whose speed varies by up to two times.
+
+These are means from a million turns of each game in bench/main.stet. A turn is `useful_draws`, a draw and `best_discards`. The first two columns are for freshly dealt hands.
 
 | Game | `penalty` | `best_grouping` | A turn |
 |-|-:|-:|-:|
-| Gin, 10 cards | 0.15 µs | 1 µs | 5 µs |
-| Two decks with 2 jokers, 14 cards | 0.5 µs | 2 µs | 28 µs |
-| Five suits with 6 jokers, 13 cards | 0.9 µs | 3 µs | 52 µs |
-| Sets only with 12 wild cards, 15 cards | 2 µs | 4 µs | 106 µs |
-| 8 suits, 21 ranks, 7 copies and 42 wild cards, 14 cards | 0.9 µs | 4 µs | 315 µs |
+| Gin, 10 cards | 0.1 µs | 1 µs | 1 µs |
+| Two decks with 2 jokers, 14 cards | 0.15 µs | 2 µs | 3 µs |
+| Five suits with 6 jokers, 13 cards | 0.4 µs | 4 µs | 3 µs |
+| Sets only with 12 wild cards, 15 cards | 0.3 µs | 3 µs | 6 µs |
+| 8 suits, 21 ranks, 7 copies and 42 wild cards, 14 cards | 0.5 µs | 3 µs | 15 µs |
 
-Answers are always exact, so the time can grow exponentially with the hand. Of 20 random hands in each of those games, the slowest call took 0.4 s at 40 cards and about 20 s at 80. At 100 cards of the last game, the 20 hands weren't finished after eight minutes. `useful_draws` is usually the slowest, and no grouping up to 80 cards took a second. A call's memory stops growing at about 120 MB.
+Answers are always exact, so the time can grow exponentially with the hand. Of 20 random hands in each of those games, the slowest call took 0.3 s at 40 cards and 25 s at 80. `useful_draws` is usually the slowest, and no grouping at those sizes took a second. A call's memory stops growing at about 120 MB.
+
+The searches are compiled several times over, for different numbers of wild cards. That adds about half a minute to a program's first optimized build.
 
 ## What's proved and what's tested
 Proved:
@@ -82,4 +88,6 @@ Checked on every call:
 Only tested:
 - Every group is allowed, no allowed grouping leaves a smaller penalty, and the discards and draws are exactly the best and the useful ones. Randomly invented games are compared with a plain version that tries every subset of a hand (tests/plain.tests), for hands of up to 10 cards, or 7 for draws.
 - Larger hands are checked for allowed groups, and for getting the same answer by different routes.
+- Hands near the limits of the tables are compared in the same two ways (tests/limits.tests), and every answer of the simulation is compared with checksums from before the package was tuned (test/load.sh).
+- A hand that the deck can't deal is refused.
 - The calls end, and don't panic.
