@@ -74,7 +74,7 @@ These are means from a million turns of each game in bench/main.stet. A turn is 
 
 Answers are always exact, so the time can grow exponentially with the hand. Of 20 random hands in each of those games, the slowest call took 0.3 s at 40 cards and 25 s at 80. `useful_draws` is usually the slowest, and no grouping at those sizes took a second. A call's memory stops growing at about 120 MB.
 
-The searches are compiled several times over, for different numbers of wild cards. That adds about half a minute to a program's first optimized build.
+The searches are compiled several times over, for different numbers of wild cards. That adds up to a minute to a program's first optimized build.
 
 ## What's proved and what's tested
 Proved:
@@ -88,6 +88,6 @@ Checked on every call:
 Only tested:
 - Every group is allowed, no allowed grouping leaves a smaller penalty, and the discards and draws are exactly the best and the useful ones. Randomly invented games are compared with a plain version that tries every subset of a hand (tests/plain.tests), for hands of up to 10 cards, or 7 for draws.
 - Larger hands are checked for allowed groups, and for getting the same answer by different routes.
-- Hands near the limits of the tables are compared in the same two ways (tests/limits.tests), and every answer of the simulation is compared with checksums from before the package was tuned (test/load.sh).
+- Hands near the limits of the tables are compared in the same two ways (tests/limits.tests), and every answer of the simulation is compared with checksums from before the package was tuned (slow/load.sh, or for its first turns load/main.tests).
 - A hand that the deck can't deal is refused.
 - The calls end, and don't panic.

@@ -1,6 +1,6 @@
 #!/bin/sh
 # Plays the whole load in an optimized build. The checksums cover every answer, and were recorded
-# before the package was tuned.
+# before the package was tuned. Run it from the top of the project.
 set -e
 work=$(mktemp -d)
 trap 'rm -rf "$work"' EXIT
