@@ -12,6 +12,28 @@ pub fn joker_rummy() -> Rules {
   }
 }
 
+// Two decks of five suits, with six jokers. The elevens are wild too, and a set may repeat a suit.
+pub fn five_suits() -> Rules {
+  var rules = Rules(5, [3, 4, 5, 6, 7, 8, 9, 10, 11, 12, 13], copies: 2)
+  rules.set_suits = :mixed
+  rules.wilds = [CardRule { copies: 6, penalty: 50 }]
+  for edit suit in rules.suits {
+    suit[8].copies = 0
+    rules.wilds.push(CardRule { copies: 2, penalty: 20 })
+  }
+
+  rules
+}
+
+// Four of each tile. A run is exactly three tiles, and a set is copies of one.
+pub fn tiles() -> Rules {
+  Rules {
+    ..Rules(3, [1, 2, 3, 4, 5, 6, 7, 8, 9], copies: 4),
+    runs: GroupRule { max_size: 3 },
+    set_suits: :same,
+  }
+}
+
 // Reads cards such as "Ac Td *".
 pub fn listed(text: Str) -> List<Card> {
   text.words().map(word => {
@@ -82,4 +104,15 @@ pub fn shuffled(edit rng: Rng, deck: Cards) -> List<Card> {
   var list = deck.list()
   rng.shuffle(edit list)
   list
+}
+
+// Every copy of every card that the rules list, in their order. It doesn't ask the package.
+pub fn deck_of(rules: Rules) -> List<Card> {
+  var deck = List<Card>()
+  for suit, ranks in rules.suits {
+    for rank, card in ranks { deck.grow_by(card.copies, :natural(suit, rank)) }
+  }
+
+  for kind, card in rules.wilds { deck.grow_by(card.copies, :wild(kind)) }
+  deck
 }

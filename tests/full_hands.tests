@@ -1,0 +1,66 @@
+// Hands of the size that real games deal, with every answer compared with the model's.
+import melds { Card, CardRule, Cards, Ending, Game, GroupRule, Rules, SetSuits }
+import random { Rng }
+import ./games { any_table_size, deck_of, five_suits, gin, invent, joker_rummy, tiles }
+import ./model { Model }
+import ./plain
+
+fn expect_right_answers(rules: Rules, game: Game, hand: [Card], seen: [Card]) {
+  var model = Model(rules)
+  held = Cards.of(hand)
+  expect game.penalty(held) == model.penalty(hand)
+  expect game.best_discards(held) == model.best_discards(hand)
+
+  grouping = game.best_grouping(held)
+  expect plain.is_sound(rules, hand, grouping) and grouping.penalty == model.penalty(hand)
+  for ending in Ending.all {
+    expect game.useful_draws(held, Cards.of(seen), ending) == model.useful_draws(hand, seen, ending)
+  }
+}
+
+fn shuffled_deck(edit rng: Rng, rules: Rules) -> List<Card> {
+  var deck = deck_of(rules)
+  rng.shuffle(edit deck)
+  deck
+}
+
+// A hand that's being played has far more groups than one that was just dealt. Its Cards are kept
+// by `add` and `remove`, as a simulation's are.
+fn play(edit rng: Rng, rules: Rules, game: Game, hand_size: Size) {
+  deck = shuffled_deck(edit rng, rules)
+  var hand = Cards.of(deck[..hand_size]), seen = List<Card>()
+  for card in deck[hand_size..].first_items(rng.below(16)) {
+    hand.add(card)
+    discards = game.best_discards(hand) else panic("the hand has a card")
+    expect discards == Model(rules).best_discards(hand.list())
+
+    discard = rng.choice(discards.cards) else panic("some discard is best")
+    expect hand.remove(discard) and hand == Cards.of(hand.list())
+    seen.push(discard)
+  }
+
+  expect_right_answers(rules, game, hand.list(), seen)
+}
+
+test "hands of real games, with the tables that a caller gets" {
+  set_time_limit(120s)
+  (rules, hand_size) = each((gin(), 10), (joker_rummy(), 14), (five_suits(), 13), (tiles(), 13))
+  game = Game(rules)
+  var rng = random.new(1)
+  for _ in 0..25 { play(edit rng, rules, game, hand_size) }
+}
+
+test "a real game's hand of 10 to 14 cards" (seed: u32) {
+  var rng = random.new(seed)
+  rules = [gin(), joker_rummy(), five_suits(), tiles()][rng.below(4)]
+  play(edit rng, rules, Game(rules, any_table_size(edit rng)), 10 + rng.below(5))
+}
+
+test "an invented game's hand of 10 to 14 cards" (seed: u32) {
+  var rng = random.new(seed)
+  rules = invent(edit rng)
+  deck = shuffled_deck(edit rng, rules)
+  hand = deck.first_items(10 + rng.below(5))
+  seen = deck.last_items(rng.below(deck.size - hand.size + 1))
+  expect_right_answers(rules, Game(rules, any_table_size(edit rng)), hand, seen)
+}
