@@ -1,7 +1,7 @@
 // Hands of the size that real games deal, with every answer compared with the model's.
 import melds { Card, CardRule, Cards, Ending, Game, GroupRule, Rules, SetSuits }
 import random { Rng }
-import ./games { any_table_size, deck_of, five_suits, gin, invent, joker_rummy, tiles }
+import ./games { any_table_size, deck_of, five_suits, gin, invent, joker_rummy, listed, tiles }
 import ./model { Model }
 import ./plain
 
@@ -63,4 +63,27 @@ test "an invented game's hand of 10 to 14 cards" (seed: u32) {
   hand = deck.first_items(10 + rng.below(5))
   seen = deck.last_items(rng.below(deck.size - hand.size + 1))
   expect_right_answers(rules, Game(rules, any_table_size(edit rng)), hand, seen)
+}
+
+// Cards from only a few ranks make many sets, so these hands take several blocks of combinations.
+test "a hand that's crowded into a few ranks" (seed: u32) {
+  var rng = random.new(seed)
+  suits = 3 + rng.below(4)
+  rules = Rules {
+    ..Rules(suits, List.filled_by(6, _ => 1 + rng.below(11)), copies: 1 + rng.below(2)),
+    wilds: [CardRule { copies: 3, penalty: rng.below(12) }],
+    sets: GroupRule { min_size: 3 + rng.below(2) },
+    set_suits: [SetSuits.different, SetSuits.mixed][rng.below(2)],
+  }
+
+  ranks = List.filled_by(4, _ => rng.below(6))
+  naturals =
+    shuffled_deck(edit rng, rules).filter(card => card is :natural(_, rank) and ranks.has(rank))
+  hand = naturals.first_items(9 + rng.below(4)) + List.filled(rng.below(3), Card.wild(0))
+  expect_right_answers(rules, Game(rules, 8000), hand, [])
+}
+
+test "a draw may help only in a later block, whose combinations all use every wild card" {
+  hand = listed("Ac 2c 2c 3c 5c Ad Ah 2h Th 2s 3s 5s Ts +")
+  expect_right_answers(joker_rummy(), Game(joker_rummy()), hand, [])
 }
