@@ -32,15 +32,22 @@ TooMany is Shown {
 }
 
 // A hand, a pile or a deck. It has no order, and is cheap to copy.
-pub type Cards { internal words: [u64; max_suits + 1] }
+pub type Cards { internal readonly words: [u64; max_suits + 1] }
+  // The one bit of each word that's in no field is 0, so that equal counts make equal Cards.
+  claim every word in @words { word < 1 << 63 }
 
 pub Cards is Equal
 
 pub fn Cards.new() -> Cards {
   claim every card: Card { result.count(card) == 0 }
-  claim result.has_only_counts()
 
   Cards { words: [0; max_suits + 1] }
+}
+
+internal fn Cards.of_words(words: [u64; max_suits + 1]) -> Cards {
+  proved require every word in words { word < 1 << 63 }
+
+  Cards { words }
 }
 
 pub fn Cards.of(list: [Card]) -> Cards fails TooMany {
@@ -48,7 +55,6 @@ pub fn Cards.of(list: [Card]) -> Cards fails TooMany {
     every card: Card { result.count(card) == list.count(listed => listed == card) }
   }
 
-  claim if succeeds { result.has_only_counts() }
   claim if fails {
     any card in list { list.count(listed => listed == card) > 7 }
   }
@@ -64,7 +70,6 @@ pub fn Cards.size(self) -> Int { @words.sum(word => fields.total(word)) }
 
 pub fn Cards.add(edit self, card: Card) fails TooMany {
   claim fails == ((old self).count(card) == 7)
-  claim if (old self).has_only_counts() { @has_only_counts() }
   claim every other: Card {
     @count(other) == (old self).count(other) + Int(succeeds and other == card)
   }
@@ -114,11 +119,6 @@ pub fn Cards.list(self) -> List<Card> {
   var list = List<Card>()
   for card in @distinct() { list.grow_by(@count(card), card) }
   list
-}
-
-// The one bit of each word that's in no field is 0, so that equal counts make equal Cards.
-internal spec fn Cards.has_only_counts(self) -> Bool {
-  every word in @words { word < 1 << 63 }
 }
 
 // Visits each card that there's a copy of, once, in the order of `list`.
@@ -185,6 +185,13 @@ internal inline fn Cards.has_all(self, wanted: Cards) -> Bool {
 internal fn Cards.without_naturals(self, taken: Cards) -> Cards {
   var rest = self
   for suit in 0..max_suits { rest.words[suit] -= taken.words[suit] }
+  rest
+}
+
+// Takes some counts out of one word.
+internal fn Cards.without_part(self, index: Int, part: u64) -> Cards {
+  var rest = self
+  rest.words[index] -= part
   rest
 }
 

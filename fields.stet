@@ -96,6 +96,7 @@ pub fn capped_sum(a: u64, b: u64) -> u64 {
 pub fn difference(a: u64, b: u64) -> u64 {
   require greater(b, a) == 0
   claim every index in 0..21 { get(result, index) == get(a, index) - get(b, index) } by bits
+  claim if b < 1 << 63 { result <= a } by bits
 
   a -% b
 }

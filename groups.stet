@@ -33,9 +33,7 @@ internal fn find_meld(
   for pick in picks.runs(book, hand.words[suit], held_wilds) {
     for count in pick.fewest_wilds..=pick.most_wilds {
       wilds = costliest_wilds(book, hand, count)
-      var rest = hand
-      rest.words[suit] -= pick.naturals
-      rest.words[wild_word] -= wilds
+      rest = hand.without_part(suit, pick.naturals).without_part(wild_word, wilds)
       if accept(rest) { return (:run(suit, pick.naturals, wilds), rest) }
     }
   }
@@ -43,8 +41,8 @@ internal fn find_meld(
   for pick in picks.sets(book, hand.column(rank), held_wilds) {
     for count in pick.fewest_wilds..=pick.most_wilds {
       wilds = costliest_wilds(book, hand, count)
-      var rest = hand.without_naturals(Cards.of_column(rank, pick.naturals))
-      rest.words[wild_word] -= wilds
+      naturals = Cards.of_column(rank, pick.naturals)
+      rest = hand.without_naturals(naturals).without_part(wild_word, wilds)
       if accept(rest) { return (:set(rank, pick.naturals, wilds), rest) }
     }
   }

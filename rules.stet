@@ -140,9 +140,10 @@ internal fn Rulebook.new(rules: Rules) -> Rulebook {
   if not (1 <= rank_count <= fields.per_word) { fail BadRules.rank_count }
   if rules.wilds.size > fields.per_word { fail BadRules.wild_kind_count }
 
-  var deck = Cards.new(), penalties = [[u16(0); fields.per_word]; max_suits + 1]
-  for suit, ranks in rules.suits { deck.words[suit] = pack(ranks, edit penalties[suit]) }
-  deck.words[wild_word] = pack(rules.wilds, edit penalties[wild_word])
+  var words = [u64(0); max_suits + 1], penalties = [[u16(0); fields.per_word]; max_suits + 1]
+  for suit, ranks in rules.suits { words[suit] = pack(ranks, edit penalties[suit]) }
+  words[wild_word] = pack(rules.wilds, edit penalties[wild_word])
+  deck = Cards.of_words(words)
 
   var wilds_costliest_first = List.filled_by(rules.wilds.size, kind => WildKind(kind))
   wilds_costliest_first.sort_by(kind => -rules.wilds[kind].penalty)
@@ -173,8 +174,12 @@ fn all_cards(suit_count: Int, rank_count: Int, kind_count: Int) -> List<Card> {
 
 // Returns the cards' copies as a word, and fills in their penalties.
 fn pack(row: [CardRule], edit penalties: [u16]) -> u64 {
+  claim if succeeds { result < 1 << 63 }
+
   var word: u64 = 0
   for field, card in row {
+    invariant field <= 21 and word < 1 << (3 * field)
+
     if not (0 <= card.copies <= fields.max_count) { fail BadRules.copies_out_of_range }
     if not (0 <= card.penalty <= max_penalty) { fail BadRules.penalty_out_of_range }
     word += fields.unit(field) * u64(card.copies)
