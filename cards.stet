@@ -171,15 +171,17 @@ internal fn Cards.of_column(rank: Rank, column: u64) -> Cards {
   cards
 }
 
-// Subtracting borrows into the lowest bit of some field, or into the top bit, if one is too small.
 internal inline fn Cards.has_all(self, wanted: Cards) -> Bool {
-  var borrows: u64 = 0
-  for index in 0..=max_suits {
-    (have, want) = (@words[index], wanted.words[index])
-    borrows |= (have -% want) ^ have ^ want
+  claim if result {
+    every card: Card { wanted.count(card) <= @count(card) }
   }
 
-  (borrows & (fields.ones << 3)) == 0
+  var borrows: u64 = 0
+  for index in 0..=max_suits {
+    borrows |= fields.borrows(@words[index], wanted.words[index])
+  }
+
+  borrows == 0
 }
 
 internal fn Cards.without_naturals(self, taken: Cards) -> Cards {

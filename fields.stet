@@ -19,6 +19,17 @@ pub fn get(word: u64, index: Index) -> Count { Int((word >> (3 * index)) & 7) }
 // The mask of one field.
 pub fn unit(index: Index) -> u64 { u64(1) << (3 * index) }
 
+// Gives an empty field a count.
+pub fn put(word: u64, index: Index, count: Count) -> u64 {
+  require get(word, index) == 0
+  claim (result >> 63) == (word >> 63) by bits
+  claim every other in 0..21 {
+    get(result, other) == if other == index { count } else { get(word, other) }
+  } by bits
+
+  word | (u64(count) << (3 * index))
+}
+
 pub fn increment(word: u64, index: Index) -> u64 {
   require get(word, index) < max_count
   claim (result >> 63) == (word >> 63) by bits
@@ -99,6 +110,13 @@ pub fn difference(a: u64, b: u64) -> u64 {
   claim if b < 1 << 63 { result <= a } by bits
 
   a -% b
+}
+
+// Subtracting borrows into the lowest bit of some field, or into the top bit, if one is too small.
+pub inline fn borrows(have: u64, want: u64) -> u64 {
+  claim (result == 0) == every index in 0..21 { get(want, index) <= get(have, index) } by bits
+
+  ((have -% want) ^ have ^ want) & (ones << 3)
 }
 
 // The sum of all the counts.

@@ -11,6 +11,7 @@ import ./fast { FastTables }
 import ./grouping
 import ./rules { Rulebook }
 import ./search { Search }
+import ./terms { can_deal, rule_for }
 
 pub type Suit = cards.Suit
 pub type Rank = cards.Rank
@@ -38,18 +39,29 @@ pub type Ending = cost.Ending
 // can share it.
 pub type Game { book: Rulebook, fast: FastTables }
 
+// The rules that the game was made from.
+pub spec fn Game.rules(self) -> Rules { @book.rules }
+
 // table_size is the most entries in one suit's table. It only trades memory and the time spent here
 // for speed later, and never changes an answer. The other tables get a share of it.
 pub fn Game.new(game_rules: Rules, table_size: Size = 65_536) -> Game fails BadRules {
+  claim if succeeds { identical(result.rules(), game_rules) }
+
   book = Rulebook(game_rules)
   Game { fast: FastTables(book, table_size), book }
 }
 
 // Every card in the game.
-pub fn Game.deck(self) -> Cards { @book.deck }
+pub fn Game.deck(self) -> Cards {
+  claim every card: Card { result.count(card) == rule_for(@rules(), card).copies }
+
+  @book.deck
+}
 
 // The least that the hand's leftover cards can cost, however it's grouped.
 pub fn Game.penalty(self, hand: Cards) -> Int fails TooMany {
+  claim succeeds == can_deal(@rules(), hand)
+
   @book.check(hand)
   if @fast.penalty(@book, hand) is some(penalty) { return penalty }
   var search = Search(@book, @fast)
@@ -58,6 +70,8 @@ pub fn Game.penalty(self, hand: Cards) -> Int fails TooMany {
 
 // A grouping that leaves the least penalty.
 pub fn Game.best_grouping(self, hand: Cards) -> Grouping fails TooMany {
+  claim succeeds == can_deal(@rules(), hand)
+
   // No card is in two groups, and none is lost or made up.
   claim if succeeds {
     every card: Card {
@@ -72,6 +86,8 @@ pub fn Game.best_grouping(self, hand: Cards) -> Grouping fails TooMany {
 
 // The cards that are best to throw away, or none if the hand is empty.
 pub fn Game.best_discards(self, hand: Cards) -> Discards? fails TooMany {
+  claim succeeds == can_deal(@rules(), hand)
+
   @book.check(hand)
   if @fast.best_discards(@book, hand) is some(best) { return best }
   var search = Search(@book, @fast)
@@ -87,16 +103,21 @@ pub fn Game.useful_draws(
   seen: Cards = Cards(),
   then: Ending = :discard_one,
 ) -> List<Draw> fails TooMany {
+  claim succeeds == every card: Card {
+    hand.count(card) + seen.count(card) <= rule_for(@rules(), card).copies
+  }
+
   // A card is never recommended when all its copies are visible.
   claim if succeeds {
     every draw in result {
-      hand.count(draw.card) + seen.count(draw.card) < @deck().count(draw.card)
+      hand.count(draw.card) + seen.count(draw.card) < rule_for(@rules(), draw.card).copies
     }
   }
 
   claim if succeeds {
     every draw in result {
-      hand.count(draw.card) + seen.count(draw.card) + draw.unseen == @deck().count(draw.card)
+      hand.count(draw.card) + seen.count(draw.card) + draw.unseen
+        == rule_for(@rules(), draw.card).copies
     }
   }
 

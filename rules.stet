@@ -1,6 +1,7 @@
 // The rules of a game as its inventor writes them, and the checked form that the searches read.
 import ./cards { Card, Cards, Suit, WildKind, max_suits, wild_word }
 import ./fields
+import ./terms { can_deal, rule_for }
 
 const max_penalty = 65_535  // It's stored in 16 bits.
 
@@ -118,21 +119,28 @@ internal fn Limits.less_one_natural(self) -> Limits {
   }
 }
 
-internal data Rulebook {
-  suit_count: Int where 1 <= it <= max_suits,
-  rank_count: Int where 1 <= it <= fields.per_word,
-  deck: Cards,
+internal type Rulebook {
+  internal readonly rules: ProofOnly<Rules>,
+  internal readonly suit_count: Int where 1 <= it <= max_suits,
+  internal readonly rank_count: Int where 1 <= it <= fields.per_word,
+  internal readonly deck: Cards,
   // Each suit's ranks in turn, and then each kind of wild card, even if the deck has no copies.
-  cards: List<Card>,
+  internal readonly cards: List<Card>,
   // Indexed like the words and fields of Cards.
-  penalties: [[u16; fields.per_word]; max_suits + 1],
-  wilds_costliest_first: List<WildKind>,
-  runs: Limits,
-  sets: Limits,
-  set_suits: SetSuits,
+  internal readonly penalties: [[u16; fields.per_word]; max_suits + 1],
+  internal readonly wilds_costliest_first: List<WildKind>,
+  internal readonly runs: Limits,
+  internal readonly sets: Limits,
+  internal readonly set_suits: SetSuits,
 }
+  claim every card: Card { @deck.count(card) == rule_for(@rules, card).copies }
+  claim every card: Card {
+    @penalties[card.word()][card.field()] == rule_for(@rules, card).penalty
+  }
 
 internal fn Rulebook.new(rules: Rules) -> Rulebook {
+  claim if succeeds { identical(result.rules, rules) }
+
   suit_count = rules.suits.size
   if not (1 <= suit_count <= max_suits) { fail BadRules.suit_count }
   rank_count = rules.suits[0].size
@@ -141,8 +149,15 @@ internal fn Rulebook.new(rules: Rules) -> Rulebook {
   if rules.wilds.size > fields.per_word { fail BadRules.wild_kind_count }
 
   var words = [u64(0); max_suits + 1], penalties = [[u16(0); fields.per_word]; max_suits + 1]
-  for suit, ranks in rules.suits { words[suit] = pack(ranks, edit penalties[suit]) }
-  words[wild_word] = pack(rules.wilds, edit penalties[wild_word])
+  for suit, ranks in rules.suits {
+    invariant every index in 0..=max_suits {
+      is_packed(if index < suit { rules.suits[index] } else { [] }, words[index], penalties[index])
+    }
+
+    (words[suit], penalties[suit]) = pack(ranks)
+  }
+
+  (words[wild_word], penalties[wild_word]) = pack(rules.wilds)
   deck = Cards.of_words(words)
 
   var wilds_costliest_first = List.filled_by(rules.wilds.size, kind => WildKind(kind))
@@ -150,6 +165,7 @@ internal fn Rulebook.new(rules: Rules) -> Rulebook {
 
   set_room = if rules.set_suits is :different { suit_count } else { deck.size() }
   Rulebook {
+    rules: proof_only(rules),
     suit_count,
     rank_count,
     deck,
@@ -172,21 +188,28 @@ fn all_cards(suit_count: Int, rank_count: Int, kind_count: Int) -> List<Card> {
   all
 }
 
-// Returns the cards' copies as a word, and fills in their penalties.
-fn pack(row: [CardRule], edit penalties: [u16]) -> u64 {
-  claim if succeeds { result < 1 << 63 }
+spec fn is_packed(row: [CardRule], word: u64, penalties: [u16; fields.per_word]) -> Bool {
+  word < 1 << 63 and every field in 0..21 {
+    fields.get(word, field) == (if field < row.size { row[field].copies } else { 0 })
+      and penalties[field] == (if field < row.size { row[field].penalty } else { 0 })
+  }
+}
 
-  var word: u64 = 0
+// Returns the cards' copies as a word, and their penalties.
+fn pack(row: [CardRule]) -> (u64, [u16; fields.per_word]) {
+  claim if succeeds { is_packed(row, result.0, result.1) }
+
+  var word: u64 = 0, penalties = [u16(0); fields.per_word]
   for field, card in row {
-    invariant field <= 21 and word < 1 << (3 * field)
+    invariant is_packed(row[..field], word, penalties)
 
     if not (0 <= card.copies <= fields.max_count) { fail BadRules.copies_out_of_range }
     if not (0 <= card.penalty <= max_penalty) { fail BadRules.penalty_out_of_range }
-    word += fields.unit(field) * u64(card.copies)
+    word = fields.put(word, field, card.copies)
     penalties[field] = u16(card.penalty)
   }
 
-  word
+  (word, penalties)
 }
 
 internal fn Rulebook.has_sets_across_suits(self) -> Bool {
@@ -248,5 +271,7 @@ internal fn Rulebook.mean_penalty(self) -> Int {
 
 // Fails unless the deck has all of these cards.
 internal inline fn Rulebook.check(self, held: Cards) {
+  claim succeeds == can_deal(@rules, held)
+
   if not @deck.has_all(held) { _ = @deck.minus(held) }
 }

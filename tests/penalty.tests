@@ -1,6 +1,6 @@
 import melds { Cards, Game, GroupRule, Rules, TooMany }
 import random
-import ./games { any_table_size, cards, gin, invent, joker_rummy, shuffled }
+import ./games { any_table_size, cards, deck_of, gin, invent, joker_rummy, shuffled }
 import ./plain
 
 test "gin hands" {
@@ -30,6 +30,12 @@ test "duplicates and wild cards" {
 test "the cheaper wild card is the one that's left over" {
   rule = GroupRule { max_wilds: 1 }
   expect Game(Rules { ..joker_rummy(), runs: rule, sets: rule }).penalty(cards("+ 2c 3c *")) == 20
+}
+
+test "the deck is the one in the rules" (seed: u32) {
+  var rng = random.new(seed)
+  rules = invent(edit rng)
+  expect Game(rules, 0).deck().list() == deck_of(rules)
 }
 
 test "a hand that the deck can't deal is refused" {
