@@ -7,6 +7,9 @@ pub const max_suits = 8
 // The word after the suits counts the wild cards.
 internal const wild_word = max_suits
 
+// Which of the words.
+internal type Row = Int where 0 <= it <= wild_word
+
 pub type Suit = Int where 0 <= it < max_suits
 pub type Rank = Int where 0 <= it < fields.per_word
 pub type WildKind = Int where 0 <= it < fields.per_word
@@ -191,7 +194,7 @@ internal fn Cards.without_naturals(self, taken: Cards) -> Cards {
 }
 
 // Takes some counts out of one word.
-internal fn Cards.without_part(self, index: Int, part: u64) -> Cards {
+internal fn Cards.without_part(self, index: Row, part: u64) -> Cards {
   var rest = self
   rest.words[index] -= part
   rest

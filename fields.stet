@@ -2,6 +2,8 @@
 //
 // A *mask* is such a word in which every count is 0 or 1.
 
+part proofs/fields
+
 pub const per_word = 21
 pub const max_count = 7
 
@@ -15,6 +17,33 @@ const low_bits: u64 = ones * 3
 const high_bits: u64 = ones * 4
 
 pub fn get(word: u64, index: Index) -> Count { Int((word >> (3 * index)) & 7) }
+
+// No count of the part is more than the whole's, and it has no bit outside the fields.
+pub spec fn is_part(part: u64, whole: u64) -> Bool {
+  part < 1 << 63 and every index in 0..21 { get(part, index) <= get(whole, index) }
+}
+
+// The sum of the counts before a field.
+pub spec fn sum_before(word: u64, end: Int) -> Int {
+  claim 0 <= result <= max_count * max(end, 0)
+
+  if end <= 0 or end > per_word { 0 } else { sum_before(word, end - 1) + get(word, end - 1) }
+}
+
+pub spec fn sum(word: u64) -> Int { sum_before(word, per_word) }
+
+// A number for each field, such as a penalty.
+pub type Weights = [u16; per_word]
+
+// The sum of the counts before a field, each times its weight.
+pub spec fn weight_before(word: u64, weights: Weights, end: Int) -> Int {
+  claim result >= 0
+
+  if end <= 0 or end > per_word { return 0 }
+  weight_before(word, weights, end - 1) + get(word, end - 1) * weights[end - 1]
+}
+
+pub spec fn weight(word: u64, weights: Weights) -> Int { weight_before(word, weights, per_word) }
 
 // The mask of one field.
 pub fn unit(index: Index) -> u64 { u64(1) << (3 * index) }
@@ -53,6 +82,7 @@ pub fn decrement(word: u64, index: Index) -> u64 {
 pub fn lowest(word: u64) -> Index {
   require (word & (ones * 7)) != 0
   claim get(word, result) > 0 by bits
+  claim every index in 0..21 { index >= result or get(word, index) == 0 } by bits
 
   word.trailing_zeros() / 3
 }
@@ -60,12 +90,20 @@ pub fn lowest(word: u64) -> Index {
 // The last field that isn't 0.
 pub fn highest(word: u64) -> Index {
   require 0 < word < 1 << 63
+  claim get(word, result) > 0 by bits
+  claim every index in 0..21 { index <= result or get(word, index) == 0 } by bits
 
   (word.bit_width() - 1) / 3
 }
 
 // Clears the fields before the given one.
-pub fn from(word: u64, index: Index) -> u64 { word & ~(unit(index) - 1) }
+pub fn from(word: u64, index: Index) -> u64 {
+  claim every other in 0..21 {
+    get(result, other) == if other < index { 0 } else { get(word, other) }
+  } by bits
+
+  word & ~(unit(index) - 1)
+}
 
 // Clears the given field and those before it.
 pub fn after(word: u64, index: Index) -> u64 {
@@ -121,6 +159,12 @@ pub inline fn borrows(have: u64, want: u64) -> u64 {
 
 // The sum of all the counts.
 pub fn total(word: u64) -> Int {
+  claim result == sum(word) by { counts_bits_before(word, per_word) }
+
+  weighted_bits(word)
+}
+
+inline fn weighted_bits(word: u64) -> Int {
   (word & ones).count_ones()
     + 2 * (word & (ones * 2)).count_ones()
     + 4 * (word & high_bits).count_ones()
@@ -153,15 +197,33 @@ pub Parts is Iterator {
 }
 
 // Visits the fields that aren't 0, from the first to the last.
-pub fn indexes(word: u64) -> Indexes { Indexes { left: present(word) } }
+pub fn indexes(word: u64) -> Indexes {
+  claim result.word == word and result.done == 0
 
-pub type Indexes { left: u64 }
+  Indexes { left: present(word), word: proof_only(word), done: proof_only(0) }
+}
+
+// The fields before `done` have been passed.
+pub type Indexes { left: u64, pub readonly word: ProofOnly<u64>, pub readonly done: ProofOnly<Int> }
+  claim 0 <= @done <= per_word and (@left & ~ones) == 0
+  claim every index in 0..21 {
+    get(@left, index) == Int(index >= @done and get(@word, index) > 0)
+  }
 
 pub Indexes is Iterator {
   fn next(edit self) -> Index? {
+    claim @word == old @word
+    claim if result is some(index) {
+      old @done <= index and @done == index + 1 and get(@word, index) > 0
+    }
+
+    claim every index in old @done..(result else per_word) { get(@word, index) == 0 }
+
     if @left == 0 { return none }
     index = lowest(@left)
+    prove (@left & (@left - 1)) == after(@left, index) by bits
     @left &= @left - 1
+    @done = proof_only(index + 1)
     index
   }
 }

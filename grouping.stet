@@ -4,6 +4,7 @@ import ./fields
 import ./groups { Meld, find_meld }
 import ./rules { Rulebook }
 import ./search { Search }
+import ./terms { cost }
 
 pub type GroupKind = run(suit: Suit, first_rank: Rank) | set(rank: Rank)
 
@@ -23,13 +24,18 @@ internal fn best(edit search: Search, hand: Cards) -> Grouping {
     copies_in(result.groups, card) + result.leftover.count(card) == hand.count(card)
   }
 
-  penalty = search.least(hand, :keep_all)
-  groups = best_groups(edit search, hand, penalty)
+  claim result.penalty == cost((old search.book).rules, result.leftover)
+
+  book = search.book
+  least = search.least(hand, :keep_all)
+  groups = best_groups(edit search, hand, least)
   var leftover = hand
   for group in groups {
     for card in group.cards { leftover = leftover.without(card) }
   }
 
+  penalty = book.cost(leftover)
+  if penalty != least { panic("some grouping reaches the least penalty") }
   Grouping { groups, leftover, penalty }
 }
 

@@ -79,6 +79,8 @@ pub fn Game.best_grouping(self, hand: Cards) -> Grouping fails TooMany {
     }
   }
 
+  claim if succeeds { result.penalty == terms.cost(@rules(), result.leftover) }
+
   @book.check(hand)
   var search = Search(@book, @fast)
   grouping.best(edit search, hand)

@@ -1,7 +1,10 @@
 // The rules of a game as its inventor writes them, and the checked form that the searches read.
-import ./cards { Card, Cards, Suit, WildKind, max_suits, wild_word }
+
+part proofs/rules
+
+import ./cards { Card, Cards, Row, Suit, WildKind, card_at, max_suits, wild_word }
 import ./fields
-import ./terms { can_deal, rule_for }
+import ./terms { can_deal, cost, cost_of_row, rule_for }
 
 const max_penalty = 65_535  // It's stored in 16 bits.
 
@@ -256,10 +259,44 @@ internal fn Rulebook.partial_sets_in_one_suit(self) -> Limits {
 internal fn Rulebook.penalty(self, card: Card) -> Int { @penalties[card.word()][card.field()] }
 
 // What the counts in one word of a hand cost, if they're all left over.
-internal fn Rulebook.word_penalty(self, index: Int, word: u64) -> Int {
+internal fn Rulebook.word_penalty(self, index: Row, word: u64) -> Int {
+  claim result == fields.weight(word, @penalties[index])
+
   var total = 0
-  for field in fields.indexes(word) { total += fields.get(word, field) * @penalties[index][field] }
+  spec var done = 0
+  for field in fields.indexes(word) {
+    invariant _rest.word == word and _rest.done == done
+    invariant total == fields.weight_before(word, @penalties[index], done)
+
+    proof fields.weight_skips(word, @penalties[index], done, field)
+    spec done = field + 1
+    total += fields.get(word, field) * @penalties[index][field]
+  }
+
+  proof fields.weight_skips(word, @penalties[index], done, fields.per_word)
   total
+}
+
+// What the cards cost, if they're all left over.
+internal fn Rulebook.cost(self, cards: Cards) -> Int {
+  claim result == cost(@rules, cards) by { cost_is_weight(self, cards) }
+
+  var total = 0
+  for row in 0..wild_word + 1 {
+    invariant total == @weight_before(cards, row)
+
+    total += @word_penalty(row, cards.words[row])
+  }
+
+  total
+}
+
+// The same for the words before this one.
+internal spec fn Rulebook.weight_before(self, cards: Cards, row: Int) -> Int {
+  claim result >= 0
+
+  if row <= 0 or row > wild_word + 1 { return 0 }
+  @weight_before(cards, row - 1) + fields.weight(cards.words[row - 1], @penalties[row - 1])
 }
 
 // The mean penalty of the deck's natural cards, rounded up.

@@ -1,0 +1,30 @@
+// Lemmas that tie a Rulebook to the caller's rules.
+part of rules
+
+internal proof fn cost_is_weight(book: Rulebook, cards: Cards) {
+  claim cost(book.rules, cards) == book.weight_before(cards, wild_word + 1)
+
+  rows_are_weights(book, cards, wild_word + 1)
+}
+
+proof fn rows_are_weights(book: Rulebook, cards: Cards, end: Int) {
+  require 0 <= end <= wild_word + 1
+  claim range_list(0, end).sum(row => cost_of_row(book.rules, cards, row, fields.per_word))
+    == book.weight_before(cards, end)
+
+  if end > 0 {
+    rows_are_weights(book, cards, end - 1)
+    row_is_weight(book, cards, end - 1, fields.per_word)
+  }
+}
+
+proof fn row_is_weight(book: Rulebook, cards: Cards, row: Int, end: Int) {
+  require 0 <= row <= wild_word, 0 <= end <= fields.per_word
+  claim cost_of_row(book.rules, cards, row, end)
+    == fields.weight_before(cards.words[row], book.penalties[row], end)
+
+  if end > 0 {
+    row_is_weight(book, cards, row, end - 1)
+    prove book.penalties[row][end - 1] == rule_for(book.rules, card_at(row, end - 1)).penalty
+  }
+}
