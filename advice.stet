@@ -3,9 +3,12 @@ import ./cards { Card, Cards }
 import ./cost { Ending }
 import ./discards { Discards }
 import ./draw_list { Draw }
+import ./rules { has_each_card }
 import ./search { Search }
 
 internal fn best_discards(edit search: Search, hand: Cards) -> Discards? {
+  proved require search.book.has(hand)
+
   if hand == Cards() { return none }
   penalty = search.least(hand, :discard_one)
 
@@ -25,15 +28,22 @@ internal fn useful_draws(
   unseen: Cards,
   ending: Ending,
 ) -> List<Draw> {
+  proved require every card: Card {
+    hand.count(card) + unseen.count(card) <= search.book.deck.count(card)
+  }
+
   claim every draw in result { draw.unseen == unseen.count(draw.card) and draw.unseen > 0 }
 
+  proof has_each_card(search.book, hand)
   current = search.least(hand, :keep_all)
   if current == 0 { return [] }
   var found = List<Draw>()
   for card in unseen.distinct() {
     invariant every other: Card { _rest.left.count(other) <= unseen.count(other) }
 
-    penalty = search.least(hand.with_card(card), ending, current)
+    drawn = hand.with_card(card)
+    proof has_each_card(search.book, drawn)
+    penalty = search.least(drawn, ending, current)
     if penalty < current {
       found.push(Draw { card, unseen: unseen.count(card), penalty })
     }

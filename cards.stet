@@ -11,6 +11,7 @@ internal const wild_word = max_suits
 internal type Row = Int where 0 <= it <= wild_word
 
 pub type Suit = Int where 0 <= it < max_suits
+internal type SuitCount = Int where 1 <= it <= max_suits
 pub type Rank = Int where 0 <= it < fields.per_word
 pub type WildKind = Int where 0 <= it < fields.per_word
 pub type Copies = Int where 0 <= it <= fields.max_count
@@ -149,29 +150,64 @@ pub Distinct is Iterator {
   }
 }
 
+// Whether this card is here, and is the first of both its suit and its rank.
+internal spec fn Cards.starts_with(self, suit: Suit, rank: Rank) -> Bool {
+  fields.get(@words[suit], rank) > 0
+    and (every other in 0..rank { fields.get(@words[suit], other) == 0 })
+    and (every other in 0..suit { fields.get(@words[other], rank) == 0 })
+}
+
 // The natural card with the lowest rank, and of those the one with the lowest suit.
 internal fn Cards.lowest_natural(self) -> (Suit, Rank)? {
+  claim if result is some((suit, rank)) {
+    @starts_with(suit, rank)
+  } else {
+    every suit in 0..max_suits { @words[suit] == 0 }
+  }
+
   var ranks: u64 = 0
-  for suit in 0..max_suits { ranks |= @words[suit] }
+  for suit in 0..max_suits {
+    invariant ranks < 1 << 63
+    invariant every rank in 0..21 {
+      (fields.get(ranks, rank) == 0)
+        == every other in 0..suit { fields.get(@words[other], rank) == 0 }
+    }
+
+    proof fields.unites(ranks, @words[suit])
+    ranks |= @words[suit]
+  }
+
+  prove if ranks == 0 {
+    every suit in 0..max_suits { @words[suit] == 0 }
+  } by {
+    prove every suit in 0..max_suits { @words[suit] == 0 } by {
+      fields.same_counts(@words[suit], 0)
+    }
+  }
+
   if ranks == 0 { return none }
   rank = fields.lowest(ranks)
   (fields.lowest(@column(rank)), rank)
 }
 
 // The counts of one rank, with a field for each suit.
-internal inline fn Cards.column(self, rank: Rank, suit_count: Int = max_suits) -> u64 {
-  var column: u64 = 0
-  for suit in 0..suit_count { column |= u64(fields.get(@words[suit], rank)) << (3 * suit) }
-  column
-}
-
-internal fn Cards.of_column(rank: Rank, column: u64) -> Cards {
-  var cards = Cards()
-  for suit in 0..max_suits {
-    cards.words[suit] = u64(fields.get(column, suit)) << (3 * rank)
+internal inline fn Cards.column(self, rank: Rank, suit_count: SuitCount = max_suits) -> u64 {
+  claim result < 1 << 63
+  claim every suit in 0..21 {
+    fields.get(result, suit) == if suit < suit_count { fields.get(@words[suit], rank) } else { 0 }
   }
 
-  cards
+  var column: u64 = 0
+  for suit in 0..suit_count {
+    invariant column < 1 << 63
+    invariant every other in 0..21 {
+      fields.get(column, other) == if other < suit { fields.get(@words[other], rank) } else { 0 }
+    }
+
+    column = fields.put(column, suit, fields.get(@words[suit], rank))
+  }
+
+  column
 }
 
 internal inline fn Cards.has_all(self, wanted: Cards) -> Bool {
@@ -187,14 +223,52 @@ internal inline fn Cards.has_all(self, wanted: Cards) -> Bool {
   borrows == 0
 }
 
-internal fn Cards.without_naturals(self, taken: Cards) -> Cards {
+// Takes some counts out of one rank.
+internal fn Cards.without_column(self, rank: Rank, column: u64) -> Cards {
+  proved require every suit in 0..max_suits {
+    fields.get(column, suit) <= fields.get(@words[suit], rank)
+  }
+
+  claim result.words[wild_word] == @words[wild_word]
+  claim every suit in 0..max_suits {
+    every other in 0..21 {
+      fields.get(result.words[suit], other)
+        == fields.get(@words[suit], other)
+          - if other == rank { fields.get(column, suit) } else { 0 }
+    }
+  }
+
   var rest = self
-  for suit in 0..max_suits { rest.words[suit] -= taken.words[suit] }
+  for suit in 0..max_suits {
+    invariant every row in suit..=wild_word { rest.words[row] == @words[row] }
+    invariant every row in 0..suit {
+      every other in 0..21 {
+        fields.get(rest.words[row], other)
+          == fields.get(@words[row], other)
+            - if other == rank { fields.get(column, row) } else { 0 }
+      }
+    }
+
+    proof fields.is_single(rank, fields.get(column, suit))
+    rest = rest.without_part(suit, fields.unit(rank) * u64(fields.get(column, suit)))
+  }
+
   rest
 }
 
 // Takes some counts out of one word.
 internal fn Cards.without_part(self, index: Row, part: u64) -> Cards {
+  proved require fields.is_part(part, @words[index])
+  claim every row in 0..=wild_word {
+    result.words[row] == @words[row] - if row == index { part } else { 0 }
+  }
+
+  claim every field in 0..21 {
+    fields.get(result.words[index], field)
+      == fields.get(@words[index], field) - fields.get(part, field)
+  }
+
+  proof fields.subtracts(@words[index], part)
   var rest = self
   rest.words[index] -= part
   rest
@@ -207,6 +281,13 @@ internal fn Cards.with_card(self, card: Card) -> Cards {
 }
 
 internal fn Cards.without(self, card: Card) -> Cards {
+  claim every row in 0..=wild_word {
+    every field in 0..21 {
+      fields.get(result.words[row], field)
+        == fields.get(@words[row], field) - Int(row == card.word() and field == card.field())
+    }
+  }
+
   var rest = self
   if not rest.remove(card) { panic("the card is in the hand") }
   rest

@@ -23,6 +23,10 @@ pub spec fn is_part(part: u64, whole: u64) -> Bool {
   part < 1 << 63 and every index in 0..21 { get(part, index) <= get(whole, index) }
 }
 
+pub spec fn is_mask(word: u64) -> Bool {
+  word < 1 << 63 and every index in 0..21 { get(word, index) <= 1 }
+}
+
 // The sum of the counts before a field.
 pub spec fn sum_before(word: u64, end: Int) -> Int {
   claim 0 <= result <= max_count * max(end, 0)
@@ -50,7 +54,7 @@ pub fn unit(index: Index) -> u64 { u64(1) << (3 * index) }
 
 // Gives an empty field a count.
 pub fn put(word: u64, index: Index, count: Count) -> u64 {
-  require get(word, index) == 0
+  proved require get(word, index) == 0
   claim (result >> 63) == (word >> 63) by bits
   claim every other in 0..21 {
     get(result, other) == if other == index { count } else { get(word, other) }
@@ -117,6 +121,7 @@ pub fn after(word: u64, index: Index) -> u64 {
 // The mask of the fields that aren't 0.
 pub fn present(word: u64) -> u64 {
   claim every index in 0..21 { get(result, index) == min(get(word, index), 1) } by bits
+  claim result < 1 << 63 by bits
 
   (word | (word >> 1) | (word >> 2)) & ones
 }
@@ -218,6 +223,9 @@ pub Indexes is Iterator {
     }
 
     claim every index in old @done..(result else per_word) { get(@word, index) == 0 }
+    claim sum_before(@word, result else per_word) == sum_before(@word, old @done) by {
+      sum_grows(@word, old @done, result else per_word)
+    }
 
     if @left == 0 { return none }
     index = lowest(@left)

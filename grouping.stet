@@ -1,10 +1,10 @@
 // Recovers the groups behind a hand's least penalty.
 import ./cards { Card, Cards, Rank, Suit, wild_word }
 import ./fields
-import ./groups { Meld, find_meld }
-import ./rules { Rulebook }
+import ./groups { Meld, melds }
+import ./rules { Rulebook, stays_in_deck }
 import ./search { Search }
-import ./terms { cost }
+import ./terms { cost, is_allowed, wilds_in }
 
 pub type GroupKind = run(suit: Suit, first_rank: Rank) | set(rank: Rank)
 
@@ -20,6 +20,8 @@ internal spec fn copies_in(groups: [Group], card: Card) -> Int {
 }
 
 internal fn best(edit search: Search, hand: Cards) -> Grouping {
+  proved require search.book.has(hand)
+  claim every group in result.groups { is_allowed((old search.book).rules, group) }
   claim every card: Card {
     copies_in(result.groups, card) + result.leftover.count(card) == hand.count(card)
   }
@@ -42,12 +44,20 @@ internal fn best(edit search: Search, hand: Cards) -> Grouping {
 // The searches keep no record of their choices. So this puts the lowest card in any group after
 // which the penalty can still be reached, and leaves it over if there's none.
 fn best_groups(edit search: Search, hand: Cards, penalty: Int) -> List<Group> {
+  proved require search.book.has(hand)
+  claim every group in result { is_allowed((old search.book).rules, group) }
+  claim every card: Card { copies_in(result, card) <= hand.count(card) }
+
   book = search.book
   var groups = List<Group>(), left = hand, target = penalty
   while left.lowest_natural() is some((suit, rank)) {
-    found =
-      find_meld(book, left, suit, rank, rest => search.least(rest, :keep_all, target + 1) == target)
-    if found is some((meld, rest)) {
+    invariant book.has(left) and identical(search.book, book)
+    invariant every group in groups { is_allowed(book.rules, group) }
+    invariant every card: Card {
+      copies_in(groups, card) + left.count(card) <= hand.count(card)
+    }
+
+    if best_meld(edit search, left, suit, rank, target) is some((meld, rest)) {
       groups.push(lay_out(book, meld))
       left = rest
     } else {
@@ -59,37 +69,130 @@ fn best_groups(edit search: Search, hand: Cards, penalty: Int) -> List<Group> {
   groups
 }
 
+// A group for the hand's lowest card, if there's one that leaves the target within reach.
+fn best_meld(
+  edit search: Search,
+  hand: Cards,
+  suit: Suit,
+  rank: Rank,
+  target: Int,
+) -> (Meld, Cards)? {
+  proved require search.book.has(hand) and hand.starts_with(suit, rank)
+  claim if result is some((meld, rest)) { meld.is_allowed(search.book) and meld.leaves(hand, rest) }
+
+  book = search.book
+  for (meld, rest) in melds(book, hand, suit, rank) {
+    if search.least(rest, :keep_all, target + 1) == target { return (meld, rest) }
+  }
+
+  none
+}
+
+// Whether the cards are those of the meld.
+spec fn shows(cards: [Card], meld: Meld) -> Bool {
+  every card: Card {
+    cards.count(member => member == card) == meld.count(card.word(), card.field())
+  }
+}
+
 fn lay_out(book: Rulebook, meld: Meld) -> Group {
+  proved require meld.is_allowed(book)
+  claim is_allowed(book.rules, result) and shows(result.cards, meld)
+
   match meld {
     :run(suit, ranks, wilds) => lay_out_run(book, suit, ranks, wilds)
-    :set(rank, suits, wilds) => {
-      var cards = List<Card>()
-      cards.reserve(fields.total(suits) + fields.total(wilds))
-      for suit in fields.indexes(suits) {
-        cards.grow_by(fields.get(suits, suit), :natural(suit, rank))
-      }
-
-      for kind in fields.indexes(wilds) { cards.grow_by(fields.get(wilds, kind), :wild(kind)) }
-      Group { kind: :set(rank), cards }
-    }
+    :set(rank, suits, wilds) => lay_out_set(rank, suits, wilds)
   }
+}
+
+fn lay_out_set(rank: Rank, suits: u64, wilds: u64) -> Group {
+  claim result.kind == :set(rank) and shows(result.cards, :set(rank, suits, wilds))
+  claim result.cards.size == fields.sum(suits) + fields.sum(wilds)
+  claim wilds_in(result.cards) == fields.sum(wilds)
+
+  var cards = List<Card>()
+  cards.reserve(fields.total(suits) + fields.total(wilds))
+  for suit in fields.indexes(suits) {
+    invariant _rest.word == suits
+      and cards.size == fields.sum_before(suits, _rest.done)
+      and wilds_in(cards) == 0
+    invariant every card: Card {
+      cards.count(member => member == card)
+        == if card is :natural(its_suit, its_rank) and its_rank == rank and its_suit < _rest.done {
+          fields.get(suits, its_suit)
+        } else {
+          0
+        }
+    }
+
+    cards.grow_by(fields.get(suits, suit), :natural(suit, rank))
+  }
+
+  for kind in fields.indexes(wilds) {
+    invariant _rest.word == wilds and wilds_in(cards) == fields.sum_before(wilds, _rest.done)
+    invariant cards.size == fields.sum(suits) + wilds_in(cards)
+    invariant every card: Card {
+      cards.count(member => member == card)
+        == if card is :wild(its_kind) and its_kind >= _rest.done {
+          0
+        } else {
+          Meld.set(rank, suits, wilds).count(card.word(), card.field())
+        }
+    }
+
+    cards.grow_by(fields.get(wilds, kind), :wild(kind))
+  }
+
+  Group { kind: :set(rank), cards }
 }
 
 // The wild cards that fill no gap go at the top, unless the suit ends too soon.
 fn lay_out_run(book: Rulebook, suit: Suit, ranks: u64, wilds: u64) -> Group {
+  proved require Meld.run(suit, ranks, wilds).is_allowed(book)
+  claim is_allowed(book.rules, result) and shows(result.cards, :run(suit, ranks, wilds))
+
   size = fields.total(ranks) + fields.total(wilds)
   first_rank = min(fields.lowest(ranks), book.rank_count - size)
   var wilds_left = wilds, cards = List<Card>()
   cards.reserve(size)
+  proof {
+    stays_in_deck(book, suit)
+    fields.sum_is_zero(ranks)
+    fields.fits_its_span(ranks)
+    fields.sum_grows(ranks, 0, first_rank)
+    fields.sum_grows(ranks, first_rank + size, fields.per_word)
+  }
+
+  prove fields.sum_before(ranks, first_rank + size) == fields.sum(ranks)
   for rank in first_rank..first_rank + size {
+    invariant cards.size == rank - first_rank and wilds_left <= wilds
+    invariant wilds_in(cards) == fields.sum(wilds) - fields.sum(wilds_left)
+    invariant cards.size - wilds_in(cards) == fields.sum_before(ranks, rank)
+    invariant every at, card in cards {
+      card is :wild(_) or card == :natural(suit, first_rank + at)
+    }
+
+    invariant every card: Card {
+      cards.count(member => member == card) == match card {
+        :natural(its_suit, its_rank) => if its_suit == suit and its_rank < rank {
+          fields.get(ranks, its_rank)
+        } else {
+          0
+        }
+        :wild(kind) => fields.get(wilds, kind) - fields.get(wilds_left, kind)
+      }
+    }
+
     if fields.get(ranks, rank) == 1 {
       cards.push(:natural(suit, rank))
     } else {
       kind = fields.lowest(wilds_left)
+      proof fields.takes_one(wilds_left, kind)
       wilds_left -= fields.unit(kind)
       cards.push(:wild(kind))
     }
   }
 
+  proof fields.sum_is_zero(wilds_left)
   Group { kind: :run(suit, first_rank), cards }
 }

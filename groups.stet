@@ -1,51 +1,157 @@
 // Takes a hand apart one step at a time, always starting from its lowest natural card.
-import ./cards { Cards, Rank, Suit, wild_word }
+import ./cards { Cards, Rank, Row, Suit, max_suits, wild_word }
 import ./fields
-import ./picks
+import ./picks { Picks, length_of }
 import ./rules { Rulebook }
 
 // A group, in the packed form that `picks` gives it.
 pub type Meld = run(suit: Suit, ranks: u64, wilds: u64) | set(rank: Rank, suits: u64, wilds: u64)
 
+// How many copies it has of the card in this word and field of a hand.
+internal spec fn Meld.count(self, row: Row, field: fields.Index) -> Int {
+  match self {
+    :run(_, _, wilds) | :set(_, _, wilds) if row == wild_word => fields.get(wilds, field)
+    :run(suit, ranks, _) => if row == suit { fields.get(ranks, field) } else { 0 }
+    :set(rank, suits, _) => if field == rank { fields.get(suits, row) } else { 0 }
+  }
+}
+
+// Whether the hand is just this group and the rest.
+internal spec fn Meld.leaves(self, hand: Cards, rest: Cards) -> Bool {
+  every row in 0..=wild_word {
+    every field in 0..21 {
+      @count(row, field) + fields.get(rest.words[row], field) == fields.get(hand.words[row], field)
+    }
+  }
+}
+
+internal spec fn Meld.is_allowed(self, book: Rulebook) -> Bool {
+  match self {
+    :run(suit, ranks, wilds) => wilds < 1 << 63 and is_run(book, suit, ranks, fields.sum(wilds))
+    :set(_, suits, wilds) => wilds < 1 << 63 and is_set(book, suits, fields.sum(wilds))
+  }
+}
+
+internal spec fn is_run(book: Rulebook, suit: Suit, ranks: u64, wilds: Int) -> Bool {
+  fields.is_mask(ranks)
+    and fields.is_part(ranks, book.deck.words[suit])
+    and book.runs.allows(fields.sum(ranks), wilds)
+    and length_of(true, ranks) <= fields.sum(ranks) + wilds
+}
+
+internal spec fn is_set(book: Rulebook, suits: u64, wilds: Int) -> Bool {
+  suits < 1 << 63
+    and (every suit in max_suits..21 { fields.get(suits, suit) == 0 })
+    and book.sets.allows(fields.sum(suits), wilds)
+    and match book.set_suits {
+      :mixed => true
+      :different => fields.is_mask(suits)
+      :same => every a in 0..21 {
+        every b in 0..a { fields.get(suits, a) == 0 or fields.get(suits, b) == 0 }
+      }
+    }
+}
+
 // Any wild card does the same job, so a group or a discard always takes the costliest.
 internal fn costliest_wilds(book: Rulebook, hand: Cards, count: Int) -> u64 {
+  spec held = hand.words[wild_word]
+  proved require book.has(hand) and count >= 0
+  claim fields.is_part(result, held) and fields.sum(result) == min(count, fields.sum(held))
+
   var taken: u64 = 0, missing = count
-  for kind in book.wilds_costliest_first {
+  for at, kind in book.wilds_costliest_first {
+    invariant fields.is_part(taken, held) and missing >= 0 and fields.sum(taken) + missing == count
+    invariant every other in 0..21 {
+      if book.wilds_costliest_first[..at].has(other) {
+        missing == 0 or fields.get(taken, other) == fields.get(held, other)
+      } else {
+        fields.get(taken, other) == 0
+      }
+    }
+
     if missing == 0 { break }
     copies = min(missing, hand.count(:wild(kind)))
+    proof fields.is_single(kind, copies)
+    proof fields.adds(taken, fields.unit(kind) * u64(copies))
     taken += fields.unit(kind) * u64(copies)
     missing -= copies
   }
 
+  proof fields.subtracts(held, taken)
+  proof if missing > 0 { fields.same_counts(taken, held) }
   taken
 }
 
-// Tries each group that the hand's lowest card can be in, until `accept` returns true. That's given
-// what would be left of the hand.
-internal fn find_meld(
-  book: Rulebook,
-  hand: Cards,
+// Visits each group that the hand's lowest card can be in, with what would be left of the hand.
+internal fn melds(book: Rulebook, hand: Cards, suit: Suit, rank: Rank) -> Melds {
+  proved require book.has(hand) and hand.starts_with(suit, rank)
+  claim identical(result.book, book) and result.hand == hand
+
+  picks = picks.runs(book, hand.words[suit], hand.wild_count())
+  Melds { book, hand, suit, rank, picks, naturals: 0, wilds: 0, most_wilds: -1 }
+}
+
+// The runs come first, and then the sets. Each pick comes once for each number of wild cards.
+internal type Melds {
+  internal readonly book: read Rulebook,
+  internal readonly hand: Cards,
   suit: Suit,
   rank: Rank,
-  accept: fn(Cards) -> Bool,
-) -> (Meld, Cards)? {
-  held_wilds = hand.wild_count()
-  for pick in picks.runs(book, hand.words[suit], held_wilds) {
-    for count in pick.fewest_wilds..=pick.most_wilds {
-      wilds = costliest_wilds(book, hand, count)
-      rest = hand.without_part(suit, pick.naturals).without_part(wild_word, wilds)
-      if accept(rest) { return (:run(suit, pick.naturals, wilds), rest) }
+  picks: Picks,
+  naturals: u64,
+  wilds: Size,
+  most_wilds: Int,
+}
+  claim @book.has(@hand) and @hand.starts_with(@suit, @rank)
+  claim @picks.are_for(
+    @book,
+    pile(@hand, @suit, @rank, @picks.is_run),
+    fields.sum(@hand.words[wild_word]),
+  )
+  claim every wilds in @wilds..=@most_wilds { @picks.has(@naturals, wilds) }
+
+// The word that a run or a set is picked from.
+spec fn pile(hand: Cards, suit: Suit, rank: Rank, is_run: Bool) -> u64 {
+  if is_run { hand.words[suit] } else { hand.column(rank) }
+}
+
+pub Melds is Iterator {
+  fn next(edit self) -> (Meld, Cards)? {
+    claim if result is some((meld, rest)) { meld.is_allowed(@book) and meld.leaves(@hand, rest) }
+
+    while @wilds > @most_wilds {
+      if @picks.next() is some(pick) {
+        (@naturals, @wilds, @most_wilds) = (pick.naturals, pick.fewest_wilds, pick.most_wilds)
+      } else if @picks.is_run {
+        @picks = picks.sets(@book, @hand.column(@rank), @hand.wild_count())
+      } else {
+        return none
+      }
+    }
+
+    prove @picks.has(@naturals, @wilds)
+    wilds = costliest_wilds(@book, @hand, @wilds)
+    @wilds += 1
+    if @picks.is_run {
+      take_run(@hand, @suit, @naturals, wilds)
+    } else {
+      take_set(@hand, @rank, @naturals, wilds)
     }
   }
+}
 
-  for pick in picks.sets(book, hand.column(rank), held_wilds) {
-    for count in pick.fewest_wilds..=pick.most_wilds {
-      wilds = costliest_wilds(book, hand, count)
-      naturals = Cards.of_column(rank, pick.naturals)
-      rest = hand.without_naturals(naturals).without_part(wild_word, wilds)
-      if accept(rest) { return (:set(rank, pick.naturals, wilds), rest) }
-    }
-  }
+fn take_run(hand: Cards, suit: Suit, ranks: u64, wilds: u64) -> (Meld, Cards) {
+  proved require fields.is_part(ranks, hand.words[suit])
+    and fields.is_part(wilds, hand.words[wild_word])
+  claim result.0 == :run(suit, ranks, wilds) and result.0.leaves(hand, result.1)
 
-  none
+  (:run(suit, ranks, wilds), hand.without_part(suit, ranks).without_part(wild_word, wilds))
+}
+
+fn take_set(hand: Cards, rank: Rank, suits: u64, wilds: u64) -> (Meld, Cards) {
+  proved require fields.is_part(suits, hand.column(rank))
+    and fields.is_part(wilds, hand.words[wild_word])
+  claim result.0 == :set(rank, suits, wilds) and result.0.leaves(hand, result.1)
+
+  (:set(rank, suits, wilds), hand.without_column(rank, suits).without_part(wild_word, wilds))
 }

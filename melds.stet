@@ -72,6 +72,10 @@ pub fn Game.penalty(self, hand: Cards) -> Int fails TooMany {
 pub fn Game.best_grouping(self, hand: Cards) -> Grouping fails TooMany {
   claim succeeds == can_deal(@rules(), hand)
 
+  claim if succeeds {
+    every group in result.groups { terms.is_allowed(@rules(), group) }
+  }
+
   // No card is in two groups, and none is lost or made up.
   claim if succeeds {
     every card: Card {

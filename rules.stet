@@ -2,9 +2,9 @@
 
 part proofs/rules
 
-import ./cards { Card, Cards, Row, Suit, WildKind, card_at, max_suits, wild_word }
+import ./cards { Card, Cards, Row, Suit, SuitCount, WildKind, card_at, max_suits, wild_word }
 import ./fields
-import ./terms { can_deal, cost, cost_of_row, rule_for }
+import ./terms { can_deal, cost, cost_of_row, has_allowed_size, rule_for }
 
 const max_penalty = 65_535  // It's stored in 16 bits.
 
@@ -85,7 +85,26 @@ const no_groups = Limits {
   max_wilds: 0,
 }
 
+// Whether a group of this many natural and wild cards is allowed, even if it could be split.
+internal spec fn Limits.allows(self, naturals: Int, wilds: Int) -> Bool {
+  @min_size <= naturals + wilds <= @max_size
+    and @min_naturals <= naturals
+    and 0 <= wilds <= @max_wilds
+}
+
+// Whether the limits allow just the groups that the rule does, and that have room.
+internal spec fn Limits.follow(self, rule: GroupRule?, room: Int) -> Bool {
+  1 <= @min_naturals <= @min_size and every naturals: Int {
+    every wilds: Size {
+      @allows(naturals, wilds)
+        == (has_allowed_size(rule, naturals, wilds) and naturals + wilds <= room)
+    }
+  }
+}
+
 fn Limits.of(optional_rule: GroupRule?, room: Size) -> Limits {
+  claim if succeeds { result.follow(optional_rule, room) }
+
   rule = optional_rule else return no_groups
   if rule.min_naturals == 0 { fail BadRules.no_naturals }
   min_size = max(rule.min_size, rule.min_naturals)
@@ -124,7 +143,7 @@ internal fn Limits.less_one_natural(self) -> Limits {
 
 internal type Rulebook {
   internal readonly rules: ProofOnly<Rules>,
-  internal readonly suit_count: Int where 1 <= it <= max_suits,
+  internal readonly suit_count: SuitCount,
   internal readonly rank_count: Int where 1 <= it <= fields.per_word,
   internal readonly deck: Cards,
   // Each suit's ranks in turn, and then each kind of wild card, even if the deck has no copies.
@@ -140,6 +159,23 @@ internal type Rulebook {
   claim every card: Card {
     @penalties[card.word()][card.field()] == rule_for(@rules, card).penalty
   }
+  claim @suit_count == @rules.suits.size and every suit in @rules.suits { suit.size == @rank_count }
+  claim @runs.follow(@rules.runs, @rank_count)
+  claim @sets.follow(@rules.sets, if @set_suits is :different { @suit_count } else { @deck.size() })
+  claim @set_suits == @rules.set_suits
+  claim is_costliest_first(@wilds_costliest_first, @penalties[wild_word])
+  claim every kind in 0..21 {
+    @deck.count(:wild(kind)) == 0 or @wilds_costliest_first.has(kind)
+  }
+
+// No kind is listed twice, or after a cheaper one.
+internal spec fn is_costliest_first(kinds: [WildKind], penalties: fields.Weights) -> Bool {
+  every later in 0..kinds.size {
+    every at in 0..later {
+      kinds[at] != kinds[later] and penalties[kinds[at]] >= penalties[kinds[later]]
+    }
+  }
+}
 
 internal fn Rulebook.new(rules: Rules) -> Rulebook {
   claim if succeeds { identical(result.rules, rules) }
@@ -163,9 +199,6 @@ internal fn Rulebook.new(rules: Rules) -> Rulebook {
   (words[wild_word], penalties[wild_word]) = pack(rules.wilds)
   deck = Cards.of_words(words)
 
-  var wilds_costliest_first = List.filled_by(rules.wilds.size, kind => WildKind(kind))
-  wilds_costliest_first.sort_by(kind => -rules.wilds[kind].penalty)
-
   set_room = if rules.set_suits is :different { suit_count } else { deck.size() }
   Rulebook {
     rules: proof_only(rules),
@@ -174,11 +207,20 @@ internal fn Rulebook.new(rules: Rules) -> Rulebook {
     deck,
     cards: all_cards(suit_count, rank_count, rules.wilds.size),
     penalties,
-    wilds_costliest_first,
+    wilds_costliest_first: costliest_first(rules.wilds.size, penalties[wild_word]),
     runs: Limits.of(rules.runs, rank_count),
     sets: Limits.of(rules.sets, set_room),
     set_suits: rules.set_suits,
   }
+}
+
+fn costliest_first(kind_count: Size, penalties: fields.Weights) -> List<WildKind> {
+  claim is_costliest_first(result, penalties)
+  claim every kind in 0..min(kind_count, 21) { result.has(kind) }
+
+  var kinds = List.filled_by(kind_count, kind => WildKind(kind))
+  kinds.sort_by(kind => -Int(penalties[kind]))
+  kinds
 }
 
 fn all_cards(suit_count: Int, rank_count: Int, kind_count: Int) -> List<Card> {
@@ -306,9 +348,14 @@ internal fn Rulebook.mean_penalty(self) -> Int {
   total.ceil_div(max(@deck.size() - @deck.wild_count(), 1))
 }
 
+internal spec fn Rulebook.has(self, held: Cards) -> Bool {
+  every row in 0..=wild_word { fields.is_part(held.words[row], @deck.words[row]) }
+}
+
 // Fails unless the deck has all of these cards.
 internal inline fn Rulebook.check(self, held: Cards) {
   claim succeeds == can_deal(@rules, held)
+  claim if succeeds { @has(held) } by { has_each_card(self, held) }
 
   if not @deck.has_all(held) { _ = @deck.minus(held) }
 }

@@ -4,7 +4,7 @@ import ./cards { Cards, wild_word }
 import ./combinations { Reach, whole_hand }
 import ./cost { Ending }
 import ./fast { FastTables }
-import ./groups { costliest_wilds, find_meld }
+import ./groups { costliest_wilds, melds }
 import ./rules { Rulebook }
 import ./stranded
 
@@ -31,6 +31,8 @@ internal fn Search.new(book: Rulebook, fast: FastTables) -> Search {
 // Returns the least penalty if that's below the limit. Otherwise returns a number that's at least
 // the limit, and no more than the least penalty.
 internal fn Search.least(edit self, hand: Cards, ending: Ending, limit: Int = unreachable) -> Int {
+  proved require @book.has(hand)
+
   @branch(hand, ending, limit, whole_hand)
 }
 
@@ -44,6 +46,8 @@ fn Search.branch(
   limit: Int,
   reach: Reach = rest_of_hand,
 ) -> Int {
+  proved require @book.has(hand)
+
   if limit <= 0 { return 0 }
   (suit, rank) = hand.lowest_natural() else return penalty_of_wilds(@book, hand, ending)
   var floor = stranded.penalty(@book, hand, ending)
@@ -58,11 +62,11 @@ fn Search.branch(
   var best = unreachable
   book = @book
 
-  // allow(may-not-terminate): Each level has at least one card fewer.
-  _ = find_meld(book, hand, suit, rank, rest => {
+  for (_, rest) in melds(book, hand, suit, rank) {
+    // allow(may-not-terminate): Each level has at least one card fewer.
     best = min(best, @branch(rest, ending, min(best, limit)))
-    best <= floor
-  })
+    if best <= floor { break }
+  }
 
   others = hand.without(:natural(suit, rank))
   if best > floor and ending is :discard_one {
@@ -81,6 +85,8 @@ fn Search.branch(
 
 // The penalty of a hand that has only wild cards.
 fn penalty_of_wilds(book: Rulebook, hand: Cards, ending: Ending) -> Int {
+  proved require book.has(hand)
+
   if ending is :discard_one and hand.wild_count() == 0 { return unreachable }
   discarded = costliest_wilds(book, hand, Int(ending is :discard_one))
   book.word_penalty(wild_word, hand.words[wild_word] - discarded)

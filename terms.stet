@@ -2,7 +2,8 @@
 // nothing that the package works out from those.
 import ./cards { Card, Cards, card_at, wild_word }
 import ./fields
-import ./rules { CardRule, Rules }
+import ./grouping { Group }
+import ./rules { CardRule, GroupRule, Rules }
 
 // A card that the rules don't list has no copies.
 internal spec fn rule_for(rules: Rules, card: Card) -> CardRule {
@@ -28,4 +29,46 @@ internal spec fn cost_of_row(rules: Rules, cards: Cards, row: Int, end: Int) -> 
   if not (0 <= row <= wild_word and 0 < end <= fields.per_word) { return 0 }
   card = card_at(row, end - 1)
   cost_of_row(rules, cards, row, end - 1) + cards.count(card) * rule_for(rules, card).penalty
+}
+
+internal spec fn has_allowed_size(optional_rule: GroupRule?, naturals: Int, wilds: Int) -> Bool {
+  rule = optional_rule else return false
+  rule.min_size <= naturals + wilds
+    and (if rule.max_size is some(most) { naturals + wilds <= most } else { true })
+    and rule.min_naturals <= naturals
+    and (if rule.max_wilds is some(most) { wilds <= most } else { true })
+}
+
+internal spec fn wilds_in(cards: [Card]) -> Int { cards.count(card => card is :wild(_)) }
+
+// Whether the rules allow the group, and it's what its kind says that it is.
+internal spec fn is_allowed(rules: Rules, group: Group) -> Bool {
+  match group.kind {
+    :run(suit, first_rank) => is_run(rules, suit, first_rank, group.cards)
+    :set(rank) => is_set(rules, rank, group.cards)
+  }
+}
+
+internal spec fn is_run(rules: Rules, suit: Int, first_rank: Int, cards: [Card]) -> Bool {
+  has_allowed_size(rules.runs, cards.size - wilds_in(cards), wilds_in(cards))
+    and 0 <= suit < rules.suits.size
+    and 0 <= first_rank <= rules.suits[suit].size - cards.size
+    and every at, card in cards {
+      if card is :natural(its_suit, rank) { its_suit == suit and rank == first_rank + at }
+    }
+}
+
+internal spec fn is_set(rules: Rules, rank: Int, cards: [Card]) -> Bool {
+  has_allowed_size(rules.sets, cards.size - wilds_in(cards), wilds_in(cards))
+    and (every card in cards {
+      if card is :natural(_, its_rank) { its_rank == rank }
+    })
+    and match rules.set_suits {
+      :mixed => true
+      :same => every a in cards {
+        every b in cards { a is :wild(_) or b is :wild(_) or a == b }
+      }
+      :different => cards.size <= rules.suits.size
+        and every card in cards { card is :wild(_) or cards.count(other => other == card) == 1 }
+    }
 }

@@ -96,3 +96,60 @@ pub proof fn weight_skips(word: u64, weights: Weights, start: Int, end: Int) {
   require 0 <= start <= end <= per_word, every index in start..end { get(word, index) == 0 }
   claim weight_before(word, weights, end) == weight_before(word, weights, start)
 }
+
+pub proof fn adds_one(word: u64, index: Index) {
+  require word < 1 << 63, get(word, index) < max_count
+  claim word + unit(index) < 1 << 63 and sum(word + unit(index)) == sum(word) + 1
+  claim every other in 0..21 {
+    get(word + unit(index), other) == get(word, other) + Int(other == index)
+  }
+
+  is_single(index, 1)
+  adds(word, unit(index))
+}
+
+pub proof fn takes_one(word: u64, index: Index) {
+  require get(word, index) > 0
+  claim unit(index) <= word and sum(word - unit(index)) == sum(word) - 1
+  claim every other in 0..21 {
+    get(word - unit(index), other) == get(word, other) - Int(other == index)
+  }
+
+  is_single(index, 1)
+  subtracts(word, unit(index))
+}
+
+pub proof fn sum_is_zero(word: u64) {
+  require word < 1 << 63
+  claim (sum(word) == 0) == (word == 0)
+  claim every index in 0..21 { get(word, index) <= sum(word) }
+
+  sum_grows(word, 0, per_word)
+  if sum(word) == 0 { same_counts(word, 0) }
+}
+
+// A mask has no more ones than there are fields from its first to its last.
+pub proof fn fits_its_span(word: u64) {
+  require 0 < word < 1 << 63
+  claim sum_before(word, lowest(word)) == 0 and sum_before(word, highest(word) + 1) == sum(word)
+  claim if is_mask(word) { sum(word) <= highest(word) - lowest(word) + 1 }
+
+  sum_grows(word, 0, lowest(word))
+  sum_grows(word, lowest(word), highest(word) + 1)
+  sum_grows(word, highest(word) + 1, per_word)
+}
+
+pub proof fn masks_one(word: u64, index: Index) {
+  claim (word & (unit(index) * max_count)) < 1 << 63 by bits
+  claim every other in 0..21 {
+    get(word & (unit(index) * max_count), other)
+      == if other == index { get(word, index) } else { 0 }
+  } by bits
+}
+
+pub proof fn unites(a: u64, b: u64) {
+  claim ((a | b) < 1 << 63) == (a < 1 << 63 and b < 1 << 63) by bits
+  claim every index in 0..21 {
+    (get(a | b, index) == 0) == (get(a, index) == 0 and get(b, index) == 0)
+  } by bits
+}

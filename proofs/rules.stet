@@ -28,3 +28,26 @@ proof fn row_is_weight(book: Rulebook, cards: Cards, row: Int, end: Int) {
     prove book.penalties[row][end - 1] == rule_for(book.rules, card_at(row, end - 1)).penalty
   }
 }
+
+internal proof fn has_each_card(book: Rulebook, held: Cards) {
+  claim book.has(held) == every card: Card { held.count(card) <= book.deck.count(card) }
+
+  prove every row in 0..=wild_word {
+    every field in 0..21 {
+      held.count(card_at(row, field)) == fields.get(held.words[row], field)
+        and book.deck.count(card_at(row, field)) == fields.get(book.deck.words[row], field)
+    }
+  }
+}
+
+// The deck has no cards beyond its suits and ranks.
+internal proof fn stays_in_deck(book: Rulebook, suit: Suit) {
+  claim every rank in 0..21 {
+    fields.get(book.deck.words[suit], rank) == 0
+      or (suit < book.suit_count and rank < book.rank_count)
+  }
+
+  prove every rank in 0..21 {
+    fields.get(book.deck.words[suit], rank) == rule_for(book.rules, :natural(suit, rank)).copies
+  }
+}
