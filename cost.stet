@@ -9,10 +9,21 @@ pub type Ending = keep_all | discard_one
 pub trait Cost: Plain + Ordered {
   // A narrow type's searches are compiled for more numbers of wild cards.
   const is_narrow: Bool
+
   top() -> Self
+    // Costs compare as their penalties do.
+    claim every a: Self {
+      a <= result and every b: Self { (a <= b) == (a.penalty() <= b.penalty()) }
+    }
+
   of_penalty(penalty: Int) -> Self
+    claim result.penalty() == min(penalty, Self.top().penalty())
+
   plus(self, other: Self) -> Self
+    claim result.penalty() == min(@penalty() + other.penalty(), Self.top().penalty())
+
   penalty(self) -> Int
+    claim result >= 0
 }
 
 // A vector holds 32 of these, and they're enough for the hands of most games.
@@ -34,5 +45,7 @@ u32 is Cost {
 }
 
 pub inline fn Cost.exact(self) -> Int? {
+  claim if result is some(penalty) { penalty == @penalty() and penalty < Self.top().penalty() }
+
   if self == Self.top() { none } else { @penalty() }
 }

@@ -29,6 +29,7 @@ pub const lookup_size = 16
 // Each lane gets the item that the low four bits of its index pick.
 pub inline fn look_up<T: Plain>(items: [T], indexes: Lanes<u8>) -> Lanes<T> {
   require items.size == lookup_size
+  claim every lane in 0..lane_count { identical(result[lane], items[indexes[lane] % 16]) }
 
   var near = [items[0]; lookup_size], found = [items[0]; lane_count]
   for at in 0..lookup_size { near[at] = items[at] }
@@ -44,6 +45,12 @@ pub inline fn look_up_more<T: Plain>(
   indexes: Lanes<u8>,
 ) {
   require items.size == lookup_size
+  claim every lane in 0..lane_count {
+    identical(
+      found[lane],
+      if indexes[lane] / 16 == chunk { items[indexes[lane] % 16] } else { (old found)[lane] },
+    )
+  }
 
   more = look_up(items, indexes)
   for lane in 0..lane_count {
@@ -52,8 +59,16 @@ pub inline fn look_up_more<T: Plain>(
 }
 
 pub inline fn least_of<T: Cost>(costs: Lanes<T>) -> T {
+  claim every lane in 0..lane_count { result <= costs[lane] }
+  claim costs.has(result)
+
   var least = T.top()
-  for lane in 0..lane_count { least = min(least, costs[lane]) }
+  for lane in 0..lane_count {
+    invariant if lane == 0 { least == T.top() } else { costs.has(least) }
+
+    least = min(least, costs[lane])
+  }
+
   least
 }
 
@@ -72,13 +87,43 @@ pub inline fn equal_to<T: Cost>(costs: Lanes<T>, wanted: T) -> u32 {
   masks.bitmask_x32(lane => costs[lane] == wanted)
 }
 
+// Whether this is the least sum of two parts that share exactly this many wild cards, or is the top
+// and no sum is less.
+pub spec fn is_least_sum<T: Cost, m, n>(
+  cost: T,
+  a: ByWilds<T, m>,
+  b: ByWilds<T, n>,
+  wilds: Int,
+  lane: Int,
+) -> Bool {
+  0 <= wilds < min(m, n)
+    and 0 <= lane < lane_count
+    and (every ours in 0..=wilds {
+      cost.penalty() <= a[ours][lane].penalty() + b[wilds - ours][lane].penalty()
+    })
+    and (cost == T.top() or any ours in 0..=wilds {
+      cost.penalty() == a[ours][lane].penalty() + b[wilds - ours][lane].penalty()
+    })
+}
+
 // The least that two parts of a hand cost, if they use exactly this many wild cards between them.
 pub inline fn total<T: Cost, m, n>(a: ByWilds<T, m>, b: ByWilds<T, n>, wilds: Int) -> Lanes<T> {
   require 0 <= wilds < min(m, n)
+  claim every lane in 0..lane_count { is_least_sum(result[lane], a, b, wilds, lane) }
 
   var least = a[0]
   for lane in 0..lane_count { least[lane] = a[0][lane].plus(b[wilds][lane]) }
   for ours in 1..min(m, n) {
+    invariant every lane in 0..lane_count {
+      every fewer in 0..min(ours, wilds + 1) {
+        least[lane] <= a[fewer][lane].plus(b[wilds - fewer][lane])
+      }
+    }
+
+    invariant every lane in 0..lane_count {
+      any fewer in 0..=wilds { least[lane] == a[fewer][lane].plus(b[wilds - fewer][lane]) }
+    }
+
     if ours > wilds { continue }
     for lane in 0..lane_count {
       least[lane] = min(least[lane], a[ours][lane].plus(b[wilds - ours][lane]))
@@ -90,6 +135,10 @@ pub inline fn total<T: Cost, m, n>(a: ByWilds<T, m>, b: ByWilds<T, n>, wilds: In
 
 // The same for every number of wild cards that the first part has a cost for.
 pub inline fn joined<T: Cost, m, n>(a: ByWilds<T, m>, b: ByWilds<T, n>) -> ByWilds<T, m> {
+  claim every wilds in 0..m {
+    every lane in 0..lane_count { is_least_sum(result[wilds][lane], a, b, wilds, lane) }
+  }
+
   var both = a
   for wilds in 0..m { both[wilds] = total(a, b, wilds) }
   both
