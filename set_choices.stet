@@ -19,19 +19,27 @@ pub const too_many_wilds = 16
 const max_column_cards = 7
 
 // Some of a column's choices, laid out for a vector to look up.
-pub data Chunk {
+pub type Chunk {
   // One more than each of the column's counts.
-  bases: [u8; max_suits],
-  taken: [[u8; chunk_size]; max_suits] = [[0; chunk_size]; max_suits],
+  pub readonly bases: [u8; max_suits],
+  pub readonly taken: [[u8; chunk_size]; max_suits] = [[0; chunk_size]; max_suits],
   // How many wild cards the sets can hold.
-  fewest_wilds: [u8; chunk_size] = [0; chunk_size],
-  most_wilds: [u8; chunk_size] = [0; chunk_size],
+  pub readonly fewest_wilds: [u8; chunk_size] = [0; chunk_size],
+  pub readonly most_wilds: [u8; chunk_size] = [0; chunk_size],
   // What to add to those, with wrapping, if a drawn card joins the sets. It may be of any suit that
   // has a bit in drawn_suits.
-  fewest_change: [u8; chunk_size] = [0; chunk_size],
-  most_change: [u8; chunk_size] = [0; chunk_size],
-  drawn_suits: [u8; chunk_size] = [0; chunk_size],
+  pub readonly fewest_change: [u8; chunk_size] = [0; chunk_size],
+  pub readonly most_change: [u8; chunk_size] = [0; chunk_size],
+  pub readonly drawn_suits: [u8; chunk_size] = [0; chunk_size],
 }
+  claim every at in 0..chunk_size {
+    @fewest_wilds[at] <= too_many_wilds and @most_wilds[at] <= max_wilds
+  }
+
+  claim every at in 0..chunk_size {
+    @fewest_wilds[at] +% @fewest_change[at] <= too_many_wilds
+      and @most_wilds[at] +% @most_change[at] <= max_wilds
+  }
 
 // A column's choices are sorted by how many cards they lack, so the first counts[n] of them are all
 // that matter to a hand whose wild cards and draw come to n.
@@ -44,7 +52,10 @@ pub type SetChoices {
   pub readonly max_cards: Int,
 }
 
-data Range { fewest: Int = too_many_wilds, most: Int = 0 }
+data Range {
+  fewest: Int where 0 <= it <= too_many_wilds = too_many_wilds,
+  most: Int where 0 <= it <= max_wilds = 0,
+}
 
 data Choice { taken: u64, wilds: Range, with_draw: Range = Range {}, drawn_suits: u8 = 0 }
 
