@@ -43,10 +43,8 @@ test "a set's suits follow the rule" {
 }
 
 test "a run through a card may start below it" {
-  var found = List<(u64, Int, Int)>()
-  each_run_through(book().runs, 0o1_0_1_2_1, 2, 1, pick => {
-    found.push((pick.naturals, pick.fewest_wilds, pick.most_wilds))
-  })
+  found = runs_through(book().runs, 0o1_0_1_2_1, 2, 1)
+    .map(pick => { (pick.naturals, pick.fewest_wilds, pick.most_wilds) })
 
   expect found == [
     (0o10100, 1, 1),

@@ -157,9 +157,9 @@ inline fn SuitCosts.work_out(
   }
 
   var groups = Groups { closed: best, open: [T.top(); entry_size] }
-  picks.each_run_through(@runs, holding, rank, wilds, pick => {
+  for pick in picks.runs_through(@runs, holding, rank, wilds) {
     groups.allow(pick, @entry(holding - pick.naturals, wilds), wilds)
-  })
+  }
 
   @allow_sets(edit groups, holding, rank, @sets, wilds)
   groups.least()

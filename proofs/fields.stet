@@ -153,3 +153,28 @@ pub proof fn unites(a: u64, b: u64) {
     (get(a | b, index) == 0) == (get(a, index) == 0 and get(b, index) == 0)
   } by bits
 }
+
+pub proof fn counts_ones(word: u64) {
+  claim if is_mask(word) { word.count_ones() == sum(word) }
+
+  counts_bits_before(word, per_word)
+  prove if is_mask(word) { (word & ~ones) == 0 } by bits
+  prove if (word & ~ones) == 0 {
+    weighted_bits(word & ((1 << 63) - 1)) == word.count_ones()
+  } by bits
+}
+
+pub proof fn splits_at(word: u64, index: Index) {
+  claim from(word, index) <= word by bits
+  claim every other in 0..21 {
+    get(word - from(word, index), other) == if other < index { get(word, other) } else { 0 }
+  } by bits
+}
+
+// Between two fields, a part has no more than the whole.
+pub proof fn part_is_smaller(part: u64, whole: u64, start: Int, end: Int) {
+  require 0 <= start <= end <= per_word,
+    every index in start..end { get(part, index) <= get(whole, index) }
+  claim sum_before(part, end) - sum_before(part, start)
+    <= sum_before(whole, end) - sum_before(whole, start)
+}
