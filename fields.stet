@@ -183,22 +183,75 @@ fn carries(a: u64, b: u64) -> u64 {
 
 // Visits every word whose counts are at most those of `whole`. It counts down from `whole` to 0,
 // with the first field changing fastest.
-pub fn parts(whole: u64) -> Parts { Parts { whole, part: whole } }
+pub fn parts(whole: u64) -> Parts {
+  claim result.whole == whole and result.is_at(0) by { starts_at_zero(whole, whole, 0) }
+  claim every part: u64 {
+    if whole < 1 << 63 and is_part(part, whole) { result.will_visit(part) }
+  } by {
+    subtracts(whole, part)
+  }
 
-pub type Parts { whole: u64, part: u64 }
+  Parts { whole, part: whole }
+}
+
+pub type Parts { pub readonly whole: u64, pub readonly part: u64 }
+  claim @part >= 1 << 63 or (@whole < 1 << 63 and is_part(@part, @whole))
+
+// Where `parts` visits a part, if it ignores the fields before this one.
+pub spec fn position(whole: u64, part: u64, from: Int) -> Int {
+  decreases per_word - from
+  claim if is_part(part, whole) { result >= 0 }
+
+  if not (0 <= from < per_word) { return 0 }
+  position(whole, part, from + 1) * (get(whole, from) + 1) + get(whole, from) - get(part, from)
+}
+
+pub spec fn Parts.will_visit(self, part: u64) -> Bool {
+  is_part(part, @whole) and part <= @part < 1 << 63
+}
+
+// Whether it has visited this many, or has ended.
+pub spec fn Parts.is_at(self, count: Int) -> Bool {
+  @part >= 1 << 63 or position(@whole, @part, 0) == count
+}
 
 pub Parts is Iterator {
   fn next(edit self) -> u64? {
+    claim @whole == old @whole
+    claim if result is some(part) {
+      part == old @part and part < 1 << 63 and @is_at(position(@whole, part, 0) + 1)
+    }
+
+    claim every part: u64 {
+      if (old self).will_visit(part) {
+        result is some(found) and (found == part or @will_visit(part))
+      }
+    }
+
     // Counting down from 0 sets the top bit.
     part = @part
     if part >= 1 << 63 { return none }
-
-    // The fields that the subtraction borrows through become 7s, and go back to where they began.
-    lower = part -% 1
-    borrowed = ((lower & ~part) >> 2) & ones
-    @part = lower ^ ((borrowed * 7) & ~@whole)
+    @part = next_part(@whole, part)
+    proof if part != 0 { counts_up(@whole, part, @part, 0) }
     part
   }
+}
+
+inline fn next_part(whole: u64, part: u64) -> u64 {
+  proved require whole < 1 << 63 and is_part(part, whole)
+  claim (result >= 1 << 63) == (part == 0) by bits
+  claim if part != 0 { follows(whole, part, result) }
+  claim every other: u64 {
+    if is_part(other, whole) and other < part { other <= result }
+  }
+
+  // The fields that the subtraction borrows through become 7s, and go back to where they began.
+  lower = part -% 1
+  borrowed = ((lower & ~part) >> 2) & ones
+  next = lower ^ ((borrowed * 7) & ~whole)
+  prove if part != 0 { next == restarted(whole, part, lowest(part)) } by bits
+  proof if part != 0 { is_next(whole, part, lowest(part)) }
+  next
 }
 
 // Visits the fields that aren't 0, from the first to the last.

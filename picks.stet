@@ -192,19 +192,6 @@ inline fn next_small_subset(subset: u64, bits: u64, max_size: Int) -> u64 {
   ((subset | ~bits) +% step) & bits
 }
 
-// Visits the sets that can be made from copies of one card. `naturals` is how many a set takes.
-internal inline fn each_set_of_copies(
-  limits: Limits,
-  copies: Int,
-  held_wilds: Int,
-  visit: fn(Pick),
-) {
-  wilds = min(held_wilds, limits.max_wilds)
-  for size in limits.naturals_needed(wilds)..=min(copies, limits.max_naturals) {
-    if pick_of(limits, u64(size), size, size, wilds) is some(pick) { visit(pick) }
-  }
-}
-
 // Whether the searches try a group of this many natural cards, which stretch over this length, and
 // this many wild cards.
 internal spec fn is_tried(limits: Limits, naturals: Int, length: Int, wilds: Int) -> Bool {
@@ -212,7 +199,13 @@ internal spec fn is_tried(limits: Limits, naturals: Int, length: Int, wilds: Int
 }
 
 // Returns none if this many natural cards, which stretch over this length, can't make a group.
-inline fn pick_of(limits: Limits, naturals: u64, size: Int, length: Int, wilds: Int) -> Pick? {
+internal inline fn pick_of(
+  limits: Limits,
+  naturals: u64,
+  size: Int,
+  length: Int,
+  wilds: Int,
+) -> Pick? {
   fewest_wilds = max(length, limits.min_size) - size
   most_wilds = min(limits.max_size - size, wilds)
   if not (limits.min_naturals <= size <= limits.max_naturals and fewest_wilds <= most_wilds) {

@@ -178,3 +178,101 @@ pub proof fn part_is_smaller(part: u64, whole: u64, start: Int, end: Int) {
   claim sum_before(part, end) - sum_before(part, start)
     <= sum_before(whole, end) - sum_before(whole, start)
 }
+
+pub proof fn weights_add(a: u64, b: u64, both: u64, weights: Weights, end: Int) {
+  require every index in 0..21 { get(both, index) == get(a, index) + get(b, index) }
+  claim weight_before(both, weights, end)
+    == weight_before(a, weights, end) + weight_before(b, weights, end)
+}
+
+pub proof fn weight_of_one(word: u64, only: Index, weights: Weights, end: Int) {
+  require end <= per_word, every index in 0..21 { index == only or get(word, index) == 0 }
+  claim weight_before(word, weights, end)
+    == if only < end { get(word, only) * weights[only] } else { 0 }
+}
+
+pub proof fn weighs_less(word: u64, index: Index, weights: Weights) {
+  require get(word, index) > 0
+  claim unit(index) <= word
+    and weight(word - unit(index), weights) == weight(word, weights) - weights[index]
+
+  takes_one(word, index)
+  is_single(index, 1)
+  weight_of_one(unit(index), index, weights, per_word)
+  weights_add(unit(index), word - unit(index), word, weights, per_word)
+}
+
+// A word whose first and last fields are the same has only that one.
+pub proof fn is_one_field(word: u64, index: Index) {
+  require 0 < word < 1 << 63, lowest(word) == highest(word), get(word, index) > 0
+  claim word == unit(index) * u64(get(word, index)) and sum(word) == get(word, index)
+
+  is_single(index, get(word, index))
+  same_counts(word, unit(index) * u64(get(word, index)))
+}
+
+// The first count that isn't 0 goes down by one, and those before it start again.
+spec fn follows(whole: u64, part: u64, next: u64) -> Bool {
+  0 < part < 1 << 63 and every index in 0..21 {
+    get(next, index)
+      == if index < lowest(part) {
+        get(whole, index)
+      } else {
+        get(part, index) - Int(index == lowest(part))
+      }
+  }
+}
+
+spec fn restarted(whole: u64, part: u64, index: Index) -> u64 {
+  (part -% unit(index)) | (whole & (unit(index) - 1))
+}
+
+proof fn is_next(whole: u64, part: u64, index: Index) {
+  require 0 < part < 1 << 63, index == lowest(part)
+  claim follows(whole, part, restarted(whole, part, index))
+  claim every other: u64 {
+    if is_part(other, whole) and other < part { other <= restarted(whole, part, index) }
+  } by {
+    is_greatest(whole, part, index, other)
+  }
+
+  prove (part & (unit(index) - 1)) == 0 by bits
+
+  restarts(whole, part, index)
+}
+
+proof fn restarts(whole: u64, part: u64, index: Index) {
+  require (part & (unit(index) - 1)) == 0, get(part, index) > 0
+  claim every other in 0..21 {
+    get(restarted(whole, part, index), other)
+      == if other < index { get(whole, other) } else { get(part, other) - Int(other == index) }
+  } by bits
+}
+
+proof fn is_greatest(whole: u64, part: u64, index: Index, other: u64) {
+  require (part & (unit(index) - 1)) == 0, is_part(other, whole), other < part
+  claim other <= restarted(whole, part, index)
+
+  splits_at(whole, index)
+  splits_at(other, index)
+  subtracts(whole - from(whole, index), other - from(other, index))
+  prove if other - from(other, index) <= whole - from(whole, index) {
+    other <= restarted(whole, part, index)
+  } by bits
+}
+
+proof fn counts_up(whole: u64, part: u64, next: u64, from: Int) {
+  require follows(whole, part, next), 0 <= from <= per_word
+  decreases per_word - from
+  claim position(whole, next, from) == position(whole, part, from) + Int(from <= lowest(part))
+
+  if from < per_word { counts_up(whole, part, next, from + 1) }
+}
+
+pub proof fn starts_at_zero(whole: u64, part: u64, from: Int) {
+  require from >= 0, every index in from..21 { get(part, index) == get(whole, index) }
+  decreases per_word - from
+  claim position(whole, part, from) == 0
+
+  if from < per_word { starts_at_zero(whole, part, from + 1) }
+}
