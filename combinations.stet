@@ -1,13 +1,18 @@
 // The small search over sets. A *combination* makes one choice of sets for each rank, and leaves
 // the rest of each suit to that suit's table. They come in blocks, one in each lane of a vector.
 
-part proofs/combinations
+part proofs/combinations, proofs/combinations_of_plans
 
-import ./cards { Cards, Rank, Suit, max_suits }
+import ./cards { Cards, Rank, Suit, SuitCount, max_suits, wild_word }
 import ./fields
 import ./lanes { Lanes, lane_count, look_up }
-import ./rules { Rulebook }
-import ./set_choices { Chunk, SetChoices, chunk_size, too_many_wilds }
+import ./piles { Pile }
+import ./plans { Plan, sets_are_in_column, wilds_before }
+import ./rules { Rulebook, stays_in_deck, suits_with }
+import ./set_choices {
+  Chunk, Listing, SetChoices, chunk_size, is_column, is_listed, offers, too_many_wilds,
+  wilds_reached,
+}
 import ./suit_costs { max_wilds }
 
 // Each set rank has at least two choices, so this is enough for any Reach.
@@ -86,6 +91,10 @@ internal simd fn Combinations.start(
     }
   }
 
+  claim if (old self).is_new() and result and sets.are_for(book) and book.has(hand) {
+    @are_for(book, sets, hand, lacked)
+  }
+
   // With a fixed number of suits, the loops over them are unrolled.
   match book.suit_count {
     1..=3 => @start_with<3>(book, sets, hand, lacked, reach)
@@ -107,6 +116,14 @@ inline fn Combinations.start_with<suits>(
     @is_ready() and @is_filled(sets, suits) and every wanted: Combination {
       if is_possible(@ranks(), wanted) { @has(wanted) or @will_have(wanted) }
     }
+  }
+
+  claim if (old self).is_new()
+      and result
+      and sets.are_for(book)
+      and book.has(hand)
+      and suits >= book.suit_count {
+    @are_for(book, sets, hand, lacked)
   }
 
   in_first_chunks = @list_ranks<suits>(book, sets, hand, lacked, reach) else return false
@@ -139,8 +156,26 @@ inline fn Combinations.list_ranks<suits>(
       and every set_rank in @ranks() { set_rank.earlier_choices == 0 }
   }
 
+  spec is_asked =
+    (old self).is_new() and sets.are_for(book) and book.has(hand) and suits >= book.suit_count
+  claim if is_asked and result is not none { @are_for(book, sets, hand, lacked) }
+
   var product = 1, in_first_chunks = 1
-  for rank in fields.indexes(book.may_span_suits(hand, lacked, suits)) {
+  spanning = book.may_span_suits(hand, lacked, suits)
+  prove every rank in 0..21 {
+    if book.has(hand) and suits >= book.suit_count and fields.get(spanning, rank) == 0 {
+      has_no_sets(book, hand.column(rank), lacked)
+    }
+  } by {
+    needs_suits(book, hand, rank, lacked, suits)
+  }
+
+  for rank in fields.indexes(spanning) {
+    invariant _rest.word == spanning
+    invariant if is_asked {
+      are_listed(book, sets, hand, lacked, @ranks(), @in_sets, _rest.done)
+    }
+
     invariant 1 <= in_first_chunks <= product
     invariant if (old self).is_new() {
       in_first_chunks == product_before(@ranks(), @set_rank_count) and every set_rank in @ranks() {
@@ -152,9 +187,18 @@ inline fn Combinations.list_ranks<suits>(
 
     spec before = @ranks()
     column = hand.column(rank, suits)
+    proof if is_asked { is_whole_column(book, hand, rank, suits) }
     if fields.total(column) > sets.max_cards { return none }
     listing = sets.listing(column)
     choice_count = listing.counts[lacked]
+    prove if is_asked {
+      is_listed(book, sets.chunks, listing, column) and listing == sets.listing_of(column)
+    }
+
+    proof if is_asked and choice_count <= 1 {
+      has_only_one_choice(book, sets.chunks, listing, column, lacked)
+    }
+
     if choice_count <= 1 { continue }
     product *= choice_count
     if product > reach.max_combinations { return none }
@@ -168,6 +212,7 @@ inline fn Combinations.list_ranks<suits>(
     @set_rank_count += 1
     proof same_product(before, @ranks(), before.size)
     in_first_chunks *= min(choice_count, chunk_size)
+    proof if is_asked { fields.widens_filter(@in_sets, rank) }
     @in_sets |= fields.unit(rank) * fields.max_count
   }
 
@@ -185,6 +230,8 @@ internal inline fn Combinations.advance(edit self, book: Rulebook, sets: SetChoi
       }
     }
   }
+
+  claim are_moved((old self).ranks(), @ranks()) and @in_sets == old @in_sets
 
   if @lanes_left == 0 and not (@has_later_chunks and @next_chunks()) { return false }
   spec before = self

@@ -27,6 +27,11 @@ pub spec fn is_mask(word: u64) -> Bool {
   word < 1 << 63 and every index in 0..21 { get(word, index) <= 1 }
 }
 
+// Whether each count is 0 or 7, so that `&` keeps or clears whole fields.
+pub spec fn is_filter(word: u64) -> Bool {
+  word < 1 << 63 and every index in 0..21 { get(word, index) is 0 | 7 }
+}
+
 // The sum of the counts before a field.
 pub spec fn sum_before(word: u64, end: Int) -> Int {
   claim 0 <= result <= max_count * max(end, 0)
@@ -142,6 +147,7 @@ pub fn at_least(word: u64, count: Count) -> u64 {
 // Adds each pair of counts. A sum of more than 7 becomes 7.
 pub fn capped_sum(a: u64, b: u64) -> u64 {
   claim every index in 0..21 { get(result, index) == min(get(a, index) + get(b, index), 7) } by bits
+  claim result < 1 << 63 by bits
 
   (((a & low_bits) + (b & low_bits)) ^ ((a ^ b) & high_bits)) | (carries(a, b) * 7)
 }

@@ -263,17 +263,47 @@ internal fn Rulebook.has_sets_across_suits(self) -> Bool {
 
 // A mask that has every rank in which the hand has a set across suits that lacks at most this many
 // cards.
-internal inline fn Rulebook.may_span_suits(self, hand: Cards, lacked: Int, suit_count: Int) -> u64 {
+internal inline fn Rulebook.may_span_suits(
+  self,
+  hand: Cards,
+  lacked: Int,
+  suit_count: SuitCount,
+) -> u64 {
+  spec needed = if @set_suits is :different and @sets.min_size - lacked >= 3 { 3 } else { 2 }
+  claim every rank in 0..21 {
+    (fields.get(result, rank) > 0)
+      == (@has_sets_across_suits() and suits_with(hand, rank, suit_count) >= needed)
+  }
+
   if not @has_sets_across_suits() { return 0 }
   var in_one: u64 = 0, in_two: u64 = 0, in_three: u64 = 0
   for suit in 0..suit_count {
+    invariant every rank in 0..21 {
+      count = suits_with(hand, rank, suit)
+      fields.get(in_one, rank) == Int(count >= 1)
+        and fields.get(in_two, rank) == Int(count >= 2)
+        and fields.get(in_three, rank) == Int(count >= 3)
+    }
+
     held = fields.present(hand.words[suit])
+    proof {
+      fields.combines_masks(in_two, held)
+      fields.combines_masks(in_three, in_two & held)
+      fields.combines_masks(in_one, held)
+      fields.combines_masks(in_two, in_one & held)
+    }
+
     in_three |= in_two & held
     in_two |= in_one & held
     in_one |= held
   }
 
   if @set_suits is :different and @sets.min_size - lacked >= 3 { in_three } else { in_two }
+}
+
+// How many of the suits before this one have a card of the rank.
+internal spec fn suits_with(hand: Cards, rank: fields.Index, end: Int) -> Int {
+  fields.sum_before(fields.present(hand.column(rank)), end)
 }
 
 internal fn Rulebook.first_suit_like(self, suit: Suit) -> Suit {
@@ -325,7 +355,7 @@ internal fn Rulebook.cost(self, cards: Cards) -> Int {
 
   var total = 0
   for row in 0..wild_word + 1 {
-    invariant total == @weight_before(cards, row)
+    invariant total == @weight_before(cards.words, row)
 
     total += @word_penalty(row, cards.words[row])
   }
@@ -334,11 +364,11 @@ internal fn Rulebook.cost(self, cards: Cards) -> Int {
 }
 
 // The same for the words before this one.
-internal spec fn Rulebook.weight_before(self, cards: Cards, row: Int) -> Int {
+internal spec fn Rulebook.weight_before(self, words: [u64], row: Int) -> Int {
   claim result >= 0
 
-  if row <= 0 or row > wild_word + 1 { return 0 }
-  @weight_before(cards, row - 1) + fields.weight(cards.words[row - 1], @penalties[row - 1])
+  if row <= 0 or row > min(words.size, wild_word + 1) { return 0 }
+  @weight_before(words, row - 1) + fields.weight(words[row - 1], @penalties[row - 1])
 }
 
 // The mean penalty of the deck's natural cards, rounded up.

@@ -304,7 +304,7 @@ spec fn is_in_later_chunks(ranks: [SetRank], wanted: Combination) -> Bool {
 }
 
 // Whether they differ only in which of their chunks is current.
-spec fn are_moved(before: [SetRank], after: [SetRank]) -> Bool {
+internal spec fn are_moved(before: [SetRank], after: [SetRank]) -> Bool {
   before.size == after.size and every at in 0..before.size {
     after[at].rank == before[at].rank
       and after[at].choice_count == before[at].choice_count

@@ -276,3 +276,59 @@ pub proof fn starts_at_zero(whole: u64, part: u64, from: Int) {
 
   if from < per_word { starts_at_zero(whole, part, from + 1) }
 }
+
+pub proof fn combines_masks(a: u64, b: u64) {
+  claim every index in 0..21 {
+    if get(a, index) <= 1 and get(b, index) <= 1 {
+      get(a | b, index) == max(get(a, index), get(b, index))
+        and get(a & b, index) == min(get(a, index), get(b, index))
+    }
+  } by bits
+}
+
+pub proof fn filters(word: u64, filter: u64) {
+  require is_filter(filter)
+  claim (word & filter) < 1 << 63 by bits
+  claim every index in 0..21 {
+    get(word & filter, index) == if get(filter, index) == 0 { 0 } else { get(word, index) }
+  } by bits
+
+  claim every index in 0..21 {
+    get(word | filter, index) == if get(filter, index) == 0 { get(word, index) } else { 7 }
+  } by bits
+}
+
+pub proof fn widens_filter(filter: u64, index: Index) {
+  require is_filter(filter)
+  claim is_filter(filter | (unit(index) * max_count)) by bits
+  claim every other in 0..21 {
+    get(filter | (unit(index) * max_count), other)
+      == if other == index { 7 } else { get(filter, other) }
+  } by bits
+}
+
+// A word that only differs from the whole inside a filter.
+pub proof fn joins_filtered(whole: u64, part: u64, filter: u64) {
+  require is_filter(filter), whole < 1 << 63, part < 1 << 63
+  require every index in 0..21 {
+    get(filter, index) != 0 or get(part, index) == get(whole, index)
+  }
+
+  claim (whole & ~filter) | (part & filter) == part
+
+  prove every index in 0..21 {
+    get((whole & ~filter) | (part & filter), index) == get(part, index)
+  } by bits
+
+  prove (whole & ~filter) | (part & filter) < 1 << 63 by bits
+
+  same_counts((whole & ~filter) | (part & filter), part)
+}
+
+pub proof fn has_two(word: u64, first: Index, last: Index) {
+  require first < last, get(word, first) > 0, get(word, last) > 0
+  claim sum(word) >= 2
+
+  sum_grows(word, 0, last)
+  sum_grows(word, last, per_word)
+}

@@ -2,7 +2,7 @@
 part of rules
 
 internal proof fn cost_is_weight(book: Rulebook, cards: Cards) {
-  claim cost(book.rules, cards) == book.weight_before(cards, wild_word + 1)
+  claim cost(book.rules, cards) == book.weight_before(cards.words, wild_word + 1)
 
   rows_are_weights(book, cards, wild_word + 1)
 }
@@ -10,7 +10,7 @@ internal proof fn cost_is_weight(book: Rulebook, cards: Cards) {
 proof fn rows_are_weights(book: Rulebook, cards: Cards, end: Int) {
   require 0 <= end <= wild_word + 1
   claim range_list(0, end).sum(row => cost_of_row(book.rules, cards, row, fields.per_word))
-    == book.weight_before(cards, end)
+    == book.weight_before(cards.words, end)
 
   if end > 0 {
     rows_are_weights(book, cards, end - 1)

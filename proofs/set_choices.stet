@@ -2,7 +2,7 @@
 part of set_choices
 
 // The most wild cards that the listings account for.
-internal spec fn most_wilds(book: Rulebook) -> Int {
+internal spec fn wilds_reached(book: Rulebook) -> Int {
   min(fields.sum(book.deck.words[wild_word]), max_wilds)
 }
 
@@ -15,7 +15,7 @@ internal spec fn is_column(book: Rulebook, column: u64) -> Bool {
 
 spec fn has_each_count(book: Rulebook, column: u64, counts: u8) -> Bool {
   every sets: Pile {
-    if sets.word == column and sets.is_sets(book, most_wilds(book)) {
+    if sets.word == column and sets.is_sets(book, wilds_reached(book)) {
       has_bit(counts, sets.wilds())
     }
   }
@@ -56,7 +56,7 @@ proof fn has_smaller_fits(
 spec fn is_first_set(book: Rulebook, column: u64, set: Piece) -> Bool {
   0 < column < 1 << 63
     and is_across_suits(book, set)
-    and set.wilds <= most_wilds(book)
+    and set.wilds <= wilds_reached(book)
     and fields.is_part(set.naturals, column)
     and fields.get(set.naturals, fields.lowest(column)) > 0
 }
@@ -90,7 +90,7 @@ proof fn starts_with_a_set(book: Rulebook, hash: PerfectHash, fits: [u8], column
   claim has_each_count(book, column, counts)
 
   prove every sets: Pile {
-    if sets.word == column and sets.is_sets(book, most_wilds(book)) {
+    if sets.word == column and sets.is_sets(book, wilds_reached(book)) {
       has_bit(counts, sets.wilds())
     }
   } by {
@@ -98,7 +98,7 @@ proof fn starts_with_a_set(book: Rulebook, hash: PerfectHash, fits: [u8], column
     (first, rest) = (sets.pieces[at], sets.without(at))
     fields.subtracts(column, first.naturals)
     fields.sum_is_zero(first.naturals)
-    prove is_first_set(book, column, first) and rest.is_sets(book, most_wilds(book))
+    prove is_first_set(book, column, first) and rest.is_sets(book, wilds_reached(book))
     prove has_fits(book, hash, fits, rest.word)
     prove has_bit(fits_after(hash, fits, column, first), rest.wilds())
   }
@@ -110,7 +110,7 @@ spec fn Range.has(self, count: Int) -> Bool { @fewest <= count <= @most }
 
 spec fn has_each_choice(book: Rulebook, column: u64, choices: [Choice]) -> Bool {
   every sets: Pile {
-    if sets.word == column and sets.is_sets(book, most_wilds(book)) {
+    if sets.word == column and sets.is_sets(book, wilds_reached(book)) {
       any choice in choices { choice.taken == column and choice.wilds.has(sets.wilds()) }
     }
   }
@@ -132,7 +132,7 @@ spec fn has_choices(
 proof fn spans_suits(book: Rulebook, column: u64) {
   require 0 < column < 1 << 63
   claim every sets: Pile {
-    if sets.word == column and sets.is_sets(book, most_wilds(book)) {
+    if sets.word == column and sets.is_sets(book, wilds_reached(book)) {
       fields.lowest(column) != fields.highest(column)
     }
   } by {
@@ -211,7 +211,8 @@ internal spec fn offers(
 internal spec fn is_listed(book: Rulebook, chunks: [Chunk], listing: Listing, column: u64) -> Bool {
   every sets: Pile {
     every lacked in 0..=max_wilds {
-      if fields.is_part(sets.word, column) and sets.is_sets(book, min(lacked, most_wilds(book))) {
+      if fields.is_part(sets.word, column)
+          and sets.is_sets(book, min(lacked, wilds_reached(book))) {
         any index in 0..listing.counts[lacked] { offers(chunks, listing, index, column, sets) }
       }
     }

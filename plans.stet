@@ -1,0 +1,91 @@
+// How the proofs describe a grouping of a whole hand.
+//
+// A *plan* has only groups that can't be split in two, since those are all that the searches try. A
+// *floor* is a number that no plan's leftovers cost less than.
+import ./cards { Cards, Suit, max_suits, wild_word }
+import ./fields
+import ./piles { Pile, is_across_suits }
+import ./rules { Rulebook }
+import ./suit_costs { suit_rules }
+
+// The groups inside each suit, each rank's sets that span suits, and the words that are left over.
+internal spec data Plan { suits: List<Pile>, ranks: List<Pile>, leftover: List<u64> }
+  where suits.size == max_suits and ranks.size == fields.per_word and leftover.size == wild_word + 1
+
+internal spec fn wilds_before(piles: [Pile], end: Int) -> Int {
+  claim result >= 0
+
+  pile = piles.get(end - 1) else return 0
+  wilds_before(piles, end - 1) + pile.wilds()
+}
+
+internal proof fn wilds_grow(piles: [Pile], start: Int, end: Int) {
+  require 0 <= start <= end <= piles.size
+  claim wilds_before(piles, start) <= wilds_before(piles, end)
+  claim every at in start..end {
+    wilds_before(piles, start) + piles[at].wilds() <= wilds_before(piles, end)
+  }
+
+  if start < end { wilds_grow(piles, start, end - 1) }
+}
+
+internal spec fn Plan.wilds_in_sets(self) -> Int { wilds_before(@ranks, fields.per_word) }
+
+internal spec fn Plan.wilds_in_groups(self) -> Int {
+  wilds_before(@suits, max_suits) + @wilds_in_sets()
+}
+
+internal spec fn Plan.is_allowed(self, book: Rulebook) -> Bool {
+  (every suit in 0..max_suits {
+    every piece in @suits[suit].pieces { suit_rules(book, suit).tries(piece) }
+  })
+    and every rank in 0..21 {
+      every piece in @ranks[rank].pieces { is_across_suits(book, piece) }
+    }
+}
+
+// How many copies of a natural card its groups have.
+internal spec fn Plan.grouped(self, suit: Suit, rank: fields.Index) -> Int {
+  fields.get(@suits[suit].word, rank) + fields.get(@ranks[rank].word, suit)
+}
+
+// Whether it has just the hand's cards.
+internal spec fn Plan.is_for(self, book: Rulebook, hand: Cards) -> Bool {
+  @is_allowed(book)
+    and (every row in 0..=wild_word { fields.is_part(@leftover[row], hand.words[row]) })
+    and (every suit in 0..max_suits {
+      every rank in 0..21 {
+        @grouped(suit, rank) + fields.get(@leftover[suit], rank)
+          == fields.get(hand.words[suit], rank)
+      }
+    })
+    and @wilds_in_groups() + fields.sum(@leftover[wild_word]) == fields.sum(hand.words[wild_word])
+}
+
+internal spec fn Plan.cost(self, book: Rulebook) -> Int {
+  book.weight_before(@leftover, wild_word + 1)
+}
+
+internal spec fn is_floor(book: Rulebook, hand: Cards, penalty: Int) -> Bool {
+  every plan: Plan {
+    if plan.is_for(book, hand) { penalty <= plan.cost(book) }
+  }
+}
+
+// What the sets across suits leave of a suit.
+internal spec fn Plan.holding(self, suit: Suit) -> u64 {
+  fields.capped_sum(@suits[suit].word, @leftover[suit])
+}
+
+internal proof fn sets_are_in_column(plan: Plan, book: Rulebook, hand: Cards, rank: fields.Index) {
+  require plan.is_for(book, hand)
+  claim fields.is_part(plan.ranks[rank].word, hand.column(rank))
+  claim plan.ranks[rank].is_sets(book, fields.sum(hand.words[wild_word]))
+
+  wilds_grow(plan.ranks, 0, fields.per_word)
+  prove every suit in max_suits..21 { fields.get(plan.ranks[rank].word, suit) == 0 } by {
+    if fields.get(plan.ranks[rank].word, suit) > 0 {
+      prove is_across_suits(book, plan.ranks[rank].pieces[plan.ranks[rank].find(suit)])
+    }
+  }
+}
