@@ -41,6 +41,8 @@ pub type DrawRows<T: Cost> {
 
 // max_size is the most entries in the table of costs, and the rows get a share of that.
 internal simd fn DrawRows.new(book: Rulebook, suit: Suit, max_size: Size) -> DrawRows<T> {
+  claim result.costs.is_for(book, suit)
+
   costs = SuitCosts<T>.new(book, suit, max_size)
   partial_sets = book.partial_sets_in_one_suit()
   has_sets = partial_sets.naturals_needed(book.deck.wild_count()) <= partial_sets.max_naturals

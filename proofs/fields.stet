@@ -332,3 +332,8 @@ pub proof fn has_two(word: u64, first: Index, last: Index) {
   sum_grows(word, 0, last)
   sum_grows(word, last, per_word)
 }
+
+pub proof fn weighs_alike(word: u64, weights: Weights, each: Int, end: Int) {
+  require every index in 0..21 { get(word, index) == 0 or weights[index] == each }
+  claim weight_before(word, weights, end) == each * sum_before(word, end)
+}
