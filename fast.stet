@@ -7,6 +7,7 @@ import ./discards { Discards }
 import ./draw_list { Draw }
 import ./draws
 import ./penalties
+import ./plans { is_floor }
 import ./rules { Rulebook }
 import ./tables { Tables }
 
@@ -15,7 +16,16 @@ const max_narrow_penalty = 12
 
 pub type FastTables = narrow(Tables<u8>) | wide(Tables<u32>)
 
+internal spec fn FastTables.are_for(self, book: Rulebook) -> Bool {
+  match self {
+    :narrow(tables) => tables.are_for(book)
+    :wide(tables) => tables.are_for(book)
+  }
+}
+
 internal fn FastTables.new(book: Rulebook, max_size: Size) -> FastTables {
+  claim result.are_for(book)
+
   if book.mean_penalty() <= max_narrow_penalty {
     :narrow(Tables<u8>.new(book, max_size))
   } else {
@@ -29,6 +39,10 @@ internal fn FastTables.penalty(
   hand: Cards,
   reach: Reach = whole_hand,
 ) -> Int? {
+  claim if result is some(penalty) and @are_for(book) and book.has(hand) {
+    is_floor(book, hand, penalty)
+  }
+
   match self {
     :narrow(tables) => penalties.least(book, tables, hand, reach)
     :wide(tables) => penalties.least(book, tables, hand, reach)

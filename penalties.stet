@@ -1,12 +1,17 @@
 // The fast way to a hand's least penalty.
-import ./cards { Cards, wild_word }
-import ./combinations { Combinations, Reach }
+
+part proofs/penalties
+
+import ./cards { Cards, Row, Suit, max_suits, wild_word }
+import ./combinations { Combinations, Reach, combination_of, has_each_plan, shows_plan, stays_for }
 import ./cost { Cost }
-import ./lanes { joined, least_of, total }
-import ./pool { Pool }
-import ./rules { Rulebook }
-import ./spare_wilds { spare_wilds }
-import ./suit_costs { max_wilds }
+import ./fields
+import ./lanes { ByWilds, Lanes, is_least_sum, joined, lane_count, least_of, total }
+import ./plans { Plan, is_floor, wilds_before, wilds_grow }
+import ./pool { Leavings, Pool }
+import ./rules { Rulebook, stays_in_deck }
+import ./spare_wilds { SpareWilds, spare_wilds }
+import ./suit_costs { max_wilds, suit_rules }
 import ./tables { Tables }
 
 // Returns none if the hand is too much for the tables or for this search.
@@ -16,6 +21,10 @@ internal inline fn least<T: Cost>(
   hand: Cards,
   reach: Reach,
 ) -> Int? {
+  claim if result is some(least) and tables.are_for(book) and book.has(hand) {
+    is_floor(book, hand, least)
+  }
+
   wilds = hand.wild_count()
   penalty = match wilds {
     0 => search<T, 0>(book, tables, hand, reach, wilds)
@@ -36,19 +45,139 @@ simd fn search<T: Cost, capacity>(
   reach: Reach,
   wilds: Int,
 ) -> T {
+  proved require wilds == fields.sum(hand.words[wild_word]) and wilds <= capacity <= max_wilds
+  spec is_asked = tables.are_for(book) and book.has(hand)
+  claim if is_asked and result != T.top() { is_floor(book, hand, result.penalty()) }
+
   var combinations = Combinations(), pool = Pool<T, capacity + 1, 1>.new()
   if not combinations.start(book, tables.sets, hand, wilds, reach) { return T.top() }
   spare = spare_wilds<T, capacity>(tables, hand.words[wild_word])
   if not pool.fill(tables, hand, combinations.in_sets, wilds, reach) { return T.top() }
 
+  proof if is_asked {
+    fields.subtracts(book.deck.words[wild_word], hand.words[wild_word])
+    has_each_plan(combinations, book, tables.sets, hand)
+  }
+
+  spec in_sets = combinations.in_sets
+  prove if is_asked {
+    has_suits(tables, hand, pool, in_sets) and spare.are_for(book, hand.words[wild_word], capacity)
+  }
+
   var least = T.top()
   loop {
-    var costs = spare.costs<capacity + 1>(combinations.fewest_wilds, combinations.most_wilds)
-    for suit in 1..book.suit_count {
-      costs = joined(costs, pool.suit_costs(combinations, suit, 0))
+    invariant combinations.is_ready()
+      and combinations.is_filled(tables.sets, book.suit_count)
+      and combinations.in_sets == in_sets
+    invariant if is_asked { combinations.are_for_penalty(book, tables.sets, hand) }
+    invariant every plan: Plan {
+      if is_asked and plan.is_for(book, hand) {
+        wanted = combination_of(plan, tables.sets, hand)
+        least.penalty() <= plan.cost(book)
+          or combinations.has(wanted)
+          or combinations.will_have(wanted)
+      }
     }
 
-    least = min(least, least_of(total(costs, pool.suit_costs(combinations, 0, 0), capacity)))
+    costs = costs_of_block<T, capacity>(
+      book,
+      combinations,
+      pool,
+      spare,
+      proof_only(tables),
+      proof_only(hand),
+    )
+    least = min(least, least_of(costs))
+    prove every plan: Plan {
+      if is_asked
+          and plan.is_for(book, hand)
+          and combinations.has(combination_of(plan, tables.sets, hand)) {
+        least.penalty() <= plan.cost(book)
+      }
+    } by {
+      shows_plan(combinations, book, tables.sets, hand, plan)
+    }
+
+    spec before = combinations
+    proof if is_asked { has_each_plan(before, book, tables.sets, hand) }
     if not combinations.advance(book, tables.sets) { return least }
+    proof if is_asked {
+      stays_for(before, combinations, book, tables.sets, hand, wilds)
+    }
   }
+}
+
+// The least penalty with each lane's sets.
+inline fn costs_of_block<T: Cost, capacity>(
+  book: Rulebook,
+  combinations: Combinations,
+  pool: Pool<T, capacity + 1, 1>,
+  spare: SpareWilds<T>,
+  tables: ProofOnly<Tables<T>>,
+  hand: ProofOnly<Cards>,
+) -> Lanes<T> {
+  spec is_asked = tables.are_for(book)
+    and book.has(hand)
+    and fields.sum(hand.words[wild_word]) <= capacity <= max_wilds
+    and has_suits(tables, hand, pool, combinations.in_sets)
+    and spare.are_for(book, hand.words[wild_word], capacity)
+  claim every plan: Plan {
+    every lane in 0..lane_count {
+      if is_asked and is_shown(book, hand, combinations, plan, lane) {
+        result[lane].penalty() <= plan.cost(book)
+      }
+    }
+  }
+
+  var costs = spare.costs<capacity + 1>(combinations.fewest_wilds, combinations.most_wilds)
+  prove every plan: Plan {
+    every lane in 0..lane_count {
+      if is_asked and is_shown(book, hand, combinations, plan, lane) {
+        reaches(book, costs, plan, lane, 1)
+      }
+    }
+  } by {
+    wilds_grow(plan.suits, 1, max_suits)
+  }
+
+  for suit in 1..book.suit_count {
+    invariant every plan: Plan {
+      every lane in 0..lane_count {
+        if is_asked and is_shown(book, hand, combinations, plan, lane) {
+          reaches(book, costs, plan, lane, suit)
+        }
+      }
+    }
+
+    in_suit = pool.suit_costs(combinations, suit, 0)
+    both = joined(costs, in_suit)
+    prove every plan: Plan {
+      every lane in 0..lane_count {
+        if is_asked and is_shown(book, hand, combinations, plan, lane) {
+          reaches(book, both, plan, lane, suit + 1)
+        }
+      }
+    } by {
+      looks_up_suit(book, tables, hand, combinations, pool, in_suit, plan, lane, suit)
+      joins_suit(book, costs, in_suit, both, plan, lane, suit)
+    }
+
+    costs = both
+  }
+
+  first = pool.suit_costs(combinations, 0, 0)
+  totals = total(costs, first, capacity)
+  prove every plan: Plan {
+    every lane in 0..lane_count {
+      if is_asked and is_shown(book, hand, combinations, plan, lane) {
+        totals[lane].penalty() <= plan.cost(book)
+      }
+    }
+  } by {
+    looks_up_suit(book, tables, hand, combinations, pool, first, plan, lane, 0)
+    has_no_more_suits(book, hand, plan, max_suits)
+    joins_first_suit(book, costs, first, totals[lane], plan, lane)
+  }
+
+  totals
 }

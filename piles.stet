@@ -77,6 +77,8 @@ internal spec fn is_copies(sets: Limits, piece: Piece) -> Bool {
 
 // Whether no groups of the holding that use exactly this many wild cards leave less than this.
 internal spec fn SuitRules.is_floor(self, holding: u64, wilds: Int, cost: Int) -> Bool {
+  opaque
+
   every pile: Pile {
     if fields.is_part(pile.word, holding)
         and pile.wilds() == wilds

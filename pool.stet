@@ -1,11 +1,15 @@
 // However many combinations a hand has, they leave only a few different holdings of each suit. So
 // those are looked up once, into a pool that's small enough for the lanes to read by shuffles.
-import ./cards { Cards, max_suits }
+
+part proofs/pool
+
+import ./cards { Cards, Suit, max_suits }
 import ./combinations { Combinations, Reach }
 import ./cost { Cost }
 import ./draw_rows { DrawRows, Place, nowhere }
 import ./fields
-import ./lanes { ByWilds, Endings, lane_count, look_up, look_up_more, lookup_size }
+import ./lanes { ByWilds, Endings, Lanes, lane_count, look_up, look_up_more, lookup_size }
+import ./suit_costs { SuitCosts }
 import ./tables { Tables }
 
 // A hand that leaves more holdings than this is declined.
@@ -43,30 +47,70 @@ internal inline fn Pool.fill(
   wilds: Int,
   reach: Reach,
 ) -> Bool {
+  claim if endings == 1 and result and (old @starts)[0] == 0 {
+    @has_suits(tables, hand, in_sets, wilds, tables.suits.size)
+  }
+
   var at: Start = 0
   for suit, table in tables.suits {
+    invariant if endings == 1 and (old @starts)[0] == 0 {
+      suit <= max_suits and at == @starts[suit] and @has_suits(tables, hand, in_sets, wilds, suit)
+    }
+
+    spec before = self
     holding = hand.words[suit]
     beyond_table = fields.total(holding) - table.costs.max_cards
     if beyond_table > 0 {
       if beyond_table > reach.max_cards_beyond_table { return false }
       at = @fill_large(table, holding, in_sets, wilds, at) else return false
     } else {
-      for part in fields.parts(holding & in_sets) {
-        if at >= pool_size { return false }
-        slot = table.costs.slot((holding & ~in_sets) | part)
-        @put(at, table.costs.in_slot(slot))
-        if endings == 2 { @places[at] = table.place(slot) }
-        at += 1
-      }
+      at = @fill_small(table, holding, in_sets, proof_only(wilds), at) else return false
     }
 
     @starts[suit + 1] = at
+    proof if endings == 1 and (old @starts)[0] == 0 {
+      adds_suit(before, self, tables, hand, in_sets, wilds, suit)
+    }
   }
 
   true
 }
 
-// Returns where the next suit starts.
+// Each of these returns where the next suit starts.
+inline fn Pool.fill_small(
+  edit self,
+  table: DrawRows<T>,
+  holding: u64,
+  in_sets: u64,
+  wilds: ProofOnly<Int>,
+  start: Start,
+) -> Start? {
+  proved require fields.sum(holding) <= table.costs.max_cards
+  claim if endings == 1 and result is some(end) {
+    end >= start
+      and @is_same_before(old self, start)
+      and @has_suit(Leavings { table: table.costs, holding, in_sets, wilds }, start, end)
+  }
+
+  spec left = Leavings { table: table.costs, holding, in_sets, wilds }
+  var at = start
+  for part in fields.parts(holding & in_sets) {
+    invariant if endings == 1 { at >= start and @is_same_before(old self, start) }
+    invariant _rest.whole == holding & in_sets and _rest.is_at(at - start)
+    invariant if endings == 1 { @has_parts(left, start, at, _rest) }
+
+    if at >= pool_size { return none }
+    proof fields.leaves_part(holding, in_sets, part)
+    slot = table.costs.slot((holding & ~in_sets) | part)
+    @put(at, table.costs.in_slot(slot))
+    if endings == 2 { @places[at] = table.place(slot) }
+    prove if endings == 1 { @has_entry(left, part, at) }
+    at += 1
+  }
+
+  at
+}
+
 simd fn Pool.fill_large(
   edit self,
   table: DrawRows<T>,
@@ -75,10 +119,23 @@ simd fn Pool.fill_large(
   wilds: Int,
   start: Start,
 ) -> Start? {
+  claim if endings == 1 and result is some(end) {
+    end >= start
+      and @is_same_before(old self, start)
+      and @has_suit(Leavings { table: table.costs, holding, in_sets, wilds }, start, end)
+  }
+
+  spec left = Leavings { table: table.costs, holding, in_sets, wilds }
   var at = start
   for part in fields.parts(holding & in_sets) {
+    invariant if endings == 1 { at >= start and @is_same_before(old self, start) }
+    invariant _rest.whole == holding & in_sets and _rest.is_at(at - start)
+    invariant if endings == 1 { @has_parts(left, start, at, _rest) }
+
     if at >= pool_size { return none }
+    proof fields.leaves_part(holding, in_sets, part)
     @put(at, table.costs.entry((holding & ~in_sets) | part, wilds))
+    prove if endings == 1 { @has_entry(left, part, at) }
     at += 1
   }
 
@@ -86,7 +143,13 @@ simd fn Pool.fill_large(
 }
 
 inline fn Pool.put(edit self, at: Start, entry: [T]) {
+  claim if endings == 1 { @is_same_before(old self, at) and @has_copy(entry, at, n) }
+
   for wilds in 0..n {
+    invariant if endings == 1 {
+      @is_same_before(old self, at) and @has_copy(entry, at, wilds)
+    }
+
     for ending in 0..endings {
       @costs[(endings * wilds + ending) * row_size + at] = entry[2 * wilds + ending]
     }
@@ -106,19 +169,36 @@ pub inline fn Pool.cost(self, entry: Int, wilds: Int, ending: Int) -> T {
 pub inline fn Pool.suit_costs(
   self,
   combinations: Combinations,
-  suit: Int,
+  suit: Suit,
   ending: Int,
 ) -> ByWilds<T, n> {
+  claim if endings == 1 and ending == 0 {
+    @has_costs(result, n, combinations.holdings[suit], @starts[suit], @starts[suit + 1])
+  }
+
+  spec indexes = combinations.holdings[suit]
   start = Int(@starts[suit])
   var costs = [[T.top(); lane_count]; n]
   for wilds in 0..n {
+    invariant if endings == 1 and ending == 0 {
+      @has_costs(costs, wilds, indexes, start, start + lookup_size)
+    }
+
     from = (endings * wilds + ending) * row_size + start
     costs[wilds] = look_up(@costs[from..from + lookup_size], combinations.holdings[suit])
   }
 
   var next = start + lookup_size
   while next < @starts[suit + 1] {
+    invariant next > start and (next - start) % lookup_size == 0
+    invariant if endings == 1 and ending == 0 { @has_costs(costs, n, indexes, start, next) }
+
     for wilds in 0..n {
+      invariant if endings == 1 and ending == 0 {
+        @has_costs(costs, n, indexes, start, next)
+          and @has_costs(costs, wilds, indexes, start, next + lookup_size)
+      }
+
       from = (endings * wilds + ending) * row_size + next
       look_up_more(
         edit costs[wilds],

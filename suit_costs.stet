@@ -141,6 +141,13 @@ pub inline fn SuitCosts.stored(self, holding: u64) -> [T] { @in_slot(@slot(holdi
 
 pub inline fn SuitCosts.in_slot(self, slot: Size) -> [T] {
   claim result.size == entry_size
+  claim every holding: u64 {
+    every wilds in 0..=max_wilds {
+      if @covers(holding, wilds) and fields.sum(holding) <= @max_cards and slot == @slot(holding) {
+        @are_floors(result, holding, wilds)
+      }
+    }
+  }
 
   start = slot * @stride
   @entries[start..start + entry_size]

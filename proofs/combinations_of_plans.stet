@@ -238,6 +238,7 @@ internal spec fn Combinations.shows(
   suit_count: Int,
 ) -> Bool {
   0 <= lane < lane_count
+    and fields.is_filter(@in_sets)
     and @fewest_wilds[lane]
       <= plan.wilds_in_sets()
       <= @most_wilds[lane]

@@ -337,3 +337,24 @@ pub proof fn weighs_alike(word: u64, weights: Weights, each: Int, end: Int) {
   require every index in 0..21 { get(word, index) == 0 or weights[index] == each }
   claim weight_before(word, weights, end) == each * sum_before(word, end)
 }
+
+// The fields outside a filter, with a part of those inside it.
+pub proof fn leaves_part(whole: u64, filter: u64, part: u64) {
+  spec left = (whole & ~filter) | part
+  claim if is_filter(filter) and whole < 1 << 63 and is_part(part, whole & filter) {
+    is_part(left, whole) and sum(left) <= sum(whole)
+  }
+
+  if is_filter(filter) and whole < 1 << 63 and is_part(part, whole & filter) {
+    filters(whole, filter)
+    prove (whole & ~filter) | part < 1 << 63 by bits
+    prove every index in 0..21 {
+      if get(filter, index) == 7 or (get(filter, index) == 0 and get(part, index) == 0) {
+        get((whole & ~filter) | part, index)
+          == if get(filter, index) == 0 { get(whole, index) } else { get(part, index) }
+      }
+    } by bits
+
+    subtracts(whole, (whole & ~filter) | part)
+  }
+}

@@ -1,7 +1,7 @@
 // Why no entry is more than its holding's best groups leave.
 part of suit_costs
 
-spec fn SuitCosts.rules(self) -> SuitRules {
+internal spec fn SuitCosts.rules(self) -> SuitRules {
   SuitRules { runs: @runs, sets: @sets, penalties: @penalties }
 }
 
@@ -29,6 +29,11 @@ spec fn SuitCosts.is_ready_below(self, cards: Int) -> Bool {
 
 spec fn SuitCosts.can_answer(self, holding: u64, wilds: Int, ready_below: Int) -> Bool {
   fields.is_part(holding, @deck) and 0 <= wilds <= @wilds() and @is_ready_below(ready_below)
+}
+
+// Whether it's ready for this holding and any part of it.
+internal spec fn SuitCosts.covers(self, holding: u64, wilds: Int) -> Bool {
+  @can_answer(holding, wilds, @max_cards + 1)
 }
 
 internal spec fn SuitCosts.are_floors(self, entry: [T], holding: u64, wilds: Int) -> Bool {
