@@ -141,6 +141,8 @@ pub fn greater(a: u64, b: u64) -> u64 {
 
 // The mask of the fields whose count is at least the given one.
 pub fn at_least(word: u64, count: Count) -> u64 {
+  claim every index in 0..21 { get(result, index) == Int(get(word, index) >= count) } by bits
+
   if count == 0 { ones } else { greater(word, ones * u64(count - 1)) }
 }
 

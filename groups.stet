@@ -2,6 +2,7 @@
 import ./cards { Cards, Rank, Row, Suit, max_suits, wild_word }
 import ./fields
 import ./picks { Picks, length_of }
+import ./plans { Outline }
 import ./rules { Rulebook }
 
 // A group, in the packed form that `picks` gives it.
@@ -13,6 +14,20 @@ internal spec fn Meld.count(self, row: Row, field: fields.Index) -> Int {
     :run(_, _, wilds) | :set(_, _, wilds) if row == wild_word => fields.get(wilds, field)
     :run(suit, ranks, _) => if row == suit { fields.get(ranks, field) } else { 0 }
     :set(rank, suits, _) => if field == rank { fields.get(suits, row) } else { 0 }
+  }
+}
+
+internal spec fn Meld.wilds(self) -> u64 {
+  match self {
+    :run(_, _, wilds) | :set(_, _, wilds) => wilds
+  }
+}
+
+internal spec fn Meld.has_outline(self, outline: Outline, suit: Suit, rank: Rank) -> Bool {
+  fields.sum(@wilds()) == outline.wilds and match self {
+    :run(its_suit, ranks, _) => outline.is_run and its_suit == suit and ranks == outline.naturals
+    :set(its_rank, suits, _) =>
+      not outline.is_run and its_rank == rank and suits == outline.naturals
   }
 }
 
@@ -52,15 +67,28 @@ internal spec fn is_set(book: Rulebook, suits: u64, wilds: Int) -> Bool {
     }
 }
 
+// Whether no wild card that's left costs more than one that's taken.
+internal spec fn is_costliest(book: Rulebook, taken: u64, held: u64) -> Bool {
+  every kind in 0..21 {
+    every other in 0..21 {
+      if fields.get(taken, kind) > 0 and fields.get(taken, other) < fields.get(held, other) {
+        book.penalties[wild_word][kind] >= book.penalties[wild_word][other]
+      }
+    }
+  }
+}
+
 // Any wild card does the same job, so a group or a discard always takes the costliest.
 internal fn costliest_wilds(book: Rulebook, hand: Cards, count: Int) -> u64 {
   spec held = hand.words[wild_word]
   proved require book.has(hand) and count >= 0
   claim fields.is_part(result, held) and fields.sum(result) == min(count, fields.sum(held))
+  claim is_costliest(book, result, held)
 
   var taken: u64 = 0, missing = count
   for at, kind in book.wilds_costliest_first {
     invariant fields.is_part(taken, held) and missing >= 0 and fields.sum(taken) + missing == count
+    invariant is_costliest(book, taken, held)
     invariant every other in 0..21 {
       if book.wilds_costliest_first[..at].has(other) {
         missing == 0 or fields.get(taken, other) == fields.get(held, other)
@@ -85,7 +113,13 @@ internal fn costliest_wilds(book: Rulebook, hand: Cards, count: Int) -> u64 {
 // Visits each group that the hand's lowest card can be in, with what would be left of the hand.
 internal fn melds(book: Rulebook, hand: Cards, suit: Suit, rank: Rank) -> Melds {
   proved require book.has(hand) and hand.starts_with(suit, rank)
-  claim identical(result.book, book) and result.hand == hand
+  claim identical(result.book, book)
+    and result.hand == hand
+    and result.suit == suit
+    and result.rank == rank
+  claim every group: Outline {
+    if group.fits(book, hand, suit, rank) { result.will_visit(group) }
+  }
 
   picks = picks.runs(book, hand.words[suit], hand.wild_count())
   Melds { book, hand, suit, rank, picks, naturals: 0, wilds: 0, most_wilds: -1 }
@@ -95,8 +129,8 @@ internal fn melds(book: Rulebook, hand: Cards, suit: Suit, rank: Rank) -> Melds 
 internal type Melds {
   internal readonly book: read Rulebook,
   internal readonly hand: Cards,
-  suit: Suit,
-  rank: Rank,
+  internal readonly suit: Suit,
+  internal readonly rank: Rank,
   picks: Picks,
   naturals: u64,
   wilds: Size,
@@ -115,11 +149,30 @@ spec fn pile(hand: Cards, suit: Suit, rank: Rank, is_run: Bool) -> u64 {
   if is_run { hand.words[suit] } else { hand.column(rank) }
 }
 
+internal spec fn Melds.will_visit(self, group: Outline) -> Bool {
+  if group.is_run == @picks.is_run {
+    @picks.will_visit(group.naturals, group.wilds)
+      or (group.naturals == @naturals and @wilds <= group.wilds <= @most_wilds)
+  } else {
+    @picks.is_run and group.fits(@book, @hand, @suit, @rank)
+  }
+}
+
 pub Melds is Iterator {
   fn next(edit self) -> (Meld, Cards)? {
     claim if result is some((meld, rest)) { meld.is_allowed(@book) and meld.leaves(@hand, rest) }
+    claim if result is some((meld, _)) { is_costliest(@book, meld.wilds(), @hand.words[wild_word]) }
+    claim every group: Outline {
+      if (old self).will_visit(group) {
+        result is some((meld, _)) and (meld.has_outline(group, @suit, @rank) or @will_visit(group))
+      }
+    }
 
     while @wilds > @most_wilds {
+      invariant every group: Outline {
+        if (old self).will_visit(group) { @will_visit(group) }
+      }
+
       if @picks.next() is some(pick) {
         (@naturals, @wilds, @most_wilds) = (pick.naturals, pick.fewest_wilds, pick.most_wilds)
       } else if @picks.is_run {

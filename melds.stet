@@ -38,6 +38,7 @@ pub type Ending = cost.Ending
 // A game's rules, made ready for questions about hands. Make it once. It never changes, so threads
 // can share it.
 pub type Game { book: Rulebook, fast: FastTables }
+  claim @fast.are_for(@book)
 
 // The rules that the game was made from.
 pub spec fn Game.rules(self) -> Rules { @book.rules }

@@ -2,9 +2,14 @@
 //
 // A *plan* has only groups that can't be split in two, since those are all that the searches try. A
 // *floor* is a number that no plan's leftovers cost less than.
-import ./cards { Cards, Suit, max_suits, wild_word }
+
+part proofs/plans
+
+import ./cards { Cards, Rank, Suit, max_suits, wild_word }
 import ./fields
-import ./piles { Pile, is_across_suits }
+import ./groups { Meld, is_costliest, is_set }
+import ./picks { is_short_run }
+import ./piles { Piece, Pile, is_across_suits }
 import ./rules { Rulebook }
 import ./suit_costs { suit_rules }
 
@@ -88,4 +93,39 @@ internal proof fn sets_are_in_column(plan: Plan, book: Rulebook, hand: Cards, ra
       prove is_across_suits(book, plan.ranks[rank].pieces[plan.ranks[rank].find(suit)])
     }
   }
+}
+
+// One group. A run's natural cards are a suit's word, and a set's are a column.
+internal spec data Outline { is_run: Bool, naturals: u64, wilds: Size }
+
+// Whether the hand can make this group around one of its cards, and the searches try it.
+internal spec fn Outline.fits(self, book: Rulebook, hand: Cards, suit: Suit, rank: Rank) -> Bool {
+  @wilds <= fields.sum(hand.words[wild_word])
+    and if @is_run {
+      is_short_run(book.runs, @naturals, @wilds)
+        and fields.is_part(@naturals, hand.words[suit])
+        and fields.get(@naturals, rank) > 0
+    } else {
+      is_set(book, @naturals, @wilds)
+        and fields.sum(@naturals) <= book.sets.max_naturals
+        and fields.is_part(@naturals, hand.column(rank))
+        and fields.get(@naturals, suit) > 0
+    }
+}
+
+// One of the plan's groups that has a copy of this card.
+internal spec fn Plan.group_with(self, book: Rulebook, suit: Suit, rank: Rank) -> Outline {
+  opaque
+
+  require @grouped(suit, rank) > 0
+
+  if fields.get(@suits[suit].word, rank) == 0 {
+    set = @ranks[rank].pieces[@ranks[rank].find(suit)]
+    return Outline { is_run: false, naturals: set.naturals, wilds: set.wilds }
+  }
+
+  piece = @suits[suit].pieces[@suits[suit].find(rank)]
+  is_run = is_short_run(book.runs, piece.naturals, piece.wilds)
+  copies = fields.put(0, suit, fields.get(piece.naturals, rank))
+  Outline { is_run, naturals: if is_run { piece.naturals } else { copies }, wilds: piece.wilds }
 }

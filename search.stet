@@ -1,10 +1,12 @@
 // Finds the least penalty of any hand. Most go straight to the fast searches. One that they decline
 // is taken apart from its lowest card, by branch and bound, until what's left is small enough.
-import ./cards { Cards, wild_word }
+import ./cards { Cards, Rank, Suit, max_suits, wild_word }
 import ./combinations { Reach, whole_hand }
 import ./cost { Ending }
 import ./fast { FastTables }
+import ./fields
 import ./groups { costliest_wilds, melds }
+import ./plans { Plan, group_fits, is_floor, leaves_all_wilds, leaves_card, makes_group }
 import ./rules { Rulebook }
 import ./stranded
 
@@ -23,8 +25,14 @@ internal type Search {
   fast: read FastTables,
   memo: Map<(Cards, Ending), Known>,
 }
+  claim @fast.are_for(@book)
+  claim every key, known in @memo {
+    key.1 is :discard_one or is_floor(@book, key.0, known.penalty)
+  }
 
 internal fn Search.new(book: Rulebook, fast: FastTables) -> Search {
+  proved require fast.are_for(book)
+
   Search { book, fast, memo: Map() }
 }
 
@@ -32,6 +40,7 @@ internal fn Search.new(book: Rulebook, fast: FastTables) -> Search {
 // the limit, and no more than the least penalty.
 internal fn Search.least(edit self, hand: Cards, ending: Ending, limit: Int = unreachable) -> Int {
   proved require @book.has(hand)
+  claim if ending is :keep_all { is_floor(@book, hand, result) }
 
   @branch(hand, ending, limit, whole_hand)
 }
@@ -47,6 +56,7 @@ fn Search.branch(
   reach: Reach = rest_of_hand,
 ) -> Int {
   proved require @book.has(hand)
+  claim if ending is :keep_all { is_floor(@book, hand, result) }
 
   if limit <= 0 { return 0 }
   (suit, rank) = hand.lowest_natural() else return penalty_of_wilds(@book, hand, ending)
@@ -59,35 +69,93 @@ fn Search.branch(
     return penalty
   }
 
-  var best = unreachable
-  book = @book
-
-  for (_, rest) in melds(book, hand, suit, rank) {
-    // allow(may-not-terminate): Each level has at least one card fewer.
-    best = min(best, @branch(rest, ending, min(best, limit)))
-    if best <= floor { break }
-  }
-
+  prove if ending is :keep_all { is_floor(@book, hand, floor) }
+  var best = @least_with_group(hand, suit, rank, ending, limit, floor)
   others = hand.without(:natural(suit, rank))
   if best > floor and ending is :discard_one {
     best = min(best, @branch(others, :keep_all, min(best, limit)))
   }
 
   if best > floor {
-    cost = book.penalty(:natural(suit, rank))
-    best = min(best, cost + @branch(others, ending, min(best, limit) - cost))
+    cost = @book.penalty(:natural(suit, rank))
+    of_others = @branch(others, ending, min(best, limit) - cost)
+    best = min(best, cost + of_others)
+    prove every plan: Plan {
+      if ending is :keep_all and plan.is_for(@book, hand) and plan.grouped(suit, rank) == 0 {
+        best <= plan.cost(@book)
+      }
+    } by {
+      leaves_card(plan, @book, hand, others, suit, rank, of_others)
+    }
   }
 
+  prove if ending is :keep_all { is_floor(@book, hand, best) }
   if @memo.size == max_memo_size { @memo.clear() }
   @memo[(hand, ending)] = Known { penalty: best, is_exact: best < limit }
   best
 }
 
+// The least penalty if the hand's lowest card is in a group. It stops if it gets down to the floor.
+fn Search.least_with_group(
+  edit self,
+  hand: Cards,
+  suit: Suit,
+  rank: Rank,
+  ending: Ending,
+  limit: Int,
+  floor: Int,
+) -> Int {
+  proved require @book.has(hand) and hand.starts_with(suit, rank)
+  claim every plan: Plan {
+    if ending is :keep_all and plan.is_for(@book, hand) and plan.grouped(suit, rank) > 0 {
+      result <= max(floor, plan.cost(@book))
+    }
+  }
+
+  book = @book
+  prove every plan: Plan {
+    if plan.is_for(book, hand) and plan.grouped(suit, rank) > 0 {
+      plan.group_with(book, suit, rank).fits(book, hand, suit, rank)
+    }
+  } by {
+    group_fits(plan, book, hand, suit, rank)
+  }
+
+  var best = unreachable
+  for (meld, rest) in melds(book, hand, suit, rank) {
+    invariant every plan: Plan {
+      if ending is :keep_all and plan.is_for(book, hand) and plan.grouped(suit, rank) > 0 {
+        best <= plan.cost(book) or _rest.will_visit(plan.group_with(book, suit, rank))
+      }
+    }
+
+    // allow(may-not-terminate): Each level has at least one card fewer.
+    of_rest = @branch(rest, ending, min(best, limit))
+    prove every plan: Plan {
+      if ending is :keep_all
+          and plan.is_for(book, hand)
+          and plan.grouped(suit, rank) > 0
+          and meld.has_outline(plan.group_with(book, suit, rank), suit, rank) {
+        of_rest <= plan.cost(book)
+      }
+    } by {
+      makes_group(plan, book, hand, suit, rank, meld, rest, of_rest)
+    }
+
+    best = min(best, of_rest)
+    if best <= floor { break }
+  }
+
+  best
+}
+
 // The penalty of a hand that has only wild cards.
 fn penalty_of_wilds(book: Rulebook, hand: Cards, ending: Ending) -> Int {
-  proved require book.has(hand)
+  proved require book.has(hand) and every suit in 0..max_suits { hand.words[suit] == 0 }
+  claim if ending is :keep_all { is_floor(book, hand, result) } by { leaves_all_wilds(book, hand) }
 
   if ending is :discard_one and hand.wild_count() == 0 { return unreachable }
   discarded = costliest_wilds(book, hand, Int(ending is :discard_one))
+  proof fields.sum_is_zero(discarded)
   book.word_penalty(wild_word, hand.words[wild_word] - discarded)
 }
