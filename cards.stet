@@ -70,7 +70,11 @@ pub fn Cards.of(list: [Card]) -> Cards fails TooMany {
 
 pub fn Cards.count(self, card: Card) -> Copies { fields.get(@words[card.word()], card.field()) }
 
-pub fn Cards.size(self) -> Int { @words.sum(word => fields.total(word)) }
+pub fn Cards.size(self) -> Int {
+  claim result == @words.sum(word => fields.sum(word))
+
+  @words.sum(word => fields.total(word))
+}
 
 pub fn Cards.add(edit self, card: Card) fails TooMany {
   claim fails == ((old self).count(card) == 7)
@@ -309,6 +313,6 @@ internal fn Card.field(self) -> fields.Index {
   }
 }
 
-internal fn card_at(word: Int, field: fields.Index) -> Card {
+internal fn card_at(word: Row, field: fields.Index) -> Card {
   if word == wild_word { :wild(field) } else { :natural(word, field) }
 }

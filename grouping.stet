@@ -2,9 +2,10 @@
 import ./cards { Card, Cards, Rank, Suit, wild_word }
 import ./fields
 import ./groups { Meld, melds }
+import ./plans { floor_cannot_be_beaten }
 import ./rules { Rulebook, stays_in_deck }
 import ./search { Search }
-import ./terms { cost, is_allowed, wilds_in }
+import ./terms { cannot_be_beaten, cost, is_allowed, wilds_in }
 
 pub type GroupKind = run(suit: Suit, first_rank: Rank) | set(rank: Rank)
 
@@ -27,9 +28,11 @@ internal fn best(edit search: Search, hand: Cards) -> Grouping {
   }
 
   claim result.penalty == cost((old search.book).rules, result.leftover)
+  claim cannot_be_beaten((old search.book).rules, hand, result.penalty)
 
   book = search.book
   least = search.least(hand, :keep_all)
+  proof floor_cannot_be_beaten(book, hand, least)
   groups = best_groups(edit search, hand, least)
   var leftover = hand
   for group in groups {
@@ -101,7 +104,26 @@ fn lay_out(book: Rulebook, meld: Meld) -> Group {
 
   match meld {
     :run(suit, ranks, wilds) => lay_out_run(book, suit, ranks, wilds)
-    :set(rank, suits, wilds) => lay_out_set(rank, suits, wilds)
+    :set(rank, suits, wilds) => {
+      set = lay_out_set(rank, suits, wilds)
+      proof shows_allowed_set(book, set.cards, rank, suits, wilds)
+      set
+    }
+  }
+}
+
+proof fn shows_allowed_set(book: Rulebook, cards: [Card], rank: Rank, suits: u64, wilds: u64) {
+  require Meld.set(rank, suits, wilds).is_allowed(book), shows(cards, :set(rank, suits, wilds))
+  require cards.size == fields.sum(suits) + fields.sum(wilds), wilds_in(cards) == fields.sum(wilds)
+  claim terms.is_set(book.rules, rank, cards)
+
+  prove terms.has_allowed_size(book.rules.sets, fields.sum(suits), fields.sum(wilds))
+  prove every card in cards {
+    if card is :natural(suit, its_rank) {
+      its_rank == rank and 0 < cards.count(member => member == card) == fields.get(suits, suit)
+    }
+  } by {
+    prove cards.count(member => member == card) > 0
   }
 }
 

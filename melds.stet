@@ -9,9 +9,10 @@ import ./discards
 import ./draw_list
 import ./fast { FastTables }
 import ./grouping
+import ./plans { floor_cannot_be_beaten }
 import ./rules { Rulebook }
 import ./search { Search }
-import ./terms { can_deal, rule_for }
+import ./terms { can_deal, cannot_be_beaten, rule_for }
 
 pub type Suit = cards.Suit
 pub type Rank = cards.Rank
@@ -62,6 +63,9 @@ pub fn Game.deck(self) -> Cards {
 // The least that the hand's leftover cards can cost, however it's grouped.
 pub fn Game.penalty(self, hand: Cards) -> Int fails TooMany {
   claim succeeds == can_deal(@rules(), hand)
+  claim if succeeds { cannot_be_beaten(@rules(), hand, result) } by {
+    floor_cannot_be_beaten(@book, hand, result)
+  }
 
   @book.check(hand)
   if @fast.penalty(@book, hand) is some(penalty) { return penalty }
@@ -85,6 +89,7 @@ pub fn Game.best_grouping(self, hand: Cards) -> Grouping fails TooMany {
   }
 
   claim if succeeds { result.penalty == terms.cost(@rules(), result.leftover) }
+  claim if succeeds { cannot_be_beaten(@rules(), hand, result.penalty) }
 
   @book.check(hand)
   var search = Search(@book, @fast)

@@ -61,6 +61,21 @@ pub spec fn Pile.without(self, at: Int) -> Pile {
   Pile { pieces: @pieces.without(at), word: @word - @pieces[at].naturals }
 }
 
+pub spec fn Pile.with_piece(self, piece: Piece) -> Pile {
+  opaque
+
+  require every field in 0..21 {
+    fields.get(@word, field) + fields.get(piece.naturals, field) <= fields.max_count
+  }
+
+  claim result.pieces == @pieces + [piece] and result.wilds() == @wilds() + piece.wilds
+  claim every field in 0..21 {
+    fields.get(result.word, field) == fields.get(@word, field) + fields.get(piece.naturals, field)
+  }
+
+  Pile { pieces: @pieces + [piece], word: fields.capped_sum(@word, piece.naturals) }
+}
+
 // What a suit's table knows of the game.
 internal spec data SuitRules { runs: Limits, sets: Limits, penalties: fields.Weights }
 

@@ -3,15 +3,17 @@
 // A *plan* has only groups that can't be split in two, since those are all that the searches try. A
 // *floor* is a number that no plan's leftovers cost less than.
 
-part proofs/plans
+part proofs/plans, proofs/plans_of_groupings
 
-import ./cards { Cards, Rank, Suit, max_suits, wild_word }
+import ./cards { Card, Cards, Rank, Suit, card_at, max_suits, wild_word }
 import ./fields
+import ./grouping { Group, GroupKind, Grouping, copies_in }
 import ./groups { Meld, is_costliest, is_set }
-import ./picks { is_short_run }
+import ./picks { is_short_run, length_of }
 import ./piles { Piece, Pile, is_across_suits }
-import ./rules { Rulebook }
+import ./rules { Limits, Rulebook, cost_is_weight, has_each_card }
 import ./suit_costs { suit_rules }
+import ./terms { cannot_be_beaten, is_group, is_grouping_of, wilds_in }
 
 // The groups inside each suit, each rank's sets that span suits, and the words that are left over.
 internal spec data Plan { suits: List<Pile>, ranks: List<Pile>, leftover: List<u64> }

@@ -102,8 +102,16 @@ internal spec fn Limits.follow(self, rule: GroupRule?, room: Int) -> Bool {
   }
 }
 
+// Whether any group that's beyond max_naturals or max_span is large enough to split in two.
+internal spec fn Limits.only_skip_large_groups(self) -> Bool {
+  @max_naturals >= min(2 * @min_size - 1, @max_size)
+    and (@max_span >= @max_size or (@min_naturals == 1 and @max_span >= 2 * @min_size - 1))
+}
+
 fn Limits.of(optional_rule: GroupRule?, room: Size) -> Limits {
-  claim if succeeds { result.follow(optional_rule, room) }
+  claim if succeeds {
+    result.follow(optional_rule, room) and result.only_skip_large_groups()
+  }
 
   rule = optional_rule else return no_groups
   if rule.min_naturals == 0 { fail BadRules.no_naturals }
@@ -162,6 +170,7 @@ internal type Rulebook {
   claim @suit_count == @rules.suits.size and every suit in @rules.suits { suit.size == @rank_count }
   claim @runs.follow(@rules.runs, @rank_count)
   claim @sets.follow(@rules.sets, if @set_suits is :different { @suit_count } else { @deck.size() })
+  claim @runs.only_skip_large_groups() and @sets.only_skip_large_groups()
   claim @set_suits == @rules.set_suits
   claim is_costliest_first(@wilds_costliest_first, @penalties[wild_word])
   claim every kind in 0..21 {

@@ -2,7 +2,7 @@
 // nothing that the package works out from those.
 import ./cards { Card, Cards, card_at, wild_word }
 import ./fields
-import ./grouping { Group }
+import ./grouping { Group, GroupKind, Grouping, copies_in }
 import ./rules { CardRule, GroupRule, Rules }
 
 // A card that the rules don't list has no copies.
@@ -43,9 +43,13 @@ internal spec fn wilds_in(cards: [Card]) -> Int { cards.count(card => card is :w
 
 // Whether the rules allow the group, and it's what its kind says that it is.
 internal spec fn is_allowed(rules: Rules, group: Group) -> Bool {
-  match group.kind {
-    :run(suit, first_rank) => is_run(rules, suit, first_rank, group.cards)
-    :set(rank) => is_set(rules, rank, group.cards)
+  is_group(rules, group.kind, group.cards)
+}
+
+internal spec fn is_group(rules: Rules, kind: GroupKind, cards: [Card]) -> Bool {
+  match kind {
+    :run(suit, first_rank) => is_run(rules, suit, first_rank, cards)
+    :set(rank) => is_set(rules, rank, cards)
   }
 }
 
@@ -71,4 +75,18 @@ internal spec fn is_set(rules: Rules, rank: Int, cards: [Card]) -> Bool {
       :different => cards.size <= rules.suits.size
         and every card in cards { card is :wild(_) or cards.count(other => other == card) == 1 }
     }
+}
+
+// Whether every group is allowed, and the groups and the leftovers are exactly the hand.
+internal spec fn is_grouping_of(rules: Rules, hand: Cards, grouping: Grouping) -> Bool {
+  (every group in grouping.groups { is_allowed(rules, group) }) and every card: Card {
+    copies_in(grouping.groups, card) + grouping.leftover.count(card) == hand.count(card)
+  }
+}
+
+// Whether no allowed grouping of the hand leaves less than this.
+internal spec fn cannot_be_beaten(rules: Rules, hand: Cards, penalty: Int) -> Bool {
+  every other: Grouping {
+    if is_grouping_of(rules, hand, other) { penalty <= cost(rules, other.leftover) }
+  }
 }
