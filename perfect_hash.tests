@@ -19,3 +19,10 @@ test "no two parts share a slot" (whole: u64, max_parts: u8) {
   slots = parts.map(part => hash.slot(part))
   expect Set.of(slots).size == parts.size and slots.all(slot => slot < hash.slot_count)
 }
+
+test "another multiplier is tried if no pilot parts two words" {
+  // The first multiplier mixes these into 0 and 1.
+  words: [u64; 2] = [u64.max_value(), 0xf1de_83e1_9937_733c]
+  hash = PerfectHash(words)
+  expect hash.multiplier != 0x9e37_79b9_7f4a_7c15 and hash.slot(words[0]) != hash.slot(words[1])
+}

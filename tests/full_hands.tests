@@ -87,3 +87,42 @@ test "a draw may help only in a later block, whose combinations all use every wi
   hand = listed("Ac 2c 2c 3c 5c Ad Ah 2h Th 2s 3s 5s Ts +")
   expect_right_answers(joker_rummy(), Game(joker_rummy()), hand, [])
 }
+
+// The tables' costs are bytes here, and a few costly cards bring the sums to either side of 255.
+test "a hand that costs about as much as a byte holds" (seed: u32) {
+  var rng = random.new(seed), rules = joker_rummy()
+  deck = shuffled_deck(edit rng, rules)
+  for card in deck[..3] {
+    if card is :natural(suit, rank) { rules.suits[suit][rank].penalty = 40 + rng.below(50) }
+  }
+
+  rules.wilds[0].penalty = 50 + rng.below(250)
+  expect_right_answers(rules, Game(rules, 2000), deck[..10 + rng.below(3)], [])
+}
+
+// The searches are compiled for each of these counts, for bytes and for wider costs, or decline it.
+test "a hand with up to eight wild cards" (seed: u32) {
+  var rng = random.new(seed)
+  scale = [1, 100][rng.below(2)]
+  rule = GroupRule { min_naturals: 1 + rng.below(3), max_wilds: 1 + rng.below(3) }
+  rules = Rules {
+    ..Rules(4, List.filled_by(9, _ => scale * rng.below(12))),
+    wilds: List.filled_by(3, _ => CardRule { copies: 3, penalty: scale * rng.below(4) }),
+    runs: rule,
+    sets: rule,
+  }
+
+  deck = shuffled_deck(edit rng, rules)
+  wilds = deck.filter(card => card is :wild(_)).first_items(rng.below(9)).list()
+  hand = wilds + deck.filter(card => card is not :wild(_)).first_items(12 - wilds.size)
+  expect_right_answers(rules, Game(rules, 2000), hand, [])
+}
+
+// The long suit is beyond the rows of draws, or the table of costs, or the fast searches' reach.
+test "a hand that's nearly all of one suit" (seed: u32) {
+  var rng = random.new(seed)
+  deck = shuffled_deck(edit rng, joker_rummy())
+  long = deck.filter(card => card is :natural(0, _)).first_items(4 + rng.below(6)).list()
+  hand = long + deck.filter(card => card is not :natural(0, _)).first_items(11 - long.size)
+  expect_right_answers(joker_rummy(), Game(joker_rummy(), 3000), hand, [])
+}
