@@ -126,3 +126,79 @@ test "a hand that's nearly all of one suit" (seed: u32) {
   hand = long + deck.filter(card => card is not :natural(0, _)).first_items(11 - long.size)
   expect_right_answers(joker_rummy(), Game(joker_rummy(), 3000), hand, [])
 }
+
+test "a wild card that no group can take may be the best draw, in any block" (seed: u32) {
+  var rng = random.new(seed)
+  rule = GroupRule { max_wilds: 0 }
+  rules = Rules {
+    ..Rules(5, List.filled_by(4, _ => 2 + rng.below(10))),
+    wilds: [CardRule { copies: 1, penalty: 1 }],
+    runs: rule,
+    sets: rule,
+  }
+
+  hand = shuffled_deck(edit rng, rules).filter(card => card is not :wild(_))
+  expect_right_answers(rules, Game(rules, 2000), hand[..12], [])
+}
+
+// With groups of just one size, only some numbers of wild cards fit a suit or a rank.
+test "a few natural cards may have to take many wild cards" (seed: u32) {
+  var rng = random.new(seed)
+  size = 2 + rng.below(4)
+  rule = GroupRule { min_size: size, max_size: size }
+  rules = Rules {
+    ..Rules(2 + rng.below(3), List.filled_by(6, _ => rng.below(12)), copies: 2),
+    wilds: [CardRule { copies: 7, penalty: 20 }],
+    runs: if rng.below(2) == 0 { rule } else { none },
+    sets: if rng.below(4) > 0 { rule } else { none },
+    set_suits: SetSuits.all[rng.below(3)],
+  }
+
+  ranks = 1 + rng.below(6)
+  naturals =
+    shuffled_deck(edit rng, rules).filter(card => card is :natural(_, rank) and rank < ranks)
+  hand = naturals.first_items(2 + rng.below(5)) + List.filled(2 + rng.below(6), Card.wild(0))
+  expect_right_answers(rules, Game(rules, [400, 2000][rng.below(2)]), hand, [])
+}
+
+test "one suit may take more wild cards than its table has discards for" {
+  wilds = each(1..=7)
+  rules = Rules {
+    ..Rules(1, [3, 1, 4, 1, 5, 9, 2, 6]),
+    wilds: [CardRule { copies: 7, penalty: 20 }],
+    runs: GroupRule { min_size: wilds + 1, max_size: wilds + 1 },
+  }
+
+  hand = List.filled(wilds, Card.wild(0)) + [:natural(0, 2), :natural(0, 5)]
+  for doublings in 0..9 {
+    expect_right_answers(rules, Game(rules, 100 << doublings), hand, [])
+  }
+}
+
+// The tables reach columns of seven cards here, whose sets can depend on which suit is drawn.
+test "a hand that's all of one rank" (seed: u32) {
+  var rng = random.new(seed)
+  min_size = 2 + rng.below(4)
+  rules = Rules {
+    ..Rules(4 + rng.below(2), [1 + rng.below(9)], copies: 2),
+    wilds: [CardRule { copies: 6, penalty: 20 }],
+    sets: GroupRule {
+      min_size,
+      max_size: min_size + rng.below(3),
+      min_naturals: 1 + rng.below(min_size),
+      max_wilds: rng.below(5),
+    },
+    set_suits: [SetSuits.different, SetSuits.mixed][rng.below(2)],
+  }
+
+  game = Game(rules)
+  for size in 3..=7 {
+    naturals = shuffled_deck(edit rng, rules).filter(card => card is not :wild(_))
+    expect_right_answers(
+      rules,
+      game,
+      naturals[..size] + List.filled(rng.below(6), Card.wild(0)),
+      [],
+    )
+  }
+}

@@ -97,3 +97,9 @@ test "draws are sorted alike in decks of 64 cards and of more, and with large pe
   hand: List<Card> = [:natural(3, 13), :natural(3, 14), :natural(0, 4), :natural(1, 4)]
   expect agrees_with_plain(rules, Game(rules, 2000), hand, :discard_one)
 }
+
+test "a hand may cost just less or just more than a draw's sort key holds" {
+  rules = Rules(4, [1, 2, 3, 500, each(519..524)])
+  hand: List<Card> = [:natural(0, 0), :natural(0, 1), :natural(1, 3), :natural(2, 4)]
+  expect agrees_with_plain(rules, Game(rules, 2000), hand, each(Ending.all))
+}
