@@ -202,3 +202,16 @@ test "a hand that's all of one rank" (seed: u32) {
     )
   }
 }
+
+// Five cards and two wild cards are too many for one set, and a sixth card makes it two.
+test "a draw may turn one set into two" {
+  rules = Rules {
+    ..Rules(5, [8], copies: 2),
+    wilds: [CardRule { copies: 6, penalty: 20 }],
+    sets: GroupRule { min_size: 4, max_size: 6, min_naturals: 3, max_wilds: 2 },
+    set_suits: :mixed,
+  }
+
+  hand = List.filled_by(5, suit => Card.natural(suit, 0)) + [:wild(0), :wild(0)]
+  expect_right_answers(rules, Game(rules), hand, [])
+}
