@@ -1,0 +1,6 @@
+#!/bin/sh
+# Compares the package with the model on optimized code, which uses this processor's vector
+# instructions as a caller's build does. The gate's tests run one lane at a time. Run it from the top
+# of the project.
+set -e
+stet test --optimized --thorough tests/full_hands.tests
