@@ -77,17 +77,29 @@ Answers are always exact, so the time can grow exponentially with the hand. Of 2
 The searches are compiled several times over, for different numbers of wild cards. That adds up to a minute to a program's first optimized build.
 
 ## What's proved and what's tested
-Proved:
-- The order of a hand never matters. Two orders of the same cards make equal `Cards`, which is all that a question is given.
-- A draw is never recommended when all its copies are in the hand or in `seen`, and its count of unseen copies is right. That's measured against `game.deck()`. That this deck is the one in your rules is only tested.
-- `Cards.of`, `add`, `remove` and `minus` keep exact counts, and one card's count never spills into another's.
+The claims are in melds.stet, cards.stet and proved.stet. terms.stet says what an allowed group and a grouping's cost are, from the `Rules` that you wrote. Those are all that you need to read, since piles.stet, plans.stet and proofs/ only give the reasons. Each claim is about the calls that return.
 
-Checked on every call:
-- No card is used in two groups, and the groups and leftovers are exactly the hand. `best_grouping` takes each group's cards out of the hand, and would panic sooner than return a grouping that broke this.
+Proved, for any rules, any `table_size` and a hand of any size:
+- No allowed grouping leaves a smaller penalty than the one from `best_grouping` or `penalty`. That covers the tables, the vector search and the slower search.
+- Every group from `best_grouping` is allowed, and a run's natural cards are in their places.
+- No card is used in two groups, and the groups and leftovers are exactly the hand.
+- A grouping's penalty is what its leftovers cost. So `best_grouping` returns a best grouping.
+- A draw is never recommended when all the copies in your rules are in the hand or in `seen`, and its count of unseen copies is right.
+- The order of a hand never matters. The same cards make equal `Cards`, however `of`, `add`, `remove` and `minus` got there, and that's all that a question is given.
+- Those four keep exact counts, and one card's count never spills into another's.
+- `game.deck()` is the deck in your rules, and a question fails exactly when that deck can't deal its cards.
+
+Checked at run time, by a panic that no test has reached:
+- `Game` checks that no two keys of a table share a slot. The proof of the least penalty rests on that check.
+- `best_grouping` checks that its groups reach the penalty that the search found. The search is proved never to give too much, and this check is what rules out too little.
 
 Only tested:
-- Every group is allowed, no allowed grouping leaves a smaller penalty, and the discards and draws are exactly the best and the useful ones. Randomly invented games are compared with a plain version that tries every subset of a hand (tests/plain.tests), for hands of up to 10 cards, or 7 for draws.
-- Larger hands are checked for allowed groups, and for getting the same answer by different routes.
-- Hands near the limits of the tables are compared in the same two ways (tests/limits.tests), and every answer of the simulation is compared with checksums from before the package was tuned (slow/load.sh, or for its first turns load/main.tests).
-- A hand that the deck can't deal is refused.
+- `penalty` never gives less than a grouping can reach. It has no such check.
+- The discards and draws are exactly the best and the useful ones, with the right penalties and in the right order. Their searches share the proved tables, sums and combinations, but the costs after a discard or a draw aren't proved, and nor are those two searches.
+- Rules within the limits are accepted.
+- `Cards.size` and `list` agree with `count`.
 - The calls end, and don't panic.
+
+The tests compare every answer with a model that tries each group (tests/model.tests), for hands of up to 14 cards, or 15 with a draw. They play four real games, and invent others that are near each limit of the tables. The model is itself compared with trying every subset of a small hand (tests/plain.tests). Some larger hands are checked for getting the same answer by different routes.
+
+Two slow scripts try the optimized build, which is the one that has vector instructions. slow/optimized.sh runs the comparisons with the model, and slow/load.sh compares the whole simulation with checksums from before the package was tuned.
