@@ -34,13 +34,10 @@ internal fn useful_draws(
 
   claim every draw in result { draw.unseen == unseen.count(draw.card) and draw.unseen > 0 }
 
-  proof has_each_card(search.book, hand)
   current = search.least(hand, :keep_all)
   if current == 0 { return [] }
   var found = List<Draw>()
   for card in unseen.distinct() {
-    invariant every other: Card { _rest.left.count(other) <= unseen.count(other) }
-
     drawn = hand.with_card(card)
     proof has_each_card(search.book, drawn)
     penalty = search.least(drawn, ending, current)

@@ -171,7 +171,6 @@ internal fn Cards.lowest_natural(self) -> (Suit, Rank)? {
 
   var ranks: u64 = 0
   for suit in 0..max_suits {
-    invariant ranks < 1 << 63
     invariant every rank in 0..21 {
       (fields.get(ranks, rank) == 0)
         == every other in 0..suit { fields.get(@words[other], rank) == 0 }
@@ -179,14 +178,6 @@ internal fn Cards.lowest_natural(self) -> (Suit, Rank)? {
 
     proof fields.unites(ranks, @words[suit])
     ranks |= @words[suit]
-  }
-
-  prove if ranks == 0 {
-    every suit in 0..max_suits { @words[suit] == 0 }
-  } by {
-    prove every suit in 0..max_suits { @words[suit] == 0 } by {
-      fields.same_counts(@words[suit], 0)
-    }
   }
 
   if ranks == 0 { return none }
@@ -203,7 +194,6 @@ internal inline fn Cards.column(self, rank: Rank, suit_count: SuitCount = max_su
 
   var column: u64 = 0
   for suit in 0..suit_count {
-    invariant column < 1 << 63
     invariant every other in 0..21 {
       fields.get(column, other) == if other < suit { fields.get(@words[other], rank) } else { 0 }
     }
@@ -272,7 +262,6 @@ internal fn Cards.without_part(self, index: Row, part: u64) -> Cards {
       == fields.get(@words[index], field) - fields.get(part, field)
   }
 
-  proof fields.subtracts(@words[index], part)
   var rest = self
   rest.words[index] -= part
   rest

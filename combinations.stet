@@ -171,7 +171,6 @@ inline fn Combinations.list_ranks<suits>(
   }
 
   for rank in fields.indexes(spanning) {
-    invariant _rest.word == spanning
     invariant if is_asked {
       are_listed(book, sets, hand, lacked, @ranks(), @in_sets, _rest.done)
     }
@@ -283,10 +282,7 @@ fn Combinations.next_chunks(edit self) -> Bool {
   }
 
   @start_chunks(product)
-  proof if (old self).is_ready() {
-    turns_to_next(before, @ranks(), moved, has_moved)
-    starts_at_first(self)
-  }
+  proof if (old self).is_ready() { turns_to_next(before, @ranks(), moved, has_moved) }
 
   has_moved
 }
@@ -311,13 +307,11 @@ inline fn Combinations.fill_block<suits>(edit self, sets: SetChoices) {
   claim @is_filled(sets, suits) and @follows(old self)
 
   spec ranks = @ranks()
-  spec first = Int(@first_fraction)
   var holdings = [[u8(0); lane_count]; suits]
   var fewest_wilds = [u8(0); lane_count], most_wilds = [u8(0); lane_count]
   var fractions = [u16(0); lane_count]
   for lane in 0..lane_count { fractions[lane] = @first_fraction +% @step *% u16(lane) }
   spec starts = fractions
-  prove every lane in 0..lane_count { starts[lane] == (first + @step * lane) % (1 << 16) }
   for at in reverse 0..@set_rank_count {
     invariant every lane in 0..lane_count {
       fractions[lane] == fraction_from(ranks, starts[lane], at)

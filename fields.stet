@@ -192,11 +192,9 @@ fn carries(a: u64, b: u64) -> u64 {
 // Visits every word whose counts are at most those of `whole`. It counts down from `whole` to 0,
 // with the first field changing fastest.
 pub fn parts(whole: u64) -> Parts {
-  claim result.whole == whole and result.is_at(0) by { starts_at_zero(whole, whole, 0) }
+  claim result.whole == whole and result.is_at(0)
   claim every part: u64 {
     if whole < 1 << 63 and is_part(part, whole) { result.will_visit(part) }
-  } by {
-    subtracts(whole, part)
   }
 
   Parts { whole, part: whole }

@@ -55,6 +55,8 @@ fn best_groups(edit search: Search, hand: Cards, penalty: Int) -> List<Group> {
   var groups = List<Group>(), left = hand, target = penalty
   while left.lowest_natural() is some((suit, rank)) {
     invariant book.has(left) and identical(search.book, book)
+
+    // Each group is allowed, and is made of cards that no earlier group took.
     invariant every group in groups { is_allowed(book.rules, group) }
     invariant every card: Card {
       copies_in(groups, card) + left.count(card) <= hand.count(card)
@@ -118,13 +120,6 @@ proof fn shows_allowed_set(book: Rulebook, cards: [Card], rank: Rank, suits: u64
   claim terms.is_set(book.rules, rank, cards)
 
   prove terms.has_allowed_size(book.rules.sets, fields.sum(suits), fields.sum(wilds))
-  prove every card in cards {
-    if card is :natural(suit, its_rank) {
-      its_rank == rank and 0 < cards.count(member => member == card) == fields.get(suits, suit)
-    }
-  } by {
-    prove cards.count(member => member == card) > 0
-  }
 }
 
 fn lay_out_set(rank: Rank, suits: u64, wilds: u64) -> Group {
@@ -179,13 +174,10 @@ fn lay_out_run(book: Rulebook, suit: Suit, ranks: u64, wilds: u64) -> Group {
   cards.reserve(size)
   proof {
     stays_in_deck(book, suit)
-    fields.sum_is_zero(ranks)
     fields.fits_its_span(ranks)
-    fields.sum_grows(ranks, 0, first_rank)
     fields.sum_grows(ranks, first_rank + size, fields.per_word)
   }
 
-  prove fields.sum_before(ranks, first_rank + size) == fields.sum(ranks)
   for rank in first_rank..first_rank + size {
     invariant cards.size == rank - first_rank and wilds_left <= wilds
     invariant wilds_in(cards) == fields.sum(wilds) - fields.sum(wilds_left)

@@ -105,7 +105,6 @@ internal fn costliest_wilds(book: Rulebook, hand: Cards, count: Int) -> u64 {
     missing -= copies
   }
 
-  proof fields.subtracts(held, taken)
   proof if missing > 0 { fields.same_counts(taken, held) }
   taken
 }

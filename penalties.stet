@@ -54,11 +54,6 @@ simd fn search<T: Cost, capacity>(
   spare = spare_wilds<T, capacity>(tables, hand.words[wild_word])
   if not pool.fill(tables, hand, combinations.in_sets, wilds, reach) { return T.top() }
 
-  proof if is_asked {
-    fields.subtracts(book.deck.words[wild_word], hand.words[wild_word])
-    has_each_plan(combinations, book, tables.sets, hand)
-  }
-
   spec in_sets = combinations.in_sets
   prove if is_asked {
     has_suits(tables, hand, pool, in_sets) and spare.are_for(book, hand.words[wild_word], capacity)
@@ -66,9 +61,6 @@ simd fn search<T: Cost, capacity>(
 
   var least = T.top()
   loop {
-    invariant combinations.is_ready()
-      and combinations.is_filled(tables.sets, book.suit_count)
-      and combinations.in_sets == in_sets
     invariant if is_asked { combinations.are_for_penalty(book, tables.sets, hand) }
     invariant every plan: Plan {
       if is_asked and plan.is_for(book, hand) {

@@ -20,16 +20,15 @@ pub fn smallest_parts(whole: u64, max_parts: Size, max_cards: Size) -> List<u64>
 
   count = parts_within(whole, max_parts, max_cards)
   var parts: List<u64> = [0], start = 0
-  proof fields.sum_is_zero(0)
   prove every part: u64 {
     if part < 1 << 63 and fields.sum(part) == 0 { part == 0 }
-  } by {
-    fields.sum_is_zero(part)
   }
 
   parts.reserve(count)
   for cards in 0..max_cards {
     invariant lists_parts(parts, whole, cards) and 0 <= start <= parts.size
+
+    // The largest parts so far are those from `start` on.
     invariant every at, part in parts { (fields.sum(part) == cards) == (at >= start) }
 
     if parts.size >= count { break }
@@ -73,19 +72,12 @@ fn with_one_more(parts: [u64], whole: u64, cards: ProofOnly<Int>) -> List<u64> {
       }
     }
 
-    prove parts.has(part)
     proof fields.subtracts(whole, part)
 
     // Only adding at or above the highest card makes each part once.
     spare = if part == 0 { whole } else { fields.from(whole - part, fields.highest(part)) }
-    prove every field in 0..21 {
-      can_add(part, whole, field) == (fields.get(spare, field) > 0)
-    }
 
-    spec before = larger
     for field in fields.indexes(spare) {
-      invariant _rest.word == spare and every found in before { larger.has(found) }
-      invariant every found in larger { is_sized_part(found, whole, cards + 1) }
       invariant every done in 0.._rest.done {
         if can_add(part, whole, done) { larger.has(part + fields.unit(done)) }
       }
@@ -98,7 +90,6 @@ fn with_one_more(parts: [u64], whole: u64, cards: ProofOnly<Int>) -> List<u64> {
   prove every part: u64 {
     if is_sized_part(part, whole, cards + 1) { larger.has(part) }
   } by {
-    fields.sum_is_zero(part)
     last = fields.highest(part)
     fields.takes_one(part, last)
     prove parts.has(part - fields.unit(last)) and can_add(part - fields.unit(last), whole, last)

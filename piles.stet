@@ -159,8 +159,6 @@ internal proof fn is_floor_of_nothing(rules: SuitRules, wilds: Int, cost: Int) {
 
   prove every pile: Pile {
     if fields.is_part(pile.word, 0) { pile.word == 0 }
-  } by {
-    fields.same_counts(pile.word, 0)
   }
 }
 

@@ -90,11 +90,7 @@ internal proof fn sets_are_in_column(plan: Plan, book: Rulebook, hand: Cards, ra
   claim plan.ranks[rank].is_sets(book, fields.sum(hand.words[wild_word]))
 
   wilds_grow(plan.ranks, 0, fields.per_word)
-  prove every suit in max_suits..21 { fields.get(plan.ranks[rank].word, suit) == 0 } by {
-    if fields.get(plan.ranks[rank].word, suit) > 0 {
-      prove is_across_suits(book, plan.ranks[rank].pieces[plan.ranks[rank].find(suit)])
-    }
-  }
+  prove every suit in max_suits..21 { fields.get(plan.ranks[rank].word, suit) == 0 }
 }
 
 // One group. A run's natural cards are a suit's word, and a set's are a column.

@@ -128,7 +128,6 @@ simd fn Pool.fill_large(
   spec left = Leavings { table: table.costs, holding, in_sets, wilds }
   var at = start
   for part in fields.parts(holding & in_sets) {
-    invariant if endings == 1 { at >= start and @is_same_before(old self, start) }
     invariant _rest.whole == holding & in_sets and _rest.is_at(at - start)
     invariant if endings == 1 { @has_parts(left, start, at, _rest) }
 
@@ -146,10 +145,6 @@ inline fn Pool.put(edit self, at: Start, entry: [T]) {
   claim if endings == 1 { @is_same_before(old self, at) and @has_copy(entry, at, n) }
 
   for wilds in 0..n {
-    invariant if endings == 1 {
-      @is_same_before(old self, at) and @has_copy(entry, at, wilds)
-    }
-
     for ending in 0..endings {
       @costs[(endings * wilds + ending) * row_size + at] = entry[2 * wilds + ending]
     }

@@ -197,13 +197,7 @@ internal fn Rulebook.new(rules: Rules) -> Rulebook {
   if rules.wilds.size > fields.per_word { fail BadRules.wild_kind_count }
 
   var words = [u64(0); max_suits + 1], penalties = [[u16(0); fields.per_word]; max_suits + 1]
-  for suit, ranks in rules.suits {
-    invariant every index in 0..=max_suits {
-      is_packed(if index < suit { rules.suits[index] } else { [] }, words[index], penalties[index])
-    }
-
-    (words[suit], penalties[suit]) = pack(ranks)
-  }
+  for suit, ranks in rules.suits { (words[suit], penalties[suit]) = pack(ranks) }
 
   (words[wild_word], penalties[wild_word]) = pack(rules.wilds)
   deck = Cards.of_words(words)
@@ -363,11 +357,7 @@ internal fn Rulebook.cost(self, cards: Cards) -> Int {
   claim result == cost(@rules, cards) by { cost_is_weight(self, cards) }
 
   var total = 0
-  for row in 0..wild_word + 1 {
-    invariant total == @weight_before(cards.words, row)
-
-    total += @word_penalty(row, cards.words[row])
-  }
+  for row in 0..wild_word + 1 { total += @word_penalty(row, cards.words[row]) }
 
   total
 }

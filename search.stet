@@ -69,7 +69,6 @@ fn Search.branch(
     return penalty
   }
 
-  prove if ending is :keep_all { is_floor(@book, hand, floor) }
   var best = @least_with_group(hand, suit, rank, ending, limit, floor)
   others = hand.without(:natural(suit, rank))
   if best > floor and ending is :discard_one {

@@ -87,18 +87,12 @@ internal fn SetChoices.new(book: Rulebook, max_columns: Size) -> SetChoices {
   // Bit w of a column's entry says whether all of it and w wild cards can be made into sets.
   var fits = List.filled(hash.slot_count, u8(0))
   for at, column in columns {
-    invariant fits.size == hash.slot_count
-      and every earlier in 0..at { has_fits(book, hash, fits, columns[earlier]) }
-
     proof has_smaller_fits(book, hash, fits, columns, whole, at)
     fits[hash.slot(column)] = wilds_that_fit(book, hash, fits, column)
   }
 
   var taking_all = List.filled(hash.slot_count, List<Choice>())
-  for at, column in columns {
-    invariant taking_all.size == hash.slot_count
-      and every earlier in 0..at { has_choices(book, hash, taking_all, columns[earlier]) }
-
+  for column in columns {
     taking_all[hash.slot(column)] = choices_of_all(book, hash, fits, column, whole)
   }
 
@@ -122,14 +116,6 @@ internal fn SetChoices.new(book: Rulebook, max_columns: Size) -> SetChoices {
     prove is_listed(book, table.chunks, listing, column)
     prove every earlier in 0..at {
       is_listed(book, table.chunks, before.listing_of(columns[earlier]), columns[earlier])
-    } by {
-      stays_listed(
-        book,
-        before.chunks,
-        table.chunks,
-        before.listing_of(columns[earlier]),
-        columns[earlier],
-      )
     }
 
     table.listings[table.hash.slot(column)] = listing
@@ -154,11 +140,6 @@ fn largest_column(book: Rulebook) -> u64 {
   var column: u64 = 0
   for suit in 0..max_suits {
     invariant column < 1 << 63 and every later in suit..21 { fields.get(column, later) == 0 }
-    invariant every earlier in 0..suit {
-      every rank in 0..21 {
-        fields.get(book.deck.words[earlier], rank) <= fields.get(column, earlier)
-      }
-    }
 
     var copies: fields.Count = 0
     for rank in 0..fields.per_word {
@@ -196,11 +177,6 @@ fn wilds_that_fit(book: Rulebook, hash: PerfectHash, fits: [u8], column: u64) ->
     starts_with_a_set(book, hash, fits, column, counts)
   }
 
-  prove every count in 0..8 {
-    has_bit(counts & (255 >> (max_wilds - wilds)), count)
-      == (count <= wilds and has_bit(counts, count))
-  } by bits
-
   counts & (255 >> (max_wilds - wilds))
 }
 
@@ -213,16 +189,7 @@ fn with_sums(counts: u8, rest: u8, fewest: Int, most: Int) -> u8 {
   claim every used in fewest..=most { has_sums(result, rest, used) }
 
   var sums = counts
-  for used in fewest..most + 1 {
-    invariant every count in 0..8 {
-      if has_bit(counts, count) { has_bit(sums, count) }
-    }
-
-    invariant every fewer in fewest..used { has_sums(sums, rest, fewer) }
-
-    proof if 0 <= used < 8 { shifts_bits(sums, rest, used) }
-    sums |= rest <<% used
-  }
+  for used in fewest..most + 1 { sums |= rest <<% used }
 
   sums
 }
@@ -291,25 +258,13 @@ fn ranges(bits: u8) -> List<Range> {
 
   var found = List<Range>()
   for count in 0..max_wilds + 1 {
-    invariant every fewer in 0..count {
-      if has_bit(bits, fewer) {
-        any range in found { range.has(fewer) }
-      }
-    }
-
     invariant every range in found { range.fewest <= range.most < count }
 
     if ((bits >> count) & 1) == 0 { continue }
-    spec before = found
     if found.last()?.most == count - 1 {
       found[found.size - 1].most = count
     } else {
       found.push(Range { fewest: count, most: count })
-    }
-
-    prove found[found.size - 1].has(count)
-    prove every at in 0..before.size {
-      found[at].fewest == before[at].fewest and found[at].most >= before[at].most
     }
   }
 
@@ -361,22 +316,6 @@ fn lay_out(edit chunks: List<Chunk>, column: u64, choices: [Choice]) -> Listing 
   var listing = Listing { first_chunk: u32(chunks.size) }, count = 0
   spec first = chunks.size
   for lacked in 0..max_wilds + 1 {
-    invariant count >= 0
-      and (old chunks).is_prefix_of(chunks)
-      and holds(chunks, first, count, column)
-    invariant listing.first_chunk == first
-    invariant every choice in choices {
-      if choice.cards_lacked() < lacked { is_among(chunks, first, count, column, choice) }
-    }
-
-    invariant every fewer in 0..lacked {
-      listing.counts[fewer] <= count and every choice in choices {
-        if choice.wilds.fewest <= fewer {
-          is_among(chunks, first, listing.counts[fewer], column, choice)
-        }
-      }
-    }
-
     for at, choice in choices {
       invariant count >= 0
         and (old chunks).is_prefix_of(chunks)

@@ -73,8 +73,6 @@ internal inline fn spare_wilds<T: Cost, capacity>(tables: Tables<T>, held: u64) 
 
   prove every left: u64 {
     if fields.is_part(left, held) { fields.sum(left) <= fields.sum(held) }
-  } by {
-    fields.subtracts(held, left)
   }
 
   for left in 0..lookup_size {

@@ -39,8 +39,6 @@ internal simd fn penalty(book: Rulebook, hand: Cards, ending: Ending) -> Int {
       prove every word: u64 {
         fields.weight_before(word, book.penalties[suit], done)
           <= fields.weight_before(word, book.penalties[suit], rank)
-      } by {
-        fields.weight_grows(word, book.penalties[suit], done, rank)
       }
 
       spec done = rank + 1
@@ -53,13 +51,6 @@ internal simd fn penalty(book: Rulebook, hand: Cards, ending: Ending) -> Int {
 
       total += fields.get(hand.words[suit], rank) * book.penalties[suit][rank]
       costliest = max(costliest, book.penalties[suit][rank])
-    }
-
-    prove every word: u64 {
-      fields.weight_before(word, book.penalties[suit], done)
-        <= fields.weight(word, book.penalties[suit])
-    } by {
-      fields.weight_grows(word, book.penalties[suit], done, fields.per_word)
     }
   }
 

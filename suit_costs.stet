@@ -269,7 +269,6 @@ inline fn SuitCosts.allow_runs(self, edit groups: Groups<T>, holding: u64, rank:
   }
 
   for pick in picks.runs_through(@runs, holding, rank, wilds) {
-    invariant groups.are_within(old groups)
     invariant every run: Piece {
       if is_asked
           and is_short_run(@runs, run.naturals, run.wilds)
@@ -309,7 +308,6 @@ inline fn SuitCosts.allow_sets(
 
   room = min(wilds, sets.max_wilds)
   for size in sets.naturals_needed(room)..min(fields.get(holding, rank), sets.max_naturals) + 1 {
-    invariant groups.are_within(old groups)
     invariant every set: Piece {
       if is_asked and is_copies(sets, set) and can_take(holding, set, rank, wilds) {
         fields.get(set.naturals, rank) >= size or @has_tried(groups, holding, set, wilds)
@@ -339,11 +337,6 @@ inline fn SuitCosts.allow(self, edit groups: Groups<T>, holding: u64, pick: Pick
   }
 
   rest = @entry(holding - pick.naturals, wilds)
-  prove if @can_answer(holding, wilds, fields.sum(holding))
-      and pick.naturals != 0
-      and fields.is_part(pick.naturals, holding) {
-    @are_floors(rest, holding - pick.naturals, wilds)
-  }
 
   groups.allow(pick, rest, wilds)
   prove every piece: Piece {
@@ -370,11 +363,6 @@ inline fn Groups.allow(edit self, pick: Pick, rest: Entry<T>, wilds: Int) {
     @open = lesser(@open, with_more_wilds(rest, pick.fewest_wilds))
   } else {
     for used in pick.fewest_wilds..pick.most_wilds + 1 {
-      invariant every at in 0..entry_size { @closed[at] <= (old @closed)[at] }
-      invariant every ours in max(pick.fewest_wilds, 0)..used {
-        every both in ours..=max_wilds { @closed[2 * both] <= rest[2 * (both - ours)] }
-      }
-
       @closed = lesser(@closed, with_more_wilds(rest, used))
     }
   }

@@ -85,28 +85,16 @@ fn wild_prices<T: Cost>(book: Rulebook) -> List<WildPrice<T>> {
   spec kinds = book.wilds_costliest_first
   var prices = List<WildPrice<T>>()
   for at, kind in reverse book.wilds_costliest_first {
-    invariant every price in prices { is_right(book, price) }
-    invariant every later, price in prices {
-      every earlier in 0..later { prices[earlier].penalty < price.penalty }
-    }
-
     invariant every done in at..kinds.size { has_price(prices, kinds[done]) }
     invariant every price in prices {
       at < kinds.size and price.penalty <= book.penalties[wild_word][kinds[at]]
     }
 
     penalty = book.penalties[wild_word][kind]
-    spec before = prices
     if prices.last()?.penalty != penalty { prices.push(new_price<T>(penalty)) }
     last = prices.size - 1
     proof fields.widens_filter(prices[last].kinds, kind)
     prices[last].kinds |= fields.unit(kind) * fields.max_count
-    prove fields.get(prices[last].kinds, kind) != 0
-    prove every index, price in before {
-      every other in 0..21 {
-        fields.get(price.kinds, other) == 0 or fields.get(prices[index].kinds, other) != 0
-      }
-    }
   }
 
   prices

@@ -111,18 +111,6 @@ internal spec fn Combinations.is_filled(self, sets: SetChoices, suits: Int) -> B
   }
 }
 
-proof fn includes_rank(ranks: [SetRank], chunks: [Chunk], fraction: u16, from: Int, at: Int) {
-  require 0 <= from <= at < ranks.size
-  decreases at - from
-  claim if chunks.get(ranks[at].chunk) is some(chunk) {
-    chunk.fewest_wilds[choice_at(ranks, fraction, at)] <= fewest_from(ranks, chunks, fraction, from)
-      and chunk.most_wilds[choice_at(ranks, fraction, at)]
-        <= most_from(ranks, chunks, fraction, from)
-  }
-
-  if from < at { includes_rank(ranks, chunks, fraction, from + 1, at) }
-}
-
 proof fn includes_rank_in_each_lane(block: Combinations, sets: SetChoices, at: Int) {
   require block.is_filled(sets, 0), 0 <= at < block.set_rank_count
   claim every lane in 0..lane_count {
@@ -134,16 +122,12 @@ proof fn includes_rank_in_each_lane(block: Combinations, sets: SetChoices, at: I
           <= block.most_wilds[lane]
           <= max_wilds * max_set_ranks
     }
-  } by {
-    includes_rank(block.ranks(), sets.chunks, block.fraction(lane), 0, at)
   }
 }
 
 proof fn wraps_once(index: Int, base: u8, digit: u8) {
   require index >= 0
   claim (index % 256 * base + digit) % 256 == (index * base + digit) % 256
-
-  prove index * base == index % 256 * base + 256 * (index / 256 * base)
 }
 
 // The steps hit every combination of the current chunks.
@@ -240,11 +224,6 @@ proof fn carries_one(fraction: Int, count: Int, product: Int, digit: Int, rest: 
   require fraction * (product * count) / (1 << 16) == rest + digit * product
   claim fraction * count / (1 << 16) == digit
   claim fraction * count % (1 << 16) * product / (1 << 16) == rest
-
-  (carried, left) = (fraction * count / (1 << 16), fraction * count % (1 << 16))
-  prove fraction * (product * count) == carried * product * (1 << 16) + left * product
-  prove 0 <= left * product / (1 << 16) < product
-  prove carried * product + left * product / (1 << 16) == rest + digit * product
 }
 
 // A step never adds more than one to a fraction's number, so some step lands on each number.
@@ -254,11 +233,7 @@ proof fn lands_on(first: Int, step: Int, product: Int, number: Int, steps: Int) 
   claim (first + step * steps) * product / (1 << 16) <= number
     or any lane in 0..steps { (first + step * lane) * product / (1 << 16) == number }
 
-  if steps > 0 {
-    lands_on(first, step, product, number, steps - 1)
-    prove (first + step * steps) * product
-      == (first + step * (steps - 1)) * product + step * product
-  }
+  if steps > 0 { lands_on(first, step, product, number, steps - 1) }
 }
 
 proof fn skips_none(before: Combinations, block: Combinations) {
@@ -285,7 +260,6 @@ proof fn reaches(before: Combinations, block: Combinations, wanted: Combination)
       is some(lane) {
     prove block.fraction(lane) == first + step * lane
     carries_digits(ranks, block.fraction(lane), wanted, ranks.size)
-    prove has_bit(block.in_use, lane) and is_chosen(block.ranks(), block.fraction(lane), wanted)
   } else {
     prove (first + step * used) * product / (1 << 16) <= number
     prove first + step * used < 1 << 16

@@ -66,13 +66,11 @@ proof fn has_only_one_choice(
   claim has_no_sets(book, column, lacked)
 
   prove Pile.new().is_sets(book, min(lacked, wilds_reached(book)))
-  prove offers(chunks, listing, 0, column, Pile.new())
   prove every sets: Pile {
     if fields.is_part(sets.word, column) and sets.is_sets(book, min(lacked, wilds_reached(book))) {
       sets.word == 0
     }
   } by {
-    prove offers(chunks, listing, 0, column, sets)
     fields.same_counts(sets.word, 0)
   }
 }
@@ -133,8 +131,6 @@ internal proof fn stays_for(
     are_moved(before.ranks(), after.ranks()),
     after.in_sets == before.in_sets
   claim after.are_for(book, sets, hand, lacked)
-
-  prove every at, set_rank in before.ranks() { after.ranks()[at].rank == set_rank.rank }
 }
 
 spec fn choice_of(sets: SetChoices, column: u64, lacked: Int, made: Pile) -> Int {
@@ -202,10 +198,6 @@ proof fn is_offered(
   prove block.ranks()[at].is_for(book, sets, hand.column(rank), wilds)
   prove any index in 0..listing.counts[wilds] {
     offers(sets.chunks, listing, index, hand.column(rank), plan.ranks[rank])
-  }
-
-  prove every index in 0..listing.counts[wilds] {
-    range_list(0, listing.counts[wilds])[index] == index
   }
 }
 
@@ -345,13 +337,7 @@ proof fn adds_up(
   claim holding_from(ranks, sets.chunks, fraction, suit, at)
     == fields.position(hand.words[suit] & block.in_sets, plan.holding(suit) & block.in_sets, rank)
 
-  if rank == 21 {
-    prove at == block.set_rank_count by {
-      if at < block.set_rank_count { prove ranks[at].rank < 21 }
-    }
-
-    return
-  }
+  if rank == 21 { return }
 
   fields.filters(hand.words[suit], block.in_sets)
   fields.filters(plan.holding(suit), block.in_sets)

@@ -33,8 +33,6 @@ pub proof fn subtracts(whole: u64, part: u64) {
 
   prove greater(part, whole) == 0 by { same_counts(greater(part, whole), 0) }
   prove part <= whole and whole - part == difference(whole, part)
-
-  sums_add(part, whole - part, whole, per_word)
 }
 
 pub proof fn sums_add(a: u64, b: u64, both: u64, end: Int) {
@@ -61,10 +59,6 @@ pub proof fn is_single(index: Index, count: Count) {
   }
 
   claim sum(unit(index) * u64(count)) == count
-
-  prove every other in 0..21 {
-    get(unit(index) * u64(count), other) == if other == index { count } else { 0 }
-  } by bits
 
   sum_of_one(unit(index) * u64(count), index, per_word)
 }
@@ -123,9 +117,6 @@ pub proof fn sum_is_zero(word: u64) {
   require word < 1 << 63
   claim (sum(word) == 0) == (word == 0)
   claim every index in 0..21 { get(word, index) <= sum(word) }
-
-  sum_grows(word, 0, per_word)
-  if sum(word) == 0 { same_counts(word, 0) }
 }
 
 // A mask has no more ones than there are fields from its first to its last.
@@ -157,11 +148,7 @@ pub proof fn unites(a: u64, b: u64) {
 pub proof fn counts_ones(word: u64) {
   claim if is_mask(word) { word.count_ones() == sum(word) }
 
-  counts_bits_before(word, per_word)
   prove if is_mask(word) { (word & ~ones) == 0 } by bits
-  prove if (word & ~ones) == 0 {
-    weighted_bits(word & ((1 << 63) - 1)) == word.count_ones()
-  } by bits
 }
 
 pub proof fn splits_at(word: u64, index: Index) {
@@ -235,8 +222,6 @@ proof fn is_next(whole: u64, part: u64, index: Index) {
   } by {
     is_greatest(whole, part, index, other)
   }
-
-  prove (part & (unit(index) - 1)) == 0 by bits
 
   restarts(whole, part, index)
 }
@@ -319,18 +304,11 @@ pub proof fn joins_filtered(whole: u64, part: u64, filter: u64) {
   prove every index in 0..21 {
     get((whole & ~filter) | (part & filter), index) == get(part, index)
   } by bits
-
-  prove (whole & ~filter) | (part & filter) < 1 << 63 by bits
-
-  same_counts((whole & ~filter) | (part & filter), part)
 }
 
 pub proof fn has_two(word: u64, first: Index, last: Index) {
   require first < last, get(word, first) > 0, get(word, last) > 0
   claim sum(word) >= 2
-
-  sum_grows(word, 0, last)
-  sum_grows(word, last, per_word)
 }
 
 pub proof fn weighs_alike(word: u64, weights: Weights, each: Int, end: Int) {
@@ -347,7 +325,6 @@ pub proof fn leaves_part(whole: u64, filter: u64, part: u64) {
 
   if is_filter(filter) and whole < 1 << 63 and is_part(part, whole & filter) {
     filters(whole, filter)
-    prove (whole & ~filter) | part < 1 << 63 by bits
     prove every index in 0..21 {
       if get(filter, index) == 7 or (get(filter, index) == 0 and get(part, index) == 0) {
         get((whole & ~filter) | part, index)

@@ -123,13 +123,6 @@ proof fn joins_suit<T: Cost, n>(
   require reaches(book, costs, plan, lane, suit), reaches_suit(book, in_suit, plan, lane, suit)
   require every wilds in 0..n { is_least_sum(both[wilds][lane], costs, in_suit, wilds, lane) }
   claim reaches(book, both, plan, lane, suit + 1)
-
-  wilds_grow(plan.suits, suit + 1, max_suits)
-  wilds = n
-    - 1
-    - plan.suits[0].wilds()
-    - (wilds_before(plan.suits, max_suits) - wilds_before(plan.suits, suit + 1))
-  prove is_least_sum(both[wilds][lane], costs, in_suit, wilds, lane)
 }
 
 proof fn has_no_more_suits(book: Rulebook, hand: Cards, plan: Plan, end: Int) {

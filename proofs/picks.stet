@@ -35,7 +35,6 @@ proof fn has_window(runs: RunsThrough, naturals: u64, first: fields.Index, last:
   claim window_of(runs.held, first, last) != 0
 
   window = window_of(runs.held, first, last)
-  prove fields.get(window, runs.rank) > 0
   fields.fits_its_span(naturals)
   fields.sum_grows(naturals, fields.lowest(naturals), first)
   fields.sum_grows(naturals, last + 1, fields.highest(naturals) + 1)
@@ -79,13 +78,6 @@ proof fn skips_only_supersets(subset: u64, bits: u64, later: u64) {
   claim subset < skipped_to <= later or later.count_ones() > subset.count_ones()
 
   prove subset < skipped_to <= later or (subset & ~later) == 0 by bits
-  if (subset & ~later) == 0 {
-    prove fields.is_mask(later) and fields.is_mask(subset) and fields.is_part(subset, later) by bits
-    fields.subtracts(later, subset)
-    fields.sum_is_zero(later - subset)
-    fields.counts_ones(later)
-    fields.counts_ones(subset)
-  }
 }
 
 // The subsets of a pool, depth first.

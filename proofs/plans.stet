@@ -210,12 +210,10 @@ internal proof fn leaves_all_wilds(book: Rulebook, hand: Cards) {
     }
 
     prove every rank in 0..21 { plan.ranks[rank].word == 0 } by {
-      sets_are_in_column(plan, book, hand, rank)
       fields.same_counts(plan.ranks[rank].word, 0)
     }
 
     has_no_wilds(plan.suits, max_suits)
-    has_no_wilds(plan.ranks, fields.per_word)
     fields.subtracts(hand.words[wild_word], plan.leftover[wild_word])
     fields.sum_is_zero(hand.words[wild_word] - plan.leftover[wild_word])
   }

@@ -97,12 +97,8 @@ proof fn packs_all(book: Rulebook, cards: [Card], line: Line) {
   require is_from_deck(book, cards)
   claim fields.sum(packed(cards, line)) == cards.count(card => line.field(card) is not none)
 
-  fields.sum_is_zero(0)
   if cards.last() is some(last) {
     earlier = cards[..cards.size - 1]
-    prove every card: Card {
-      copies(cards, card) == copies(earlier, card) + Int(card == last)
-    }
 
     packs_all(book, earlier, line)
     if line.field(last) is some(field) {
@@ -126,8 +122,6 @@ proof fn counts_wilds(book: Rulebook, cards: [Card]) {
   prove every kind in 0..21 {
     fields.get(packed(cards, :wilds), kind) <= book.deck.count(:wild(kind))
   }
-
-  fields.subtracts(book.deck.words[wild_word], packed(cards, :wilds))
 }
 
 // One group.
@@ -157,14 +151,7 @@ proof fn is_within_limits(book: Rulebook, kind: GroupKind, cards: [Card]) {
   packs_all(book, cards, line_of(kind))
   counts_naturals(cards, line_of(kind))
   counts_wilds(book, cards)
-  fields.sum_is_zero(word)
-  if kind is :set(rank) {
-    prove every suit in 0..max_suits {
-      fields.get(word, suit) <= book.deck.count(:natural(suit, rank))
-    }
-
-    fits_in_deck(book.deck, word, rank)
-  }
+  if kind is :set(rank) { fits_in_deck(book.deck, word, rank) }
 }
 
 proof fn counts_naturals(cards: [Card], line: Line) {
@@ -285,10 +272,6 @@ proof fn splits(book: Rulebook, kind: GroupKind, cards: [Card], at: Int) {
   }
 
   claim wilds_in(cards[..at]) + wilds_in(cards[at..]) == wilds_in(cards)
-
-  prove every card: Card {
-    copies(cards[..at], card) + copies(cards[at..], card) == copies(cards, card)
-  }
 }
 
 // Building the plan.

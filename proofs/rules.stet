@@ -23,10 +23,7 @@ proof fn row_is_weight(book: Rulebook, cards: Cards, row: Int, end: Int) {
   claim cost_of_row(book.rules, cards, row, end)
     == fields.weight_before(cards.words[row], book.penalties[row], end)
 
-  if end > 0 {
-    row_is_weight(book, cards, row, end - 1)
-    prove book.penalties[row][end - 1] == rule_for(book.rules, card_at(row, end - 1)).penalty
-  }
+  if end > 0 { row_is_weight(book, cards, row, end - 1) }
 }
 
 internal proof fn has_each_card(book: Rulebook, held: Cards) {

@@ -71,14 +71,6 @@ spec fn has_sums(counts: u8, rest: u8, used: Int) -> Bool {
   }
 }
 
-proof fn shifts_bits(counts: u8, rest: u8, used: Int) {
-  require 0 <= used < 8
-  claim every count in 0..8 {
-    has_bit(counts | (rest <<% used), count)
-      == (has_bit(counts, count) or (used <= count and has_bit(rest, count - used)))
-  } by bits
-}
-
 proof fn starts_with_a_set(book: Rulebook, hash: PerfectHash, fits: [u8], column: u64, counts: u8) {
   require 0 < column < 1 << 63, has_fits_below(book, hash, fits, column)
   require every set: Piece {
@@ -221,15 +213,4 @@ internal spec fn is_listed(book: Rulebook, chunks: [Chunk], listing: Listing, co
 
 internal spec fn SetChoices.listing_of(self, column: u64) -> Listing {
   @listings.get(@hash.slot(column)) else Listing {}
-}
-
-proof fn stays_listed(
-  book: Rulebook,
-  before: [Chunk],
-  after: [Chunk],
-  listing: Listing,
-  column: u64,
-) {
-  require before.is_prefix_of(after), is_listed(book, before, listing, column)
-  claim is_listed(book, after, listing, column)
 }

@@ -86,7 +86,6 @@ proof fn splits_by_price<T: Cost>(book: Rulebook, prices: [WildPrice<T>], at: In
   fields.filters(word, kinds_before(prices, at))
   fields.filters(word, kinds_before(prices, at + 1))
   fields.filters(word, prices[at].kinds)
-  fields.sums_add(cheaper, word & prices[at].kinds, both, fields.per_word)
   fields.weights_add(
     cheaper,
     word & prices[at].kinds,
@@ -173,6 +172,4 @@ proof fn prices_all<T: Cost>(
     fields.filters(left, kinds_before(prices, prices.size))
     fields.same_counts(left & kinds_before(prices, prices.size), left)
   }
-
-  prove held & kinds_before(prices, prices.size) == held
 }

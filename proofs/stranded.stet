@@ -68,9 +68,6 @@ proof fn adds_column(words: Masks, rank: Rank, column: u64) {
   }
 
   claim fields.sum(column) == column_total(words, rank)
-
-  fields.sum_grows(column, max_suits, fields.per_word)
-  unfold fields.sum_before(column, max_suits) 9
 }
 
 spec fn is_run_of(runs: Limits, held: u64, naturals: u64, wilds: Int) -> Bool {
@@ -169,7 +166,6 @@ proof fn has_full_windows(runs: Limits, held: u64, wilds: Int, size: Int, counts
     }
 
     fields.part_is_smaller(naturals, held, start, stop)
-    prove in_window(held, start, size) >= size - used
     prove is_marked(fields.at_least(counts, size - min(wilds, runs.max_wilds)), start)
   }
 }

@@ -113,14 +113,4 @@ proof fn tries_piece<T: Cost>(
   require piece.naturals <= holding, table.are_floors(rest, holding - piece.naturals, wilds)
   require groups.reach(rest, piece.wilds)
   claim table.has_tried(groups, holding, piece, wilds)
-
-  prove every used in piece.wilds..=min(wilds, max_wilds) {
-    table.rules().is_floor(holding - piece.naturals, used - piece.wilds, groups.cost(used))
-  } by {
-    prove table.rules().is_floor(
-      holding - piece.naturals,
-      used - piece.wilds,
-      rest[2 * (used - piece.wilds)].penalty(),
-    )
-  }
 }
