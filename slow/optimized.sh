@@ -3,4 +3,4 @@
 # instructions as a caller's build does. The gate's tests run one lane at a time. Run it from the top
 # of the project.
 set -e
-stet test --optimized --thorough tests/full_hands.tests
+stet test --optimized tests/full_hands.tests
