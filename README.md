@@ -80,10 +80,10 @@ The searches are compiled several times over, for different numbers of wild card
 The claims are in melds.stet, cards.stet and proved.stet. terms.stet says what an allowed group and a grouping's cost are, from the `Rules` that you wrote. Those are all that you need to read, since piles.stet, plans.stet and proofs/ only give the reasons. Each claim is about the calls that return.
 
 Proved, for any rules, any `table_size` and a hand of any size:
-- No allowed grouping leaves a smaller penalty than the one from `best_grouping` or `penalty`. That covers the tables, the vector search and the slower search.
+- No allowed grouping leaves a smaller penalty than the one that the search finds, which is what `penalty` and `best_grouping` return. That covers the tables, the vector search and the slower search.
 - Every group from `best_grouping` is allowed, and a run's natural cards are in their places.
 - No card is used in two groups, and the groups and leftovers are exactly the hand.
-- A grouping's penalty is what its leftovers cost. So `best_grouping` returns a best grouping.
+- A grouping's penalty is what its leftovers cost.
 - A draw is never recommended when all the copies in your rules are in the hand or in `seen`, and its count of unseen copies is right.
 - The order of a hand never matters. The same cards make equal `Cards`, however `of`, `add`, `remove` and `minus` got there, and that's all that a question is given.
 - Those four keep exact counts, and one card's count never spills into another's.
@@ -91,7 +91,7 @@ Proved, for any rules, any `table_size` and a hand of any size:
 
 Checked at run time, by a panic that no test has reached:
 - `Game` checks that no two keys of a table share a slot. The proof of the least penalty rests on that check.
-- `best_grouping` checks that its groups reach the penalty that the search found. The search is proved never to give too much, and this check is what rules out too little.
+- `best_grouping` checks on every call that its groups reach the penalty that the search found. The search is proved never to give too much, and this check is what rules out too little. Between them, a grouping that's returned is a best one.
 
 Only tested:
 - `penalty` never gives less than a grouping can reach. It has no such check.

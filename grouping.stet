@@ -5,7 +5,7 @@ import ./groups { Meld, melds }
 import ./plans { floor_cannot_be_beaten }
 import ./rules { Rulebook, stays_in_deck }
 import ./search { Search }
-import ./terms { cannot_be_beaten, cost, is_allowed, wilds_in }
+import ./terms { cannot_be_beaten, copies_in, cost, is_allowed, wilds_in }
 
 pub type GroupKind = run(suit: Suit, first_rank: Rank) | set(rank: Rank)
 
@@ -14,11 +14,6 @@ pub type GroupKind = run(suit: Suit, first_rank: Rank) | set(rank: Rank)
 pub data Group { kind: GroupKind, cards: List<Card> }
 
 pub data Grouping { groups: List<Group>, leftover: Cards, penalty: Int }
-
-// How many copies of a card the groups have between them.
-internal spec fn copies_in(groups: [Group], card: Card) -> Int {
-  groups.sum(group => group.cards.count(member => member == card))
-}
 
 internal fn best(edit search: Search, hand: Cards) -> Grouping {
   proved require search.book.has(hand)

@@ -84,7 +84,7 @@ pub fn Game.best_grouping(self, hand: Cards) -> Grouping fails TooMany {
   // No card is in two groups, and none is lost or made up.
   claim if succeeds {
     every card: Card {
-      grouping.copies_in(result.groups, card) + result.leftover.count(card) == hand.count(card)
+      terms.copies_in(result.groups, card) + result.leftover.count(card) == hand.count(card)
     }
   }
 

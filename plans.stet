@@ -7,13 +7,13 @@ part proofs/plans, proofs/plans_of_groupings
 
 import ./cards { Card, Cards, Rank, Suit, card_at, max_suits, wild_word }
 import ./fields
-import ./grouping { Group, GroupKind, Grouping, copies_in }
+import ./grouping { Group, GroupKind, Grouping }
 import ./groups { Meld, is_costliest, is_set }
 import ./picks { is_short_run, length_of }
 import ./piles { Piece, Pile, is_across_suits }
 import ./rules { Limits, Rulebook, cost_is_weight, has_each_card }
 import ./suit_costs { suit_rules }
-import ./terms { cannot_be_beaten, is_group, is_grouping_of, wilds_in }
+import ./terms { cannot_be_beaten, copies_in, is_group, is_grouping_of, wilds_in }
 
 // The groups inside each suit, each rank's sets that span suits, and the words that are left over.
 internal spec data Plan { suits: List<Pile>, ranks: List<Pile>, leftover: List<u64> }

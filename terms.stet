@@ -2,7 +2,7 @@
 // nothing that the package works out from those.
 import ./cards { Card, Cards, card_at, wild_word }
 import ./fields
-import ./grouping { Group, GroupKind, Grouping, copies_in }
+import ./grouping { Group, GroupKind, Grouping }
 import ./rules { CardRule, GroupRule, Rules }
 
 // A card that the rules don't list has no copies.
@@ -75,6 +75,11 @@ internal spec fn is_set(rules: Rules, rank: Int, cards: [Card]) -> Bool {
       :different => cards.size <= rules.suits.size
         and every card in cards { card is :wild(_) or cards.count(other => other == card) == 1 }
     }
+}
+
+// How many copies of a card the groups have between them.
+internal spec fn copies_in(groups: [Group], card: Card) -> Int {
+  groups.sum(group => group.cards.count(member => member == card))
 }
 
 // Whether every group is allowed, and the groups and the leftovers are exactly the hand.
