@@ -77,7 +77,7 @@ Answers are always exact, so the time can grow exponentially with the hand. Of 2
 The searches are compiled several times over, for different numbers of wild cards. That adds up to a minute to a program's first optimized build.
 
 ## What's proved and what's tested
-The claims are in melds.stet, cards.stet and proved.stet. terms.stet says what an allowed group and a grouping's cost are, from the `Rules` that you wrote. Those are all that you need to read, since piles.stet, plans.stet and proofs/ only give the reasons. Each claim is about the calls that return.
+The claims are in melds.stet, cards.stet and proved.stet. terms.stet says what an allowed group and a grouping's cost are, from the `Rules` that you wrote. Those are all that you need to read, since piles.stet, plans.stet and proofs/ only give the reasons, and `Cards.count` is taken as the definition of what a hand holds. Each claim is about the calls that return.
 
 Proved, for any rules, any `table_size` and a hand of any size:
 - No allowed grouping leaves a smaller penalty than the one that the search finds, which is what `penalty` and `best_grouping` return. That covers the tables, the vector search and the slower search.
@@ -86,7 +86,7 @@ Proved, for any rules, any `table_size` and a hand of any size:
 - A grouping's penalty is what its leftovers cost.
 - A draw is never recommended when all the copies in your rules are in the hand or in `seen`, and its count of unseen copies is right.
 - The order of a hand never matters. The same cards make equal `Cards`, however `of`, `add`, `remove` and `minus` got there, and that's all that a question is given.
-- Those four keep exact counts, and one card's count never spills into another's.
+- `Cards.of`, `add`, `remove` and `minus` keep exact counts, and one card's count never spills into another's.
 - `game.deck()` is the deck in your rules, and a question fails exactly when that deck can't deal its cards.
 
 Checked at run time, by a panic that no test has reached:
@@ -97,7 +97,7 @@ Only tested:
 - `penalty` never gives less than a grouping can reach. It has no such check.
 - The discards and draws are exactly the best and the useful ones, with the right penalties and in the right order. Their searches share the proved tables, sums and combinations, but the costs after a discard or a draw aren't proved, and nor are those two searches.
 - Rules within the limits are accepted.
-- `Cards.size` and `list` agree with `count`.
+- `Cards.list` agrees with `count`.
 - The calls end, and don't panic.
 
 The tests compare every answer with a model that tries each group (tests/model.tests), for hands of up to 14 cards, or 15 with a draw. They play four real games, and invent others that are near each limit of the tables. The model is itself compared with trying every subset of a small hand (tests/plain.tests). Some larger hands are checked for getting the same answer by different routes.
