@@ -68,3 +68,45 @@ test "threads can share a game" {
   hands = ["2c 4c Kd Kh *", "7h 7h 7c", "9c 9d 9h 9s *"].map(text => cards(text))
   expect cores.map(hands, hand => game.penalty(hand)) == [6, 21, 9]
 }
+
+// Without sets, each suit is a hand by itself, and all that's left to choose is who gets the
+// jokers.
+fn penalty_suit_by_suit(game: Game, hand: Cards) -> Int {
+  jokers = hand.count(:wild(0))
+  var least = List.filled_by(jokers + 1, count => game.penalty(Cards.of(wilds(count))))
+  for in_suit in hand.list().chunks_by(card => if card is :natural(suit, _) { suit } else { -1 }) {
+    if in_suit[0] is :wild(_) { continue }
+    alone = List.filled_by(jokers + 1, count => game.penalty(Cards.of(in_suit + wilds(count))))
+    least = List.filled_by(jokers + 1, count => {
+      List.filled_by(count + 1, given => alone[given] + least[count - given]).min()
+        else panic("it can be given none")
+    })
+  }
+
+  least[jokers]
+}
+
+fn wilds(count: Size) -> List<Card> { List.filled(count, Card.wild(0)) }
+
+test "a large hand in a game without sets is answered in good time" {
+  rules = Rules {
+    ..Rules(8, List.filled_by(13, rank => rank + 1)),
+    wilds: [CardRule { copies: 6, penalty: 25 }],
+    runs: GroupRule { min_size: 4 },
+    sets: none,
+  }
+
+  game = Game(rules, 2000)
+  var rng = random.new(1)
+  naturals = shuffled(edit rng, game.deck()).filter(card => card is not :wild(_))
+  hand = Cards.of(naturals[..74] + wilds(6))
+  expect game.best_grouping(hand).penalty == penalty_suit_by_suit(game, hand)
+  expect game.best_discards(hand)?.penalty
+    == hand.list().map(card => penalty_suit_by_suit(game, hand.minus(Cards.of([card])))).min()
+
+  draws = game.useful_draws(hand, then: :keep_all)
+  expect not draws.is_empty()
+  for draw in draws {
+    expect draw.penalty == penalty_suit_by_suit(game, Cards.of(hand.list() + [draw.card]))
+  }
+}
