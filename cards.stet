@@ -185,6 +185,21 @@ internal fn Cards.lowest_natural(self) -> (Suit, Rank)? {
   (fields.lowest(@column(rank)), rank)
 }
 
+// The natural card with the lowest suit, and of those the one with the lowest rank.
+internal fn Cards.first_natural(self) -> (Suit, Rank)? {
+  claim if result is some((suit, rank)) {
+    @starts_with(suit, rank)
+  } else {
+    every suit in 0..max_suits { @words[suit] == 0 }
+  }
+
+  for suit in 0..max_suits {
+    if @words[suit] != 0 { return (suit, fields.lowest(@words[suit])) }
+  }
+
+  none
+}
+
 // The counts of one rank, with a field for each suit.
 internal inline fn Cards.column(self, rank: Rank, suit_count: SuitCount = max_suits) -> u64 {
   claim result < 1 << 63

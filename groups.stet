@@ -1,4 +1,5 @@
-// Takes a hand apart one step at a time, always starting from its lowest natural card.
+// Takes a hand apart one step at a time, always from a card that's the first of its suit and its
+// rank.
 import ./cards { Cards, Rank, Row, Suit, max_suits, wild_word }
 import ./fields
 import ./picks { Picks, length_of }
@@ -109,7 +110,7 @@ internal fn costliest_wilds(book: Rulebook, hand: Cards, count: Int) -> u64 {
   taken
 }
 
-// Visits each group that the hand's lowest card can be in, with what would be left of the hand.
+// Visits each group that this card can be in, with what would be left of the hand.
 internal fn melds(book: Rulebook, hand: Cards, suit: Suit, rank: Rank) -> Melds {
   proved require book.has(hand) and hand.starts_with(suit, rank)
   claim identical(result.book, book)

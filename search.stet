@@ -1,5 +1,5 @@
 // Finds the least penalty of any hand. Most go straight to the fast searches. One that they decline
-// is taken apart from its lowest card, by branch and bound, until what's left is small enough.
+// is taken apart a card at a time, by branch and bound, until what's left is small enough.
 import ./cards { Cards, Rank, Suit, max_suits, wild_word }
 import ./combinations { Reach, whole_hand }
 import ./cost { Ending }
@@ -59,7 +59,7 @@ fn Search.branch(
   claim if ending is :keep_all { is_floor(@book, hand, result) }
 
   if limit <= 0 { return 0 }
-  (suit, rank) = hand.lowest_natural() else return penalty_of_wilds(@book, hand, ending)
+  (suit, rank) = next_card(@book, hand) else return penalty_of_wilds(@book, hand, ending)
   var floor = stranded.penalty(@book, hand, ending)
   if floor >= limit { return floor }
   if not @memo.is_empty() and @memo.get((hand, ending)) is some(known) {
@@ -94,7 +94,13 @@ fn Search.branch(
   best
 }
 
-// The least penalty if the hand's lowest card is in a group. It stops if it gets down to the floor.
+// The card to settle next. Going by rank has every suit half done at once, and their states
+// multiply in the memo. So unless a set can tie the suits together, each is finished in turn.
+fn next_card(book: Rulebook, hand: Cards) -> (Suit, Rank)? {
+  if book.has_sets_across_suits() { hand.lowest_natural() } else { hand.first_natural() }
+}
+
+// The least penalty if this card is in a group. It stops if it gets down to the floor.
 fn Search.least_with_group(
   edit self,
   hand: Cards,
