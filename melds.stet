@@ -12,7 +12,7 @@ import ./grouping
 import ./plans { floor_cannot_be_beaten }
 import ./rules { Rulebook }
 import ./search { Search }
-import ./terms { can_deal, cannot_be_beaten, rule_for }
+import ./terms { are_playable, can_deal, cannot_be_beaten, rule_for }
 
 pub type Suit = cards.Suit
 pub type Rank = cards.Rank
@@ -47,6 +47,7 @@ pub spec fn Game.rules(self) -> Rules { @book.rules }
 // table_size is the most entries in one suit's table. It only trades memory and the time spent here
 // for speed later, and never changes an answer. The other tables get a share of it.
 pub fn Game.new(game_rules: Rules, table_size: Size = 65_536) -> Game fails BadRules {
+  claim succeeds == are_playable(game_rules)
   claim if succeeds { identical(result.rules(), game_rules) }
 
   book = Rulebook(game_rules)

@@ -4,7 +4,9 @@ part proofs/rules
 
 import ./cards { Card, Cards, Row, Suit, SuitCount, WildKind, card_at, max_suits, wild_word }
 import ./fields
-import ./terms { can_deal, cost, cost_of_row, has_allowed_size, rule_for }
+import ./terms {
+  are_playable, can_deal, cost, cost_of_row, fit_in_deck, has_allowed_size, makes_sense, rule_for,
+}
 
 const max_penalty = 65_535  // It's stored in 16 bits.
 
@@ -109,6 +111,7 @@ internal spec fn Limits.only_skip_large_groups(self) -> Bool {
 }
 
 fn Limits.of(optional_rule: GroupRule?, room: Size) -> Limits {
+  claim succeeds == makes_sense(optional_rule)
   claim if succeeds {
     result.follow(optional_rule, room) and result.only_skip_large_groups()
   }
@@ -187,6 +190,7 @@ internal spec fn is_costliest_first(kinds: [WildKind], penalties: fields.Weights
 }
 
 internal fn Rulebook.new(rules: Rules) -> Rulebook {
+  claim succeeds == are_playable(rules)
   claim if succeeds { identical(result.rules, rules) }
 
   suit_count = rules.suits.size
@@ -245,6 +249,7 @@ spec fn is_packed(row: [CardRule], word: u64, penalties: [u16; fields.per_word])
 
 // Returns the cards' copies as a word, and their penalties.
 fn pack(row: [CardRule]) -> (u64, [u16; fields.per_word]) {
+  claim succeeds == fit_in_deck(row)
   claim if succeeds { is_packed(row, result.0, result.1) }
 
   var word: u64 = 0, penalties = [u16(0); fields.per_word]

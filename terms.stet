@@ -15,6 +15,31 @@ internal spec fn rule_for(rules: Rules, card: Card) -> CardRule {
   listed else CardRule { copies: 0, penalty: 0 }
 }
 
+// Whether the rules are within the limits that the README gives.
+internal spec fn are_playable(rules: Rules) -> Bool {
+  1 <= rules.suits.size <= 8
+    and 1 <= rules.suits[0].size <= 21
+    and (every suit in rules.suits { suit.size == rules.suits[0].size and fit_in_deck(suit) })
+    and rules.wilds.size <= 21
+    and fit_in_deck(rules.wilds)
+    and makes_sense(rules.runs)
+    and makes_sense(rules.sets)
+}
+
+internal spec fn fit_in_deck(row: [CardRule]) -> Bool {
+  every card in row { 0 <= card.copies <= 7 and 0 <= card.penalty <= 65_535 }
+}
+
+internal spec fn makes_sense(optional_rule: GroupRule?) -> Bool {
+  rule = optional_rule else return true
+  rule.min_naturals >= 1
+    and if rule.max_size is some(most) {
+      most >= max(rule.min_size, rule.min_naturals)
+    } else {
+      true
+    }
+}
+
 // Whether the deck has all of these cards.
 internal spec fn can_deal(rules: Rules, hand: Cards) -> Bool {
   every card: Card { hand.count(card) <= rule_for(rules, card).copies }
