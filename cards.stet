@@ -124,20 +124,38 @@ pub fn Cards.minus(self, taken: Cards) -> Cards fails TooMany {
 
 // Lists every copy, by suit and then by rank, with the wild cards last.
 pub fn Cards.list(self) -> List<Card> {
+  claim every card: Card { result.count(listed => listed == card) == @count(card) }
+
   var list = List<Card>()
-  for card in @distinct() { list.grow_by(@count(card), card) }
+  for card in @distinct() {
+    invariant every other: Card {
+      done = list.count(listed => listed == other)
+      done + _rest.left.count(other) == @count(other)
+        and (done == 0 or _rest.left.count(other) == 0)
+    }
+
+    list.grow_by(@count(card), card)
+  }
+
   list
 }
 
 // Visits each card that there's a copy of, once, in the order of `list`.
 internal fn Cards.distinct(self) -> Distinct { Distinct { left: self } }
 
-internal type Distinct { internal left: Cards, index: Size = 0 }
+internal type Distinct { internal readonly left: Cards, index: Size = 0 }
+  claim every row in 0..min(@index, wild_word + 1) { @left.words[row] == 0 }
 
 pub Distinct is Iterator {
   fn next(edit self) -> Card? {
     claim if result is some(card) { (old @left).count(card) > 0 }
-    claim every card: Card { @left.count(card) <= (old @left).count(card) }
+    claim if result is none {
+      every card: Card { (old @left).count(card) == 0 }
+    }
+
+    claim every card: Card {
+      @left.count(card) == if result == card { 0 } else { (old @left).count(card) }
+    }
 
     while @index <= wild_word {
       word = @left.words[@index]
