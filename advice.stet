@@ -38,6 +38,8 @@ internal fn useful_draws(
   if current == 0 { return [] }
   var found = List<Draw>()
   for card in unseen.distinct() {
+    invariant every other: Card { _rest.left.count(other) <= unseen.count(other) }
+
     drawn = hand.with_card(card)
     proof has_each_card(search.book, drawn)
     penalty = search.least(drawn, ending, current)
