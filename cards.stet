@@ -194,6 +194,7 @@ internal fn Cards.lowest_natural(self) -> (Suit, Rank)? {
         == every other in 0..suit { fields.get(@words[other], rank) == 0 }
     }
 
+    // A field of the union is 0 only if it's 0 in both words.
     proof fields.unites(ranks, @words[suit])
     ranks |= @words[suit]
   }

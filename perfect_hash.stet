@@ -20,9 +20,6 @@ pub fn smallest_parts(whole: u64, max_parts: Size, max_cards: Size) -> List<u64>
 
   count = parts_within(whole, max_parts, max_cards)
   var parts: List<u64> = [0], start = 0
-  prove every part: u64 {
-    if part < 1 << 63 and fields.sum(part) == 0 { part == 0 }
-  }
 
   parts.reserve(count)
   for cards in 0..max_cards {

@@ -317,6 +317,7 @@ fn lay_out(edit chunks: List<Chunk>, column: u64, choices: [Choice]) -> Listing 
   spec first = chunks.size
   for lacked in 0..max_wilds + 1 {
     for at, choice in choices {
+      // Earlier listings are left alone, and this one has `count` choices so far.
       invariant count >= 0
         and (old chunks).is_prefix_of(chunks)
         and holds(chunks, first, count, column)

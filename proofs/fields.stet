@@ -324,7 +324,10 @@ pub proof fn leaves_part(whole: u64, filter: u64, part: u64) {
   }
 
   if is_filter(filter) and whole < 1 << 63 and is_part(part, whole & filter) {
+    // The filter keeps each field whole or not at all.
     filters(whole, filter)
+
+    // So each count comes from just one of the two words.
     prove every index in 0..21 {
       if get(filter, index) == 7 or (get(filter, index) == 0 and get(part, index) == 0) {
         get((whole & ~filter) | part, index)
