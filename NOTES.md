@@ -5,6 +5,7 @@ SPEC.md is a short brief, so these were decided without the owner.
 - **What makes a draw useful?** Here it's one that lowers the hand's penalty this turn. A card that only starts a pair, and would pay off two draws later, isn't reported.
 - **Can a run turn the corner, or an ace be both low and high?** Not here. Ranks lie on one line.
 - **Can wild cards make a group by themselves?** Not here. Every group has a natural card.
+- **How large can a hand be?** Any size is accepted and answered exactly, with no time limit, so `useful_draws` can take seconds at 60 cards and longer beyond. A program that takes rules or hands from strangers has to set its own limit. The alternative is a limit on work, past which a call fails.
 
 ## Rules that must always hold
 1. No card is used in two groups, and none is lost: the groups and the leftovers are exactly my hand.

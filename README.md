@@ -72,7 +72,7 @@ These are means from a million turns of each game in bench/main.stet. A turn is 
 | Sets only with 12 wild cards, 15 cards | 0.3 µs | 3 µs | 6 µs |
 | 8 suits, 21 ranks, 7 copies and 42 wild cards, 14 cards | 0.5 µs | 3 µs | 15 µs |
 
-Answers are always exact, so the time can grow exponentially with the hand. Of 20 random hands in each of those games, the slowest call took 0.3 s at 40 cards and 25 s at 80. `useful_draws` is usually the slowest, and no grouping at those sizes took a second. A call's memory stops growing at about 120 MB.
+Answers are always exact, so the time can grow exponentially with the hand. Of 20 random hands in each of those games, the slowest call took 0.3 s at 40 cards and 25 s at 80. `useful_draws` is usually the slowest, and no grouping at those sizes took a second. Other rules can be slower: `useful_draws` has taken about 5 s on 60 cards from three decks, and on 30 cards of one rank that have to make mixed sets of seven. A call has no time limit, and its memory stops growing at about 120 MB.
 
 The searches are compiled several times over, for different numbers of wild cards. That adds up to a minute to a program's first optimized build.
 
@@ -86,7 +86,8 @@ Proved, for any rules, any `table_size` and a hand of any size:
 - A grouping's penalty is what its leftovers cost.
 - A draw is never recommended when all the copies in your rules are in the hand or in `seen`, and its count of unseen copies is right.
 - The order of a hand never matters. The same cards make equal `Cards`, however `of`, `add`, `remove` and `minus` got there, and that's all that a question is given.
-- `Cards.of`, `add`, `remove` and `minus` keep exact counts, and one card's count never spills into another's.
+- `Cards.of`, `add`, `remove` and `minus` keep exact counts, and one card's count never spills into another's. `list` has exactly those copies.
+- `Game` accepts any rules within the limits above whose groups need a natural card and don't have a `max_size` below their minimums. It refuses all others.
 - `game.deck()` is the deck in your rules, and a question fails exactly when that deck can't deal its cards.
 
 Checked at run time, by a panic that no test has reached:
@@ -96,9 +97,9 @@ Checked at run time, by a panic that no test has reached:
 Only tested:
 - `penalty` never gives less than a grouping can reach. It has no such check.
 - The discards and draws are exactly the best and the useful ones, with the right penalties and in the right order. Their searches share the proved tables, sums and combinations, but the costs after a discard or a draw aren't proved, and nor are those two searches.
-- Rules within the limits are accepted.
-- `Cards.list` agrees with `count`.
+- The order of `Cards.list`, and which card or rule a failure names.
 - The calls end, and don't panic.
+- When no group can span suits, or none can span ranks, the work for each of those adds up and doesn't multiply.
 
 The tests compare every answer with a model that tries each group (tests/model.tests), for hands of up to 14 cards, or 15 with a draw. They play four real games, and invent others that are near each limit of the tables. The model is itself compared with trying every subset of a small hand (tests/plain.tests). Some larger hands are checked for getting the same answer by different routes.
 
