@@ -53,7 +53,7 @@ demo/main.stet invents a game and plays a hand of it. Build it with `stet build 
 | `runs`, `sets` | A `GroupRule`, or `none` to forbid them. It has `min_size` (3), `max_size`, `min_naturals` (1) and `max_wilds`. |
 | `set_suits` | Whether a set's suits are all `:different` (the default), `:mixed` freely, or all the `:same`. |
 
-A hand is packed into nine words of three-bit counts. So a deck has at most 8 suits, 21 ranks, 21 kinds of wild card and 7 copies of a card. A penalty is from 0 to 65,535. Rules outside those limits fail, and making a `Card` outside them panics.
+A hand is packed into nine words of three-bit counts. So a deck has at most 8 suits, 21 ranks, 21 kinds of wild card and 7 copies of a card. A penalty is from 0 to 65,535. There's at least one suit and one rank, and every suit lists the same number of ranks. `min_naturals` is at least 1, and `max_size` isn't below it or `min_size`. Rules outside those limits fail, and making a `Card` outside them panics.
 
 ## Speed
 Each suit has a table of the best runs in every small holding, for up to seven wild cards, with and without a discard. The smallest holdings also have their best discards and the result of every draw. A question tries the hand's combinations of sets, 32 at a time in vectors, and looks up the rest. A hand with more wild cards than that, a very long suit or thousands of combinations is first taken apart by a slower search.
@@ -87,7 +87,7 @@ Proved, for any rules, any `table_size` and a hand of any size:
 - A draw is never recommended when all the copies in your rules are in the hand or in `seen`, and its count of unseen copies is right.
 - The order of a hand never matters. The same cards make equal `Cards`, however `of`, `add`, `remove` and `minus` got there, and that's all that a question is given.
 - `Cards.of`, `add`, `remove` and `minus` keep exact counts, and one card's count never spills into another's. `list` has exactly those copies.
-- `Game` accepts any rules within the limits above whose groups need a natural card and don't have a `max_size` below their minimums. It refuses all others.
+- `Game` fails exactly when the rules are outside the limits above.
 - `game.deck()` is the deck in your rules, and a question fails exactly when that deck can't deal its cards.
 
 Checked at run time, by a panic that no test has reached:
