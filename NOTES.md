@@ -1,11 +1,7 @@
 # Notes
 
 ## Open questions
-SPEC.md is a short brief, so these were decided without the owner.
-- **What makes a draw useful?** Here it's one that lowers the hand's penalty this turn. A card that only starts a pair, and would pay off two draws later, isn't reported.
-- **Can a run turn the corner, or an ace be both low and high?** Not here. Ranks lie on one line.
-- **Can wild cards make a group by themselves?** Not here. Every group has a natural card.
-- **How large can a hand be?** Any size is accepted and answered exactly, with no time limit, so `useful_draws` can take seconds at 60 cards and longer beyond. A program that takes rules or hands from strangers has to set its own limit. The alternative is a limit on work, past which a call fails.
+None.
 
 ## Rules that must always hold
 1. No card is used in two groups, and none is lost: the groups and the leftovers are exactly my hand.
@@ -14,8 +10,15 @@ SPEC.md is a short brief, so these were decided without the owner.
 4. The order of my hand never matters.
 5. I'm never told to draw a card when all its copies are already visible.
 6. No discard beats the ones that I'm given, and no draw that would help is left out.
+7. Cards away is exact: adding the plan's missing cards meets the goal, and no fewer unseen cards would.
+8. A plan's held and spare cards are exactly my hand, and neither a plan nor a draw counts on a copy that's visible.
+9. No discard leaves me closer to my goal than those given, and no draw that brings me closer is left out.
 
 ## Other rules
+- A draw that's useful for the penalty lowers it this turn. A card that only starts a pair isn't reported.
+- Ranks lie on one line, so a run never turns the corner.
+- Every group has a natural card.
+- A hand of any size is answered exactly, with no limit on work.
 - A wild card can stand for any card, even one that the deck lacks or whose copies are all in use.
 - A wild card costs its penalty only if it's left over. When some have to be left over, they're the cheapest.
 - Wild cards count toward a group's size, so a run is never longer than a suit, and a set of different suits is never larger than the number of suits.
@@ -25,3 +28,14 @@ SPEC.md is a short brief, so these were decided without the owner.
 - A discard is never skipped, even if it breaks a group. It may be a wild card, or the card that was just drawn.
 - Discards and draws that tie are listed by suit and then by rank, with wild cards last.
 - Rules that ask for a group larger than the deck allows are accepted, and no such group is ever made.
+
+## Goals
+- A goal has 1 to 8 needs, each of at least 2 cards, and at most 21 cards in all. Any other is refused, with the reason.
+- A need's size replaces the game's smallest and largest sizes. The game's other rules for groups still apply.
+- A goal that no unseen cards can complete is out of reach. That's an answer and not a failure, even if the game forbids the kind of group.
+- A plan misses the fewest cards, then the fewest wild cards, and then leaves the cheapest spare cards. The same question always gets the same plan.
+- Listing a goal's needs in another order only changes the order of the plan's groups, and which of them a shared card is missing from.
+- When several groups of a plan have the same card and I hold too few, it's missing from the later ones.
+- A plan that misses a wild card names the first kind that has an unseen copy, though any kind would do.
+- Draws toward a goal are listed by suit and then by rank, with wild cards last. There are none if it's met or out of reach.
+- A discard toward a goal counts as seen. Those with the most outs come first, and ties are in the order of draws.
