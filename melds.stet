@@ -8,6 +8,7 @@ import ./cost
 import ./discards
 import ./draw_list
 import ./fast { FastTables }
+import ./goals
 import ./grouping
 import ./plans { floor_cannot_be_beaten }
 import ./rules { Rulebook }
@@ -35,6 +36,10 @@ pub type GroupKind = grouping.GroupKind
 pub type Discards = discards.Discards
 pub type Draw = draw_list.Draw
 pub type Ending = cost.Ending
+
+pub type Goal = goals.Goal
+pub type Need = goals.Need
+pub type BadGoal = goals.BadGoal
 
 // A game's rules, made ready for questions about hands. Make it once. It never changes, so threads
 // can share it.
