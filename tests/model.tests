@@ -52,7 +52,7 @@ fn selections(cards: [Card]) -> List<List<Card>> {
   found
 }
 
-fn without(cards: [Card], taken: [Card]) -> List<Card> {
+pub fn without(cards: [Card], taken: [Card]) -> List<Card> {
   var rest = copy cards
   for card in taken {
     _ = rest.remove(rest.find(card) else panic("the card is there"))
