@@ -320,6 +320,18 @@ internal fn Cards.without(self, card: Card) -> Cards {
   rest
 }
 
+internal fn Cards.without_any(self, card: Card) -> Cards {
+  var rest = self
+  rest.words[card.word()] &= ~(fields.unit(card.field()) * fields.max_count)
+  rest
+}
+
+internal fn Cards.naturals(self) -> Cards {
+  var rest = self
+  rest.words[wild_word] = 0
+  rest
+}
+
 internal fn Cards.wild_count(self) -> Int { fields.total(@words[wild_word]) }
 
 internal fn Card.word(self) -> Int {

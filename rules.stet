@@ -165,6 +165,9 @@ internal type Rulebook {
   internal readonly runs: Limits,
   internal readonly sets: Limits,
   internal readonly set_suits: SetSuits,
+  // The rules before the deck's limits are filled in, since a goal brings its own sizes.
+  internal readonly run_rule: GroupRule?,
+  internal readonly set_rule: GroupRule?,
 }
   claim every card: Card { @deck.count(card) == rule_for(@rules, card).copies }
   claim every card: Card {
@@ -218,6 +221,8 @@ internal fn Rulebook.new(rules: Rules) -> Rulebook {
     runs: Limits.of(rules.runs, rank_count),
     sets: Limits.of(rules.sets, set_room),
     set_suits: rules.set_suits,
+    run_rule: rules.runs,
+    set_rule: rules.sets,
   }
 }
 

@@ -96,7 +96,7 @@ fn Search.branch(
 
 // The card to settle next. Going by rank has every suit half done at once, and their states
 // multiply in the memo. So unless a set can tie the suits together, each is finished in turn.
-fn next_card(book: Rulebook, hand: Cards) -> (Suit, Rank)? {
+internal fn next_card(book: Rulebook, hand: Cards) -> (Suit, Rank)? {
   if book.has_sets_across_suits() { hand.lowest_natural() } else { hand.first_natural() }
 }
 

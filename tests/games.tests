@@ -1,5 +1,5 @@
 // Games and hands for the tests.
-import melds { Card, CardRule, Cards, GroupRule, Rules, SetSuits }
+import melds { Card, CardRule, Cards, GroupRule, Need, Rules, SetSuits }
 import random { Rng }
 
 pub fn gin() -> Rules { Rules(4, [1, 2, 3, 4, 5, 6, 7, 8, 9, 10, 10, 10, 10]) }
@@ -95,6 +95,14 @@ fn invent_group_rule(edit rng: Rng) -> GroupRule? {
     min_naturals,
     max_wilds: if rng.below(3) == 0 { rng.below(3) } else { none },
   }
+}
+
+// A few small needs, which are often alike and so compete for cards.
+pub fn invent_needs(edit rng: Rng) -> List<Need> {
+  List.filled_by(1 + rng.below(3), _ => {
+    size = [2, 2, 2, 3, 3, 3, 4, 5][rng.below(8)]
+    [Need.run(size), Need.set(size), Need.either(size)][rng.below(3)]
+  })
 }
 
 // Sizes that send a hand through the general search, the tables, or some of each.
