@@ -320,6 +320,13 @@ internal fn Cards.without(self, card: Card) -> Cards {
   rest
 }
 
+// Both have to come from one deck, with no copy in common.
+internal fn Cards.plus(self, other: Cards) -> Cards {
+  var both = self
+  for row in 0..=wild_word { both.words[row] = fields.capped_sum(@words[row], other.words[row]) }
+  both
+}
+
 internal fn Cards.without_any(self, card: Card) -> Cards {
   var rest = self
   rest.words[card.word()] &= ~(fields.unit(card.field()) * fields.max_count)

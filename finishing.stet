@@ -6,8 +6,9 @@ import ./rules { Rulebook }
 import ./search { next_card }
 import ./shapes { Needs, Shape, Shapes }
 
-// Any wild card does the same job, so only their number matters.
-internal data Supply { naturals: Cards, wilds: Int }
+// Any wild card does the same job, so only their number matters. At least `min_wilds` of them have
+// to be used.
+internal data Supply { naturals: Cards, wilds: Int, min_wilds: Int = 0 }
 
 internal fn Supply.new(cards: Cards) -> Supply {
   Supply { naturals: cards.naturals(), wilds: cards.wild_count() }
@@ -15,6 +16,10 @@ internal fn Supply.new(cards: Cards) -> Supply {
 
 fn Supply.without(self, card: Card) -> Supply {
   Supply { ..self, naturals: @naturals.without(card) }
+}
+
+fn Supply.without_wilds(self, count: Int) -> Supply {
+  Supply { ..self, wilds: @wilds - count, min_wilds: max(@min_wilds - count, 0) }
 }
 
 // The dead ends only save time, so they're forgotten at this many, which is some 30 MB.
@@ -56,6 +61,11 @@ fn Finisher.fill(
 ) -> List<Draft>? {
   wilds = min(draft.wild_room(), supply.wilds)
   if draft.holes_after(partners) > wilds { return none }
+  if supply.min_wilds > 0
+      and supply.min_wilds > wilds + later.sum(it => it.wild_room()) + @shapes.wild_room(needs) {
+    return none
+  }
+
   for field in fields.indexes(partners) {
     (grown, rest) = draft.grown(@book, partners, field)
     if @fill(grown, rest, later, needs, supply.without(draft.card(field))) is some(groups) {
@@ -64,13 +74,14 @@ fn Finisher.fill(
   }
 
   if draft.holes > wilds { return none }
-  var groups = try @finish(later, needs, Supply { ..supply, wilds: supply.wilds - draft.holes })
+  var groups = try @finish(later, needs, supply.without_wilds(draft.holes))
   groups.insert(0, draft)
   groups
 }
 
 // The supply's first card either starts a group, or none of its copies is used.
 fn Finisher.start(edit self, needs: Needs, supply: Supply) -> List<Draft>? {
+  if supply.min_wilds > @shapes.wild_room(needs) { return none }
   if needs.bits == 0 { return [] }
   if @dead_ends.has((needs, supply)) or not @has_enough(needs, supply) { return none }
   (suit, rank) = try next_card(@book, supply.naturals)

@@ -1,5 +1,5 @@
 // What a goal's needs come to under one game's rules.
-import ./goals { Goal, Need }
+import ./goals { Goal, Need, max_needs }
 import ./rules { Rulebook }
 
 // Some of a goal's needs, with a bit for each, and how many cards they ask for.
@@ -52,6 +52,28 @@ fn wild_limit(book: Rulebook, is_run: Bool, size: Int) -> Int? {
   if not is_run and book.set_suits is :different and size > book.suit_count { return none }
   if size < rule.min_naturals { return none }
   min(size - rule.min_naturals, rule.max_wilds else size)
+}
+
+// The most wild cards that groups for these needs could have.
+internal fn Shapes.wild_room(self, needs: Needs) -> Int {
+  @best_for_each(needs, shape => shape.max_wilds)
+}
+
+// Adds up, for each of the needs, the highest measure of a shape that would meet it.
+internal fn Shapes.best_for_each(self, needs: Needs, measure: fn(Shape) -> Int) -> Int {
+  var best = [0; max_needs]
+  for shape in @list {
+    var served = needs.bits & shape.serves
+    if served == 0 { continue }
+    amount = measure(shape)
+    while served != 0 {
+      need = served.trailing_zeros()
+      best[need] = max(best[need], amount)
+      served &= served - 1
+    }
+  }
+
+  best.sum()
 }
 
 // The bit of the need that a group of this shape goes to, or 0 if none can use it. There's no choice
