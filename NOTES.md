@@ -34,8 +34,8 @@ None.
 - A need's size replaces the game's smallest and largest sizes. The game's other rules for groups still apply.
 - A goal that no unseen cards can complete is out of reach. That's an answer and not a failure, even if the game forbids the kind of group.
 - A plan misses the fewest cards, then the fewest wild cards, and then leaves the cheapest spare cards. The same question always gets the same plan.
-- Listing a goal's needs in another order only changes the order of the plan's groups, and which of them a shared card is missing from.
+- Listing a goal's needs in another order changes neither the missing cards nor the spare ones.
 - When several groups of a plan have the same card and I hold too few, it's missing from the later ones.
-- A plan that misses a wild card names the first kind that has an unseen copy, though any kind would do.
+- A plan that misses a wild card names the costliest kind that has an unseen copy, though any kind would do.
 - Draws toward a goal are listed by suit and then by rank, with wild cards last. There are none if it's met or out of reach.
 - A discard toward a goal counts as seen. Those with the most outs come first, and ties are in the order of draws.

@@ -323,7 +323,10 @@ internal fn Cards.without(self, card: Card) -> Cards {
 // Both have to come from one deck, with no copy in common.
 internal fn Cards.plus(self, other: Cards) -> Cards {
   var both = self
-  for row in 0..=wild_word { both.words[row] = fields.capped_sum(@words[row], other.words[row]) }
+  for row in 0..=wild_word {
+    both.words[row] = fields.capped_sum(@words[row], other.words[row])
+  }
+
   both
 }
 

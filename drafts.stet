@@ -7,8 +7,8 @@ import ./fields
 import ./rules { Rulebook }
 import ./shapes { Shape }
 
-// It always has a natural card. `line` is a run's suit or a set's rank, and `holes` is how many more
-// cards it takes.
+// It always has a natural card. `line` is a run's suit or a set's rank, and `holes` is how many
+// more cards it takes.
 internal data Draft { shape: Shape, line: u8, holes: u8, naturals: u64 }
 
 internal fn Draft.new(shape: Shape, suit: Suit, rank: Rank) -> Draft {

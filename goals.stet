@@ -30,9 +30,10 @@ BadGoal is Shown {
 pub type Goal { pub readonly needs: List<Need> }
 
 pub fn Goal.new(needs: [Need]) -> Goal fails BadGoal {
-  claim succeeds == (1 <= needs.size <= 8
-    and (every need in needs { need.size() >= 2 })
-    and needs.sum(need => need.size()) <= 21)
+  claim succeeds
+    == (1 <= needs.size <= 8
+      and (every need in needs { need.size() >= 2 })
+      and needs.sum(need => need.size()) <= 21)
   claim if succeeds { result.needs == needs }
 
   if needs.is_empty() { fail :no_needs }

@@ -117,7 +117,7 @@ proof fn shows_allowed_set(book: Rulebook, cards: [Card], rank: Rank, suits: u64
   prove terms.has_allowed_size(book.rules.sets, fields.sum(suits), fields.sum(wilds))
 }
 
-fn lay_out_set(rank: Rank, suits: u64, wilds: u64) -> Group {
+internal fn lay_out_set(rank: Rank, suits: u64, wilds: u64) -> Group {
   claim result.kind == :set(rank) and shows(result.cards, :set(rank, suits, wilds))
   claim result.cards.size == fields.sum(suits) + fields.sum(wilds)
   claim wilds_in(result.cards) == fields.sum(wilds)
@@ -159,7 +159,7 @@ fn lay_out_set(rank: Rank, suits: u64, wilds: u64) -> Group {
 }
 
 // The wild cards that fill no gap go at the top, unless the suit ends too soon.
-fn lay_out_run(book: Rulebook, suit: Suit, ranks: u64, wilds: u64) -> Group {
+internal fn lay_out_run(book: Rulebook, suit: Suit, ranks: u64, wilds: u64) -> Group {
   proved require Meld.run(suit, ranks, wilds).is_allowed(book)
   claim is_allowed(book.rules, result) and shows(result.cards, :run(suit, ranks, wilds))
 

@@ -9,12 +9,14 @@ import ./cards { Card, Cards, Rank, Suit }
 import ./drafts { Draft }
 import ./fields
 import ./finishing { Finisher, Supply }
+import ./prices { Prices }
 import ./rules { Rulebook }
 import ./search { next_card }
 import ./shapes { Needs, Shape, Shapes }
 
-// A way scores this for each card that it keeps.
-const card_score = 1
+// A way scores this for each card that it keeps. It's more than the penalties of 21 cards, so those
+// only break ties.
+const card_score = 1 << 21
 
 // The ceiling when there's no way at all. No cards can make up for it.
 const hopeless = -(1 << 40)
@@ -42,6 +44,8 @@ internal type Keeper {
   shapes: read Shapes,
   unseen: Cards,
   finisher: Finisher,
+  // It's there if the kept cards' penalties count toward the score.
+  prices: Prices? = none,
   // The most that each position can add to a score.
   memo: Map<Position, Int> = Map(),
   // Where the search of this hand began, and the drafts on the way from there.
@@ -65,6 +69,19 @@ internal fn Keeper.most_kept(edit self, hand: Cards) -> Int? {
   kept
 }
 
+// The groups of a best plan, or none if the goal is out of reach. It changes what a score is, and
+// so it's the keeper's last call.
+internal fn Keeper.best_groups(take self, hand: Cards) -> List<Draft>? {
+  kept = try @most_kept(hand)
+  @memo.clear()
+  @prices = Prices(@book, hand)
+  for missing_wilds in 0..=@unseen.wild_count() {
+    if @search(hand, kept, missing_wilds) is some(groups) { return groups }
+  }
+
+  panic("some way keeps that many cards")
+}
+
 // Groups that keep this many cards, and miss no more than this many wild cards.
 fn Keeper.search(edit self, hand: Cards, kept: Size, missing_wilds: Int) -> List<Draft>? {
   root = Position {
@@ -83,7 +100,7 @@ fn Keeper.search(edit self, hand: Cards, kept: Size, missing_wilds: Int) -> List
 // any way on from here adds to it.
 fn Keeper.visit(edit self, position: Position, score: Int) -> Int {
   if position.needs.bits == 0 { return @arrive(position, score) }
-  (suit, rank) = next_card(@book, position.naturals) else return @arrive(position, score)
+  (suit, rank) = @next_card(position.naturals) else return @arrive(position, score)
   rough = @ceiling(position, position.needs.size)
   if score + rough < @target { return rough }
   known = @memo.get(position) else @ceiling(position, @room_need_by_need(position))
@@ -99,13 +116,14 @@ fn Keeper.visit(edit self, position: Position, score: Int) -> Int {
 // This card either starts a draft, or all of its copies are spare.
 fn Keeper.branch(edit self, position: Position, suit: Suit, rank: Rank, score: Int) -> Int {
   card = Card.natural(suit, rank)
+  gain = @score_of(card)
   var best = hopeless
   for shape in @shapes.list {
     needs = position.needs.after(shape) else continue
     rest = Position { ..position, naturals: position.naturals.without(card), needs }
     draft = Draft(shape, suit, rank)
     partners = draft.partners(@book, rest.naturals)
-    best = max(best, card_score + @grow(draft, partners, rest, score + card_score))
+    best = max(best, gain + @grow(draft, partners, rest, score + gain))
   }
 
   max(best, @visit(Position { ..position, naturals: position.naturals.without_any(card) }, score))
@@ -121,7 +139,8 @@ fn Keeper.grow(edit self, draft: Draft, partners: u64, position: Position, score
   for field in fields.indexes(partners) {
     (grown, later) = draft.grown(@book, partners, field)
     rest = Position { ..position, naturals: position.naturals.without(draft.card(field)) }
-    best = max(best, card_score + @grow(grown, later, rest, score + card_score))
+    gain = @score_of(draft.card(field))
+    best = max(best, gain + @grow(grown, later, rest, score + gain))
   }
 
   max(best, @close(draft, position, score))
@@ -139,7 +158,7 @@ fn Keeper.close(edit self, draft: Draft, position: Position, score: Int) -> Int 
     free_wilds: position.free_wilds - u8(needed),
   }
 
-  gain = placed * card_score
+  gain = @score_of_wilds(position, placed)
   @drafts.push(draft)
   ceiling = gain + @visit(rest, score + gain)
   _ = @drafts.pop()
@@ -151,7 +170,8 @@ fn Keeper.arrive(edit self, position: Position, score: Int) -> Int {
   root = @root else panic("a search has begun")
   most = min(position.held_wilds, @shapes.wild_room(position.needs))
   for placed in reverse 0..most + 1 {
-    if score + placed * card_score < @target { break }
+    total = score + @score_of_wilds(position, placed)
+    if total < @target { break }
     supply = Supply {
       naturals: @unseen.naturals(),
       wilds: root.free_wilds,
@@ -159,16 +179,30 @@ fn Keeper.arrive(edit self, position: Position, score: Int) -> Int {
     }
 
     if @finisher.finish(@drafts, position.needs, supply) is some(groups) {
-      (@found, @target) = (groups, perfect)
+      (@found, @target) = (groups, if @prices is none { perfect } else { total + 1 })
     }
   }
 
-  most * card_score
+  @score_of_wilds(position, most)
+}
+
+fn Keeper.next_card(self, naturals: Cards) -> (Suit, Rank)? {
+  if @prices is some(prices) { prices.costliest(naturals) } else { next_card(@book, naturals) }
+}
+
+fn Keeper.score_of(self, card: Card) -> Int {
+  card_score + if @prices is none { 0 } else { @book.penalty(card) }
+}
+
+// The score for keeping this many more of the held wild cards.
+fn Keeper.score_of_wilds(self, position: Position, count: Int) -> Int {
+  count * card_score + (@prices?.of_wilds(position.held_wilds, count) else 0)
 }
 
 // A ceiling on the score of what's left, if at most this many of its cards can be kept.
 fn Keeper.ceiling(self, position: Position, room: Int) -> Int {
-  min(room, position.naturals.size() + position.held_wilds) * card_score
+  count = min(room, position.naturals.size() + position.held_wilds)
+  count * card_score + (@prices?.of_costliest(position.naturals, position.held_wilds, count) else 0)
 }
 
 // A ceiling on the cards that can be kept, from what each need could keep if it were the only one.

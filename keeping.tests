@@ -1,7 +1,7 @@
 import random
 import ./goals { Goal, Need }
 import ./rules { CardRule, GroupRule, Rules }
-import ./tests/games { cards, deck_of, gin, invent, invent_needs }
+import ./tests/games { Question, cards, gin, invent_question }
 import ./tests/goal_model { GoalModel }
 
 fn cards_away(rules: Rules, needs: [Need], hand: Cards, seen: Cards) -> Int? {
@@ -30,12 +30,7 @@ test "a group with no held natural card takes the kind that has room for the hel
 
 test "cards away agrees with the model" (seed: u32) {
   var rng = random.new(seed)
-  rules = invent(edit rng)
-  needs = invent_needs(edit rng)
-  var deck = deck_of(rules)
-  rng.shuffle(edit deck)
-  hand = deck.first_items(rng.below(9))
-  seen = deck[min(hand.size + rng.below(9), deck.size)..]
+  Question { rules, needs, hand, seen } = invent_question(edit rng)
   expect cards_away(rules, needs, Cards.of(hand), Cards.of(seen))
     == GoalModel(rules, needs, seen).shortfall(hand, seen)?.missing
 }

@@ -8,6 +8,7 @@ import ./cost
 import ./discards
 import ./draw_list
 import ./fast { FastTables }
+import ./goal_plan
 import ./goals
 import ./grouping
 import ./plans { floor_cannot_be_beaten }
@@ -40,6 +41,8 @@ pub type Ending = cost.Ending
 pub type Goal = goals.Goal
 pub type Need = goals.Need
 pub type BadGoal = goals.BadGoal
+pub type GoalPlan = goal_plan.GoalPlan
+pub type PlannedGroup = goal_plan.PlannedGroup
 
 // A game's rules, made ready for questions about hands. Make it once. It never changes, so threads
 // can share it.
@@ -143,4 +146,11 @@ pub fn Game.useful_draws(
   if @fast.useful_draws(@book, hand, unseen, then) is some(found) { return found }
   var search = Search(@book, @fast)
   advice.useful_draws(edit search, hand, unseen, then)
+}
+
+// How far the hand is from the goal, and a best way to get there. It's none if the goal is out of
+// reach. `seen` is as for `useful_draws`.
+pub fn Game.plan_toward(self, goal: Goal, hand: Cards, seen: Cards = Cards()) -> GoalPlan?
+    fails TooMany {
+  goal_plan.best(@book, goal, hand, @book.deck.minus(hand).minus(seen))
 }

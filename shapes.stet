@@ -29,7 +29,12 @@ internal fn Shapes.new(book: Rulebook, goal: Goal) -> Shapes {
           is some(shape) {
         shape.serves |= need_bits[at]
       } else if wild_limit(book, is_run, need.size()) is some(most) {
-        list.push(Shape { is_run, size: u8(need.size()), max_wilds: u8(most), serves: need_bits[at] })
+        list.push(Shape {
+          is_run,
+          size: u8(need.size()),
+          max_wilds: u8(most),
+          serves: need_bits[at],
+        })
       }
     }
   }
@@ -76,8 +81,9 @@ internal fn Shapes.best_for_each(self, needs: Needs, measure: fn(Shape) -> Int) 
   best.sum()
 }
 
-// The bit of the need that a group of this shape goes to, or 0 if none can use it. There's no choice
-// to search: a need for one kind has a lower bit than a need for either, which is the one to save.
+// The bit of the need that a group of this shape goes to, or 0 if none can use it. There's no
+// choice to search: a need for one kind has a lower bit than a need for either, which is the one to
+// save.
 internal fn Needs.first_for(self, shape: Shape) -> u8 {
   served = @bits & shape.serves
   served & ~(served -% 1)

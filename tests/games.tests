@@ -1,5 +1,5 @@
 // Games and hands for the tests.
-import melds { Card, CardRule, Cards, GroupRule, Need, Rules, SetSuits }
+import melds { Card, CardRule, Cards, Goal, GroupRule, Need, Rules, SetSuits }
 import random { Rng }
 
 pub fn gin() -> Rules { Rules(4, [1, 2, 3, 4, 5, 6, 7, 8, 9, 10, 10, 10, 10]) }
@@ -33,6 +33,32 @@ pub fn tiles() -> Rules {
     set_suits: :same,
   }
 }
+
+// Two decks and four jokers, with sets of mixed suits.
+pub fn contract_rummy() -> Rules {
+  Rules {
+    ..Rules(4, [1, 2, 3, 4, 5, 6, 7, 8, 9, 10, 10, 10, 10], copies: 2),
+    wilds: [CardRule { copies: 4, penalty: 25 }],
+    set_suits: :mixed,
+  }
+}
+
+pub fn gin_with_jokers() -> Rules {
+  Rules { ..gin(), wilds: [CardRule { copies: 2, penalty: 25 }] }
+}
+
+pub fn mahjong() -> Rules {
+  Rules {
+    ..Rules(3, [1; 9], copies: 4),
+    runs: GroupRule { max_size: 3 },
+    sets: GroupRule { max_size: 4 },
+    set_suits: :same,
+  }
+}
+
+pub fn set_and_run() -> Goal { Goal([:set(3), :run(4)]) }
+
+pub fn four_groups_and_a_pair() -> Goal { Goal(List.filled(4, Need.either(3)) + [Need.set(2)]) }
 
 // Reads cards such as "Ac Td *".
 pub fn listed(text: Str) -> List<Card> {
@@ -103,6 +129,18 @@ pub fn invent_needs(edit rng: Rng) -> List<Need> {
     size = [2, 2, 2, 3, 3, 3, 4, 5][rng.below(8)]
     [Need.run(size), Need.set(size), Need.either(size)][rng.below(3)]
   })
+}
+
+// A question about a goal in an invented game, with few enough cards in play for the model.
+pub data Question { rules: Rules, needs: List<Need>, hand: List<Card>, seen: List<Card> }
+
+pub fn invent_question(edit rng: Rng) -> Question {
+  rules = invent(edit rng)
+  var deck = deck_of(rules)
+  rng.shuffle(edit deck)
+  hand = deck.first_items(rng.below(9))
+  seen = deck[min(hand.size + rng.below(9), deck.size)..]
+  Question { rules, needs: invent_needs(edit rng), hand, seen }
 }
 
 // Sizes that send a hand through the general search, the tables, or some of each.

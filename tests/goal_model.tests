@@ -1,12 +1,12 @@
 // Goals in their slow and obvious form. It tries every group for each need in turn, on lists of
 // cards, and calls none of the package's code.
-import melds { Card, GroupRule, Need, Rules }
+import melds { Card, GoalPlan, GroupRule, Need, Rules }
 import ./games { deck_of, gin, listed }
 import ./model { without }
 import ./plain
 
 // The game's rules, with the need's size in place of the game's, and only its kinds of group.
-pub fn rules_for(rules: Rules, need: Need) -> Rules {
+fn rules_for(rules: Rules, need: Need) -> Rules {
   match need {
     :run(size) => Rules { ..rules, runs: sized(rules.runs, size), sets: none }
     :set(size) => Rules { ..rules, runs: none, sets: sized(rules.sets, size) }
@@ -49,6 +49,28 @@ fn selections(cards: [Card], size: Int) -> List<List<Card>> {
 pub data Shortfall { missing: Int, missing_wilds: Int, spare_cost: Int }
 
 Shortfall is Ordered
+
+pub fn shortfall_of(rules: Rules, plan: GoalPlan) -> Shortfall {
+  Shortfall {
+    missing: plan.cards_away,
+    missing_wilds: plan.groups.sum(planned => planned.missing.count(card => card is :wild(_))),
+    spare_cost: plain.cost(rules, plan.spare.list()),
+  }
+}
+
+// Whether a plan has a group for each need, that's made of the hand and unseen cards as it says.
+pub fn is_sound(rules: Rules, needs: [Need], hand: [Card], seen: [Card], plan: GoalPlan) -> Bool {
+  if plan.groups.size != needs.size { return false }
+  for at, planned in plan.groups {
+    if not plain.is_laid_out(rules_for(rules, needs[at]), planned.group) { return false }
+  }
+
+  held = plan.groups.flat_map(planned => without(planned.group.cards, planned.missing))
+  missing = plan.groups.flat_map(planned => planned.missing)
+  without(hand, held + plan.spare.list()).is_empty()
+    and lacking(deck_of(rules), hand + seen + missing).is_empty()
+    and plan.cards_away == missing.size
+}
 
 // The groups are listed once, for a hand and the questions that follow from it.
 pub type GoalModel { rules: Rules, groups: List<List<List<Card>>> }
