@@ -2,6 +2,7 @@
 //
 // A run's cards are in a word with a field for each rank, and a set's in one with a field for each
 // suit, as in picks.stet.
+import ./card_set { CardSet }
 import ./cards { Card, Cards, Rank, Suit }
 import ./fields
 import ./rules { Rulebook }
@@ -31,6 +32,13 @@ internal fn Draft.wild_room(self) -> Int { min(@holes, @shape.max_wilds) }
 internal fn Draft.partners(self, book: Rulebook, cards: Cards) -> u64 {
   word = if @shape.is_run { cards.words[@line] } else { cards.column(@line, book.suit_count) }
   @partners_among(book, word)
+}
+
+// Its unseen partners, and the wild cards if it has room for one.
+internal fn Draft.draws(self, book: Rulebook, unseen: Cards) -> CardSet {
+  var draws = if @wild_room() > 0 { CardSet.wilds() } else { CardSet() }
+  for field in fields.indexes(@partners(book, unseen)) { draws.add(@card(field)) }
+  draws
 }
 
 fn Draft.partners_among(self, book: Rulebook, word: u64) -> u64 {

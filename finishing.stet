@@ -1,4 +1,5 @@
 // Finds some way to finish a goal's groups from a supply of cards, or shows that there's none.
+import ./card_set { CardSet }
 import ./cards { Card, Cards }
 import ./drafts { Draft }
 import ./fields
@@ -48,6 +49,39 @@ internal fn Finisher.finish(
 
   // allow(may-not-terminate): Each level uses or drops a card, or finishes a draft.
   @fill(first, first.partners(@book, supply.naturals), drafts[1..], needs, supply)
+}
+
+// Takes each card out of `wanted` that some way to finish could use. The wild cards go if a way
+// could use more of them than it has to.
+internal fn Finisher.cross_off(
+  edit self,
+  edit wanted: CardSet,
+  drafts: [Draft],
+  needs: Needs,
+  supply: Supply,
+) {
+  one_more = Supply { ..supply, min_wilds: supply.min_wilds + 1 }
+  if wanted.overlaps(CardSet.wilds()) and @finish(drafts, needs, one_more) is not none {
+    wanted = wanted.except(CardSet.wilds())
+  }
+
+  for at, draft in drafts {
+    for field in fields.indexes(draft.partners(@book, supply.naturals)) {
+      card = draft.card(field)
+      if not wanted.has(card) { continue }
+      with_card = [draft.with_card(field)] + drafts[..at] + drafts[at + 1..]
+      if @finish(with_card, needs, supply.without(card)) is not none { wanted.remove(card) }
+    }
+  }
+
+  for shape in @shapes.list {
+    rest = needs.after(shape) else continue
+    for card in supply.naturals.distinct() {
+      if not wanted.has(card) { continue }
+      with_card = [Draft(shape, card.word(), card.field())] + drafts
+      if @finish(with_card, rest, supply.without(card)) is not none { wanted.remove(card) }
+    }
+  }
 }
 
 // Tries each way to finish one draft, until one of them lets the rest be finished.

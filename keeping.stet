@@ -5,6 +5,7 @@
 // the rest of a hand can add then doesn't depend on the drafts before it, so it can be remembered.
 // But two drafts may be waiting for the same copy. So that's only a ceiling, and a way counts once
 // the Finisher has finished all of its drafts together.
+import ./card_set { CardSet }
 import ./cards { Card, Cards, Rank, Suit }
 import ./drafts { Draft }
 import ./fields
@@ -18,14 +19,14 @@ import ./shapes { Needs, Shape, Shapes }
 // only break ties.
 const card_score = 1 << 21
 
-// The ceiling when there's no way at all. No cards can make up for it.
-const hopeless = -(1 << 40)
+// The outlook when there's no way at all. No cards can make up for it.
+const hopeless = Outlook { score: -(1 << 40), draws: CardSet() }
 
 // No way scores this much.
 const perfect = 1 << 40
 
 // The memo only saves time, so it's emptied at this size, which is some 100 MB.
-const max_memo_size = 1 << 19
+const max_memo_size = 1 << 18
 
 // What's left to share out.
 data Position {
@@ -37,17 +38,28 @@ data Position {
   free_wilds: u8,
 }
 
+// A ceiling on what the rest of a way adds to its score. `draws` has each card that the rest of a
+// way which reaches that ceiling could be missing, and maybe others.
+data Outlook { score: Int, draws: CardSet }
+
+fn Outlook.plus(self, gain: Int) -> Outlook { Outlook { ..self, score: @score + gain } }
+
+fn Outlook.merge(edit self, other: Outlook) {
+  if other.score > @score { self = other }
+  if other.score == @score { @draws = @draws.union(other.draws) }
+}
+
 // The scratch space of one question about a goal. It may be about several hands, if the same cards
 // are unseen.
 internal type Keeper {
   book: read Rulebook,
   shapes: read Shapes,
   unseen: Cards,
+  any_unseen: CardSet,
   finisher: Finisher,
   // It's there if the kept cards' penalties count toward the score.
   prices: Prices? = none,
-  // The most that each position can add to a score.
-  memo: Map<Position, Int> = Map(),
+  memo: Map<Position, Outlook> = Map(),
   // Where the search of this hand began, and the drafts on the way from there.
   root: Position? = none,
   drafts: List<Draft> = [],
@@ -55,10 +67,12 @@ internal type Keeper {
   target: Int = 0,
   // The groups of the best way so far.
   found: List<Draft>? = none,
+  // The cards that are being asked about, and that no way has been found to miss yet.
+  wanted: CardSet = CardSet(),
 }
 
 internal fn Keeper.new(book: Rulebook, shapes: Shapes, unseen: Cards) -> Keeper {
-  Keeper { book, shapes, unseen, finisher: Finisher(book, shapes) }
+  Keeper { book, shapes, unseen, any_unseen: CardSet.of(unseen), finisher: Finisher(book, shapes) }
 }
 
 // The most cards of the hand that can be in the goal's groups, or none if it's out of reach.
@@ -67,6 +81,16 @@ internal fn Keeper.most_kept(edit self, hand: Cards) -> Int? {
   var kept = min(hand.size(), @shapes.all_needs.size)
   while @search(hand, kept, @unseen.wild_count()) is none { kept -= 1 }
   kept
+}
+
+// The unseen cards that would let one more be kept, or none if no way keeps this many. It's only
+// right if no way keeps more.
+internal fn Keeper.draws(edit self, hand: Cards, kept: Size) -> CardSet? {
+  asked = if kept < @shapes.all_needs.size { @any_unseen } else { CardSet() }
+  @wanted = asked
+  way = @search(hand, kept, @unseen.wild_count())
+  useless = replace(edit @wanted, CardSet())
+  if way is none { none } else { asked.except(useless) }
 }
 
 // The groups of a best plan, or none if the goal is out of reach. It changes what a score is, and
@@ -96,25 +120,34 @@ fn Keeper.search(edit self, hand: Cards, kept: Size, missing_wilds: Int) -> List
   @found.take()
 }
 
-// Tries each way on from here that may bring the score up to the target. Returns a ceiling on what
-// any way on from here adds to it.
-fn Keeper.visit(edit self, position: Position, score: Int) -> Int {
+// Tries each way on from here that could change the answer.
+fn Keeper.visit(edit self, position: Position, score: Int) -> Outlook {
   if position.needs.bits == 0 { return @arrive(position, score) }
   (suit, rank) = @next_card(position.naturals) else return @arrive(position, score)
-  rough = @ceiling(position, position.needs.size)
-  if score + rough < @target { return rough }
-  known = @memo.get(position) else @ceiling(position, @room_need_by_need(position))
-  if score + known < @target { return known }
+  rough = @outlook(position, position.needs.size)
+  if score + rough.score < @target { return rough }
+  known = @memo.get(position) else @outlook(position, @room_need_by_need(position))
+  if not @could_matter(known.plus(score)) { return known }
 
   // allow(may-not-terminate): Each level has at least one card fewer.
-  ceiling = min(known, @branch(position, suit, rank, score))
+  outlook = @branch(position, suit, rank, score)
+  lowest = if outlook.score <= known.score { outlook } else { known }
   if @memo.size == max_memo_size { @memo.clear() }
-  @memo[position] = ceiling
-  ceiling
+  @memo[position] = lowest
+  lowest
+}
+
+// Once one way has reached the target, another that ties only matters if it could show a new draw.
+fn Keeper.could_matter(self, whole: Outlook) -> Bool {
+  if whole.score != @target { return whole.score > @target }
+  @found is none
+    or @prices is not none
+    or @wanted.overlaps(whole.draws)
+    or @drafts.any(draft => @wanted.overlaps(draft.draws(@book, @unseen)))
 }
 
 // This card either starts a draft, or all of its copies are spare.
-fn Keeper.branch(edit self, position: Position, suit: Suit, rank: Rank, score: Int) -> Int {
+fn Keeper.branch(edit self, position: Position, suit: Suit, rank: Rank, score: Int) -> Outlook {
   card = Card.natural(suit, rank)
   gain = @score_of(card)
   var best = hopeless
@@ -122,33 +155,34 @@ fn Keeper.branch(edit self, position: Position, suit: Suit, rank: Rank, score: I
     needs = position.needs.after(shape) else continue
     rest = Position { ..position, naturals: position.naturals.without(card), needs }
     draft = Draft(shape, suit, rank)
-    partners = draft.partners(@book, rest.naturals)
-    best = max(best, gain + @grow(draft, partners, rest, score + gain))
+    best.merge(@grow(draft, draft.partners(@book, rest.naturals), rest, score + gain).plus(gain))
   }
 
-  max(best, @visit(Position { ..position, naturals: position.naturals.without_any(card) }, score))
+  best.merge(@visit(Position { ..position, naturals: position.naturals.without_any(card) }, score))
+  best
 }
 
 // Tries the draft with each choice of its held partners.
-fn Keeper.grow(edit self, draft: Draft, partners: u64, position: Position, score: Int) -> Int {
+fn Keeper.grow(edit self, draft: Draft, partners: u64, position: Position, score: Int) -> Outlook {
   unfilled = max(draft.holes_after(partners) - min(draft.wild_room(), position.held_wilds), 0)
-  rough = @ceiling(position, draft.holes - unfilled + position.needs.size)
-  if score + rough < @target { return rough }
+  rough = @outlook(position, draft.holes - unfilled + position.needs.size)
+  if score + rough.score < @target { return rough }
 
   var best = hopeless
   for field in fields.indexes(partners) {
     (grown, later) = draft.grown(@book, partners, field)
     rest = Position { ..position, naturals: position.naturals.without(draft.card(field)) }
     gain = @score_of(draft.card(field))
-    best = max(best, gain + @grow(grown, later, rest, score + gain))
+    best.merge(@grow(grown, later, rest, score + gain).plus(gain))
   }
 
-  max(best, @close(draft, position, score))
+  best.merge(@close(draft, position, score))
+  best
 }
 
 // Goes on to the next draft, with no more held natural cards in this one. It takes all the held
 // wild cards that it has room for, since each keeps a card wherever it goes.
-fn Keeper.close(edit self, draft: Draft, position: Position, score: Int) -> Int {
+fn Keeper.close(edit self, draft: Draft, position: Position, score: Int) -> Outlook {
   needed = draft.holes_after(draft.partners(@book, @unseen))
   if needed > min(draft.wild_room(), position.free_wilds) { return hopeless }
   placed = min(draft.wild_room(), position.held_wilds)
@@ -160,30 +194,35 @@ fn Keeper.close(edit self, draft: Draft, position: Position, score: Int) -> Int 
 
   gain = @score_of_wilds(position, placed)
   @drafts.push(draft)
-  ceiling = gain + @visit(rest, score + gain)
+  after = @visit(rest, score + gain)
   _ = @drafts.pop()
-  ceiling
+  Outlook { score: gain + after.score, draws: after.draws.union(draft.draws(@book, @unseen)) }
 }
 
 // The groups of any needs that are left have no held natural card, but may take held wild ones.
-fn Keeper.arrive(edit self, position: Position, score: Int) -> Int {
+fn Keeper.arrive(edit self, position: Position, score: Int) -> Outlook {
   root = @root else panic("a search has begun")
   most = min(position.held_wilds, @shapes.wild_room(position.needs))
+  draws = if position.needs.bits == 0 { CardSet() } else { @any_unseen }
   for placed in reverse 0..most + 1 {
     total = score + @score_of_wilds(position, placed)
-    if total < @target { break }
+    if not @could_matter(Outlook { score: total, draws }) { break }
     supply = Supply {
       naturals: @unseen.naturals(),
       wilds: root.free_wilds,
       min_wilds: root.held_wilds - position.held_wilds + placed,
     }
 
-    if @finisher.finish(@drafts, position.needs, supply) is some(groups) {
-      (@found, @target) = (groups, if @prices is none { perfect } else { total + 1 })
+    @found = @finisher.finish(@drafts, position.needs, supply) else continue
+    if @prices is not none {
+      @target = total + 1
+    } else {
+      @finisher.cross_off(edit @wanted, @drafts, position.needs, supply)
+      if @wanted.is_empty() { @target = perfect }
     }
   }
 
-  @score_of_wilds(position, most)
+  Outlook { score: @score_of_wilds(position, most), draws }
 }
 
 fn Keeper.next_card(self, naturals: Cards) -> (Suit, Rank)? {
@@ -199,10 +238,11 @@ fn Keeper.score_of_wilds(self, position: Position, count: Int) -> Int {
   count * card_score + (@prices?.of_wilds(position.held_wilds, count) else 0)
 }
 
-// A ceiling on the score of what's left, if at most this many of its cards can be kept.
-fn Keeper.ceiling(self, position: Position, room: Int) -> Int {
+// The outlook without a search, if at most this many of the cards that are left can be kept.
+fn Keeper.outlook(self, position: Position, room: Int) -> Outlook {
   count = min(room, position.naturals.size() + position.held_wilds)
-  count * card_score + (@prices?.of_costliest(position.naturals, position.held_wilds, count) else 0)
+  price = @prices?.of_costliest(position.naturals, position.held_wilds, count) else 0
+  Outlook { score: count * card_score + price, draws: @any_unseen }
 }
 
 // A ceiling on the cards that can be kept, from what each need could keep if it were the only one.

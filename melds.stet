@@ -8,6 +8,7 @@ import ./cost
 import ./discards
 import ./draw_list
 import ./fast { FastTables }
+import ./goal_advice
 import ./goal_plan
 import ./goals
 import ./grouping
@@ -43,6 +44,7 @@ pub type Need = goals.Need
 pub type BadGoal = goals.BadGoal
 pub type GoalPlan = goal_plan.GoalPlan
 pub type PlannedGroup = goal_plan.PlannedGroup
+pub type GoalDraw = goal_advice.GoalDraw
 
 // A game's rules, made ready for questions about hands. Make it once. It never changes, so threads
 // can share it.
@@ -153,4 +155,11 @@ pub fn Game.useful_draws(
 pub fn Game.plan_toward(self, goal: Goal, hand: Cards, seen: Cards = Cards()) -> GoalPlan?
     fails TooMany {
   goal_plan.best(@book, goal, hand, @book.deck.minus(hand).minus(seen))
+}
+
+// Every unseen card that would bring the hand one card closer to the goal, in the order of
+// `Cards.list`. There are none if the goal is met or out of reach.
+pub fn Game.draws_toward(self, goal: Goal, hand: Cards, seen: Cards = Cards()) -> List<GoalDraw>
+    fails TooMany {
+  goal_advice.draws(@book, goal, hand, @book.deck.minus(hand).minus(seen))
 }

@@ -1,6 +1,6 @@
 // Goals in their slow and obvious form. It tries every group for each need in turn, on lists of
 // cards, and calls none of the package's code.
-import melds { Card, GoalPlan, GroupRule, Need, Rules }
+import melds { Card, GoalDraw, GoalPlan, GroupRule, Need, Rules }
 import ./games { deck_of, gin, listed }
 import ./model { without }
 import ./plain
@@ -124,6 +124,19 @@ pub fn GoalModel.shortfall(self, hand: [Card], seen: [Card]) -> Shortfall? {
   }
 
   none
+}
+
+pub fn GoalModel.draws(self, hand: [Card], seen: [Card]) -> List<GoalDraw> {
+  away = @shortfall(hand, seen)?.missing else return []
+  unseen = without(deck_of(@rules), hand + seen)
+  var draws = List<GoalDraw>()
+  for copies in unseen.chunks_by(card => card) {
+    if @best(0, hand + copies[..1], without(unseen, copies[..1]), away - 1) is not none {
+      draws.push(GoalDraw { card: copies[0], unseen: copies.size })
+    }
+  }
+
+  draws
 }
 
 test "the model gets the ticket's first two cases" {
