@@ -75,9 +75,14 @@ internal fn Keeper.new(book: Rulebook, shapes: Shapes, unseen: Cards) -> Keeper 
   Keeper { book, shapes, unseen, any_unseen: CardSet.of(unseen), finisher: Finisher(book, shapes) }
 }
 
+// This is far quicker than a search that finds no way at any score.
+internal fn Keeper.can_reach(edit self, hand: Cards) -> Bool {
+  @finisher.can_reach(hand.plus(@unseen))
+}
+
 // The most cards of the hand that can be in the goal's groups, or none if it's out of reach.
 internal fn Keeper.most_kept(edit self, hand: Cards) -> Int? {
-  if not @finisher.can_reach(hand.plus(@unseen)) { return none }
+  if not @can_reach(hand) { return none }
   var kept = min(hand.size(), @shapes.all_needs.size)
   while @search(hand, kept, @unseen.wild_count()) is none { kept -= 1 }
   kept

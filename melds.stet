@@ -45,6 +45,8 @@ pub type BadGoal = goals.BadGoal
 pub type GoalPlan = goal_plan.GoalPlan
 pub type PlannedGroup = goal_plan.PlannedGroup
 pub type GoalDraw = goal_advice.GoalDraw
+pub type GoalDiscard = goal_advice.GoalDiscard
+pub type GoalDiscards = goal_advice.GoalDiscards
 
 // A game's rules, made ready for questions about hands. Make it once. It never changes, so threads
 // can share it.
@@ -162,4 +164,11 @@ pub fn Game.plan_toward(self, goal: Goal, hand: Cards, seen: Cards = Cards()) ->
 pub fn Game.draws_toward(self, goal: Goal, hand: Cards, seen: Cards = Cards()) -> List<GoalDraw>
     fails TooMany {
   goal_advice.draws(@book, goal, hand, @book.deck.minus(hand).minus(seen))
+}
+
+// The cards whose discard leaves the hand closest to the goal. It's none if the hand is empty, or if
+// every discard leaves the goal out of reach.
+pub fn Game.discards_toward(self, goal: Goal, hand: Cards, seen: Cards = Cards()) -> GoalDiscards?
+    fails TooMany {
+  goal_advice.discards(@book, goal, hand, @book.deck.minus(hand).minus(seen))
 }

@@ -1,6 +1,6 @@
 // Goals in their slow and obvious form. It tries every group for each need in turn, on lists of
 // cards, and calls none of the package's code.
-import melds { Card, GoalDraw, GoalPlan, GroupRule, Need, Rules }
+import melds { Card, GoalDiscard, GoalDiscards, GoalDraw, GoalPlan, GroupRule, Need, Rules }
 import ./games { deck_of, gin, listed }
 import ./model { without }
 import ./plain
@@ -137,6 +137,21 @@ pub fn GoalModel.draws(self, hand: [Card], seen: [Card]) -> List<GoalDraw> {
   }
 
   draws
+}
+
+pub fn GoalModel.discards(self, hand: [Card], seen: [Card]) -> GoalDiscards? {
+  var options = deck_of(@rules).filter(card => hand.has(card))
+  options.dedup()
+  after = options.map(card => @shortfall(without(hand, [card]), seen + [card])?.missing)
+  cards_away = try after.filter_map(away => away).min()
+  var cards = List<GoalDiscard>()
+  for at, card in options {
+    if after[at] != cards_away { continue }
+    outs = @draws(without(hand, [card]), seen + [card]).sum(draw => draw.unseen)
+    cards.push(GoalDiscard { card, outs })
+  }
+
+  GoalDiscards { cards: cards.sorted_by(discard => -discard.outs), cards_away }
 }
 
 test "the model gets the ticket's first two cases" {
