@@ -37,7 +37,9 @@ internal fn discards(book: Rulebook, goal: Goal, hand: Cards, unseen: Cards) -> 
     }
 
     cards.sort_by(discard => -discard.outs)
-    if not cards.is_empty() { return GoalDiscards { cards, cards_away: goal.size() - kept } }
+    if not cards.is_empty() {
+      return GoalDiscards { cards, cards_away: goal.size() - kept }
+    }
   }
 
   none

@@ -31,11 +31,21 @@ const max_memo_size = 1 << 18
 // What's left to share out.
 data Position {
   naturals: Cards,
+  natural_count: u16,
   needs: Needs,
   // The held wild cards that no draft has had room for.
   held_wilds: u8,
   // The wild cards, held or unseen, that no draft depends on.
   free_wilds: u8,
+}
+
+fn Position.without(self, card: Card) -> Position {
+  Position { ..self, naturals: @naturals.without(card), natural_count: @natural_count - 1 }
+}
+
+fn Position.without_any(self, card: Card) -> Position {
+  natural_count = @natural_count - u16(@naturals.count(card))
+  Position { ..self, naturals: @naturals.without_any(card), natural_count }
 }
 
 // A ceiling on what the rest of a way adds to its score. `draws` has each card that the rest of a
@@ -115,6 +125,7 @@ internal fn Keeper.best_groups(take self, hand: Cards) -> List<Draft>? {
 fn Keeper.search(edit self, hand: Cards, kept: Size, missing_wilds: Int) -> List<Draft>? {
   root = Position {
     naturals: hand.naturals(),
+    natural_count: u16(hand.naturals().size()),
     needs: @shapes.all_needs,
     held_wilds: u8(hand.wild_count()),
     free_wilds: u8(hand.wild_count() + missing_wilds),
@@ -127,15 +138,14 @@ fn Keeper.search(edit self, hand: Cards, kept: Size, missing_wilds: Int) -> List
 
 // Tries each way on from here that could change the answer.
 fn Keeper.visit(edit self, position: Position, score: Int) -> Outlook {
-  if position.needs.bits == 0 { return @arrive(position, score) }
-  (suit, rank) = @next_card(position.naturals) else return @arrive(position, score)
+  if position.needs.bits == 0 or position.natural_count == 0 { return @arrive(position, score) }
   rough = @outlook(position, position.needs.size)
   if score + rough.score < @target { return rough }
   known = @memo.get(position) else @outlook(position, @room_need_by_need(position))
   if not @could_matter(known.plus(score)) { return known }
 
   // allow(may-not-terminate): Each level has at least one card fewer.
-  outlook = @branch(position, suit, rank, score)
+  outlook = @branch(position, score)
   lowest = if outlook.score <= known.score { outlook } else { known }
   if @memo.size == max_memo_size { @memo.clear() }
   @memo[position] = lowest
@@ -151,19 +161,20 @@ fn Keeper.could_matter(self, whole: Outlook) -> Bool {
     or @drafts.any(draft => @wanted.overlaps(draft.draws(@book, @unseen)))
 }
 
-// This card either starts a draft, or all of its copies are spare.
-fn Keeper.branch(edit self, position: Position, suit: Suit, rank: Rank, score: Int) -> Outlook {
+// The next card either starts a draft, or all of its copies are spare.
+fn Keeper.branch(edit self, position: Position, score: Int) -> Outlook {
+  (suit, rank) = @next_card(position.naturals) else panic("a natural card is left")
   card = Card.natural(suit, rank)
   gain = @score_of(card)
   var best = hopeless
   for shape in @shapes.list {
     needs = position.needs.after(shape) else continue
-    rest = Position { ..position, naturals: position.naturals.without(card), needs }
+    rest = Position { ..position.without(card), needs }
     draft = Draft(shape, suit, rank)
     best.merge(@grow(draft, draft.partners(@book, rest.naturals), rest, score + gain).plus(gain))
   }
 
-  best.merge(@visit(Position { ..position, naturals: position.naturals.without_any(card) }, score))
+  best.merge(@visit(position.without_any(card), score))
   best
 }
 
@@ -176,9 +187,9 @@ fn Keeper.grow(edit self, draft: Draft, partners: u64, position: Position, score
   var best = hopeless
   for field in fields.indexes(partners) {
     (grown, later) = draft.grown(@book, partners, field)
-    rest = Position { ..position, naturals: position.naturals.without(draft.card(field)) }
-    gain = @score_of(draft.card(field))
-    best.merge(@grow(grown, later, rest, score + gain).plus(gain))
+    card = draft.card(field)
+    gain = @score_of(card)
+    best.merge(@grow(grown, later, position.without(card), score + gain).plus(gain))
   }
 
   best.merge(@close(draft, position, score))
@@ -245,13 +256,15 @@ fn Keeper.score_of_wilds(self, position: Position, count: Int) -> Int {
 
 // The outlook without a search, if at most this many of the cards that are left can be kept.
 fn Keeper.outlook(self, position: Position, room: Int) -> Outlook {
-  count = min(room, position.naturals.size() + position.held_wilds)
+  count = min(room, Int(position.natural_count) + position.held_wilds)
   price = @prices?.of_costliest(position.naturals, position.held_wilds, count) else 0
   Outlook { score: count * card_score + price, draws: @any_unseen }
 }
 
 // A ceiling on the cards that can be kept, from what each need could keep if it were the only one.
 fn Keeper.room_need_by_need(self, position: Position) -> Int {
+  // With no cards to spare, it seldom rules out enough to pay for itself.
+  if position.natural_count <= position.needs.size { return position.needs.size }
   naturals =
     @shapes.best_for_each(position.needs, shape => @most_naturals(shape, position.naturals))
   min(naturals + position.held_wilds, position.needs.size)

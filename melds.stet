@@ -166,8 +166,8 @@ pub fn Game.draws_toward(self, goal: Goal, hand: Cards, seen: Cards = Cards()) -
   goal_advice.draws(@book, goal, hand, @book.deck.minus(hand).minus(seen))
 }
 
-// The cards whose discard leaves the hand closest to the goal. It's none if the hand is empty, or if
-// every discard leaves the goal out of reach.
+// The cards whose discard leaves the hand closest to the goal. It's none if the hand is empty, or
+// if every discard leaves the goal out of reach.
 pub fn Game.discards_toward(self, goal: Goal, hand: Cards, seen: Cards = Cards()) -> GoalDiscards?
     fails TooMany {
   goal_advice.discards(@book, goal, hand, @book.deck.minus(hand).minus(seen))
