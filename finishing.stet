@@ -45,9 +45,8 @@ internal fn Finisher.finish(
   needs: Needs,
   supply: Supply,
 ) -> List<Draft>? {
-  first = drafts.first() else return @start(needs, supply)
-
   // allow(may-not-terminate): Each level uses or drops a card, or finishes a draft.
+  first = drafts.first() else return @start(needs, supply)
   @fill(first, first.partners(@book, supply.naturals), drafts[1..], needs, supply)
 }
 
