@@ -16,6 +16,8 @@ pub data GoalDiscard { card: Card, outs: Int }
 pub data GoalDiscards { cards: List<GoalDiscard>, cards_away: Int }
 
 internal fn draws(book: Rulebook, goal: Goal, hand: Cards, unseen: Cards) -> List<GoalDraw> {
+  claim every draw in result { draw.unseen == unseen.count(draw.card) and draw.unseen > 0 }
+
   shapes = Shapes(book, goal)
   var keeper = Keeper(book, shapes, unseen)
   kept = keeper.most_kept(hand) else return []
@@ -25,10 +27,16 @@ internal fn draws(book: Rulebook, goal: Goal, hand: Cards, unseen: Cards) -> Lis
 // A discard goes from the hand to the seen cards. So the same cards stay unseen, and one keeper
 // serves for all of them.
 internal fn discards(book: Rulebook, goal: Goal, hand: Cards, unseen: Cards) -> GoalDiscards? {
+  claim if result is some(best) {
+    best.cards.size > 0 and every discard in best.cards { hand.count(discard.card) > 0 }
+  }
+
   shapes = Shapes(book, goal)
   var keeper = Keeper(book, shapes, unseen)
   most = try keeper.most_kept(hand)
-  options = hand.distinct().filter(card => keeper.can_reach(hand.without(card)))
+  var options = hand.list()
+  options.dedup()
+  options.retain(card => keeper.can_reach(hand.without(card)))
   for kept in reverse 0..most + 1 {
     var cards = List<GoalDiscard>()
     for card in options {
@@ -48,6 +56,8 @@ internal fn discards(book: Rulebook, goal: Goal, hand: Cards, unseen: Cards) -> 
 fn listed(useful: CardSet, unseen: Cards) -> List<GoalDraw> {
   var found = List<GoalDraw>()
   for card in unseen.distinct() {
+    invariant every other: Card { _rest.left.count(other) <= unseen.count(other) }
+
     if useful.has(card) { found.push(GoalDraw { card, unseen: unseen.count(card) }) }
   }
 

@@ -2,6 +2,7 @@
 import ./cards { Card, Cards, Rank, Suit, wild_word }
 import ./fields
 import ./groups { Meld, melds }
+import ./picks { length_of }
 import ./plans { floor_cannot_be_beaten }
 import ./rules { Rulebook, stays_in_deck }
 import ./search { Search }
@@ -89,7 +90,7 @@ fn best_meld(
 }
 
 // Whether the cards are those of the meld.
-spec fn shows(cards: [Card], meld: Meld) -> Bool {
+internal spec fn shows(cards: [Card], meld: Meld) -> Bool {
   every card: Card {
     cards.count(member => member == card) == meld.count(card.word(), card.field())
   }
@@ -100,7 +101,10 @@ fn lay_out(book: Rulebook, meld: Meld) -> Group {
   claim is_allowed(book.rules, result) and shows(result.cards, meld)
 
   match meld {
-    :run(suit, ranks, wilds) => lay_out_run(book, suit, ranks, wilds)
+    :run(suit, ranks, wilds) => {
+      proof stays_in_deck(book, suit)
+      lay_out_run(book, suit, ranks, wilds)
+    }
     :set(rank, suits, wilds) => {
       set = lay_out_set(rank, suits, wilds)
       proof shows_allowed_set(book, set.cards, rank, suits, wilds)
@@ -158,17 +162,32 @@ internal fn lay_out_set(rank: Rank, suits: u64, wilds: u64) -> Group {
   Group { kind: :set(rank), cards }
 }
 
+// Whether this many wild cards fill the gaps between the ranks, and a suit has room for them all.
+internal spec fn fits_in_suit(book: Rulebook, ranks: u64, wilds: Int) -> Bool {
+  ranks != 0
+    and fields.is_mask(ranks)
+    and fields.highest(ranks) < book.rank_count
+    and length_of(true, ranks) <= fields.sum(ranks) + wilds <= book.rank_count
+}
+
 // The wild cards that fill no gap go at the top, unless the suit ends too soon.
 internal fn lay_out_run(book: Rulebook, suit: Suit, ranks: u64, wilds: u64) -> Group {
-  proved require Meld.run(suit, ranks, wilds).is_allowed(book)
-  claim is_allowed(book.rules, result) and shows(result.cards, :run(suit, ranks, wilds))
+  proved require wilds < 1 << 63 and fits_in_suit(book, ranks, fields.sum(wilds))
+  claim shows(result.cards, :run(suit, ranks, wilds))
+  claim result.cards.size == fields.sum(ranks) + fields.sum(wilds)
+  claim wilds_in(result.cards) == fields.sum(wilds)
+  claim result.kind is :run(its_suit, first_rank)
+    and its_suit == suit
+    and first_rank + result.cards.size <= book.rank_count
+    and every at, card in result.cards {
+      card is :wild(_) or card == :natural(suit, first_rank + at)
+    }
 
   size = fields.total(ranks) + fields.total(wilds)
   first_rank = min(fields.lowest(ranks), book.rank_count - size)
   var wilds_left = wilds, cards = List<Card>()
   cards.reserve(size)
   proof {
-    stays_in_deck(book, suit)
     fields.fits_its_span(ranks)
     fields.sum_grows(ranks, first_rank + size, fields.per_word)
   }

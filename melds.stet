@@ -15,7 +15,7 @@ import ./grouping
 import ./plans { floor_cannot_be_beaten }
 import ./rules { Rulebook }
 import ./search { Search }
-import ./terms { are_playable, can_deal, cannot_be_beaten, rule_for }
+import ./terms { are_playable, can_deal, can_show, cannot_be_beaten, rule_for }
 
 pub type Suit = cards.Suit
 pub type Rank = cards.Rank
@@ -156,6 +156,36 @@ pub fn Game.useful_draws(
 // reach. `seen` is as for `useful_draws`.
 pub fn Game.plan_toward(self, goal: Goal, hand: Cards, seen: Cards = Cards()) -> GoalPlan?
     fails TooMany {
+  claim succeeds == can_show(@rules(), hand, seen)
+
+  // There's a group for each need, in the goal's order.
+  claim if succeeds and result is some(plan) {
+    plan.groups.size == goal.needs.size and every at, planned in plan.groups {
+      terms.meets(@rules(), goal.needs[at], planned.group) and terms.misses_own_cards(planned)
+    }
+  }
+
+  // The held and spare cards are exactly the hand, so adding the missing ones meets the goal.
+  claim if succeeds and result is some(plan) {
+    every card: Card {
+      terms.planned_in(plan.groups, card) + plan.spare.count(card)
+        == hand.count(card) + terms.missing_in(plan.groups, card)
+    }
+  }
+
+  claim if succeeds and result is some(plan) {
+    plan.cards_away == plan.groups.sum(planned => planned.missing.size)
+  }
+
+  // It never counts on a copy that's visible, or waits for a card that it calls spare.
+  claim if succeeds and result is some(plan) {
+    every card: Card {
+      missing = terms.missing_in(plan.groups, card)
+      hand.count(card) + seen.count(card) + missing <= rule_for(@rules(), card).copies
+        and (missing == 0 or plan.spare.count(card) == 0)
+    }
+  }
+
   goal_plan.best(@book, goal, hand, @book.deck.minus(hand).minus(seen))
 }
 
@@ -163,6 +193,16 @@ pub fn Game.plan_toward(self, goal: Goal, hand: Cards, seen: Cards = Cards()) ->
 // `Cards.list`. There are none if the goal is met or out of reach.
 pub fn Game.draws_toward(self, goal: Goal, hand: Cards, seen: Cards = Cards()) -> List<GoalDraw>
     fails TooMany {
+  claim succeeds == can_show(@rules(), hand, seen)
+
+  // A card is never recommended when all its copies are visible.
+  claim if succeeds {
+    every draw in result {
+      visible = hand.count(draw.card) + seen.count(draw.card)
+      draw.unseen > 0 and visible + draw.unseen == rule_for(@rules(), draw.card).copies
+    }
+  }
+
   goal_advice.draws(@book, goal, hand, @book.deck.minus(hand).minus(seen))
 }
 
@@ -170,5 +210,10 @@ pub fn Game.draws_toward(self, goal: Goal, hand: Cards, seen: Cards = Cards()) -
 // if every discard leaves the goal out of reach.
 pub fn Game.discards_toward(self, goal: Goal, hand: Cards, seen: Cards = Cards()) -> GoalDiscards?
     fails TooMany {
+  claim succeeds == can_show(@rules(), hand, seen)
+  claim if succeeds and result is some(best) {
+    best.cards.size > 0 and every discard in best.cards { hand.count(discard.card) > 0 }
+  }
+
   goal_advice.discards(@book, goal, hand, @book.deck.minus(hand).minus(seen))
 }

@@ -178,6 +178,7 @@ internal type Rulebook {
   claim @sets.follow(@rules.sets, if @set_suits is :different { @suit_count } else { @deck.size() })
   claim @runs.only_skip_large_groups() and @sets.only_skip_large_groups()
   claim @set_suits == @rules.set_suits
+  claim @run_rule == @rules.runs and @set_rule == @rules.sets
   claim is_costliest_first(@wilds_costliest_first, @penalties[wild_word])
   claim every kind in 0..21 {
     @deck.count(:wild(kind)) == 0 or @wilds_costliest_first.has(kind)

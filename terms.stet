@@ -2,6 +2,8 @@
 // nothing that the package works out from those.
 import ./cards { Card, Cards, card_at, wild_word }
 import ./fields
+import ./goal_plan { PlannedGroup }
+import ./goals { Need }
 import ./grouping { Group, GroupKind, Grouping }
 import ./rules { CardRule, GroupRule, Rules }
 
@@ -118,5 +120,44 @@ internal spec fn is_grouping_of(rules: Rules, hand: Cards, grouping: Grouping) -
 internal spec fn cannot_be_beaten(rules: Rules, hand: Cards, penalty: Int) -> Bool {
   every other: Grouping {
     if is_grouping_of(rules, hand, other) { penalty <= cost(rules, other.leftover) }
+  }
+}
+
+// Whether the deck has all of the hand and all of the seen cards, together.
+internal spec fn can_show(rules: Rules, hand: Cards, seen: Cards) -> Bool {
+  every card: Card {
+    hand.count(card) + seen.count(card) <= rule_for(rules, card).copies
+  }
+}
+
+// Whether the group is of the need's kind and size, and follows the game's other rules for groups.
+internal spec fn meets(rules: Rules, need: Need, group: Group) -> Bool {
+  any_size = Rules { ..rules, runs: of_any_size(rules.runs), sets: of_any_size(rules.sets) }
+  is_allowed(any_size, group) and match need {
+    :run(size) => group.cards.size == size and group.kind is :run(_, _)
+    :set(size) => group.cards.size == size and group.kind is :set(_)
+    :either(size) => group.cards.size == size
+  }
+}
+
+internal spec fn of_any_size(optional_rule: GroupRule?) -> GroupRule? {
+  rule = optional_rule else return none
+  GroupRule { ..rule, min_size: 0, max_size: none }
+}
+
+// How many copies of a card a plan's groups have between them, held or not.
+internal spec fn planned_in(groups: [PlannedGroup], card: Card) -> Int {
+  groups.sum(planned => planned.group.cards.count(member => member == card))
+}
+
+internal spec fn missing_in(groups: [PlannedGroup], card: Card) -> Int {
+  groups.sum(planned => planned.missing.count(member => member == card))
+}
+
+// Whether each card that's missing from the group is one of its own.
+internal spec fn misses_own_cards(planned: PlannedGroup) -> Bool {
+  every card: Card {
+    planned.missing.count(member => member == card)
+      <= planned.group.cards.count(member => member == card)
   }
 }
