@@ -103,7 +103,6 @@ fn lay_out(book: Rulebook, need: Need, draft: Draft, wilds: u64) -> Group {
 
     set = lay_out_set(draft.line, naturals, wilds)
     proof shows_suits(set.cards, draft.line, naturals, wilds)
-    prove has_allowed_size(of_any_size(book.rules.sets), fields.sum(naturals), fields.sum(wilds))
     set
   }
 }

@@ -25,7 +25,7 @@ const hopeless = Outlook { score: -(1 << 40), draws: CardSet() }
 // No way scores this much.
 const perfect = 1 << 40
 
-// The memo only saves time, so it's emptied at this size, which is some 100 MB.
+// The memo only saves time, so it's emptied at this size, which is some 35 MB.
 const max_memo_size = 1 << 18
 
 // What's left to share out.
