@@ -181,7 +181,7 @@ fn Keeper.branch(edit self, position: Position, score: Int) -> Outlook {
 // Tries the draft with each choice of its held partners.
 fn Keeper.grow(edit self, draft: Draft, partners: u64, position: Position, score: Int) -> Outlook {
   unfilled = max(draft.holes_after(partners) - min(draft.wild_room(), position.held_wilds), 0)
-  rough = @outlook(position, draft.holes - unfilled + position.needs.size)
+  rough = @outlook(position, draft.holes - unfilled + position.needs.size, draft.wild_room())
   if score + rough.score < @target { return rough }
 
   var best = hopeless
@@ -255,9 +255,15 @@ fn Keeper.score_of_wilds(self, position: Position, count: Int) -> Int {
 }
 
 // The outlook without a search, if at most this many of the cards that are left can be kept.
-fn Keeper.outlook(self, position: Position, room: Int) -> Outlook {
-  count = min(room, Int(position.natural_count) + position.held_wilds)
-  price = @prices?.of_costliest(position.naturals, position.held_wilds, count) else 0
+// `open_room` is how many wild cards an open draft could take.
+fn Keeper.outlook(self, position: Position, room: Int, open_room: Int = 0) -> Outlook {
+  var wilds = Int(position.held_wilds)
+  if wilds > open_room {
+    wilds = min(wilds, open_room + @shapes.wild_room(position.needs))
+  }
+
+  count = min(room, position.natural_count + wilds)
+  price = @prices?.of_costliest(position.naturals, position.held_wilds, wilds, count) else 0
   Outlook { score: count * card_score + price, draws: @any_unseen }
 }
 

@@ -32,9 +32,15 @@ internal fn Prices.of_wilds(self, left: Size, count: Size) -> Int {
   @wilds.last_items(left)[..count].sum()
 }
 
-// What the costliest cards cost, of these natural ones and the wild ones that are left.
-internal fn Prices.of_costliest(self, naturals: Cards, wilds_left: Size, count: Size) -> Int {
-  var total = 0, wanted = count, wilds = @wilds.last_items(wilds_left)
+// What the costliest cards cost, of these natural ones and some of the wild ones that are left.
+internal fn Prices.of_costliest(
+  self,
+  naturals: Cards,
+  wilds_left: Size,
+  max_wilds: Size,
+  count: Size,
+) -> Int {
+  var total = 0, wanted = count, wilds = @wilds.last_items(wilds_left)[..max_wilds]
   for it in @naturals {
     while wanted > 0 and wilds is [penalty, ..] and penalty >= it.penalty {
       (total, wanted, wilds) = (total + penalty, wanted - 1, wilds[1..])

@@ -1,6 +1,6 @@
 // Goals and hands of the sizes that real games have, and larger.
 import cores
-import melds { Card, CardRule, Cards, Game, Goal, GoalDiscard, GoalDraw, Need, Rules }
+import melds { Card, CardRule, Cards, Game, Goal, GoalDiscard, GoalDraw, GroupRule, Need, Rules }
 import random { Rng }
 import ./games { cards, contract_rummy, four_groups_and_a_pair, invent, mahjong, shuffled }
 import ./goal_model { GoalModel, is_sound, shortfall_of }
@@ -133,6 +133,31 @@ test "the largest goals are answered in the largest deck, with none of it held o
   expect game.draws_toward(goal, Cards()).sum(draw => draw.unseen) == 1323
   expect game.plan_toward(goal, game.deck())?.spare.size() == 1323 - 21
   expect game.discards_toward(goal, game.deck())?.cards.size == 189
+}
+
+test "a large hand with more costly wild cards than most groups can take is planned in good time" {
+  rules = Rules {
+    ..Rules(5, [3, 4, 5, 6, 7, 8, 9, 10, 10, 10, 10], copies: 2),
+    wilds: List.filled(3, CardRule { copies: 5, penalty: 20 }),
+    sets: GroupRule { min_naturals: 2 },
+    set_suits: :same,
+  }
+
+  needs: List<Need> = [
+    :run(2),
+    :set(2),
+    :either(2),
+    :run(3),
+    :set(3),
+    :either(3),
+    :run(4),
+    :either(2),
+  ]
+  game = Game(rules, 0)
+  var rng = random.new(1)
+  hand = shuffled(edit rng, game.deck()).first_items(80).list()
+  plan = game.plan_toward(Goal(needs), Cards.of(hand)) else panic("the hand meets the goal")
+  expect plan.cards_away == 0 and is_sound(rules, needs, hand, [], plan)
 }
 
 test "no penalty is worth another missing card" {
