@@ -1,5 +1,5 @@
 # melds
-A package that splits a hand into runs and sets, for card games that you invent. You define the suits, ranks, duplicate cards, wild cards and penalties. It finds the best grouping, the best discards and the draws that would help.
+A package that splits a hand into runs and sets, for card games that you invent. You define the suits, ranks, duplicate cards, wild cards and penalties. It finds the best grouping, the best discards and the draws that would help. It also says how many cards a hand is from a goal, such as a set and a run.
 
 Add it with `stet add DIR games/melds`, where DIR is this folder.
 
@@ -37,9 +37,13 @@ demo/main.stet invents a game and plays a hand of it. Build it with `stet build 
 | `game.best_grouping(hand)` | The groups that reach that penalty, and the leftover cards. |
 | `game.best_discards(hand)` | Every card whose discard leaves the least penalty, and that penalty. It's none for an empty hand. |
 | `game.useful_draws(hand, seen, then)` | Each card that would lower the penalty, best first, with its unseen copies and the new penalty. |
+| `Goal(needs)` | A goal, for any game. It fails with `BadGoal`. |
+| `game.plan_toward(goal, hand, seen)` | The cards away, a group for each need with its missing cards, and the spare cards. It's none if the goal is out of reach. |
+| `game.draws_toward(goal, hand, seen)` | Each card that would bring the hand one card closer, with its unseen copies. |
+| `game.discards_toward(goal, hand, seen)` | Every card whose discard leaves the fewest cards away, with its outs, and that number. It's none if the hand is empty, or every discard leaves the goal out of reach. |
 | `game.deck()` | All of the game's cards. |
 
-`seen` is the cards that you know are elsewhere, so don't put the hand in it. A draw is scored after the best discard, or with `then: :keep_all` as it stands. A call fails with `TooMany` if the hand and `seen` have more copies of a card than the deck does.
+`seen` is the cards that you know are elsewhere, so don't put the hand in it. A useful draw is scored after the best discard, or with `then: :keep_all` as it stands. A call fails with `TooMany` if the hand and `seen` have more copies of a card than the deck does.
 
 `Cards` is a hand or a pile with no order. It has `of`, `add`, `remove`, `minus`, `count`, `size` and `list`.
 
@@ -54,6 +58,40 @@ demo/main.stet invents a game and plays a hand of it. Build it with `stet build 
 | `set_suits` | Whether a set's suits are all `:different` (the default), `:mixed` freely, or all the `:same`. |
 
 A hand is packed into nine words of three-bit counts. So a deck has at most 8 suits, 21 ranks, 21 kinds of wild card and 7 copies of a card. A penalty is from 0 to 65,535. There's at least one suit and one rank, and every suit lists the same number of ranks. `min_naturals` is at least 1, and `max_size` isn't below it or `min_size`. Rules outside those limits fail, and making a `Card` outside them panics.
+
+## Goals
+A goal is a list of needs. Each is `:run(size)`, `:set(size)` or `:either(size)`, and a hand meets the goal when it holds a separate group for each. The size replaces the game's `min_size` and `max_size`, so a pair is `:set(2)`, and the game's other rules still apply. A goal has 1 to 8 needs, each of at least 2 cards, and at most 21 cards in all.
+
+```stet
+import games/melds { Cards, Game, Goal, Rules }
+
+fn main() {
+  game = Game(Rules(4, [1, 2, 3, 4, 5, 6, 7, 8, 9, 10, 10, 10, 10]))
+  goal = Goal([:set(3), :run(4)])
+
+  // 7♣ 7♦, 5♥ 6♥ 7♥ 8♥ and K♠. The 7♥ can't serve twice.
+  hand = Cards.of(
+    [:natural(0, 6), :natural(1, 6), :natural(3, 12)]
+      + [:natural(2, 4), :natural(2, 5), :natural(2, 6), :natural(2, 7)]
+  )
+
+  if game.plan_toward(goal, hand) is some(plan) {
+    Console.print("{plan.cards_away} away")  // 1 away
+    Console.print("missing {plan.groups[0].missing[0]}")  // missing rank 6 of suit 3
+  }
+
+  draws = game.draws_toward(goal, hand, seen: Cards.of([:natural(3, 6)]))
+  Console.print("{draws.size} draws without the 7♠")  // 5 draws without the 7♠
+
+  if game.discards_toward(goal, hand) is some(best) {
+    Console.print("discard {best.cards[0].card}")  // discard rank 12 of suit 3
+  }
+}
+```
+
+*Cards away* is the fewest unseen cards, natural or wild, that the hand needs to meet the goal. If no number is enough, the goal is out of reach. Of the plans that miss that few, you get one that misses the fewest wild cards, and then one whose spare cards cost least. Its groups are in the order of your needs.
+
+Draws are by suit and then by rank, with wild cards last, and there are none if the goal is met or out of reach. A discard counts as seen, and its *outs* are the unseen copies of the draws after it. The most outs come first.
 
 ## Speed
 Each suit has a table of the best runs in every small holding, for up to seven wild cards, with and without a discard. The smallest holdings also have their best discards and the result of every draw. A question tries the hand's combinations of sets, 32 at a time in vectors, and looks up the rest. A hand with more wild cards than that, a very long suit or thousands of combinations is first taken apart by a slower search.
@@ -74,33 +112,52 @@ These are means from a million turns of each game in bench/main.stet. A turn is 
 
 Answers are always exact, so the time can grow exponentially with the hand. Of 20 random hands in each of those games, the slowest call took 0.3 s at 40 cards and 25 s at 80. `useful_draws` is usually the slowest, and no grouping at those sizes took a second. Other rules can be slower: `useful_draws` has taken about 5 s on 60 cards from three decks, and on 30 cards of one rank that have to make mixed sets of seven. A call has no time limit, and its memory stops growing at about 120 MB.
 
-The searches are compiled several times over, for different numbers of wild cards. That adds up to a minute to a program's first optimized build.
+Goals use no tables. These are means for 10,000 dealt hands of each game in bench/goals.stet. Contract rummy has two decks and four jokers, and its goal is a set of 3 and two runs of 4. Mahjong's is four groups and a pair.
+
+| Game | `plan_toward` | `draws_toward` | `discards_toward` | Draws and discards |
+|-|-:|-:|-:|-:|
+| Contract rummy, 12 cards | 45 µs | 45 µs | 190 µs | 0.23 ms |
+| Contract rummy, 13 cards | 45 µs | 45 µs | 210 µs | 0.26 ms |
+| Mahjong, 13 tiles | 70 µs | 75 µs | 290 µs | 0.36 ms |
+| Mahjong, 14 tiles | 80 µs | 80 µs | 330 µs | 0.41 ms |
+
+These answers are exact too, with no limit on work. In six games, with goals of up to 21 cards and hands of up to 120, most calls took a few milliseconds and nearly all under a second. But `discards_toward` has taken 4 s for seven pairs and a run of 7 with 30 cards, and `plan_toward` over two minutes for eight needs of seven sorts with 339 cards.
+
+The searches for the penalty are compiled several times over, for different numbers of wild cards. That adds up to a minute to a program's first optimized build.
 
 ## What's proved and what's tested
-The claims are in melds.stet, cards.stet and proved.stet. terms.stet says what an allowed group and a grouping's cost are, from the `Rules` that you wrote. Those are all that you need to read, since piles.stet, plans.stet and proofs/ only give the reasons, and `Cards.count` is taken as the definition of what a hand holds. Each claim is about the calls that return.
+The claims are in melds.stet, cards.stet, goals.stet and proved.stet. terms.stet says what an allowed group, a group that meets a need and a grouping's cost are, from the `Rules` that you wrote. Those are all that you need to read, since piles.stet, plans.stet and proofs/ only give the reasons, and `Cards.count` is taken as the definition of what a hand holds. Each claim is about the calls that return.
 
 Proved, for any rules, any `table_size` and a hand of any size:
 - No allowed grouping leaves a smaller penalty than the one that the search finds, which is what `penalty` and `best_grouping` return. That covers the tables, the vector search and the slower search.
 - Every group from `best_grouping` is allowed, and a run's natural cards are in their places.
 - No card is used in two groups, and the groups and leftovers are exactly the hand.
 - A grouping's penalty is what its leftovers cost.
-- A draw is never recommended when all the copies in your rules are in the hand or in `seen`, and its count of unseen copies is right.
+- A draw, for the penalty or toward a goal, is never recommended when all the copies in your rules are in the hand or in `seen`, and its count of unseen copies is right.
 - The order of a hand never matters. The same cards make equal `Cards`, however `of`, `add`, `remove` and `minus` got there, and that's all that a question is given.
 - `Cards.of`, `add`, `remove` and `minus` keep exact counts, and one card's count never spills into another's. `list` has exactly those copies.
 - `Game` fails exactly when the rules are outside the limits above.
 - `game.deck()` is the deck in your rules, and a question fails exactly when that deck can't deal its cards.
+- `Goal` fails exactly when the needs are outside the limits above.
+- A plan's held and spare cards are exactly the hand, and its cards away is the number of cards that it's missing. No card is both missing and spare.
+- A discard toward a goal is a card of the hand.
 
 Checked at run time, by a panic that no test has reached:
 - `Game` checks that no two keys of a table share a slot. The proof of the least penalty rests on that check.
 - `best_grouping` checks on every call that its groups reach the penalty that the search found. The search is proved never to give too much, and this check is what rules out too little. Between them, a grouping that's returned is a best one.
+- `plan_toward` checks on every call that each group meets its need under your rules, and that each missing card has an unseen copy. Those checks are proved to be enough, so adding a plan's missing cards meets the goal, and it never counts on a copy that's visible.
 
 Only tested:
 - `penalty` never gives less than a grouping can reach. It has no such check.
 - The discards and draws are exactly the best and the useful ones, with the right penalties and in the right order. Their searches share the proved tables, sums and combinations, but the costs after a discard or a draw aren't proved, and nor are those two searches.
-- The order of `Cards.list`, and which card or rule a failure names.
+- No fewer cards would meet a goal than a plan misses, a goal that's called out of reach really is, and a plan is the best of those that tie. The search for a goal isn't proved.
+- The draws and discards toward a goal are exactly the right ones, with the right outs and cards away, and in the right order.
+- The order of `Cards.list`, and which card, rule or limit a failure names.
 - The calls end, and don't panic.
 - When no group can span suits, or none can span ranks, the work for each of those adds up and doesn't multiply.
 
-The tests compare every answer with a model that tries each group (tests/model.tests), for hands of up to 14 cards, or 15 with a draw. They play four real games, and invent others that are near each limit of the tables. The model is itself compared with trying every subset of a small hand (tests/plain.tests). Some larger hands are checked for getting the same answer by different routes.
+The tests compare every answer about penalties with a model that tries each group (tests/model.tests), for hands of up to 14 cards, or 15 with a draw. They play four real games, and invent others that are near each limit of the tables. The model is itself compared with trying every subset of a small hand (tests/plain.tests). Some larger hands are checked for getting the same answer by different routes.
+
+Goals have a model of their own, which tries every group for each need (tests/goal_model.tests). It's compared with all three answers in invented games, for up to three needs and ten cards, and on hands of mahjong and contract rummy that are at most two cards away. For dealt hands, the draws and discards are compared with trying each card through the plan. Goals of up to eight needs are tried where the answer is known in advance.
 
 Two slow scripts try the optimized build, which is the one that has vector instructions. slow/optimized.sh runs the comparisons with the model, and slow/load.sh compares the whole simulation with checksums from before the package was tuned.

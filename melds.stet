@@ -1,4 +1,5 @@
-// Splits a hand into runs and sets, for card games that the caller defines.
+// Splits a hand into runs and sets, and says how far it is from a goal, for card games that the
+// caller defines.
 
 pub module
 
