@@ -28,14 +28,7 @@ None.
 - A discard is never skipped, even if it breaks a group. It may be a wild card, or the card that was just drawn.
 - Discards and draws that tie are listed by suit and then by rank, with wild cards last.
 - Rules that ask for a group larger than the deck allows are accepted, and no such group is ever made.
-
-## Goals
-- A goal has 1 to 8 needs, each of at least 2 cards, and at most 21 cards in all. Any other is refused, with the reason.
-- A need's size replaces the game's smallest and largest sizes. The game's other rules for groups still apply.
-- A goal that no unseen cards can complete is out of reach. That's an answer and not a failure, even if the game forbids the kind of group.
-- A plan misses the fewest cards, then the fewest wild cards, and then leaves the cheapest spare cards. The same question always gets the same plan.
-- Listing a goal's needs in another order changes neither the missing cards nor the spare ones.
+- A goal is out of reach, and not refused, if the game forbids its kind of group.
+- When plans tie, the same question always gets the same one. Listing a goal's needs in another order changes neither the missing cards nor the spare ones.
 - When several groups of a plan have the same card and I hold too few, it's missing from the later ones.
 - A plan that misses a wild card names the costliest kind that has an unseen copy, though any kind would do.
-- Draws toward a goal are listed by suit and then by rank, with wild cards last. There are none if it's met or out of reach.
-- A discard toward a goal counts as seen. Those with the most outs come first, and ties are in the order of draws.
