@@ -1,7 +1,8 @@
 // Recovers the groups behind a hand's least penalty.
 import ./cards { Card, Cards, Rank, Suit, wild_word }
 import ./fields
-import ./groups { Meld, melds }
+import ./groups { Meld, copies_among, melds }
+import ./joining { join_pieces }
 import ./picks { length_of }
 import ./plans { floor_cannot_be_beaten }
 import ./rules { Rulebook, stays_in_deck }
@@ -29,7 +30,8 @@ internal fn best(edit search: Search, hand: Cards) -> Grouping {
   book = search.book
   least = search.least(hand, :keep_all)
   proof floor_cannot_be_beaten(book, hand, least)
-  groups = best_groups(edit search, hand, least)
+  pieces = best_pieces(edit search, hand, least)
+  groups = join_pieces(book, pieces).map(meld => lay_out(book, meld))
   var leftover = hand
   for group in groups {
     for card in group.cards { leftover = leftover.without(card) }
@@ -42,24 +44,24 @@ internal fn best(edit search: Search, hand: Cards) -> Grouping {
 
 // The searches keep no record of their choices. So this puts the lowest card in any group after
 // which the penalty can still be reached, and leaves it over if there's none.
-fn best_groups(edit search: Search, hand: Cards, penalty: Int) -> List<Group> {
+fn best_pieces(edit search: Search, hand: Cards, penalty: Int) -> List<Meld> {
   proved require search.book.has(hand)
-  claim every group in result { is_allowed((old search.book).rules, group) }
-  claim every card: Card { copies_in(result, card) <= hand.count(card) }
+  claim every piece in result { piece.is_allowed(old search.book) }
+  claim every card: Card { copies_among(result, card) <= hand.count(card) }
 
   book = search.book
-  var groups = List<Group>(), left = hand, target = penalty
+  var pieces = List<Meld>(), left = hand, target = penalty
   while left.lowest_natural() is some((suit, rank)) {
     invariant book.has(left) and identical(search.book, book)
 
     // Each group is allowed, and is made of cards that no earlier group took.
-    invariant every group in groups { is_allowed(book.rules, group) }
+    invariant every piece in pieces { piece.is_allowed(book) }
     invariant every card: Card {
-      copies_in(groups, card) + left.count(card) <= hand.count(card)
+      copies_among(pieces, card) + left.count(card) <= hand.count(card)
     }
 
     if best_meld(edit search, left, suit, rank, target) is some((meld, rest)) {
-      groups.push(lay_out(book, meld))
+      pieces.push(meld)
       left = rest
     } else {
       target -= book.penalty(:natural(suit, rank))
@@ -67,7 +69,7 @@ fn best_groups(edit search: Search, hand: Cards, penalty: Int) -> List<Group> {
     }
   }
 
-  groups
+  pieces
 }
 
 // A group for the hand's lowest card, if there's one that leaves the target within reach.

@@ -1,6 +1,6 @@
 // Takes a hand apart one step at a time, always from a card that's the first of its suit and its
 // rank.
-import ./cards { Cards, Rank, Row, Suit, max_suits, wild_word }
+import ./cards { Card, Cards, Rank, Row, Suit, max_suits, wild_word }
 import ./fields
 import ./picks { Picks, length_of }
 import ./plans { Outline }
@@ -16,6 +16,11 @@ internal spec fn Meld.count(self, row: Row, field: fields.Index) -> Int {
     :run(suit, ranks, _) => if row == suit { fields.get(ranks, field) } else { 0 }
     :set(rank, suits, _) => if field == rank { fields.get(suits, row) } else { 0 }
   }
+}
+
+// How many copies of a card the melds have between them.
+internal spec fn copies_among(list: [Meld], card: Card) -> Int {
+  list.sum(meld => meld.count(card.word(), card.field()))
 }
 
 internal spec fn Meld.wilds(self) -> u64 {

@@ -1,10 +1,11 @@
 import system { FakeLog, FakeStdout }
 
-// These were recorded before the package was tuned. slow/load.sh checks the whole load.
+// These are the answers from before the package was tuned, with the groups joined by
+// tests/join_model.tests. slow/load.sh checks the whole load.
 const checksums: List<Text> = [
   "gin: 8 hands, checksum b70202c4b8c02421",
-  "two decks: 11 hands, checksum d55762cc644561d5",
-  "five suits: 21 hands, checksum e80b345acc06dcec",
+  "two decks: 11 hands, checksum 6c82fa4cdc478cf1",
+  "five suits: 21 hands, checksum dd7012273c89611d",
   "tiles: 9 hands, checksum c1de344579c90062",
 ]
 

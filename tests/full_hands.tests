@@ -2,6 +2,7 @@
 import melds { Card, CardRule, Cards, Ending, Game, GroupRule, Rules, SetSuits }
 import random { Rng }
 import ./games { any_table_size, deck_of, five_suits, gin, invent, joker_rummy, listed, tiles }
+import ./join_model
 import ./model { Model }
 import ./plain
 
@@ -13,6 +14,7 @@ fn expect_right_answers(rules: Rules, game: Game, hand: [Card], seen: [Card]) {
 
   grouping = game.best_grouping(held)
   expect plain.is_sound(rules, hand, grouping) and grouping.penalty == model.penalty(hand)
+  expect join_model.is_fully_joined(rules, grouping.groups)
   for ending in Ending.all {
     expect game.useful_draws(held, Cards.of(seen), ending) == model.useful_draws(hand, seen, ending)
   }

@@ -1,6 +1,7 @@
 import melds { Cards, Game, Group, Grouping, TooMany }
 import random
 import ./games { any_table_size, cards, gin, invent, joker_rummy, listed, shuffled }
+import ./join_model
 import ./plain
 
 test "a card that two groups want goes where it saves the most" {
@@ -30,6 +31,7 @@ test "the grouping is allowed, is the hand, and can't be beaten" (seed: u32) {
     var hand = copy shuffled(edit rng, game.deck()).first_items(size)
     grouping = game.best_grouping(Cards.of(hand))
     expect plain.is_sound(rules, hand, grouping)
+    expect join_model.is_fully_joined(rules, grouping.groups)
     if size <= 9 { expect grouping.penalty == plain.penalty(rules, hand) }
 
     rng.shuffle(edit hand)

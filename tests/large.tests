@@ -3,6 +3,7 @@ import cores
 import melds { Card, CardRule, Cards, Draw, Ending, Game, GroupRule, Rules }
 import random
 import ./games { any_table_size, cards, gin, invent, joker_rummy, shuffled }
+import ./join_model
 import ./plain
 
 fn penalty_after_discard(game: Game, hand: Cards) -> Int? {
@@ -45,6 +46,7 @@ test "the whole of the largest deck can be grouped" {
   game = Game(largest_deck(), 2000)
   grouping = game.best_grouping(game.deck())
   expect grouping.penalty == 0 and plain.is_sound(largest_deck(), game.deck().list(), grouping)
+  expect join_model.is_fully_joined(largest_deck(), grouping.groups)
 }
 
 test "the costliest hand there can be is added up right" {
