@@ -18,9 +18,17 @@ internal spec fn Meld.count(self, row: Row, field: fields.Index) -> Int {
   }
 }
 
+internal spec fn Meld.copies(self, card: Card) -> Int { @count(card.word(), card.field()) }
+
 // How many copies of a card the melds have between them.
 internal spec fn copies_among(list: [Meld], card: Card) -> Int {
-  list.sum(meld => meld.count(card.word(), card.field()))
+  list.sum(meld => meld.copies(card))
+}
+
+internal spec fn Meld.naturals(self) -> u64 {
+  match self {
+    :run(_, naturals, _) | :set(_, naturals, _) => naturals
+  }
 }
 
 internal spec fn Meld.wilds(self) -> u64 {
