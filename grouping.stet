@@ -2,12 +2,12 @@
 import ./cards { Card, Cards, Rank, Suit, wild_word }
 import ./fields
 import ./groups { Meld, copies_among, melds }
-import ./joining { join_pieces }
+import ./joining { are_dealt, join_pieces, stay_apart }
 import ./picks { length_of }
 import ./plans { floor_cannot_be_beaten }
 import ./rules { Rulebook, stays_in_deck }
 import ./search { Search }
-import ./terms { cannot_be_beaten, copies_in, cost, is_allowed, wilds_in }
+import ./terms { are_fully_joined, cannot_be_beaten, copies_in, cost, is_allowed, wilds_in }
 
 pub type GroupKind = run(suit: Suit, first_rank: Rank) | set(rank: Rank)
 
@@ -20,6 +20,7 @@ pub data Grouping { groups: List<Group>, leftover: Cards, penalty: Int }
 internal fn best(edit search: Search, hand: Cards) -> Grouping {
   proved require search.book.has(hand)
   claim every group in result.groups { is_allowed((old search.book).rules, group) }
+  claim are_fully_joined((old search.book).rules, result.groups)
   claim every card: Card {
     copies_in(result.groups, card) + result.leftover.count(card) == hand.count(card)
   }
@@ -31,7 +32,7 @@ internal fn best(edit search: Search, hand: Cards) -> Grouping {
   least = search.least(hand, :keep_all)
   proof floor_cannot_be_beaten(book, hand, least)
   pieces = best_pieces(edit search, hand, least)
-  groups = join_pieces(book, pieces).map(meld => lay_out(book, meld))
+  groups = joined_groups(book, pieces)
   var leftover = hand
   for group in groups {
     for card in group.cards { leftover = leftover.without(card) }
@@ -40,6 +41,18 @@ internal fn best(edit search: Search, hand: Cards) -> Grouping {
   penalty = book.cost(leftover)
   if penalty != least { panic("some grouping reaches the least penalty") }
   Grouping { groups, leftover, penalty }
+}
+
+fn joined_groups(book: Rulebook, pieces: [Meld]) -> List<Group> {
+  proved require are_dealt(book, pieces)
+  claim every group in result { is_allowed(book.rules, group) }
+  claim every card: Card { copies_in(result, card) == copies_among(pieces, card) }
+  claim are_fully_joined(book.rules, result)
+
+  joined = join_pieces(book, pieces)
+  groups = joined.map(meld => lay_out(book, meld))
+  proof stay_apart(book, joined, groups)
+  groups
 }
 
 // The searches keep no record of their choices. So this puts the lowest card in any group after
@@ -101,6 +114,7 @@ internal spec fn shows(cards: [Card], meld: Meld) -> Bool {
 fn lay_out(book: Rulebook, meld: Meld) -> Group {
   proved require meld.is_allowed(book)
   claim is_allowed(book.rules, result) and shows(result.cards, meld)
+  claim (result.kind is :set(_)) == (meld is :set(_, _, _))
 
   match meld {
     :run(suit, ranks, wilds) => {

@@ -1,27 +1,58 @@
 // Joins the pieces of long runs and large sets, since the searches only try small groups.
+
+part proofs/joining
+
 import ./cards { Card, max_suits }
 import ./fields
+import ./grouping { Group, shows }
 import ./groups { Meld, copies_among, is_set }
 import ./picks { length_of }
+import ./plans { meld_of }
 import ./rules { Limits, Rulebook }
+import ./terms { are_fully_joined, is_join_of }
 
 // Whether the melds are allowed, and one deck has all of their cards.
-spec fn are_dealt(book: Rulebook, melds: [Meld]) -> Bool {
+internal spec fn are_dealt(book: Rulebook, melds: [Meld]) -> Bool {
   (every meld in melds { meld.is_allowed(book) })
     and every card: Card { copies_among(melds, card) <= book.deck.count(card) }
+}
+
+// Whether they're runs of one suit, or sets of one rank.
+spec fn are_alike(a: Meld, b: Meld) -> Bool {
+  match (a, b) {
+    (:run(line, _, _), :run(other_line, _, _)) => line == other_line
+    (:set(line, _, _), :set(other_line, _, _)) => line == other_line
+    else => false
+  }
+}
+
+// Whether the game allows the group that they'd make.
+spec fn can_join(book: Rulebook, a: Meld, b: Meld) -> Bool {
+  (naturals, wilds) = (a.naturals() +% b.naturals(), a.wilds() +% b.wilds())
+  are_alike(a, b) and match a {
+    :run(suit, _, _) => Meld.run(suit, naturals, wilds).is_allowed(book)
+    :set(rank, _, _) => Meld.set(rank, naturals, wilds).is_allowed(book)
+  }
+}
+
+// Whether no two of the melds can be joined.
+spec fn are_apart(book: Rulebook, melds: [Meld]) -> Bool {
+  every later in 0..melds.size {
+    every at in 0..later { not can_join(book, melds[at], melds[later]) }
+  }
 }
 
 // Joins the pieces until no two can be joined. Each group is listed where its first piece was.
 internal fn join_pieces(book: Rulebook, pieces: [Meld]) -> List<Meld> {
   proved require are_dealt(book, pieces)
-  claim every meld in result { meld.is_allowed(book) }
+  claim (every meld in result { meld.is_allowed(book) }) and are_apart(book, result)
 
   // The groups have the same cards between them, so the leftovers and the penalty don't change.
   claim every card: Card { copies_among(result, card) == copies_among(pieces, card) }
 
   var melds = List<Meld>()
   for at, piece in pieces {
-    invariant every meld in melds { meld.is_allowed(book) }
+    invariant (every meld in melds { meld.is_allowed(book) }) and are_apart(book, melds)
     invariant every card: Card {
       copies_among(melds, card) == copies_among(pieces[..at], card)
     }
@@ -35,8 +66,8 @@ internal fn join_pieces(book: Rulebook, pieces: [Meld]) -> List<Meld> {
 // No two of the melds can be joined, so only the one that's new or has just grown needs trying. It
 // may now reach one that none of its pieces did.
 fn add_piece(book: Rulebook, edit melds: List<Meld>, piece: Meld) {
-  proved require are_dealt(book, melds + [piece])
-  claim every meld in melds { meld.is_allowed(book) }
+  proved require are_dealt(book, melds + [piece]) and are_apart(book, melds)
+  claim (every meld in melds { meld.is_allowed(book) }) and are_apart(book, melds)
   claim every card: Card {
     copies_among(melds, card) == copies_among(old melds, card) + piece.copies(card)
   }
@@ -45,6 +76,7 @@ fn add_piece(book: Rulebook, edit melds: List<Meld>, piece: Meld) {
   melds.push(piece)
   while find_partner(book, melds, at) is some((other, joined)) {
     invariant 0 <= at < melds.size and every meld in melds { meld.is_allowed(book) }
+    invariant are_apart(book, melds.without(at))
     invariant every card: Card {
       copies_among(melds, card) == copies_among(old melds, card) + piece.copies(card)
     }
@@ -62,6 +94,8 @@ fn find_partner(book: Rulebook, melds: [Meld], at: Int) -> (Int, Meld)? {
   proved require are_dealt(book, melds) and 0 <= at < melds.size
   claim if result is some((other, joined)) {
     0 <= other < melds.size and other != at and is_join(book, melds[at], melds[other], joined)
+  } else {
+    every other, meld in melds { other == at or not can_join(book, melds[at], meld) }
   }
 
   for other, meld in melds {
@@ -81,7 +115,7 @@ spec fn is_join(book: Rulebook, a: Meld, b: Meld, joined: Meld) -> Bool {
 fn join_two(book: Rulebook, a: Meld, b: Meld) -> Meld? {
   proved require a.is_allowed(book) and b.is_allowed(book)
   proved require every card: Card { a.copies(card) + b.copies(card) <= book.deck.count(card) }
-  claim if result is some(joined) { is_join(book, a, b, joined) }
+  claim if result is some(joined) { is_join(book, a, b, joined) } else { not can_join(book, a, b) }
 
   match (a, b) {
     (:run(suit, a_ranks, a_wilds), :run(b_suit, b_ranks, b_wilds)) if suit == b_suit => {
@@ -130,57 +164,4 @@ fn has_room(limits: Limits, naturals: Int, wilds: Int) -> Bool {
 
 spec fn has_enough(limits: Limits, naturals: Int, wilds: Int) -> Bool {
   limits.min_naturals <= naturals and limits.min_size <= naturals + wilds
-}
-
-// No count spills into the next, since one deck has the cards of both.
-proof fn words_add(book: Rulebook, a: Meld, b: Meld) {
-  require a.is_allowed(book), b.is_allowed(book), are_alike(a, b)
-  require every card: Card { a.copies(card) + b.copies(card) <= book.deck.count(card) }
-  claim is_sum(a.naturals(), b.naturals()) and is_sum(a.wilds(), b.wilds())
-  claim if a is :run(suit, _, _) {
-    fields.is_part(a.naturals() + b.naturals(), book.deck.words[suit])
-  }
-
-  prove every kind in 0..21 {
-    fields.get(a.wilds(), kind) + fields.get(b.wilds(), kind) <= 7
-  } by {
-    prove a.copies(:wild(kind)) + b.copies(:wild(kind)) <= 7
-  }
-
-  match a {
-    :run(suit, _, _) => {
-      prove every rank in 0..21 {
-        fields.get(a.naturals(), rank) + fields.get(b.naturals(), rank)
-          <= fields.get(book.deck.words[suit], rank)
-      } by {
-        prove a.copies(:natural(suit, rank)) + b.copies(:natural(suit, rank))
-          <= book.deck.count(:natural(suit, rank))
-      }
-    }
-    :set(rank, _, _) => {
-      prove every suit in 0..max_suits {
-        fields.get(a.naturals(), suit) + fields.get(b.naturals(), suit) <= 7
-      } by {
-        prove a.copies(:natural(suit, rank)) + b.copies(:natural(suit, rank)) <= 7
-      }
-    }
-  }
-
-  fields.adds(a.naturals(), b.naturals())
-  fields.adds(a.wilds(), b.wilds())
-}
-
-spec fn is_sum(a: u64, b: u64) -> Bool {
-  a + b < 1 << 63 and fields.sum(a + b) == fields.sum(a) + fields.sum(b) and every index in 0..21 {
-    fields.get(a + b, index) == fields.get(a, index) + fields.get(b, index)
-  }
-}
-
-// Whether they're runs of one suit, or sets of one rank.
-spec fn are_alike(a: Meld, b: Meld) -> Bool {
-  match (a, b) {
-    (:run(line, _, _), :run(other_line, _, _)) => line == other_line
-    (:set(line, _, _), :set(other_line, _, _)) => line == other_line
-    else => false
-  }
 }

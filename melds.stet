@@ -87,13 +87,16 @@ pub fn Game.penalty(self, hand: Cards) -> Int fails TooMany {
   search.least(hand, :keep_all)
 }
 
-// A grouping that leaves the least penalty.
+// A grouping that leaves the least penalty. Two runs of a suit, or two sets of a rank, come back as
+// one group if the game allows it.
 pub fn Game.best_grouping(self, hand: Cards) -> Grouping fails TooMany {
   claim succeeds == can_deal(@rules(), hand)
 
   claim if succeeds {
     every group in result.groups { terms.is_allowed(@rules(), group) }
   }
+
+  claim if succeeds { terms.are_fully_joined(@rules(), result.groups) }
 
   // No card is in two groups, and none is lost or made up.
   claim if succeeds {

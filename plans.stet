@@ -7,7 +7,7 @@ part proofs/plans, proofs/plans_of_groupings
 
 import ./cards { Card, Cards, Rank, Suit, card_at, max_suits, wild_word }
 import ./fields
-import ./grouping { Group, GroupKind, Grouping }
+import ./grouping { Group, GroupKind, Grouping, shows }
 import ./groups { Meld, is_costliest, is_set }
 import ./picks { is_short_run, length_of }
 import ./piles { Piece, Pile, is_across_suits }

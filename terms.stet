@@ -109,6 +109,26 @@ internal spec fn copies_in(groups: [Group], card: Card) -> Int {
   groups.sum(group => group.cards.count(member => member == card))
 }
 
+// Whether it's an allowed run with just the cards of two runs, or a set with those of two sets.
+internal spec fn is_join_of(rules: Rules, a: Group, b: Group, joined: Group) -> Bool {
+  is_allowed(rules, joined)
+    and (a.kind is :set(_)) == (joined.kind is :set(_))
+    and (b.kind is :set(_)) == (joined.kind is :set(_))
+    and every card: Card {
+      joined.cards.count(member => member == card)
+        == a.cards.count(member => member == card) + b.cards.count(member => member == card)
+    }
+}
+
+// Whether no two of the groups could be one, however their cards were laid out.
+internal spec fn are_fully_joined(rules: Rules, groups: [Group]) -> Bool {
+  every later in 0..groups.size {
+    every at in 0..later {
+      every joined: Group { not is_join_of(rules, groups[at], groups[later], joined) }
+    }
+  }
+}
+
 // Whether every group is allowed, and the groups and the leftovers are exactly the hand.
 internal spec fn is_grouping_of(rules: Rules, hand: Cards, grouping: Grouping) -> Bool {
   (every group in grouping.groups { is_allowed(rules, group) }) and every card: Card {

@@ -195,6 +195,29 @@ proof fn is_in_place(cards: [Card], card: Card, place: Int) {
   claim copies(cards, card) == Int(cards.get(place) == card)
 }
 
+// The packed form of an allowed group.
+internal spec fn meld_of(book: Rulebook, group: Group) -> Meld {
+  opaque
+
+  require is_dealt_group(book, group.kind, group.cards)
+  claim result.is_allowed(book) and shows(group.cards, result)
+  claim (result is :set(_, _, _)) == (group.kind is :set(_))
+
+  (naturals, wilds) = (packed(group.cards, line_of(group.kind)), packed(group.cards, :wilds))
+  proof is_within_limits(book, group.kind, group.cards)
+  proof counts_wilds(book, group.cards)
+  match group.kind {
+    :run(suit, first_rank) => {
+      proof is_in_order(book, suit, first_rank, group.cards)
+      :run(suit, naturals, wilds)
+    }
+    :set(rank) => {
+      proof is_packed_set(book, rank, group.cards)
+      :set(rank, naturals, wilds)
+    }
+  }
+}
+
 spec fn is_small(book: Rulebook, kind: GroupKind, cards: [Card]) -> Bool {
   word = packed(cards, line_of(kind))
   fields.sum(word) <= limits_of(book, kind).max_naturals
