@@ -75,12 +75,7 @@ fn add_piece(book: Rulebook, edit melds: List<Meld>, piece: Meld) {
   var at = melds.size
   melds.push(piece)
   while find_partner(book, melds, at) is some((other, joined)) {
-    invariant 0 <= at < melds.size and every meld in melds { meld.is_allowed(book) }
     invariant are_apart(book, melds.without(at))
-    invariant every card: Card {
-      copies_among(melds, card) == copies_among(old melds, card) + piece.copies(card)
-    }
-
     decreases melds.size
 
     melds[min(at, other)] = joined

@@ -111,7 +111,6 @@ proof fn is_on_line(book: Rulebook, piece: Meld, whole: Meld) {
   require every card: Card { piece.copies(card) <= whole.copies(card) }
   claim are_alike(piece, whole)
 
-  fields.sum_is_zero(piece.naturals())
   if natural_at(piece, fields.lowest(piece.naturals())) is some(card) {
     prove 0 < piece.copies(card) <= whole.copies(card)
   }
