@@ -26,9 +26,7 @@
 - A wild card costs its penalty only if it's left over. When some have to be left over, they're the cheapest.
 - Wild cards count toward a group's size, so a run is never longer than a suit, and a set of different suits is never larger than the number of suits.
 - A run's spare wild cards go at its top, or at its bottom if the suit ends too soon.
-- The best grouping joins two runs of one suit whose cards make one line with no rank twice, and two sets of one rank, until no two can be joined. Their wild cards may move. A joined group is listed where its first piece was.
 - Only whole groups are joined, and two at a time, so three pieces stay apart if no two of them make a group.
-- A plan's groups are never joined.
 - When groupings tie, the same hand and rules always give the same one.
 - A discard is never skipped, even if it breaks a group. It may be a wild card, or the card that was just drawn.
 - Discards and draws that tie are listed by suit and then by rank, with wild cards last.

@@ -34,7 +34,7 @@ demo/main.stet invents a game and plays a hand of it. Build it with `stet build 
 |-|-|
 | `Game(rules)` | A game, which never changes and which threads can share. It fails with `BadRules`. |
 | `game.penalty(hand)` | The least that the hand's leftover cards can cost. |
-| `game.best_grouping(hand)` | The groups that reach that penalty, and the leftover cards. |
+| `game.best_grouping(hand)` | The groups that reach that penalty, joined where they can be, and the leftover cards. |
 | `game.best_discards(hand)` | Every card whose discard leaves the least penalty, and that penalty. It's none for an empty hand. |
 | `game.useful_draws(hand, seen, then)` | Each card that would lower the penalty, best first, with its unseen copies and the new penalty. |
 | `Goal(needs)` | A goal, for any game. It fails with `BadGoal`. |
@@ -44,6 +44,8 @@ demo/main.stet invents a game and plays a hand of it. Build it with `stet build 
 | `game.deck()` | All of the game's cards. |
 
 `seen` is the cards that you know are elsewhere, so don't put the hand in it. A useful draw is scored after the best discard, or with `then: :keep_all` as it stands. A call fails with `TooMany` if the hand and `seen` have more copies of a card than the deck does.
+
+The best grouping's groups are joined, so A♣ to 9♣ is one run, and six nines are one set if your game allows mixed suits. Two runs of one suit are joined when their cards make one line with no rank twice, and a wild card from either may move to fill a gap. Two sets of one rank are joined too. That goes on until no two can be joined, and a joined group is listed where its first piece was. Pieces stay apart if your `max_size`, `max_wilds` or `set_suits` forbids the group that they'd make. Joining never changes the penalty or the leftovers, and a plan toward a goal still has one group for each need.
 
 `Cards` is a hand or a pile with no order. It has `of`, `add`, `remove`, `minus`, `count`, `size` and `list`.
 
@@ -126,12 +128,14 @@ These answers are exact too, with no limit on work. In six games, with goals of 
 The searches for the penalty are compiled several times over, for different numbers of wild cards. That adds up to a minute to a program's first optimized build.
 
 ## What's proved and what's tested
-The claims are in melds.stet, cards.stet, goals.stet and proved.stet. terms.stet says what an allowed group, a group that meets a need and a grouping's cost are, from the `Rules` that you wrote. Those are all that you need to read, since piles.stet, plans.stet and proofs/ only give the reasons, and `Cards.count` is taken as the definition of what a hand holds. Each claim is about the calls that return.
+The claims are in melds.stet, cards.stet, goals.stet and proved.stet. terms.stet says what an allowed group, a joined group, a group that meets a need and a grouping's cost are, from the `Rules` that you wrote. Those are all that you need to read, since piles.stet, plans.stet and proofs/ only give the reasons, and `Cards.count` is taken as the definition of what a hand holds. Each claim is about the calls that return.
 
 Proved, for any rules, any `table_size` and a hand of any size:
 - No allowed grouping leaves a smaller penalty than the one that the search finds, which is what `penalty` and `best_grouping` return. That covers the tables, the vector search and the slower search.
 - Every group from `best_grouping` is allowed, and a run's natural cards are in their places.
 - No card is used in two groups, and the groups and leftovers are exactly the hand.
+- No two runs from `best_grouping` have cards that would make one allowed run, and no two sets would make one allowed set.
+- Joining leaves the groups with exactly the same cards between them, so it changes neither the leftovers nor the penalty. That claim is on `join_pieces`, in joining.stet.
 - A grouping's penalty is what its leftovers cost.
 - A draw, for the penalty or toward a goal, is never recommended when all the copies in your rules are in the hand or in `seen`, and its count of unseen copies is right.
 - The order of a hand never matters. The same cards make equal `Cards`, however `of`, `add`, `remove` and `minus` got there, and that's all that a question is given.
@@ -149,6 +153,7 @@ Checked at run time, by a panic that no test has reached:
 
 Only tested:
 - `penalty` never gives less than a grouping can reach. It has no such check.
+- A joined group is made of whole pieces, is listed where the first of them was, and has its spare wild cards where any other group would.
 - The discards and draws are exactly the best and the useful ones, with the right penalties and in the right order. Their searches share the proved tables, sums and combinations, but the costs after a discard or a draw aren't proved, and nor are those two searches.
 - No fewer cards would meet a goal than a plan misses, a goal that's called out of reach really is, and a plan is the best of those that tie. The search for a goal isn't proved.
 - The draws and discards toward a goal are exactly the right ones, with the right outs and cards away, and in the right order.
@@ -158,6 +163,8 @@ Only tested:
 
 The tests compare every answer about penalties with a model that tries each group (tests/model.tests), for hands of up to 14 cards, or 15 with a draw. They play four real games, and invent others that are near each limit of the tables. The model is itself compared with trying every subset of a small hand (tests/plain.tests). Some larger hands are checked for getting the same answer by different routes.
 
+Joining has a model that tries every order of joins (tests/join_model.tests). For hands of up to 18 cards, the groups have to be one of the lists that it makes from the search's pieces.
+
 Goals have a model of their own, which tries every group for each need (tests/goal_model.tests). It's compared with all three answers in invented games, for up to three needs and ten cards, and on hands of mahjong and contract rummy that are at most two cards away. For dealt hands, the draws and discards are compared with trying each card through the plan. Goals of up to eight needs are tried where the answer is known in advance.
 
-Two slow scripts try the optimized build, which is the one that has vector instructions. slow/optimized.sh runs the comparisons with the model, and slow/load.sh compares the whole simulation with checksums from before the package was tuned.
+Two slow scripts try the optimized build, which is the one that has vector instructions. slow/optimized.sh runs the comparisons with the model, and slow/load.sh compares the whole simulation with checksums from before the package was tuned, whose groups were joined by the model of joining.
