@@ -131,10 +131,10 @@ The searches for the penalty are compiled several times over, for different numb
 The claims are in melds.stet, cards.stet, goals.stet and proved.stet. terms.stet says what an allowed group, a joined group, a group that meets a need and a grouping's cost are, from the `Rules` that you wrote. Those are all that you need to read, since piles.stet, plans.stet and proofs/ only give the reasons, and `Cards.count` is taken as the definition of what a hand holds. Each claim is about the calls that return.
 
 Proved, for any rules, any `table_size` and a hand of any size:
-- No allowed grouping leaves a smaller penalty than the one that the search finds, which is what `penalty` and `best_grouping` return. That covers the tables, the vector search and the slower search.
+- No allowed grouping leaves a smaller penalty than the one that `penalty` or `best_grouping` returns.
 - Every group from `best_grouping` is allowed, and a run's natural cards are in their places.
 - No card is used in two groups, and the groups and leftovers are exactly the hand.
-- No two runs from `best_grouping` have cards that would make one allowed run, and no two sets would make one allowed set.
+- No two runs from `best_grouping` have cards that would make one allowed run, and no two sets would make one allowed set. A run is never joined to a set, and 9♣ with two jokers can come back as a run beside a set of nines.
 - Joining leaves the groups with exactly the same cards between them, so it changes neither the leftovers nor the penalty. That claim is on `join_pieces`, in joining.stet.
 - A grouping's penalty is what its leftovers cost.
 - A draw, for the penalty or toward a goal, is never recommended when all the copies in your rules are in the hand or in `seen`, and its count of unseen copies is right.
@@ -147,19 +147,19 @@ Proved, for any rules, any `table_size` and a hand of any size:
 - A discard toward a goal is a card of the hand.
 
 Checked at run time, by a panic that no test has reached:
-- `Game` checks that no two keys of a table share a slot. The proof of the least penalty rests on that check.
-- `best_grouping` checks on every call that its groups reach the penalty that the search found. The search is proved never to give too much, and this check is what rules out too little. Between them, a grouping that's returned is a best one.
+- `Game` checks that no two entries of a table share a slot. The proof of the least penalty rests on that check.
+- `best_grouping` checks on every call that its groups reach the penalty that the search found. No grouping can beat that penalty, so one that's returned is a best one.
 - `plan_toward` checks on every call that each group meets its need under your rules, and that each missing card has an unseen copy. Those checks are proved to be enough, so adding a plan's missing cards meets the goal, and it never counts on a copy that's visible.
 
 Only tested:
-- `penalty` never gives less than a grouping can reach. It has no such check.
+- Some grouping really reaches the number that `penalty` returns. Unlike `best_grouping`, it doesn't check that.
 - A joined group is made of whole pieces, is listed where the first of them was, and has its spare wild cards where any other group would.
-- The discards and draws are exactly the best and the useful ones, with the right penalties and in the right order. Their searches share the proved tables, sums and combinations, but the costs after a discard or a draw aren't proved, and nor are those two searches.
+- `best_discards` and `useful_draws` give exactly the best discards and the useful draws, with the right penalties and in the right order.
 - No fewer cards would meet a goal than a plan misses, a goal that's called out of reach really is, and a plan is the best of those that tie. The search for a goal isn't proved.
 - The draws and discards toward a goal are exactly the right ones, with the right outs and cards away, and in the right order.
 - The order of `Cards.list`, and which card, rule or limit a failure names.
 - The calls end, and don't panic.
-- When no group can span suits, or none can span ranks, the work for each of those adds up and doesn't multiply.
+- When no group can span suits, the work of finding a penalty adds up suit by suit, and doesn't multiply. Likewise rank by rank, when none can span ranks. That's tested for rules that forbid such groups. It doesn't hold for goals, or where the rules allow a set that the deck can't make: REVIEWS.md has a case of each that takes minutes.
 
 The tests compare every answer about penalties with a model that tries each group (tests/model.tests), for hands of up to 14 cards, or 15 with a draw. They play four real games, and invent others that are near each limit of the tables. The model is itself compared with trying every subset of a small hand (tests/plain.tests). Some larger hands are checked for getting the same answer by different routes.
 
