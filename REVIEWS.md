@@ -46,3 +46,40 @@ These are gaps that NOTES.md or README.md names. I tried each, and don't count t
 - **A large set with two jokers can still come back in pieces.** With two decks and mixed suits, 9♣ 9♦ 9♥ 9♠ and two jokers is the *run* 9♣ joker joker and the set 9♦ 9♥ 9♠. Six nines and two jokers is that run and a set of five. With one joker, four nines are one set of five. So a second joker would cost a player your bonus for a long group. Should such a run be joined to the set?
 - **Pieces stay apart if the game forbids the joined group,** so 1 to 6 of a suit is two runs in mahjong. That looks right to me, but it's still an open question in NOTES.md.
 - **A call has no limit on its work,** as you chose. Bug 1 shows that a hand of 22 cards can already hold its caller for 17 s.
+
+## 2027-01-07, a second review, of commit 77add83
+I found no wrong answer and no panic. I found one more kind of question that takes minutes where seconds would do. The code hasn't changed since the review above, so its two bugs are still open.
+
+### What I tried
+I looked where that review didn't, through a program that added the package with `stet add`. My model was an integer program over every allowed group, which shares nothing with the package.
+- **Large hands against the model:** penalties for 1,600 hands of 23 to 100 cards, in real and invented games. For over 650 of them I also compared the discards, and the draws with `:keep_all`.
+- **Large goals against the model:** 12,400 plans, for goals of up to 21 cards and hands of up to 36, often with few or no cards unseen. I compared the cards away, the wild cards missed and the cost of the spare cards, and for about 1,400 the draws and discards too. The model gave up on some 900 questions of the two kinds.
+- **Times for goals:** 126,000 dealt hands, for 21 goals in 15 games like real ones, down to the last unseen card. Then I searched for slow hands of about the goal's size. No call took over 0.2 s.
+- **Times for penalties:** the same games with 40 to 140 cards, dealt or built from groups, and a search for slow hands. With up to 30 cards, no call took over 1.4 s.
+- **Setting up:** 1,200 games, many with long suits that all differ. The worst took 0.35 s and 94 MB.
+- **Other builds:** 24,000 questions got the same answers from a release, a plain build, a development build, JavaScript, Wasm, and the release under valgrind, which hides AVX-512. So did 20,000 hands on threads that shared one game.
+
+### Bugs
+**3. With ordinary rules, `useful_draws` and `best_discards` take minutes on some dealt hands of 60 or 65 cards.** Few players hold that many, but a caller who asks about a hand and the table together could. Unlike bugs 1 and 2, it needs no odd rule or goal.
+- **Input:** three decks and six jokers, with the default rules. Nothing is seen.
+  ```stet
+  var rules = Rules(4, [1, 2, 3, 4, 5, 6, 7, 8, 9, 10, 10, 10, 10], copies: 3)
+  rules.wilds = [CardRule { copies: 6, penalty: 25 }]
+  ```
+  The hand has 60 cards, with two jokers:
+  - ♣ A 2 3 4 4 5 6 7 9 9 K K K
+  - ♦ A A 2 3 3 3 4 5 5 6 7 7 8 8 9 10 10 J J
+  - ♥ A A 2 2 3 3 4 5 5 6 7 K K
+  - ♠ A 2 2 3 3 4 5 6 6 8 10 Q K
+- **Right answer:** 42 draws, led by 9♦ Q♦ K♦ J♠ K♠ and the joker, which each lower the penalty from 63 to 33. It should take seconds. The README's time for "60 cards from three decks" is about 5 s, and the model, solving each draw from scratch, took 1 s for them all.
+- **What it did:** `useful_draws` gave that answer after **104 s**, and 127 s on a second run, where `penalty` took under a second. Of 418 dealt hands of 50 to 60 cards, half took under 0.3 s, but ten took over 20 s.
+- **More wild cards make it worse.** Take three jokers in place of six, make the fives wild as four more kinds with three copies each, and let every wild card cost 0. On the 65 cards below, `useful_draws` took **696 s** and `best_discards` **99 s**. The model found the same draws in 11 s, and the same discards, 6♣ 4♦ 8♦ 9♠ for a penalty of 6, in 4 s. With wild cards that cost 25, `best_discards` took 77 s. The hand has eight of the wild fives (1, 2, 2 and 3 of the four kinds), and:
+  - ♣ A 2 3 4 4 4 6 6 6 7 10 Q Q K
+  - ♦ A 2 2 3 4 4 6 7 8 8 9 J J
+  - ♥ A A 2 2 3 6 7 7 8 9 J J J Q K K K
+  - ♠ 2 3 3 3 4 7 8 9 9 10 J Q K
+- **Two decks come close.** With Rummikub's tiles, `useful_draws` took 43 s on a dealt hand of 61.
+
+### For the owner to decide
+- **The README's times for large hands are far below the worst ones.** It warns that a call has no limit, but a reader who plans by its 5 s for 60 cards could wait twenty times as long. I left it as it is, for whoever takes bug 3 to measure again.
+- **A joker that costs 0 can be left over when a group has room for it.** A♣ 2♣ 3♣ and such a joker come back as a run of three and a leftover joker. The penalty is 0 either way, so no rule is broken. But in a game where jokers score nothing, a caller who tests for no leftovers would miss that the player can go out. Should a tie go to the grouping with fewer leftovers?
