@@ -99,7 +99,26 @@ test "a joined run is never longer than a suit" {
   expect grouping.groups.size == 2 and grouping.penalty == 0
 }
 
-test "a run of one natural card isn't joined to a set of its rank" {
-  expect grouped(contract_rummy(), "9c 9d 9h 9s * *").groups
-    == [run(0, 8, "9c * *"), set(8, "9d 9h 9s")]
+test "a run of one natural card is joined to a set of its rank" {
+  expect grouped(contract_rummy(), "9c 9d 9h 9s * *") == leaving([set(8, "9c 9d 9h 9s * *")])
+}
+
+test "two runs of one natural card are joined as a set" {
+  expect grouped(contract_rummy(), "9c 9d * * * *") == leaving([set(8, "9c 9d * * * *")])
+}
+
+test "a set of one natural card is joined to a run of its suit" {
+  // Here the 7 and two jokers can only be a set.
+  rules = Rules { ..contract_rummy(), runs: GroupRule { min_naturals: 2 } }
+  expect grouped(rules, "2c 3c 4c 7c * *") == leaving([run(0, 1, "2c 3c 4c * * 7c")])
+}
+
+test "a run stays apart from a set that has no room for it" {
+  expect grouped(Rules { ..contract_rummy(), set_suits: :different }, "9c 9d 9h 9s * *")
+    == leaving([run(0, 8, "9c * *"), set(8, "9d 9h 9s")])
+}
+
+test "a run is joined to a run if it can be, before it's joined to a set" {
+  expect grouped(contract_rummy(), "9c 9d 9h 9s Tc Jc Qc * *")
+    == leaving([run(0, 7, "* 9c Tc Jc Qc *"), set(8, "9d 9h 9s")])
 }
