@@ -1,6 +1,6 @@
 import random { Rng }
 import ./fast { FastTables }
-import ./rules { Rules }
+import ./rules { CardRule, Rules }
 import ./tests/games { contract_rummy, five_suits, gin_with_jokers, invent, shuffled }
 import ./tests/join_model
 
@@ -45,5 +45,16 @@ test "so are those of a hand that's all from two suits, or from two ranks" (seed
 
   for size in 6..=18 by 3 {
     expect_joined_pieces(rules, Cards.of(crowded.first_items(size)))
+  }
+}
+
+// These often have groups with one natural card, which could be shown as either kind.
+test "so are those of a hand with many wild cards" (seed: u32) {
+  var rng = random.new(seed)
+  rules = Rules { ..invent(edit rng), wilds: [CardRule { copies: 6, penalty: 25 }] }
+  naturals = shuffled(edit rng, Rulebook(rules).deck.naturals())
+  for size in 2..=6 {
+    wilds = List.filled(2 + rng.below(5), Card.wild(0))
+    expect_joined_pieces(rules, Cards.of(naturals.first_items(size) + wilds))
   }
 }

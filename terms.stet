@@ -109,11 +109,9 @@ internal spec fn copies_in(groups: [Group], card: Card) -> Int {
   groups.sum(group => group.cards.count(member => member == card))
 }
 
-// Whether it's an allowed run with just the cards of two runs, or a set with those of two sets.
+// Whether it's an allowed group with just the cards of two others, whatever their kinds.
 internal spec fn is_join_of(rules: Rules, a: Group, b: Group, joined: Group) -> Bool {
   is_allowed(rules, joined)
-    and (a.kind is :set(_)) == (joined.kind is :set(_))
-    and (b.kind is :set(_)) == (joined.kind is :set(_))
     and every card: Card {
       joined.cards.count(member => member == card)
         == a.cards.count(member => member == card) + b.cards.count(member => member == card)

@@ -39,13 +39,15 @@ fn as_set(rules: Rules, rank: Int, cards: [Card]) -> Group? {
   Group { kind: :set(rank), cards: naturals + wilds_in(cards) }
 }
 
-// The run that two runs make, or the set that two sets do, if the rules allow it.
+// The run and the set that have just these cards, if the rules allow them.
+fn groups_of(rules: Rules, cards: [Card]) -> List<Group> {
+  some(:natural(suit, rank)) = cards.first_where(card => card is not :wild(_)) else return []
+  [as_run(rules, suit, cards), as_set(rules, rank, cards)].filter_map(group => group)
+}
+
+// The group that two make, if the rules allow it. With two natural cards, it can't be both kinds.
 pub fn join_two(rules: Rules, a: Group, b: Group) -> Group? {
-  match (a.kind, b.kind) {
-    (:run(suit, _), :run(_, _)) => as_run(rules, suit, a.cards + b.cards)
-    (:set(rank), :set(_)) => as_set(rules, rank, a.cards + b.cards)
-    else => none
-  }
+  groups_of(rules, a.cards + b.cards).first()
 }
 
 // Each list that joining two of the groups can leave.
@@ -107,4 +109,11 @@ test "the model tries each choice of pieces" {
   (low, short, long) = (run(0, 0, "Ac 2c 3c"), run(0, 3, "4c 5c 6c"), run(0, 3, "4c 5c 6c 7c"))
   expect outcomes(joker_rummy(), [low, short, long])
     == [[run(0, 0, "Ac 2c 3c 4c 5c 6c"), long], [run(0, 0, "Ac 2c 3c 4c 5c 6c 7c"), short]]
+}
+
+test "the model goes by the cards, and not by how they were shown" {
+  expect join_two(contract_rummy(), run(0, 8, "9c * *"), run(1, 8, "9d * *"))
+    == set(8, "9c 9d * * * *")
+  expect join_two(contract_rummy(), set(1, "2c * *"), set(6, "7c * *"))
+    == run(0, 1, "2c * * * * 7c")
 }
