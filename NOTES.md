@@ -1,9 +1,5 @@
 # Notes
 
-## Open questions
-- Should pieces be joined even when the game forbids the joined group? The ticket on joining doesn't mention `max_size`, `max_wilds` or `set_suits`. Rule 2 outranks it, so for now they stay apart: six tiles in a row are still two runs in mahjong, and six nines are still two sets where a set's suits have to differ.
-- Should one natural card with wild cards, such as 9♣ and two jokers, be joined to a set of nines? It comes back as a run when the game allows that, and the ticket only joins runs to runs and sets to sets. So for now it isn't.
-
 ## Rules that must always hold
 1. No card is used in two groups, and none is lost: the groups and the leftovers are exactly my hand.
 2. Every group that I'm shown is one that my game allows.
@@ -16,6 +12,7 @@
 9. No discard leaves me closer to my goal than those given, and no draw that brings me closer is left out.
 10. Joining never changes my penalty or my leftover cards.
 11. After joining, the groups have exactly the same cards between them as before.
+12. No two groups of my best grouping have cards that would make one allowed group.
 
 ## Other rules
 - A draw that's useful for the penalty lowers it this turn. A card that only starts a pair isn't reported.
@@ -27,6 +24,7 @@
 - Wild cards count toward a group's size, so a run is never longer than a suit, and a set of different suits is never larger than the number of suits.
 - A run's spare wild cards go at its top, or at its bottom if the suit ends too soon.
 - Only whole groups are joined, and two at a time, so three pieces stay apart if no two of them make a group.
+- Runs are joined to runs, and sets to sets, before any group changes its kind to be joined.
 - When groupings tie, the same hand and rules always give the same one.
 - A discard is never skipped, even if it breaks a group. It may be a wild card, or the card that was just drawn.
 - Discards and draws that tie are listed by suit and then by rank, with wild cards last.

@@ -45,7 +45,7 @@ demo/main.stet invents a game and plays a hand of it. Build it with `stet build 
 
 `seen` is the cards that you know are elsewhere, so don't put the hand in it. A useful draw is scored after the best discard, or with `then: :keep_all` as it stands. A call fails with `TooMany` if the hand and `seen` have more copies of a card than the deck does.
 
-The best grouping's groups are joined, so A♣ to 9♣ is one run, and six nines are one set if your game allows mixed suits. Two runs of one suit are joined when their cards make one line with no rank twice, and a wild card from either may move to fill a gap. Two sets of one rank are joined too. That goes on until no two can be joined, and a joined group is listed where its first piece was. Pieces stay apart if your `max_size`, `max_wilds` or `set_suits` forbids the group that they'd make. Joining never changes the penalty or the leftovers, and a plan toward a goal still has one group for each need.
+The best grouping's groups are joined, so A♣ to 9♣ is one run, and six nines are one set if your game allows mixed suits. Any two groups are joined when their cards make one run or set that your game allows, and a wild card from either may move to fill a gap. Their own kinds don't matter, so 9♣ with two jokers can join a run of clubs or a set of nines. That goes on until no two can be joined, and a joined group is listed where its first piece was. Pieces stay apart if your `max_size`, `max_wilds` or `set_suits` forbids the group that they'd make. Joining never changes the penalty or the leftovers, and a plan toward a goal still has one group for each need.
 
 `Cards` is a hand or a pile with no order. It has `of`, `add`, `remove`, `minus`, `count`, `size` and `list`.
 
@@ -134,7 +134,7 @@ Proved, for any rules, any `table_size` and a hand of any size:
 - No allowed grouping leaves a smaller penalty than the one that `penalty` or `best_grouping` returns.
 - Every group from `best_grouping` is allowed, and a run's natural cards are in their places.
 - No card is used in two groups, and the groups and leftovers are exactly the hand.
-- No two runs from `best_grouping` have cards that would make one allowed run, and no two sets would make one allowed set. A run is never joined to a set, and 9♣ with two jokers can come back as a run beside a set of nines.
+- No two groups from `best_grouping` have cards that would make one allowed group, whether each is a run or a set.
 - Joining leaves the groups with exactly the same cards between them, so it changes neither the leftovers nor the penalty. That claim is on `join_pieces`, in joining.stet.
 - A grouping's penalty is what its leftovers cost.
 - A draw, for the penalty or toward a goal, is never recommended when all the copies in your rules are in the hand or in `seen`, and its count of unseen copies is right.

@@ -87,6 +87,15 @@ pub fn decrement(word: u64, index: Index) -> u64 {
   word - unit(index)
 }
 
+pub fn clear(word: u64, index: Index) -> u64 {
+  claim result <= word by bits
+  claim every other in 0..21 {
+    get(result, other) == if other == index { 0 } else { get(word, other) }
+  } by bits
+
+  word & ~(unit(index) * max_count)
+}
+
 // The first field that isn't 0.
 pub fn lowest(word: u64) -> Index {
   require (word & (ones * 7)) != 0

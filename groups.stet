@@ -25,16 +25,101 @@ internal spec fn copies_among(list: [Meld], card: Card) -> Int {
   list.sum(meld => meld.copies(card))
 }
 
-internal spec fn Meld.naturals(self) -> u64 {
+internal fn Meld.naturals(self) -> u64 {
   match self {
     :run(_, naturals, _) | :set(_, naturals, _) => naturals
   }
 }
 
-internal spec fn Meld.wilds(self) -> u64 {
+internal fn Meld.wilds(self) -> u64 {
   match self {
     :run(_, _, wilds) | :set(_, _, wilds) => wilds
   }
+}
+
+// Whether its words only count cards. It may be too few of them to be allowed.
+internal spec fn Meld.is_packed(self) -> Bool {
+  @naturals() < 1 << 63
+    and @wilds() < 1 << 63
+    and (self is :run(_, _, _)
+      or every suit in max_suits..21 { fields.get(@naturals(), suit) == 0 })
+}
+
+internal spec fn Meld.is_run_of(self, suit: Suit) -> Bool {
+  self is :run(its_suit, _, _) and its_suit == suit
+}
+
+internal spec fn Meld.is_set_of(self, rank: Rank) -> Bool {
+  self is :set(its_rank, _, _) and its_rank == rank
+}
+
+internal fn Meld.first_natural(self) -> (Suit, Rank) {
+  match self {
+    :run(suit, ranks, _) => (suit, fields.lowest(ranks))
+    :set(rank, suits, _) => (fields.lowest(suits), rank)
+  }
+}
+
+// The same cards packed as a run, or none if one of them is of another suit.
+internal fn Meld.as_run(self, suit: Suit) -> Meld? {
+  proved require @is_packed()
+  claim if result is some(run) {
+    run.is_run_of(suit)
+      and run.is_packed()
+      and every card: Card { run.copies(card) == @copies(card) }
+  } else {
+    any card: Card {
+      @copies(card) > 0 and card is :natural(other, _) and other != suit
+    }
+  }
+
+  match self {
+    :run(its_suit, ranks, wilds) => {
+      if its_suit == suit or ranks == 0 { return :run(suit, ranks, wilds) }
+      prove @copies(:natural(its_suit, fields.lowest(ranks))) > 0
+    }
+    :set(rank, suits, wilds) => {
+      others = fields.clear(suits, suit)
+      if others == 0 {
+        return :run(suit, fields.put(0, rank, fields.get(suits, suit)), wilds)
+      }
+
+      prove @copies(:natural(fields.lowest(others), rank)) > 0
+    }
+  }
+
+  none
+}
+
+// The same cards packed as a set, or none if one of them is of another rank.
+internal fn Meld.as_set(self, rank: Rank) -> Meld? {
+  proved require @is_packed()
+  claim if result is some(set) {
+    set.is_set_of(rank)
+      and set.is_packed()
+      and every card: Card { set.copies(card) == @copies(card) }
+  } else {
+    any card: Card {
+      @copies(card) > 0 and card is :natural(_, other) and other != rank
+    }
+  }
+
+  match self {
+    :set(its_rank, suits, wilds) => {
+      if its_rank == rank or suits == 0 { return :set(rank, suits, wilds) }
+      prove @copies(:natural(fields.lowest(suits), its_rank)) > 0
+    }
+    :run(suit, ranks, wilds) => {
+      others = fields.clear(ranks, rank)
+      if others == 0 {
+        return :set(rank, fields.put(0, suit, fields.get(ranks, rank)), wilds)
+      }
+
+      prove @copies(:natural(suit, fields.lowest(others))) > 0
+    }
+  }
+
+  none
 }
 
 internal spec fn Meld.has_outline(self, outline: Outline, suit: Suit, rank: Rank) -> Bool {

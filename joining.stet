@@ -2,7 +2,7 @@
 
 part proofs/joining
 
-import ./cards { Card, max_suits }
+import ./cards { Card, Rank, Suit, max_suits }
 import ./fields
 import ./grouping { Group, shows }
 import ./groups { Meld, copies_among, is_set }
@@ -17,22 +17,18 @@ internal spec fn are_dealt(book: Rulebook, melds: [Meld]) -> Bool {
     and every card: Card { copies_among(melds, card) <= book.deck.count(card) }
 }
 
-// Whether they're runs of one suit, or sets of one rank.
-spec fn are_alike(a: Meld, b: Meld) -> Bool {
-  match (a, b) {
-    (:run(line, _, _), :run(other_line, _, _)) => line == other_line
-    (:set(line, _, _), :set(other_line, _, _)) => line == other_line
-    else => false
-  }
+spec fn are_in_deck(book: Rulebook, a: Meld, b: Meld) -> Bool {
+  every card: Card { a.copies(card) + b.copies(card) <= book.deck.count(card) }
 }
 
-// Whether the game allows the group that they'd make.
+// Whether it's an allowed group with just the cards of the other two.
+spec fn is_join(book: Rulebook, a: Meld, b: Meld, joined: Meld) -> Bool {
+  joined.is_allowed(book)
+    and every card: Card { joined.copies(card) == a.copies(card) + b.copies(card) }
+}
+
 spec fn can_join(book: Rulebook, a: Meld, b: Meld) -> Bool {
-  (naturals, wilds) = (a.naturals() +% b.naturals(), a.wilds() +% b.wilds())
-  are_alike(a, b) and match a {
-    :run(suit, _, _) => Meld.run(suit, naturals, wilds).is_allowed(book)
-    :set(rank, _, _) => Meld.set(rank, naturals, wilds).is_allowed(book)
-  }
+  any joined: Meld { is_join(book, a, b, joined) }
 }
 
 // Whether no two of the melds can be joined.
@@ -42,6 +38,9 @@ spec fn are_apart(book: Rulebook, melds: [Meld]) -> Bool {
   }
 }
 
+// Which melds may be joined. One with a single natural card could be part of a run or of a set.
+type Kinds = alike | mixed
+
 // Joins the pieces until no two can be joined. Each group is listed where its first piece was.
 internal fn join_pieces(book: Rulebook, pieces: [Meld]) -> List<Meld> {
   proved require are_dealt(book, pieces)
@@ -50,14 +49,25 @@ internal fn join_pieces(book: Rulebook, pieces: [Meld]) -> List<Meld> {
   // The groups have the same cards between them, so the leftovers and the penalty don't change.
   claim every card: Card { copies_among(result, card) == copies_among(pieces, card) }
 
+  // A piece only changes its kind if it can't be joined as it is.
+  join_kinds(book, join_kinds(book, pieces, :alike), :mixed)
+}
+
+fn join_kinds(book: Rulebook, pieces: [Meld], kinds: Kinds) -> List<Meld> {
+  proved require are_dealt(book, pieces)
+  claim (every meld in result { meld.is_allowed(book) })
+    and (kinds is :alike or are_apart(book, result))
+  claim every card: Card { copies_among(result, card) == copies_among(pieces, card) }
+
   var melds = List<Meld>()
   for at, piece in pieces {
-    invariant (every meld in melds { meld.is_allowed(book) }) and are_apart(book, melds)
+    invariant (every meld in melds { meld.is_allowed(book) })
+      and (kinds is :alike or are_apart(book, melds))
     invariant every card: Card {
       copies_among(melds, card) == copies_among(pieces[..at], card)
     }
 
-    add_piece(book, edit melds, piece)
+    add_piece(book, edit melds, piece, kinds)
   }
 
   melds
@@ -65,17 +75,18 @@ internal fn join_pieces(book: Rulebook, pieces: [Meld]) -> List<Meld> {
 
 // No two of the melds can be joined, so only the one that's new or has just grown needs trying. It
 // may now reach one that none of its pieces did.
-fn add_piece(book: Rulebook, edit melds: List<Meld>, piece: Meld) {
-  proved require are_dealt(book, melds + [piece]) and are_apart(book, melds)
-  claim (every meld in melds { meld.is_allowed(book) }) and are_apart(book, melds)
+fn add_piece(book: Rulebook, edit melds: List<Meld>, piece: Meld, kinds: Kinds) {
+  proved require are_dealt(book, melds + [piece]) and (kinds is :alike or are_apart(book, melds))
+  claim (every meld in melds { meld.is_allowed(book) })
+    and (kinds is :alike or are_apart(book, melds))
   claim every card: Card {
     copies_among(melds, card) == copies_among(old melds, card) + piece.copies(card)
   }
 
   var at = melds.size
   melds.push(piece)
-  while find_partner(book, melds, at) is some((other, joined)) {
-    invariant are_apart(book, melds.without(at))
+  while find_partner(book, melds, at, kinds) is some((other, joined)) {
+    invariant kinds is :alike or are_apart(book, melds.without(at))
     decreases melds.size
 
     melds[min(at, other)] = joined
@@ -85,78 +96,103 @@ fn add_piece(book: Rulebook, edit melds: List<Meld>, piece: Meld) {
 }
 
 // The first meld that this one can be joined to, and what they make.
-fn find_partner(book: Rulebook, melds: [Meld], at: Int) -> (Int, Meld)? {
+fn find_partner(book: Rulebook, melds: [Meld], at: Int, kinds: Kinds) -> (Int, Meld)? {
   proved require are_dealt(book, melds) and 0 <= at < melds.size
   claim if result is some((other, joined)) {
     0 <= other < melds.size and other != at and is_join(book, melds[at], melds[other], joined)
   } else {
-    every other, meld in melds { other == at or not can_join(book, melds[at], meld) }
+    kinds is :alike
+      or every other, meld in melds { other == at or not can_join(book, melds[at], meld) }
   }
 
   for other, meld in melds {
-    if other != at and join_two(book, melds[at], meld) is some(joined) { return (other, joined) }
+    if kinds is :alike and (meld is :run(_, _, _)) != (melds[at] is :run(_, _, _)) { continue }
+    if other != at and join_two(book, melds[at], meld, kinds) is some(joined) {
+      return (other, joined)
+    }
   }
 
   none
 }
 
-// Whether it's an allowed group with just the cards of the other two.
-spec fn is_join(book: Rulebook, a: Meld, b: Meld, joined: Meld) -> Bool {
-  joined.is_allowed(book)
-    and every card: Card { joined.copies(card) == a.copies(card) + b.copies(card) }
+// The group that their cards make, if the game allows it. It's of the first one's kind if it can
+// be.
+fn join_two(book: Rulebook, a: Meld, b: Meld, kinds: Kinds) -> Meld? {
+  proved require a.is_allowed(book) and b.is_packed() and are_in_deck(book, a, b)
+  claim if result is some(joined) {
+    is_join(book, a, b, joined)
+  } else {
+    kinds is :alike or not can_join(book, a, b)
+  }
+
+  (suit, rank) = a.first_natural()
+  is_run = a is :run(_, _, _)
+  prove every joined: Meld {
+    if is_join(book, a, b, joined) { joined.is_run_of(suit) or joined.is_set_of(rank) }
+  } by {
+    prove 0 < a.copies(:natural(suit, rank)) <= joined.copies(:natural(suit, rank))
+  }
+
+  alike = if is_run { join_as_run(book, suit, a, b) } else { join_as_set(book, rank, a, b) }
+  if alike is not none or kinds is :alike { return alike }
+  if is_run { join_as_set(book, rank, a, b) } else { join_as_run(book, suit, a, b) }
 }
 
-// The run that two runs make, or the set that two sets do, if the game allows it.
-fn join_two(book: Rulebook, a: Meld, b: Meld) -> Meld? {
-  proved require a.is_allowed(book) and b.is_allowed(book)
-  proved require every card: Card { a.copies(card) + b.copies(card) <= book.deck.count(card) }
-  claim if result is some(joined) { is_join(book, a, b, joined) } else { not can_join(book, a, b) }
-
-  match (a, b) {
-    (:run(suit, a_ranks, a_wilds), :run(b_suit, b_ranks, b_wilds)) if suit == b_suit => {
-      proof words_add(book, a, b)
-      (ranks, wilds) = (a_ranks + b_ranks, a_wilds + b_wilds)
-      if makes_run(book, ranks, fields.total(wilds)) { :run(suit, ranks, wilds) } else { none }
-    }
-    (:set(rank, a_suits, a_wilds), :set(b_rank, b_suits, b_wilds)) if rank == b_rank => {
-      proof words_add(book, a, b)
-      (suits, wilds) = (a_suits + b_suits, a_wilds + b_wilds)
-      if makes_set(book, suits, fields.total(wilds)) { :set(rank, suits, wilds) } else { none }
-    }
-    else => none
+fn join_as_run(book: Rulebook, suit: Suit, a: Meld, b: Meld) -> Meld? {
+  proved require a.is_packed() and b.is_packed() and are_in_deck(book, a, b)
+  claim if result is some(joined) { is_join(book, a, b, joined) }
+  claim every joined: Meld {
+    if joined.is_run_of(suit) and is_join(book, a, b, joined) { result is not none }
   }
+
+  (first, second) = (try a.as_run(suit), try b.as_run(suit))
+  proof words_add(book, first, second)
+  (ranks, wilds) = (first.naturals() + second.naturals(), first.wilds() + second.wilds())
+  proof is_only_join(book, first, second, :run(suit, ranks, wilds))
+  if makes_run(book, ranks, fields.total(wilds)) { :run(suit, ranks, wilds) } else { none }
+}
+
+fn join_as_set(book: Rulebook, rank: Rank, a: Meld, b: Meld) -> Meld? {
+  proved require a.is_packed() and b.is_packed() and are_in_deck(book, a, b)
+  claim if result is some(joined) { is_join(book, a, b, joined) }
+  claim every joined: Meld {
+    if joined.is_set_of(rank) and is_join(book, a, b, joined) { result is not none }
+  }
+
+  (first, second) = (try a.as_set(rank), try b.as_set(rank))
+  proof words_add(book, first, second)
+  (suits, wilds) = (first.naturals() + second.naturals(), first.wilds() + second.wilds())
+  proof is_only_join(book, first, second, :set(rank, suits, wilds))
+  if makes_set(book, suits, fields.total(wilds)) { :set(rank, suits, wilds) } else { none }
 }
 
 fn makes_run(book: Rulebook, ranks: u64, wilds: Int) -> Bool {
-  proved require ranks < 1 << 63 and wilds >= 0 and has_enough(book.runs, fields.sum(ranks), wilds)
+  proved require ranks < 1 << 63 and wilds >= 0
   claim result
     == (fields.is_mask(ranks)
       and book.runs.allows(fields.sum(ranks), wilds)
       and length_of(true, ranks) <= fields.sum(ranks) + wilds)
 
   naturals = fields.total(ranks)
-  fields.present(ranks) == ranks
+  is_within(book.runs, naturals, wilds)
+    and fields.present(ranks) == ranks
     and fields.highest(ranks) - fields.lowest(ranks) < naturals + wilds
-    and has_room(book.runs, naturals, wilds)
 }
 
 fn makes_set(book: Rulebook, suits: u64, wilds: Int) -> Bool {
-  proved require suits < 1 << 63 and wilds >= 0 and has_enough(book.sets, fields.sum(suits), wilds)
+  proved require suits < 1 << 63 and wilds >= 0
   proved require every suit in max_suits..21 { fields.get(suits, suit) == 0 }
   claim result == is_set(book, suits, wilds)
 
-  has_room(book.sets, fields.total(suits), wilds) and match book.set_suits {
+  is_within(book.sets, fields.total(suits), wilds) and match book.set_suits {
     :mixed => true
     :different => fields.present(suits) == suits
     :same => fields.lowest(suits) == fields.highest(suits)
   }
 }
 
-// Each piece already has as many cards as a group needs, so only the upper limits can be broken.
-fn has_room(limits: Limits, naturals: Int, wilds: Int) -> Bool {
-  naturals + wilds <= limits.max_size and wilds <= limits.max_wilds
-}
-
-spec fn has_enough(limits: Limits, naturals: Int, wilds: Int) -> Bool {
-  limits.min_naturals <= naturals and limits.min_size <= naturals + wilds
+fn is_within(limits: Limits, naturals: Int, wilds: Int) -> Bool {
+  limits.min_size <= naturals + wilds <= limits.max_size
+    and limits.min_naturals <= naturals
+    and wilds <= limits.max_wilds
 }

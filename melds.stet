@@ -87,8 +87,8 @@ pub fn Game.penalty(self, hand: Cards) -> Int fails TooMany {
   search.least(hand, :keep_all)
 }
 
-// A grouping that leaves the least penalty. Two runs of a suit, or two sets of a rank, come back as
-// one group if the game allows it.
+// A grouping that leaves the least penalty. Two groups come back as one if their cards make a group
+// that the game allows.
 pub fn Game.best_grouping(self, hand: Cards) -> Grouping fails TooMany {
   claim succeeds == can_deal(@rules(), hand)
 

@@ -111,11 +111,10 @@ internal spec fn copies_in(groups: [Group], card: Card) -> Int {
 
 // Whether it's an allowed group with just the cards of two others, whatever their kinds.
 internal spec fn is_join_of(rules: Rules, a: Group, b: Group, joined: Group) -> Bool {
-  is_allowed(rules, joined)
-    and every card: Card {
-      joined.cards.count(member => member == card)
-        == a.cards.count(member => member == card) + b.cards.count(member => member == card)
-    }
+  is_allowed(rules, joined) and every card: Card {
+    joined.cards.count(member => member == card)
+      == a.cards.count(member => member == card) + b.cards.count(member => member == card)
+  }
 }
 
 // Whether no two of the groups could be one, however their cards were laid out.

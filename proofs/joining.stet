@@ -1,10 +1,17 @@
 // Lemmas about joining two melds.
 part of joining
 
+// Whether they're runs of one suit, or sets of one rank.
+spec fn are_alike(a: Meld, b: Meld) -> Bool {
+  match a {
+    :run(suit, _, _) => b.is_run_of(suit)
+    :set(rank, _, _) => b.is_set_of(rank)
+  }
+}
+
 // No count spills into the next, since one deck has the cards of both.
 proof fn words_add(book: Rulebook, a: Meld, b: Meld) {
-  require a.is_allowed(book), b.is_allowed(book), are_alike(a, b)
-  require every card: Card { a.copies(card) + b.copies(card) <= book.deck.count(card) }
+  require a.is_packed(), b.is_packed(), are_alike(a, b), are_in_deck(book, a, b)
   claim is_sum(a.naturals(), b.naturals()) and is_sum(a.wilds(), b.wilds())
   claim if a is :run(suit, _, _) {
     fields.is_part(a.naturals() + b.naturals(), book.deck.words[suit])
@@ -48,7 +55,7 @@ spec fn is_sum(a: u64, b: u64) -> Bool {
 // Melds that can't be joined are shown as groups that can't be.
 internal proof fn stay_apart(book: Rulebook, melds: [Meld], groups: [Group]) {
   require are_dealt(book, melds), are_apart(book, melds), groups.size == melds.size
-  require every at, meld in melds { is_shown_as(meld, groups[at]) }
+  require every at, meld in melds { shows(groups[at].cards, meld) }
   claim are_fully_joined(book.rules, groups)
 
   prove every later in 0..groups.size {
@@ -63,38 +70,50 @@ internal proof fn stay_apart(book: Rulebook, melds: [Meld], groups: [Group]) {
     }
 
     if is_join_of(book.rules, groups[at], groups[later], joined) {
-      finds_join(book, melds[at], melds[later], meld_of(book, joined))
+      prove is_join(book, melds[at], melds[later], meld_of(book, joined))
     }
   }
 }
 
-spec fn is_shown_as(meld: Meld, group: Group) -> Bool {
-  shows(group.cards, meld) and (group.kind is :set(_)) == (meld is :set(_, _, _))
-}
+// Adding the words of two melds is the only way to join them along their own suit or rank.
+proof fn is_only_join(book: Rulebook, a: Meld, b: Meld, sum: Meld) {
+  require are_alike(a, b),
+    are_alike(a, sum),
+    is_sum(a.naturals(), b.naturals()),
+    is_sum(a.wilds(), b.wilds())
+  require sum.naturals() == a.naturals() + b.naturals(),
+    sum.wilds() == a.wilds() + b.wilds(),
+    sum.is_packed()
+  claim every card: Card { sum.copies(card) == a.copies(card) + b.copies(card) }
+  claim every joined: Meld {
+    if are_alike(a, joined) and is_join(book, a, b, joined) { joined == sum }
+  }
 
-// Adding the words of two melds is the only way to join them.
-proof fn finds_join(book: Rulebook, a: Meld, b: Meld, joined: Meld) {
-  require a.is_allowed(book), b.is_allowed(book), is_join(book, a, b, joined)
-  require (a is :set(_, _, _)) == (joined is :set(_, _, _)),
-    (b is :set(_, _, _)) == (joined is :set(_, _, _))
-  require every card: Card { a.copies(card) + b.copies(card) <= book.deck.count(card) }
-  claim can_join(book, a, b)
-
-  is_on_line(book, a, joined)
-  is_on_line(book, b, joined)
-  words_add(book, a, b)
-  prove every field in 0..21 {
-    fields.get(joined.wilds(), field) == fields.get(a.wilds() + b.wilds(), field)
-      and fields.get(joined.naturals(), field) == fields.get(a.naturals() + b.naturals(), field)
+  prove every card: Card { sum.copies(card) == a.copies(card) + b.copies(card) }
+  prove every joined: Meld {
+    if are_alike(a, joined) and is_join(book, a, b, joined) { joined == sum }
   } by {
-    prove joined.copies(:wild(field)) == a.copies(:wild(field)) + b.copies(:wild(field))
-    if natural_at(joined, field) is some(card) {
-      prove joined.copies(card) == a.copies(card) + b.copies(card)
-    }
+    same_cards(joined, sum)
+  }
+}
+
+proof fn same_cards(a: Meld, b: Meld) {
+  require a.is_packed(),
+    b.is_packed(),
+    are_alike(a, b),
+    every card: Card { a.copies(card) == b.copies(card) }
+  claim a == b
+
+  prove every field in 0..21 {
+    fields.get(a.wilds(), field) == fields.get(b.wilds(), field)
+      and fields.get(a.naturals(), field) == fields.get(b.naturals(), field)
+  } by {
+    prove a.copies(:wild(field)) == b.copies(:wild(field))
+    if natural_at(a, field) is some(card) { prove a.copies(card) == b.copies(card) }
   }
 
-  fields.same_counts(joined.naturals(), a.naturals() + b.naturals())
-  fields.same_counts(joined.wilds(), a.wilds() + b.wilds())
+  fields.same_counts(a.naturals(), b.naturals())
+  fields.same_counts(a.wilds(), b.wilds())
 }
 
 // The card that a field of the meld's natural cards counts.
@@ -102,16 +121,5 @@ spec fn natural_at(meld: Meld, field: fields.Index) -> Card? {
   match meld {
     :run(suit, _, _) => :natural(suit, field)
     :set(rank, _, _) => if field < max_suits { :natural(field, rank) } else { none }
-  }
-}
-
-// A piece has a natural card, which gives the whole its suit or its rank.
-proof fn is_on_line(book: Rulebook, piece: Meld, whole: Meld) {
-  require piece.is_allowed(book), (piece is :set(_, _, _)) == (whole is :set(_, _, _))
-  require every card: Card { piece.copies(card) <= whole.copies(card) }
-  claim are_alike(piece, whole)
-
-  if natural_at(piece, fields.lowest(piece.naturals())) is some(card) {
-    prove 0 < piece.copies(card) <= whole.copies(card)
   }
 }

@@ -10,6 +10,6 @@ stet build load/main.stet -o "$work/load"
 diff - "$work/printed" <<END
 gin: 11236 hands, checksum 2cbcd8fbccd3138e
 two decks: 12593 hands, checksum fc466363b6fe32f3
-five suits: 27292 hands, checksum 194a970cd6796fa4
+five suits: 27292 hands, checksum 30653b56cd3e43db
 tiles: 10633 hands, checksum e1b356f129bccec8
 END
