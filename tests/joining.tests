@@ -3,9 +3,9 @@ import melds { Game, Goal, Group, GroupRule, Grouping, Rules }
 import ./games { cards, contract_rummy, gin_with_jokers, joker_rummy, listed, mahjong }
 import ./join_model { run, set }
 
-fn grouped(rules: Rules, hand: Str) -> Grouping { Game(rules, 2000).best_grouping(cards(hand)) }
+pub fn grouped(rules: Rules, hand: Str) -> Grouping { Game(rules, 2000).best_grouping(cards(hand)) }
 
-fn leaving(groups: List<Group>, leftover: Str = "", penalty: Int = 0) -> Grouping {
+pub fn leaving(groups: List<Group>, leftover: Str = "", penalty: Int = 0) -> Grouping {
   Grouping { groups, leftover: cards(leftover), penalty }
 }
 

@@ -1,0 +1,33 @@
+// A card that costs nothing still goes in a group that has room for it.
+import melds { CardRule, Rules }
+import ./games { gin }
+import ./join_model { run, set }
+import ./joining { grouped, leaving }
+
+fn free_jokers() -> Rules {
+  Rules { ..gin(), wilds: [CardRule { copies: 2, penalty: 0 }] }
+}
+
+test "a joker that costs nothing goes at the top of a run, or else at its bottom" {
+  expect grouped(free_jokers(), "Ac 2c 3c *") == leaving([run(0, 0, "Ac 2c 3c *")])
+  expect grouped(free_jokers(), "Jc Qc Kc 5d *") == leaving([run(0, 9, "* Jc Qc Kc")], "5d", 5)
+}
+
+test "a run that takes a joker may then be joined to another" {
+  expect grouped(free_jokers(), "Ac 2c 3c 5c 6c 7c *")
+    == leaving([run(0, 0, "Ac 2c 3c * 5c 6c 7c")])
+}
+
+test "a joker is left over if no group has room for it" {
+  expect grouped(free_jokers(), "9c 9d 9h 9s *") == leaving([set(8, "9c 9d 9h 9s")], "*")
+}
+
+test "natural cards that cost nothing are taken too, each making room for the next" {
+  expect grouped(Rules(4, [0; 13]), "Ac 2c 3c 4c 5c 7c")
+    == leaving([run(0, 0, "Ac 2c 3c 4c 5c")], "7c")
+}
+
+test "a run of one natural card becomes a set to take a card of its rank" {
+  rules = Rules { ..Rules(4, [0; 13]), wilds: [CardRule { copies: 2, penalty: 25 }] }
+  expect grouped(rules, "9c 9d * *") == leaving([set(8, "9c 9d * *")])
+}
