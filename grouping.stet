@@ -7,7 +7,9 @@ import ./picks { length_of }
 import ./plans { floor_cannot_be_beaten }
 import ./rules { Rulebook, stays_in_deck }
 import ./search { Search }
-import ./terms { are_fully_joined, cannot_be_beaten, copies_in, cost, is_allowed, wilds_in }
+import ./terms {
+  are_fully_joined, cannot_be_beaten, copies_in, cost, have_no_room, is_allowed, wilds_in,
+}
 
 pub type GroupKind = run(suit: Suit, first_rank: Rank) | set(rank: Rank)
 
@@ -21,6 +23,7 @@ internal fn best(edit search: Search, hand: Cards) -> Grouping {
   proved require search.book.has(hand)
   claim every group in result.groups { is_allowed((old search.book).rules, group) }
   claim are_fully_joined((old search.book).rules, result.groups)
+  claim have_no_room((old search.book).rules, result.groups, result.leftover)
   claim every card: Card {
     copies_in(result.groups, card) + result.leftover.count(card) == hand.count(card)
   }

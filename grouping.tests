@@ -13,8 +13,9 @@ fn expect_joined_pieces(rules: Rules, hand: Cards) {
   pieces = best_pieces(edit search, hand, least).map(piece => lay_out(book, piece))
 
   grouping = best(edit search, hand)
-  expect join_model.outcomes(rules, pieces).has(grouping.groups)
-  expect grouping.leftover == hand.minus(Cards.of(pieces.flat_map(piece => piece.cards)))
+  unused = hand.minus(Cards.of(pieces.flat_map(piece => piece.cards)))
+  expect join_model.outcomes(rules, pieces, unused.list()).has(grouping.groups)
+  expect grouping.leftover == hand.minus(Cards.of(grouping.groups.flat_map(group => group.cards)))
   expect grouping.penalty == least
 }
 

@@ -97,6 +97,7 @@ pub fn Game.best_grouping(self, hand: Cards) -> Grouping fails TooMany {
   }
 
   claim if succeeds { terms.are_fully_joined(@rules(), result.groups) }
+  claim if succeeds { terms.have_no_room(@rules(), result.groups, result.leftover) }
 
   // No card is in two groups, and none is lost or made up.
   claim if succeeds {

@@ -126,6 +126,25 @@ internal spec fn are_fully_joined(rules: Rules, groups: [Group]) -> Bool {
   }
 }
 
+// Whether it's an allowed group, of either kind, with just the other's cards and one more.
+internal spec fn is_extension_of(rules: Rules, group: Group, added: Card, larger: Group) -> Bool {
+  is_allowed(rules, larger) and every card: Card {
+    larger.cards.count(member => member == card)
+      == group.cards.count(member => member == card) + Int(card == added)
+  }
+}
+
+// Whether none of the groups could take a leftover card, however its cards were then laid out.
+internal spec fn have_no_room(rules: Rules, groups: [Group], leftover: Cards) -> Bool {
+  every group in groups {
+    every card: Card {
+      every larger: Group {
+        leftover.count(card) == 0 or not is_extension_of(rules, group, card, larger)
+      }
+    }
+  }
+}
+
 // Whether every group is allowed, and the groups and the leftovers are exactly the hand.
 internal spec fn is_grouping_of(rules: Rules, hand: Cards, grouping: Grouping) -> Bool {
   (every group in grouping.groups { is_allowed(rules, group) }) and every card: Card {

@@ -1,6 +1,8 @@
-// Joining in its slow and obvious form, on lists of cards. It calls none of the package's code.
+// Joining groups and adding leftovers to them, in their slow and obvious form, on lists of cards.
+// It calls none of the package's code.
 import melds { Card, Group, GroupRule, Rules }
 import ./games { contract_rummy, gin_with_jokers, joker_rummy, listed }
+import ./model { without }
 import ./plain
 
 fn wilds_in(cards: [Card]) -> List<Card> {
@@ -67,14 +69,36 @@ pub fn is_fully_joined(rules: Rules, groups: [Group]) -> Bool {
   after_one_join(rules, groups).is_empty()
 }
 
-// Every way that joining can end, whichever pieces are chosen.
-pub fn outcomes(rules: Rules, pieces: [Group]) -> List<List<Group>> {
+// Each list that adding one of the leftover cards to one of the groups can leave.
+fn after_one_card(rules: Rules, groups: [Group], leftover: [Card]) -> List<List<Group>> {
+  var lists = List<List<Group>>()
+  for at, group in groups {
+    for larger in leftover.flat_map(card => groups_of(rules, group.cards + [card])) {
+      lists.push(groups[..at] + [larger] + groups[at + 1..])
+    }
+  }
+
+  lists
+}
+
+pub fn has_no_room(rules: Rules, groups: [Group], leftover: [Card]) -> Bool {
+  after_one_card(rules, groups, leftover).is_empty()
+}
+
+// Every way that joining and adding can end, whichever pieces and cards are chosen.
+pub fn outcomes(rules: Rules, pieces: [Group], leftover: [Card] = []) -> List<List<Group>> {
+  hand = pieces.flat_map(piece => piece.cards) + leftover
   var reached: List<List<Group>> = [copy pieces], ends = List<List<Group>>()
   while not reached.is_empty() {
     var next = List<List<Group>>()
     for groups in reached {
-      if is_fully_joined(rules, groups) { ends.push(groups) }
-      for joined in after_one_join(rules, groups) { next.push_unique(joined) }
+      var lists = after_one_join(rules, groups)
+      if lists.is_empty() {
+        lists = after_one_card(rules, groups, without(hand, groups.flat_map(group => group.cards)))
+      }
+
+      if lists.is_empty() { ends.push(groups) }
+      for list in lists { next.push_unique(list) }
     }
 
     reached = next

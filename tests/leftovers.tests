@@ -1,8 +1,10 @@
 // A card that costs nothing still goes in a group that has room for it.
-import melds { CardRule, Rules }
-import ./games { gin }
+import melds { CardRule, Cards, Game, Rules }
+import random
+import ./games { any_table_size, gin, invent, shuffled }
 import ./join_model { run, set }
 import ./joining { grouped, leaving }
+import ./plain
 
 fn free_jokers() -> Rules {
   Rules { ..gin(), wilds: [CardRule { copies: 2, penalty: 0 }] }
@@ -30,4 +32,23 @@ test "natural cards that cost nothing are taken too, each making room for the ne
 test "a run of one natural card becomes a set to take a card of its rank" {
   rules = Rules { ..Rules(4, [0; 13]), wilds: [CardRule { copies: 2, penalty: 25 }] }
   expect grouped(rules, "9c 9d * *") == leaving([set(8, "9c 9d * *")])
+}
+
+test "no group has room for a leftover card, in a game where half the cards cost nothing" (
+  seed: u32,
+) {
+  var rng = random.new(seed), rules = invent(edit rng)
+  for edit suit in rules.suits {
+    for edit card in suit { card.penalty *= rng.below(2) }
+  }
+
+  for edit card in rules.wilds { card.penalty *= rng.below(2) }
+  game = Game(rules, any_table_size(edit rng))
+  for size in 2..=16 {
+    hand = copy shuffled(edit rng, game.deck()).first_items(size)
+    grouping = game.best_grouping(Cards.of(hand))
+    expect plain.is_sound(rules, hand, grouping)
+    expect join_model.has_no_room(rules, grouping.groups, grouping.leftover.list())
+    expect join_model.is_fully_joined(rules, grouping.groups)
+  }
 }
