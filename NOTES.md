@@ -13,6 +13,7 @@
 10. Joining never changes my penalty or my leftover cards.
 11. After joining, the groups have exactly the same cards between them as before.
 12. No two groups of my best grouping have cards that would make one allowed group.
+13. No card is left over that one of the groups I'm shown could take.
 
 ## Other rules
 - A draw that's useful for the penalty lowers it this turn. A card that only starts a pair isn't reported.
@@ -25,6 +26,7 @@
 - A run's spare wild cards go at its top, or at its bottom if the suit ends too soon.
 - Only whole groups are joined, and two at a time, so three pieces stay apart if no two of them make a group.
 - Runs are joined to runs, and sets to sets, before any group changes its kind to be joined.
+- A group with one natural card changes its kind if that lets it take a leftover card, so the run 9♣ joker joker takes a 9♦ as a set.
 - When groupings tie, the same hand and rules always give the same one.
 - A discard is never skipped, even if it breaks a group. It may be a wild card, or the card that was just drawn.
 - Discards and draws that tie are listed by suit and then by rank, with wild cards last.

@@ -47,6 +47,8 @@ demo/main.stet invents a game and plays a hand of it. Build it with `stet build 
 
 The best grouping's groups are joined, so A♣ to 9♣ is one run, and six nines are one set if your game allows mixed suits. Any two groups are joined when their cards make one run or set that your game allows, and a wild card from either may move to fill a gap. Their own kinds don't matter, so 9♣ with two jokers can join a run of clubs or a set of nines. That goes on until no two can be joined, and a joined group is listed where its first piece was. Pieces stay apart if your `max_size`, `max_wilds` or `set_suits` forbids the group that they'd make. Joining never changes the penalty or the leftovers, and a plan toward a goal still has one group for each need.
 
+No card is left over that one of the groups could take, even if it costs nothing. So A♣ 2♣ 3♣ and a joker that costs 0 are a run of four. But that isn't always the fewest leftovers of all the groupings that tie. Cards that cost nothing can still be left over if they'd only fit two at a time, or in other groups than those you're shown.
+
 `Cards` is a hand or a pile with no order. It has `of`, `add`, `remove`, `minus`, `count`, `size` and `list`.
 
 ## Rules
@@ -135,6 +137,7 @@ Proved, for any rules, any `table_size` and a hand of any size:
 - Every group from `best_grouping` is allowed, and a run's natural cards are in their places.
 - No card is used in two groups, and the groups and leftovers are exactly the hand.
 - No two groups from `best_grouping` have cards that would make one allowed group, whether each is a run or a set.
+- No group from `best_grouping` could take one of its leftover cards and still be allowed, as either a run or a set.
 - Joining leaves the groups with exactly the same cards between them, so it changes neither the leftovers nor the penalty. That claim is on `join_pieces`, in joining.stet.
 - A grouping's penalty is what its leftovers cost.
 - A draw, for the penalty or toward a goal, is never recommended when all the copies in your rules are in the hand or in `seen`, and its count of unseen copies is right.

@@ -2,7 +2,7 @@
 import ./cards { Card, Cards, Rank, Suit, wild_word }
 import ./fields
 import ./groups { Meld, copies_among, melds }
-import ./joining { are_dealt, join_pieces, stay_apart }
+import ./joining { are_dealt, complete, stay_apart, stay_full }
 import ./picks { length_of }
 import ./plans { floor_cannot_be_beaten }
 import ./rules { Rulebook, stays_in_deck }
@@ -34,46 +34,54 @@ internal fn best(edit search: Search, hand: Cards) -> Grouping {
   book = search.book
   least = search.least(hand, :keep_all)
   proof floor_cannot_be_beaten(book, hand, least)
-  pieces = best_pieces(edit search, hand, least)
-  groups = joined_groups(book, pieces)
   var leftover = hand
-  for group in groups {
-    for card in group.cards { leftover = leftover.without(card) }
-  }
-
+  pieces = best_pieces(edit search, edit leftover, least)
+  groups = whole_groups(book, pieces, edit leftover)
   penalty = book.cost(leftover)
   if penalty != least { panic("some grouping reaches the least penalty") }
   Grouping { groups, leftover, penalty }
 }
 
-fn joined_groups(book: Rulebook, pieces: [Meld]) -> List<Group> {
+fn whole_groups(book: Rulebook, pieces: [Meld], edit leftover: Cards) -> List<Group> {
   proved require are_dealt(book, pieces)
-  claim every group in result { is_allowed(book.rules, group) }
-  claim every card: Card { copies_in(result, card) == copies_among(pieces, card) }
-  claim are_fully_joined(book.rules, result)
+  proved require every card: Card {
+    copies_among(pieces, card) + leftover.count(card) <= book.deck.count(card)
+  }
 
-  joined = join_pieces(book, pieces)
+  claim every group in result { is_allowed(book.rules, group) }
+  claim every card: Card {
+    copies_in(result, card) + leftover.count(card)
+      == copies_among(pieces, card) + (old leftover).count(card)
+  }
+
+  claim are_fully_joined(book.rules, result) and have_no_room(book.rules, result, leftover)
+
+  joined = complete(book, pieces, edit leftover)
   groups = joined.map(meld => lay_out(book, meld))
   proof stay_apart(book, joined, groups)
+  proof stay_full(book, joined, groups, leftover)
   groups
 }
 
 // The searches keep no record of their choices. So this puts the lowest card in any group after
-// which the penalty can still be reached, and leaves it over if there's none.
-fn best_pieces(edit search: Search, hand: Cards, penalty: Int) -> List<Meld> {
+// which the penalty can still be reached, and leaves it over if there's none. The pieces' cards are
+// taken out of the hand.
+fn best_pieces(edit search: Search, edit hand: Cards, penalty: Int) -> List<Meld> {
   proved require search.book.has(hand)
   claim every piece in result { piece.is_allowed(old search.book) }
-  claim every card: Card { copies_among(result, card) <= hand.count(card) }
+  claim every card: Card {
+    copies_among(result, card) + hand.count(card) == (old hand).count(card)
+  }
 
   book = search.book
-  var pieces = List<Meld>(), left = hand, target = penalty
+  var pieces = List<Meld>(), left = hand, passed = Cards(), target = penalty
   while left.lowest_natural() is some((suit, rank)) {
     invariant book.has(left) and identical(search.book, book)
 
     // Each group is allowed, and is made of cards that no earlier group took.
     invariant every piece in pieces { piece.is_allowed(book) }
     invariant every card: Card {
-      copies_among(pieces, card) + left.count(card) <= hand.count(card)
+      copies_among(pieces, card) + left.count(card) + passed.count(card) == hand.count(card)
     }
 
     if best_meld(edit search, left, suit, rank, target) is some((meld, rest)) {
@@ -82,9 +90,11 @@ fn best_pieces(edit search: Search, hand: Cards, penalty: Int) -> List<Meld> {
     } else {
       target -= book.penalty(:natural(suit, rank))
       left = left.without(:natural(suit, rank))
+      passed = passed.with_card(:natural(suit, rank))
     }
   }
 
+  hand = passed.plus(left)
   pieces
 }
 

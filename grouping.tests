@@ -10,10 +10,10 @@ fn expect_joined_pieces(rules: Rules, hand: Cards) {
   fast = FastTables(book, 40)
   var search = Search(book, fast)
   least = search.least(hand, :keep_all)
-  pieces = best_pieces(edit search, hand, least).map(piece => lay_out(book, piece))
+  var unused = hand
+  pieces = best_pieces(edit search, edit unused, least).map(piece => lay_out(book, piece))
 
   grouping = best(edit search, hand)
-  unused = hand.minus(Cards.of(pieces.flat_map(piece => piece.cards)))
   expect join_model.outcomes(rules, pieces, unused.list()).has(grouping.groups)
   expect grouping.leftover == hand.minus(Cards.of(grouping.groups.flat_map(group => group.cards)))
   expect grouping.penalty == least

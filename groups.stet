@@ -53,6 +53,16 @@ internal spec fn Meld.is_set_of(self, rank: Rank) -> Bool {
   self is :set(its_rank, _, _) and its_rank == rank
 }
 
+// One card, packed so that it can be joined to a group.
+internal fn Meld.of(card: Card) -> Meld {
+  claim result.is_packed() and every other: Card { result.copies(other) == Int(other == card) }
+
+  match card {
+    :natural(suit, rank) => :run(suit, fields.put(0, rank, 1), 0)
+    :wild(kind) => :run(0, 0, fields.put(0, kind, 1))
+  }
+}
+
 internal fn Meld.first_natural(self) -> (Suit, Rank) {
   match self {
     :run(suit, ranks, _) => (suit, fields.lowest(ranks))

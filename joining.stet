@@ -1,15 +1,16 @@
-// Joins the pieces of long runs and large sets, since the searches only try small groups.
+// Joins the pieces of long runs and large sets, since the searches only try small groups. They
+// only look for the least penalty too, so this adds the cards that cost nothing to leave over.
 
 part proofs/joining
 
-import ./cards { Card, Rank, Suit, max_suits }
+import ./cards { Card, Cards, Rank, Suit, max_suits }
 import ./fields
 import ./grouping { Group, shows }
 import ./groups { Meld, copies_among, is_set }
 import ./picks { length_of }
 import ./plans { meld_of }
 import ./rules { Limits, Rulebook }
-import ./terms { are_fully_joined, is_join_of }
+import ./terms { are_fully_joined, have_no_room, is_extension_of, is_join_of }
 
 // Whether the melds are allowed, and one deck has all of their cards.
 internal spec fn are_dealt(book: Rulebook, melds: [Meld]) -> Bool {
@@ -38,11 +39,82 @@ spec fn are_apart(book: Rulebook, melds: [Meld]) -> Bool {
   }
 }
 
+// Whether none of the melds can take one of these cards.
+spec fn are_full(book: Rulebook, melds: [Meld], leftover: Cards) -> Bool {
+  every meld in melds {
+    every card: Card {
+      leftover.count(card) == 0 or not can_join(book, meld, Meld.of(card))
+    }
+  }
+}
+
+// Joins the pieces and moves leftover cards into them, until neither can be done.
+internal fn complete(book: Rulebook, pieces: [Meld], edit leftover: Cards) -> List<Meld> {
+  proved require are_dealt(book, pieces)
+  proved require every card: Card {
+    copies_among(pieces, card) + leftover.count(card) <= book.deck.count(card)
+  }
+
+  claim (every meld in result { meld.is_allowed(book) }) and are_apart(book, result)
+  claim are_full(book, result, leftover)
+  claim every card: Card {
+    copies_among(result, card) + leftover.count(card)
+      == copies_among(pieces, card) + (old leftover).count(card)
+  }
+
+  var melds = join_pieces(book, pieces)
+  while find_room(book, melds, leftover) is some((card, at, larger)) {
+    invariant (every meld in melds { meld.is_allowed(book) }) and are_apart(book, melds)
+    invariant every other: Card {
+      copies_among(melds, other) + leftover.count(other)
+        == copies_among(pieces, other) + (old leftover).count(other)
+    }
+
+    leftover = leftover.without(card)
+    melds[at] = larger
+    melds = join_pieces(book, melds)
+  }
+
+  melds
+}
+
+// The first leftover card that a meld can take, the first such meld, and what they make.
+fn find_room(book: Rulebook, melds: [Meld], leftover: Cards) -> (Card, Int, Meld)? {
+  proved require every meld in melds { meld.is_allowed(book) }
+  proved require every card: Card {
+    copies_among(melds, card) + leftover.count(card) <= book.deck.count(card)
+  }
+
+  claim if result is some((card, at, larger)) {
+    leftover.count(card) > 0
+      and 0 <= at < melds.size
+      and is_join(book, melds[at], Meld.of(card), larger)
+  } else {
+    are_full(book, melds, leftover)
+  }
+
+  for card in leftover.distinct() {
+    invariant every other: Card {
+      _rest.left.count(other) == leftover.count(other)
+        or (_rest.left.count(other) == 0
+          and every meld in melds { not can_join(book, meld, Meld.of(other)) })
+    }
+
+    for at, meld in melds {
+      invariant every earlier in 0..at { not can_join(book, melds[earlier], Meld.of(card)) }
+
+      if join_two(book, meld, Meld.of(card), :mixed) is some(larger) { return (card, at, larger) }
+    }
+  }
+
+  none
+}
+
 // Which melds may be joined. One with a single natural card could be part of a run or of a set.
 type Kinds = alike | mixed
 
 // Joins the pieces until no two can be joined. Each group is listed where its first piece was.
-internal fn join_pieces(book: Rulebook, pieces: [Meld]) -> List<Meld> {
+fn join_pieces(book: Rulebook, pieces: [Meld]) -> List<Meld> {
   proved require are_dealt(book, pieces)
   claim (every meld in result { meld.is_allowed(book) }) and are_apart(book, result)
 

@@ -88,7 +88,7 @@ pub fn Game.penalty(self, hand: Cards) -> Int fails TooMany {
 }
 
 // A grouping that leaves the least penalty. Two groups come back as one if their cards make a group
-// that the game allows.
+// that the game allows, and no card is left over that one of the groups could take.
 pub fn Game.best_grouping(self, hand: Cards) -> Grouping fails TooMany {
   claim succeeds == can_deal(@rules(), hand)
 

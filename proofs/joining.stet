@@ -75,6 +75,33 @@ internal proof fn stay_apart(book: Rulebook, melds: [Meld], groups: [Group]) {
   }
 }
 
+// Melds that can't take a card are shown as groups that can't.
+internal proof fn stay_full(book: Rulebook, melds: [Meld], groups: [Group], leftover: Cards) {
+  require are_full(book, melds, leftover), groups.size == melds.size
+  require every card: Card {
+    copies_among(melds, card) + leftover.count(card) <= book.deck.count(card)
+  }
+
+  require every at, meld in melds { shows(groups[at].cards, meld) }
+  claim have_no_room(book.rules, groups, leftover)
+
+  prove every at in 0..groups.size {
+    every added: Card {
+      every larger: Group {
+        leftover.count(added) == 0 or not is_extension_of(book.rules, groups[at], added, larger)
+      }
+    }
+  } by {
+    prove every card: Card {
+      melds[at].copies(card) + leftover.count(card) <= book.deck.count(card)
+    }
+
+    if leftover.count(added) > 0 and is_extension_of(book.rules, groups[at], added, larger) {
+      prove is_join(book, melds[at], Meld.of(added), meld_of(book, larger))
+    }
+  }
+}
+
 // Adding the words of two melds is the only way to join them along their own suit or rank.
 proof fn is_only_join(book: Rulebook, a: Meld, b: Meld, sum: Meld) {
   require are_alike(a, b),
