@@ -73,6 +73,16 @@ pub fn cards(text: Str) -> Cards {
   Cards.of(listed(text)) catch _ { panic("too many copies") }
 }
 
+// Reads the ranks that are held of each suit in turn, such as ["A23", "", "TTK"].
+pub fn by_suit(suits: [Str]) -> List<Card> {
+  var hand = List<Card>()
+  for suit, ranks in suits {
+    for rank in ranks.chars { hand += listed("{rank}{"cdhs"[suit..suit + 1]}") }
+  }
+
+  hand
+}
+
 // A game with few cards, so that a small hand has many groups that overlap.
 pub fn invent(edit rng: Rng) -> Rules {
   ranks = 1 + rng.below(8)

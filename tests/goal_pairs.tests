@@ -1,0 +1,33 @@
+// A goal of many pairs has millions of plans that tie. Advice that looks at each of them runs into
+// a test's limit on work.
+import melds {
+  Card, Cards, Game, Goal, GoalDiscard, GoalDiscards, GoalDraw, GroupRule, Need, Rules,
+}
+import ./games { by_suit, contract_rummy }
+
+const joker = Card.wild(0)
+
+fn natural_pairs() -> Rules {
+  two_naturals = GroupRule { min_naturals: 2 }
+  Rules { ..contract_rummy(), runs: two_naturals, sets: two_naturals, set_suits: :same }
+}
+
+fn seven_pairs_and(need: Need) -> Goal { Goal(List.filled(7, Need.set(2)) + [need]) }
+
+test "a joker that only a set has room for doesn't stall the advice" {
+  (game, goal) = (Game(Rules { ..natural_pairs(), runs: none }, 0), seven_pairs_and(:set(3)))
+  naturals = by_suit(["A23456789TJQK", "A23456789TJQK"])
+  hand = Cards.of(naturals + [joker])
+  expect game.draws_toward(goal, hand) == naturals.map(card => GoalDraw { card, unseen: 1 })
+  expect game.discards_toward(goal, hand)
+    == GoalDiscards { cards: naturals.map(card => GoalDiscard { card, outs: 25 }), cards_away: 8 }
+}
+
+test "nor does one that only a run has room for" {
+  naturals = by_suit(["3567", "345678K", "23679JK", "2JK"])
+  cards =
+    [GoalDiscard { card: joker, outs: 21 }] + naturals.map(card => GoalDiscard { card, outs: 20 })
+  expect Game(natural_pairs(), 0)
+      .discards_toward(seven_pairs_and(:run(3)), Cards.of(naturals + [joker]))
+    == GoalDiscards { cards, cards_away: 7 }
+}
