@@ -20,7 +20,7 @@ fn away(game: Game, goal: Goal, hand: [Card], seen: [Card]) -> Int? {
 }
 
 // Whether the draws and discards are what trying each card through the plan gives.
-fn agrees_with_plans(game: Game, goal: Goal, hand: [Card], seen: [Card]) -> Bool {
+pub fn agrees_with_plans(game: Game, goal: Goal, hand: [Card], seen: [Card]) -> Bool {
   now = away(game, goal, hand, seen)
   var draws = List<GoalDraw>()
   for copies in without(game.deck().list(), hand + seen).chunks_by(card => card) {

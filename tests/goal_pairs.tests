@@ -3,7 +3,9 @@
 import melds {
   Card, Cards, Game, Goal, GoalDiscard, GoalDiscards, GoalDraw, GroupRule, Need, Rules,
 }
-import ./games { by_suit, contract_rummy }
+import random
+import ./games { by_suit, contract_rummy, deck_of, gin, shuffled }
+import ./goal_hands { agrees_with_plans }
 
 const joker = Card.wild(0)
 
@@ -30,4 +32,15 @@ test "nor does one that only a run has room for" {
   expect Game(natural_pairs(), 0)
       .discards_toward(seven_pairs_and(:run(3)), Cards.of(naturals + [joker]))
     == GoalDiscards { cards, cards_away: 7 }
+}
+
+// The fewer pairs a hand already has, the more plans tie.
+test "the advice for many pairs keeps up with the plans, however much room there is for jokers" {
+  need = each(Need.run(3), Need.set(3), Need.either(3), Need.run(4), Need.either(4))
+  jokers = each(0..4)
+  var rng = random.new(10 * need.size() + jokers)
+  game = Game(natural_pairs(), 0)
+  one_deck = shuffled(edit rng, Cards.of(deck_of(gin())))
+  hand = one_deck[..18 + rng.below(8)] + one_deck[..rng.below(2)] + List.filled(jokers, joker)
+  expect agrees_with_plans(game, seven_pairs_and(need), hand, one_deck.last_items(rng.below(20)))
 }
