@@ -34,10 +34,22 @@ internal fn Draft.partners(self, book: Rulebook, cards: Cards) -> u64 {
   @partners_among(book, word)
 }
 
-// Its unseen partners, and the wild cards if it has room for one.
-internal fn Draft.draws(self, book: Rulebook, unseen: Cards) -> CardSet {
-  var draws = if @wild_room() > 0 { CardSet.wilds() } else { CardSet() }
-  for field in fields.indexes(@partners(book, unseen)) { draws.add(@card(field)) }
+// The draws that could help this draft or those after it, which `later` could help. It has the
+// first pick of the held wild cards.
+internal fn Draft.draws(
+  self,
+  book: Rulebook,
+  unseen: Cards,
+  held_wilds: Int,
+  later: CardSet,
+) -> CardSet {
+  var draws = if @wild_room() > held_wilds { later.union(CardSet.wilds()) } else { later }
+
+  // If held wild cards fill its holes, a partner only frees one, which needs somewhere else to go.
+  if @holes > min(@wild_room(), held_wilds) or draws.overlaps(CardSet.wilds()) {
+    for field in fields.indexes(@partners(book, unseen)) { draws.add(@card(field)) }
+  }
+
   draws
 }
 

@@ -49,7 +49,9 @@ fn Position.without_any(self, card: Card) -> Position {
 }
 
 // A ceiling on what the rest of a way adds to its score. `draws` has each card that the rest of a
-// way which reaches that ceiling could be missing, and maybe others.
+// way which reaches that ceiling could be missing, and maybe others. It has the wild cards if there
+// could be room for one more, even if none is unseen. A card that's here and can never help is
+// never crossed off, and then every way that ties is searched for it.
 data Outlook { score: Int, draws: CardSet }
 
 fn Outlook.plus(self, gain: Int) -> Outlook { Outlook { ..self, score: @score + gain } }
@@ -65,7 +67,7 @@ internal type Keeper {
   book: read Rulebook,
   shapes: read Shapes,
   unseen: Cards,
-  any_unseen: CardSet,
+  any_draw: CardSet,
   finisher: Finisher,
   // It's there if the kept cards' penalties count toward the score.
   prices: Prices? = none,
@@ -82,7 +84,13 @@ internal type Keeper {
 }
 
 internal fn Keeper.new(book: Rulebook, shapes: Shapes, unseen: Cards) -> Keeper {
-  Keeper { book, shapes, unseen, any_unseen: CardSet.of(unseen), finisher: Finisher(book, shapes) }
+  Keeper {
+    book,
+    shapes,
+    unseen,
+    any_draw: CardSet.of(unseen).union(CardSet.wilds()),
+    finisher: Finisher(book, shapes),
+  }
 }
 
 // This is far quicker than a search that finds no way at any score.
@@ -101,7 +109,7 @@ internal fn Keeper.most_kept(edit self, hand: Cards) -> Int? {
 // The unseen cards that would let one more be kept, or none if no way keeps this many. It's only
 // right if no way keeps more.
 internal fn Keeper.draws(edit self, hand: Cards, kept: Size) -> CardSet? {
-  asked = if kept < @shapes.all_needs.size { @any_unseen } else { CardSet() }
+  asked = if kept < @shapes.all_needs.size { CardSet.of(@unseen) } else { CardSet() }
   @wanted = asked
   way = @search(hand, kept, @unseen.wild_count())
   useless = replace(edit @wanted, CardSet())
@@ -155,10 +163,20 @@ fn Keeper.visit(edit self, position: Position, score: Int) -> Outlook {
 // Once one way has reached the target, another that ties only matters if it could show a new draw.
 fn Keeper.could_matter(self, whole: Outlook) -> Bool {
   if whole.score != @target { return whole.score > @target }
-  @found is none
-    or @prices is not none
-    or @wanted.overlaps(whole.draws)
-    or @drafts.any(draft => @wanted.overlaps(draft.draws(@book, @unseen)))
+  @found is none or @prices is not none or @could_miss_wanted(whole.draws)
+}
+
+// Whether the drafts so far, or the rest of a way that has these draws, could miss a wanted card.
+fn Keeper.could_miss_wanted(self, later: CardSet) -> Bool {
+  root = @root else panic("a search has begun")
+  var draws = later, earlier_room = @drafts.sum(draft => draft.wild_room())
+  for draft in reverse @drafts {
+    if @wanted.overlaps(draws) { break }
+    earlier_room -= draft.wild_room()
+    draws = draft.draws(@book, @unseen, max(Int(root.held_wilds) - earlier_room, 0), draws)
+  }
+
+  @wanted.overlaps(draws)
 }
 
 // The next card either starts a draft, or all of its copies are spare.
@@ -212,14 +230,17 @@ fn Keeper.close(edit self, draft: Draft, position: Position, score: Int) -> Outl
   @drafts.push(draft)
   after = @visit(rest, score + gain)
   _ = @drafts.pop()
-  Outlook { score: gain + after.score, draws: after.draws.union(draft.draws(@book, @unseen)) }
+  Outlook {
+    score: gain + after.score,
+    draws: draft.draws(@book, @unseen, position.held_wilds, after.draws),
+  }
 }
 
 // The groups of any needs that are left have no held natural card, but may take held wild ones.
 fn Keeper.arrive(edit self, position: Position, score: Int) -> Outlook {
   root = @root else panic("a search has begun")
   most = min(position.held_wilds, @shapes.wild_room(position.needs))
-  draws = if position.needs.bits == 0 { CardSet() } else { @any_unseen }
+  draws = if position.needs.bits == 0 { CardSet() } else { @any_draw }
   for placed in reverse 0..most + 1 {
     total = score + @score_of_wilds(position, placed)
     if not @could_matter(Outlook { score: total, draws }) { break }
@@ -264,7 +285,7 @@ fn Keeper.outlook(self, position: Position, room: Int, open_room: Int = 0) -> Ou
 
   count = min(room, position.natural_count + wilds)
   price = @prices?.of_costliest(position.naturals, position.held_wilds, wilds, count) else 0
-  Outlook { score: count * card_score + price, draws: @any_unseen }
+  Outlook { score: count * card_score + price, draws: @any_draw }
 }
 
 // A ceiling on the cards that can be kept, from what each need could keep if it were the only one.
