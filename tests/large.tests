@@ -1,6 +1,6 @@
 // Hands that are too large for the plain version.
 import cores
-import melds { Card, CardRule, Cards, Draw, Ending, Game, GroupRule, Rules }
+import melds { Card, CardRule, Cards, Draw, Ending, Game, Goal, GroupRule, Rules }
 import random
 import ./games { any_table_size, cards, gin, invent, joker_rummy, shuffled }
 import ./join_model
@@ -90,15 +90,17 @@ fn penalty_suit_by_suit(game: Game, hand: Cards) -> Int {
 
 fn wilds(count: Size) -> List<Card> { List.filled(count, Card.wild(0)) }
 
-test "a large hand in a game without sets is answered in good time" {
-  rules = Rules {
+fn eight_suits_without_sets() -> Rules {
+  Rules {
     ..Rules(8, List.filled_by(13, rank => rank + 1)),
     wilds: [CardRule { copies: 6, penalty: 25 }],
     runs: GroupRule { min_size: 4 },
     sets: none,
   }
+}
 
-  game = Game(rules, 2000)
+test "a large hand in a game without sets is answered in good time" {
+  game = Game(eight_suits_without_sets(), 2000)
   var rng = random.new(1)
   naturals = shuffled(edit rng, game.deck()).filter(card => card is not :wild(_))
   hand = Cards.of(naturals[..74] + wilds(6))
@@ -111,4 +113,24 @@ test "a large hand in a game without sets is answered in good time" {
   for draw in draws {
     expect draw.penalty == penalty_suit_by_suit(game, Cards.of(hand.list() + [draw.card]))
   }
+}
+
+test "so is one in a game whose sets need more cards than a rank has" {
+  rules = eight_suits_without_sets()
+  forbidden = Game(rules, 2000)
+  game =
+    Game(Rules { ..rules, sets: GroupRule { min_size: 9, max_wilds: 0 }, set_suits: :mixed }, 2000)
+  hand = Cards.of(game.deck().list().filter(card => match card {
+    :natural(suit, rank) => (suit + rank) % 4 != 3
+    :wild(_) => true
+  }))
+
+  expect game.penalty(hand) == 214
+  expect game.best_grouping(hand) == forbidden.best_grouping(hand)
+  expect game.best_discards(hand) == forbidden.best_discards(hand)
+  expect game.useful_draws(hand) == forbidden.useful_draws(hand)
+
+  goal = Goal([:either(9), :run(4), :run(4)])
+  expect game.plan_toward(goal, hand) == forbidden.plan_toward(goal, hand)
+  expect game.discards_toward(goal, hand) == forbidden.discards_toward(goal, hand)
 }
