@@ -1,5 +1,10 @@
 import random { Rng }
+import ./cards { Card }
+import ./goals { Goal }
 import ./rules { CardRule, GroupRule, Rules }
+import ./shapes { Shapes }
+import ./tests/games { deck_of, invent, shuffled }
+import ./tests/plain
 
 const side = 8
 const max_part_size = 5
@@ -58,4 +63,69 @@ test "the work for parts of a hand that share no group adds up, and doesn't mult
     _ = search.least(hand, ending)
     expect search.memo.size <= subsets * (wilds + 1) * Ending.all.size
   }
+}
+
+// A group can always take the natural card that a wild one stands for, if the deck has it. So this
+// only tries whole stretches of a suit or of a rank, with each number of wild cards.
+fn deck_has_group(rules: Rules, is_group: fn([Card]) -> Bool) -> Bool {
+  deck = deck_of(rules)
+  wilds = deck.filter(card => card is :wild(_))
+  var distinct = copy deck, lines = List<List<Card>>()
+  distinct.dedup()
+  for line in 0..fields.per_word {
+    lines.push(distinct.filter(card => card is :natural(suit, _) and suit == line))
+    lines.push(distinct.filter(card => card is :natural(_, rank) and rank == line))
+    lines.push(deck.filter(card => card is :natural(_, rank) and rank == line))
+  }
+
+  for line in lines {
+    for start in 0..line.size {
+      for end in start + 1..=line.size {
+        for count in 0..=wilds.size {
+          if is_group(line[start..end] + wilds[..count]) { return true }
+        }
+      }
+    }
+  }
+
+  false
+}
+
+// The hands that are searched, in order.
+fn searched(rules: Rules, hand: Cards) -> List<(Cards, Ending)> {
+  book = Rulebook(rules)
+  fast = FastTables(book, 0)
+  var search = Search(book, fast)
+  _ = search.least(hand, :discard_one)
+  search.memo.keys()
+}
+
+test "a kind of group that the deck can't make takes the same work as one that's forbidden" (
+  seed: u32,
+) {
+  var rng = random.new(seed)
+  rules = invent(edit rng)
+  var forbidding = copy rules
+  if not deck_has_group(rules, cards => plain.is_run(rules, cards)) { forbidding.runs = none }
+  if not deck_has_group(rules, cards => plain.is_set(rules, cards)) { forbidding.sets = none }
+
+  hand = Cards.of(shuffled(edit rng, Rulebook(rules).deck).first_items(14))
+  expect searched(rules, hand) == searched(forbidding, hand)
+}
+
+test "a goal's search tries just the kinds of group that the deck can make" (seed: u32) {
+  var rng = random.new(seed)
+  rules = invent(edit rng)
+  size = 2 + rng.below(6)
+  sized = Rules {
+    ..rules,
+    runs: rules.runs.map(rule => GroupRule { ..rule, min_size: size, max_size: size }),
+    sets: rules.sets.map(rule => GroupRule { ..rule, min_size: size, max_size: size }),
+  }
+
+  shapes = Shapes(Rulebook(rules), Goal([:either(size)])).list
+  expect shapes.any(shape => shape.is_run)
+    == deck_has_group(rules, cards => plain.is_run(sized, cards))
+  expect shapes.any(shape => not shape.is_run)
+    == deck_has_group(rules, cards => plain.is_set(sized, cards))
 }
