@@ -162,7 +162,8 @@ Only tested:
 - The draws and discards toward a goal are exactly the right ones, with the right outs and cards away, and in the right order.
 - The order of `Cards.list`, and which card, rule or limit a failure names.
 - The calls end, and don't panic.
-- When no group can span suits, the work of finding a penalty adds up suit by suit, and doesn't multiply. Likewise rank by rank, when none can span ranks. That's tested for rules that forbid such groups. It doesn't hold for goals, or where the rules allow a set that the deck can't make: REVIEWS.md has a case of each that takes minutes.
+- When no group can span suits, the work of finding a penalty adds up suit by suit, and doesn't multiply. Likewise rank by rank, when none can span ranks. That doesn't hold for goals.
+- A kind of group that the deck can never make takes the same search for a penalty as one that's forbidden, and a goal's search doesn't try it either.
 
 The tests compare every answer about penalties with a model that tries each group (tests/model.tests), for hands of up to 14 cards, or 15 with a draw. They play four real games, and invent others that are near each limit of the tables. The model is itself compared with trying every subset of a small hand (tests/plain.tests). Some larger hands are checked for getting the same answer by different routes.
 

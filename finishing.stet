@@ -117,7 +117,7 @@ fn Finisher.start(edit self, needs: Needs, supply: Supply) -> List<Draft>? {
   if supply.min_wilds > @shapes.wild_room(needs) { return none }
   if needs.bits == 0 { return [] }
   if @dead_ends.has((needs, supply)) or not @has_enough(needs, supply) { return none }
-  (suit, rank) = try next_card(@book, supply.naturals)
+  (suit, rank) = try next_card(supply.naturals, @book.plans_by_rank())
   card = Card.natural(suit, rank)
   for shape in @shapes.list {
     rest = needs.after(shape) else continue

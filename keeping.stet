@@ -263,7 +263,10 @@ fn Keeper.arrive(edit self, position: Position, score: Int) -> Outlook {
 }
 
 fn Keeper.next_card(self, naturals: Cards) -> (Suit, Rank)? {
-  if @prices is some(prices) { prices.costliest(naturals) } else { next_card(@book, naturals) }
+  if @prices is some(prices) { return prices.costliest(naturals) }
+
+  // Without prices no plan is chosen, so a goal that has no sets is free to go suit by suit.
+  next_card(naturals, @book.plans_by_rank() and @shapes.list.any(shape => not shape.is_run))
 }
 
 fn Keeper.score_of(self, card: Card) -> Int {

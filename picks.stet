@@ -163,7 +163,7 @@ inline fn RunsThrough.move_to(edit self, first: fields.Index, last: fields.Index
   true
 }
 
-inline fn window_of(held: u64, first: fields.Index, last: fields.Index) -> u64 {
+internal inline fn window_of(held: u64, first: fields.Index, last: fields.Index) -> u64 {
   claim result <= held by bits
   claim every rank in 0..21 {
     fields.get(result, rank) == if first <= rank <= last { fields.get(held, rank) } else { 0 }

@@ -12,6 +12,7 @@ import ./groups { Meld, is_costliest, is_set }
 import ./picks { is_short_run, length_of }
 import ./piles { Piece, Pile, is_across_suits }
 import ./rules { Limits, Rulebook, cost_is_weight, has_each_card }
+import ./stock
 import ./suit_costs { suit_rules }
 import ./terms { cannot_be_beaten, copies_in, is_group, is_grouping_of, wilds_in }
 

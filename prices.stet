@@ -16,7 +16,7 @@ internal fn Prices.new(book: Rulebook, hand: Cards) -> Prices {
     hand.naturals().distinct().map(card => Priced { card, penalty: book.penalty(card) })
 
   // Ties go in the order that `next_card` gives, which keeps the memo small.
-  by_rank = book.has_sets_across_suits()
+  by_rank = book.plans_by_rank()
   naturals.sort_by(it => (-it.penalty, if by_rank { Int(it.card.field()) } else { 0 }))
   wilds = hand.list().filter(card => card is :wild(_)).map(card => book.penalty(card))
   Prices { naturals, wilds: wilds.sorted_by(penalty => -penalty) }

@@ -4,6 +4,7 @@ part proofs/rules
 
 import ./cards { Card, Cards, Row, Suit, SuitCount, WildKind, card_at, max_suits, wild_word }
 import ./fields
+import ./stock { lacks_runs, lacks_sets }
 import ./terms {
   are_playable, can_deal, cost, cost_of_row, fit_in_deck, has_allowed_size, makes_sense, rule_for,
 }
@@ -162,6 +163,9 @@ internal type Rulebook {
   // Indexed like the words and fields of Cards.
   internal readonly penalties: [[u16; fields.per_word]; max_suits + 1],
   internal readonly wilds_costliest_first: List<WildKind>,
+  internal readonly allowed_runs: Limits,
+  internal readonly allowed_sets: Limits,
+  // The groups to search for. They're the allowed ones, or none if the deck can't make any.
   internal readonly runs: Limits,
   internal readonly sets: Limits,
   internal readonly set_suits: SetSuits,
@@ -174,8 +178,14 @@ internal type Rulebook {
     @penalties[card.word()][card.field()] == rule_for(@rules, card).penalty
   }
   claim @suit_count == @rules.suits.size and every suit in @rules.suits { suit.size == @rank_count }
-  claim @runs.follow(@rules.runs, @rank_count)
-  claim @sets.follow(@rules.sets, if @set_suits is :different { @suit_count } else { @deck.size() })
+  claim @allowed_runs.follow(@rules.runs, @rank_count)
+  claim @allowed_sets.follow(
+    @rules.sets,
+    if @set_suits is :different { @suit_count } else { @deck.size() },
+  )
+  claim @runs == @allowed_runs or (@runs == no_groups and lacks_runs(@deck, @allowed_runs))
+  claim @sets == @allowed_sets
+    or (@sets == no_groups and lacks_sets(@deck, @allowed_sets, @set_suits))
   claim @runs.only_skip_large_groups() and @sets.only_skip_large_groups()
   claim @set_suits == @rules.set_suits
   claim @run_rule == @rules.runs and @set_rule == @rules.sets
@@ -211,6 +221,7 @@ internal fn Rulebook.new(rules: Rules) -> Rulebook {
   deck = Cards.of_words(words)
 
   set_room = if rules.set_suits is :different { suit_count } else { deck.size() }
+  (runs, sets) = (Limits.of(rules.runs, rank_count), Limits.of(rules.sets, set_room))
   Rulebook {
     rules: proof_only(rules),
     suit_count,
@@ -219,8 +230,10 @@ internal fn Rulebook.new(rules: Rules) -> Rulebook {
     cards: all_cards(suit_count, rank_count, rules.wilds.size),
     penalties,
     wilds_costliest_first: costliest_first(rules.wilds.size, penalties[wild_word]),
-    runs: Limits.of(rules.runs, rank_count),
-    sets: Limits.of(rules.sets, set_room),
+    allowed_runs: runs,
+    allowed_sets: sets,
+    runs: if stock.has_run(deck, runs) { runs } else { no_groups },
+    sets: if stock.has_set(deck, sets, rules.set_suits) { sets } else { no_groups },
     set_suits: rules.set_suits,
     run_rule: rules.runs,
     set_rule: rules.sets,
@@ -273,6 +286,12 @@ fn pack(row: [CardRule]) -> (u64, [u16; fields.per_word]) {
 
 internal fn Rulebook.has_sets_across_suits(self) -> Bool {
   @sets.max_naturals >= 2 and @set_suits is not :same
+}
+
+// Whether a plan's cards are tried rank by rank, and not suit by suit. The order chooses among
+// plans that tie. It goes by the rules alone, since the deck may have sets of a goal's own size.
+internal fn Rulebook.plans_by_rank(self) -> Bool {
+  @allowed_sets.max_naturals >= 2 and @set_suits is not :same
 }
 
 // A mask that has every rank in which the hand has a set across suits that lacks at most this many

@@ -59,7 +59,8 @@ fn Search.branch(
   claim if ending is :keep_all { is_floor(@book, hand, result) }
 
   if limit <= 0 { return 0 }
-  (suit, rank) = next_card(@book, hand) else return penalty_of_wilds(@book, hand, ending)
+  (suit, rank) =
+    next_card(hand, @book.has_sets_across_suits()) else return penalty_of_wilds(@book, hand, ending)
   var floor = stranded.penalty(@book, hand, ending)
   if floor >= limit { return floor }
   if not @memo.is_empty() and @memo.get((hand, ending)) is some(known) {
@@ -96,8 +97,8 @@ fn Search.branch(
 
 // The card to settle next. Going by rank has every suit half done at once, and their states
 // multiply in the memo. So unless a set can tie the suits together, each is finished in turn.
-internal fn next_card(book: Rulebook, hand: Cards) -> (Suit, Rank)? {
-  if book.has_sets_across_suits() { hand.lowest_natural() } else { hand.first_natural() }
+internal fn next_card(hand: Cards, by_rank: Bool) -> (Suit, Rank)? {
+  if by_rank { hand.lowest_natural() } else { hand.first_natural() }
 }
 
 // The least penalty if this card is in a group. It stops if it gets down to the floor.

@@ -1,6 +1,7 @@
 // What a goal's needs come to under one game's rules.
 import ./goals { Goal, Need, max_needs }
-import ./rules { Rulebook }
+import ./rules { Limits, Rulebook }
+import ./stock
 
 // Some of a goal's needs, with a bit for each, and how many cards they ask for.
 internal data Needs { bits: u8, size: u8 }
@@ -50,13 +51,29 @@ fn sort_key(need: Need) -> (Int, Int) {
   }
 }
 
-// The most wild cards in a group of this kind and size, or none if the game allows no such group.
+// The most wild cards in a group of this kind and size, or none if the game allows no such group
+// or the deck can't make one.
 fn wild_limit(book: Rulebook, is_run: Bool, size: Int) -> Int? {
   rule = try if is_run { book.run_rule } else { book.set_rule }
   if is_run and size > book.rank_count { return none }
   if not is_run and book.set_suits is :different and size > book.suit_count { return none }
   if size < rule.min_naturals { return none }
-  min(size - rule.min_naturals, rule.max_wilds else size)
+  limits = Limits {
+    min_size: size,
+    max_size: size,
+    min_naturals: rule.min_naturals,
+    max_naturals: size,
+    max_span: size,
+    max_wilds: min(size - rule.min_naturals, rule.max_wilds else size),
+  }
+
+  is_in_deck = if is_run {
+    stock.has_run(book.deck, limits)
+  } else {
+    stock.has_set(book.deck, limits, book.set_suits)
+  }
+
+  if is_in_deck { limits.max_wilds } else { none }
 }
 
 // The most wild cards that groups for these needs could have.

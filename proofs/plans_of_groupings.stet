@@ -151,7 +151,40 @@ proof fn is_within_limits(book: Rulebook, kind: GroupKind, cards: [Card]) {
   packs_all(book, cards, line_of(kind))
   counts_naturals(cards, line_of(kind))
   counts_wilds(book, cards)
-  if kind is :set(rank) { fits_in_deck(book.deck, word, rank) }
+  match kind {
+    :run(suit, first_rank) => {
+      is_in_order(book, suit, first_rank, cards)
+      prove first_rank <= fields.lowest(word) and fields.highest(word) < first_rank + cards.size
+      prove every rank in 0..21 {
+        fields.get(word, rank) <= book.deck.count(:natural(suit, rank))
+      }
+
+      prove stock.is_run_in(book.deck.words[suit], book.allowed_runs, word, wilds_in(cards))
+    }
+    :set(rank) => {
+      fits_in_deck(book.deck, word, rank)
+      is_in_stock(book, rank, cards)
+    }
+  }
+}
+
+proof fn is_in_stock(book: Rulebook, rank: Rank, cards: [Card]) {
+  require is_dealt_group(book, :set(rank), cards), packed(cards, :rank(rank)) != 0
+
+  spec word = packed(cards, :rank(rank))
+  spec column = book.deck.column(rank)
+  claim fields.sum(word) <= stock.most_in_set(column, book.set_suits)
+
+  prove every suit in 0..max_suits {
+    fields.get(word, suit) <= book.deck.count(:natural(suit, rank))
+      and (fields.get(word, suit) == 0 or cards.has(:natural(suit, rank)))
+  }
+
+  match book.set_suits {
+    :mixed => fields.subtracts(column, word)
+    :different => fields.subtracts(fields.present(column), word)
+    :same => fields.is_one_field(word, fields.lowest(word))
+  }
 }
 
 proof fn counts_naturals(cards: [Card], line: Line) {
