@@ -1,7 +1,10 @@
 // Large hands under ordinary rules, whose groups overlap in millions of ways. A search that can't
 // rule most of those out runs into a test's limit on work.
-import melds { Card, CardRule, Cards, Discards, Game, Rules }
-import ./games { by_suit, listed }
+import melds { Card, CardRule, Cards, Discards, Game, GroupRule, Rules }
+import random
+import ./games { by_suit, listed, shuffled }
+import ./model { without }
+import ./plain
 
 fn three_decks() -> Rules {
   Rules {
@@ -40,4 +43,27 @@ test "so does the advice for 65 cards, of which eight are wild" {
   expect game.penalty(hand) == 10
   expect game.best_discards(hand) == Discards { cards: listed("6c 4d 8d 9s"), penalty: 6 }
   expect game.useful_draws(hand).first()?.penalty == 3
+}
+
+fn two_naturals_and_long_runs() -> Rules {
+  Rules {
+    ..three_decks(),
+    runs: GroupRule { min_size: 4, min_naturals: 2 },
+    sets: GroupRule { min_naturals: 2 },
+  }
+}
+
+test "every question about a large dealt hand is answered in good time, and the answers agree" {
+  rules = each(three_decks(), free_wild_fives(), two_naturals_and_long_runs())
+  size = each(45, 50, 55, 60)
+  var rng = random.new(size)
+  game = Game(rules, 2000)
+  hand = copy shuffled(edit rng, game.deck())[..size]
+  expect plain.is_sound(rules, hand, game.best_grouping(Cards.of(hand)))
+
+  best = game.best_discards(Cards.of(hand)) else panic("the hand has a card")
+  expect game.penalty(Cards.of(without(hand, best.cards[..1]))) == best.penalty
+  for draw in game.useful_draws(Cards.of(hand)).first_items(2) {
+    expect game.best_discards(Cards.of(hand + [draw.card]))?.penalty == draw.penalty
+  }
 }
