@@ -333,7 +333,12 @@ internal fn Cards.plus(self, other: Cards) -> Cards {
 internal fn Cards.without_any(self, card: Card) -> Cards {
   claim every row in 0..=wild_word {
     every field in 0..21 {
-      fields.get(result.words[row], field) == if row == card.word() and field == card.field() { 0 } else { fields.get(@words[row], field) }
+      fields.get(result.words[row], field)
+        == if row == card.word() and field == card.field() {
+          0
+        } else {
+          fields.get(@words[row], field)
+        }
     }
   }
 

@@ -1,5 +1,6 @@
 // Finds the least penalty of any hand. Most go straight to the fast searches. One that they decline
 // is taken apart a card at a time, by branch and bound, until what's left is small enough.
+import ./appraiser { Appraiser }
 import ./cards { Cards, Rank, Suit, max_suits, wild_word }
 import ./combinations { Reach, whole_hand }
 import ./cost { Ending }
@@ -24,8 +25,9 @@ internal type Search {
   pub readonly book: read Rulebook,
   fast: read FastTables,
   memo: Map<(Cards, Ending), Known>,
+  appraiser: Appraiser,
 }
-  claim @fast.are_for(@book)
+  claim @fast.are_for(@book) and identical(@appraiser.book, @book)
   claim every key, known in @memo {
     key.1 is :discard_one or is_floor(@book, key.0, known.penalty)
   }
@@ -33,7 +35,7 @@ internal type Search {
 internal fn Search.new(book: Rulebook, fast: FastTables) -> Search {
   proved require fast.are_for(book)
 
-  Search { book, fast, memo: Map() }
+  Search { book, fast, memo: Map(), appraiser: Appraiser(book) }
 }
 
 // Returns the least penalty if that's below the limit. Otherwise returns a number that's at least
@@ -70,6 +72,10 @@ fn Search.branch(
     return penalty
   }
 
+  if @appraiser.step(hand, ending) is some(worth) { floor = max(floor, worth) }
+  if floor >= limit { return floor }
+
+  @appraiser.enter(hand, ending)
   var best = @least_with_group(hand, suit, rank, ending, limit, floor)
   others = hand.without(:natural(suit, rank))
   if best > floor and ending is :discard_one {
@@ -90,6 +96,7 @@ fn Search.branch(
   }
 
   prove if ending is :keep_all { is_floor(@book, hand, best) }
+  @appraiser.leave()
   if @memo.size == max_memo_size { @memo.clear() }
   @memo[(hand, ending)] = Known { penalty: best, is_exact: best < limit }
   best

@@ -1,9 +1,11 @@
 import random { Rng }
+import ./advice
 import ./cards { Card }
 import ./goals { Goal }
 import ./rules { CardRule, GroupRule, Rules }
 import ./shapes { Shapes }
 import ./tests/games { deck_of, invent, shuffled }
+import ./tests/model { Model }
 import ./tests/plain
 
 const side = 8
@@ -128,4 +130,36 @@ test "a goal's search tries just the kinds of group that the deck can make" (see
     == deck_has_group(rules, cards => plain.is_run(sized, cards))
   expect shapes.any(shape => not shape.is_run)
     == deck_has_group(rules, cards => plain.is_set(sized, cards))
+}
+
+fn with_patience(book: Rulebook, fast: FastTables, patience: Int) -> Search {
+  Search { ..Search(book, fast), appraiser: Appraiser(book, patience) }
+}
+
+// A hand that the model can take is never slow enough to be appraised otherwise.
+test "a search that appraises from its first step gets the model's answers" (seed: u32) {
+  var rng = random.new(seed)
+  rules = invent(edit rng)
+  book = Rulebook(rules)
+  fast = FastTables(book, 0)
+  hand = copy shuffled(edit rng, book.deck).first_items(4 + rng.below(7))
+  (held, ending) = (Cards.of(hand), Ending.all[rng.below(2)])
+
+  var search = with_patience(book, fast, 0), model = Model(rules)
+  expect search.least(held, :keep_all) == model.penalty(hand)
+  expect advice.best_discards(edit search, held) == model.best_discards(hand)
+  expect advice.useful_draws(edit search, held, book.deck.minus(held), ending)
+    == model.useful_draws(hand, [], ending)
+}
+
+test "for a larger hand, it gets the answers of a search that never appraises" (seed: u32) {
+  var rng = random.new(seed)
+  book = Rulebook(invent(edit rng))
+  fast = FastTables(book, 0)
+  hand = Cards.of(shuffled(edit rng, book.deck).first_items(12 + rng.below(10)))
+
+  var eager = with_patience(book, fast, 0)
+  var plain_search = with_patience(book, fast, Int.max_value())
+  expect eager.least(hand, :keep_all) == plain_search.least(hand, :keep_all)
+  expect advice.best_discards(edit eager, hand) == advice.best_discards(edit plain_search, hand)
 }
