@@ -121,6 +121,8 @@ fn join_pieces(book: Rulebook, pieces: [Meld]) -> List<Meld> {
   // The groups have the same cards between them, so the leftovers and the penalty don't change.
   claim every card: Card { copies_among(result, card) == copies_among(pieces, card) }
 
+  if pieces.size < 2 { return pieces }
+
   // A piece only changes its kind if it can't be joined as it is.
   join_kinds(book, join_kinds(book, pieces, :alike), :mixed)
 }
@@ -189,7 +191,7 @@ fn find_partner(book: Rulebook, melds: [Meld], at: Int, kinds: Kinds) -> (Int, M
 
 // The group that their cards make, if the game allows it. It's of the first one's kind if it can
 // be.
-fn join_two(book: Rulebook, a: Meld, b: Meld, kinds: Kinds) -> Meld? {
+inline fn join_two(book: Rulebook, a: Meld, b: Meld, kinds: Kinds) -> Meld? {
   proved require a.is_allowed(book) and b.is_packed() and are_in_deck(book, a, b)
   claim if result is some(joined) {
     is_join(book, a, b, joined)
@@ -210,7 +212,7 @@ fn join_two(book: Rulebook, a: Meld, b: Meld, kinds: Kinds) -> Meld? {
   if is_run { join_as_set(book, rank, a, b) } else { join_as_run(book, suit, a, b) }
 }
 
-fn join_as_run(book: Rulebook, suit: Suit, a: Meld, b: Meld) -> Meld? {
+inline fn join_as_run(book: Rulebook, suit: Suit, a: Meld, b: Meld) -> Meld? {
   proved require a.is_packed() and b.is_packed() and are_in_deck(book, a, b)
   claim if result is some(joined) { is_join(book, a, b, joined) }
   claim every joined: Meld {
@@ -224,7 +226,7 @@ fn join_as_run(book: Rulebook, suit: Suit, a: Meld, b: Meld) -> Meld? {
   if makes_run(book, ranks, fields.total(wilds)) { :run(suit, ranks, wilds) } else { none }
 }
 
-fn join_as_set(book: Rulebook, rank: Rank, a: Meld, b: Meld) -> Meld? {
+inline fn join_as_set(book: Rulebook, rank: Rank, a: Meld, b: Meld) -> Meld? {
   proved require a.is_packed() and b.is_packed() and are_in_deck(book, a, b)
   claim if result is some(joined) { is_join(book, a, b, joined) }
   claim every joined: Meld {
