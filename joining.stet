@@ -247,6 +247,7 @@ fn makes_run(book: Rulebook, ranks: u64, wilds: Int) -> Bool {
       and book.runs.allows(fields.sum(ranks), wilds)
       and length_of(true, ranks) <= fields.sum(ranks) + wilds)
 
+  proof if fields.is_mask(ranks) { fields.same_counts(fields.present(ranks), ranks) }
   naturals = fields.total(ranks)
   is_within(book.runs, naturals, wilds)
     and fields.present(ranks) == ranks
@@ -258,6 +259,7 @@ fn makes_set(book: Rulebook, suits: u64, wilds: Int) -> Bool {
   proved require every suit in max_suits..21 { fields.get(suits, suit) == 0 }
   claim result == is_set(book, suits, wilds)
 
+  proof if fields.is_mask(suits) { fields.same_counts(fields.present(suits), suits) }
   is_within(book.sets, fields.total(suits), wilds) and match book.set_suits {
     :mixed => true
     :different => fields.present(suits) == suits
