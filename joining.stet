@@ -64,6 +64,7 @@ internal fn complete(book: Rulebook, pieces: [Meld], edit leftover: Cards) -> Li
 
   var melds = join_pieces(book, pieces)
   while find_room(book, melds, leftover) is some((card, at, larger)) {
+    // The melds are joined again after each card, which only moves from the leftovers into them.
     invariant (every meld in melds { meld.is_allowed(book) }) and are_apart(book, melds)
     invariant every other: Card {
       copies_among(melds, other) + leftover.count(other)

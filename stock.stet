@@ -64,8 +64,6 @@ fn has_run_in(word: u64, limits: Limits, wilds: Int) -> Bool {
 
       prove every ranks: u64 {
         if fields.is_part(ranks, window) { fields.sum(ranks) <= naturals }
-      } by {
-        fields.subtracts(window, ranks)
       }
     }
   }

@@ -83,9 +83,14 @@ proof fn settles_card(
       }
     }
   } by {
-    if group.is_run and row == suit and fields.get(group.naturals, rank) > 0 {
-      prove group.fits(book, before, suit, rank)
-    } else if not group.is_run and field == rank and fields.get(group.naturals, suit) > 0 {
+    // A group that has the card has just been checked, and any other is still there without it.
+    has_card = if group.is_run {
+      row == suit and fields.get(group.naturals, rank) > 0
+    } else {
+      field == rank and fields.get(group.naturals, suit) > 0
+    }
+
+    if has_card {
       prove group.fits(book, before, suit, rank)
     } else {
       prove group.fits(book, after, row, field)
@@ -136,15 +141,11 @@ proof fn pile_is_worthless(values: Appraisal, is_suit: Bool, line: Int, pile: Pi
   decreases pile.word
   claim values.of_line(is_suit, line, pile.word, pile.wilds()) <= 0
 
-  if pile.word == 0 {
-    skips_fields(values, is_suit, line, 0, 0, fields.per_word)
-  } else {
+  if pile.word != 0 {
     at = pile.find(fields.lowest(pile.word))
     (piece, rest) = (pile.pieces[at], pile.without(at))
     pile_is_worthless(values, is_suit, line, rest)
     fields_add(values, is_suit, line, piece.naturals, rest.word, pile.word, fields.per_word)
-    prove values.of_wilds(pile.wilds())
-      == values.of_wilds(piece.wilds) + values.of_wilds(rest.wilds())
   }
 }
 
@@ -186,7 +187,6 @@ proof fn has_one_field(values: Appraisal, is_suit: Bool, line: Int, word: u64, o
       * if is_suit { values.of_card(line, only) } else { values.of_card(only, line) }
 
   skips_fields(values, is_suit, line, word, 0, only)
-  skips_fields(values, is_suit, line, word, only + 1, fields.per_word)
 }
 
 proof fn suit_is_worthless(values: Appraisal, book: Rulebook, hand: Cards, plan: Plan, suit: Suit) {
@@ -217,7 +217,6 @@ proof fn rank_is_worthless(values: Appraisal, book: Rulebook, hand: Cards, plan:
   pile = plan.ranks[rank]
   sets_are_in_column(plan, book, hand, rank)
   fields.subtracts(values.whole.words[wild_word], hand.words[wild_word])
-  prove fields.is_part(pile.word, values.whole.column(rank))
   prove every at, piece in pile.pieces {
     values.of_line(false, rank, piece.naturals, piece.wilds) <= 0
   } by {
@@ -231,7 +230,6 @@ proof fn rank_is_worthless(values: Appraisal, book: Rulebook, hand: Cards, plan:
   }
 
   pile_is_worthless(values, false, rank, pile)
-  skips_fields(values, false, rank, pile.word, max_suits, fields.per_word)
 }
 
 proof fn ranks_are_worthless(values: Appraisal, book: Rulebook, hand: Cards, plan: Plan, end: Int) {
@@ -278,9 +276,6 @@ proof fn shares_out_suit(
       values.of_card(suit, rank),
       book.penalties[suit][rank],
     )
-    prove values.of_fields(false, rank, plan.ranks[rank].word, suit + 1)
-      == values.of_fields(false, rank, plan.ranks[rank].word, suit)
-        + fields.get(plan.ranks[rank].word, suit) * values.of_card(suit, rank)
   }
 }
 
@@ -322,13 +317,7 @@ proof fn wilds_cost_their_worth(values: Appraisal, book: Rulebook, left: u64, en
   claim values.of_wilds(fields.sum_before(left, end))
     <= point * fields.weight_before(left, book.penalties[wild_word], end)
 
-  if end > 0 {
-    wilds_cost_their_worth(values, book, left, end - 1)
-    count = fields.get(left, end - 1)
-    if count > 0 {
-      shares_out_card(count, 0, 0, count, values.wild, book.penalties[wild_word][end - 1])
-    }
-  }
+  if end > 0 { wilds_cost_their_worth(values, book, left, end - 1) }
 }
 
 proof fn worth_is_floor(values: Appraisal, book: Rulebook, hand: Cards, floor: Int) {
@@ -352,9 +341,5 @@ proof fn worth_is_floor(values: Appraisal, book: Rulebook, hand: Cards, floor: I
     shares_out_suits(values, book, hand, plan, max_suits)
     ranks_are_worthless(values, book, hand, plan, fields.per_word)
     wilds_cost_their_worth(values, book, plan.leftover[wild_word], fields.per_word)
-    prove values.of_wilds(fields.sum(hand.words[wild_word]))
-      == values.of_wilds(wilds_before(plan.suits, max_suits))
-        + values.of_wilds(plan.wilds_in_sets())
-        + values.of_wilds(fields.sum(plan.leftover[wild_word]))
   }
 }

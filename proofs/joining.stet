@@ -17,12 +17,6 @@ proof fn words_add(book: Rulebook, a: Meld, b: Meld) {
     fields.is_part(a.naturals() + b.naturals(), book.deck.words[suit])
   }
 
-  prove every kind in 0..21 {
-    fields.get(a.wilds(), kind) + fields.get(b.wilds(), kind) <= 7
-  } by {
-    prove a.copies(:wild(kind)) + b.copies(:wild(kind)) <= 7
-  }
-
   match a {
     :run(suit, _, _) => {
       prove every rank in 0..21 {
@@ -116,7 +110,6 @@ proof fn is_only_join(book: Rulebook, a: Meld, b: Meld, sum: Meld) {
     if are_alike(a, joined) and is_join(book, a, b, joined) { joined == sum }
   }
 
-  prove every card: Card { sum.copies(card) == a.copies(card) + b.copies(card) }
   prove every joined: Meld {
     if are_alike(a, joined) and is_join(book, a, b, joined) { joined == sum }
   } by {
