@@ -98,7 +98,7 @@ fn main() {
 Draws are by suit and then by rank, with wild cards last, and there are none if the goal is met or out of reach. A discard counts as seen, and its *outs* are the unseen copies of the draws after it. The most outs come first.
 
 ## Speed
-Each suit has a table of the best runs in every small holding, for up to seven wild cards, with and without a discard. The smallest holdings also have their best discards and the result of every draw. A question tries the hand's combinations of sets, 32 at a time in vectors, and looks up the rest. A hand with more wild cards than that, a very long suit or thousands of combinations is first taken apart by a slower search.
+Each suit has a table of the best runs in every small holding, for up to seven wild cards, with and without a discard. The smallest holdings also have their best discards and the result of every draw. A question tries the hand's combinations of sets, 32 at a time in vectors, and looks up the rest. A hand with more wild cards than that, a very long suit or thousands of combinations is first taken apart by a slower search. If that runs long, it solves small linear programs to rule out groupings that can't be best.
 
 `Game(rules, table_size)` sets the most entries in a suit's table, which by default is 65,536. Two decks with jokers then take under 2 MB and about 10 ms to set up. Suits that are alike share a table. If the deck's mean penalty is over 12, the tables hold 32-bit costs in place of bytes, so they're up to four times as large, and a turn takes two to three times as long.
 
@@ -114,7 +114,16 @@ These are means from a million turns of each game in bench/main.stet. A turn is 
 | Sets only with 12 wild cards, 15 cards | 0.3 µs | 3 µs | 6 µs |
 | 8 suits, 21 ranks, 7 copies and 42 wild cards, 14 cards | 0.5 µs | 3 µs | 15 µs |
 
-Answers are always exact, so the time can grow exponentially with the hand. Of 20 random hands in each of those games, the slowest call took 0.3 s at 40 cards and 25 s at 80. `useful_draws` is usually the slowest, and no grouping at those sizes took a second. Other rules can be slower: `useful_draws` has taken about 5 s on 60 cards from three decks, and on 30 cards of one rank that have to make mixed sets of seven. A call has no time limit, and its memory stops growing at about 120 MB.
+Answers are always exact, so the time can grow exponentially with the hand. These are from bench/dealt.stet, which dealt 300 hands for each row from three decks, with the default rules. Each is the median, and then the worst that was seen.
+
+| Hand | `penalty` | `best_grouping` | `best_discards` | `useful_draws` |
+|-|-:|-:|-:|-:|
+| 60 cards, with 6 jokers in the deck | 2 ms, 0.1 s | 4 ms, 0.1 s | 18 ms, 1 s | 0.09 s, 3.4 s |
+| 65 cards of the same | 4 ms, 0.1 s | 8 ms, 0.6 s | 30 ms, 1.6 s | 0.16 s, 8 s |
+| 60 cards, with no fives and 15 wild cards that cost 0 | 8 ms, 0.3 s | 15 ms, 0.6 s | 90 ms, 3.7 s | 0.27 s, 10 s |
+| 65 cards of the same | 15 ms, 0.8 s | 33 ms, 0.9 s | 180 ms, 8.4 s | 0.39 s, 17 s |
+
+In each row, 19 calls in 20 took under 5 s. Of 20 random hands in each of the five games above, the slowest call took 0.1 s at 40 cards and 2 s at 80. Rare hands, larger ones and other rules can be slower than any of these. For example, `useful_draws` takes about 4 s on 30 cards of one rank that have to make mixed sets of seven. A call has no time limit, and its memory stops growing at about 130 MB.
 
 Goals use no tables. These are means for 10,000 dealt hands of each game in bench/goals.stet. Contract rummy has two decks and four jokers, and its goal is a set of 3 and two runs of 4. Mahjong's is four groups and a pair.
 
@@ -125,12 +134,12 @@ Goals use no tables. These are means for 10,000 dealt hands of each game in benc
 | Mahjong, 13 tiles | 70 µs | 75 µs | 290 µs | 0.36 ms |
 | Mahjong, 14 tiles | 80 µs | 80 µs | 330 µs | 0.41 ms |
 
-These answers are exact too, with no limit on work. In six games, with goals of up to 21 cards and hands of up to 120, most calls took a few milliseconds and nearly all under a second. But `discards_toward` has taken 4 s for seven pairs and a run of 7 with 30 cards, and `plan_toward` over two minutes for eight needs of seven sorts with 339 cards.
+These answers are exact too, with no limit on work. For 85,000 dealt hands of up to 31 cards with a joker, and goals of five to seven pairs and one or two more groups, `discards_toward` took 0.2 ms at the median and 0.9 s at worst. With other goals and hands of up to 120 cards, most calls took a few milliseconds and nearly all under a second. But `plan_toward` has taken over two minutes for eight needs of seven sorts with 339 cards.
 
 The searches for the penalty are compiled several times over, for different numbers of wild cards. That adds up to a minute to a program's first optimized build.
 
 ## What's proved and what's tested
-The claims are in melds.stet, cards.stet, goals.stet and proved.stet. terms.stet says what an allowed group, a joined group, a group that meets a need and a grouping's cost are, from the `Rules` that you wrote. Those are all that you need to read, since piles.stet, plans.stet and proofs/ only give the reasons, and `Cards.count` is taken as the definition of what a hand holds. Each claim is about the calls that return.
+The claims are in melds.stet, cards.stet, goals.stet and proved.stet. terms.stet says what an allowed group, a joined group, a group with one more card, a group that meets a need and a grouping's cost are, from the `Rules` that you wrote. Those are all that you need to read, since piles.stet, plans.stet and proofs/ only give the reasons, and `Cards.count` is taken as the definition of what a hand holds. Each claim is about the calls that return.
 
 Proved, for any rules, any `table_size` and a hand of any size:
 - No allowed grouping leaves a smaller penalty than the one that `penalty` or `best_grouping` returns.
@@ -149,6 +158,8 @@ Proved, for any rules, any `table_size` and a hand of any size:
 - A plan's held and spare cards are exactly the hand, and its cards away is the number of cards that it's missing. No card is both missing and spare.
 - A discard toward a goal is a card of the hand.
 
+The linear programs are solved in floating point, which isn't proved. But each result is checked in whole numbers before it's used, and is ignored if it fails. That check is proved to be enough for the least penalty, so rounding can only cost time.
+
 Checked at run time, by a panic that no test has reached:
 - `Game` checks that no two entries of a table share a slot. The proof of the least penalty rests on that check.
 - `best_grouping` checks on every call that its groups reach the penalty that the search found. No grouping can beat that penalty, so one that's returned is a best one.
@@ -156,7 +167,7 @@ Checked at run time, by a panic that no test has reached:
 
 Only tested:
 - Some grouping really reaches the number that `penalty` returns. Unlike `best_grouping`, it doesn't check that.
-- A joined group is made of whole pieces, is listed where the first of them was, and has its spare wild cards where any other group would.
+- A joined group is made of whole pieces and leftover cards, is listed where its first piece was, and has its spare wild cards where any other group would.
 - `best_discards` and `useful_draws` give exactly the best discards and the useful draws, with the right penalties and in the right order.
 - No fewer cards would meet a goal than a plan misses, a goal that's called out of reach really is, and a plan is the best of those that tie. The search for a goal isn't proved.
 - The draws and discards toward a goal are exactly the right ones, with the right outs and cards away, and in the right order.
@@ -167,7 +178,7 @@ Only tested:
 
 The tests compare every answer about penalties with a model that tries each group (tests/model.tests), for hands of up to 14 cards, or 15 with a draw. They play four real games, and invent others that are near each limit of the tables. The model is itself compared with trying every subset of a small hand (tests/plain.tests). Some larger hands are checked for getting the same answer by different routes.
 
-Joining has a model that tries every order of joins (tests/join_model.tests). For hands of up to 18 cards, the groups have to be one of the lists that it makes from the search's pieces.
+Joining has a model that tries every order of joins, and of adding leftover cards (tests/join_model.tests). For hands of up to 18 cards, the groups have to be one of the lists that it makes from the search's pieces.
 
 Goals have a model of their own, which tries every group for each need (tests/goal_model.tests). It's compared with all three answers in invented games, for up to three needs and ten cards, and on hands of mahjong and contract rummy that are at most two cards away. For dealt hands, the draws and discards are compared with trying each card through the plan. Goals of up to eight needs are tried where the answer is known in advance.
 
