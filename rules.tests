@@ -33,6 +33,16 @@ test "a group rule that makes no sense is refused" {
   expect Rulebook(Rules { ..small(), sets: tight }) fails :max_size_too_small
 }
 
+fn refusal_of(rules: Rules) -> Text? {
+  _ = Rulebook(rules) catch failure { return "{failure}" }
+  none
+}
+
+test "a refusal's text gives the limit that the rules broke" {
+  expect refusal_of(Rules(9, [1])) == "a deck has 1 to 8 suits"
+  expect refusal_of(Rules(4, [1], copies: 8)) == "a card has 0 to 7 copies"
+}
+
 test "a hand can only have cards from the deck" {
   book = Rulebook(small())
   expect book.check(book.deck) succeeds

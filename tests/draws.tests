@@ -1,6 +1,6 @@
 import melds { Cards, Draw, Ending, Game, TooMany }
 import random
-import ./games { any_table_size, cards, gin, invent, joker_rummy, listed, shuffled }
+import ./games { any_table_size, cards, gin, invent, joker_rummy, listed, no_fives, shuffled }
 import ./plain
 
 fn draw(name: Str, unseen: Int, penalty: Int) -> Draw {
@@ -28,6 +28,11 @@ test "a card isn't recommended once its last copy is visible" {
   doubled = cards("5h 5h 6h 7h 7h")
   expect game.useful_draws(doubled, cards("* * + +"), :keep_all) == [draw("6h", 1, 0)]
   expect game.useful_draws(doubled, cards("6h * * + +"), :keep_all) == []
+}
+
+test "a card that the deck lacks isn't a draw, but a wild card can stand for it" {
+  expect Game(no_fives(), each(0, 2000)).useful_draws(cards("4c 6c"), then: :keep_all)
+    == [draw("*", 2, 0)]
 }
 
 test "nothing helps a hand that's empty or finished" {

@@ -4,6 +4,10 @@ import random { Rng }
 
 pub fn gin() -> Rules { Rules(4, [1, 2, 3, 4, 5, 6, 7, 8, 9, 10, 10, 10, 10]) }
 
+pub fn double_gin() -> Rules {
+  Rules(4, [1, 2, 3, 4, 5, 6, 7, 8, 9, 10, 10, 10, 10], copies: 2)
+}
+
 // Two decks, with two jokers that cost 50 ("*") and two lesser wild cards that cost 20 ("+").
 pub fn joker_rummy() -> Rules {
   Rules {
@@ -45,6 +49,20 @@ pub fn contract_rummy() -> Rules {
 
 pub fn gin_with_jokers() -> Rules {
   Rules { ..gin(), wilds: [CardRule { copies: 2, penalty: 25 }] }
+}
+
+pub fn no_fives() -> Rules {
+  var rules = gin_with_jokers()
+  for edit suit in rules.suits { suit[4].copies = 0 }
+  rules
+}
+
+// One wild card that costs 20 ("*"), and one that costs 50 ("+").
+pub fn two_kinds_of_wild() -> Rules {
+  Rules {
+    ..gin(),
+    wilds: [CardRule { copies: 1, penalty: 20 }, CardRule { copies: 1, penalty: 50 }],
+  }
 }
 
 pub fn mahjong() -> Rules {

@@ -2,7 +2,7 @@ import melds { Cards, Game, Goal, GoalDraw, GroupRule, Rules, TooMany }
 import random
 import ./games {
   Question, cards, contract_rummy, four_groups_and_a_pair, gin, gin_with_jokers, invent_question,
-  listed, mahjong, set_and_run,
+  listed, mahjong, no_fives, set_and_run, two_kinds_of_wild, double_gin,
 }
 import ./goal_model { GoalModel }
 
@@ -25,6 +25,17 @@ test "the draws are those of every plan that's as close, whatever its spare card
 test "wild cards are draws too, and come last" {
   expect draws_for(gin_with_jokers(), set_and_run(), sevens) == draws("7s", 1) + draws("*", 2)
   expect draws_for(gin_with_jokers(), set_and_run(), sevens, seen: "7s") == draws("*", 2)
+}
+
+test "each unseen kind of wild card is a draw, in the order of the rules" {
+  goal = Goal([:set(3)])
+  expect draws_for(two_kinds_of_wild(), goal, "7c 7d", seen: "7h 7s") == draws("* +", 1)
+  expect draws_for(two_kinds_of_wild(), goal, "7c 7d", seen: "7h 7s +") == draws("*", 1)
+}
+
+test "the only draw may be another copy of a held card" {
+  expect draws_for(double_gin(), Goal([:run(3), :run(3)]), "Ac 2c 2c 3c 3c", seen: "4c 4c")
+    == draws("Ac", 1)
 }
 
 test "a card isn't a draw if it would only push out a held wild card" {

@@ -1,10 +1,10 @@
 import melds {
-  Card, Cards, Game, Goal, GoalPlan, Group, GroupRule, Need, PlannedGroup, Rules, TooMany,
+  Card, Cards, Game, Goal, GoalPlan, Group, GroupRule, Grouping, Need, PlannedGroup, Rules, TooMany,
 }
 import random
 import ./games {
   Question, cards, contract_rummy, deck_of, four_groups_and_a_pair, gin, gin_with_jokers,
-  invent_question, listed, mahjong, set_and_run,
+  invent_question, listed, mahjong, no_fives, set_and_run, two_kinds_of_wild, double_gin,
 }
 import ./goal_model { GoalModel, is_sound, shortfall_of }
 
@@ -13,6 +13,13 @@ fn plan_for(rules: Rules, goal: Goal, hand: Str, seen: Str = "") -> GoalPlan {
 }
 
 fn missing_from(plan: GoalPlan) -> List<Card> { plan.groups.flat_map(planned => planned.missing) }
+
+fn groups_in(plan: GoalPlan) -> List<List<Card>> { plan.groups.map(planned => planned.group.cards) }
+
+// The deck has only four cards of a rank.
+fn sets_of_five() -> Rules {
+  Rules { ..gin(), sets: GroupRule { min_size: 5 }, set_suits: :mixed }
+}
 
 const sevens = "7c 7d 5h 6h 7h 8h Ks"
 
@@ -68,6 +75,48 @@ test "a run's spare wild cards go at its top, unless the suit ends too soon" {
 test "a need's size replaces the game's, even one that the deck has no room for" {
   rules = Rules { ..gin(), runs: GroupRule { max_size: 3 }, sets: GroupRule { min_size: 5 } }
   expect plan_for(rules, Goal([:set(2), :run(5)]), "9c 9d Ah 2h 3h 4h 5h").cards_away == 0
+}
+
+test "a need can be met in a game whose own groups are too large to make" {
+  long_runs = Rules { ..gin(), runs: GroupRule { min_size: 14 } }
+  clubs = "Ac 2c 3c 4c 5c 6c 7c 8c 9c Tc Jc Qc Kc"
+  expect Game(long_runs).best_grouping(cards(clubs))
+    == Grouping { groups: [], leftover: cards(clubs), penalty: 85 }
+  expect plan_for(long_runs, Goal([:run(13)]), clubs).cards_away == 0
+
+  expect Game(sets_of_five()).penalty(cards("9c 9d 9h 9s")) == 36
+  expect plan_for(sets_of_five(), Goal([:set(4)]), "9c 9d 9h 9s").cards_away == 0
+}
+
+test "a need can't be met in a game that forbids its kind of group" {
+  game = Game(Rules { ..gin(), sets: none })
+  expect game.penalty(cards("9c 9d 9h 9s")) == 36
+  expect game.plan_toward(Goal([:set(4)]), cards("9c 9d 9h 9s")) is none
+}
+
+test "ties go by rank if the rules allow sets, even ones that the deck lacks, and else by suit" {
+  goal = Goal([:run(3), :run(3)])
+  expect groups_in(plan_for(sets_of_five(), goal, "")) == [listed("Ac 2c 3c"), listed("Ad 2d 3d")]
+  expect groups_in(plan_for(Rules { ..gin(), sets: none }, goal, ""))
+    == [listed("Ac 2c 3c"), listed("4c 5c 6c")]
+}
+
+test "a card that two groups have is missing from the later one" {
+  plan = plan_for(double_gin(), Goal([:run(3), :run(3)]), "Ac 2c 2c 3c 3c", seen: "4c 4c")
+  expect plan.cards_away == 1 and plan.spare == Cards()
+  expect groups_in(plan) == [listed("Ac 2c 3c"), listed("Ac 2c 3c")]
+  expect plan.groups[0].missing == [] and plan.groups[1].missing == listed("Ac")
+}
+
+test "a missing wild card is of the costliest kind that's unseen" {
+  (seen, missing) = each(("7h 7s", "+"), ("7h 7s +", "*"))
+  plan = plan_for(two_kinds_of_wild(), Goal([:set(3)]), "7c 7d", seen)
+  expect plan.cards_away == 1 and missing_from(plan) == listed(missing)
+}
+
+test "a plan misses a wild card in the place of one that the deck lacks" {
+  plan = plan_for(no_fives(), Goal([:run(3)]), "4c 6c")
+  expect groups_in(plan) == [listed("4c * 6c")] and missing_from(plan) == listed("*")
 }
 
 test "there's no plan for a goal that's out of reach" {

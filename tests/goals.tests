@@ -18,3 +18,12 @@ test "a goal outside the limits is refused, with the reason" {
   expect Goal([:run(11), :run(11)]) fails :too_many_cards
   expect Goal([:either(Int.max_value()), :set(Int.max_value())]) fails :too_many_cards
 }
+
+fn refusal_of(needs: [Need]) -> Text? {
+  _ = Goal(needs) catch failure { return "{failure}" }
+  none
+}
+
+test "a refusal's text gives the limit that the goal broke" {
+  expect refusal_of([:run(11), :run(11)]) == "a goal is for at most 21 cards in all"
+}

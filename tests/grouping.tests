@@ -1,6 +1,6 @@
 import melds { Cards, Game, Group, Grouping, TooMany }
 import random
-import ./games { any_table_size, cards, gin, invent, joker_rummy, listed, shuffled }
+import ./games { any_table_size, cards, gin, invent, joker_rummy, listed, no_fives, shuffled }
 import ./join_model
 import ./plain
 
@@ -17,6 +17,14 @@ test "a wild card is shown in the place that it fills" {
   (hand, first_rank) = each(("4s * 6s", 3), ("4s 5s *", 3), ("* Qs Ks", 10), ("* + Ks", 10))
   expect game.best_grouping(cards(hand)).groups
     == [Group { kind: :run(3, first_rank), cards: listed(hand) }]
+}
+
+test "a wild card can stand for a card that the deck lacks" {
+  expect Game(no_fives()).best_grouping(cards("4c 6c *")) == Grouping {
+    groups: [Group { kind: :run(0, 3), cards: listed("4c * 6c") }],
+    leftover: Cards(),
+    penalty: 0,
+  }
 }
 
 test "a hand that the deck can't deal has no grouping" {

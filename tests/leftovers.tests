@@ -1,5 +1,5 @@
 // A card that costs nothing still goes in a group that has room for it.
-import melds { CardRule, Cards, Game, Rules }
+import melds { CardRule, Cards, Game, GroupRule, Rules }
 import random
 import ./games { any_table_size, gin, invent, shuffled }
 import ./join_model { run, set }
@@ -22,6 +22,12 @@ test "a run that takes a joker may then be joined to another" {
 
 test "a joker is left over if no group has room for it" {
   expect grouped(free_jokers(), "9c 9d 9h 9s *") == leaving([set(8, "9c 9d 9h 9s")], "*")
+}
+
+test "a joker is left over if the rule for runs limits their size or their wild cards" {
+  runs = each(GroupRule { max_size: 3 }, GroupRule { max_wilds: 0 })
+  expect grouped(Rules { ..free_jokers(), runs }, "Ac 2c 3c *")
+    == leaving([run(0, 0, "Ac 2c 3c")], "*")
 }
 
 test "natural cards that cost nothing are taken too, each making room for the next" {
