@@ -176,10 +176,10 @@ Only tested:
 - When no group can span suits, the work of finding a penalty adds up suit by suit, and doesn't multiply. Likewise rank by rank, when none can span ranks. That doesn't hold for goals.
 - A kind of group that the deck can never make takes the same search for a penalty as one that's forbidden, and a goal's search doesn't try it either.
 
-The tests compare every answer about penalties with a model that tries each group (tests/model.tests), for hands of up to 14 cards, or 15 with a draw. They play four real games, and invent others that are near each limit of the tables. The model is itself compared with trying every subset of a small hand (tests/plain.tests). Some larger hands are checked for getting the same answer by different routes.
+The tests compare every answer about penalties with a model that tries each group (tests/models/penalty_model.tests), for hands of up to 14 cards, or 15 with a draw. They play four real games, and invent others that are near each limit of the tables. The model is itself compared with trying every subset of a small hand (tests/models/plain.tests). Some larger hands are checked for getting the same answer by different routes.
 
-Joining has a model that tries every order of joins, and of adding leftover cards (tests/join_model.tests). For hands of up to 18 cards, the groups have to be one of the lists that it makes from the search's pieces.
+Joining has a model that tries every order of joins, and of adding leftover cards (tests/models/join_model.tests). For hands of up to 18 cards, the groups have to be one of the lists that it makes from the search's pieces.
 
-Goals have a model of their own, which tries every group for each need (tests/goal_model.tests). It's compared with all three answers in invented games, for up to three needs and ten cards, and on hands of mahjong and contract rummy that are at most two cards away. For dealt hands, the draws and discards are compared with trying each card through the plan. Goals of up to eight needs are tried where the answer is known in advance.
+Goals have a model of their own, which tries every group for each need (tests/models/goal_model.tests). It's compared with all three answers in invented games, for up to three needs and ten cards, and on hands of mahjong and contract rummy that are at most two cards away. For dealt hands, the draws and discards are compared with trying each card through the plan. Goals of up to eight needs are tried where the answer is known in advance.
 
 Two slow scripts try the optimized build, which is the one that has vector instructions. slow/optimized.sh runs the comparisons with the model, and slow/load.sh compares the whole simulation with checksums from before the package was tuned, whose groups were joined by the model of joining.

@@ -1,8 +1,11 @@
 import random
 import ./goals { Goal, Need }
 import ./rules { Rules }
-import ./tests/games { cards, deck_of, gin, invent, invent_needs }
-import ./tests/goal_model { GoalModel }
+import ./tests/helpers/dealing { shuffled_deck }
+import ./tests/helpers/games { gin }
+import ./tests/helpers/invented { invent, invent_needs }
+import ./tests/helpers/notation { cards }
+import ./tests/models/goal_model { GoalModel }
 
 fn can_reach(rules: Rules, needs: [Need], held: Cards) -> Bool {
   book = Rulebook(rules)
@@ -24,8 +27,7 @@ test "a goal is in reach exactly when the model can meet it" (seed: u32) {
   var rng = random.new(seed)
   rules = invent(edit rng)
   needs = invent_needs(edit rng)
-  var deck = deck_of(rules)
-  rng.shuffle(edit deck)
+  deck = shuffled_deck(edit rng, rules)
   held = deck.first_items(rng.below(14))
   seen = deck[held.size..]
   expect can_reach(rules, needs, Cards.of(held))

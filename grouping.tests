@@ -1,8 +1,10 @@
-import random { Rng }
+import random
 import ./fast { FastTables }
 import ./rules { CardRule, Rules }
-import ./tests/games { contract_rummy, five_suits, gin_with_jokers, invent, shuffled }
-import ./tests/join_model
+import ./tests/helpers/dealing { shuffled }
+import ./tests/helpers/games { contract_rummy, five_suits, gin_with_jokers }
+import ./tests/helpers/invented { invent }
+import ./tests/models/join_model
 
 // Compares the grouping with the pieces that the search found, which callers never see.
 fn expect_joined_pieces(rules: Rules, hand: Cards) {

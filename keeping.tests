@@ -1,8 +1,10 @@
 import random
 import ./goals { Goal, Need }
 import ./rules { CardRule, GroupRule, Rules }
-import ./tests/games { Question, cards, gin, invent_question }
-import ./tests/goal_model { GoalModel }
+import ./tests/helpers/games { gin }
+import ./tests/helpers/invented { Question, invent_question }
+import ./tests/helpers/notation { cards }
+import ./tests/models/goal_model { GoalModel }
 
 fn cards_away(rules: Rules, needs: [Need], hand: Cards, seen: Cards) -> Int? {
   book = Rulebook(rules)

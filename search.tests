@@ -4,9 +4,10 @@ import ./cards { Card }
 import ./goals { Goal }
 import ./rules { CardRule, GroupRule, Rules }
 import ./shapes { Shapes }
-import ./tests/games { deck_of, invent, shuffled }
-import ./tests/model { Model }
-import ./tests/plain
+import ./tests/helpers/dealing { deck_of, shuffled }
+import ./tests/helpers/invented { any_ending, invent }
+import ./tests/models/penalty_model { Model }
+import ./tests/models/plain
 
 const side = 8
 const max_part_size = 5
@@ -143,7 +144,7 @@ test "a search that appraises from its first step gets the model's answers" (see
   book = Rulebook(rules)
   fast = FastTables(book, 0)
   hand = copy shuffled(edit rng, book.deck).first_items(4 + rng.below(7))
-  (held, ending) = (Cards.of(hand), Ending.all[rng.below(2)])
+  (held, ending) = (Cards.of(hand), any_ending(edit rng))
 
   var search = with_patience(book, fast, 0), model = Model(rules)
   expect search.least(held, :keep_all) == model.penalty(hand)

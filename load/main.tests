@@ -1,7 +1,7 @@
 import system { FakeLog, FakeStdout }
 
 // These are the answers from before the package was tuned, with the groups joined by
-// tests/join_model.tests. slow/load.sh checks the whole load.
+// tests/models/join_model.tests. slow/load.sh checks the whole load.
 const checksums: List<Text> = [
   "gin: 8 hands, checksum b70202c4b8c02421",
   "two decks: 11 hands, checksum 6c82fa4cdc478cf1",

@@ -1,7 +1,7 @@
 #!/bin/sh
 # Plays the whole load in an optimized build. The checksums cover every answer. They are those from
-# before the package was tuned, with the groups joined by tests/join_model.tests. Run it from the
-# top of the project.
+# before the package was tuned, with the groups joined by tests/models/join_model.tests. Run it from
+# the top of the project.
 set -e
 work=$(mktemp -d)
 trap 'rm -rf "$work"' EXIT

@@ -1,7 +1,10 @@
 import melds { Card, Cards, Discards, Game, TooMany }
 import random
-import ./games { any_table_size, cards, gin, invent, joker_rummy, listed, shuffled }
-import ./plain
+import ./helpers/dealing { shuffled }
+import ./helpers/games { gin, joker_rummy }
+import ./helpers/invented { any_table_size, invent }
+import ./helpers/notation { cards, listed }
+import ./models/plain
 
 fn discards(text: Str, penalty: Int) -> Discards { Discards { cards: listed(text), penalty } }
 

@@ -1,7 +1,10 @@
 import melds { Cards, Draw, Ending, Game, TooMany }
 import random
-import ./games { any_table_size, cards, gin, invent, joker_rummy, listed, no_fives, shuffled }
-import ./plain
+import ./helpers/dealing { shuffled }
+import ./helpers/games { gin, joker_rummy, no_fives }
+import ./helpers/invented { any_ending, any_table_size, invent }
+import ./helpers/notation { cards, listed }
+import ./models/plain
 
 fn draw(name: Str, unseen: Int, penalty: Int) -> Draw {
   Draw { card: listed(name)[0], unseen, penalty }
@@ -53,7 +56,7 @@ test "the draws are exactly the unseen cards that help" (seed: u32) {
     deck = shuffled(edit rng, game.deck())
     hand = deck.first_items(size)
     seen = deck.last_items(rng.below(deck.size - hand.size + 1))
-    ending = Ending.all[rng.below(2)]
+    ending = any_ending(edit rng)
     expect game.useful_draws(Cards.of(hand), Cards.of(seen), ending)
       == plain.useful_draws(rules, hand, seen, ending)
   }

@@ -1,10 +1,13 @@
 // Hands of the size that real games deal, with every answer compared with the model's.
 import melds { Card, CardRule, Cards, Ending, Game, GroupRule, Rules, SetSuits }
 import random { Rng }
-import ./games { any_table_size, deck_of, five_suits, gin, invent, joker_rummy, listed, tiles }
-import ./join_model
-import ./model { Model }
-import ./plain
+import ./helpers/dealing { shuffled_deck }
+import ./helpers/games { five_suits, gin, joker_rummy, tiles }
+import ./helpers/invented { any_table_size, invent }
+import ./helpers/notation { listed }
+import ./models/join_model
+import ./models/penalty_model { Model }
+import ./models/plain
 
 fn expect_right_answers(rules: Rules, game: Game, hand: [Card], seen: [Card]) {
   var model = Model(rules)
@@ -18,12 +21,6 @@ fn expect_right_answers(rules: Rules, game: Game, hand: [Card], seen: [Card]) {
   for ending in Ending.all {
     expect game.useful_draws(held, Cards.of(seen), ending) == model.useful_draws(hand, seen, ending)
   }
-}
-
-fn shuffled_deck(edit rng: Rng, rules: Rules) -> List<Card> {
-  var deck = deck_of(rules)
-  rng.shuffle(edit deck)
-  deck
 }
 
 // A hand that's being played has far more groups than one that was just dealt. Its Cards are kept

@@ -2,9 +2,10 @@
 // have enough of that, or enough wild cards, to try the choice between plans.
 import melds { Card, CardRule, Cards, Game, Goal, GroupRule, Need, Rules, SetSuits }
 import random { Rng }
-import ./games { cards, deck_of, gin, listed }
-import ./goal_model { GoalModel, is_sound, shortfall_of }
-import ./model { without }
+import ./helpers/dealing { deck_of, shuffled_deck, without }
+import ./helpers/games { gin }
+import ./helpers/notation { cards, listed }
+import ./models/goal_model { GoalModel, is_sound, shortfall_of }
 
 fn crowded(edit rng: Rng, wild_kinds: Size) -> Rules {
   ranks = 3 + rng.below(2)
@@ -41,8 +42,7 @@ fn two_needs(edit rng: Rng) -> List<Need> {
 test "a hand may have many cards to spare" (seed: u32) {
   var rng = random.new(seed)
   rules = crowded(edit rng, rng.below(3))
-  var deck = deck_of(rules)
-  rng.shuffle(edit deck)
+  deck = shuffled_deck(edit rng, rules)
   hand = deck.first_items(6 + rng.below(5))
   expect agrees_with_model(rules, two_needs(edit rng), hand, deck[hand.size..].last_items(3))
 }
@@ -50,8 +50,7 @@ test "a hand may have many cards to spare" (seed: u32) {
 test "a hand may be mostly wild cards, of several penalties" (seed: u32) {
   var rng = random.new(seed)
   rules = crowded(edit rng, 3)
-  var deck = deck_of(rules)
-  rng.shuffle(edit deck)
+  deck = shuffled_deck(edit rng, rules)
   hand = deck.filter(card => card is :wild(_)).first_items(1 + rng.below(4)).list()
     + deck.filter(card => card is not :wild(_)).first_items(rng.below(5))
   others = without(deck, hand)

@@ -1,10 +1,9 @@
 import melds { Cards, Game, Goal, GoalDiscard, GoalDiscards, Rules, TooMany }
 import random
-import ./games {
-  Question, cards, contract_rummy, four_groups_and_a_pair, gin, invent_question, listed, mahjong,
-  set_and_run,
-}
-import ./goal_model { GoalModel }
+import ./helpers/games { contract_rummy, four_groups_and_a_pair, gin, mahjong, set_and_run, sevens }
+import ./helpers/invented { Question, invent_question }
+import ./helpers/notation { cards, listed }
+import ./models/goal_model { GoalModel }
 
 fn discards_for(rules: Rules, goal: Goal, hand: Str, seen: Str = "") -> GoalDiscards? {
   Game(rules, 0).discards_toward(goal, cards(hand), cards(seen))
@@ -17,8 +16,6 @@ fn discards(cards_away: Int, names: Str, outs: [Int]) -> GoalDiscards {
     cards_away,
   }
 }
-
-const sevens = "7c 7d 5h 6h 7h 8h Ks"
 
 test "a discard is any card that some closest plan can spare" {
   expect discards_for(gin(), set_and_run(), sevens) == discards(1, "Ks", [1])

@@ -1,10 +1,12 @@
 import melds { Cards, Game, Goal, GoalDraw, GroupRule, Rules, TooMany }
 import random
-import ./games {
-  Question, cards, contract_rummy, four_groups_and_a_pair, gin, gin_with_jokers, invent_question,
-  listed, mahjong, no_fives, set_and_run, two_kinds_of_wild, double_gin,
+import ./helpers/games {
+  contract_rummy, double_gin, four_groups_and_a_pair, gin, gin_with_jokers, mahjong, set_and_run,
+  sevens, two_kinds_of_wild,
 }
-import ./goal_model { GoalModel }
+import ./helpers/invented { Question, invent_question }
+import ./helpers/notation { cards, listed }
+import ./models/goal_model { GoalModel }
 
 fn draws_for(rules: Rules, goal: Goal, hand: Str, seen: Str = "") -> List<GoalDraw> {
   Game(rules, 0).draws_toward(goal, cards(hand), cards(seen))
@@ -14,8 +16,6 @@ fn draws_for(rules: Rules, goal: Goal, hand: Str, seen: Str = "") -> List<GoalDr
 fn draws(names: Str, unseen: Int) -> List<GoalDraw> {
   listed(names).map(card => GoalDraw { card, unseen })
 }
-
-const sevens = "7c 7d 5h 6h 7h 8h Ks"
 
 test "the draws are those of every plan that's as close, whatever its spare cards cost" {
   expect draws_for(gin(), set_and_run(), sevens) == draws("7s", 1)

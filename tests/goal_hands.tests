@@ -1,10 +1,13 @@
 // Goals and hands of the sizes that real games have, and larger.
 import cores
-import melds { Card, CardRule, Cards, Game, Goal, GoalDiscard, GoalDraw, GroupRule, Need, Rules }
+import melds { Card, CardRule, Cards, Game, Goal, GroupRule, Need, Rules }
 import random { Rng }
-import ./games { cards, contract_rummy, four_groups_and_a_pair, invent, mahjong, shuffled }
-import ./goal_model { GoalModel, is_sound, shortfall_of }
-import ./model { without }
+import ./helpers/asking { agrees_with_plans, away }
+import ./helpers/dealing { shuffled, without }
+import ./helpers/games { contract_rummy, four_groups_and_a_pair, largest_deck, mahjong }
+import ./helpers/invented { invent }
+import ./helpers/notation { cards }
+import ./models/goal_model { GoalModel, is_sound, shortfall_of }
 
 data Table { rules: Rules, goal: Goal, hand_size: Size }
 
@@ -13,36 +16,6 @@ fn real_tables() -> List<Table> {
     Table { rules: mahjong(), goal: four_groups_and_a_pair(), hand_size: 14 },
     Table { rules: contract_rummy(), goal: Goal([:set(3), :run(4), :run(4)]), hand_size: 12 },
   ]
-}
-
-fn away(game: Game, goal: Goal, hand: [Card], seen: [Card]) -> Int? {
-  game.plan_toward(goal, Cards.of(hand), Cards.of(seen))?.cards_away
-}
-
-// Whether the draws and discards are what trying each card through the plan gives.
-pub fn agrees_with_plans(game: Game, goal: Goal, hand: [Card], seen: [Card]) -> Bool {
-  now = away(game, goal, hand, seen)
-  var draws = List<GoalDraw>()
-  for copies in without(game.deck().list(), hand + seen).chunks_by(card => card) {
-    if away(game, goal, hand + copies[..1], seen) != now {
-      draws.push(GoalDraw { card: copies[0], unseen: copies.size })
-    }
-  }
-
-  var options = Cards.of(hand).list(), discards = List<GoalDiscard>()
-  options.dedup()
-  after = options.map(card => away(game, goal, without(hand, [card]), seen + [card]))
-  least = after.filter_map(it => it).min()
-  for at, card in options {
-    if least is none or after[at] != least { continue }
-    outs = game.draws_toward(goal, Cards.of(without(hand, [card])), Cards.of(seen + [card]))
-    discards.push(GoalDiscard { card, outs: outs.sum(draw => draw.unseen) })
-  }
-
-  best = game.discards_toward(goal, Cards.of(hand), Cards.of(seen))
-  game.draws_toward(goal, Cards.of(hand), Cards.of(seen)) == draws
-    and best?.cards_away == least
-    and (best?.cards else []) == discards.sorted_by(discard => -discard.outs)
 }
 
 test "the advice for a dealt hand agrees with trying each card, early or late in a game" {
@@ -110,13 +83,6 @@ test "when only the cards for a large goal are left, each of them is needed" (se
   expect game.draws_toward(goal, Cards.of(hand), Cards.of(seen)).sum(it => it.unseen) == unseen.size
   expect game.discards_toward(goal, Cards.of(hand), Cards.of(seen)) is none
   expect away(game, goal, hand, seen + unseen[..1]) is none
-}
-
-fn largest_deck() -> Rules {
-  Rules {
-    ..Rules(8, [65_535; 21], copies: 7),
-    wilds: List.filled(21, CardRule { copies: 7, penalty: 65_535 }),
-  }
 }
 
 test "the largest goals are answered in the largest deck, with none of it held or all of it" {

@@ -4,8 +4,10 @@ import melds {
   Card, Cards, Game, Goal, GoalDiscard, GoalDiscards, GoalDraw, GroupRule, Need, Rules,
 }
 import random
-import ./games { by_suit, contract_rummy, deck_of, gin, shuffled }
-import ./goal_hands { agrees_with_plans }
+import ./helpers/asking { agrees_with_plans }
+import ./helpers/dealing { deck_of, shuffled }
+import ./helpers/games { contract_rummy, gin }
+import ./helpers/notation { by_suit }
 
 const joker = Card.wild(0)
 

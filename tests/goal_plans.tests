@@ -1,12 +1,14 @@
 import melds {
-  Card, Cards, Game, Goal, GoalPlan, Group, GroupRule, Grouping, Need, PlannedGroup, Rules, TooMany,
+  Card, Cards, Game, Goal, GoalPlan, Group, GroupRule, Grouping, PlannedGroup, Rules, TooMany,
 }
 import random
-import ./games {
-  Question, cards, contract_rummy, deck_of, four_groups_and_a_pair, gin, gin_with_jokers,
-  invent_question, listed, mahjong, no_fives, set_and_run, two_kinds_of_wild, double_gin,
+import ./helpers/games {
+  contract_rummy, double_gin, four_groups_and_a_pair, gin, gin_with_jokers, mahjong, no_fives,
+  set_and_run, sevens, two_kinds_of_wild,
 }
-import ./goal_model { GoalModel, is_sound, shortfall_of }
+import ./helpers/invented { Question, invent_question }
+import ./helpers/notation { cards, listed }
+import ./models/goal_model { GoalModel, is_sound, shortfall_of }
 
 fn plan_for(rules: Rules, goal: Goal, hand: Str, seen: Str = "") -> GoalPlan {
   Game(rules, 0).plan_toward(goal, cards(hand), cards(seen)) else panic("the goal is in reach")
@@ -20,8 +22,6 @@ fn groups_in(plan: GoalPlan) -> List<List<Card>> { plan.groups.map(planned => pl
 fn sets_of_five() -> Rules {
   Rules { ..gin(), sets: GroupRule { min_size: 5 }, set_suits: :mixed }
 }
-
-const sevens = "7c 7d 5h 6h 7h 8h Ks"
 
 test "a card can't serve twice" {
   expect plan_for(gin(), set_and_run(), sevens) == GoalPlan {

@@ -1,8 +1,11 @@
 import melds { Cards, Game, Group, Grouping, TooMany }
 import random
-import ./games { any_table_size, cards, gin, invent, joker_rummy, listed, no_fives, shuffled }
-import ./join_model
-import ./plain
+import ./helpers/dealing { shuffled }
+import ./helpers/games { gin, joker_rummy, no_fives }
+import ./helpers/invented { any_table_size, invent }
+import ./helpers/notation { cards, listed }
+import ./models/join_model
+import ./models/plain
 
 test "a card that two groups want goes where it saves the most" {
   expect Game(gin()).best_grouping(cards("7h Kc 5h 7d 6h 7c")) == Grouping {

@@ -1,13 +1,8 @@
 // Long runs and large sets come back whole.
-import melds { Game, Goal, Group, GroupRule, Grouping, Rules }
-import ./games { cards, contract_rummy, gin_with_jokers, joker_rummy, listed, mahjong }
-import ./join_model { run, set }
-
-pub fn grouped(rules: Rules, hand: Str) -> Grouping { Game(rules, 2000).best_grouping(cards(hand)) }
-
-pub fn leaving(groups: List<Group>, leftover: Str = "", penalty: Int = 0) -> Grouping {
-  Grouping { groups, leftover: cards(leftover), penalty }
-}
+import melds { Game, Goal, GroupRule, Rules }
+import ./helpers/asking { grouped }
+import ./helpers/games { contract_rummy, gin_with_jokers, joker_rummy, mahjong }
+import ./helpers/notation { cards, leaving, listed, run, set }
 
 test "nine cards in a row are one run" {
   expect grouped(gin_with_jokers(), "Ac 2c 3c 4c 5c 6c 7c 8c 9c Kd")

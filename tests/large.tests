@@ -1,10 +1,13 @@
 // Hands that are too large for the plain version.
 import cores
-import melds { Card, CardRule, Cards, Draw, Ending, Game, Goal, GroupRule, Rules }
+import melds { Card, CardRule, Cards, Draw, Game, Goal, GroupRule, Rules }
 import random
-import ./games { any_table_size, cards, gin, invent, joker_rummy, shuffled }
-import ./join_model
-import ./plain
+import ./helpers/dealing { shuffled }
+import ./helpers/games { joker_rummy, largest_deck }
+import ./helpers/invented { any_ending, any_table_size, invent }
+import ./helpers/notation { cards }
+import ./models/join_model
+import ./models/plain
 
 fn penalty_after_discard(game: Game, hand: Cards) -> Int? {
   hand.list().map(card => game.penalty(hand.minus(Cards.of([card])))).min()
@@ -17,7 +20,7 @@ test "the advice agrees with trying each discard and draw" (seed: u32) {
   hand = Cards.of(shuffled(edit rng, game.deck()).first_items(size))
   expect game.best_discards(hand)?.penalty == penalty_after_discard(game, hand)
 
-  ending = Ending.all[rng.below(2)]
+  ending = any_ending(edit rng)
   unseen = game.deck().minus(hand)
   var helpful = List<Draw>()
   for card in unseen.list() {
@@ -33,13 +36,6 @@ test "the advice agrees with trying each discard and draw" (seed: u32) {
   }
 
   expect game.useful_draws(hand, then: ending) == helpful.sorted_by(draw => draw.penalty)
-}
-
-fn largest_deck() -> Rules {
-  Rules {
-    ..Rules(8, [65_535; 21], copies: 7),
-    wilds: List.filled(21, CardRule { copies: 7, penalty: 65_535 }),
-  }
 }
 
 test "the whole of the largest deck can be grouped" {

@@ -1,10 +1,13 @@
 // A card that costs nothing still goes in a group that has room for it.
 import melds { CardRule, Cards, Game, GroupRule, Rules }
 import random
-import ./games { any_table_size, gin, invent, shuffled }
-import ./join_model { run, set }
-import ./joining { grouped, leaving }
-import ./plain
+import ./helpers/asking { grouped }
+import ./helpers/dealing { shuffled }
+import ./helpers/games { gin }
+import ./helpers/invented { any_table_size, invent }
+import ./helpers/notation { leaving, run, set }
+import ./models/join_model
+import ./models/plain
 
 fn free_jokers() -> Rules {
   Rules { ..gin(), wilds: [CardRule { copies: 2, penalty: 0 }] }

@@ -1,8 +1,10 @@
 // Hands near the limits at which one search hands over to another.
 import melds { Card, CardRule, Cards, Ending, Game, GroupRule, Rules, SetSuits }
-import random { Rng }
-import ./games { invent, joker_rummy, shuffled }
-import ./plain
+import random
+import ./helpers/dealing { shuffled }
+import ./helpers/games { joker_rummy }
+import ./helpers/invented { any_ending, invent }
+import ./models/plain
 
 fn agrees_with_plain(rules: Rules, game: Game, hand: [Card], ending: Ending) -> Bool {
   after = plain.penalties_after_discard(rules, hand)
@@ -21,14 +23,12 @@ fn agrees_with_plain(rules: Rules, game: Game, hand: [Card], ending: Ending) -> 
 
 // With no tables, nearly all of a hand is taken apart by the general search.
 fn agrees_without_tables(rules: Rules, game: Game, hand: Cards, ending: Ending) -> Bool {
-  without = Game(rules, 0)
-  game.penalty(hand) == without.penalty(hand)
-    and game.best_grouping(hand) == without.best_grouping(hand)
-    and game.best_discards(hand) == without.best_discards(hand)
-    and game.useful_draws(hand, then: ending) == without.useful_draws(hand, then: ending)
+  no_tables = Game(rules, 0)
+  game.penalty(hand) == no_tables.penalty(hand)
+    and game.best_grouping(hand) == no_tables.best_grouping(hand)
+    and game.best_discards(hand) == no_tables.best_discards(hand)
+    and game.useful_draws(hand, then: ending) == no_tables.useful_draws(hand, then: ending)
 }
-
-fn any_ending(edit rng: Rng) -> Ending { Ending.all[rng.below(2)] }
 
 test "a hand may cost just less or just more than a byte holds" {
   var rules = Rules(3, [1, 2, 3, 4, 5, 6, 7, 8], copies: 2)

@@ -1,7 +1,10 @@
 import melds { Cards, Game, GroupRule, Rules, TooMany }
 import random
-import ./games { any_table_size, cards, deck_of, gin, invent, joker_rummy, shuffled }
-import ./plain
+import ./helpers/dealing { deck_of, shuffled }
+import ./helpers/games { gin, joker_rummy }
+import ./helpers/invented { any_table_size, invent }
+import ./helpers/notation { cards }
+import ./models/plain
 
 test "gin hands" {
   game = Game(gin())
@@ -57,9 +60,9 @@ test "no allowed grouping leaves a smaller penalty, in any order of the hand" (s
 test "the tables don't change the penalty of a large hand" (seed: u32) {
   var rng = random.new(seed)
   rules = invent(edit rng)
-  (with_tables, without) = (Game(rules, 2000), Game(rules, 0))
+  (with_tables, no_tables) = (Game(rules, 2000), Game(rules, 0))
   for size in 11..=20 {
-    hand = Cards.of(shuffled(edit rng, without.deck()).first_items(size))
-    expect with_tables.penalty(hand) == without.penalty(hand)
+    hand = Cards.of(shuffled(edit rng, no_tables.deck()).first_items(size))
+    expect with_tables.penalty(hand) == no_tables.penalty(hand)
   }
 }

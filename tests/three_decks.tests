@@ -2,9 +2,9 @@
 // rule most of those out runs into a test's limit on work.
 import melds { Card, CardRule, Cards, Discards, Game, GroupRule, Rules }
 import random
-import ./games { by_suit, listed, shuffled }
-import ./model { without }
-import ./plain
+import ./helpers/dealing { shuffled, without }
+import ./helpers/notation { by_suit, listed }
+import ./models/plain
 
 fn three_decks() -> Rules {
   Rules {

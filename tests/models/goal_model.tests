@@ -1,8 +1,9 @@
 // Goals in their slow and obvious form. It tries every group for each need in turn, on lists of
 // cards, and calls none of the package's code.
 import melds { Card, GoalDiscard, GoalDiscards, GoalDraw, GoalPlan, GroupRule, Need, Rules }
-import ./games { deck_of, gin, listed }
-import ./model { without }
+import ../helpers/dealing { deck_of, without }
+import ../helpers/games { gin, sevens }
+import ../helpers/notation { listed }
 import ./plain
 
 // The game's rules, with the need's size in place of the game's, and only its kinds of group.
@@ -156,7 +157,7 @@ pub fn GoalModel.discards(self, hand: [Card], seen: [Card]) -> GoalDiscards? {
 
 test "the model gets the ticket's first two cases" {
   model = GoalModel(gin(), [:set(3), :run(4)], [])
-  hand = listed("7c 7d 5h 6h 7h 8h Ks")
+  hand = listed(sevens)
   expect model.shortfall(hand, []) == Shortfall { missing: 1, missing_wilds: 0, spare_cost: 10 }
   expect model.shortfall(hand, listed("7s"))
     == Shortfall { missing: 2, missing_wilds: 0, spare_cost: 14 }

@@ -3,7 +3,8 @@
 // could be split, or of which wild card is best to use.
 import melds { Card, Discards, Draw, Ending, Rules }
 import random
-import ./games { deck_of, invent }
+import ../helpers/dealing { deck_of, shuffled_deck, without }
+import ../helpers/invented { invent }
 import ./plain
 
 pub type Model { rules: Rules, known: Map<List<Card>, Int> = Map() }
@@ -52,15 +53,6 @@ fn selections(cards: [Card]) -> List<List<Card>> {
   found
 }
 
-pub fn without(cards: [Card], taken: [Card]) -> List<Card> {
-  var rest = copy cards
-  for card in taken {
-    _ = rest.remove(rest.find(card) else panic("the card is there"))
-  }
-
-  rest
-}
-
 pub fn Model.best_discards(edit self, hand: [Card]) -> Discards? {
   var cards = in_order(hand)
   cards.dedup()
@@ -95,8 +87,8 @@ pub fn Model.useful_draws(edit self, hand: [Card], seen: [Card], ending: Ending)
 test "the model agrees with trying every subset of a small hand" (seed: u32) {
   var rng = random.new(seed)
   rules = invent(edit rng)
-  var model = Model(rules), deck = deck_of(rules)
-  rng.shuffle(edit deck)
+  var model = Model(rules)
+  deck = shuffled_deck(edit rng, rules)
   hand = deck.first_items(9)
   expect model.penalty(hand) == plain.penalty(rules, hand)
   expect model.best_discards(hand)?.penalty == plain.penalties_after_discard(rules, hand).min()

@@ -1,8 +1,9 @@
 // Joining groups and adding leftovers to them, in their slow and obvious form, on lists of cards.
 // It calls none of the package's code.
 import melds { Card, Group, GroupRule, Rules }
-import ./games { contract_rummy, gin_with_jokers, joker_rummy, listed }
-import ./model { without }
+import ../helpers/dealing { without }
+import ../helpers/games { contract_rummy, gin_with_jokers, joker_rummy }
+import ../helpers/notation { run, set }
 import ./plain
 
 fn wilds_in(cards: [Card]) -> List<Card> {
@@ -106,12 +107,6 @@ pub fn outcomes(rules: Rules, pieces: [Group], leftover: [Card] = []) -> List<Li
 
   ends
 }
-
-pub fn run(suit: Int, first_rank: Int, text: Str) -> Group {
-  Group { kind: :run(suit, first_rank), cards: listed(text) }
-}
-
-pub fn set(rank: Int, text: Str) -> Group { Group { kind: :set(rank), cards: listed(text) } }
 
 test "the model moves wild cards to fill a gap, and puts the spare ones where they fit" {
   expect join_two(gin_with_jokers(), run(2, 7, "8h 9h Th *"), run(2, 10, "* Qh Kh"))
