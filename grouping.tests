@@ -37,7 +37,9 @@ test "an invented game's groups are its pieces, joined in one of the ways that t
   }
 }
 
-test "so are those of a hand that's all from two suits, or from two ranks" (seed: u32) {
+test "a hand from two suits, or from two ranks, is joined in a way that the model finds" (
+  seed: u32,
+) {
   var rng = random.new(seed)
   rules = [gin_with_jokers(), contract_rummy(), five_suits()][rng.below(3)]
   is_by_suit = each(true, false)
@@ -52,7 +54,7 @@ test "so are those of a hand that's all from two suits, or from two ranks" (seed
 }
 
 // These often have groups with one natural card, which could be shown as either kind.
-test "so are those of a hand with many wild cards" (seed: u32) {
+test "a hand with many wild cards is joined in a way that the model finds" (seed: u32) {
   var rng = random.new(seed)
   rules = Rules { ..invent(edit rng), wilds: [CardRule { copies: 6, penalty: 25 }] }
   naturals = shuffled(edit rng, Rulebook(rules).deck.naturals())

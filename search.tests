@@ -153,7 +153,7 @@ test "a search that appraises from its first step gets the model's answers" (see
     == model.useful_draws(hand, [], ending)
 }
 
-test "for a larger hand, it gets the answers of a search that never appraises" (seed: u32) {
+test "appraising changes no answer for a hand that's too large for the model" (seed: u32) {
   var rng = random.new(seed)
   book = Rulebook(invent(edit rng))
   fast = FastTables(book, 0)

@@ -14,12 +14,12 @@ fn setups() -> List<Setup> {
   [
     Setup { name: "gin", rules: Rules(4, faces_ten), hand_size: 10 },
     Setup {
-      name: "two decks",
+      name: "rummikub",
       rules: Rules { ..Rules(4, by_rank, 2), wilds: [joker] },
       hand_size: 14,
     },
     Setup {
-      name: "five suits",
+      name: "three to king",
       rules: Rules { ..Rules(5, by_rank[2..], 2), wilds: [joker, joker, joker], set_suits: :mixed },
       hand_size: 13,
     },
@@ -100,7 +100,7 @@ fn time_turns(setup: Setup, count: Int) {
   penalty_ns = time_calls(hands, edit checksum, hand => game.penalty(hand))
   grouping_ns = time_calls(hands, edit checksum, hand => game.best_grouping(hand).groups.size)
   Console.print(
-    "{setup.name.pad_end(12)} tables {setup_time.ms()} ms, turn {spent.micros() * 1000 / count} ns, "
+    "{setup.name.pad_end(13)} tables {setup_time.ms()} ms, turn {spent.micros() * 1000 / count} ns, "
       + "penalty {penalty_ns} ns, grouping {grouping_ns} ns (checksum {checksum})"
   )
 }
@@ -134,7 +134,7 @@ fn time_large_hands(setup: Setup, size: Size) {
   }
 
   Console.print(
-    "{setup.name.pad_end(12)} slowest grouping {grouping.micros()} us, discards {discards.micros()} us, "
+    "{setup.name.pad_end(13)} slowest grouping {grouping.micros()} us, discards {discards.micros()} us, "
       + "draws {draws.micros()} us (checksum {checksum})"
   )
   _ = Stdout.flush()

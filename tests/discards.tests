@@ -8,7 +8,7 @@ import ./models/plain
 
 fn discards(text: Str, penalty: Int) -> Discards { Discards { cards: listed(text), penalty } }
 
-test "gin discards" {
+test "a gin hand's best discards are all the cards that leave the least" {
   game = Game(gin(), each(0, 2000))
   expect game.best_discards(cards("")) is none
   expect game.best_discards(cards("Kd")) == discards("Kd", 0)

@@ -27,7 +27,7 @@ test "a joker that only a set has room for doesn't stall the advice" {
     == GoalDiscards { cards: naturals.map(card => GoalDiscard { card, outs: 25 }), cards_away: 8 }
 }
 
-test "nor does one that only a run has room for" {
+test "a joker that only a run has room for doesn't stall the discards" {
   naturals = by_suit(["3567", "345678K", "23679JK", "2JK"])
   cards =
     [GoalDiscard { card: joker, outs: 21 }] + naturals.map(card => GoalDiscard { card, outs: 20 })

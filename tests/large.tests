@@ -111,7 +111,7 @@ test "a large hand in a game without sets is answered in good time" {
   }
 }
 
-test "so is one in a game whose sets need more cards than a rank has" {
+test "a large hand is answered as if sets were forbidden when they need more cards than a rank has" {
   rules = eight_suits_without_sets()
   forbidden = Game(rules, 2000)
   game =

@@ -6,7 +6,7 @@ import ./helpers/invented { any_table_size, invent }
 import ./helpers/notation { cards }
 import ./models/plain
 
-test "gin hands" {
+test "a gin hand costs what its best runs and sets leave over" {
   game = Game(gin())
   expect game.penalty(cards("")) == 0
   expect game.penalty(cards("Ac 2c 3c 7d 7h 7s 9s Ts Js Qs")) == 0
@@ -18,7 +18,7 @@ test "gin hands" {
   expect game.penalty(cards("5h 6h 7h 7c 7d 7s")) == 0
 }
 
-test "duplicates and wild cards" {
+test "a second copy or a wild card lowers the penalty only where a group allows it" {
   game = Game(joker_rummy())
   expect game.penalty(cards("5h 6h 7h 7h 7c 7d")) == 0
   expect game.penalty(cards("7h 7h 7c")) == 21

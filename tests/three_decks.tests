@@ -33,7 +33,7 @@ test "the draws for 60 cards come in good time" {
     == listed("9d Qd Kd Js Ks *").map(card => (card, 33))
 }
 
-test "so does the advice for 65 cards, of which eight are wild" {
+test "the advice for 65 cards, of which eight are wild, comes in good time" {
   game = Game(free_wild_fives(), 2000)
   hand = Cards.of(
     by_suit(["A234446667TQQK", "A2234467889JJ", "AA22367789JJJQKKK", "233347899TJQK"])

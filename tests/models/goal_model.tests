@@ -155,7 +155,7 @@ pub fn GoalModel.discards(self, hand: [Card], seen: [Card]) -> GoalDiscards? {
   GoalDiscards { cards: cards.sorted_by(discard => -discard.outs), cards_away }
 }
 
-test "the model gets the ticket's first two cases" {
+test "the model lets no card serve twice, waits for no seen copy, and finds a goal out of reach" {
   model = GoalModel(gin(), [:set(3), :run(4)], [])
   hand = listed(sevens)
   expect model.shortfall(hand, []) == Shortfall { missing: 1, missing_wilds: 0, spare_cost: 10 }
