@@ -4,7 +4,6 @@ import ./cards { Card, Cards }
 import ./drafts { Draft }
 import ./fields
 import ./rules { Rulebook }
-import ./search { next_card }
 import ./shapes { Needs, Shape, Shapes }
 
 // Any wild card does the same job, so only their number matters. At least `min_wilds` of them have
@@ -117,7 +116,7 @@ fn Finisher.start(edit self, needs: Needs, supply: Supply) -> List<Draft>? {
   if supply.min_wilds > @shapes.wild_room(needs) { return none }
   if needs.bits == 0 { return [] }
   if @dead_ends.has((needs, supply)) or not @has_enough(needs, supply) { return none }
-  (suit, rank) = try next_card(supply.naturals, @book.plans_by_rank())
+  (suit, rank) = try @book.plan_order.first(supply.naturals)
   card = Card.natural(suit, rank)
   for shape in @shapes.list {
     rest = needs.after(shape) else continue

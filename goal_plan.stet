@@ -8,7 +8,7 @@ import ./groups { costliest_wilds }
 import ./keeping { Keeper }
 import ./rules { GroupRule, Rulebook, has_each_card }
 import ./shapes { Shapes }
-import ./terms { has_allowed_size, meets, misses_own_cards, missing_in, of_any_size, planned_in }
+import ./terms { meets, misses_own_cards, missing_in, planned_in }
 
 // `group` has all of its cards, and `missing` lists those of them that have yet to be drawn.
 pub data PlannedGroup { group: Group, missing: List<Card> }
@@ -88,7 +88,7 @@ fn lay_out(book: Rulebook, need: Need, draft: Draft, wilds: u64) -> Group {
   if draft.shape.is_run {
     if need is :set(_)
         or draft.line >= book.suit_count
-        or not has_counts(book.run_rule, size, naturals, wilds)
+        or not has_counts(book.rules.runs, size, naturals, wilds)
         or not is_run(book, size, naturals) {
       panic("the run meets its need")
     }
@@ -96,7 +96,7 @@ fn lay_out(book: Rulebook, need: Need, draft: Draft, wilds: u64) -> Group {
     lay_out_run(book, draft.line, naturals, wilds)
   } else {
     if need is :run(_)
-        or not has_counts(book.set_rule, size, naturals, wilds)
+        or not has_counts(book.rules.sets, size, naturals, wilds)
         or not is_set(book, size, naturals) {
       panic("the set meets its need")
     }

@@ -1,5 +1,5 @@
 // Recovers the groups behind a hand's least penalty.
-import ./cards { Card, Cards, Rank, Suit, wild_word }
+import ./cards { Card, Cards, Rank, Suit }
 import ./fields
 import ./groups { Meld, copies_among, melds }
 import ./joining { are_dealt, complete, stay_apart, stay_full }

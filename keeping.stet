@@ -12,7 +12,6 @@ import ./fields
 import ./finishing { Finisher, Supply }
 import ./prices { Prices }
 import ./rules { Rulebook }
-import ./search { next_card }
 import ./shapes { Needs, Shape, Shapes }
 
 // A way scores this for each card that it keeps. It's more than the penalties of 21 cards, so those
@@ -266,7 +265,8 @@ fn Keeper.next_card(self, naturals: Cards) -> (Suit, Rank)? {
   if @prices is some(prices) { return prices.costliest(naturals) }
 
   // Without prices no plan is chosen, so a goal that has no sets is free to go suit by suit.
-  next_card(naturals, @book.plans_by_rank() and @shapes.list.any(shape => not shape.is_run))
+  order = if @shapes.list.any(shape => not shape.is_run) { @book.plan_order } else { :by_suit }
+  order.first(naturals)
 }
 
 fn Keeper.score_of(self, card: Card) -> Int {

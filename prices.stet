@@ -5,7 +5,7 @@ import ./rules { Rulebook }
 data Priced { card: Card, penalty: Int }
 
 internal type Prices {
-  // Each natural card once, costliest first.
+  // Each natural card once, costliest first. Ties go in `plan_order`, which keeps the memo small.
   naturals: List<Priced>,
   // The penalty of each wild copy, costliest first. Those that a search has left are the last ones.
   wilds: List<Int>,
@@ -15,9 +15,7 @@ internal fn Prices.new(book: Rulebook, hand: Cards) -> Prices {
   var naturals =
     hand.naturals().distinct().map(card => Priced { card, penalty: book.penalty(card) })
 
-  // Ties go in the order that `next_card` gives, which keeps the memo small.
-  by_rank = book.plans_by_rank()
-  naturals.sort_by(it => (-it.penalty, if by_rank { Int(it.card.field()) } else { 0 }))
+  naturals.sort_by(it => (-it.penalty, book.plan_order.sort_key(it.card)))
   wilds = hand.list().filter(card => card is :wild(_)).map(card => book.penalty(card))
   Prices { naturals, wilds: wilds.sorted_by(penalty => -penalty) }
 }

@@ -2,6 +2,7 @@
 
 part proofs/rules
 
+import ./card_order { CardOrder }
 import ./cards { Card, Cards, Row, Suit, SuitCount, WildKind, card_at, max_suits, wild_word }
 import ./fields
 import ./stock { lacks_runs, lacks_sets }
@@ -111,17 +112,25 @@ internal spec fn Limits.only_skip_large_groups(self) -> Bool {
     and (@max_span >= @max_size or (@min_naturals == 1 and @max_span >= 2 * @min_size - 1))
 }
 
-fn Limits.of(optional_rule: GroupRule?, room: Size) -> Limits {
+// Fails unless the rule asks for a natural card, and leaves room for what it asks.
+fn check_sense(optional_rule: GroupRule?) {
   claim succeeds == makes_sense(optional_rule)
-  claim if succeeds {
+
+  rule = optional_rule else return
+  if rule.min_naturals == 0 { fail BadRules.no_naturals }
+  if rule.max_size is some(size) and size < max(rule.min_size, rule.min_naturals) {
+    fail BadRules.max_size_too_small
+  }
+}
+
+// `room` is the most cards that any group of this kind could have.
+internal fn Limits.of(optional_rule: GroupRule?, room: Size) -> Limits {
+  claim if makes_sense(optional_rule) {
     result.follow(optional_rule, room) and result.only_skip_large_groups()
   }
 
   rule = optional_rule else return no_groups
-  if rule.min_naturals == 0 { fail BadRules.no_naturals }
   min_size = max(rule.min_size, rule.min_naturals)
-  if rule.max_size is some(size) and size < min_size { fail BadRules.max_size_too_small }
-
   max_size = min(rule.max_size else room, room)
   if max_size < min_size { return no_groups }
   max_naturals = min(2 * min_size - 1, max_size)
@@ -133,6 +142,16 @@ fn Limits.of(optional_rule: GroupRule?, room: Size) -> Limits {
     max_span: if rule.min_naturals == 1 { max_naturals } else { max_size },
     max_wilds: min(rule.max_wilds else max_size, max_size),
   }
+}
+
+// The same for a goal's need, whose size replaces the rule's own.
+fn Limits.of_size(optional_rule: GroupRule?, room: Size, size: Size) -> Limits {
+  Limits.of(optional_rule.map(rule => GroupRule { ..rule, min_size: size, max_size: size }), room)
+}
+
+// Whether a set within these limits can have cards of two suits.
+fn Limits.can_span_suits(self, suits: SetSuits) -> Bool {
+  @max_naturals >= 2 and suits is not :same
 }
 
 // The fewest natural cards that make a group, given this many wild cards.
@@ -154,7 +173,8 @@ internal fn Limits.less_one_natural(self) -> Limits {
 }
 
 internal type Rulebook {
-  internal readonly rules: ProofOnly<Rules>,
+  // As the caller wrote them. Answers are checked against these, and searches read the rest.
+  internal readonly rules: Rules,
   internal readonly suit_count: SuitCount,
   internal readonly rank_count: Int where 1 <= it <= fields.per_word,
   internal readonly deck: Cards,
@@ -163,36 +183,46 @@ internal type Rulebook {
   // Indexed like the words and fields of Cards.
   internal readonly penalties: [[u16; fields.per_word]; max_suits + 1],
   internal readonly wilds_costliest_first: List<WildKind>,
-  internal readonly allowed_runs: Limits,
-  internal readonly allowed_sets: Limits,
   // The groups to search for. They're the allowed ones, or none if the deck can't make any.
   internal readonly runs: Limits,
   internal readonly sets: Limits,
   internal readonly set_suits: SetSuits,
-  // The rules before the deck's limits are filled in, since a goal brings its own sizes.
-  internal readonly run_rule: GroupRule?,
-  internal readonly set_rule: GroupRule?,
+  // The order that chooses among a goal's plans that tie. It goes by the sets that the rules allow,
+  // and not by `sets`, since a deck that can't make those may still have sets of a goal's own size.
+  internal readonly plan_order: CardOrder,
 }
   claim every card: Card { @deck.count(card) == rule_for(@rules, card).copies }
   claim every card: Card {
     @penalties[card.word()][card.field()] == rule_for(@rules, card).penalty
   }
   claim @suit_count == @rules.suits.size and every suit in @rules.suits { suit.size == @rank_count }
-  claim @allowed_runs.follow(@rules.runs, @rank_count)
-  claim @allowed_sets.follow(
-    @rules.sets,
-    if @set_suits is :different { @suit_count } else { @deck.size() },
-  )
-  claim @runs == @allowed_runs or (@runs == no_groups and lacks_runs(@deck, @allowed_runs))
-  claim @sets == @allowed_sets
-    or (@sets == no_groups and lacks_sets(@deck, @allowed_sets, @set_suits))
+  claim covers_runs(@runs, @rules.runs, @rank_count, @deck)
+  claim covers_sets(@sets, @rules.sets, set_room(@set_suits, @suit_count, @deck), @deck, @set_suits)
   claim @runs.only_skip_large_groups() and @sets.only_skip_large_groups()
   claim @set_suits == @rules.set_suits
-  claim @run_rule == @rules.runs and @set_rule == @rules.sets
   claim is_costliest_first(@wilds_costliest_first, @penalties[wild_word])
   claim every kind in 0..21 {
     @deck.count(:wild(kind)) == 0 or @wilds_costliest_first.has(kind)
   }
+
+// Whether the limits allow just the runs that the rule does, or allow none and the deck has none.
+spec fn covers_runs(runs: Limits, rule: GroupRule?, room: Size, deck: Cards) -> Bool {
+  allowed = Limits.of(rule, room)
+  allowed.follow(rule, room)
+    and (runs == allowed or (runs == no_groups and lacks_runs(deck, allowed)))
+}
+
+spec fn covers_sets(
+  sets: Limits,
+  rule: GroupRule?,
+  room: Size,
+  deck: Cards,
+  suits: SetSuits,
+) -> Bool {
+  allowed = Limits.of(rule, room)
+  allowed.follow(rule, room)
+    and (sets == allowed or (sets == no_groups and lacks_sets(deck, allowed, suits)))
+}
 
 // No kind is listed twice, or after a cheaper one.
 internal spec fn is_costliest_first(kinds: [WildKind], penalties: fields.Weights) -> Bool {
@@ -220,24 +250,28 @@ internal fn Rulebook.new(rules: Rules) -> Rulebook {
   (words[wild_word], penalties[wild_word]) = pack(rules.wilds)
   deck = Cards.of_words(words)
 
-  set_room = if rules.set_suits is :different { suit_count } else { deck.size() }
-  (runs, sets) = (Limits.of(rules.runs, rank_count), Limits.of(rules.sets, set_room))
+  check_sense(rules.runs)
+  check_sense(rules.sets)
+  runs = Limits.of(rules.runs, rank_count)
+  sets = Limits.of(rules.sets, set_room(rules.set_suits, suit_count, deck))
   Rulebook {
-    rules: proof_only(rules),
+    rules,
     suit_count,
     rank_count,
     deck,
     cards: all_cards(suit_count, rank_count, rules.wilds.size),
     penalties,
     wilds_costliest_first: costliest_first(rules.wilds.size, penalties[wild_word]),
-    allowed_runs: runs,
-    allowed_sets: sets,
     runs: if stock.has_run(deck, runs) { runs } else { no_groups },
     sets: if stock.has_set(deck, sets, rules.set_suits) { sets } else { no_groups },
     set_suits: rules.set_suits,
-    run_rule: rules.runs,
-    set_rule: rules.sets,
+    plan_order: CardOrder(sets.can_span_suits(rules.set_suits)),
   }
+}
+
+// The most cards that a set could have, whatever its rule says.
+fn set_room(suits: SetSuits, suit_count: SuitCount, deck: Cards) -> Size {
+  if suits is :different { suit_count } else { deck.size() }
 }
 
 fn costliest_first(kind_count: Size, penalties: fields.Weights) -> List<WildKind> {
@@ -284,15 +318,18 @@ fn pack(row: [CardRule]) -> (u64, [u16; fields.per_word]) {
   (word, penalties)
 }
 
-internal fn Rulebook.has_sets_across_suits(self) -> Bool {
-  @sets.max_naturals >= 2 and @set_suits is not :same
+// The limits on a goal's run of this size, or none if the rules or the deck have no such run.
+internal fn Rulebook.runs_of_size(self, size: Size) -> Limits? {
+  runs = Limits.of_size(@rules.runs, @rank_count, size)
+  if runs != no_groups and stock.has_run(@deck, runs) { runs } else { none }
 }
 
-// Whether a plan's cards are tried rank by rank, and not suit by suit. The order chooses among
-// plans that tie. It goes by the rules alone, since the deck may have sets of a goal's own size.
-internal fn Rulebook.plans_by_rank(self) -> Bool {
-  @allowed_sets.max_naturals >= 2 and @set_suits is not :same
+internal fn Rulebook.sets_of_size(self, size: Size) -> Limits? {
+  sets = Limits.of_size(@rules.sets, set_room(@set_suits, @suit_count, @deck), size)
+  if sets != no_groups and stock.has_set(@deck, sets, @set_suits) { sets } else { none }
 }
+
+internal fn Rulebook.has_sets_across_suits(self) -> Bool { @sets.can_span_suits(@set_suits) }
 
 // A mask that has every rank in which the hand has a set across suits that lacks at most this many
 // cards.

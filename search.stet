@@ -1,6 +1,7 @@
 // Finds the least penalty of any hand. Most go straight to the fast searches. One that they decline
 // is taken apart a card at a time, by branch and bound, until what's left is small enough.
 import ./appraiser { Appraiser }
+import ./card_order { CardOrder }
 import ./cards { Cards, Rank, Suit, max_suits, wild_word }
 import ./combinations { Reach, whole_hand }
 import ./cost { Ending }
@@ -61,8 +62,8 @@ fn Search.branch(
   claim if ending is :keep_all { is_floor(@book, hand, result) }
 
   if limit <= 0 { return 0 }
-  (suit, rank) =
-    next_card(hand, @book.has_sets_across_suits()) else return penalty_of_wilds(@book, hand, ending)
+  order = CardOrder(@book.has_sets_across_suits())
+  (suit, rank) = order.first(hand) else return penalty_of_wilds(@book, hand, ending)
   var floor = stranded.penalty(@book, hand, ending)
   if floor >= limit { return floor }
   if not @memo.is_empty() and @memo.get((hand, ending)) is some(known) {
@@ -100,12 +101,6 @@ fn Search.branch(
   if @memo.size == max_memo_size { @memo.clear() }
   @memo[(hand, ending)] = Known { penalty: best, is_exact: best < limit }
   best
-}
-
-// The card to settle next. Going by rank has every suit half done at once, and their states
-// multiply in the memo. So unless a set can tie the suits together, each is finished in turn.
-internal fn next_card(hand: Cards, by_rank: Bool) -> (Suit, Rank)? {
-  if by_rank { hand.lowest_natural() } else { hand.first_natural() }
 }
 
 // The least penalty if this card is in a group. It stops if it gets down to the floor.

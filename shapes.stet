@@ -1,13 +1,19 @@
 // What a goal's needs come to under one game's rules.
 import ./goals { Goal, Need, max_needs }
-import ./rules { Limits, Rulebook }
-import ./stock
+import ./rules { Rulebook }
 
 // Some of a goal's needs, with a bit for each, and how many cards they ask for.
 internal data Needs { bits: u8, size: u8 }
 
 // A run or a set of one size that the game allows, and a bit for each need that it would meet.
 internal data Shape { is_run: Bool, size: u8, max_wilds: u8, serves: u8 }
+
+// It's none if the game allows no such group, or the deck can't make one.
+fn Shape.of(book: Rulebook, is_run: Bool, size: Size, serves: u8) -> Shape? {
+  limits = try if is_run { book.runs_of_size(size) } else { book.sets_of_size(size) }
+  max_wilds = size - limits.naturals_needed(wilds: size)
+  Shape { is_run, size: u8(size), max_wilds: u8(max_wilds), serves }
+}
 
 internal type Shapes {
   // The largest come first.
@@ -29,13 +35,8 @@ internal fn Shapes.new(book: Rulebook, goal: Goal) -> Shapes {
       if edit list.first_where(shape => shape.is_run == is_run and shape.size == need.size())
           is some(shape) {
         shape.serves |= need_bits[at]
-      } else if wild_limit(book, is_run, need.size()) is some(most) {
-        list.push(Shape {
-          is_run,
-          size: u8(need.size()),
-          max_wilds: u8(most),
-          serves: need_bits[at],
-        })
+      } else if Shape.of(book, is_run, need.size(), need_bits[at]) is some(shape) {
+        list.push(shape)
       }
     }
   }
@@ -49,31 +50,6 @@ fn sort_key(need: Need) -> (Int, Int) {
     :set(size) => (-size, 1)
     :either(size) => (-size, 2)
   }
-}
-
-// The most wild cards in a group of this kind and size, or none if the game allows no such group
-// or the deck can't make one.
-fn wild_limit(book: Rulebook, is_run: Bool, size: Int) -> Int? {
-  rule = try if is_run { book.run_rule } else { book.set_rule }
-  if is_run and size > book.rank_count { return none }
-  if not is_run and book.set_suits is :different and size > book.suit_count { return none }
-  if size < rule.min_naturals { return none }
-  limits = Limits {
-    min_size: size,
-    max_size: size,
-    min_naturals: rule.min_naturals,
-    max_naturals: size,
-    max_span: size,
-    max_wilds: min(size - rule.min_naturals, rule.max_wilds else size),
-  }
-
-  is_in_deck = if is_run {
-    stock.has_run(book.deck, limits)
-  } else {
-    stock.has_set(book.deck, limits, book.set_suits)
-  }
-
-  if is_in_deck { limits.max_wilds } else { none }
 }
 
 // The most wild cards that groups for these needs could have.
