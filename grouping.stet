@@ -2,7 +2,8 @@
 import ./cards { Card, Cards, Rank, Suit }
 import ./fields
 import ./groups { Meld, copies_among, melds }
-import ./joining { are_dealt, complete, stay_apart, stay_full }
+import ./joining { are_dealt, join_pieces, stay_apart }
+import ./leftovers { add_leftovers, stay_full }
 import ./picks { length_of }
 import ./plans { floor_cannot_be_beaten }
 import ./rules { Rulebook, stays_in_deck }
@@ -56,7 +57,8 @@ fn whole_groups(book: Rulebook, pieces: [Meld], edit leftover: Cards) -> List<Gr
 
   claim are_fully_joined(book.rules, result) and have_no_room(book.rules, result, leftover)
 
-  joined = complete(book, pieces, edit leftover)
+  var joined = join_pieces(book, pieces)
+  add_leftovers(book, edit joined, edit leftover)
   groups = joined.map(meld => lay_out(book, meld))
   proof stay_apart(book, joined, groups)
   proof stay_full(book, joined, groups, leftover)

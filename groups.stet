@@ -53,13 +53,20 @@ internal spec fn Meld.is_set_of(self, rank: Rank) -> Bool {
   self is :set(its_rank, _, _) and its_rank == rank
 }
 
-// One card, packed so that it can be joined to a group.
-internal fn Meld.of(card: Card) -> Meld {
-  claim result.is_packed() and every other: Card { result.copies(other) == Int(other == card) }
+// The card has to be wild, or of a run's suit or a set's rank.
+internal fn Meld.with_card(self, added: Card) -> Meld {
+  proved require @is_packed() and @copies(added) < fields.max_count
+  proved require if added is :natural(suit, rank) { @is_run_of(suit) or @is_set_of(rank) }
+  claim result.is_packed()
+    and every card: Card { result.copies(card) == @copies(card) + Int(card == added) }
 
-  match card {
-    :natural(suit, rank) => :run(suit, fields.put(0, rank, 1), 0)
-    :wild(kind) => :run(0, 0, fields.put(0, kind, 1))
+  match (self, added) {
+    (:run(suit, ranks, wilds), :natural(_, rank)) =>
+      :run(suit, fields.increment(ranks, rank), wilds)
+    (:set(rank, suits, wilds), :natural(suit, _)) =>
+      :set(rank, fields.increment(suits, suit), wilds)
+    (:run(suit, ranks, wilds), :wild(kind)) => :run(suit, ranks, fields.increment(wilds, kind))
+    (:set(rank, suits, wilds), :wild(kind)) => :set(rank, suits, fields.increment(wilds, kind))
   }
 }
 
@@ -72,7 +79,7 @@ internal fn Meld.first_natural(self) -> (Suit, Rank) {
 
 // The same cards packed as a run, or none if one of them is of another suit.
 internal fn Meld.as_run(self, suit: Suit) -> Meld? {
-  proved require @is_packed()
+  proved require @is_packed() and @naturals() != 0
   claim if result is some(run) {
     run.is_run_of(suit)
       and run.is_packed()
@@ -84,8 +91,8 @@ internal fn Meld.as_run(self, suit: Suit) -> Meld? {
   }
 
   match self {
-    :run(its_suit, ranks, wilds) => {
-      if its_suit == suit or ranks == 0 { return :run(suit, ranks, wilds) }
+    :run(its_suit, ranks, _) => {
+      if its_suit == suit { return self }
       prove @copies(:natural(its_suit, fields.lowest(ranks))) > 0
     }
     :set(rank, suits, wilds) => {
@@ -103,7 +110,7 @@ internal fn Meld.as_run(self, suit: Suit) -> Meld? {
 
 // The same cards packed as a set, or none if one of them is of another rank.
 internal fn Meld.as_set(self, rank: Rank) -> Meld? {
-  proved require @is_packed()
+  proved require @is_packed() and @naturals() != 0
   claim if result is some(set) {
     set.is_set_of(rank)
       and set.is_packed()
@@ -115,8 +122,8 @@ internal fn Meld.as_set(self, rank: Rank) -> Meld? {
   }
 
   match self {
-    :set(its_rank, suits, wilds) => {
-      if its_rank == rank or suits == 0 { return :set(rank, suits, wilds) }
+    :set(its_rank, suits, _) => {
+      if its_rank == rank { return self }
       prove @copies(:natural(fields.lowest(suits), its_rank)) > 0
     }
     :run(suit, ranks, wilds) => {

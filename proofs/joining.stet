@@ -1,20 +1,13 @@
 // Lemmas about joining two melds.
 part of joining
 
-// Whether they're runs of one suit, or sets of one rank.
-spec fn are_alike(a: Meld, b: Meld) -> Bool {
-  match a {
-    :run(suit, _, _) => b.is_run_of(suit)
-    :set(rank, _, _) => b.is_set_of(rank)
-  }
-}
-
 // No count spills into the next, since one deck has the cards of both.
 proof fn words_add(book: Rulebook, a: Meld, b: Meld) {
-  require a.is_packed(), b.is_packed(), are_alike(a, b), are_in_deck(book, a, b)
+  require a.is_packed(), b.is_packed(), Line.of(a) == Line.of(b), are_in_deck(book, a, b)
   claim is_sum(a.naturals(), b.naturals()) and is_sum(a.wilds(), b.wilds())
-  claim if a is :run(suit, _, _) {
-    fields.is_part(a.naturals() + b.naturals(), book.deck.words[suit])
+  claim every card: Card {
+    Line.of(a).group(a.naturals() + b.naturals(), a.wilds() + b.wilds()).copies(card)
+      == a.copies(card) + b.copies(card)
   }
 
   match a {
@@ -46,6 +39,43 @@ spec fn is_sum(a: u64, b: u64) -> Bool {
   }
 }
 
+proof fn has_natural(book: Rulebook, meld: Meld) {
+  require meld.is_allowed(book)
+  claim (meld.naturals() & (fields.ones * 7)) != 0
+
+  word = meld.naturals()
+  fields.sum_is_zero(word)
+  prove if 0 < word < 1 << 63 { (word & (fields.ones * 7)) != 0 } by bits
+}
+
+// A joined group has the first natural card of each piece, and those two cards settle its line.
+proof fn need_no_other_line(book: Rulebook, melds: [Meld]) {
+  require every meld in melds { meld.is_allowed(book) }, are_apart_along(book, melds, any_line)
+  claim are_apart(book, melds)
+
+  prove every later in 0..melds.size {
+    every at in 0..later {
+      every joined: Meld { not is_join(book, melds[at], melds[later], joined) }
+    }
+  } by {
+    if is_join(book, melds[at], melds[later], joined) {
+      is_along_line(book, melds[at], melds[later], joined)
+    }
+  }
+}
+
+proof fn is_along_line(book: Rulebook, a: Meld, b: Meld, joined: Meld) {
+  require a.is_allowed(book), b.is_allowed(book), is_join(book, a, b, joined)
+  claim any_line(a, b) == Line.of(joined)
+
+  has_natural(book, a)
+  has_natural(book, b)
+  ((suit, rank), (other_suit, other_rank)) = (a.first_natural(), b.first_natural())
+  (first, second) = (Card.natural(suit, rank), Card.natural(other_suit, other_rank))
+  prove a.copies(first) > 0 and joined.copies(first) == a.copies(first) + b.copies(first)
+  prove b.copies(second) > 0 and joined.copies(second) == a.copies(second) + b.copies(second)
+}
+
 // Melds that can't be joined are shown as groups that can't be.
 internal proof fn stay_apart(book: Rulebook, melds: [Meld], groups: [Group]) {
   require are_dealt(book, melds), are_apart(book, melds), groups.size == melds.size
@@ -66,80 +96,5 @@ internal proof fn stay_apart(book: Rulebook, melds: [Meld], groups: [Group]) {
     if is_join_of(book.rules, groups[at], groups[later], joined) {
       prove is_join(book, melds[at], melds[later], meld_of(book, joined))
     }
-  }
-}
-
-// Melds that can't take a card are shown as groups that can't.
-internal proof fn stay_full(book: Rulebook, melds: [Meld], groups: [Group], leftover: Cards) {
-  require are_full(book, melds, leftover), groups.size == melds.size
-  require every card: Card {
-    copies_among(melds, card) + leftover.count(card) <= book.deck.count(card)
-  }
-
-  require every at, meld in melds { shows(groups[at].cards, meld) }
-  claim have_no_room(book.rules, groups, leftover)
-
-  prove every at in 0..groups.size {
-    every added: Card {
-      every larger: Group {
-        leftover.count(added) == 0 or not is_extension_of(book.rules, groups[at], added, larger)
-      }
-    }
-  } by {
-    prove every card: Card {
-      melds[at].copies(card) + leftover.count(card) <= book.deck.count(card)
-    }
-
-    if leftover.count(added) > 0 and is_extension_of(book.rules, groups[at], added, larger) {
-      prove is_join(book, melds[at], Meld.of(added), meld_of(book, larger))
-    }
-  }
-}
-
-// Adding the words of two melds is the only way to join them along their own suit or rank.
-proof fn is_only_join(book: Rulebook, a: Meld, b: Meld, sum: Meld) {
-  require are_alike(a, b),
-    are_alike(a, sum),
-    is_sum(a.naturals(), b.naturals()),
-    is_sum(a.wilds(), b.wilds())
-  require sum.naturals() == a.naturals() + b.naturals(),
-    sum.wilds() == a.wilds() + b.wilds(),
-    sum.is_packed()
-  claim every card: Card { sum.copies(card) == a.copies(card) + b.copies(card) }
-  claim every joined: Meld {
-    if are_alike(a, joined) and is_join(book, a, b, joined) { joined == sum }
-  }
-
-  prove every joined: Meld {
-    if are_alike(a, joined) and is_join(book, a, b, joined) { joined == sum }
-  } by {
-    same_cards(joined, sum)
-  }
-}
-
-proof fn same_cards(a: Meld, b: Meld) {
-  require a.is_packed(),
-    b.is_packed(),
-    are_alike(a, b),
-    every card: Card { a.copies(card) == b.copies(card) }
-  claim a == b
-
-  prove every field in 0..21 {
-    fields.get(a.wilds(), field) == fields.get(b.wilds(), field)
-      and fields.get(a.naturals(), field) == fields.get(b.naturals(), field)
-  } by {
-    prove a.copies(:wild(field)) == b.copies(:wild(field))
-    if natural_at(a, field) is some(card) { prove a.copies(card) == b.copies(card) }
-  }
-
-  fields.same_counts(a.naturals(), b.naturals())
-  fields.same_counts(a.wilds(), b.wilds())
-}
-
-// The card that a field of the meld's natural cards counts.
-spec fn natural_at(meld: Meld, field: fields.Index) -> Card? {
-  match meld {
-    :run(suit, _, _) => :natural(suit, field)
-    :set(rank, _, _) => if field < max_suits { :natural(field, rank) } else { none }
   }
 }

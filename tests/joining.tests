@@ -102,6 +102,10 @@ test "two runs of one natural card are joined as a set" {
   expect grouped(contract_rummy(), "9c 9d * * * *") == leaving([set(8, "9c 9d * * * *")])
 }
 
+test "two runs of the same natural card are joined as a set" {
+  expect grouped(contract_rummy(), "9c 9c * * * *") == leaving([set(8, "9c 9c * * * *")])
+}
+
 test "a set of one natural card is joined to a run of its suit" {
   // Here the 7 and two jokers can only be a set.
   rules = Rules { ..contract_rummy(), runs: GroupRule { min_naturals: 2 } }
