@@ -5,6 +5,7 @@
 // the rest of a hand can add then doesn't depend on the drafts before it, so it can be remembered.
 // But two drafts may be waiting for the same copy. So that's only a ceiling, and a way counts once
 // the Finisher has finished all of its drafts together.
+import ./card_order { CardOrder }
 import ./card_set { CardSet }
 import ./cards { Card, Cards, Rank, Suit }
 import ./drafts { Draft }
@@ -20,9 +21,6 @@ const card_score = 1 << 21
 
 // The outlook when there's no way at all. No cards can make up for it.
 const hopeless = Outlook { score: -(1 << 40), draws: CardSet() }
-
-// No way scores this much.
-const perfect = 1 << 40
 
 // The memo only saves time, so it's emptied at this size, which is some 35 MB.
 const max_memo_size = 1 << 18
@@ -60,6 +58,47 @@ fn Outlook.merge(edit self, other: Outlook) {
   if other.score == @score { @draws = @draws.union(other.draws) }
 }
 
+// What a search is for. Each looks for the ways that keep some number of cards.
+type Job =
+  // Stops at the first way.
+  | count_kept
+  // Goes on through the ways that tie, and crosses off each wanted card that one of them misses.
+  | find_draws(wanted: CardSet)
+  // Adds the kept cards' penalties to the score, and goes on to the way that scores most.
+  | choose_plan(prices: Frozen<Prices>)
+
+// One search of one hand.
+type Attempt {
+  job: Job,
+  root: Position,
+  // The least score that's of interest.
+  target: Int,
+  // The groups of the best way so far.
+  found: List<Draft>? = none,
+  is_done: Bool = false,
+}
+
+// It's for the ways that keep this many cards, and miss no more than this many wild cards.
+fn Attempt.new(
+  take job: Job,
+  needs: Needs,
+  hand: Cards,
+  kept: Size,
+  missing_wilds: Int,
+) -> Attempt {
+  root = Position {
+    naturals: hand.naturals(),
+    natural_count: u16(hand.naturals().size()),
+    needs,
+    held_wilds: u8(hand.wild_count()),
+    free_wilds: u8(hand.wild_count() + missing_wilds),
+  }
+
+  Attempt { job, root, target: kept * card_score }
+}
+
+fn Attempt.rules_out(self, score: Int) -> Bool { score < @target or @is_done }
+
 // The scratch space of one question about a goal. It may be about several hands, if the same cards
 // are unseen.
 internal type Keeper {
@@ -68,27 +107,22 @@ internal type Keeper {
   unseen: Cards,
   any_draw: CardSet,
   finisher: Finisher,
-  // It's there if the kept cards' penalties count toward the score.
-  prices: Prices? = none,
+  // No plan is chosen by counting, so a goal that has no sets is free to go suit by suit.
+  counting_order: CardOrder,
   memo: Map<Position, Outlook> = Map(),
-  // Where the search of this hand began, and the drafts on the way from there.
-  root: Position? = none,
+  // The drafts on the way from an attempt's root to the position that's being visited.
   drafts: List<Draft> = [],
-  // The least score that's of interest.
-  target: Int = 0,
-  // The groups of the best way so far.
-  found: List<Draft>? = none,
-  // The cards that are being asked about, and that no way has been found to miss yet.
-  wanted: CardSet = CardSet(),
 }
 
 internal fn Keeper.new(book: Rulebook, shapes: Shapes, unseen: Cards) -> Keeper {
+  has_sets = shapes.list.any(shape => not shape.is_run)
   Keeper {
     book,
     shapes,
     unseen,
     any_draw: CardSet.of(unseen).union(CardSet.wilds()),
     finisher: Finisher(book, shapes),
+    counting_order: if has_sets { book.plan_order } else { :by_suit },
   }
 }
 
@@ -101,18 +135,23 @@ internal fn Keeper.can_reach(edit self, hand: Cards) -> Bool {
 internal fn Keeper.most_kept(edit self, hand: Cards) -> Int? {
   if not @can_reach(hand) { return none }
   var kept = min(hand.size(), @shapes.all_needs.size)
-  while @search(hand, kept, @unseen.wild_count()) is none { kept -= 1 }
-  kept
+  loop {
+    var attempt = Attempt(:count_kept, @shapes.all_needs, hand, kept, @unseen.wild_count())
+    if @search(edit attempt) { return kept }
+    kept -= 1
+  }
 }
 
 // The unseen cards that would let one more be kept, or none if no way keeps this many. It's only
 // right if no way keeps more.
 internal fn Keeper.draws(edit self, hand: Cards, kept: Size) -> CardSet? {
   asked = if kept < @shapes.all_needs.size { CardSet.of(@unseen) } else { CardSet() }
-  @wanted = asked
-  way = @search(hand, kept, @unseen.wild_count())
-  useless = replace(edit @wanted, CardSet())
-  if way is none { none } else { asked.except(useless) }
+  var attempt = Attempt(:find_draws(asked), @shapes.all_needs, hand, kept, @unseen.wild_count())
+  if @search(edit attempt) and attempt.job is :find_draws(useless) {
+    asked.except(useless)
+  } else {
+    none
+  }
 }
 
 // The groups of a best plan, or none if the goal is out of reach. It changes what a score is, and
@@ -120,102 +159,119 @@ internal fn Keeper.draws(edit self, hand: Cards, kept: Size) -> CardSet? {
 internal fn Keeper.best_groups(take self, hand: Cards) -> List<Draft>? {
   kept = try @most_kept(hand)
   @memo.clear()
-  @prices = Prices(@book, hand)
+  prices = Frozen.of(Prices(@book, hand))
   for missing_wilds in 0..=@unseen.wild_count() {
-    if @search(hand, kept, missing_wilds) is some(groups) { return groups }
+    var attempt = Attempt(:choose_plan(prices), @shapes.all_needs, hand, kept, missing_wilds)
+    if @search(edit attempt) { return attempt.found }
   }
 
   panic("some way keeps that many cards")
 }
 
-// Groups that keep this many cards, and miss no more than this many wild cards.
-fn Keeper.search(edit self, hand: Cards, kept: Size, missing_wilds: Int) -> List<Draft>? {
-  root = Position {
-    naturals: hand.naturals(),
-    natural_count: u16(hand.naturals().size()),
-    needs: @shapes.all_needs,
-    held_wilds: u8(hand.wild_count()),
-    free_wilds: u8(hand.wild_count() + missing_wilds),
-  }
-
-  (@root, @target) = (root, kept * card_score)
-  _ = @visit(root, 0)
-  @found.take()
+// Returns whether it found a way.
+fn Keeper.search(edit self, edit attempt: Attempt) -> Bool {
+  _ = @visit(edit attempt, attempt.root, 0)
+  attempt.found is not none
 }
 
 // Tries each way on from here that could change the answer.
-fn Keeper.visit(edit self, position: Position, score: Int) -> Outlook {
-  if position.needs.bits == 0 or position.natural_count == 0 { return @arrive(position, score) }
-  rough = @outlook(position, position.needs.size)
-  if score + rough.score < @target { return rough }
-  known = @memo.get(position) else @outlook(position, @room_need_by_need(position))
-  if not @could_matter(known.plus(score)) { return known }
+fn Keeper.visit(edit self, edit attempt: Attempt, position: Position, score: Int) -> Outlook {
+  if position.needs.bits == 0 or position.natural_count == 0 {
+    return @arrive(edit attempt, position, score)
+  }
+
+  rough = @outlook(attempt.job, position, position.needs.size)
+  if attempt.rules_out(score + rough.score) { return rough }
+  known = @memo.get(position) else @outlook(attempt.job, position, @room_need_by_need(position))
+  if not @could_matter(attempt, known.plus(score)) { return known }
 
   // allow(may-not-terminate): Each level has at least one card fewer.
-  outlook = @branch(position, score)
+  outlook = @branch(edit attempt, position, score)
   lowest = if outlook.score <= known.score { outlook } else { known }
   if @memo.size == max_memo_size { @memo.clear() }
   @memo[position] = lowest
   lowest
 }
 
-// Once one way has reached the target, another that ties only matters if it could show a new draw.
-fn Keeper.could_matter(self, whole: Outlook) -> Bool {
-  if whole.score != @target { return whole.score > @target }
-  @found is none or @prices is not none or @could_miss_wanted(whole.draws)
+// Whether a way with this outlook could change the attempt's answer.
+fn Keeper.could_matter(self, attempt: Attempt, whole: Outlook) -> Bool {
+  if attempt.rules_out(whole.score) { return false }
+  match attempt.job {
+    :count_kept | :choose_plan(_) => true
+    // Once one way has reached the target, another that ties has to show a new draw.
+    :find_draws(wanted) => whole.score > attempt.target
+      or attempt.found is none
+      or @could_miss_wanted(wanted, attempt.root.held_wilds, whole.draws)
+  }
 }
 
 // Whether the drafts so far, or the rest of a way that has these draws, could miss a wanted card.
-fn Keeper.could_miss_wanted(self, later: CardSet) -> Bool {
-  root = @root else panic("a search has begun")
+fn Keeper.could_miss_wanted(self, wanted: CardSet, held_wilds: Int, later: CardSet) -> Bool {
   var draws = later, earlier_room = @drafts.sum(draft => draft.wild_room())
   for draft in reverse @drafts {
-    if @wanted.overlaps(draws) { break }
+    if wanted.overlaps(draws) { break }
     earlier_room -= draft.wild_room()
-    draws = draft.draws(@book, @unseen, max(Int(root.held_wilds) - earlier_room, 0), draws)
+    draws = draft.draws(@book, @unseen, max(held_wilds - earlier_room, 0), draws)
   }
 
-  @wanted.overlaps(draws)
+  wanted.overlaps(draws)
 }
 
 // The next card either starts a draft, or all of its copies are spare.
-fn Keeper.branch(edit self, position: Position, score: Int) -> Outlook {
-  (suit, rank) = @next_card(position.naturals) else panic("a natural card is left")
+fn Keeper.branch(edit self, edit attempt: Attempt, position: Position, score: Int) -> Outlook {
+  (suit, rank) = @next_card(attempt.job, position.naturals) else panic("a natural card is left")
   card = Card.natural(suit, rank)
-  gain = @score_of(card)
+  gain = @score_of(attempt.job, card)
   var best = hopeless
   for shape in @shapes.list {
     needs = position.needs.after(shape) else continue
     rest = Position { ..position.without(card), needs }
     draft = Draft(shape, suit, rank)
-    best.merge(@grow(draft, draft.partners(@book, rest.naturals), rest, score + gain).plus(gain))
+    best.merge(
+      @grow(edit attempt, draft, draft.partners(@book, rest.naturals), rest, score + gain)
+        .plus(gain)
+    )
   }
 
-  best.merge(@visit(position.without_any(card), score))
+  best.merge(@visit(edit attempt, position.without_any(card), score))
   best
 }
 
 // Tries the draft with each choice of its held partners.
-fn Keeper.grow(edit self, draft: Draft, partners: u64, position: Position, score: Int) -> Outlook {
+fn Keeper.grow(
+  edit self,
+  edit attempt: Attempt,
+  draft: Draft,
+  partners: u64,
+  position: Position,
+  score: Int,
+) -> Outlook {
   unfilled = max(draft.holes_after(partners) - min(draft.wild_room(), position.held_wilds), 0)
-  rough = @outlook(position, draft.holes - unfilled + position.needs.size, draft.wild_room())
-  if score + rough.score < @target { return rough }
+  rough =
+    @outlook(attempt.job, position, draft.holes - unfilled + position.needs.size, draft.wild_room())
+  if attempt.rules_out(score + rough.score) { return rough }
 
   var best = hopeless
   for field in fields.indexes(partners) {
     (grown, later) = draft.grown(@book, partners, field)
     card = draft.card(field)
-    gain = @score_of(card)
-    best.merge(@grow(grown, later, position.without(card), score + gain).plus(gain))
+    gain = @score_of(attempt.job, card)
+    best.merge(@grow(edit attempt, grown, later, position.without(card), score + gain).plus(gain))
   }
 
-  best.merge(@close(draft, position, score))
+  best.merge(@close(edit attempt, draft, position, score))
   best
 }
 
 // Goes on to the next draft, with no more held natural cards in this one. It takes all the held
 // wild cards that it has room for, since each keeps a card wherever it goes.
-fn Keeper.close(edit self, draft: Draft, position: Position, score: Int) -> Outlook {
+fn Keeper.close(
+  edit self,
+  edit attempt: Attempt,
+  draft: Draft,
+  position: Position,
+  score: Int,
+) -> Outlook {
   needed = draft.holes_after(draft.partners(@book, @unseen))
   if needed > min(draft.wild_room(), position.free_wilds) { return hopeless }
   placed = min(draft.wild_room(), position.held_wilds)
@@ -225,9 +281,9 @@ fn Keeper.close(edit self, draft: Draft, position: Position, score: Int) -> Outl
     free_wilds: position.free_wilds - u8(needed),
   }
 
-  gain = @score_of_wilds(position, placed)
+  gain = score_of_wilds(attempt.job, position, placed)
   @drafts.push(draft)
-  after = @visit(rest, score + gain)
+  after = @visit(edit attempt, rest, score + gain)
   _ = @drafts.pop()
   Outlook {
     score: gain + after.score,
@@ -236,58 +292,64 @@ fn Keeper.close(edit self, draft: Draft, position: Position, score: Int) -> Outl
 }
 
 // The groups of any needs that are left have no held natural card, but may take held wild ones.
-fn Keeper.arrive(edit self, position: Position, score: Int) -> Outlook {
-  root = @root else panic("a search has begun")
+fn Keeper.arrive(edit self, edit attempt: Attempt, position: Position, score: Int) -> Outlook {
   most = min(position.held_wilds, @shapes.wild_room(position.needs))
   draws = if position.needs.bits == 0 { CardSet() } else { @any_draw }
   for placed in reverse 0..most + 1 {
-    total = score + @score_of_wilds(position, placed)
-    if not @could_matter(Outlook { score: total, draws }) { break }
+    total = score + score_of_wilds(attempt.job, position, placed)
+    if not @could_matter(attempt, Outlook { score: total, draws }) { break }
     supply = Supply {
       naturals: @unseen.naturals(),
-      wilds: root.free_wilds,
-      min_wilds: root.held_wilds - position.held_wilds + placed,
+      wilds: attempt.root.free_wilds,
+      min_wilds: attempt.root.held_wilds - position.held_wilds + placed,
     }
 
-    @found = @finisher.finish(@drafts, position.needs, supply) else continue
-    if @prices is not none {
-      @target = total + 1
-    } else {
-      @finisher.cross_off(edit @wanted, @drafts, position.needs, supply)
-      if @wanted.is_empty() { @target = perfect }
+    attempt.found = @finisher.finish(@drafts, position.needs, supply) else continue
+    match edit attempt.job {
+      :count_kept => attempt.is_done = true
+      :find_draws(wanted) => {
+        @finisher.cross_off(edit wanted, @drafts, position.needs, supply)
+        attempt.is_done = wanted.is_empty()
+      }
+      :choose_plan(_) => attempt.target = total + 1
     }
   }
 
-  Outlook { score: @score_of_wilds(position, most), draws }
+  Outlook { score: score_of_wilds(attempt.job, position, most), draws }
 }
 
-fn Keeper.next_card(self, naturals: Cards) -> (Suit, Rank)? {
-  if @prices is some(prices) { return prices.costliest(naturals) }
-
-  // Without prices no plan is chosen, so a goal that has no sets is free to go suit by suit.
-  order = if @shapes.list.any(shape => not shape.is_run) { @book.plan_order } else { :by_suit }
-  order.first(naturals)
+fn Keeper.next_card(self, job: Job, naturals: Cards) -> (Suit, Rank)? {
+  match job {
+    :count_kept | :find_draws(_) => @counting_order.first(naturals)
+    :choose_plan(prices) => prices.costliest(naturals)
+  }
 }
 
-fn Keeper.score_of(self, card: Card) -> Int {
-  card_score + if @prices is none { 0 } else { @book.penalty(card) }
+fn Keeper.score_of(self, job: Job, card: Card) -> Int {
+  card_score + if job is :choose_plan(_) { @book.penalty(card) } else { 0 }
 }
 
 // The score for keeping this many more of the held wild cards.
-fn Keeper.score_of_wilds(self, position: Position, count: Int) -> Int {
-  count * card_score + (@prices?.of_wilds(position.held_wilds, count) else 0)
+fn score_of_wilds(job: Job, position: Position, count: Int) -> Int {
+  count * card_score
+    + if job is :choose_plan(prices) { prices.of_wilds(position.held_wilds, count) } else { 0 }
 }
 
 // The outlook without a search, if at most this many of the cards that are left can be kept.
 // `open_room` is how many wild cards an open draft could take.
-fn Keeper.outlook(self, position: Position, room: Int, open_room: Int = 0) -> Outlook {
+fn Keeper.outlook(self, job: Job, position: Position, room: Int, open_room: Int = 0) -> Outlook {
   var wilds = Int(position.held_wilds)
   if wilds > open_room {
     wilds = min(wilds, open_room + @shapes.wild_room(position.needs))
   }
 
   count = min(room, position.natural_count + wilds)
-  price = @prices?.of_costliest(position.naturals, position.held_wilds, wilds, count) else 0
+  price = if job is :choose_plan(prices) {
+    prices.of_costliest(position.naturals, position.held_wilds, wilds, count)
+  } else {
+    0
+  }
+
   Outlook { score: count * card_score + price, draws: @any_draw }
 }
 
