@@ -3,7 +3,7 @@ import masks
 import ./cards { Card, Cards, max_suits, wild_word }
 import ./cost { Cost }
 import ./fields
-import ./lanes { Lanes, lane_count, load, store }
+import ./lanes { Lanes, lane_count, lesser, load, store }
 import ./network { Keys, network_size, sorted }
 import ./rules { Rulebook }
 import ./tables { Tables }
@@ -42,26 +42,23 @@ type ByCard<T> = [T; 256]
 simd fn Scores.by_card(self, book: Rulebook, tables: Tables<T>, unseen: Cards) -> ByCard<T> {
   rank_count = book.rank_count
 
-  // A card can't make a set with its own suit's cards this way, so it may need the second best.
-  var first = [T.top(); lane_count], second = [T.top(); lane_count]
+  // The least for each rank, if the card that's drawn makes a set with one suit's cards.
+  var best_set = [T.top(); lane_count]
   has_sets = tables.suits[0].row_size > rank_count
   if has_sets {
-    for suit in 0..book.suit_count {
-      in_set = load(@rows[suit][rank_count..])
-      for rank in 0..lane_count {
-        second[rank] = min(second[rank], max(first[rank], in_set[rank]))
-        first[rank] = min(first[rank], in_set[rank])
-      }
-    }
+    for suit in 0..book.suit_count { best_set = lesser(best_set, load(@rows[suit][rank_count..])) }
   }
 
   var penalties = [T.top(); 256]
   for suit in 0..book.suit_count {
+    // That set is only for a card of another suit. A card of the same suit needs no second best,
+    // since the hand holds a copy of it. That copy is tried in each set, with the draw in its
+    // place.
     var least = load(@rows[suit])
-    in_set = load(@rows[suit][rank_count..])
+    own_set = load(@rows[suit][rank_count..])
     for rank in 0..lane_count {
       least[rank] =
-        min(least[rank], if in_set[rank] == first[rank] { second[rank] } else { first[rank] })
+        min(least[rank], if own_set[rank] == best_set[rank] { T.top() } else { best_set[rank] })
     }
 
     store(edit penalties[suit * rank_count..], only_unseen(least, unseen.words[suit]))

@@ -338,8 +338,3 @@ pub proof fn leaves_part(whole: u64, filter: u64, part: u64) {
     subtracts(whole, (whole & ~filter) | part)
   }
 }
-
-pub proof fn weight_grows(word: u64, weights: Weights, start: Int, end: Int) {
-  require 0 <= start <= end <= per_word
-  claim weight_before(word, weights, start) <= weight_before(word, weights, end)
-}

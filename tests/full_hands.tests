@@ -87,6 +87,12 @@ test "a draw may help only in a later block, whose combinations all use every wi
   expect_right_answers(joker_rummy(), Game(joker_rummy()), hand, [])
 }
 
+// Another 7 of clubs would make a set with the 7 of diamonds and the joker, but not with its twin.
+test "a second copy of a card may be drawn for a set, whichever suit can best spare its own" {
+  hand = listed(each("7c 7d 8d 9d Td Ks *", "5c 6c 7c 7d Ks *", "7c 7d 7h 7s Ks *", "7c 7d Ks *"))
+  expect_right_answers(joker_rummy(), Game(joker_rummy()), hand, [])
+}
+
 // The tables' costs are bytes here, and a few costly cards bring the sums to either side of 255.
 test "a hand that costs about as much as a byte holds" (seed: u32) {
   var rng = random.new(seed), rules = joker_rummy()
