@@ -1,11 +1,13 @@
 // The fast way to a hand's best discards.
-import masks
-import ./cards { Card, Cards, card_at, max_suits, wild_word }
+import ./block { Block }
+import ./cards { Card, Cards, Suit, card_at, max_suits, wild_word }
 import ./combinations { Combinations, Reach }
 import ./cost { Cost }
 import ./fields
-import ./lanes { ByWilds, Shelf, equal_to, joined, lane_count, least_of, lesser, total }
-import ./pool { Pool }
+import ./lanes {
+  ByWilds, Lanes, Shelf, each_lane, equal_to, joined, lane_count, least_of, lesser, total,
+}
+import ./pool { Pool, both_endings }
 import ./rules { Rulebook }
 import ./spare_wilds { spare_wilds }
 import ./suit_costs { SuitCosts, max_wilds }
@@ -67,84 +69,112 @@ simd fn search<T: Cost, capacity>(
   wilds: Int,
   edit found: Found,
 ) -> T {
-  var combinations = Combinations(), pool = Pool<T, capacity + 1, 2>.new()
+  var combinations = Combinations(), pool = Pool<T, capacity + 1, both_endings>.new()
   if not combinations.start(book, tables.sets, hand, wilds, reach) { return T.top() }
   spare = spare_wilds<T, capacity>(tables, hand.words[wild_word])
   if not pool.fill(tables, hand, combinations.in_sets, wilds, reach) { return T.top() }
-  last = book.suit_count - 1
+  last_suit = book.suit_count - 1
 
   // For each suit, what all the other cards cost, and the total if the discard is from that suit.
   var others = Shelf<T, capacity + 1>.new(), totals = Shelf<T, 1>.new()
   var least = T.top()
   loop {
-    var naturals = pool.suit_costs(combinations, last, 0)
-    for suit in reverse 0..last {
-      others.put(suit, naturals)
-      naturals = joined(naturals, pool.suit_costs(combinations, suit, 0))
-    }
-
-    var earlier = spare.costs<capacity + 1>(combinations.fewest_wilds, combinations.most_wilds)
+    block = Block { tables, hand, wilds, last_suit, combinations, pool, spare }
+    naturals = join_suits(block, edit others)
+    unused = block.spare_costs<capacity + 1>()
     var wild_total = [T.top(); lane_count]
-    if capacity > 0 { wild_total = total(naturals, earlier, capacity - 1) }
+    if capacity > 0 { wild_total = total(naturals, unused, capacity - 1) }
+    suit_total = total_each_suit(block, unused, edit others, edit totals)
 
-    var best = wild_total
-    for suit in 0..=last {
-      var rest = earlier
-      if suit < last {
-        rest = joined(earlier, others.get(suit))
-        earlier = joined(earlier, pool.suit_costs(combinations, suit, 0))
-      }
-
-      suit_total = total(rest, pool.suit_costs(combinations, suit, 1), capacity)
-      others.put(suit, rest)
-      totals.put(suit, [suit_total])
-      best = lesser(best, suit_total)
-    }
-
-    block_least = least_of(best)
+    block_least = least_of(lesser(wild_total, suit_total))
     if block_least < least { found = Found {} }
     least = min(least, block_least)
     if block_least == least and least < T.top() {
-      // Only the few lanes that reach the least penalty are asked which cards they discard.
-      for suit in 0..=last {
-        var left = equal_to(totals.get(suit)[0], least) & combinations.in_use
-        while left != 0 {
-          lane = masks.first_set_bit(left)
-          left &= left - 1
-          entry = pool.entry(combinations, suit, lane)
-          table = tables.suits[suit]
-          place = Int(pool.places[entry])
-          var marks = [u32(0); capacity + 1]
-          if place < table.ends[wilds] {
-            for used in 0..=capacity { marks[used] = table.discards[place + used] }
-          } else {
-            marks = large_marks<T, capacity + 1>(
-              table.costs,
-              combinations.holding(hand, suit, lane),
-              wilds,
-            )
-          }
-
-          var ranks: u32 = 0
-          for used in 0..=capacity {
-            penalty = pool.cost(entry, used, 1).plus(others.cost(suit, capacity - used, lane))
-            ranks |= marks[used] * u32(penalty == least)
-          }
-
-          found.add(suit, ranks)
-        }
-      }
-
+      add_best_naturals(block, others, totals, least, edit found)
       if capacity > 0 and equal_to(wild_total, least) != 0 {
-        found.add(
-          wild_word,
-          best_wilds<T, capacity>(tables, hand.words[wild_word], combinations, naturals, least),
-        )
+        found.add(wild_word, best_wilds<T, capacity>(block, naturals, least))
       }
     }
 
     if not combinations.advance(book, tables.sets) { return least }
   }
+}
+
+// What all the suits cost if every card is kept. It leaves in `later` what those after each cost.
+inline fn join_suits<T: Cost, n>(block: Block<T, n>, edit later: Shelf<T, n>) -> ByWilds<T, n> {
+  var naturals = block.suit_costs(block.last_suit, :keep_all)
+  for suit in reverse 0..block.last_suit {
+    later.put(suit, naturals)
+    naturals = joined(naturals, block.suit_costs(suit, :keep_all))
+  }
+
+  naturals
+}
+
+// Fills in each suit's total, and returns the least of them. `others` starts with just the later
+// suits, and gains the earlier ones and the unused wild cards.
+inline fn total_each_suit<T: Cost, n>(
+  block: Block<T, n>,
+  unused: ByWilds<T, n>,
+  edit others: Shelf<T, n>,
+  edit totals: Shelf<T, 1>,
+) -> Lanes<T> {
+  var earlier = unused, best = [T.top(); lane_count]
+  for suit in 0..=block.last_suit {
+    var rest = earlier
+    if suit < block.last_suit {
+      rest = joined(earlier, others.get(suit))
+      earlier = joined(earlier, block.suit_costs(suit, :keep_all))
+    }
+
+    suit_total = total(rest, block.suit_costs(suit, :discard_one), n - 1)
+    others.put(suit, rest)
+    totals.put(suit, [suit_total])
+    best = lesser(best, suit_total)
+  }
+
+  best
+}
+
+// Only the few lanes that reach the least penalty are asked which cards they discard.
+inline fn add_best_naturals<T: Cost, n>(
+  block: Block<T, n>,
+  others: Shelf<T, n>,
+  totals: Shelf<T, 1>,
+  least: T,
+  edit found: Found,
+) {
+  for suit in 0..=block.last_suit {
+    best_lanes = equal_to(totals.get(suit)[0], least) & block.combinations.in_use
+    each_lane(best_lanes, lane => found.add(suit, best_ranks(block, suit, lane, others, least)))
+  }
+}
+
+// A bit for each rank of this suit whose discard leaves the least penalty in this lane.
+inline fn best_ranks<T: Cost, n>(
+  block: Block<T, n>,
+  suit: Suit,
+  lane: Int,
+  others: Shelf<T, n>,
+  least: T,
+) -> u32 {
+  entry = block.entry(suit, lane)
+  table = block.tables.suits[suit]
+  place = Int(block.pool.places[entry])
+  var marks = [u32(0); n]
+  if place < table.ends[block.wilds] {
+    for used in 0..n { marks[used] = table.discards[place + used] }
+  } else {
+    marks = large_marks<T, n>(table.costs, block.holding(suit, lane), block.wilds)
+  }
+
+  var ranks: u32 = 0
+  for used in 0..n {
+    penalty = block.pool.cost(entry, used, :discard_one).plus(others.cost(suit, n - 1 - used, lane))
+    ranks |= marks[used] * u32(penalty == least)
+  }
+
+  ranks
 }
 
 fn large_marks<T: Cost, n>(costs: SuitCosts<T>, holding: u64, wilds: Int) -> [u32; n] {
@@ -155,18 +185,18 @@ fn large_marks<T: Cost, n>(costs: SuitCosts<T>, holding: u64, wilds: Int) -> [u3
 
 // A bit for each kind of wild card whose discard leaves the least penalty in this block.
 inline fn best_wilds<T: Cost, capacity>(
-  tables: Tables<T>,
-  held: u64,
-  combinations: Combinations,
+  block: Block<T, capacity + 1>,
   naturals: ByWilds<T, capacity + 1>,
   least: T,
 ) -> u32 {
+  combinations = block.combinations
+  held = block.hand.words[wild_word]
   var kinds: u32 = 0
   if capacity > 0 {
-    for price in tables.wild_prices {
+    for price in block.tables.wild_prices {
       alike = held & price.kinds
       if alike == 0 { continue }
-      spare = spare_wilds<T, capacity - 1>(tables, held - fields.unit(fields.lowest(alike)))
+      spare = spare_wilds<T, capacity - 1>(block.tables, held - fields.unit(fields.lowest(alike)))
       unused = spare.costs<capacity>(combinations.fewest_wilds, combinations.most_wilds)
       if equal_to(total(naturals, unused, capacity - 1), least) != 0 {
         for kind in fields.indexes(alike) { kinds |= u32(1) << kind }

@@ -3,15 +3,16 @@
 // A drawn card is wild, or it joins a choice of sets that spans suits, or else just one suit's
 // table knows what it does.
 import masks
-import ./cards { Cards, wild_word }
+import ./block { Block }
+import ./cards { Cards, Suit, wild_word }
 import ./combinations { Combinations, WithDraw, whole_hand }
 import ./cost { Cost, Ending }
 import ./draw_list { Draw, Scores, SuitRows }
 import ./draw_rows { DrawRows, RowSize, padding }
 import ./lanes {
-  ByWilds, Endings, Lanes, Shelf, below, lane_count, least_of, load, lookup_size, store,
+  ByWilds, Endings, Lanes, Shelf, below, each_lane, lane_count, least_of, load, lookup_size, store,
 }
-import ./pool { Pool }
+import ./pool { Pool, both_endings }
 import ./rules { Rulebook }
 import ./spare_wilds { spare_wilds }
 import ./suit_costs { max_wilds }
@@ -35,6 +36,10 @@ internal simd fn useful<T: Cost>(
   scores.best_first(book, tables, unseen)
 }
 
+// How many wild cards a search makes room for beyond those in the hand.
+const no_wild_draw = 0
+const one_wild_draw = 1
+
 inline fn score<T: Cost>(
   book: Rulebook,
   tables: Tables<T>,
@@ -46,20 +51,19 @@ inline fn score<T: Cost>(
   wilds = hand.wild_count()
   match wilds {
     0 if T.is_narrow and not may_draw_wild =>
-      search<T, 0, 1>(book, tables, hand, wilds, ending, edit scores)
-    0 => search<T, 0, 2>(book, tables, hand, wilds, ending, edit scores)
-    1 if T.is_narrow => search<T, 1, 3>(book, tables, hand, wilds, ending, edit scores)
-    1..=2 => search<T, 2, 4>(book, tables, hand, wilds, ending, edit scores)
-    3 if T.is_narrow => search<T, 3, 5>(book, tables, hand, wilds, ending, edit scores)
+      search<T, 0, no_wild_draw>(book, tables, hand, wilds, ending, edit scores)
+    0 => search<T, 0, one_wild_draw>(book, tables, hand, wilds, ending, edit scores)
+    1 if T.is_narrow => search<T, 1, one_wild_draw>(book, tables, hand, wilds, ending, edit scores)
+    1..=2 => search<T, 2, one_wild_draw>(book, tables, hand, wilds, ending, edit scores)
+    3 if T.is_narrow => search<T, 3, one_wild_draw>(book, tables, hand, wilds, ending, edit scores)
     _ if wilds < max_wilds =>
-      search<T, max_wilds - 1, max_wilds + 1>(book, tables, hand, wilds, ending, edit scores)
+      search<T, max_wilds - 1, one_wild_draw>(book, tables, hand, wilds, ending, edit scores)
     else => {}
   }
 }
 
-// Leaves the scores at the top if it declines the hand. It works out the costs of fewer than n wild
-// cards, so it only scores the draw of one if n is capacity + 2.
-simd fn search<T: Cost, capacity, n>(
+// Leaves the scores at the top if it declines the hand.
+simd fn search<T: Cost, capacity, wild_draws>(
   book: Rulebook,
   tables: Tables<T>,
   hand: Cards,
@@ -67,94 +71,87 @@ simd fn search<T: Cost, capacity, n>(
   ending: Ending,
   edit scores: Scores<T>,
 ) {
-  var combinations = Combinations(), pool = Pool<T, n, 2>.new()
+  var combinations = Combinations(), pool = Pool<T, capacity + wild_draws + 1, both_endings>.new()
   if not combinations.start(book, tables.sets, hand, wilds + 1, whole_hand) { return }
   spare = spare_wilds<T, capacity>(tables, hand.words[wild_word])
-  wilds_after_draw = wilds + n - capacity - 1
-  if not pool.fill(tables, hand, combinations.in_sets, wilds_after_draw, whole_hand) { return }
-  last = book.suit_count - 1
+  if not pool.fill(tables, hand, combinations.in_sets, wilds + wild_draws, whole_hand) { return }
+  last_suit = book.suit_count - 1
 
-  var extra = ExtraRows<T> { rows: [], entries: [] }
-  var later_keeping = Shelf<T, capacity + 1>.new(), later_discarding = Shelf<T, capacity + 1>.new()
+  var extra = ExtraRows<T> { rows: [], entries: [] }, later = LaterSuits<T, capacity + 1>.new()
   loop {
-    var naturals = pool.suit_endings(combinations, last)
-    for suit in reverse 0..last {
-      later_keeping.put(suit, naturals.keeping)
-      later_discarding.put(suit, naturals.discarding)
-      naturals = naturals.joined(pool.suit_endings(combinations, suit))
-    }
-
-    kept = spare.costs<n>(combinations.fewest_wilds, combinations.most_wilds)
+    block = Block { tables, hand, wilds, last_suit, combinations, pool, spare }
+    naturals = join_suits(block, edit later)
+    kept = block.spare_costs<capacity + wild_draws + 1>()
     current = min(scores.current, least_of(lanes.total(naturals.keeping, kept, capacity)))
     scores.current = current
-    if n > capacity + 1 {
-      unused = as_suit(kept, ending)
-      scores.beside_card = min(scores.beside_card, least_of(naturals.total(unused, capacity)))
-      scores.using_wild = min(scores.using_wild, least_of(naturals.total(unused, n - 1)))
+
+    if wild_draws == one_wild_draw {
+      score_wild_draw(naturals, as_suit(kept, ending), capacity, edit scores)
     }
 
-    combinations.each_with_draw(tables.sets, drawn => {
-      unused = as_suit(spare.costs<capacity + 1>(drawn.fewest_wilds, drawn.most_wilds), ending)
-      totals = naturals.total(unused, capacity)
-      allow_sets(
-        edit scores.rows,
-        drawn,
-        totals,
-        below(totals, current) & combinations.in_use,
-        last + 1,
-      )
-    })
-
-    // In many blocks, every lane needs the drawn card for its sets.
-    if below(combinations.fewest_wilds, u8(wilds + 1)) != 0 {
-      var earlier = as_suit(
-        spare.costs<capacity + 1>(combinations.fewest_wilds, combinations.most_wilds),
-        ending,
-      )
-      for suit in 0..=last {
-        var rest = earlier
-        if suit < last {
-          later = Endings {
-            keeping: later_keeping.get(suit),
-            discarding: later_discarding.get(suit),
-          }
-
-          rest = earlier.joined(later)
-          earlier = earlier.joined(pool.suit_endings(combinations, suit))
-        }
-
-        // A lane is only worth looking at if its other suits already cost less than the hand does.
-        promising = below(rest.least(), current) & combinations.in_use
-        table = tables.suits[suit]
-        end = table.ends[wilds]
-        size: RowSize = table.row_size
-        var start = 0
-        while start < size {
-          var least = load(scores.rows[suit][start..]), left = promising
-          while left != 0 {
-            lane = masks.first_set_bit(left)
-            left &= left - 1
-            entry = pool.entry(combinations, suit, lane)
-            place = Int(pool.places[entry])
-            rows = if place < end {
-              table.rows[2 * size * place + start..]
-            } else {
-              at = extra.find(entry)
-                else extra.add(entry, table, combinations.holding(hand, suit, lane), wilds)
-              extra.rows[at + start..]
-            }
-
-            least = lowered(least, rows[..(2 * capacity + 1) * size + lane_count], size, rest, lane)
-          }
-
-          store(edit scores.rows[suit][start..], least)
-          start += lane_count
-        }
-      }
-    }
-
+    score_set_draws<T, capacity, capacity + wild_draws + 1>(
+      block,
+      naturals,
+      ending,
+      current,
+      edit scores.rows,
+    )
+    score_suit_draws(block, later, ending, current, edit extra, edit scores.rows)
     if not combinations.advance(book, tables.sets) { return }
   }
+}
+
+// For each suit but the last, what the suits after it cost together.
+type LaterSuits<T: Cost, n> { keeping: Shelf<T, n>, discarding: Shelf<T, n> }
+
+inline fn LaterSuits.new() -> LaterSuits<T, n> {
+  LaterSuits { keeping: Shelf<T, n>.new(), discarding: Shelf<T, n>.new() }
+}
+
+inline fn LaterSuits.after(self, suit: Suit) -> Endings<T, n> {
+  Endings { keeping: @keeping.get(suit), discarding: @discarding.get(suit) }
+}
+
+// What all the suits cost together. It fills in `later` on the way.
+inline fn join_suits<T: Cost, n, m>(
+  block: Block<T, n>,
+  edit later: LaterSuits<T, m>,
+) -> Endings<T, n> {
+  var naturals = block.suit_endings(block.last_suit)
+  for suit in reverse 0..block.last_suit {
+    later.keeping.put(suit, naturals.keeping)
+    later.discarding.put(suit, naturals.discarding)
+    naturals = naturals.joined(block.suit_endings(suit))
+  }
+
+  naturals
+}
+
+// A wild card that's drawn is either left over, or is one more for the groups to use.
+inline fn score_wild_draw<T: Cost, n>(
+  naturals: Endings<T, n>,
+  unused: Endings<T, n>,
+  capacity: Int,
+  edit scores: Scores<T>,
+) {
+  scores.beside_card = min(scores.beside_card, least_of(naturals.total(unused, capacity)))
+  scores.using_wild = min(scores.using_wild, least_of(naturals.total(unused, capacity + 1)))
+}
+
+// Scores the draws that join a lane's sets.
+inline fn score_set_draws<T: Cost, capacity, n>(
+  block: Block<T, n>,
+  naturals: Endings<T, n>,
+  ending: Ending,
+  current: T,
+  edit rows: SuitRows<T>,
+) {
+  block.combinations.each_with_draw(block.tables.sets, drawn => {
+    unused = as_suit(block.spare.costs<capacity + 1>(drawn.fewest_wilds, drawn.most_wilds), ending)
+    totals = naturals.total(unused, capacity)
+    helpful = below(totals, current) & block.combinations.in_use
+    allow_sets(edit rows, drawn, totals, helpful, block.last_suit + 1)
+  })
 }
 
 const suit_bits: [u8; lookup_size] = [1, 2, 4, 8, 16, 32, 64, 128, 0, 0, 0, 0, 0, 0, 0, 0]
@@ -181,6 +178,65 @@ inline fn allow_sets<T: Cost>(
 
   for suit in 0..suit_count {
     rows[suit][drawn.rank] = min(rows[suit][drawn.rank], by_suit[suit])
+  }
+}
+
+// Scores the draws that a suit's own table knows about, for each suit in turn.
+inline fn score_suit_draws<T: Cost, n, m>(
+  block: Block<T, n>,
+  later: LaterSuits<T, m>,
+  ending: Ending,
+  current: T,
+  edit extra: ExtraRows<T>,
+  edit rows: SuitRows<T>,
+) {
+  // In many blocks, every lane needs the drawn card for its sets.
+  if below(block.combinations.fewest_wilds, u8(block.wilds + 1)) == 0 { return }
+
+  var earlier = as_suit(block.spare_costs<m>(), ending)
+  for suit in 0..=block.last_suit {
+    var rest = earlier
+    if suit < block.last_suit {
+      rest = earlier.joined(later.after(suit))
+      earlier = earlier.joined(block.suit_endings(suit))
+    }
+
+    score_suit(block, suit, rest, current, edit extra, edit rows)
+  }
+}
+
+// Lowers one suit's row of scores, a vector at a time, given what all the other cards cost.
+inline fn score_suit<T: Cost, n, m>(
+  block: Block<T, n>,
+  suit: Suit,
+  rest: Endings<T, m>,
+  current: T,
+  edit extra: ExtraRows<T>,
+  edit rows: SuitRows<T>,
+) {
+  // A lane is only worth looking at if its other suits already cost less than the hand does.
+  promising = below(rest.least(), current) & block.combinations.in_use
+  table = block.tables.suits[suit]
+  end = table.ends[block.wilds]
+  size: RowSize = table.row_size
+  var start = 0
+  while start < size {
+    var least = load(rows[suit][start..])
+    each_lane(promising, lane => {
+      entry = block.entry(suit, lane)
+      place = Int(block.pool.places[entry])
+      held_rows = if place < end {
+        table.rows[2 * size * place + start..]
+      } else {
+        at = extra.find(entry) else extra.add(entry, table, block.holding(suit, lane), block.wilds)
+        extra.rows[at + start..]
+      }
+
+      least = lowered(least, held_rows[..(2 * m - 1) * size + lane_count], size, rest, lane)
+    })
+
+    store(edit rows[suit][start..], least)
+    start += lane_count
   }
 }
 

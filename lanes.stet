@@ -87,6 +87,16 @@ pub inline fn equal_to<T: Cost>(costs: Lanes<T>, wanted: T) -> u32 {
   masks.bitmask_x32(lane => costs[lane] == wanted)
 }
 
+// Visits each lane that has a bit in the mask.
+pub inline fn each_lane(mask: u32, visit: fn(Int)) {
+  var left = mask
+  while left != 0 {
+    lane = masks.first_set_bit(left)
+    left &= left - 1
+    visit(lane)
+  }
+}
+
 // Whether this is the least sum of two parts that share exactly this many wild cards, or is the top
 // and no sum is less.
 pub spec fn is_least_sum<T: Cost, m, n>(

@@ -8,7 +8,7 @@ import ./cost { Cost }
 import ./fields
 import ./lanes { ByWilds, Lanes, is_least_sum, joined, lane_count, least_of, total }
 import ./plans { Plan, is_floor, wilds_before, wilds_grow }
-import ./pool { Leavings, Pool }
+import ./pool { Leavings, Pool, keeping_only }
 import ./rules { Rulebook, stays_in_deck }
 import ./spare_wilds { SpareWilds, spare_wilds }
 import ./suit_costs { max_wilds, suit_rules }
@@ -49,7 +49,7 @@ simd fn search<T: Cost, capacity>(
   spec is_asked = tables.are_for(book) and book.has(hand)
   claim if is_asked and result != T.top() { is_floor(book, hand, result.penalty()) }
 
-  var combinations = Combinations(), pool = Pool<T, capacity + 1, 1>.new()
+  var combinations = Combinations(), pool = Pool<T, capacity + 1, keeping_only>.new()
   if not combinations.start(book, tables.sets, hand, wilds, reach) { return T.top() }
   spare = spare_wilds<T, capacity>(tables, hand.words[wild_word])
   if not pool.fill(tables, hand, combinations.in_sets, wilds, reach) { return T.top() }
@@ -103,7 +103,7 @@ simd fn search<T: Cost, capacity>(
 inline fn costs_of_block<T: Cost, capacity>(
   book: Rulebook,
   combinations: Combinations,
-  pool: Pool<T, capacity + 1, 1>,
+  pool: Pool<T, capacity + 1, keeping_only>,
   spare: SpareWilds<T>,
   tables: ProofOnly<Tables<T>>,
   hand: ProofOnly<Cards>,
@@ -141,7 +141,7 @@ inline fn costs_of_block<T: Cost, capacity>(
       }
     }
 
-    in_suit = pool.suit_costs(combinations, suit, 0)
+    in_suit = pool.suit_costs(combinations, suit, :keep_all)
     both = joined(costs, in_suit)
     prove every plan: Plan {
       every lane in 0..lane_count {
@@ -157,7 +157,7 @@ inline fn costs_of_block<T: Cost, capacity>(
     costs = both
   }
 
-  first = pool.suit_costs(combinations, 0, 0)
+  first = pool.suit_costs(combinations, 0, :keep_all)
   totals = total(costs, first, capacity)
   prove every plan: Plan {
     every lane in 0..lane_count {

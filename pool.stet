@@ -5,10 +5,10 @@ part proofs/pool
 
 import ./cards { Cards, Suit, max_suits }
 import ./combinations { Combinations, Reach }
-import ./cost { Cost }
+import ./cost { Cost, Ending }
 import ./draw_rows { DrawRows, Place, nowhere }
 import ./fields
-import ./lanes { ByWilds, Endings, Lanes, lane_count, look_up, look_up_more, lookup_size }
+import ./lanes { ByWilds, Lanes, lane_count, look_up, look_up_more, lookup_size }
 import ./suit_costs { SuitCosts }
 import ./tables { Tables }
 
@@ -20,12 +20,15 @@ const row_size = pool_size + lookup_size
 
 type Start = u8 where it <= pool_size
 
-// It has costs for fewer than n wild cards, when all of a holding is kept and, if `endings` is 2,
-// when one card is discarded.
+// How many endings a pool has costs for: just :keep_all, or :discard_one too.
+pub const keeping_only = 1
+pub const both_endings = 2
+
+// It has costs for fewer than n wild cards.
 pub type Pool<T: Cost, n, endings> {
   costs: [T; n * endings * row_size],
   pub readonly starts: [Start; max_suits + 1],
-  // Where each entry's rows are, if `endings` is 2.
+  // Where each entry's rows are, if it has both endings.
   pub readonly places: [Place; (endings - 1) * row_size],
 }
 
@@ -47,13 +50,13 @@ internal inline fn Pool.fill(
   wilds: Int,
   reach: Reach,
 ) -> Bool {
-  claim if endings == 1 and result and (old @starts)[0] == 0 {
+  claim if endings == keeping_only and result and (old @starts)[0] == 0 {
     @has_suits(tables, hand, in_sets, wilds, tables.suits.size)
   }
 
   var at: Start = 0
   for suit, table in tables.suits {
-    invariant if endings == 1 and (old @starts)[0] == 0 {
+    invariant if endings == keeping_only and (old @starts)[0] == 0 {
       suit <= max_suits and at == @starts[suit] and @has_suits(tables, hand, in_sets, wilds, suit)
     }
 
@@ -68,7 +71,7 @@ internal inline fn Pool.fill(
     }
 
     @starts[suit + 1] = at
-    proof if endings == 1 and (old @starts)[0] == 0 {
+    proof if endings == keeping_only and (old @starts)[0] == 0 {
       adds_suit(before, self, tables, hand, in_sets, wilds, suit)
     }
   }
@@ -86,7 +89,7 @@ inline fn Pool.fill_small(
   start: Start,
 ) -> Start? {
   proved require fields.sum(holding) <= table.costs.max_cards
-  claim if endings == 1 and result is some(end) {
+  claim if endings == keeping_only and result is some(end) {
     end >= start
       and @is_same_before(old self, start)
       and @has_suit(Leavings { table: table.costs, holding, in_sets, wilds }, start, end)
@@ -95,16 +98,16 @@ inline fn Pool.fill_small(
   spec left = Leavings { table: table.costs, holding, in_sets, wilds }
   var at = start
   for part in fields.parts(holding & in_sets) {
-    invariant if endings == 1 { at >= start and @is_same_before(old self, start) }
+    invariant if endings == keeping_only { at >= start and @is_same_before(old self, start) }
     invariant _rest.whole == holding & in_sets and _rest.is_at(at - start)
-    invariant if endings == 1 { @has_parts(left, start, at, _rest) }
+    invariant if endings == keeping_only { @has_parts(left, start, at, _rest) }
 
     if at >= pool_size { return none }
     proof fields.leaves_part(holding, in_sets, part)
     slot = table.costs.slot((holding & ~in_sets) | part)
     @put(at, table.costs.in_slot(slot))
-    if endings == 2 { @places[at] = table.place(slot) }
-    prove if endings == 1 { @has_entry(left, part, at) }
+    if endings == both_endings { @places[at] = table.place(slot) }
+    prove if endings == keeping_only { @has_entry(left, part, at) }
     at += 1
   }
 
@@ -119,7 +122,7 @@ simd fn Pool.fill_large(
   wilds: Int,
   start: Start,
 ) -> Start? {
-  claim if endings == 1 and result is some(end) {
+  claim if endings == keeping_only and result is some(end) {
     end >= start
       and @is_same_before(old self, start)
       and @has_suit(Leavings { table: table.costs, holding, in_sets, wilds }, start, end)
@@ -129,12 +132,12 @@ simd fn Pool.fill_large(
   var at = start
   for part in fields.parts(holding & in_sets) {
     invariant _rest.whole == holding & in_sets and _rest.is_at(at - start)
-    invariant if endings == 1 { @has_parts(left, start, at, _rest) }
+    invariant if endings == keeping_only { @has_parts(left, start, at, _rest) }
 
     if at >= pool_size { return none }
     proof fields.leaves_part(holding, in_sets, part)
     @put(at, table.costs.entry((holding & ~in_sets) | part, wilds))
-    prove if endings == 1 { @has_entry(left, part, at) }
+    prove if endings == keeping_only { @has_entry(left, part, at) }
     at += 1
   }
 
@@ -142,7 +145,7 @@ simd fn Pool.fill_large(
 }
 
 inline fn Pool.put(edit self, at: Start, entry: [T]) {
-  claim if endings == 1 { @is_same_before(old self, at) and @has_copy(entry, at, n) }
+  claim if endings == keeping_only { @is_same_before(old self, at) and @has_copy(entry, at, n) }
 
   for wilds in 0..n {
     for ending in 0..endings {
@@ -151,13 +154,8 @@ inline fn Pool.put(edit self, at: Start, entry: [T]) {
   }
 }
 
-// Which entry a lane leaves of a suit.
-pub inline fn Pool.entry(self, combinations: Combinations, suit: Int, lane: Int) -> Int {
-  Int(@starts[suit]) + combinations.holdings[suit][lane]
-}
-
-pub inline fn Pool.cost(self, entry: Int, wilds: Int, ending: Int) -> T {
-  @costs[(endings * wilds + ending) * row_size + entry]
+pub inline fn Pool.cost(self, entry: Int, wilds: Int, ending: Ending) -> T {
+  @costs[(endings * wilds + Int(ending)) * row_size + entry]
 }
 
 // What each lane leaves of one suit costs, for one ending.
@@ -165,9 +163,9 @@ pub inline fn Pool.suit_costs(
   self,
   combinations: Combinations,
   suit: Suit,
-  ending: Int,
+  ending: Ending,
 ) -> ByWilds<T, n> {
-  claim if endings == 1 and ending == 0 {
+  claim if endings == keeping_only and ending is :keep_all {
     @has_costs(result, n, combinations.holdings[suit], @starts[suit], @starts[suit + 1])
   }
 
@@ -175,26 +173,28 @@ pub inline fn Pool.suit_costs(
   start = Int(@starts[suit])
   var costs = [[T.top(); lane_count]; n]
   for wilds in 0..n {
-    invariant if endings == 1 and ending == 0 {
+    invariant if endings == keeping_only and ending is :keep_all {
       @has_costs(costs, wilds, indexes, start, start + lookup_size)
     }
 
-    from = (endings * wilds + ending) * row_size + start
+    from = (endings * wilds + Int(ending)) * row_size + start
     costs[wilds] = look_up(@costs[from..from + lookup_size], combinations.holdings[suit])
   }
 
   var next = start + lookup_size
   while next < @starts[suit + 1] {
     invariant next > start and (next - start) % lookup_size == 0
-    invariant if endings == 1 and ending == 0 { @has_costs(costs, n, indexes, start, next) }
+    invariant if endings == keeping_only and ending is :keep_all {
+      @has_costs(costs, n, indexes, start, next)
+    }
 
     for wilds in 0..n {
-      invariant if endings == 1 and ending == 0 {
+      invariant if endings == keeping_only and ending is :keep_all {
         @has_costs(costs, n, indexes, start, next)
           and @has_costs(costs, wilds, indexes, start, next + lookup_size)
       }
 
-      from = (endings * wilds + ending) * row_size + next
+      from = (endings * wilds + Int(ending)) * row_size + next
       look_up_more(
         edit costs[wilds],
         @costs[from..from + lookup_size],
@@ -207,11 +207,4 @@ pub inline fn Pool.suit_costs(
   }
 
   costs
-}
-
-pub inline fn Pool.suit_endings(self, combinations: Combinations, suit: Int) -> Endings<T, n> {
-  Endings {
-    keeping: @suit_costs(combinations, suit, 0),
-    discarding: @suit_costs(combinations, suit, endings - 1),
-  }
 }

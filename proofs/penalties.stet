@@ -4,7 +4,7 @@ part of penalties
 spec fn has_suits<T: Cost, n>(
   tables: Tables<T>,
   hand: Cards,
-  pool: Pool<T, n, 1>,
+  pool: Pool<T, n, keeping_only>,
   in_sets: u64,
 ) -> Bool {
   pool.has_suits(tables, hand, in_sets, fields.sum(hand.words[wild_word]), tables.suits.size)
@@ -61,7 +61,7 @@ proof fn looks_up_suit<T: Cost, n>(
   tables: Tables<T>,
   hand: Cards,
   combinations: Combinations,
-  pool: Pool<T, n, 1>,
+  pool: Pool<T, n, keeping_only>,
   costs: ByWilds<T, n>,
   plan: Plan,
   lane: Int,

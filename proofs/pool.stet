@@ -89,7 +89,7 @@ proof fn adds_suit<T: Cost, n, endings>(
     after.starts[suit],
     after.starts[suit + 1],
   )
-  claim if endings == 1 { after.has_suits(tables, hand, in_sets, wilds, suit + 1) }
+  claim if endings == keeping_only { after.has_suits(tables, hand, in_sets, wilds, suit + 1) }
 }
 
 // Whether each lane whose entry is before `end` has its costs, for fewer than this many wild cards.
