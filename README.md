@@ -139,7 +139,7 @@ These answers are exact too, with no limit on work. For 85,000 dealt hands of up
 The searches for the penalty are compiled several times over, for different numbers of wild cards. That adds up to a minute to a program's first optimized build.
 
 ## What's proved and what's tested
-The claims are in melds.stet, cards.stet, goals.stet and proved.stet. terms.stet says what an allowed group, a joined group, a group with one more card, a group that meets a need and a grouping's cost are, from the `Rules` that you wrote. Those are all that you need to read, since piles.stet, plans.stet and proofs/ only give the reasons, and `Cards.count` is taken as the definition of what a hand holds. Each claim is about the calls that return.
+The claims are in melds.stet, cards.stet, goals.stet and proved.stet. terms.stet says what an allowed group, a joined group, a group with one more card, a group that meets a need and a grouping's cost are, from the `Rules` that you wrote. Those are all that you need to read, since piles.stet, partitions.stet and proofs/ only give the reasons, and `Cards.count` is taken as the definition of what a hand holds. Each claim is about the calls that return.
 
 Proved, for any rules, any `table_size` and a hand of any size:
 - No allowed grouping leaves a smaller penalty than the one that `penalty` or `best_grouping` returns.

@@ -10,9 +10,9 @@ import ./cards { Cards, Rank, Suit, max_suits, wild_word }
 import ./cost { Ending }
 import ./fields
 import ./groups { Meld, melds }
+import ./partitions { Outline, Partition, is_floor, sets_are_in_column, wilds_before, wilds_grow }
 import ./picks { is_short_run }
 import ./piles { Piece, Pile, is_across_suits }
-import ./plans { Outline, Plan, is_floor, sets_are_in_column, wilds_before, wilds_grow }
 import ./rules { Rulebook }
 import ./suit_costs { suit_rules }
 

@@ -7,8 +7,8 @@ import ./appraisal { Appraisal, point }
 import ./cards { Card, Cards, max_suits, wild_word }
 import ./cost { Ending }
 import ./fields
+import ./partitions { is_floor }
 import ./picks
-import ./plans { is_floor }
 import ./rules { Rulebook }
 import ./simplex { Bundle, Item }
 

@@ -1,13 +1,13 @@
 // The small search over sets. A *combination* makes one choice of sets for each rank, and leaves
 // the rest of each suit to that suit's table. They come in blocks, one in each lane of a vector.
 
-part proofs/combinations, proofs/combinations_of_plans
+part proofs/combinations, proofs/combinations_of_partitions
 
 import ./cards { Cards, Rank, Suit, SuitCount, max_suits, wild_word }
 import ./fields
 import ./lanes { Lanes, lane_count, look_up }
+import ./partitions { Partition, sets_are_in_column, wilds_before }
 import ./piles { Pile }
-import ./plans { Plan, sets_are_in_column, wilds_before }
 import ./rules { Rulebook, stays_in_deck, suits_with }
 import ./set_choices {
   Chunk, Listing, SetChoices, chunk_size, is_column, is_listed, offers, too_many_wilds,

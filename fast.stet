@@ -6,8 +6,8 @@ import ./cost { Ending }
 import ./discards { Discards }
 import ./draw_list { Draw }
 import ./draws
+import ./partitions { is_floor }
 import ./penalties
-import ./plans { is_floor }
 import ./rules { Rulebook }
 import ./tables { Tables }
 

@@ -4,8 +4,8 @@ import ./fields
 import ./groups { Meld, copies_among, melds }
 import ./joining { are_dealt, join_pieces, stay_apart }
 import ./leftovers { add_leftovers, stay_full }
+import ./partitions { floor_cannot_be_beaten }
 import ./picks { length_of }
-import ./plans { floor_cannot_be_beaten }
 import ./rules { Rulebook, stays_in_deck }
 import ./search { Search }
 import ./terms {

@@ -2,8 +2,8 @@
 // rank.
 import ./cards { Card, Cards, Rank, Row, Suit, max_suits, wild_word }
 import ./fields
+import ./partitions { Outline }
 import ./picks { Picks, length_of }
-import ./plans { Outline }
 import ./rules { Rulebook }
 
 // A group, in the packed form that `picks` gives it.

@@ -7,7 +7,7 @@ import ./fields
 import ./grouping { Group, shows }
 import ./groups { Meld, copies_among }
 import ./lines { Line, if_allowed }
-import ./plans { meld_of }
+import ./partitions { meld_of }
 import ./rules { Rulebook }
 import ./terms { are_fully_joined, is_join_of }
 

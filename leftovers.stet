@@ -8,7 +8,7 @@ import ./grouping { Group, shows }
 import ./groups { Meld, copies_among }
 import ./joining { are_apart, are_dealt, join_pieces }
 import ./lines { Line, if_allowed }
-import ./plans { meld_of }
+import ./partitions { meld_of }
 import ./rules { Rulebook }
 import ./terms { have_no_room, is_extension_of }
 

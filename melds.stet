@@ -13,7 +13,7 @@ import ./goal_advice
 import ./goal_plan
 import ./goals
 import ./grouping
-import ./plans { floor_cannot_be_beaten }
+import ./partitions { floor_cannot_be_beaten }
 import ./rules { Rulebook }
 import ./search { Search }
 import ./terms { are_playable, can_deal, can_show, cannot_be_beaten, rule_for }

@@ -3,11 +3,13 @@
 part proofs/penalties
 
 import ./cards { Cards, Row, Suit, max_suits, wild_word }
-import ./combinations { Combinations, Reach, combination_of, has_each_plan, shows_plan, stays_for }
+import ./combinations {
+  Combinations, Reach, combination_of, has_each_partition, shows_partition, stays_for,
+}
 import ./cost { Cost }
 import ./fields
 import ./lanes { ByWilds, Lanes, is_least_sum, joined, lane_count, least_of, total }
-import ./plans { Plan, is_floor, wilds_before, wilds_grow }
+import ./partitions { Partition, is_floor, wilds_before, wilds_grow }
 import ./pool { Leavings, Pool, keeping_only }
 import ./rules { Rulebook, stays_in_deck }
 import ./spare_wilds { SpareWilds, spare_wilds }
@@ -62,10 +64,10 @@ simd fn search<T: Cost, capacity>(
   var least = T.top()
   loop {
     invariant if is_asked { combinations.are_for_penalty(book, tables.sets, hand) }
-    invariant every plan: Plan {
-      if is_asked and plan.is_for(book, hand) {
-        wanted = combination_of(plan, tables.sets, hand)
-        least.penalty() <= plan.cost(book)
+    invariant every partition: Partition {
+      if is_asked and partition.is_for(book, hand) {
+        wanted = combination_of(partition, tables.sets, hand)
+        least.penalty() <= partition.cost(book)
           or combinations.has(wanted)
           or combinations.will_have(wanted)
       }
@@ -80,18 +82,18 @@ simd fn search<T: Cost, capacity>(
       proof_only(hand),
     )
     least = min(least, least_of(costs))
-    prove every plan: Plan {
+    prove every partition: Partition {
       if is_asked
-          and plan.is_for(book, hand)
-          and combinations.has(combination_of(plan, tables.sets, hand)) {
-        least.penalty() <= plan.cost(book)
+          and partition.is_for(book, hand)
+          and combinations.has(combination_of(partition, tables.sets, hand)) {
+        least.penalty() <= partition.cost(book)
       }
     } by {
-      shows_plan(combinations, book, tables.sets, hand, plan)
+      shows_partition(combinations, book, tables.sets, hand, partition)
     }
 
     spec before = combinations
-    proof if is_asked { has_each_plan(before, book, tables.sets, hand) }
+    proof if is_asked { has_each_partition(before, book, tables.sets, hand) }
     if not combinations.advance(book, tables.sets) { return least }
     proof if is_asked {
       stays_for(before, combinations, book, tables.sets, hand, wilds)
@@ -113,45 +115,45 @@ inline fn costs_of_block<T: Cost, capacity>(
     and fields.sum(hand.words[wild_word]) <= capacity <= max_wilds
     and has_suits(tables, hand, pool, combinations.in_sets)
     and spare.are_for(book, hand.words[wild_word], capacity)
-  claim every plan: Plan {
+  claim every partition: Partition {
     every lane in 0..lane_count {
-      if is_asked and is_shown(book, hand, combinations, plan, lane) {
-        result[lane].penalty() <= plan.cost(book)
+      if is_asked and is_shown(book, hand, combinations, partition, lane) {
+        result[lane].penalty() <= partition.cost(book)
       }
     }
   }
 
   var costs = spare.costs<capacity + 1>(combinations.fewest_wilds, combinations.most_wilds)
-  prove every plan: Plan {
+  prove every partition: Partition {
     every lane in 0..lane_count {
-      if is_asked and is_shown(book, hand, combinations, plan, lane) {
-        reaches(book, costs, plan, lane, 1)
+      if is_asked and is_shown(book, hand, combinations, partition, lane) {
+        reaches(book, costs, partition, lane, 1)
       }
     }
   } by {
-    wilds_grow(plan.suits, 1, max_suits)
+    wilds_grow(partition.suits, 1, max_suits)
   }
 
   for suit in 1..book.suit_count {
-    invariant every plan: Plan {
+    invariant every partition: Partition {
       every lane in 0..lane_count {
-        if is_asked and is_shown(book, hand, combinations, plan, lane) {
-          reaches(book, costs, plan, lane, suit)
+        if is_asked and is_shown(book, hand, combinations, partition, lane) {
+          reaches(book, costs, partition, lane, suit)
         }
       }
     }
 
     in_suit = pool.suit_costs(combinations, suit, :keep_all)
     both = joined(costs, in_suit)
-    prove every plan: Plan {
+    prove every partition: Partition {
       every lane in 0..lane_count {
-        if is_asked and is_shown(book, hand, combinations, plan, lane) {
-          reaches(book, both, plan, lane, suit + 1)
+        if is_asked and is_shown(book, hand, combinations, partition, lane) {
+          reaches(book, both, partition, lane, suit + 1)
         }
       }
     } by {
-      looks_up_suit(book, tables, hand, combinations, pool, in_suit, plan, lane, suit)
-      joins_suit(book, costs, in_suit, both, plan, lane, suit)
+      looks_up_suit(book, tables, hand, combinations, pool, in_suit, partition, lane, suit)
+      joins_suit(book, costs, in_suit, both, partition, lane, suit)
     }
 
     costs = both
@@ -159,16 +161,16 @@ inline fn costs_of_block<T: Cost, capacity>(
 
   first = pool.suit_costs(combinations, 0, :keep_all)
   totals = total(costs, first, capacity)
-  prove every plan: Plan {
+  prove every partition: Partition {
     every lane in 0..lane_count {
-      if is_asked and is_shown(book, hand, combinations, plan, lane) {
-        totals[lane].penalty() <= plan.cost(book)
+      if is_asked and is_shown(book, hand, combinations, partition, lane) {
+        totals[lane].penalty() <= partition.cost(book)
       }
     }
   } by {
-    looks_up_suit(book, tables, hand, combinations, pool, first, plan, lane, 0)
-    has_no_more_suits(book, hand, plan, max_suits)
-    joins_first_suit(book, costs, first, totals[lane], plan, lane)
+    looks_up_suit(book, tables, hand, combinations, pool, first, partition, lane, 0)
+    has_no_more_suits(book, hand, partition, max_suits)
+    joins_first_suit(book, costs, first, totals[lane], partition, lane)
   }
 
   totals

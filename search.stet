@@ -8,7 +8,7 @@ import ./cost { Ending }
 import ./fast { FastTables }
 import ./fields
 import ./groups { costliest_wilds, melds }
-import ./plans { Plan, group_fits, is_floor, leaves_all_wilds, leaves_card, makes_group }
+import ./partitions { Partition, group_fits, is_floor, leaves_all_wilds, leaves_card, makes_group }
 import ./rules { Rulebook }
 import ./stranded
 
@@ -87,12 +87,14 @@ fn Search.branch(
     cost = @book.penalty(:natural(suit, rank))
     of_others = @branch(others, ending, min(best, limit) - cost)
     best = min(best, cost + of_others)
-    prove every plan: Plan {
-      if ending is :keep_all and plan.is_for(@book, hand) and plan.grouped(suit, rank) == 0 {
-        best <= plan.cost(@book)
+    prove every partition: Partition {
+      if ending is :keep_all
+          and partition.is_for(@book, hand)
+          and partition.grouped(suit, rank) == 0 {
+        best <= partition.cost(@book)
       }
     } by {
-      leaves_card(plan, @book, hand, others, suit, rank, of_others)
+      leaves_card(partition, @book, hand, others, suit, rank, of_others)
     }
   }
 
@@ -114,40 +116,42 @@ fn Search.least_with_group(
   floor: Int,
 ) -> Int {
   proved require @book.has(hand) and hand.starts_with(suit, rank)
-  claim every plan: Plan {
-    if ending is :keep_all and plan.is_for(@book, hand) and plan.grouped(suit, rank) > 0 {
-      result <= max(floor, plan.cost(@book))
+  claim every partition: Partition {
+    if ending is :keep_all and partition.is_for(@book, hand) and partition.grouped(suit, rank) > 0 {
+      result <= max(floor, partition.cost(@book))
     }
   }
 
   book = @book
-  prove every plan: Plan {
-    if plan.is_for(book, hand) and plan.grouped(suit, rank) > 0 {
-      plan.group_with(book, suit, rank).fits(book, hand, suit, rank)
+  prove every partition: Partition {
+    if partition.is_for(book, hand) and partition.grouped(suit, rank) > 0 {
+      partition.group_with(book, suit, rank).fits(book, hand, suit, rank)
     }
   } by {
-    group_fits(plan, book, hand, suit, rank)
+    group_fits(partition, book, hand, suit, rank)
   }
 
   var best = unreachable
   for (meld, rest) in melds(book, hand, suit, rank) {
-    invariant every plan: Plan {
-      if ending is :keep_all and plan.is_for(book, hand) and plan.grouped(suit, rank) > 0 {
-        best <= plan.cost(book) or _rest.will_visit(plan.group_with(book, suit, rank))
+    invariant every partition: Partition {
+      if ending is :keep_all
+          and partition.is_for(book, hand)
+          and partition.grouped(suit, rank) > 0 {
+        best <= partition.cost(book) or _rest.will_visit(partition.group_with(book, suit, rank))
       }
     }
 
     // allow(may-not-terminate): Each level has at least one card fewer.
     of_rest = @branch(rest, ending, min(best, limit))
-    prove every plan: Plan {
+    prove every partition: Partition {
       if ending is :keep_all
-          and plan.is_for(book, hand)
-          and plan.grouped(suit, rank) > 0
-          and meld.has_outline(plan.group_with(book, suit, rank), suit, rank) {
-        of_rest <= plan.cost(book)
+          and partition.is_for(book, hand)
+          and partition.grouped(suit, rank) > 0
+          and meld.has_outline(partition.group_with(book, suit, rank), suit, rank) {
+        of_rest <= partition.cost(book)
       }
     } by {
-      makes_group(plan, book, hand, suit, rank, meld, rest, of_rest)
+      makes_group(partition, book, hand, suit, rank, meld, rest, of_rest)
     }
 
     best = min(best, of_rest)

@@ -5,8 +5,8 @@ part proofs/stranded
 import ./cards { Cards, Rank, Suit, max_suits, wild_word }
 import ./cost { Ending }
 import ./fields
+import ./partitions { Partition, group_fits, is_floor }
 import ./picks { is_short_run }
-import ./plans { Plan, group_fits, is_floor }
 import ./rules { Limits, Rulebook }
 
 internal simd fn penalty(book: Rulebook, hand: Cards, ending: Ending) -> Int {
@@ -20,19 +20,19 @@ internal simd fn penalty(book: Rulebook, hand: Cards, ending: Ending) -> Int {
 
   var total = 0, costliest = 0
   for suit in 0..book.suit_count {
-    invariant every plan: Plan {
-      if plan.is_for(book, hand) { total <= book.weight_before(plan.leftover, suit) }
+    invariant every partition: Partition {
+      if partition.is_for(book, hand) { total <= book.weight_before(partition.leftover, suit) }
     }
 
     stranded = held[suit] & ~(in_sets | in_runs[suit])
     spec var done = 0
     for rank in fields.indexes(stranded) {
       invariant _rest.word == stranded and _rest.done == done
-      invariant every plan: Plan {
-        if plan.is_for(book, hand) {
+      invariant every partition: Partition {
+        if partition.is_for(book, hand) {
           total
-            <= book.weight_before(plan.leftover, suit)
-              + fields.weight_before(plan.leftover[suit], book.penalties[suit], _rest.done)
+            <= book.weight_before(partition.leftover, suit)
+              + fields.weight_before(partition.leftover[suit], book.penalties[suit], _rest.done)
         }
       }
 
@@ -43,10 +43,10 @@ internal simd fn penalty(book: Rulebook, hand: Cards, ending: Ending) -> Int {
 
       spec done = rank + 1
       proof is_unmarked(hand.words[suit], in_sets, in_runs[suit], rank)
-      prove every plan: Plan {
-        if plan.is_for(book, hand) { plan.grouped(suit, rank) == 0 }
+      prove every partition: Partition {
+        if partition.is_for(book, hand) { partition.grouped(suit, rank) == 0 }
       } by {
-        is_left_over(plan, book, hand, suit, rank, in_sets, in_runs[suit])
+        is_left_over(partition, book, hand, suit, rank, in_sets, in_runs[suit])
       }
 
       total += fields.get(hand.words[suit], rank) * book.penalties[suit][rank]
@@ -54,8 +54,8 @@ internal simd fn penalty(book: Rulebook, hand: Cards, ending: Ending) -> Int {
     }
   }
 
-  prove every plan: Plan {
-    book.weight_before(plan.leftover, book.suit_count) <= plan.cost(book)
+  prove every partition: Partition {
+    book.weight_before(partition.leftover, book.suit_count) <= partition.cost(book)
   }
 
   if ending is :discard_one { total - costliest } else { total }

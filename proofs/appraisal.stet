@@ -149,10 +149,10 @@ proof fn pile_is_worthless(values: Appraisal, is_suit: Bool, line: Int, pile: Pi
   }
 }
 
-// Whether it's fair, and the plan is for part of the whole.
-spec fn Appraisal.covers(self, book: Rulebook, hand: Cards, plan: Plan) -> Bool {
+// Whether it's fair, and the partition is for part of the whole.
+spec fn Appraisal.covers(self, book: Rulebook, hand: Cards, partition: Partition) -> Bool {
   @is_fair(book)
-    and plan.is_for(book, hand)
+    and partition.is_for(book, hand)
     and every row in 0..=wild_word { fields.is_part(hand.words[row], @whole.words[row]) }
 }
 
@@ -189,12 +189,18 @@ proof fn has_one_field(values: Appraisal, is_suit: Bool, line: Int, word: u64, o
   skips_fields(values, is_suit, line, word, 0, only)
 }
 
-proof fn suit_is_worthless(values: Appraisal, book: Rulebook, hand: Cards, plan: Plan, suit: Suit) {
-  require values.covers(book, hand, plan)
-  claim values.of_line(true, suit, plan.suits[suit].word, plan.suits[suit].wilds()) <= 0
+proof fn suit_is_worthless(
+  values: Appraisal,
+  book: Rulebook,
+  hand: Cards,
+  partition: Partition,
+  suit: Suit,
+) {
+  require values.covers(book, hand, partition)
+  claim values.of_line(true, suit, partition.suits[suit].word, partition.suits[suit].wilds()) <= 0
 
-  pile = plan.suits[suit]
-  wilds_grow(plan.suits, 0, max_suits)
+  pile = partition.suits[suit]
+  wilds_grow(partition.suits, 0, max_suits)
   fields.subtracts(values.whole.words[wild_word], hand.words[wild_word])
   prove fields.is_part(pile.word, values.whole.words[suit])
     and pile.wilds() <= fields.sum(values.whole.words[wild_word])
@@ -208,14 +214,20 @@ proof fn suit_is_worthless(values: Appraisal, book: Rulebook, hand: Cards, plan:
   pile_is_worthless(values, true, suit, pile)
 }
 
-proof fn rank_is_worthless(values: Appraisal, book: Rulebook, hand: Cards, plan: Plan, rank: Rank) {
-  require values.covers(book, hand, plan)
-  claim values.of_fields(false, rank, plan.ranks[rank].word, max_suits)
-      + values.of_wilds(plan.ranks[rank].wilds())
+proof fn rank_is_worthless(
+  values: Appraisal,
+  book: Rulebook,
+  hand: Cards,
+  partition: Partition,
+  rank: Rank,
+) {
+  require values.covers(book, hand, partition)
+  claim values.of_fields(false, rank, partition.ranks[rank].word, max_suits)
+      + values.of_wilds(partition.ranks[rank].wilds())
     <= 0
 
-  pile = plan.ranks[rank]
-  sets_are_in_column(plan, book, hand, rank)
+  pile = partition.ranks[rank]
+  sets_are_in_column(partition, book, hand, rank)
   fields.subtracts(values.whole.words[wild_word], hand.words[wild_word])
   prove every at, piece in pile.pieces {
     values.of_line(false, rank, piece.naturals, piece.wilds) <= 0
@@ -232,15 +244,21 @@ proof fn rank_is_worthless(values: Appraisal, book: Rulebook, hand: Cards, plan:
   pile_is_worthless(values, false, rank, pile)
 }
 
-proof fn ranks_are_worthless(values: Appraisal, book: Rulebook, hand: Cards, plan: Plan, end: Int) {
-  require values.covers(book, hand, plan), 0 <= end <= fields.per_word
-  claim values.of_columns(plan.ranks, end, max_suits)
-      + values.of_wilds(wilds_before(plan.ranks, end))
+proof fn ranks_are_worthless(
+  values: Appraisal,
+  book: Rulebook,
+  hand: Cards,
+  partition: Partition,
+  end: Int,
+) {
+  require values.covers(book, hand, partition), 0 <= end <= fields.per_word
+  claim values.of_columns(partition.ranks, end, max_suits)
+      + values.of_wilds(wilds_before(partition.ranks, end))
     <= 0
 
   if end > 0 {
-    ranks_are_worthless(values, book, hand, plan, end - 1)
-    rank_is_worthless(values, book, hand, plan, end - 1)
+    ranks_are_worthless(values, book, hand, partition, end - 1)
+    rank_is_worthless(values, book, hand, partition, end - 1)
   }
 }
 
@@ -249,30 +267,30 @@ proof fn shares_out_suit(
   values: Appraisal,
   book: Rulebook,
   hand: Cards,
-  plan: Plan,
+  partition: Partition,
   suit: Suit,
   end: Int,
 ) {
   require values.has_fair_cards(book), 0 <= end <= fields.per_word
   require every rank in 0..21 {
-    plan.grouped(suit, rank) + fields.get(plan.leftover[suit], rank)
+    partition.grouped(suit, rank) + fields.get(partition.leftover[suit], rank)
       == fields.get(hand.words[suit], rank)
   }
 
   claim values.of_fields(true, suit, hand.words[suit], end)
-    <= values.of_fields(true, suit, plan.suits[suit].word, end)
-      + values.of_columns(plan.ranks, end, suit + 1)
-      - values.of_columns(plan.ranks, end, suit)
-      + point * fields.weight_before(plan.leftover[suit], book.penalties[suit], end)
+    <= values.of_fields(true, suit, partition.suits[suit].word, end)
+      + values.of_columns(partition.ranks, end, suit + 1)
+      - values.of_columns(partition.ranks, end, suit)
+      + point * fields.weight_before(partition.leftover[suit], book.penalties[suit], end)
 
   if end > 0 {
     rank = end - 1
-    shares_out_suit(values, book, hand, plan, suit, rank)
+    shares_out_suit(values, book, hand, partition, suit, rank)
     shares_out_card(
       fields.get(hand.words[suit], rank),
-      fields.get(plan.suits[suit].word, rank),
-      fields.get(plan.ranks[rank].word, suit),
-      fields.get(plan.leftover[suit], rank),
+      fields.get(partition.suits[suit].word, rank),
+      fields.get(partition.ranks[rank].word, suit),
+      fields.get(partition.leftover[suit], rank),
       values.of_card(suit, rank),
       book.penalties[suit][rank],
     )
@@ -291,18 +309,24 @@ proof fn shares_out_card(
   claim held * value <= in_suit * value + in_sets * value + point * (left * penalty)
 }
 
-proof fn shares_out_suits(values: Appraisal, book: Rulebook, hand: Cards, plan: Plan, end: Int) {
-  require values.covers(book, hand, plan), 0 <= end <= max_suits
-  claim values.of_suits(hand.words, end) + values.of_wilds(wilds_before(plan.suits, end))
-    <= values.of_columns(plan.ranks, fields.per_word, end)
-      + point * book.weight_before(plan.leftover, end)
+proof fn shares_out_suits(
+  values: Appraisal,
+  book: Rulebook,
+  hand: Cards,
+  partition: Partition,
+  end: Int,
+) {
+  require values.covers(book, hand, partition), 0 <= end <= max_suits
+  claim values.of_suits(hand.words, end) + values.of_wilds(wilds_before(partition.suits, end))
+    <= values.of_columns(partition.ranks, fields.per_word, end)
+      + point * book.weight_before(partition.leftover, end)
 
   if end > 0 {
-    shares_out_suits(values, book, hand, plan, end - 1)
-    shares_out_suit(values, book, hand, plan, end - 1, fields.per_word)
-    suit_is_worthless(values, book, hand, plan, end - 1)
+    shares_out_suits(values, book, hand, partition, end - 1)
+    shares_out_suit(values, book, hand, partition, end - 1, fields.per_word)
+    suit_is_worthless(values, book, hand, partition, end - 1)
   } else {
-    has_no_columns(values, plan.ranks, fields.per_word)
+    has_no_columns(values, partition.ranks, fields.per_word)
   }
 }
 
@@ -335,11 +359,11 @@ proof fn worth_is_floor(values: Appraisal, book: Rulebook, hand: Cards, floor: I
     prove hand.count(cards.card_at(row, field)) <= values.whole.count(cards.card_at(row, field))
   }
 
-  prove every plan: Plan {
-    if plan.is_for(book, hand) { floor <= plan.cost(book) }
+  prove every partition: Partition {
+    if partition.is_for(book, hand) { floor <= partition.cost(book) }
   } by {
-    shares_out_suits(values, book, hand, plan, max_suits)
-    ranks_are_worthless(values, book, hand, plan, fields.per_word)
-    wilds_cost_their_worth(values, book, plan.leftover[wild_word], fields.per_word)
+    shares_out_suits(values, book, hand, partition, max_suits)
+    ranks_are_worthless(values, book, hand, partition, fields.per_word)
+    wilds_cost_their_worth(values, book, partition.leftover[wild_word], fields.per_word)
   }
 }

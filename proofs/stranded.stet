@@ -10,7 +10,7 @@ proof fn is_unmarked(word: u64, a: u64, b: u64, rank: Rank) {
 }
 
 proof fn is_left_over(
-  plan: Plan,
+  partition: Partition,
   book: Rulebook,
   hand: Cards,
   suit: Suit,
@@ -20,15 +20,15 @@ proof fn is_left_over(
 ) {
   spec wilds = fields.sum(hand.words[wild_word])
 
-  require plan.is_for(book, hand), not is_marked(in_sets, rank), not is_marked(in_runs, rank)
+  require partition.is_for(book, hand), not is_marked(in_sets, rank), not is_marked(in_runs, rank)
   require marks_sets(book, hand, wilds, in_sets),
     marks_runs(book.runs, fields.present(hand.words[suit]), wilds, in_runs)
 
-  claim plan.grouped(suit, rank) == 0
+  claim partition.grouped(suit, rank) == 0
 
-  if plan.grouped(suit, rank) > 0 {
-    group_fits(plan, book, hand, suit, rank)
-    group = plan.group_with(book, suit, rank)
+  if partition.grouped(suit, rank) > 0 {
+    group_fits(partition, book, hand, suit, rank)
+    group = partition.group_with(book, suit, rank)
     if group.is_run {
       prove is_run_of(book.runs, fields.present(hand.words[suit]), group.naturals, group.wilds)
     } else {

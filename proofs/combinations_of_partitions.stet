@@ -1,4 +1,4 @@
-// Why each plan's sets are one of a hand's combinations.
+// Why each partition's sets are one of a hand's combinations.
 part of combinations
 
 spec fn has_no_sets(book: Rulebook, column: u64, lacked: Int) -> Bool {
@@ -139,11 +139,15 @@ spec fn choice_of(sets: SetChoices, column: u64, lacked: Int, made: Pile) -> Int
   range_list(0, count).find_where(index => offers(sets.chunks, listing, index, column, made)) else 0
 }
 
-internal spec fn combination_of(plan: Plan, sets: SetChoices, hand: Cards) -> Combination {
+internal spec fn combination_of(
+  partition: Partition,
+  sets: SetChoices,
+  hand: Cards,
+) -> Combination {
   opaque
   spec wilds = fields.sum(hand.words[wild_word])
   claim every rank in 0..21 {
-    result.at(rank) == choice_of(sets, hand.column(rank), wilds, plan.ranks[rank])
+    result.at(rank) == choice_of(sets, hand.column(rank), wilds, partition.ranks[rank])
   }
 
   Combination {
@@ -152,7 +156,7 @@ internal spec fn combination_of(plan: Plan, sets: SetChoices, hand: Cards) -> Co
         sets,
         hand.column(rank),
         fields.sum(hand.words[wild_word]),
-        plan.ranks[rank],
+        partition.ranks[rank],
       )
     ),
   }
@@ -174,131 +178,134 @@ proof fn is_offered(
   book: Rulebook,
   sets: SetChoices,
   hand: Cards,
-  plan: Plan,
+  partition: Partition,
   at: Int,
 ) {
   require block.are_for_penalty(book, sets, hand),
-    plan.is_for(book, hand),
+    partition.is_for(book, hand),
     0 <= at < block.set_rank_count
 
   spec rank = block.ranks()[at].rank
-  spec choice = combination_of(plan, sets, hand).at(rank)
+  spec choice = combination_of(partition, sets, hand).at(rank)
   claim 0 <= choice < block.ranks()[at].choice_count
   claim offers(
     sets.chunks,
     sets.listing_of(hand.column(rank)),
     choice,
     hand.column(rank),
-    plan.ranks[rank],
+    partition.ranks[rank],
   )
 
-  sets_are_in_column(plan, book, hand, rank)
+  sets_are_in_column(partition, book, hand, rank)
   wilds = fields.sum(hand.words[wild_word])
   listing = sets.listing_of(hand.column(rank))
   prove block.ranks()[at].is_for(book, sets, hand.column(rank), wilds)
   prove any index in 0..listing.counts[wilds] {
-    offers(sets.chunks, listing, index, hand.column(rank), plan.ranks[rank])
+    offers(sets.chunks, listing, index, hand.column(rank), partition.ranks[rank])
   }
 }
 
-internal proof fn has_each_plan(
+internal proof fn has_each_partition(
   block: Combinations,
   book: Rulebook,
   sets: SetChoices,
   hand: Cards,
 ) {
   require block.are_for_penalty(book, sets, hand)
-  claim every plan: Plan {
-    if plan.is_for(book, hand) { is_possible(block.ranks(), combination_of(plan, sets, hand)) }
+  claim every partition: Partition {
+    if partition.is_for(book, hand) {
+      is_possible(block.ranks(), combination_of(partition, sets, hand))
+    }
   } by {
     prove every at in 0..block.set_rank_count {
       0
-        <= combination_of(plan, sets, hand).at(block.ranks()[at].rank)
+        <= combination_of(partition, sets, hand).at(block.ranks()[at].rank)
         < block.ranks()[at].choice_count
     } by {
-      is_offered(block, book, sets, hand, plan, at)
+      is_offered(block, book, sets, hand, partition, at)
     }
   }
 }
 
-// Whether a lane has room for the wild cards of the plan's sets, and leaves the plan's holdings.
+// Whether a lane has room for the wild cards of the partition's sets, and leaves the partition's
+// holdings.
 internal spec fn Combinations.shows(
   self,
   lane: Int,
-  plan: Plan,
+  partition: Partition,
   hand: Cards,
   suit_count: Int,
 ) -> Bool {
   0 <= lane < lane_count
     and fields.is_filter(@in_sets)
     and @fewest_wilds[lane]
-      <= plan.wilds_in_sets()
+      <= partition.wilds_in_sets()
       <= @most_wilds[lane]
       <= max_wilds * max_set_ranks
     and every suit in 0..min(suit_count, max_suits) {
-      (whole, part) = (hand.words[suit] & @in_sets, plan.holding(suit) & @in_sets)
+      (whole, part) = (hand.words[suit] & @in_sets, partition.holding(suit) & @in_sets)
       fields.is_part(part, whole)
-        and (hand.words[suit] & ~@in_sets) | part == plan.holding(suit)
+        and (hand.words[suit] & ~@in_sets) | part == partition.holding(suit)
         and @holdings[suit][lane] == fields.position(whole, part, 0) % 256
     }
 }
 
-internal proof fn shows_plan(
+internal proof fn shows_partition(
   block: Combinations,
   book: Rulebook,
   sets: SetChoices,
   hand: Cards,
-  plan: Plan,
+  partition: Partition,
 ) {
   require block.are_for_penalty(book, sets, hand),
     block.is_ready(),
     block.is_filled(sets, book.suit_count)
-  require plan.is_for(book, hand), block.has(combination_of(plan, sets, hand))
-  claim any lane in 0..lane_count { block.shows(lane, plan, hand, book.suit_count) }
+  require partition.is_for(book, hand), block.has(combination_of(partition, sets, hand))
+  claim any lane in 0..lane_count { block.shows(lane, partition, hand, book.suit_count) }
 
   prove every rank in 0..21 {
-    fields.get(block.in_sets, rank) != 0 or plan.ranks[rank].word == 0
+    fields.get(block.in_sets, rank) != 0 or partition.ranks[rank].word == 0
   } by {
-    sets_are_in_column(plan, book, hand, rank)
+    sets_are_in_column(partition, book, hand, rank)
   }
 
   prove every lane in 0..lane_count {
-    if is_chosen(block.ranks(), block.fraction(lane), combination_of(plan, sets, hand)) {
-      block.shows(lane, plan, hand, book.suit_count)
+    if is_chosen(block.ranks(), block.fraction(lane), combination_of(partition, sets, hand)) {
+      block.shows(lane, partition, hand, book.suit_count)
     }
   } by {
     prove every at in 0..block.set_rank_count {
-      makes_sets(block, sets, hand, plan, block.fraction(lane), at)
+      makes_sets(block, sets, hand, partition, block.fraction(lane), at)
     } by {
-      is_offered(block, book, sets, hand, plan, at)
+      is_offered(block, book, sets, hand, partition, at)
     }
 
-    adds_up(block, book, sets, hand, plan, block.fraction(lane), 0, 0, 0)
+    adds_up(block, book, sets, hand, partition, block.fraction(lane), 0, 0, 0)
     prove every suit in 0..book.suit_count {
-      (whole, part) = (hand.words[suit] & block.in_sets, plan.holding(suit) & block.in_sets)
+      (whole, part) = (hand.words[suit] & block.in_sets, partition.holding(suit) & block.in_sets)
       fields.is_part(part, whole)
-        and (hand.words[suit] & ~block.in_sets) | part == plan.holding(suit)
+        and (hand.words[suit] & ~block.in_sets) | part == partition.holding(suit)
         and block.holdings[suit][lane] == fields.position(whole, part, 0) % 256
     } by {
-      adds_up(block, book, sets, hand, plan, block.fraction(lane), suit, 0, 0)
+      adds_up(block, book, sets, hand, partition, block.fraction(lane), suit, 0, 0)
       fields.filters(hand.words[suit], block.in_sets)
-      fields.filters(plan.holding(suit), block.in_sets)
-      fields.joins_filtered(hand.words[suit], plan.holding(suit), block.in_sets)
+      fields.filters(partition.holding(suit), block.in_sets)
+      fields.joins_filtered(hand.words[suit], partition.holding(suit), block.in_sets)
     }
   }
 }
 
-// Whether a fraction's choice for one set rank is the plan's.
+// Whether a fraction's choice for one set rank is the partition's.
 spec fn makes_sets(
   block: Combinations,
   sets: SetChoices,
   hand: Cards,
-  plan: Plan,
+  partition: Partition,
   fraction: u16,
   at: Int,
 ) -> Bool {
   set_rank = block.ranks().get(at) else return false
-  (made, choice) = (plan.ranks[set_rank.rank], choice_at(block.ranks(), fraction, at))
+  (made, choice) = (partition.ranks[set_rank.rank], choice_at(block.ranks(), fraction, at))
   sets.chunks.get(set_rank.chunk) is some(chunk)
     and chunk.is_of(hand.column(set_rank.rank))
     and chunk.takes(choice, made.word)
@@ -311,19 +318,19 @@ proof fn adds_up(
   book: Rulebook,
   sets: SetChoices,
   hand: Cards,
-  plan: Plan,
+  partition: Partition,
   fraction: u16,
   suit: Suit,
   rank: Int,
   at: Int,
 ) {
-  require block.are_for_penalty(book, sets, hand), plan.is_for(book, hand)
+  require block.are_for_penalty(book, sets, hand), partition.is_for(book, hand)
   require every other in 0..21 {
-    fields.get(block.in_sets, other) != 0 or plan.ranks[other].word == 0
+    fields.get(block.in_sets, other) != 0 or partition.ranks[other].word == 0
   }
 
   require every other in 0..block.set_rank_count {
-    makes_sets(block, sets, hand, plan, fraction, other)
+    makes_sets(block, sets, hand, partition, fraction, other)
   }
 
   require 0 <= rank <= 21, 0 <= at <= block.set_rank_count
@@ -332,22 +339,25 @@ proof fn adds_up(
 
   spec ranks = block.ranks()
   claim fewest_from(ranks, sets.chunks, fraction, at)
-    <= plan.wilds_in_sets() - wilds_before(plan.ranks, rank)
+    <= partition.wilds_in_sets() - wilds_before(partition.ranks, rank)
     <= most_from(ranks, sets.chunks, fraction, at)
-  claim holding_from(ranks, sets.chunks, fraction, suit, at)
-    == fields.position(hand.words[suit] & block.in_sets, plan.holding(suit) & block.in_sets, rank)
+  claim holding_from(ranks, sets.chunks, fraction, suit, at) == fields.position(
+    hand.words[suit] & block.in_sets,
+    partition.holding(suit) & block.in_sets,
+    rank,
+  )
 
   if rank == 21 { return }
 
   fields.filters(hand.words[suit], block.in_sets)
-  fields.filters(plan.holding(suit), block.in_sets)
+  fields.filters(partition.holding(suit), block.in_sets)
   if fields.get(block.in_sets, rank) == 0 {
-    adds_up(block, book, sets, hand, plan, fraction, suit, rank + 1, at)
+    adds_up(block, book, sets, hand, partition, fraction, suit, rank + 1, at)
   } else {
     prove at < block.set_rank_count and ranks[at].rank == rank
-    prove makes_sets(block, sets, hand, plan, fraction, at)
-    prove fields.get(plan.holding(suit), rank)
-      == fields.get(hand.words[suit], rank) - fields.get(plan.ranks[rank].word, suit)
-    adds_up(block, book, sets, hand, plan, fraction, suit, rank + 1, at + 1)
+    prove makes_sets(block, sets, hand, partition, fraction, at)
+    prove fields.get(partition.holding(suit), rank)
+      == fields.get(hand.words[suit], rank) - fields.get(partition.ranks[rank].word, suit)
+    adds_up(block, book, sets, hand, partition, fraction, suit, rank + 1, at + 1)
   }
 }

@@ -1,21 +1,27 @@
-// Lemmas that take one card or one group out of a plan.
-part of plans
+// Lemmas that take one card or one group out of a partition.
+part of partitions
 
-internal proof fn group_fits(plan: Plan, book: Rulebook, hand: Cards, suit: Suit, rank: Rank) {
-  require plan.is_for(book, hand), plan.grouped(suit, rank) > 0
-  claim plan.group_with(book, suit, rank).fits(book, hand, suit, rank)
+internal proof fn group_fits(
+  partition: Partition,
+  book: Rulebook,
+  hand: Cards,
+  suit: Suit,
+  rank: Rank,
+) {
+  require partition.is_for(book, hand), partition.grouped(suit, rank) > 0
+  claim partition.group_with(book, suit, rank).fits(book, hand, suit, rank)
 
-  unfold plan.group_with(book, suit, rank)
-  if fields.get(plan.suits[suit].word, rank) == 0 {
-    sets_are_in_column(plan, book, hand, rank)
-    at = plan.ranks[rank].find(suit)
-    prove plan.ranks[rank].without(at).wilds() >= 0
-      and is_across_suits(book, plan.ranks[rank].pieces[at])
+  unfold partition.group_with(book, suit, rank)
+  if fields.get(partition.suits[suit].word, rank) == 0 {
+    sets_are_in_column(partition, book, hand, rank)
+    at = partition.ranks[rank].find(suit)
+    prove partition.ranks[rank].without(at).wilds() >= 0
+      and is_across_suits(book, partition.ranks[rank].pieces[at])
   } else {
-    wilds_grow(plan.suits, 0, max_suits)
-    at = plan.suits[suit].find(rank)
-    piece = plan.suits[suit].pieces[at]
-    prove plan.suits[suit].without(at).wilds() >= 0 and suit_rules(book, suit).tries(piece)
+    wilds_grow(partition.suits, 0, max_suits)
+    at = partition.suits[suit].find(rank)
+    piece = partition.suits[suit].pieces[at]
+    prove partition.suits[suit].without(at).wilds() >= 0 and suit_rules(book, suit).tries(piece)
     if not is_short_run(book.runs, piece.naturals, piece.wilds) {
       fields.is_one_field(piece.naturals, rank)
       fields.sum_of_one(
@@ -46,9 +52,9 @@ proof fn replaces_word(book: Rulebook, words: [u64], row: Int, word: u64, end: I
   if end > 0 { replaces_word(book, words, row, word, end - 1) }
 }
 
-// A plan that leaves a card over costs that much more than a plan for the other cards.
+// A partition that leaves a card over costs that much more than a partition for the other cards.
 internal proof fn leaves_card(
-  plan: Plan,
+  partition: Partition,
   book: Rulebook,
   hand: Cards,
   others: Cards,
@@ -56,8 +62,8 @@ internal proof fn leaves_card(
   rank: Rank,
   floor: Int,
 ) {
-  require plan.is_for(book, hand),
-    fields.get(plan.leftover[suit], rank) > 0,
+  require partition.is_for(book, hand),
+    fields.get(partition.leftover[suit], rank) > 0,
     is_floor(book, others, floor)
   require every row in 0..=wild_word {
     every field in 0..21 {
@@ -66,47 +72,55 @@ internal proof fn leaves_card(
     }
   }
 
-  claim floor + book.penalties[suit][rank] <= plan.cost(book)
+  claim floor + book.penalties[suit][rank] <= partition.cost(book)
 
-  fields.takes_one(plan.leftover[suit], rank)
-  fields.weighs_less(plan.leftover[suit], rank, book.penalties[suit])
+  fields.takes_one(partition.leftover[suit], rank)
+  fields.weighs_less(partition.leftover[suit], rank, book.penalties[suit])
   fields.same_counts(others.words[wild_word], hand.words[wild_word])
-  less = plan.leftover[suit] - fields.unit(rank)
-  replaces_word(book, plan.leftover, suit, less, wild_word + 1)
-  prove Plan { ..plan, leftover: plan.leftover.with_item_at(suit, less) }.is_for(book, others)
+  less = partition.leftover[suit] - fields.unit(rank)
+  replaces_word(book, partition.leftover, suit, less, wild_word + 1)
+  prove Partition { ..partition, leftover: partition.leftover.with_item_at(suit, less) }.is_for(
+    book, others,
+  )
 }
 
-// The plan without the group that `group_with` finds.
-spec fn Plan.without_group(self, suit: Suit, rank: Rank) -> Plan {
+// The partition without the group that `group_with` finds.
+spec fn Partition.without_group(self, suit: Suit, rank: Rank) -> Partition {
   require @grouped(suit, rank) > 0
 
   if fields.get(@suits[suit].word, rank) == 0 {
-    Plan { ..self, ranks: @ranks.with_item_at(rank, @ranks[rank].without(@ranks[rank].find(suit))) }
+    Partition {
+      ..self,
+      ranks: @ranks.with_item_at(rank, @ranks[rank].without(@ranks[rank].find(suit))),
+    }
   } else {
-    Plan { ..self, suits: @suits.with_item_at(suit, @suits[suit].without(@suits[suit].find(rank))) }
+    Partition {
+      ..self,
+      suits: @suits.with_item_at(suit, @suits[suit].without(@suits[suit].find(rank))),
+    }
   }
 }
 
-proof fn takes_out_group(plan: Plan, book: Rulebook, suit: Suit, rank: Rank, meld: Meld) {
-  require plan.is_allowed(book),
-    plan.grouped(suit, rank) > 0,
-    meld.has_outline(plan.group_with(book, suit, rank), suit, rank)
+proof fn takes_out_group(partition: Partition, book: Rulebook, suit: Suit, rank: Rank, meld: Meld) {
+  require partition.is_allowed(book),
+    partition.grouped(suit, rank) > 0,
+    meld.has_outline(partition.group_with(book, suit, rank), suit, rank)
 
-  spec rest = plan.without_group(suit, rank)
-  claim rest.is_allowed(book) and rest.leftover == plan.leftover
-  claim rest.wilds_in_groups() == plan.wilds_in_groups() - fields.sum(meld.wilds())
+  spec rest = partition.without_group(suit, rank)
+  claim rest.is_allowed(book) and rest.leftover == partition.leftover
+  claim rest.wilds_in_groups() == partition.wilds_in_groups() - fields.sum(meld.wilds())
   claim every row in 0..max_suits {
     every field in 0..21 {
-      rest.grouped(row, field) == plan.grouped(row, field) - meld.count(row, field)
+      rest.grouped(row, field) == partition.grouped(row, field) - meld.count(row, field)
     }
   }
 
-  unfold plan.group_with(book, suit, rank)
-  if fields.get(plan.suits[suit].word, rank) == 0 {
-    replaces_pile(plan.ranks, rank, rest.ranks[rank], fields.per_word)
+  unfold partition.group_with(book, suit, rank)
+  if fields.get(partition.suits[suit].word, rank) == 0 {
+    replaces_pile(partition.ranks, rank, rest.ranks[rank], fields.per_word)
   } else {
-    replaces_pile(plan.suits, suit, rest.suits[suit], max_suits)
-    piece = plan.suits[suit].pieces[plan.suits[suit].find(rank)]
+    replaces_pile(partition.suits, suit, rest.suits[suit], max_suits)
+    piece = partition.suits[suit].pieces[partition.suits[suit].find(rank)]
     prove suit_rules(book, suit).tries(piece)
     prove every row in 0..max_suits {
       every field in 0..21 {
@@ -118,10 +132,10 @@ proof fn takes_out_group(plan: Plan, book: Rulebook, suit: Suit, rank: Rank, mel
   }
 }
 
-// A plan that has a group costs no less than some plan for what the group leaves, even if the group
-// takes other wild cards, as long as those are the costliest.
+// A partition that has a group costs no less than some partition for what the group leaves, even if
+// the group takes other wild cards, as long as those are the costliest.
 internal proof fn makes_group(
-  plan: Plan,
+  partition: Partition,
   book: Rulebook,
   hand: Cards,
   suit: Suit,
@@ -130,16 +144,16 @@ internal proof fn makes_group(
   rest: Cards,
   floor: Int,
 ) {
-  require plan.is_for(book, hand),
-    plan.grouped(suit, rank) > 0,
-    meld.has_outline(plan.group_with(book, suit, rank), suit, rank)
+  require partition.is_for(book, hand),
+    partition.grouped(suit, rank) > 0,
+    meld.has_outline(partition.group_with(book, suit, rank), suit, rank)
   require meld.leaves(hand, rest),
     is_costliest(book, meld.wilds(), hand.words[wild_word]),
     is_floor(book, rest, floor)
-  claim floor <= plan.cost(book)
+  claim floor <= partition.cost(book)
 
-  takes_out_group(plan, book, suit, rank, meld)
-  (held, kept, left) = (hand.words[wild_word], rest.words[wild_word], plan.leftover[wild_word])
+  takes_out_group(partition, book, suit, rank, meld)
+  (held, kept, left) = (hand.words[wild_word], rest.words[wild_word], partition.leftover[wild_word])
   prove every kind in 0..21 {
     fields.get(meld.wilds(), kind) + fields.get(kept, kind) == fields.get(held, kind)
   } by {
@@ -147,12 +161,13 @@ internal proof fn makes_group(
   }
 
   fields.sums_add(meld.wilds(), kept, held, fields.per_word)
-  smaller = plan.without_group(suit, rank)
+  smaller = partition.without_group(suit, rank)
   cheaper = swapped(left, kept, book.penalties[wild_word])
-  replaces_word(book, plan.leftover, wild_word, cheaper, wild_word + 1)
-  prove Plan { ..smaller, leftover: plan.leftover.with_item_at(wild_word, cheaper) }.is_for(
-    book, rest,
-  )
+  replaces_word(book, partition.leftover, wild_word, cheaper, wild_word + 1)
+  prove Partition {
+    ..smaller,
+    leftover: partition.leftover.with_item_at(wild_word, cheaper),
+  }.is_for(book, rest)
 }
 
 // As many of the kept cards as are left. Each is the same card, or takes the place of one that
@@ -202,20 +217,20 @@ internal proof fn leaves_all_wilds(book: Rulebook, hand: Cards) {
   require every suit in 0..max_suits { hand.words[suit] == 0 }
   claim is_floor(book, hand, fields.weight(hand.words[wild_word], book.penalties[wild_word]))
 
-  prove every plan: Plan {
-    if plan.is_for(book, hand) { plan.leftover[wild_word] == hand.words[wild_word] }
+  prove every partition: Partition {
+    if partition.is_for(book, hand) { partition.leftover[wild_word] == hand.words[wild_word] }
   } by {
-    prove every suit in 0..max_suits { plan.suits[suit].word == 0 } by {
-      fields.same_counts(plan.suits[suit].word, 0)
+    prove every suit in 0..max_suits { partition.suits[suit].word == 0 } by {
+      fields.same_counts(partition.suits[suit].word, 0)
     }
 
-    prove every rank in 0..21 { plan.ranks[rank].word == 0 } by {
-      fields.same_counts(plan.ranks[rank].word, 0)
+    prove every rank in 0..21 { partition.ranks[rank].word == 0 } by {
+      fields.same_counts(partition.ranks[rank].word, 0)
     }
 
-    has_no_wilds(plan.suits, max_suits)
-    fields.subtracts(hand.words[wild_word], plan.leftover[wild_word])
-    fields.sum_is_zero(hand.words[wild_word] - plan.leftover[wild_word])
+    has_no_wilds(partition.suits, max_suits)
+    fields.subtracts(hand.words[wild_word], partition.leftover[wild_word])
+    fields.sum_is_zero(hand.words[wild_word] - partition.leftover[wild_word])
   }
 }
 

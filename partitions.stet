@@ -1,9 +1,10 @@
 // How the proofs describe a grouping of a whole hand.
 //
-// A *plan* has only groups that can't be split in two, since those are all that the searches try. A
-// *floor* is a number that no plan's leftovers cost less than.
+// A *partition* has only groups that can't be split in two, since those are all that the searches
+// try. A
+// *floor* is a number that no partition's leftovers cost less than.
 
-part proofs/plans, proofs/plans_of_groupings
+part proofs/partitions, proofs/partitions_of_groupings
 
 import ./cards { Card, Cards, Rank, Suit, card_at, max_suits, wild_word }
 import ./fields
@@ -17,7 +18,7 @@ import ./suit_costs { suit_rules }
 import ./terms { cannot_be_beaten, copies_in, is_group, is_grouping_of, wilds_in }
 
 // The groups inside each suit, each rank's sets that span suits, and the words that are left over.
-internal spec data Plan { suits: List<Pile>, ranks: List<Pile>, leftover: List<u64> }
+internal spec data Partition { suits: List<Pile>, ranks: List<Pile>, leftover: List<u64> }
   where suits.size == max_suits and ranks.size == fields.per_word and leftover.size == wild_word + 1
 
 internal spec fn wilds_before(piles: [Pile], end: Int) -> Int {
@@ -37,13 +38,13 @@ internal proof fn wilds_grow(piles: [Pile], start: Int, end: Int) {
   if start < end { wilds_grow(piles, start, end - 1) }
 }
 
-internal spec fn Plan.wilds_in_sets(self) -> Int { wilds_before(@ranks, fields.per_word) }
+internal spec fn Partition.wilds_in_sets(self) -> Int { wilds_before(@ranks, fields.per_word) }
 
-internal spec fn Plan.wilds_in_groups(self) -> Int {
+internal spec fn Partition.wilds_in_groups(self) -> Int {
   wilds_before(@suits, max_suits) + @wilds_in_sets()
 }
 
-internal spec fn Plan.is_allowed(self, book: Rulebook) -> Bool {
+internal spec fn Partition.is_allowed(self, book: Rulebook) -> Bool {
   (every suit in 0..max_suits {
     every piece in @suits[suit].pieces { suit_rules(book, suit).tries(piece) }
   })
@@ -53,12 +54,12 @@ internal spec fn Plan.is_allowed(self, book: Rulebook) -> Bool {
 }
 
 // How many copies of a natural card its groups have.
-internal spec fn Plan.grouped(self, suit: Suit, rank: fields.Index) -> Int {
+internal spec fn Partition.grouped(self, suit: Suit, rank: fields.Index) -> Int {
   fields.get(@suits[suit].word, rank) + fields.get(@ranks[rank].word, suit)
 }
 
 // Whether it has just the hand's cards.
-internal spec fn Plan.is_for(self, book: Rulebook, hand: Cards) -> Bool {
+internal spec fn Partition.is_for(self, book: Rulebook, hand: Cards) -> Bool {
   @is_allowed(book)
     and (every row in 0..=wild_word { fields.is_part(@leftover[row], hand.words[row]) })
     and (every suit in 0..max_suits {
@@ -70,28 +71,33 @@ internal spec fn Plan.is_for(self, book: Rulebook, hand: Cards) -> Bool {
     and @wilds_in_groups() + fields.sum(@leftover[wild_word]) == fields.sum(hand.words[wild_word])
 }
 
-internal spec fn Plan.cost(self, book: Rulebook) -> Int {
+internal spec fn Partition.cost(self, book: Rulebook) -> Int {
   book.weight_before(@leftover, wild_word + 1)
 }
 
 internal spec fn is_floor(book: Rulebook, hand: Cards, penalty: Int) -> Bool {
-  every plan: Plan {
-    if plan.is_for(book, hand) { penalty <= plan.cost(book) }
+  every partition: Partition {
+    if partition.is_for(book, hand) { penalty <= partition.cost(book) }
   }
 }
 
 // What the sets across suits leave of a suit.
-internal spec fn Plan.holding(self, suit: Suit) -> u64 {
+internal spec fn Partition.holding(self, suit: Suit) -> u64 {
   fields.capped_sum(@suits[suit].word, @leftover[suit])
 }
 
-internal proof fn sets_are_in_column(plan: Plan, book: Rulebook, hand: Cards, rank: fields.Index) {
-  require plan.is_for(book, hand)
-  claim fields.is_part(plan.ranks[rank].word, hand.column(rank))
-  claim plan.ranks[rank].is_sets(book, fields.sum(hand.words[wild_word]))
+internal proof fn sets_are_in_column(
+  partition: Partition,
+  book: Rulebook,
+  hand: Cards,
+  rank: fields.Index,
+) {
+  require partition.is_for(book, hand)
+  claim fields.is_part(partition.ranks[rank].word, hand.column(rank))
+  claim partition.ranks[rank].is_sets(book, fields.sum(hand.words[wild_word]))
 
-  wilds_grow(plan.ranks, 0, fields.per_word)
-  prove every suit in max_suits..21 { fields.get(plan.ranks[rank].word, suit) == 0 }
+  wilds_grow(partition.ranks, 0, fields.per_word)
+  prove every suit in max_suits..21 { fields.get(partition.ranks[rank].word, suit) == 0 }
 }
 
 // One group. A run's natural cards are a suit's word, and a set's are a column.
@@ -112,8 +118,8 @@ internal spec fn Outline.fits(self, book: Rulebook, hand: Cards, suit: Suit, ran
     }
 }
 
-// One of the plan's groups that has a copy of this card.
-internal spec fn Plan.group_with(self, book: Rulebook, suit: Suit, rank: Rank) -> Outline {
+// One of the partition's groups that has a copy of this card.
+internal spec fn Partition.group_with(self, book: Rulebook, suit: Suit, rank: Rank) -> Outline {
   opaque
 
   require @grouped(suit, rank) > 0

@@ -1,6 +1,6 @@
-// Why every grouping that the rules allow has a plan with the same leftovers. So a floor for the
-// plans is one for all groupings.
-part of plans
+// Why every grouping that the rules allow has a partition with the same leftovers. So a floor for
+// the partitions is one for all groupings.
+part of partitions
 
 internal proof fn floor_cannot_be_beaten(book: Rulebook, hand: Cards, penalty: Int) {
   require book.has(hand), is_floor(book, hand, penalty)
@@ -9,11 +9,11 @@ internal proof fn floor_cannot_be_beaten(book: Rulebook, hand: Cards, penalty: I
   prove every other: Grouping {
     if is_grouping_of(book.rules, hand, other) { penalty <= terms.cost(book.rules, other.leftover) }
   } by {
-    has_plan(book, hand, other, penalty)
+    has_partition(book, hand, other, penalty)
   }
 }
 
-proof fn has_plan(book: Rulebook, hand: Cards, grouping: Grouping, penalty: Int) {
+proof fn has_partition(book: Rulebook, hand: Cards, grouping: Grouping, penalty: Int) {
   require book.has(hand), is_floor(book, hand, penalty), is_grouping_of(book.rules, hand, grouping)
   claim penalty <= terms.cost(book.rules, grouping.leftover)
 
@@ -23,7 +23,7 @@ proof fn has_plan(book: Rulebook, hand: Cards, grouping: Grouping, penalty: Int)
     copies(cards, card) + leftover.count(card) == hand.count(card)
   }
 
-  plan = plan_of(book, grouping.groups, leftover)
+  partition = partition_of(book, grouping.groups, leftover)
   wilds = packed(cards, :wilds)
   counts_wilds(book, cards)
   prove every row in 0..=wild_word {
@@ -41,7 +41,7 @@ proof fn has_plan(book: Rulebook, hand: Cards, grouping: Grouping, penalty: Int)
   }
 
   fields.sums_add(wilds, leftover.words[wild_word], hand.words[wild_word], fields.per_word)
-  prove plan.is_for(book, hand)
+  prove partition.is_for(book, hand)
   cost_is_weight(book, leftover)
 }
 
@@ -331,17 +331,17 @@ proof fn splits(book: Rulebook, kind: GroupKind, cards: [Card], at: Int) {
   claim wilds_in(cards[..at]) + wilds_in(cards[at..]) == wilds_in(cards)
 }
 
-// Building the plan.
+// Building the partition.
 
 // Whether its groups are made of these cards.
-spec fn Plan.holds(self, book: Rulebook, cards: [Card]) -> Bool {
+spec fn Partition.holds(self, book: Rulebook, cards: [Card]) -> Bool {
   @is_allowed(book) and @wilds_in_groups() == wilds_in(cards) and every suit in 0..max_suits {
     every rank in 0..21 { @grouped(suit, rank) == copies(cards, :natural(suit, rank)) }
   }
 }
 
-// Whether it has the other plan's groups, and more that are made of these cards.
-spec fn Plan.adds(self, book: Rulebook, other: Plan, cards: [Card]) -> Bool {
+// Whether it has the other partition's groups, and more that are made of these cards.
+spec fn Partition.adds(self, book: Rulebook, other: Partition, cards: [Card]) -> Bool {
   @is_allowed(book)
     and @leftover == other.leftover
     and @wilds_in_groups() == other.wilds_in_groups() + wilds_in(cards)
@@ -352,7 +352,7 @@ spec fn Plan.adds(self, book: Rulebook, other: Plan, cards: [Card]) -> Bool {
     }
 }
 
-spec fn Plan.has_room(self, book: Rulebook, cards: [Card]) -> Bool {
+spec fn Partition.has_room(self, book: Rulebook, cards: [Card]) -> Bool {
   @is_allowed(book) and every suit in 0..max_suits {
     every rank in 0..21 {
       @grouped(suit, rank) + copies(cards, :natural(suit, rank)) <= fields.max_count
@@ -360,13 +360,13 @@ spec fn Plan.has_room(self, book: Rulebook, cards: [Card]) -> Bool {
   }
 }
 
-spec fn Plan.with_suit_piece(
+spec fn Partition.with_suit_piece(
   self,
   book: Rulebook,
   suit: Suit,
   piece: Piece,
   cards: [Card],
-) -> Plan {
+) -> Partition {
   opaque
 
   require @has_room(book, cards),
@@ -383,10 +383,16 @@ spec fn Plan.with_suit_piece(
 
   pile = @suits[suit].with_piece(piece)
   proof replaces_pile(@suits, suit, pile, max_suits)
-  Plan { ..self, suits: @suits.with_item_at(suit, pile) }
+  Partition { ..self, suits: @suits.with_item_at(suit, pile) }
 }
 
-spec fn Plan.with_run(self, book: Rulebook, suit: Suit, first_rank: Rank, cards: [Card]) -> Plan {
+spec fn Partition.with_run(
+  self,
+  book: Rulebook,
+  suit: Suit,
+  first_rank: Rank,
+  cards: [Card],
+) -> Partition {
   opaque
 
   require @has_room(book, cards),
@@ -421,7 +427,7 @@ proof fn is_packed_set(book: Rulebook, rank: Rank, cards: [Card]) {
   }
 }
 
-spec fn Plan.with_set(self, book: Rulebook, rank: Rank, cards: [Card]) -> Plan {
+spec fn Partition.with_set(self, book: Rulebook, rank: Rank, cards: [Card]) -> Partition {
   opaque
 
   require @has_room(book, cards),
@@ -443,10 +449,10 @@ spec fn Plan.with_set(self, book: Rulebook, rank: Rank, cards: [Card]) -> Plan {
 
   pile = @ranks[rank].with_piece(Piece { naturals: column, wilds })
   proof replaces_pile(@ranks, rank, pile, fields.per_word)
-  Plan { ..self, ranks: @ranks.with_item_at(rank, pile) }
+  Partition { ..self, ranks: @ranks.with_item_at(rank, pile) }
 }
 
-spec fn Plan.with_group(self, book: Rulebook, kind: GroupKind, cards: [Card]) -> Plan {
+spec fn Partition.with_group(self, book: Rulebook, kind: GroupKind, cards: [Card]) -> Partition {
   opaque
 
   require @has_room(book, cards), is_dealt_group(book, kind, cards)
@@ -465,7 +471,7 @@ spec fn Plan.with_group(self, book: Rulebook, kind: GroupKind, cards: [Card]) ->
   @with_group(book, kind, cards[..at]).with_group(book, kind_from(kind, at), cards[at..])
 }
 
-spec fn plan_of(book: Rulebook, groups: [Group], leftover: Cards) -> Plan {
+spec fn partition_of(book: Rulebook, groups: [Group], leftover: Cards) -> Partition {
   opaque
 
   require is_from_deck(book, cards_in(groups)),
@@ -478,7 +484,7 @@ spec fn plan_of(book: Rulebook, groups: [Group], leftover: Cards) -> Plan {
       copies(cards_in(groups), card) == copies(cards_in(earlier), card) + copies(last.cards, card)
     }
 
-    return plan_of(book, earlier, leftover).with_group(book, last.kind, last.cards)
+    return partition_of(book, earlier, leftover).with_group(book, last.kind, last.cards)
   }
 
   (suits, ranks) = (
@@ -487,5 +493,5 @@ spec fn plan_of(book: Rulebook, groups: [Group], leftover: Cards) -> Plan {
   )
   proof has_no_wilds(suits, max_suits)
   proof has_no_wilds(ranks, fields.per_word)
-  Plan { suits, ranks, leftover: leftover.words[..] }
+  Partition { suits, ranks, leftover: leftover.words[..] }
 }
