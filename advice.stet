@@ -1,10 +1,8 @@
 // What to do on a turn, for a hand that the fast searches decline. It tries each card by itself.
 import ./cards { Card, Cards }
-import ./cost { Ending }
-import ./discards { Discards }
-import ./draw_list { Draw }
-import ./rules { has_each_card }
+import ./rulebook { has_each_card }
 import ./search { Search }
+import ./turn { Discards, Draw, Ending }
 
 internal fn best_discards(edit search: Search, hand: Cards) -> Discards? {
   proved require search.book.has(hand)

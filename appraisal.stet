@@ -6,15 +6,16 @@
 
 part proofs/appraisal
 
-import ./cards { Cards, Rank, Suit, max_suits, wild_word }
-import ./cost { Ending }
+import ./cards { Card, Cards, Rank, Suit, max_suits, wild_word }
 import ./fields
-import ./groups { Meld, melds }
+import ./meld as groups { Meld }
+import ./melds_with_card { melds }
 import ./partitions { Outline, Partition, is_floor, sets_are_in_column, wilds_before, wilds_grow }
 import ./picks { is_short_run }
 import ./piles { Piece, Pile, is_across_suits }
-import ./rules { Rulebook }
+import ./rulebook { Rulebook }
 import ./suit_costs { suit_rules }
+import ./turn { Ending }
 
 // The value of one point of penalty. Rounding every card's value down loses far less than a point.
 internal const point = 1 << 16

@@ -5,12 +5,12 @@
 // So a quick search never gets one, and a slow one gets them for smaller and smaller hands.
 import ./appraisal { Appraisal, point }
 import ./cards { Card, Cards, max_suits, wild_word }
-import ./cost { Ending }
 import ./fields
 import ./partitions { is_floor }
-import ./picks
-import ./rules { Rulebook }
+import ./picks { Picks }
+import ./rulebook { Rulebook }
 import ./simplex { Bundle, Item }
+import ./turn { Ending }
 
 // The steps that a search takes before its first appraisal.
 const first_patience = 2000
@@ -123,7 +123,7 @@ fn Program.new(book: Rulebook, hand: Cards, ending: Ending) -> Program {
 }
 
 // A group is worth most with either its fewest wild cards or its most, so those two are enough.
-fn Program.add_groups(edit self, groups: picks.Picks, card_in: fn(fields.Index) -> Card) {
+fn Program.add_groups(edit self, groups: Picks, card_in: fn(fields.Index) -> Card) {
   for pick in copy groups {
     if @bundles.size > max_bundles { return }
     naturals = fields.indexes(pick.naturals).map(field => {

@@ -1,11 +1,12 @@
 // What the searches for draws and discards read about one block of a hand's combinations.
 import ./cards { Cards, Suit }
 import ./combinations { Combinations }
-import ./cost { Cost, Ending }
+import ./cost { Cost }
 import ./lanes { ByWilds, Endings }
 import ./pool { Pool, both_endings }
 import ./spare_wilds { SpareWilds }
 import ./tables { Tables }
+import ./turn { Ending }
 
 // It has the costs of fewer than n wild cards.
 internal data Block<T: Cost, n> {

@@ -8,7 +8,7 @@ import ./fields
 import ./lanes { Lanes, lane_count, look_up }
 import ./partitions { Partition, sets_are_in_column, wilds_before }
 import ./piles { Pile }
-import ./rules { Rulebook, stays_in_deck, suits_with }
+import ./rulebook { Rulebook, stays_in_deck, suits_with }
 import ./set_choices {
   Chunk, Listing, SetChoices, chunk_size, is_column, is_listed, offers, too_many_wilds,
   wilds_reached,

@@ -3,9 +3,6 @@
 // A sum stops at the type's top, which stands for "this much or more, or no way at all". So an
 // answer that's below the top is exact, and one that isn't has to be found some other way.
 
-// Whether a hand is scored as it is, or after its best discard.
-pub type Ending = keep_all | discard_one
-
 pub trait Cost: Plain + Ordered {
   // A narrow type's searches are compiled for more numbers of wild cards.
   const is_narrow: Bool

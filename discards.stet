@@ -8,13 +8,11 @@ import ./lanes {
   ByWilds, Lanes, Shelf, each_lane, equal_to, joined, lane_count, least_of, lesser, total,
 }
 import ./pool { Pool, both_endings }
-import ./rules { Rulebook }
+import ./rulebook { Rulebook }
 import ./spare_wilds { spare_wilds }
 import ./suit_costs { SuitCosts, max_wilds }
 import ./tables { Tables }
-
-// Every card whose discard leaves the least penalty, and that penalty.
-pub data Discards { cards: List<Card>, penalty: Int }
+import ./turn { Discards }
 
 // A bit for each field of each word of a hand, and a bit for each word that has any.
 type Found { fields: [u32; max_suits + 1] = [0; max_suits + 1], words: u32 = 0 }

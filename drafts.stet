@@ -5,7 +5,7 @@
 import ./card_set { CardSet }
 import ./cards { Card, Cards, Rank, Suit }
 import ./fields
-import ./rules { Rulebook }
+import ./rulebook { Rulebook }
 import ./shapes { Shape }
 
 // It always has a natural card. `line` is a run's suit or a set's rank, and `holes` is how many

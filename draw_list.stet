@@ -5,11 +5,9 @@ import ./cost { Cost }
 import ./fields
 import ./lanes { Lanes, lane_count, lesser, load, store }
 import ./network { Keys, network_size, sorted }
-import ./rules { Rulebook }
+import ./rulebook { Rulebook }
 import ./tables { Tables }
-
-// A card that would help, how many of its copies aren't visible, and the penalty that it leads to.
-pub data Draw { card: Card, unseen: Int, penalty: Int }
+import ./turn { Draw }
 
 // A row of costs for each suit, as draw_rows lays them out.
 pub type SuitRows<T> = [[T; 2 * lane_count]; max_suits]

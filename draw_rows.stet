@@ -9,8 +9,9 @@
 import ./cards { Suit }
 import ./cost { Cost }
 import ./fields
+import ./limits { Limits }
 import ./perfect_hash { parts_within, smallest_parts }
-import ./rules { Limits, Rulebook }
+import ./rulebook { Rulebook }
 import ./suit_costs { Entry, SuitCosts, max_wilds }
 
 // A search reads whole vectors, which can run this far past the end of a row.

@@ -6,17 +6,18 @@ import masks
 import ./block { Block }
 import ./cards { Cards, Suit, wild_word }
 import ./combinations { Combinations, WithDraw, whole_hand }
-import ./cost { Cost, Ending }
-import ./draw_list { Draw, Scores, SuitRows }
+import ./cost { Cost }
+import ./draw_list { Scores, SuitRows }
 import ./draw_rows { DrawRows, RowSize, padding }
 import ./lanes {
   ByWilds, Endings, Lanes, Shelf, below, each_lane, lane_count, least_of, load, lookup_size, store,
 }
 import ./pool { Pool, both_endings }
-import ./rules { Rulebook }
+import ./rulebook { Rulebook }
 import ./spare_wilds { spare_wilds }
 import ./suit_costs { max_wilds }
 import ./tables { Tables }
+import ./turn { Draw, Ending }
 
 // Returns none if the hand is too much for the tables or for this search.
 internal simd fn useful<T: Cost>(

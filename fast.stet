@@ -2,14 +2,13 @@
 // returns none if it declines the hand.
 import ./cards { Cards }
 import ./combinations { Reach, whole_hand }
-import ./cost { Ending }
-import ./discards { Discards }
-import ./draw_list { Draw }
+import ./discards
 import ./draws
 import ./partitions { is_floor }
 import ./penalties
-import ./rules { Rulebook }
+import ./rulebook { Rulebook }
 import ./tables { Tables }
+import ./turn { Discards, Draw, Ending }
 
 // With this mean penalty, it takes some 20 leftover cards to cost more than a byte holds.
 const max_narrow_penalty = 12

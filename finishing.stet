@@ -3,7 +3,7 @@ import ./card_set { CardSet }
 import ./cards { Card, Cards }
 import ./drafts { Draft }
 import ./fields
-import ./rules { Rulebook }
+import ./rulebook { Rulebook }
 import ./shapes { Needs, Shape, Shapes }
 
 // Any wild card does the same job, so only their number matters. At least `min_wilds` of them have

@@ -3,7 +3,7 @@ import ./card_set { CardSet }
 import ./cards { Card, Cards }
 import ./goals { Goal }
 import ./keeping { Keeper }
-import ./rules { Rulebook }
+import ./rulebook { Rulebook }
 import ./shapes { Shapes }
 
 // A card that would bring the hand closer, and how many of its copies aren't visible.

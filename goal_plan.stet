@@ -3,10 +3,11 @@ import ./cards { Card, Cards, Rank }
 import ./drafts { Draft }
 import ./fields
 import ./goals { Goal, Need }
-import ./grouping { Group, lay_out_run, lay_out_set, shows }
-import ./groups { costliest_wilds }
+import ./group { Group, lay_out_run, lay_out_set, shows }
 import ./keeping { Keeper }
-import ./rules { GroupRule, Rulebook, has_each_card }
+import ./melds_with_card { costliest_wilds }
+import ./rulebook { Rulebook, has_each_card }
+import ./rules { GroupRule }
 import ./shapes { Shapes }
 import ./terms { meets, misses_own_cards, missing_in, planned_in }
 

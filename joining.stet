@@ -4,11 +4,11 @@ part proofs/joining
 
 import ./cards { Card, max_suits }
 import ./fields
-import ./grouping { Group, shows }
-import ./groups { Meld, copies_among }
+import ./group { Group, shows }
 import ./lines { Line, if_allowed }
+import ./meld as groups { Meld, copies_among }
 import ./partitions { meld_of }
-import ./rules { Rulebook }
+import ./rulebook { Rulebook }
 import ./terms { are_fully_joined, is_join_of }
 
 // Whether the melds are allowed, and one deck has all of their cards.

@@ -12,7 +12,7 @@ import ./drafts { Draft }
 import ./fields
 import ./finishing { Finisher, Supply }
 import ./prices { Prices }
-import ./rules { Rulebook }
+import ./rulebook { Rulebook }
 import ./shapes { Needs, Shape, Shapes }
 
 // A way scores this for each card that it keeps. It's more than the penalties of 21 cards, so those

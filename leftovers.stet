@@ -4,12 +4,12 @@
 part proofs/leftovers
 
 import ./cards { Card, Cards }
-import ./grouping { Group, shows }
-import ./groups { Meld, copies_among }
+import ./group { Group, shows }
 import ./joining { are_apart, are_dealt, join_pieces }
 import ./lines { Line, if_allowed }
+import ./meld as groups { Meld, copies_among }
 import ./partitions { meld_of }
-import ./rules { Rulebook }
+import ./rulebook { Rulebook }
 import ./terms { have_no_room, is_extension_of }
 
 // Whether the meld is allowed, and one deck has its cards and this one too.

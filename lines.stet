@@ -5,9 +5,10 @@ part proofs/lines
 
 import ./cards { Card, Rank, Suit, max_suits }
 import ./fields
-import ./groups { Meld, is_set }
+import ./limits { Limits }
+import ./meld as groups { Meld, is_set }
 import ./picks { length_of }
-import ./rules { Limits, Rulebook }
+import ./rulebook { Rulebook }
 
 internal type Line = suit(Suit) | rank(Rank)
 

@@ -8,11 +8,14 @@ part proofs/partitions, proofs/partitions_of_groupings
 
 import ./cards { Card, Cards, Rank, Suit, card_at, max_suits, wild_word }
 import ./fields
-import ./grouping { Group, GroupKind, Grouping, shows }
-import ./groups { Meld, is_costliest, is_set }
+import ./group { Group, GroupKind, shows }
+import ./grouping { Grouping }
+import ./limits { Limits }
+import ./meld as groups { Meld, is_set }
+import ./melds_with_card { is_costliest }
 import ./picks { is_short_run, length_of }
 import ./piles { Piece, Pile, is_across_suits }
-import ./rules { Limits, Rulebook, cost_is_weight, has_each_card }
+import ./rulebook { Rulebook, cost_is_weight, has_each_card }
 import ./stock
 import ./suit_costs { suit_rules }
 import ./terms { cannot_be_beaten, copies_in, is_group, is_grouping_of, wilds_in }

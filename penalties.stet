@@ -11,7 +11,7 @@ import ./fields
 import ./lanes { ByWilds, Lanes, is_least_sum, joined, lane_count, least_of, total }
 import ./partitions { Partition, is_floor, wilds_before, wilds_grow }
 import ./pool { Leavings, Pool, keeping_only }
-import ./rules { Rulebook, stays_in_deck }
+import ./rulebook { Rulebook, stays_in_deck }
 import ./spare_wilds { SpareWilds, spare_wilds }
 import ./suit_costs { max_wilds, suit_rules }
 import ./tables { Tables }

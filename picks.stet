@@ -6,7 +6,8 @@
 part proofs/picks
 
 import ./fields
-import ./rules { Limits, Rulebook }
+import ./limits { Limits }
+import ./rulebook { Rulebook }
 
 // The natural cards of a group, and how many wild cards can go with them.
 pub data Pick { naturals: u64, fewest_wilds: Int, most_wilds: Int }

@@ -1,8 +1,10 @@
 // How the proofs describe the groups of one suit, or of one rank.
 import ./fields
-import ./groups { is_set }
+import ./limits { Limits }
+import ./meld { is_set }
 import ./picks { is_short_run, is_tried }
-import ./rules { Limits, Rulebook }
+import ./rulebook { Rulebook }
+import ./rules
 
 // A group's natural cards, as a suit's word or as a column, and how many wild cards it has.
 pub spec data Piece { naturals: u64, wilds: Size } where 0 < naturals < 1 << 63

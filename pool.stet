@@ -5,12 +5,13 @@ part proofs/pool
 
 import ./cards { Cards, Suit, max_suits }
 import ./combinations { Combinations, Reach }
-import ./cost { Cost, Ending }
+import ./cost { Cost }
 import ./draw_rows { DrawRows, Place, nowhere }
 import ./fields
 import ./lanes { ByWilds, Lanes, lane_count, look_up, look_up_more, lookup_size }
 import ./suit_costs { SuitCosts }
 import ./tables { Tables }
+import ./turn { Ending }
 
 // A hand that leaves more holdings than this is declined.
 const pool_size = 128 - lookup_size

@@ -1,6 +1,6 @@
 // A hand's cards in order of their penalties, for a search that should keep the costliest.
 import ./cards { Card, Cards, Rank, Suit }
-import ./rules { Rulebook }
+import ./rulebook { Rulebook }
 
 data Priced { card: Card, penalty: Int }
 

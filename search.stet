@@ -4,13 +4,14 @@ import ./appraiser { Appraiser }
 import ./card_order { CardOrder }
 import ./cards { Cards, Rank, Suit, max_suits, wild_word }
 import ./combinations { Reach, whole_hand }
-import ./cost { Ending }
 import ./fast { FastTables }
 import ./fields
-import ./groups { costliest_wilds, melds }
+import ./melds_with_card { costliest_wilds, melds }
 import ./partitions { Partition, group_fits, is_floor, leaves_all_wilds, leaves_card, makes_group }
-import ./rules { Rulebook }
+import ./rulebook { Rulebook }
+import ./rules
 import ./stranded
+import ./turn { Ending }
 
 // More than any hand can cost.
 const unreachable = 1 << 27

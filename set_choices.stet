@@ -11,7 +11,7 @@ import ./fields
 import ./perfect_hash { PerfectHash, lists_parts, smallest_parts }
 import ./picks
 import ./piles { Piece, Pile, is_across_suits }
-import ./rules { Rulebook }
+import ./rulebook { Rulebook }
 import ./suit_costs { max_wilds }
 
 pub const chunk_size = 16

@@ -1,6 +1,6 @@
 // What a goal's needs come to under one game's rules.
 import ./goals { Goal, Need, max_needs }
-import ./rules { Rulebook }
+import ./rulebook { Rulebook }
 
 // Some of a goal's needs, with a bit for each, and how many cards they ask for.
 internal data Needs { bits: u8, size: u8 }

@@ -9,7 +9,7 @@ import ./cards { wild_word }
 import ./cost { Cost }
 import ./fields
 import ./lanes { ByWilds, Lanes, lane_count, look_up, lookup_size }
-import ./rules { Rulebook }
+import ./rulebook { Rulebook }
 import ./tables { Tables, WildPrice, are_prices }
 
 pub type SpareWilds<T: Cost> {

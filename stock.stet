@@ -1,8 +1,9 @@
 // Whether a deck has the cards for any group of a kind. If not, no search needs to look for one.
 import ./cards { Cards, max_suits, wild_word }
 import ./fields
+import ./limits { Limits }
 import ./picks { length_of, window_of }
-import ./rules { Limits, SetSuits }
+import ./rules { SetSuits }
 
 internal spec fn lacks_runs(deck: Cards, limits: Limits) -> Bool {
   every suit in 0..max_suits {

@@ -3,11 +3,12 @@
 part proofs/stranded
 
 import ./cards { Cards, Rank, Suit, max_suits, wild_word }
-import ./cost { Ending }
 import ./fields
+import ./limits { Limits }
 import ./partitions { Partition, group_fits, is_floor }
 import ./picks { is_short_run }
-import ./rules { Limits, Rulebook }
+import ./rulebook { Rulebook }
+import ./turn { Ending }
 
 internal simd fn penalty(book: Rulebook, hand: Cards, ending: Ending) -> Int {
   claim if ending is :keep_all { is_floor(book, hand, result) }

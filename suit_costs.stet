@@ -8,10 +8,11 @@ part proofs/suit_costs
 import ./cards { Rank, Suit, wild_word }
 import ./cost { Cost }
 import ./fields
+import ./limits { Limits }
 import ./perfect_hash { PerfectHash, lists_parts, smallest_parts }
 import ./picks { Pick, is_short_run }
 import ./piles { Piece, SuitRules, is_copies }
-import ./rules { Limits, Rulebook }
+import ./rulebook { Rulebook }
 
 // The most wild cards that a table accounts for.
 pub const max_wilds = 7

@@ -4,7 +4,7 @@ import ./cost { Cost }
 import ./draw_rows { DrawRows }
 import ./fields
 import ./lanes { Lanes, lane_count, lookup_size }
-import ./rules { Rulebook }
+import ./rulebook { Rulebook }
 import ./set_choices { SetChoices }
 
 // All the kinds of wild card that have one penalty, as a word with a 7 for each, and what it costs

@@ -4,7 +4,8 @@ import ./cards { Card, Cards, card_at, wild_word }
 import ./fields
 import ./goal_plan { PlannedGroup }
 import ./goals { Need }
-import ./grouping { Group, GroupKind, Grouping }
+import ./group { Group, GroupKind }
+import ./grouping { Grouping }
 import ./rules { CardRule, GroupRule, Rules }
 
 // A card that the rules don't list has no copies.

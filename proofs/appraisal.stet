@@ -345,8 +345,7 @@ proof fn wilds_cost_their_worth(values: Appraisal, book: Rulebook, left: u64, en
 }
 
 proof fn worth_is_floor(values: Appraisal, book: Rulebook, hand: Cards, floor: Int) {
-  require values.is_fair(book),
-    every card: cards.Card { hand.count(card) <= values.whole.count(card) }
+  require values.is_fair(book), every card: Card { hand.count(card) <= values.whole.count(card) }
   require point * (floor - 1)
     < values.of_wilds(fields.sum(hand.words[wild_word])) + values.of_suits(hand.words, max_suits)
   claim is_floor(book, hand, floor)

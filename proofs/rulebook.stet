@@ -1,5 +1,5 @@
 // Lemmas that tie a Rulebook to the caller's rules.
-part of rules
+part of rulebook
 
 internal proof fn cost_is_weight(book: Rulebook, cards: Cards) {
   claim cost(book.rules, cards) == book.weight_before(cards.words, wild_word + 1)
