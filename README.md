@@ -139,7 +139,7 @@ These answers are exact too, with no limit on work. For 85,000 dealt hands of up
 The searches for the penalty are compiled several times over, for different numbers of wild cards. That adds up to a minute to a program's first optimized build.
 
 ## What's proved and what's tested
-The claims are in melds.stet, cards.stet, goals.stet and proved.stet. terms.stet says what an allowed group, a joined group, a group with one more card, a group that meets a need and a grouping's cost are, from the `Rules` that you wrote. Those are all that you need to read, since piles.stet, partitions.stet and proofs/ only give the reasons, and `Cards.count` is taken as the definition of what a hand holds. Each claim is about the calls that return.
+The claims are in game.stet, cards.stet, goals/goal.stet and proved.stet. terms.stet says what an allowed group, a joined group, a group with one more card, a group that meets a need and a grouping's cost are, from the `Rules` that you wrote. Those are all that you need to read, since the proofs/ folders only give the reasons, and `Cards.count` is taken as the definition of what a hand holds. Each claim is about the calls that return.
 
 Proved, for any rules, any `table_size` and a hand of any size:
 - No allowed grouping leaves a smaller penalty than the one that `penalty` or `best_grouping` returns.
@@ -147,7 +147,7 @@ Proved, for any rules, any `table_size` and a hand of any size:
 - No card is used in two groups, and the groups and leftovers are exactly the hand.
 - No two groups from `best_grouping` have cards that would make one allowed group, whether each is a run or a set.
 - No group from `best_grouping` could take one of its leftover cards and still be allowed, as either a run or a set.
-- Joining leaves the groups with exactly the same cards between them, so it changes neither the leftovers nor the penalty. That claim is on `join_pieces`, in joining.stet.
+- Joining leaves the groups with exactly the same cards between them, so it changes neither the leftovers nor the penalty. That claim is on `join_pieces`, in groups/joining.stet.
 - A grouping's penalty is what its leftovers cost.
 - A draw, for the penalty or toward a goal, is never recommended when all the copies in your rules are in the hand or in `seen`, and its count of unseen copies is right.
 - The order of a hand never matters. The same cards make equal `Cards`, however `of`, `add`, `remove` and `minus` got there, and that's all that a question is given.

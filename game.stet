@@ -1,15 +1,15 @@
 // The questions that a caller can ask, and the claims about their answers.
-import ./advice
 import ./cards { Card, Cards, TooMany }
-import ./fast { FastTables }
-import ./goal_advice { GoalDiscards, GoalDraw }
-import ./goal_plan { GoalPlan }
-import ./goals { Goal }
-import ./grouping { Grouping }
-import ./partitions { floor_cannot_be_beaten }
-import ./rulebook { Rulebook }
-import ./rules { BadRules, Rules }
-import ./search { Search }
+import ./fast_search/fast_tables { FastTables }
+import ./goals/goal { Goal }
+import ./goals/goal_advice { GoalDiscards, GoalDraw }
+import ./goals/goal_plan { GoalPlan }
+import ./groups/grouping { Grouping }
+import ./proofs/partitions { floor_cannot_be_beaten }
+import ./rules/rulebook { Rulebook }
+import ./rules/rules { BadRules, Rules }
+import ./slow_search/advice
+import ./slow_search/search { Search }
 import ./terms { are_playable, can_deal, can_show, cannot_be_beaten, rule_for }
 import ./turn { Discards, Draw, Ending }
 

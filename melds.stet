@@ -5,12 +5,12 @@ pub module
 
 import ./cards
 import ./game
-import ./goal_advice
-import ./goal_plan
-import ./goals
-import ./group
-import ./grouping
-import ./rules
+import ./goals/goal
+import ./goals/goal_advice
+import ./goals/goal_plan
+import ./groups/group
+import ./groups/grouping
+import ./rules/rules
 import ./turn
 
 pub type Game = game.Game
@@ -37,9 +37,9 @@ pub type Discards = turn.Discards
 pub type Draw = turn.Draw
 pub type Ending = turn.Ending
 
-pub type Goal = goals.Goal
-pub type Need = goals.Need
-pub type BadGoal = goals.BadGoal
+pub type Goal = goal.Goal
+pub type Need = goal.Need
+pub type BadGoal = goal.BadGoal
 pub type GoalPlan = goal_plan.GoalPlan
 pub type PlannedGroup = goal_plan.PlannedGroup
 pub type GoalDraw = goal_advice.GoalDraw

@@ -2,11 +2,11 @@
 // nothing that the package works out from those.
 import ./cards { Card, Cards, card_at, wild_word }
 import ./fields
-import ./goal_plan { PlannedGroup }
-import ./goals { Need }
-import ./group { Group, GroupKind }
-import ./grouping { Grouping }
-import ./rules { CardRule, GroupRule, Rules }
+import ./goals/goal { Need }
+import ./goals/goal_plan { PlannedGroup }
+import ./groups/group { Group, GroupKind }
+import ./groups/grouping { Grouping }
+import ./rules/rules { CardRule, GroupRule, Rules }
 
 // A card that the rules don't list has no copies.
 internal spec fn rule_for(rules: Rules, card: Card) -> CardRule {

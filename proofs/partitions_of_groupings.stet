@@ -2,7 +2,7 @@
 // the partitions is one for all groupings.
 part of partitions
 
-internal proof fn floor_cannot_be_beaten(book: Rulebook, hand: Cards, penalty: Int) {
+pub proof fn floor_cannot_be_beaten(book: Rulebook, hand: Cards, penalty: Int) {
   require book.has(hand), is_floor(book, hand, penalty)
   claim cannot_be_beaten(book.rules, hand, penalty)
 
@@ -230,7 +230,7 @@ proof fn is_in_place(cards: [Card], card: Card, place: Int) {
 }
 
 // The packed form of an allowed group.
-internal spec fn meld_of(book: Rulebook, group: Group) -> Meld {
+pub spec fn meld_of(book: Rulebook, group: Group) -> Meld {
   opaque
 
   require is_dealt_group(book, group.kind, group.cards)

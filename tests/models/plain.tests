@@ -1,5 +1,6 @@
 // The rules in their slow and obvious form, on lists of cards. It calls none of the package's code.
 import melds { Card, CardRule, Draw, Ending, Group, GroupRule, Grouping, Rules }
+import ../helpers/dealing { deck_of }
 
 pub fn rule_for(rules: Rules, card: Card) -> CardRule {
   match card {
@@ -133,4 +134,30 @@ pub fn useful_draws(rules: Rules, hand: [Card], seen: [Card], ending: Ending) ->
   }
 
   draws.sorted_by(draw => draw.penalty)
+}
+
+// A group can always take the natural card that a wild one stands for, if the deck has it. So this
+// only tries whole stretches of a suit or of a rank, with each number of wild cards.
+pub fn deck_has_group(rules: Rules, is_group: fn([Card]) -> Bool) -> Bool {
+  deck = deck_of(rules)
+  wilds = deck.filter(card => card is :wild(_))
+  var distinct = copy deck, lines = List<List<Card>>()
+  distinct.dedup()
+  for line in 0..max(rules.suits.size, rules.suits[0].size) {
+    lines.push(distinct.filter(card => card is :natural(suit, _) and suit == line))
+    lines.push(distinct.filter(card => card is :natural(_, rank) and rank == line))
+    lines.push(deck.filter(card => card is :natural(_, rank) and rank == line))
+  }
+
+  for line in lines {
+    for start in 0..line.size {
+      for end in start + 1..=line.size {
+        for count in 0..=wilds.size {
+          if is_group(line[start..end] + wilds[..count]) { return true }
+        }
+      }
+    }
+  }
+
+  false
 }
