@@ -159,8 +159,11 @@ proof fn is_within_limits(book: Rulebook, kind: GroupKind, cards: [Card]) {
         fields.get(word, rank) <= book.deck.count(:natural(suit, rank))
       }
 
-      allowed = Limits.of(book.rules.runs, book.rank_count)
-      prove stock.is_run_in(book.deck.words[suit], allowed, word, wilds_in(cards))
+      prove every allowed: Limits {
+        if allowed.follow(book.rules.runs, book.rank_count) {
+          stock.is_run_in(book.deck.words[suit], allowed, word, wilds_in(cards))
+        }
+      }
     }
     :set(rank) => {
       fits_in_deck(book.deck, word, rank)

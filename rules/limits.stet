@@ -31,7 +31,7 @@ pub spec fn Limits.allows(self, naturals: Int, wilds: Int) -> Bool {
 }
 
 // Whether the limits allow just the groups that the rule does, and that have room.
-internal spec fn Limits.follow(self, rule: GroupRule?, room: Int) -> Bool {
+pub spec fn Limits.follow(self, rule: GroupRule?, room: Int) -> Bool {
   1 <= @min_naturals <= @min_size and every naturals: Int {
     every wilds: Size {
       @allows(naturals, wilds)
@@ -47,7 +47,7 @@ internal spec fn Limits.only_skip_large_groups(self) -> Bool {
 }
 
 // `room` is the most cards that any group of this kind could have.
-pub fn Limits.of(optional_rule: GroupRule?, room: Size) -> Limits {
+internal fn Limits.of(optional_rule: GroupRule?, room: Size) -> Limits {
   claim if makes_sense(optional_rule) {
     result.follow(optional_rule, room) and result.only_skip_large_groups()
   }

@@ -56,9 +56,9 @@ pub type Rulebook {
 
 // Whether the limits allow just the runs that the rule does, or allow none and the deck has none.
 spec fn covers_runs(runs: Limits, rule: GroupRule?, room: Size, deck: Cards) -> Bool {
-  allowed = Limits.of(rule, room)
-  allowed.follow(rule, room)
-    and (runs == allowed or (runs == no_groups and lacks_runs(deck, allowed)))
+  runs.follow(rule, room)
+    or (runs == no_groups
+      and any allowed: Limits { allowed.follow(rule, room) and lacks_runs(deck, allowed) })
 }
 
 spec fn covers_sets(
@@ -68,9 +68,10 @@ spec fn covers_sets(
   deck: Cards,
   suits: SetSuits,
 ) -> Bool {
-  allowed = Limits.of(rule, room)
-  allowed.follow(rule, room)
-    and (sets == allowed or (sets == no_groups and lacks_sets(deck, allowed, suits)))
+  sets.follow(rule, room)
+    or (sets == no_groups and any allowed: Limits {
+      allowed.follow(rule, room) and lacks_sets(deck, allowed, suits)
+    })
 }
 
 // No kind is listed twice, or after a cheaper one.
