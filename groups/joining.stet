@@ -62,7 +62,7 @@ fn own_line(a: Meld, b: Meld) -> Line? {
 // The only line along which they could be joined, whatever their kinds. No run has a card twice, so
 // two copies of a card call for a set.
 fn any_line(a: Meld, b: Meld) -> Line? {
-  ((suit, rank), (other_suit, other_rank)) = (a.first_natural(), b.first_natural())
+  ((suit, rank), (other_suit, other_rank)) = (try a.first_natural(), try b.first_natural())
   if rank == other_rank { :rank(rank) } else if suit == other_suit { :suit(suit) } else { none }
 }
 
@@ -126,9 +126,6 @@ fn add_piece(
     _ = melds.remove(max(at, other))
     at = min(at, other)
   }
-
-  // Each has a natural card, so a pair's line is the same whichever of them comes first.
-  prove every meld in melds { meld.first_natural() returns _ } by { has_natural(book, meld) }
 }
 
 // The first meld that this one can be joined to, and what they make.

@@ -108,7 +108,7 @@ inline fn extend(book: Rulebook, meld: Meld, card: Card) -> Meld? {
 
   proof has_two_lines(book, meld, card)
   extend_along(book, Line.of(meld), meld, card)
-    else extend_along(book, Line.across(meld), meld, card)
+    else extend_along(book, try Line.across(meld), meld, card)
 }
 
 inline fn extend_along(book: Rulebook, line: Line, meld: Meld, card: Card) -> Meld? {

@@ -20,8 +20,8 @@ internal fn Line.of(meld: Meld) -> Line {
 }
 
 // The other line through the group's first natural card.
-internal fn Line.across(meld: Meld) -> Line {
-  (suit, rank) = meld.first_natural()
+internal fn Line.across(meld: Meld) -> Line? {
+  (suit, rank) = try meld.first_natural()
   if meld is :run(_, _, _) { :rank(rank) } else { :suit(suit) }
 }
 

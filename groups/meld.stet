@@ -69,10 +69,15 @@ internal fn Meld.with_card(self, added: Card) -> Meld {
   }
 }
 
-internal fn Meld.first_natural(self) -> (Suit, Rank) {
+internal inline fn Meld.first_natural(self) -> (Suit, Rank)? {
+  claim if @is_packed() and @naturals() != 0 {
+    result is some((suit, rank)) and @copies(:natural(suit, rank)) > 0
+  }
+
+  if (@naturals() & (fields.ones * fields.max_count)) == 0 { return none }
   match self {
     :run(suit, ranks, _) => (suit, fields.lowest(ranks))
-    :set(rank, suits, _) => (fields.lowest(suits), rank)
+    :set(rank, suits, _) => (try Suit.of(fields.lowest(suits)), rank)
   }
 }
 

@@ -39,15 +39,6 @@ spec fn is_sum(a: u64, b: u64) -> Bool {
   }
 }
 
-proof fn has_natural(book: Rulebook, meld: Meld) {
-  require meld.is_allowed(book)
-  claim (meld.naturals() & (fields.ones * 7)) != 0
-
-  word = meld.naturals()
-  fields.sum_is_zero(word)
-  prove if 0 < word < 1 << 63 { (word & (fields.ones * 7)) != 0 } by bits
-}
-
 // A joined group has the first natural card of each piece, and those two cards settle its line.
 proof fn need_no_other_line(book: Rulebook, melds: [Meld]) {
   require every meld in melds { meld.is_allowed(book) }, are_apart_along(book, melds, any_line)
@@ -68,9 +59,11 @@ proof fn is_along_line(book: Rulebook, a: Meld, b: Meld, joined: Meld) {
   require a.is_allowed(book), b.is_allowed(book), is_join(book, a, b, joined)
   claim any_line(a, b) == Line.of(joined)
 
-  has_natural(book, a)
-  has_natural(book, b)
-  ((suit, rank), (other_suit, other_rank)) = (a.first_natural(), b.first_natural())
+  fields.sum_is_zero(a.naturals())
+  fields.sum_is_zero(b.naturals())
+  prove a.is_packed() and a.naturals() != 0 and b.is_packed() and b.naturals() != 0
+  (suit, rank) = a.first_natural() else return
+  (other_suit, other_rank) = b.first_natural() else return
   (first, second) = (Card.natural(suit, rank), Card.natural(other_suit, other_rank))
   prove a.copies(first) > 0 and joined.copies(first) == a.copies(first) + b.copies(first)
   prove b.copies(second) > 0 and joined.copies(second) == a.copies(second) + b.copies(second)

@@ -9,8 +9,9 @@ proof fn has_two_lines(book: Rulebook, meld: Meld, card: Card) {
       Line.of(larger) == Line.of(meld) or Line.of(larger) == Line.across(meld)
     }
   } by {
-    (suit, rank) = meld.first_natural()
-    prove 0 < meld.copies(:natural(suit, rank)) <= larger.copies(:natural(suit, rank))
+    if meld.first_natural() is some((suit, rank)) {
+      prove 0 < meld.copies(:natural(suit, rank)) <= larger.copies(:natural(suit, rank))
+    }
   }
 }
 
