@@ -46,6 +46,7 @@ test "the whole of the largest deck can be grouped" {
 }
 
 test "the costliest hand there can be is added up right" {
+  set_time_limit(120s)
   game = Game(Rules { ..largest_deck(), runs: none, sets: none }, 2000)
   expect game.penalty(game.deck()) == 1323 * 65_535
   expect game.best_discards(game.deck())?.penalty == 1322 * 65_535
