@@ -17,8 +17,9 @@
 - When some wild cards have to be left over, they're the cheapest.
 - Wild cards count toward a group's size, so a run is never longer than a suit, and a set of different suits is never larger than the number of suits.
 - A run's spare wild cards go at its top, or at its bottom if the suit ends too soon.
-- Only whole groups are joined, and two at a time, so three pieces stay apart if no two of them make a group.
+- Only whole groups are joined, and two at a time, so three pieces stay apart if no two of them make a group. A wild card from either may move to fill a gap, and a joined group is listed where its first piece was.
 - A group with one natural card changes its kind to be joined or to take a leftover card, so the run 9♣ joker joker takes a 9♦ as a set. But first runs are joined to runs, and sets to sets.
+- A best grouping doesn't always have the fewest leftovers of those that tie. Cards that cost nothing can be left over if they'd only fit two at a time, or in other groups than those I'm shown.
 - A discard is never skipped, even if it breaks a group. It may be a wild card, or the card that was just drawn.
 - Rules that ask for a group larger than the deck allows are accepted, and no such group is ever made.
 - A goal is out of reach, and not refused, if the game forbids its kind of group.
