@@ -337,7 +337,13 @@ fn score_of_wilds(job: Job, position: Position, count: Int) -> Int {
 
 // The outlook without a search, if at most this many of the cards that are left can be kept.
 // `open_room` is how many wild cards an open draft could take.
-fn Keeper.outlook(self, job: Job, position: Position, room: Int, open_room: Int = 0) -> Outlook {
+inline fn Keeper.outlook(
+  self,
+  job: Job,
+  position: Position,
+  room: Int,
+  open_room: Int = 0,
+) -> Outlook {
   var wilds = Int(position.held_wilds)
   if wilds > open_room {
     wilds = min(wilds, open_room + @shapes.wild_room(position.needs))
