@@ -120,6 +120,8 @@ pub fn lay_out_run(book: Rulebook, suit: Suit, ranks: u64, wilds: u64) -> Group 
     invariant cards.size == rank - first_rank and wilds_left <= wilds
     invariant wilds_in(cards) == fields.sum(wilds) - fields.sum(wilds_left)
     invariant cards.size - wilds_in(cards) == fields.sum_before(ranks, rank)
+
+    // Each natural card so far is in its place.
     invariant every at, card in cards {
       card is :wild(_) or card == :natural(suit, first_rank + at)
     }

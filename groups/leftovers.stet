@@ -88,6 +88,7 @@ fn find_room(book: Rulebook, melds: [Meld], leftover: Cards) -> (Card, Int, Meld
     }
 
     for at, meld in melds {
+      // No earlier meld had room for this card.
       invariant every earlier in 0..at { not can_take(book, melds[earlier], card) }
 
       if extend(book, meld, card) is some(larger) { return (card, at, larger) }

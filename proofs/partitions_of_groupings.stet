@@ -154,7 +154,6 @@ proof fn is_within_limits(book: Rulebook, kind: GroupKind, cards: [Card]) {
   match kind {
     :run(suit, first_rank) => {
       is_in_order(book, suit, first_rank, cards)
-      prove first_rank <= fields.lowest(word) and fields.highest(word) < first_rank + cards.size
       prove every rank in 0..21 {
         fields.get(word, rank) <= book.deck.count(:natural(suit, rank))
       }

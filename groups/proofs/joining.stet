@@ -60,7 +60,6 @@ proof fn is_along_line(book: Rulebook, a: Meld, b: Meld, joined: Meld) {
   claim any_line(a, b) == Line.of(joined)
 
   fields.sum_is_zero(a.naturals())
-  fields.sum_is_zero(b.naturals())
   prove a.is_packed() and a.naturals() != 0 and b.is_packed() and b.naturals() != 0
   (suit, rank) = a.first_natural() else return
   (other_suit, other_rank) = b.first_natural() else return

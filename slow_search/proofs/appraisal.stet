@@ -91,6 +91,7 @@ proof fn settles_card(
     }
 
     if has_card {
+      // It's one of the groups around the card that was just settled.
       prove group.fits(book, before, suit, rank)
     } else {
       prove group.fits(book, after, row, field)

@@ -91,7 +91,6 @@ proof fn starts_with_a_set(book: Rulebook, hash: PerfectHash, fits: [u8], column
     fields.subtracts(column, first.naturals)
     fields.sum_is_zero(first.naturals)
     prove is_first_set(book, column, first) and rest.is_sets(book, wilds_reached(book))
-    prove has_fits(book, hash, fits, rest.word)
     prove has_bit(fits_after(hash, fits, column, first), rest.wilds())
   }
 }
